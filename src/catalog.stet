@@ -1,0 +1,86 @@
+// The software layers that sandboxes are built from.
+//
+// Layers form a tree, such as a base system, then a language, then a course's files. So a sandbox
+// is described by its top layer alone, and the path down from there is its stack.
+
+pub type LayerId = Size
+pub type Megabytes = Int where 0 <= it <= 1_000_000_000
+
+pub data Layer {
+  name: Text,
+  size_mb: Megabytes,
+  download_time: Duration,  // Each host spends this once, however many sandboxes use the layer.
+  setup_time: Duration,     // Each sandbox spends this.
+}
+
+pub type Catalog {
+  pub readonly sandbox_mb: Megabytes,  // What a sandbox takes for itself, apart from its layers.
+  pub readonly layers: List<Layer> = [],
+  stacks: List<List<LayerId>> = [],
+}
+
+pub fn Catalog.new(sandbox_mb: Megabytes) -> Catalog { Catalog { sandbox_mb } }
+
+pub fn Catalog.add(edit self, take layer: Layer, parent: LayerId?) -> ignorable LayerId {
+  id = @layers.size
+  var stack = if parent is some(below) { copy @stacks[below] } else { List<LayerId>() }
+  stack.push(id)
+  @layers.push(layer)
+  @stacks.push(stack)
+  id
+}
+
+pub fn Catalog.find(self, name: Str) -> LayerId? { @layers.find_where(layer => layer.name == name) }
+
+// Returns the layers of a sandbox, from the base up to and including `top`.
+pub fn Catalog.stack(self, top: LayerId) -> [LayerId] { @stacks[top] }
+
+pub fn Catalog.parent(self, top: LayerId) -> LayerId? { @stack(top).get(@stack(top).size - 2) }
+
+// Returns how long it takes to set up a sandbox from nothing, once its layers are downloaded.
+pub fn Catalog.setup_time(self, top: LayerId) -> Duration { @shared_setup_time(top, top) }
+
+// Returns how much of a finished sandbox's setup is kept if it's turned into the other kind.
+pub fn Catalog.shared_setup_time(self, one: LayerId, other: LayerId) -> Duration {
+  var total = 0s
+  for layer in @stack(one).common_prefix(@stack(other)) { total += @layers[layer].setup_time }
+  total
+}
+
+pub spec fn Catalog.is_needed(self, layer: Int, tops: [LayerId]) -> Bool {
+  any top in tops { top < @stacks.size and @stacks[top].has(layer) }
+}
+
+spec fn Catalog.needed_mb(self, layer: Int, tops: [LayerId]) -> Int {
+  if 0 <= layer < @layers.size and @is_needed(layer, tops) { @layers[layer].size_mb } else { 0 }
+}
+
+// The space that sandboxes take on one host: each one's own, and once for each layer that any
+// needs.
+pub spec fn Catalog.space(self, tops: [LayerId]) -> Int {
+  tops.size * @sandbox_mb + range_list(0, @layers.size).sum(layer => @needed_mb(layer, tops))
+}
+
+// Says for each layer whether any of these sandboxes needs it.
+pub fn Catalog.needed_layers(self, tops: [LayerId]) -> List<Bool> {
+  claim result.size == @layers.size
+  claim every layer, is_marked in result { is_marked == @is_needed(layer, tops) }
+
+  var marks = List.filled(@layers.size, false)
+  for top in tops {
+    for layer in @stacks[top] { marks[layer] = true }
+  }
+
+  marks
+}
+
+pub fn Catalog.space_mb(self, tops: [LayerId]) -> Int {
+  claim result == @space(tops)
+
+  var layers_mb = 0
+  for layer, is_marked in @needed_layers(tops) {
+    if is_marked { layers_mb += @layers[layer].size_mb }
+  }
+
+  tops.size * @sandbox_mb + layers_mb
+}

@@ -1,0 +1,29 @@
+// A small school that the tests share.
+import ./catalog { Catalog, Layer, LayerId }
+
+pub table Kind | parent: LayerId? | size_mb: u16 | download_time: Duration | setup_time: Duration {
+  base         | none             | 400          | 8s                      | 1s
+  python       | 0                | 200          | 4s                      | 2s
+  loops        | 1                | 20           | 1s                      | 500ms
+  charts       | 1                | 100          | 6s                      | 500ms
+  rust         | 0                | 300          | 5s                      | 3s
+}
+
+pub fn Kind.id(self) -> LayerId { Int(self) }
+
+// Each sandbox takes 50 MB of its own.
+pub fn sample_catalog() -> Frozen<Catalog> {
+  var layers = Catalog.new(50)
+  for kind in Kind.all {
+    layer = Layer {
+      name: kind.name,
+      size_mb: kind.size_mb,
+      download_time: kind.download_time,
+      setup_time: kind.setup_time,
+    }
+
+    layers.add(layer, kind.parent)
+  }
+
+  Frozen.of(layers)
+}

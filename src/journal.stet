@@ -14,6 +14,7 @@ pub type Event =
   | worked(time: Duration)
   | wasted(cause: Waste, time: Duration)
   | used_download(time: Duration)
+  | specialized(serial: Serial, top: LayerId)
   | claimed(serial: Serial, ticket: Ticket)
   | readied(serial: Serial, top: LayerId)
   | closed(serial: Serial, built: Duration, cause: Waste)  // It's waste if nobody had got in.

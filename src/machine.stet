@@ -14,6 +14,7 @@ pub type Machine {
   pub readonly rack: Rack,
   downloads: List<Download>,  // By layer.
   queue: List<Serial> = [],   // Claimed sandboxes that aren't ready yet.
+  wanted: List<Serial> = [],  // Waiting sandboxes to finish, most urgent first. The rest are spare.
 }
 
 pub fn Machine.new(layers: Frozen<Catalog>, capacity_mb: Megabytes) -> Machine {
@@ -53,24 +54,104 @@ pub fn Machine.estimate(self, course: LayerId) -> Duration? {
   claim (result is not none) == @rack.fits_student(course)
 
   if not @rack.has_room(course) { return none }
-  if @is_complete(course, 0s) { return 0s }
+  built = @head_start(@best_base(course), course)
+  if @is_complete(course, built) { return 0s }
   load = @student_load()
-  load.time + load.extra_time(course, 0s)
+  load.time + load.extra_time(course, built)
+}
+
+// Returns how much of its setup a sandbox keeps if it's turned into one for `top`. Layers that the
+// two don't share are taken off.
+pub fn kept_setup(layers: Catalog, sandbox: Sandbox, top: LayerId) -> Duration {
+  min(sandbox.built, layers.shared_setup_time(sandbox.top, top))
+}
+
+fn Machine.head_start(self, base: Serial?, top: LayerId) -> Duration {
+  serial = base else return 0s
+  kept_setup(@rack.layers.value, @rack.sandboxes[serial], top)
+}
+
+// Returns the waiting sandbox that's closest to this course. Of equals, it picks the one that has
+// least to undo. It never undoes work on a wanted sandbox, which would cost a class more time than
+// it saved this student.
+fn Machine.best_base(self, course: LayerId) -> Serial? {
+  wanted = Set.of(@wanted)
+  candidates = @rack.sandboxes.filter_map((serial, sandbox) => {
+    if sandbox.owner is not none { return none }
+    kept = kept_setup(@rack.layers.value, sandbox, course)
+    if kept == 0s and sandbox.top != course { return none }
+    if kept < sandbox.built and wanted.has(serial) { return none }
+    (-kept, sandbox.built, sandbox.top != course, serial)
+  })
+
+  (_, _, _, serial) = try candidates.min()
+  serial
+}
+
+// Returns the waiting sandboxes that aren't wanted, the least built first.
+pub fn Machine.spares(self) -> List<Serial> {
+  wanted = Set.of(@wanted)
+  spares = @rack.sandboxes.keys().filter(each => @rack.is_waiting(each) and not wanted.has(each))
+  spares.sorted_by(serial => @rack.sandboxes[serial].built)
 }
 
 // Gives a student a sandbox, if there's room.
 pub fn Machine.admit(edit self, ticket: Ticket, course: LayerId, edit journal: Journal) -> Bool {
-  placed = @rack.place(Sandbox { top: course, owner: ticket }, none, []) else return false
-  journal.push(:claimed(placed.serial, ticket))
-  @queue.push(placed.serial)
+  evictable = @spares() + @wanted.reversed()
+  base = @best_base(course)
+  sandbox = Sandbox { top: course, built: @head_start(base, course), owner: ticket }
+  serial = @place(sandbox, base, evictable, edit journal) else return false
+  journal.push(:claimed(serial, ticket))
+  @queue.push(serial)
   @hand_over_ready(edit journal)
   true
+}
+
+// Adds a wanted sandbox, of which `built` is already done, if it fits once the spares give way.
+pub fn Machine.stock(edit self, top: LayerId, built: Duration, edit journal: Journal) -> Serial? {
+  serial = try @place(Sandbox { top, built }, none, @spares(), edit journal)
+  @wanted.push(serial)
+  serial
+}
+
+// Turns a waiting sandbox into a wanted one for `top`, if that fits once the spares give way.
+pub fn Machine.specialize(edit self, base: Serial, top: LayerId, edit journal: Journal) -> Bool {
+  if not @rack.is_waiting(base) { return false }
+  sandbox = Sandbox { top, built: @head_start(base, top) }
+  if @place(sandbox, base, @spares(), edit journal) is none { return false }
+  @wanted.push_unique(base)
+  journal.push(:specialized(base, top))
+  true
+}
+
+// Says which waiting sandboxes to finish, most urgent first.
+pub fn Machine.want(edit self, serials: [Serial]) {
+  @wanted = serials.filter(serial => @rack.is_waiting(serial))
+}
+
+fn Machine.place(
+  edit self,
+  sandbox: Sandbox,
+  base: Serial?,
+  evictable: [Serial],
+  edit journal: Journal,
+) -> Serial? {
+  undone = if base is some(serial) { @rack.sandboxes[serial].built - sandbox.built } else { 0s }
+  placed = try @rack.place(sandbox, base, evictable)
+  if undone > 0s { journal.push(:wasted(:undone, undone)) }
+  for gone in placed.evicted { journal.push(:wasted(:unclaimed, gone.built)) }
+  @tidy(:unclaimed, edit journal)
+  placed.serial
 }
 
 // Runs the builder for this long.
 pub fn Machine.work(edit self, time: Duration, edit journal: Journal) {
   var left = time
-  for serial in copy @queue { @work_on(serial, edit left) }
+  for serial in @queue + @wanted {
+    if left == 0s { break }
+    @work_on(serial, edit left)
+  }
+
   if left < time { journal.push(:worked(time - left)) }
   @hand_over_ready(edit journal)
 }
@@ -108,6 +189,7 @@ pub fn Machine.destroy(edit self, serial: Serial, cause: Waste, edit journal: Jo
 // Forgets the sandboxes that have left the rack, and drops the layers that only they needed.
 fn Machine.tidy(edit self, cause: Waste, edit journal: Journal) {
   @queue.retain(serial => @rack.sandboxes.has(serial))
+  @wanted.retain(serial => @rack.is_waiting(serial))
   for layer, is_needed in @rack.layers.needed_layers(@rack.tops()) {
     if is_needed or @downloads[layer] == Download {} { continue }
     Download { done, was_used } = replace(edit @downloads[layer], Download {})

@@ -15,6 +15,8 @@ fn Bench.admit(edit self, kind: Kind) -> Serial? {
   @machine.rack.sandboxes.keys().first_where(each => @machine.rack.sandboxes[each].owner == ticket)
 }
 
+fn Bench.stock(edit self, kind: Kind) -> Serial? { @machine.stock(kind.id(), 0s, edit @journal) }
+
 fn Bench.work(edit self, time: Duration) { @machine.work(time, edit @journal) }
 
 fn Bench.estimate(self, kind: Kind) -> Duration? { @machine.estimate(kind.id()) }
@@ -48,17 +50,70 @@ test "a layer goes with the last sandbox that needs it" {
   expect bench.estimate(:charts) == 6s + 3.5s
 }
 
-type Step = admit(Kind) | work(tenths: u8) | destroy(pick: u8)
+test "a student takes the waiting sandbox that's closest to the course" {
+  var bench = bench_of(2000)
+  expect bench.stock(:rust) == 0 and bench.stock(:loops) == 1 and bench.stock(:python) == 2
+  bench.work(1m)
+  expect bench.estimate(:loops) == 0s and bench.estimate(:charts) == 6.5s
+
+  expect bench.admit(:charts) == 2
+  expect bench.admit(:charts) == 3  // The other two are wanted as they are.
+  bench.machine.want([])
+  expect bench.admit(:charts) == 1 and bench.journal.has(:wasted(:undone, 500ms))
+}
+
+test "a finished sandbox is handed over at once, whoever is in the queue" {
+  var bench = bench_of(2000)
+  expect bench.stock(:loops) == 0 and bench.stock(:rust) == 1
+  bench.work(16.5s)
+  expect bench.admit(:rust) == 1 and bench.estimate(:loops) == 0s
+  expect bench.admit(:loops) == 0 and bench.journal.last() == :readied(0, Kind.loops.id())
+}
+
+test "preparation evicts only spares, but a student evicts wanted sandboxes too" {
+  var bench = bench_of(800)
+  expect bench.stock(:rust) == 0 and bench.stock(:rust) == 1
+  expect bench.stock(:loops) is none
+  bench.machine.want([])
+  expect bench.stock(:loops) == 2 and bench.machine.rack.sandboxes.keys() == [2]
+  expect bench.admit(:rust) == 3 and bench.machine.rack.sandboxes.keys() == [3]
+}
+
+test "the builder leaves spares alone, and finishes one that's specialized" {
+  var bench = bench_of(2000)
+  expect bench.stock(:python) == 0
+  bench.work(14s)
+  bench.machine.want([])
+  bench.work(1m)
+  expect bench.estimate(:loops) == 1s + 1.5s
+  expect bench.machine.specialize(0, Kind.loops.id(), edit bench.journal)
+  bench.work(2.5s)
+  expect bench.estimate(:loops) == 0s
+}
+
+type Step =
+  | admit(Kind)
+  | stock(Kind)
+  | specialize(pick: u8, Kind)
+  | want(pick: u8)
+  | work(tenths: u8)
+  | destroy(pick: u8)
+
+fn Bench.pick(self, pick: u8) -> Serial? {
+  serials = @machine.rack.sandboxes.keys()
+  if serials.is_empty() { none } else { serials[Int(pick) % serials.size] }
+}
 
 fn Bench.take_step(edit self, step: Step) {
   match step {
     :admit(kind) => _ = @admit(kind)
-    :work(tenths) => @work(100ms * Int(tenths))
-    :destroy(pick) => {
-      serials = @machine.rack.sandboxes.keys()
-      if serials.is_empty() { return }
-      @machine.destroy(serials[Int(pick) % serials.size], :abandoned, edit @journal)
+    :stock(kind) => _ = @stock(kind)
+    :specialize(pick, kind) => {
+      _ = @machine.specialize(@pick(pick) else return, kind.id(), edit @journal)
     }
+    :want(pick) => @machine.want([@pick(pick) else return])
+    :work(tenths) => @work(100ms * Int(tenths))
+    :destroy(pick) => @machine.destroy(@pick(pick) else return, :abandoned, edit @journal)
   }
 }
 
@@ -78,4 +133,22 @@ test "a student waits exactly as long as the estimate says" (steps: List<Step>, 
   }
 
   expect bench.machine.is_ready(serial)
+}
+
+test "all of the builder's time is accounted for" (steps: List<Step>) {
+  var bench = bench_of(1300)
+  for step in steps { bench.take_step(step) }
+  while bench.pick(0) is some(serial) {
+    bench.machine.destroy(serial, :crashed, edit bench.journal)
+  }
+
+  var unexplained = 0s
+  for event in bench.journal {
+    if event is :worked(time) { unexplained += time }
+    if event is :wasted(_, time) | :used_download(time) | :closed(_, time, _) {
+      unexplained -= time
+    }
+  }
+
+  expect unexplained == 0s
 }

@@ -1,0 +1,116 @@
+// The file that describes a run: the school, its timetable, and what really happens that day.
+import json { Json }
+import time
+import ./catalog { Catalog, Layer, LayerId, Megabytes }
+
+pub type HostId = Size
+
+// The limits are far above any school's, and keep the report's sums from overflowing.
+pub type Seconds = time.Seconds where 0s <= it <= 168h, "must be 0 to 604800 seconds (a week)"
+pub type Headcount = Int where 0 <= it <= 1_000_000
+type Name = Text where not it.is_blank(), "can't be blank"
+
+data LayerEntry { name: Name, on: Name?, mb: Megabytes, download_s: Seconds, setup_s: Seconds }
+data LessonEntry { course: Name, start_s: Seconds, booked: Headcount }
+
+data CrowdEntry {
+  course: Name,
+  at_s: Seconds,
+  students: Headcount,
+  spread_s: Seconds = 5s,
+  stay_s: Seconds = 10m,
+}
+
+data File {
+  sandbox_mb: Megabytes,
+  layers: List<LayerEntry>,
+  hosts: List<HostEntry>,
+  timetable: List<LessonEntry> = [],
+  arrivals: List<CrowdEntry> = [],
+}
+
+File is Json
+
+pub data HostEntry { name: Name, mb: Megabytes }
+pub data Lesson { course: LayerId, start: Duration, booked: Headcount }
+
+// Students who each press Run within `spread` of `at`, and leave `stay` after they pressed it.
+pub data Crowd {
+  course: LayerId,
+  at: Duration,
+  students: Headcount,
+  spread: Duration,
+  stay: Duration,
+}
+
+// All that the nodes are told in advance.
+pub data School { layers: Frozen<Catalog>, hosts: List<HostEntry>, timetable: List<Lesson> }
+
+pub data Scenario { school: Frozen<School>, crowds: List<Crowd> }
+
+pub data Invalid { message: Text }
+
+pub fn parse(source: [u8]) -> Scenario {
+  file = json.decode_strict<File>(source) catch e { fail Invalid { message: "{e}" } }
+  if file.hosts.is_empty() { fail Invalid { message: "there are no hosts" } }
+  check_distinct("hosts", file.hosts.map(host => host.name))
+  check_distinct("layers", file.layers.map(layer => layer.name))
+  layers = catalog_of(file)
+
+  timetable = file.timetable.map(entry => {
+    Lesson { course: find_course(layers, entry.course), start: entry.start_s, booked: entry.booked }
+  })
+
+  crowds = file.arrivals.map(entry => Crowd {
+    course: find_course(layers, entry.course),
+    at: entry.at_s,
+    students: entry.students,
+    spread: entry.spread_s,
+    stay: entry.stay_s,
+  })
+
+  school = School {
+    layers: Frozen.of(layers),
+    hosts: file.hosts,
+    timetable: timetable.sorted_by(lesson => lesson.start),
+  }
+
+  Scenario { school: Frozen.of(school), crowds }
+}
+
+fn check_distinct(kind: Str, names: [Name]) {
+  var seen = Set<Text>()
+  for name in names {
+    if not seen.add(name) {
+      fail Invalid { message: "two {kind} are named {json.quote(name)}" }
+    }
+  }
+}
+
+// A layer has to come after the one that it's on, which rules out cycles.
+fn catalog_of(file: File) -> Catalog {
+  var layers = Catalog.new(file.sandbox_mb)
+  for entry in file.layers {
+    var parent: LayerId? = none
+    if entry.on is some(name) {
+      parent = layers.find(name) else fail Invalid {
+        message: "layer {json.quote(entry.name)} is on {json.quote(name)}, which isn't listed above it",
+      }
+    }
+
+    layer = Layer {
+      name: entry.name,
+      size_mb: entry.mb,
+      download_time: entry.download_s,
+      setup_time: entry.setup_s,
+    }
+
+    layers.add(layer, parent)
+  }
+
+  layers
+}
+
+fn find_course(layers: Catalog, name: Str) -> LayerId {
+  layers.find(name) else fail Invalid { message: "the course {json.quote(name)} isn't a layer" }
+}

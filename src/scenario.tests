@@ -1,0 +1,51 @@
+const example = """
+  \{
+    "sandbox_mb": 50,
+    "layers": [
+      \{"name": "base", "mb": 400, "download_s": 8, "setup_s": 1},
+      \{"name": "loops", "on": "base", "mb": 20, "download_s": 1, "setup_s": 0.5}
+    ],
+    "hosts": [\{"name": "ash", "mb": 2000}, \{"name": "elm", "mb": 1000}],
+    "timetable": [
+      \{"course": "base", "start_s": 900, "booked": 5},
+      \{"course": "loops", "start_s": 300, "booked": 20}
+    ],
+    "arrivals": [\{"course": "loops", "at_s": 300, "students": 18}]
+  }
+  """
+
+// Returns why the example is refused once `from` is changed to `to`.
+fn refusal(from: Str, to: Str) -> Text {
+  _ = parse(example.replace(from, to)) catch e { return e.message }
+  "accepted"
+}
+
+test "names become numbers, and the timetable is sorted" {
+  Scenario { school, crowds, .. } = parse(example)
+  expect school.layers.stack(1) == [0, 1] and school.layers.setup_time(1) == 1.5s
+  expect school.timetable.map(lesson => lesson.start) == [5m, 15m]
+  expect crowds == [Crowd { course: 1, at: 5m, students: 18, spread: 5s, stay: 10m }]
+}
+
+test "a mistake in the names is refused" {
+  expect refusal(`"elm"`, `"ash"`) == `two hosts are named "ash"`
+  expect refusal(`"name": "loops"`, `"name": "base"`) == `two layers are named "base"`
+  expect refusal(`"course": "base"`, `"course": "c"`) == `the course "c" isn't a layer`
+  expect refusal(`"on": "base"`, `"on": "loops"`)
+    == `layer "loops" is on "loops", which isn't listed above it`
+  expect refusal(`{"name": "ash", "mb": 2000}, {"name": "elm", "mb": 1000}`, "")
+    == "there are no hosts"
+}
+
+test "a misspelled field or a number out of range is refused" {
+  expect refusal(`"arrivals"`, `"arivals"`).contains("arivals")
+  expect refusal(`"booked": 5`, `"booked": -5`).contains("timetable[0].booked")
+  expect refusal(`"at_s": 300`, `"at_s": 1e9`).contains("must be 0 to 604800 seconds")
+}
+
+test "a damaged file is read or refused, without a panic" (position: u16, new_byte: u8?) {
+  var source = copy example.bytes
+  at = Int(position) % source.size
+  if new_byte is some(byte) { source[at] = byte } else { source.truncate(at) }
+  _ = parse(source) catch _ { return }
+}

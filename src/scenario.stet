@@ -8,6 +8,8 @@ pub type HostId = Size
 // The limits are far above any school's, and keep the report's sums from overflowing.
 pub type Seconds = time.Seconds where 0s <= it <= 168h, "must be 0 to 604800 seconds (a week)"
 pub type Headcount = Int where 0 <= it <= 1_000_000
+pub type Percent = Int where 0 <= it <= 100
+pub type Delay = time.Seconds where 1ms <= it <= 1m, "must be 0.001 to 60 seconds"
 type Name = Text where not it.is_blank(), "can't be blank"
 
 data LayerEntry { name: Name, on: Name?, mb: Megabytes, download_s: Seconds, setup_s: Seconds }
@@ -27,11 +29,20 @@ data File {
   hosts: List<HostEntry>,
   timetable: List<LessonEntry> = [],
   arrivals: List<CrowdEntry> = [],
+  network: NetworkSettings = NetworkSettings {},
 }
 
 File is Json
 
 pub data HostEntry { name: Name, mb: Megabytes }
+
+pub data NetworkSettings {
+  max_delay_s: Delay = 100ms,
+  loss_percent: Percent = 0,
+  repeat_percent: Percent = 0,
+  faulty_until_s: Seconds? = none,  // After this, nothing is lost or repeated.
+}
+
 pub data Lesson { course: LayerId, start: Duration, booked: Headcount }
 
 // Students who each press Run within `spread` of `at`, and leave `stay` after they pressed it.
@@ -44,9 +55,14 @@ pub data Crowd {
 }
 
 // All that the nodes are told in advance.
-pub data School { layers: Frozen<Catalog>, hosts: List<HostEntry>, timetable: List<Lesson> }
+pub data School {
+  layers: Frozen<Catalog>,
+  hosts: List<HostEntry>,
+  timetable: List<Lesson>,
+  max_delay: Duration,
+}
 
-pub data Scenario { school: Frozen<School>, crowds: List<Crowd> }
+pub data Scenario { school: Frozen<School>, crowds: List<Crowd>, network: NetworkSettings }
 
 pub data Invalid { message: Text }
 
@@ -73,9 +89,10 @@ pub fn parse(source: [u8]) -> Scenario {
     layers: Frozen.of(layers),
     hosts: file.hosts,
     timetable: timetable.sorted_by(lesson => lesson.start),
+    max_delay: file.network.max_delay_s,
   }
 
-  Scenario { school: Frozen.of(school), crowds }
+  Scenario { school: Frozen.of(school), crowds, network: file.network }
 }
 
 fn check_distinct(kind: Str, names: [Name]) {

@@ -1,5 +1,7 @@
 // A small school that the tests share.
-import ./catalog { Catalog, Layer, LayerId }
+import ./catalog { Catalog, Layer, LayerId, Megabytes }
+import ./rack { Student, Ticket }
+import ./scenario { HostEntry, Lesson, School }
 
 pub table Kind | parent: LayerId? | size_mb: u16 | download_time: Duration | setup_time: Duration {
   base         | none             | 400          | 8s                      | 1s
@@ -27,3 +29,10 @@ pub fn sample_catalog() -> Frozen<Catalog> {
 
   Frozen.of(layers)
 }
+
+pub fn sample_school(capacities: [Megabytes], timetable: [Lesson] = []) -> Frozen<School> {
+  hosts = List.filled_by(capacities.size, id => HostEntry { name: "h{id}", mb: capacities[id] })
+  Frozen.of(School { layers: sample_catalog(), hosts, timetable, max_delay: 100ms })
+}
+
+pub fn ticket_of(number: Size) -> Ticket { Ticket { number, student: Student(number) } }

@@ -1,0 +1,202 @@
+// The rules of the front desk, which sends each student to a host and tracks their claim.
+import ./catalog { LayerId }
+import ./journal { Journal }
+import ./machine { Machine }
+import ./messages { Boot, Bulletin, Claim, Letter, Message, Report }
+import ./rack { Serial, Student, Ticket }
+import ./scenario { HostId, School }
+
+pub data Request { student: Student, course: LayerId }
+pub data SandboxId { host: HostId, boot: Boot, serial: Serial }
+
+pub type DeskEvent =
+  | sent(request: Request, host: HostId, estimate: Duration)
+  | started(request: Request, sandbox: SandboxId)
+
+pub data DeskOutbox { letters: List<Letter> = [], events: List<DeskEvent> = [] }
+
+type Stage = unanswered(sent_at: Duration) | preparing | running
+
+data Attempt { claim: Claim, stage: Stage }
+
+// What the desk knows of one host.
+data Link {
+  report: Frozen<Report>? = none,           // The newest that has arrived.
+  attempts: Map<Student, Attempt> = Map(),  // The open tickets, oldest first.
+
+  // The reported machine, with the unanswered claims added. Without those, a whole class would be
+  // sent after the same sandbox. It's none while the host is given up for dead.
+  expected: Machine? = none,
+}
+
+pub type Desk {
+  school: Frozen<School>,
+  links: List<Link>,          // By host.
+  queue: List<Request> = [],  // Students who have no open ticket.
+  next_ticket: Size = 0,
+}
+
+pub fn Desk.new(take school: Frozen<School>) -> Desk {
+  links = List.filled(school.hosts.size, Link {})
+  Desk { school, links }
+}
+
+// Students are numbered in the order that they arrive.
+pub fn Desk.arrive(edit self, request: Request) { @queue.push(request) }
+
+pub fn Desk.leave(edit self, students: Set<Student>) {
+  if students.is_empty() { return }
+  @queue.retain(request => not students.has(request.student))
+  for edit link in @links {
+    link.attempts.retain((student, _) => not students.has(student))
+  }
+}
+
+pub fn Desk.step(edit self, now: Duration, inbox: [Letter]) -> DeskOutbox {
+  var out = DeskOutbox {}
+  for letter in inbox {
+    :host(host) = letter.from else panic("only hosts write to the desk")
+    match letter.message {
+      :report(report) => @on_report(report, edit out)
+      :refusal(ticket) => @on_refusal(host, ticket)
+      else => panic("that message is for a host")
+    }
+  }
+
+  @dispatch(now, edit out)
+  if messages.is_heartbeat(now) { @publish(now, edit out) }
+  out
+}
+
+fn Attempt.request(self) -> Request {
+  Request { student: @claim.ticket.student, course: @claim.course }
+}
+
+fn Desk.on_report(edit self, report: Frozen<Report>, edit out: DeskOutbox) {
+  if @links[report.host].report is some(known) and known.sent_at >= report.sent_at { return }
+  edit link = @links[report.host]
+  for serial, sandbox in report.machine.rack.sandboxes {
+    ticket = sandbox.owner else continue
+    edit attempt = link.attempts.get(ticket.student) else continue
+    if attempt.claim.ticket != ticket or attempt.stage is :running { continue }
+    if report.machine.is_ready(serial) {
+      attempt.stage = :running
+      id = SandboxId { host: report.host, boot: report.boot, serial }
+      out.events.push(:started(attempt.request(), id))
+    } else {
+      attempt.stage = :preparing
+    }
+  }
+
+  link.report = report
+  link.expected = report.machine
+  for claim in link.unanswered_claims() { link.expect_claim(claim) }
+}
+
+fn Link.unanswered_claims(self) -> List<Claim> {
+  @attempts.filter_map((_, attempt) => if attempt.stage is :unanswered(_) {
+    attempt.claim
+  } else {
+    none
+  })
+}
+
+// If the claim no longer fits, the host's own refusal is on its way.
+fn Link.expect_claim(edit self, claim: Claim) {
+  var unread = Journal()
+  if edit @expected is some(machine) { _ = machine.admit(claim.ticket, claim.course, edit unread) }
+}
+
+fn Desk.on_refusal(edit self, host: HostId, ticket: Ticket) {
+  attempt = @links[host].attempts.get(ticket.student) else return
+
+  // A claim that was sent twice may have been refused once and then accepted.
+  if attempt.claim.ticket != ticket or attempt.stage is not :unanswered(_) { return }
+  @queue.push(attempt.request())
+  @links[host].attempts.retain((student, _) => student != ticket.student)
+}
+
+fn Link.has_room(self, course: LayerId) -> Bool {
+  @expected is some(machine) and machine.rack.has_room(course)
+}
+
+fn Link.estimate(self, course: LayerId) -> Duration? {
+  machine = try @expected
+  machine.estimate(course)
+}
+
+data Choice { host: HostId, estimate: Duration }
+
+// Returns the host with room that has the shortest estimate, and the first one if there's a tie.
+fn choose_host(links: [Link], course: LayerId) -> Choice? {
+  claim (result is not none) == links.any(link => link.has_room(course))
+  claim if result is some(choice) {
+    choice.host < links.size
+      and links[choice.host].has_room(course)
+      and links[choice.host].estimate(course) == choice.estimate
+  }
+
+  claim if result is some(choice) {
+    every link in links {
+      if link.estimate(course) is some(estimate) { choice.estimate <= estimate }
+    }
+  }
+
+  var best: Choice? = none
+  for host, link in links {
+    estimate = link.estimate(course) else continue
+    if best is some(choice) and choice.estimate <= estimate { continue }
+    best = Choice { host, estimate }
+  }
+
+  best
+}
+
+// Sends students on in the order that they arrived. One who fits nowhere doesn't hold up the rest.
+fn Desk.dispatch(edit self, now: Duration, edit out: DeskOutbox) {
+  var full_courses = Set<LayerId>()
+  for request in @queue.take().sorted_by(request => request.student) {
+    if not full_courses.has(request.course)
+        and choose_host(@links, request.course) is some(choice) {
+      @open_ticket(now, request, choice, edit out)
+    } else {
+      full_courses.add(request.course)
+      @queue.push(request)
+    }
+  }
+}
+
+fn Desk.open_ticket(
+  edit self,
+  now: Duration,
+  request: Request,
+  choice: Choice,
+  edit out: DeskOutbox,
+) {
+  edit link = @links[choice.host]
+  claim = Claim {
+    ticket: Ticket { number: @next_ticket, student: request.student },
+    course: request.course,
+    boot: link.report?.boot else panic("a host that has an estimate has reported"),
+  }
+
+  @next_ticket += 1
+  link.attempts[request.student] = Attempt { claim, stage: :unanswered(now) }
+  link.expect_claim(claim)
+  out.events.push(:sent(request, choice.host, choice.estimate))
+  out.send(choice.host, :claim(claim))
+}
+
+fn Desk.publish(self, now: Duration, edit out: DeskOutbox) {
+  var open_tickets = Set<Ticket>()
+  for link in @links {
+    for _, attempt in link.attempts { open_tickets.add(attempt.claim.ticket) }
+  }
+
+  bulletin = Frozen.of(Bulletin { sent_at: now, next_ticket: @next_ticket, open_tickets })
+  for host in 0..@links.size { out.send(host, :bulletin(bulletin)) }
+}
+
+fn DeskOutbox.send(edit self, host: HostId, take message: Message) {
+  @letters.push(Letter { from: :desk, to: :host(host), message })
+}

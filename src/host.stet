@@ -31,7 +31,10 @@ pub fn Host.step(edit self, now: Duration, inbox: [Message]) -> Outbox {
     }
   }
 
-  has_news = inbox.any(each => each is :claim(_)) or out.journal.any(each => each is :readied(_, _))
+  // A student may be waiting for an answer, for a sandbox to be ready, or for room.
+  has_news = inbox.any(message => message is :claim(_))
+    or out.journal.any(event => event is :readied(_, _) | :closed(_, _, _))
+
   if has_news or is_heartbeat(now) {
     report = Report { host: @id, boot: @boot, sent_at: now, machine: @machine }
     @send(:desk, :report(Frozen.of(report)), edit out)
@@ -67,8 +70,12 @@ fn Host.on_bulletin(edit self, bulletin: Frozen<Bulletin>, edit out: Outbox) {
 }
 
 // Ends the host, and returns the account of what it was holding.
-pub fn Host.shut_down(take self, cause: Waste) -> Journal {
+pub fn Host.shut_down(take self, is_crash: Bool) -> Journal {
   var journal = Journal()
-  for serial in @machine.rack.sandboxes.keys() { @machine.destroy(serial, cause, edit journal) }
+  for serial in @machine.rack.sandboxes.keys() {
+    idle_cause: Waste = if @machine.rack.is_waiting(serial) { :unclaimed } else { :abandoned }
+    @machine.destroy(serial, if is_crash { :crashed } else { idle_cause }, edit journal)
+  }
+
   journal
 }

@@ -1,7 +1,7 @@
 // A small school that the tests share.
 import ./catalog { Catalog, Layer, LayerId, Megabytes }
 import ./rack { Student, Ticket }
-import ./scenario { HostEntry, Lesson, School }
+import ./scenario { Crowd, Headcount, HostEntry, Lesson, NetworkSettings, Scenario, School }
 
 pub table Kind | parent: LayerId? | size_mb: u16 | download_time: Duration | setup_time: Duration {
   base         | none             | 400          | 8s                      | 1s
@@ -36,3 +36,11 @@ pub fn sample_school(capacities: [Megabytes], timetable: [Lesson] = []) -> Froze
 }
 
 pub fn ticket_of(number: Size) -> Ticket { Ticket { number, student: Student(number) } }
+
+pub fn crowd_of(kind: Kind, at: Duration, students: Headcount, stay: Duration = 2m) -> Crowd {
+  Crowd { course: kind.id(), at, students, spread: 0s, stay }
+}
+
+pub fn scenario_of(take school: Frozen<School>, crowds: [Crowd]) -> Scenario {
+  Scenario { school, crowds: copy crowds, network: NetworkSettings {} }
+}

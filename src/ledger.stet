@@ -1,0 +1,115 @@
+// Watches a run from outside, and adds up its waits, its preparation and its memory.
+import ./catalog { LayerId }
+import ./desk { DeskEvent, SandboxId }
+import ./journal { Event, Waste }
+import ./messages { Boot }
+import ./rack { Student }
+import ./scenario { HostId, Scenario }
+import ./simulation { Entry, Simulation }
+
+// A student who left before starting has no wait.
+pub data Visit { course: LayerId, arrived: Duration, wait: Duration? = none }
+
+pub data Memory { peak_mb: Int = 0, total_mb: i128 = 0 }  // The total is over all ticks.
+
+pub data Outcome {
+  visits: Map<Student, Visit> = Map(),
+  lost_claims: Int = 0,
+  worked: Duration = 0s,
+  used: Duration = 0s,
+  wasted: Map<Waste, Duration> = Map(),
+  ticks: Int = 0,
+  memory: Memory = Memory {},  // Of all hosts together.
+  host_memory: List<Memory>,
+}
+
+type Ledger {
+  outcome: Outcome,
+  entered: Set<SandboxId> = Set(),
+
+  // These are settled at the end, since news of a sandbox may reach the desk after it's gone.
+  closed: List<(SandboxId, Duration, Waste)> = [],
+}
+
+// Runs a scenario to its end.
+pub fn run(scenario: Scenario, seed: Int) -> Outcome {
+  var simulation = Simulation.new(scenario, seed)
+  host_memory = List.filled(scenario.school.hosts.size, Memory {})
+  var ledger = Ledger { outcome: Outcome { host_memory } }
+  while not simulation.is_over() {
+    now = simulation.now
+    for entry in simulation.step() { ledger.record(now, entry) }
+    ledger.measure(simulation.hosts.map(host => host.machine.rack.used_mb()))
+  }
+
+  end = simulation.now
+  ledger.outcome.lost_claims = simulation.network.lost_claims
+  for entry in simulation.finish() { ledger.record(end, entry) }
+  ledger.settle()
+}
+
+fn Ledger.record(edit self, now: Duration, entry: Entry) {
+  match entry {
+    :arrived(request) => @outcome.visits[request.student] = Visit {
+      course: request.course,
+      arrived: now,
+    }
+    :left(_) => {}
+    :at_desk(event) => @record_desk(now, event)
+    :at_host(host, boot, event) => @record_host(host, boot, event)
+  }
+}
+
+fn Ledger.record_desk(edit self, now: Duration, event: DeskEvent) {
+  match event {
+    :sent(_, _, _) => {}
+    :started(request, sandbox) => {
+      @entered.add(sandbox)
+      edit visit = @outcome.visits[request.student]
+      visit.wait = now - visit.arrived
+    }
+  }
+}
+
+fn Ledger.record_host(edit self, host: HostId, boot: Boot, event: Event) {
+  match event {
+    :worked(time) => @outcome.worked += time
+    :used_download(time) => @outcome.used += time
+    :wasted(cause, time) => @outcome.waste(cause, time)
+    :closed(serial, built, cause) => @closed.push((SandboxId { host, boot, serial }, built, cause))
+    :specialized(_, _) | :claimed(_, _) | :readied(_, _) => {}
+  }
+}
+
+fn Outcome.waste(edit self, cause: Waste, time: Duration) {
+  @wasted.get_or_insert(cause, 0s) += time
+}
+
+pub fn Outcome.total_waste(self) -> Duration {
+  var total = 0s
+  for _, time in @wasted { total += time }
+  total
+}
+
+fn Ledger.measure(edit self, used_mb: [Int]) {
+  @outcome.ticks += 1
+  @outcome.memory.add(used_mb.sum())
+  for host, edit memory in @outcome.host_memory { memory.add(used_mb[host]) }
+}
+
+fn Memory.add(edit self, used_mb: Int) {
+  @peak_mb = max(@peak_mb, used_mb)
+  @total_mb += used_mb
+}
+
+fn Ledger.settle(take self) -> Outcome {
+  for (sandbox, built, cause) in @closed {
+    if @entered.has(sandbox) { @outcome.used += built } else { @outcome.waste(cause, built) }
+  }
+
+  if @outcome.worked != @outcome.used + @outcome.total_waste() {
+    panic("the ledger doesn't balance")
+  }
+
+  @outcome
+}

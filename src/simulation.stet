@@ -1,0 +1,113 @@
+// Runs the desk and the hosts on a simulated network, a tick at a time, and says what happens.
+import random
+import ./catalog { LayerId }
+import ./desk { Desk, DeskEvent, Request }
+import ./host { Host }
+import ./journal { Event, Journal }
+import ./messages { Boot, Letter, Message, tick }
+import ./network { Network }
+import ./rack { Student }
+import ./scenario { Crowd, HostId, Scenario }
+
+pub type Entry =
+  | arrived(Request)
+  | left(Student)
+  | at_desk(DeskEvent)
+  | at_host(host: HostId, boot: Boot, event: Event)
+
+data Visit { course: LayerId, arrives: Duration, leaves: Duration }
+
+pub type Simulation {
+  pub readonly now: Duration = 0s,
+  pub readonly hosts: List<Host>,
+  pub readonly network: Network,
+  desk: Desk,
+  arrivals: Map<Duration, List<Request>>,  // By tick.
+  departures: Map<Duration, Set<Student>>,
+  end: Duration,
+}
+
+pub fn Simulation.new(scenario: Scenario, seed: Int) -> Simulation {
+  var arrivals = Map<Duration, List<Request>>(), departures = Map<Duration, Set<Student>>()
+  for number, visit in draw_visits(scenario.crowds, seed) {
+    student = Student(number)
+    arrivals.get_or_insert(visit.arrives, []).push(Request { student, course: visit.course })
+    departures.get_or_insert(visit.leaves, Set()).add(student)
+  }
+
+  school = scenario.school
+  last_departure = departures.keys().max() else 0s
+  Simulation {
+    hosts: List.filled_by(school.hosts.size, id => Host.new(school, id, 0)),
+    network: Network.new(scenario.network, random.stream(seed, 1)),
+    desk: Desk.new(school),
+    arrivals,
+    departures,
+    end: last_departure + messages.silence_limit(school.value),
+  }
+}
+
+// This has its own random stream, so that the same students come whatever the nodes do.
+fn draw_visits(crowds: [Crowd], seed: Int) -> List<Visit> {
+  var rng = random.stream(seed, 0), visits = List<Visit>()
+  for crowd in crowds {
+    for _ in 0..crowd.students {
+      arrives = (crowd.at + rng.between(0, crowd.spread.micros()) * 1us).round_up(tick)
+      leaves = (arrives + crowd.stay).round_up(tick)
+      visits.push(Visit { course: crowd.course, arrives, leaves })
+    }
+  }
+
+  visits.sorted_by(visit => visit.arrives)
+}
+
+pub fn Simulation.is_over(self) -> Bool { @now > @end }
+
+// Runs the tick at `now`, and moves on to the next.
+pub fn Simulation.step(edit self) -> List<Entry> {
+  var entries = List<Entry>()
+  @move_students(edit entries)
+
+  var for_desk = List<Letter>(), for_host = List.filled(@hosts.size, List<Message>())
+  for letter in take @network.deliver(@now) {
+    if letter.to is :host(id) { for_host[id].push(letter.message) } else { for_desk.push(letter) }
+  }
+
+  from_desk = @desk.step(@now, for_desk)
+  for event in from_desk.events { entries.push(:at_desk(event)) }
+  for letter in from_desk.letters { @network.send(@now, letter) }
+
+  for id, edit host in @hosts {
+    out = host.step(@now, for_host[id])
+    record(id, host.boot, out.journal, edit entries)
+    for letter in out.letters { @network.send(@now, letter) }
+  }
+
+  @now += tick
+  entries
+}
+
+fn Simulation.move_students(edit self, edit entries: List<Entry>) {
+  for request in @arrivals.swap_remove(@now) else [] {
+    @desk.arrive(request)
+    entries.push(:arrived(request))
+  }
+
+  leaving = @departures.swap_remove(@now) else return
+  @desk.leave(leaving)
+  for student in leaving { entries.push(:left(student)) }
+}
+
+fn record(id: HostId, boot: Boot, journal: Journal, edit entries: List<Entry>) {
+  for event in journal { entries.push(:at_host(id, boot, event)) }
+}
+
+// Shuts the hosts down, so that what they still hold is accounted for.
+pub fn Simulation.finish(take self) -> List<Entry> {
+  var entries = List<Entry>()
+  for id, host in @hosts {
+    record(id, host.boot, host.shut_down(is_crash: false), edit entries)
+  }
+
+  entries
+}

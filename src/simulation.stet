@@ -105,7 +105,7 @@ fn record(id: HostId, boot: Boot, journal: Journal, edit entries: List<Entry>) {
 // Shuts the hosts down, so that what they still hold is accounted for.
 pub fn Simulation.finish(take self) -> List<Entry> {
   var entries = List<Entry>()
-  for id, host in @hosts {
+  for id, host in take @hosts {
     record(id, host.boot, host.shut_down(is_crash: false), edit entries)
   }
 

@@ -12,6 +12,8 @@ pub data SandboxId { host: HostId, boot: Boot, serial: Serial }
 pub type DeskEvent =
   | sent(request: Request, host: HostId, estimate: Duration)
   | started(request: Request, sandbox: SandboxId)
+  | interrupted(student: Student, since: Duration)  // The host was last known to be up at `since`.
+  | gave_up_on(host: HostId)
 
 pub data DeskOutbox { letters: List<Letter> = [], events: List<DeskEvent> = [] }
 
@@ -21,7 +23,8 @@ data Attempt { claim: Claim, stage: Stage }
 
 // What the desk knows of one host.
 data Link {
-  report: Frozen<Report>? = none,           // The newest that has arrived.
+  report: Frozen<Report>? = none,  // The newest that has arrived.
+  heard_at: Duration = 0s,
   attempts: Map<Student, Attempt> = Map(),  // The open tickets, oldest first.
 
   // The reported machine, with the unanswered claims added. Without those, a whole class would be
@@ -57,10 +60,18 @@ pub fn Desk.step(edit self, now: Duration, inbox: [Letter]) -> DeskOutbox {
   for letter in inbox {
     :host(host) = letter.from else panic("only hosts write to the desk")
     match letter.message {
-      :report(report) => @on_report(report, edit out)
+      :report(report) => @on_report(now, report, edit out)
       :refusal(ticket) => @on_refusal(host, ticket)
       else => panic("that message is for a host")
     }
+  }
+
+  for host in 0..@links.size {
+    if now - @links[host].heard_at > messages.silence_limit(@school.value) {
+      @give_up_on(host, edit out)
+    }
+
+    @repeat_claims(now, host, edit out)
   }
 
   @dispatch(now, edit out)
@@ -72,8 +83,12 @@ fn Attempt.request(self) -> Request {
   Request { student: @claim.ticket.student, course: @claim.course }
 }
 
-fn Desk.on_report(edit self, report: Frozen<Report>, edit out: DeskOutbox) {
-  if @links[report.host].report is some(known) and known.sent_at >= report.sent_at { return }
+fn Desk.on_report(edit self, now: Duration, report: Frozen<Report>, edit out: DeskOutbox) {
+  if @links[report.host].report is some(known) {
+    if known.sent_at >= report.sent_at { return }
+    if known.boot != report.boot { @give_up_on(report.host, edit out) }
+  }
+
   edit link = @links[report.host]
   for serial, sandbox in report.machine.rack.sandboxes {
     ticket = sandbox.owner else continue
@@ -89,6 +104,7 @@ fn Desk.on_report(edit self, report: Frozen<Report>, edit out: DeskOutbox) {
   }
 
   link.report = report
+  link.heard_at = now
   link.expected = report.machine
   for claim in link.unanswered_claims() { link.expect_claim(claim) }
 }
@@ -114,6 +130,31 @@ fn Desk.on_refusal(edit self, host: HostId, ticket: Ticket) {
   if attempt.claim.ticket != ticket or attempt.stage is not :unanswered(_) { return }
   @queue.push(attempt.request())
   @links[host].attempts.retain((student, _) => student != ticket.student)
+}
+
+// Closes a host's tickets and queues their students again. If the host is only out of reach, a
+// later bulletin tells it to destroy their sandboxes.
+fn Desk.give_up_on(edit self, host: HostId, edit out: DeskOutbox) {
+  edit link = @links[host]
+  if link.expected.take() is none { return }
+  last_up = link.report?.sent_at else panic("a host that was expected has reported")
+  out.events.push(:gave_up_on(host))
+  for student, attempt in link.attempts {
+    if attempt.stage is :running { out.events.push(:interrupted(student, last_up)) }
+    @queue.push(attempt.request())
+  }
+
+  link.attempts.clear()
+}
+
+// The same ticket goes to the same host, in case it was only the answer that got lost.
+fn Desk.repeat_claims(edit self, now: Duration, host: HostId, edit out: DeskOutbox) {
+  for _, edit attempt in @links[host].attempts {
+    :unanswered(sent_at) = attempt.stage else continue
+    if now - sent_at < messages.round_trip(@school.value) { continue }
+    attempt.stage = :unanswered(now)
+    out.send(host, :claim(attempt.claim))
+  }
 }
 
 fn Link.has_room(self, course: LayerId) -> Bool {

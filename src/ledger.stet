@@ -15,6 +15,8 @@ pub data Memory { peak_mb: Int = 0, total_mb: i128 = 0 }  // The total is over a
 pub data Outcome {
   visits: Map<Student, Visit> = Map(),
   lost_claims: Int = 0,
+  interruptions: Int = 0,
+  restart_waits: List<Duration> = [],
   worked: Duration = 0s,
   used: Duration = 0s,
   wasted: Map<Waste, Duration> = Map(),
@@ -25,6 +27,7 @@ pub data Outcome {
 
 type Ledger {
   outcome: Outcome,
+  interrupted_since: Map<Student, Duration> = Map(),
   entered: Set<SandboxId> = Set(),
 
   // These are settled at the end, since news of a sandbox may reach the desk after it's gone.
@@ -54,7 +57,7 @@ fn Ledger.record(edit self, now: Duration, entry: Entry) {
       course: request.course,
       arrived: now,
     }
-    :left(_) => {}
+    :left(_) | :crashed(_) => {}
     :at_desk(event) => @record_desk(now, event)
     :at_host(host, boot, event) => @record_host(host, boot, event)
   }
@@ -62,11 +65,19 @@ fn Ledger.record(edit self, now: Duration, entry: Entry) {
 
 fn Ledger.record_desk(edit self, now: Duration, event: DeskEvent) {
   match event {
-    :sent(_, _, _) => {}
+    :sent(_, _, _) | :gave_up_on(_) => {}
+    :interrupted(student, since) => {
+      @outcome.interruptions += 1
+      @interrupted_since[student] = since
+    }
     :started(request, sandbox) => {
       @entered.add(sandbox)
-      edit visit = @outcome.visits[request.student]
-      visit.wait = now - visit.arrived
+      if @interrupted_since.swap_remove(request.student) is some(since) {
+        @outcome.restart_waits.push(now - since)
+      } else {
+        edit visit = @outcome.visits[request.student]
+        visit.wait = now - visit.arrived
+      }
     }
   }
 }

@@ -1,4 +1,5 @@
 // Whole runs, small enough to work out by hand. A claim and its answer take 200 ms between them.
+import ./scenario { NetworkSettings, Outage, OutageKind }
 import ./samples { Kind, crowd_of, sample_school, scenario_of }
 
 fn Outcome.waits(self) -> List<Duration> { @visits.filter_map((_, visit) => visit.wait) }
@@ -33,4 +34,51 @@ test "work for a student who gives up is wasted" {
 test "a course that fits on no host never starts" {
   outcome = run(scenario_of(sample_school([600]), [crowd_of(:loops, 1s, 2)]), 1)
   expect outcome.visits.size == 2 and outcome.waits().is_empty() and outcome.worked == 0s
+}
+
+fn run_with_outage(kind: OutageKind, from: Duration, until: Duration) -> Outcome {
+  outage = Outage { host: 0, kind, from, until }
+  run(scenario_of(sample_school([2000, 2000]), [crowd_of(:loops, 10s, 1)], [outage]), 1)
+}
+
+test "a lost claim is sent again" {
+  var day = scenario_of(sample_school([2000, 2000]), [crowd_of(:loops, 10s, 1)])
+  day.outages = [Outage { host: 0, kind: :cut_off, from: 10s, until: 10.5s }]
+  outcome = run(day, 1)
+  expect outcome.lost_claims == 2 and outcome.waits() == [400ms + 16.7s]
+  expect outcome.total_waste() == 0s
+}
+
+// The last report arrives at 14.1 s, and the desk gives up on the host 5.2 s later.
+test "a student whose host crashes during preparation is sent to another" {
+  outcome = run_with_outage(:crash, 15s, 1h)
+  expect outcome.waits() == [9.3s + 16.7s] and outcome.interruptions == 0
+  expect outcome.wasted.get(:crashed) == 4.8s
+}
+
+test "a student whose host crashes during the lesson restarts" {
+  outcome = run_with_outage(:crash, 60s, 1h)
+  expect outcome.waits() == [16.7s] and outcome.restart_waits == [5.3s + 16.7s]
+  expect outcome.total_waste() == 0s
+}
+
+test "a crash is noticed even if the host is back at once" {
+  expect run_with_outage(:crash, 60s, 60s).restart_waits == [1.1s + 16.7s]
+}
+
+test "a sandbox that was finished out of reach is destroyed, and not handed out" {
+  outcome = run_with_outage(:cut_off, 15s, 40s)
+  expect outcome.waits() == [9.3s + 16.7s] and outcome.interruptions == 0
+  expect outcome.wasted.get(:abandoned) == 3.5s
+}
+
+test "a short silence interrupts nobody" {
+  expect run_with_outage(:cut_off, 60s, 63s).interruptions == 0
+}
+
+test "repeated messages change nothing" {
+  var day = scenario_of(sample_school([2000]), [crowd_of(:loops, 10s, 3)])
+  day.network = NetworkSettings { repeat_percent: 100 }
+  outcome = run(day, 1)
+  expect outcome.waits().sorted() == [16.7s, 20.2s, 23.7s] and outcome.total_waste() == 0s
 }

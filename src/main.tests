@@ -15,6 +15,8 @@ const cold_report = """
     pressed Run                 4
     started                     4
     gave up                     0
+    interruptions               0
+    restarts                    0
     lost claims                 0
 
   Startup wait (s)           cold
@@ -23,6 +25,7 @@ const cold_report = """
     longest                  20.2
     mean                     18.4
     mean for loops           18.4
+    mean to restart             -
 
   Preparation (s)            cold
     done                     40.0

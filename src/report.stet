@@ -24,6 +24,8 @@ pub fn render(school: School, columns: [Column]) -> Text {
   table.row("pressed Run", run => run.visits.size.with_commas())
   table.row("started", run => waits(run, none).size.with_commas())
   table.row("gave up", run => run.visits.count((_, visit) => visit.wait is none).with_commas())
+  table.row("interruptions", run => run.interruptions.with_commas())
+  table.row("restarts", run => run.restart_waits.size.with_commas())
   table.row("lost claims", run => run.lost_claims.with_commas())
 
   table.section("Startup wait (s)")
@@ -36,6 +38,8 @@ pub fn render(school: School, columns: [Column]) -> Text {
       table.row("mean for {layer.name}", run => mean(waits(run, course)))
     }
   }
+
+  table.row("mean to restart", run => mean(run.restart_waits))
 
   table.section("Preparation (s)")
   table.row("done", run => seconds(run.worked))

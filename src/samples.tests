@@ -1,7 +1,7 @@
 // A small school that the tests share.
 import ./catalog { Catalog, Layer, LayerId, Megabytes }
 import ./rack { Student, Ticket }
-import ./scenario { Crowd, Headcount, HostEntry, Lesson, NetworkSettings, Scenario, School }
+import ./scenario { Crowd, Headcount, HostEntry, Lesson, NetworkSettings, Outage, Scenario, School }
 
 pub table Kind | parent: LayerId? | size_mb: u16 | download_time: Duration | setup_time: Duration {
   base         | none             | 400          | 8s                      | 1s
@@ -41,6 +41,10 @@ pub fn crowd_of(kind: Kind, at: Duration, students: Headcount, stay: Duration = 
   Crowd { course: kind.id(), at, students, spread: 0s, stay }
 }
 
-pub fn scenario_of(take school: Frozen<School>, crowds: [Crowd]) -> Scenario {
-  Scenario { school, crowds: copy crowds, network: NetworkSettings {} }
+pub fn scenario_of(
+  take school: Frozen<School>,
+  crowds: [Crowd],
+  outages: [Outage] = [],
+) -> Scenario {
+  Scenario { school, crowds: copy crowds, outages: copy outages, network: NetworkSettings {} }
 }

@@ -23,12 +23,15 @@ data CrowdEntry {
   stay_s: Seconds = 10m,
 }
 
+data OutageEntry { host: Name, kind: OutageKind, at_s: Seconds, for_s: Seconds }
+
 data File {
   sandbox_mb: Megabytes,
   layers: List<LayerEntry>,
   hosts: List<HostEntry>,
   timetable: List<LessonEntry> = [],
   arrivals: List<CrowdEntry> = [],
+  outages: List<OutageEntry> = [],
   network: NetworkSettings = NetworkSettings {},
 }
 
@@ -54,6 +57,12 @@ pub data Crowd {
   stay: Duration,
 }
 
+// A host that crashes loses all that it holds. One that's cut off keeps running, unheard.
+pub type OutageKind = crash | cut_off
+pub data Outage { host: HostId, kind: OutageKind, from: Duration, until: Duration }
+
+pub fn Outage.covers(self, now: Duration) -> Bool { @from <= now < @until }
+
 // All that the nodes are told in advance.
 pub data School {
   layers: Frozen<Catalog>,
@@ -62,7 +71,12 @@ pub data School {
   max_delay: Duration,
 }
 
-pub data Scenario { school: Frozen<School>, crowds: List<Crowd>, network: NetworkSettings }
+pub data Scenario {
+  school: Frozen<School>,
+  crowds: List<Crowd>,
+  outages: List<Outage>,
+  network: NetworkSettings,
+}
 
 pub data Invalid { message: Text }
 
@@ -85,6 +99,13 @@ pub fn parse(source: [u8]) -> Scenario {
     stay: entry.stay_s,
   })
 
+  outages = file.outages.map(entry => Outage {
+    host: find_host(file.hosts, entry.host),
+    kind: entry.kind,
+    from: entry.at_s,
+    until: entry.at_s + entry.for_s,
+  })
+
   school = School {
     layers: Frozen.of(layers),
     hosts: file.hosts,
@@ -92,7 +113,7 @@ pub fn parse(source: [u8]) -> Scenario {
     max_delay: file.network.max_delay_s,
   }
 
-  Scenario { school: Frozen.of(school), crowds, network: file.network }
+  Scenario { school: Frozen.of(school), crowds, outages, network: file.network }
 }
 
 fn check_distinct(kind: Str, names: [Name]) {
@@ -130,4 +151,9 @@ fn catalog_of(file: File) -> Catalog {
 
 fn find_course(layers: Catalog, name: Str) -> LayerId {
   layers.find(name) else fail Invalid { message: "the course {json.quote(name)} isn't a layer" }
+}
+
+fn find_host(hosts: [HostEntry], name: Str) -> HostId {
+  hosts.find_where(host => host.name == name)
+    else fail Invalid { message: "there's no host {json.quote(name)}" }
 }

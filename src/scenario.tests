@@ -10,7 +10,9 @@ const example = """
       \{"course": "base", "start_s": 900, "booked": 5},
       \{"course": "loops", "start_s": 300, "booked": 20}
     ],
-    "arrivals": [\{"course": "loops", "at_s": 300, "students": 18}]
+    "arrivals": [\{"course": "loops", "at_s": 300, "students": 18}],
+    "outages": [\{"host": "elm", "kind": "cut_off", "at_s": 310, "for_s": 20}],
+    "network": \{"loss_percent": 5, "max_delay_s": 0.3}
   }
   """
 
@@ -21,14 +23,16 @@ fn refusal(from: Str, to: Str) -> Text {
 }
 
 test "names become numbers, and the timetable is sorted" {
-  Scenario { school, crowds, .. } = parse(example)
+  Scenario { school, crowds, outages, .. } = parse(example)
   expect school.layers.stack(1) == [0, 1] and school.layers.setup_time(1) == 1.5s
   expect school.timetable.map(lesson => lesson.start) == [5m, 15m]
   expect crowds == [Crowd { course: 1, at: 5m, students: 18, spread: 5s, stay: 10m }]
+  expect outages == [Outage { host: 1, kind: :cut_off, from: 310s, until: 330s }]
 }
 
 test "a mistake in the names is refused" {
   expect refusal(`"elm"`, `"ash"`) == `two hosts are named "ash"`
+  expect refusal(`"host": "elm"`, `"host": "oak"`) == `there's no host "oak"`
   expect refusal(`"name": "loops"`, `"name": "base"`) == `two layers are named "base"`
   expect refusal(`"course": "base"`, `"course": "c"`) == `the course "c" isn't a layer`
   expect refusal(`"on": "base"`, `"on": "loops"`)

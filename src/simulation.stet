@@ -4,14 +4,15 @@ import ./catalog { LayerId }
 import ./desk { Desk, DeskEvent, Request }
 import ./host { Host }
 import ./journal { Event, Journal }
-import ./messages { Boot, Letter, Message, tick }
+import ./messages { Boot, Letter, Message, Node, tick }
 import ./network { Network }
 import ./rack { Student }
-import ./scenario { Crowd, HostId, Scenario }
+import ./scenario { Crowd, HostId, Outage, Scenario, School }
 
 pub type Entry =
   | arrived(Request)
   | left(Student)
+  | crashed(HostId)
   | at_desk(DeskEvent)
   | at_host(host: HostId, boot: Boot, event: Event)
 
@@ -21,6 +22,8 @@ pub type Simulation {
   pub readonly now: Duration = 0s,
   pub readonly hosts: List<Host>,
   pub readonly network: Network,
+  school: Frozen<School>,
+  outages: List<Outage>,
   desk: Desk,
   arrivals: Map<Duration, List<Request>>,  // By tick.
   departures: Map<Duration, Set<Student>>,
@@ -40,6 +43,8 @@ pub fn Simulation.new(scenario: Scenario, seed: Int) -> Simulation {
   Simulation {
     hosts: List.filled_by(school.hosts.size, id => Host.new(school, id, 0)),
     network: Network.new(scenario.network, random.stream(seed, 1)),
+    school,
+    outages: scenario.outages,
     desk: Desk.new(school),
     arrivals,
     departures,
@@ -67,6 +72,10 @@ pub fn Simulation.is_over(self) -> Bool { @now > @end }
 pub fn Simulation.step(edit self) -> List<Entry> {
   var entries = List<Entry>()
   @move_students(edit entries)
+  @crash_hosts(edit entries)
+  @network.cut_off(
+    @outages.filter(outage => outage.covers(@now)).map(outage => Node.host(outage.host))
+  )
 
   var for_desk = List<Letter>(), for_host = List.filled(@hosts.size, List<Message>())
   for letter in take @network.deliver(@now) {
@@ -96,6 +105,18 @@ fn Simulation.move_students(edit self, edit entries: List<Entry>) {
   leaving = @departures.swap_remove(@now) else return
   @desk.leave(leaving)
   for student in leaving { entries.push(:left(student)) }
+}
+
+// A crash replaces the host with an empty one. That's cut off until the outage ends, and a host
+// does nothing until it hears from the desk, so it's as good as switched off.
+fn Simulation.crash_hosts(edit self, edit entries: List<Entry>) {
+  for outage in @outages {
+    if outage.kind is not :crash or outage.from.round_up(tick) != @now { continue }
+    boot = @hosts[outage.host].boot
+    crashed = replace(edit @hosts[outage.host], Host.new(@school, outage.host, boot + 1))
+    entries.push(:crashed(outage.host))
+    record(outage.host, boot, crashed.shut_down(is_crash: true), edit entries)
+  }
 }
 
 fn record(id: HostId, boot: Boot, journal: Journal, edit entries: List<Entry>) {

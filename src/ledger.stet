@@ -1,4 +1,5 @@
 // Watches a run from outside, and adds up its waits, its preparation and its memory.
+import ./audit { Audit }
 import ./catalog { LayerId }
 import ./desk { DeskEvent, SandboxId }
 import ./journal { Event, Waste }
@@ -27,6 +28,7 @@ pub data Outcome {
 
 type Ledger {
   outcome: Outcome,
+  audit: Audit = Audit.new(),
   interrupted_since: Map<Student, Duration> = Map(),
   entered: Set<SandboxId> = Set(),
 
@@ -52,6 +54,7 @@ pub fn run(scenario: Scenario, seed: Int) -> Outcome {
 }
 
 fn Ledger.record(edit self, now: Duration, entry: Entry) {
+  @audit.check(entry) catch violation { panic("a rule was broken at {now}: {violation}") }
   match entry {
     :arrived(request) => @outcome.visits[request.student] = Visit {
       course: request.course,

@@ -1,0 +1,62 @@
+// Checks, as a run goes, the rules that no single node can see the whole of.
+import ./catalog { LayerId }
+import ./desk { DeskEvent, SandboxId }
+import ./journal { Event }
+import ./messages { Boot }
+import ./rack { Student }
+import ./scenario { HostId }
+import ./simulation { Entry }
+
+pub type Violation =
+  | reused         // A sandbox was given out twice.
+  | not_the_owner  // A student started in a sandbox that they hadn't claimed.
+  | not_ready      // A student started in a sandbox that was unfinished, or for another course.
+  | started_twice  // A student started while already in a sandbox.
+  | taken_away     // A host destroyed a sandbox with its student in it, and not by crashing.
+
+pub type Audit {
+  owners: Map<SandboxId, Student> = Map(),  // These are never forgotten.
+  ready_for: Map<SandboxId, LayerId> = Map(),
+  running: Map<Student, SandboxId> = Map(),
+}
+
+pub fn Audit.new() -> Audit { Audit {} }
+
+pub fn Audit.check(edit self, entry: Entry) {
+  match entry {
+    :left(student) => @running.swap_remove(student)
+    :at_desk(event) => @check_desk(event)
+    :at_host(host, boot, event) => @check_host(host, boot, event)
+    :arrived(_) | :crashed(_) => {}
+  }
+}
+
+fn Audit.check_desk(edit self, event: DeskEvent) {
+  match event {
+    :started(request, sandbox) => {
+      if @owners.get(sandbox) != request.student { fail Violation.not_the_owner }
+      if @ready_for.get(sandbox) != request.course { fail Violation.not_ready }
+      if @running.put(request.student, sandbox) is not none { fail Violation.started_twice }
+    }
+    :interrupted(student, _) => @running.swap_remove(student)
+    :sent(_, _, _) | :gave_up_on(_) => {}
+  }
+}
+
+fn Audit.check_host(edit self, host: HostId, boot: Boot, event: Event) {
+  match event {
+    :claimed(serial, ticket) => {
+      if @owners.put(SandboxId { host, boot, serial }, ticket.student) is not none {
+        fail Violation.reused
+      }
+    }
+    :readied(serial, top) => @ready_for[SandboxId { host, boot, serial }] = top
+    :closed(serial, _, cause) => {
+      sandbox = SandboxId { host, boot, serial }
+      if cause is not :crashed and @running.get(@owners[sandbox]) == sandbox {
+        fail Violation.taken_away
+      }
+    }
+    :worked(_) | :wasted(_, _) | :used_download(_) | :specialized(_, _) => {}
+  }
+}

@@ -1,0 +1,35 @@
+// The nodes never break these rules, so each test makes up a run that does.
+import ./desk { Request }
+import ./samples { ticket_of }
+
+fn on_host(event: Event) -> Entry { :at_host(0, 0, event) }
+
+fn claimed(student: Size) -> Entry { on_host(:claimed(0, ticket_of(student))) }
+
+fn started(student: Size, course: LayerId = 2) -> Entry {
+  sandbox = SandboxId { host: 0, boot: 0, serial: 0 }
+  :at_desk(:started(Request { student: Student(student), course }, sandbox))
+}
+
+fn verdict(entries: [Entry]) -> Violation? {
+  var audit = Audit.new()
+  for entry in entries {
+    audit.check(entry) catch violation { return violation }
+  }
+
+  none
+}
+
+test "each broken rule is caught, and a fair run passes" {
+  readied = on_host(:readied(0, 2))
+  closed = on_host(:closed(0, 1s, :abandoned))
+  expect verdict([claimed(1), readied, started(1), :left(Student(1)), closed]) is none
+  expect verdict([claimed(1), readied, started(1), on_host(:closed(0, 1s, :crashed))]) is none
+
+  expect verdict([claimed(1), closed, claimed(2)]) == :reused
+  expect verdict([claimed(1), readied, started(2)]) == :not_the_owner
+  expect verdict([claimed(1), started(1)]) == :not_ready
+  expect verdict([claimed(1), readied, started(1, course: 3)]) == :not_ready
+  expect verdict([claimed(1), readied, started(1), started(1)]) == :started_twice
+  expect verdict([claimed(1), readied, started(1), closed]) == :taken_away
+}

@@ -1,0 +1,122 @@
+// Generated days, in which crowds, outages and a bad network all overlap. `ledger.run` audits each
+// run and balances its books, and these tests look at the hosts themselves.
+import ./ledger
+import ./rack { Rack, Serial }
+import ./samples { Kind, sample_school }
+import ./scenario { NetworkSettings, OutageKind }
+
+type Second = Int where 0 <= it <= 40
+type Few = Int where 0 <= it <= 5
+type Share = Int where 0 <= it <= 60
+
+table HostSize | mb: u16 {
+  tiny         | 500
+  small        | 800
+  medium       | 1200
+  large        | 2500
+}
+
+table Lag | max_delay: Duration {
+  quick   | 100ms
+  slow    | 700ms
+  awful   | 4s
+}
+
+data CrowdPlan { kind: Kind, at: Second, students: Few, spread: Few, stay: Second }
+data OutagePlan { host: Few, kind: OutageKind, from: Second, length: Second }
+
+// All of its faults are over after 80 s.
+data Day {
+  hosts: [HostSize; 3],
+  crowds: [CrowdPlan; 3],
+  outages: [OutagePlan?; 3],
+  lag: Lag,
+  loss_percent: Share,
+  repeat_percent: Share,
+  seed: u16,
+}
+
+fn Day.scenario(self) -> Scenario {
+  var school = sample_school(@hosts.map(size => size.mb)).into_owned()
+  school.max_delay = @lag.max_delay
+  crowds = @crowds.map(plan => Crowd {
+    course: plan.kind.id(),
+    at: plan.at * 1s,
+    students: plan.students,
+    spread: plan.spread * 1s,
+    stay: plan.stay * 1s,
+  })
+
+  outages = @outages.filter_map(maybe => {
+    plan = try maybe
+    until = (plan.from + plan.length) * 1s
+    Outage { host: plan.host % 3, kind: plan.kind, from: plan.from * 1s, until }
+  })
+
+  network = NetworkSettings {
+    max_delay_s: @lag.max_delay,
+    loss_percent: @loss_percent,
+    repeat_percent: @repeat_percent,
+    faulty_until_s: 80s,
+  }
+
+  Scenario { school: Frozen.of(school), crowds, outages, network }
+}
+
+// Works out a rack's space from the table of kinds, without the catalog.
+fn plain_space_mb(rack: Rack) -> Int {
+  var layers = Set<LayerId>()
+  for _, sandbox in rack.sandboxes {
+    var next: LayerId? = sandbox.top
+    while next is some(layer) {
+      layers.add(layer)
+      next = Kind.all[layer].parent
+    }
+  }
+
+  50 * rack.sandboxes.size + layers.keys().sum(layer => Int(Kind.all[layer].size_mb))
+}
+
+test "at every tick, each host fits, and each sandbox has had one owner at most" (day: Day) {
+  set_time_limit(120s)
+  var simulation = Simulation.new(day.scenario(), day.seed)
+  var owners = Map<(HostId, Boot, Serial), Student>()
+  while not simulation.is_over() {
+    _ = simulation.step()
+    for id, host in simulation.hosts {
+      rack = host.machine.rack
+      expect rack.used_mb() == plain_space_mb(rack) and rack.used_mb() <= day.hosts[id].mb
+      for serial, sandbox in rack.sandboxes {
+        if owners.get((id, host.boot, serial)) is some(owner) {
+          expect sandbox.owner?.student == owner
+        }
+
+        if sandbox.owner is some(ticket) { owners[(id, host.boot, serial)] = ticket.student }
+      }
+    }
+  }
+}
+
+test "every student is counted, and a seed repeats its run" (day: Day) {
+  set_time_limit(120s)
+  outcome = ledger.run(day.scenario(), day.seed)
+  expect outcome.visits.size == day.crowds.sum(crowd => Int(crowd.students))
+  expect outcome == ledger.run(day.scenario(), day.seed)
+}
+
+// One large host has room for every student, and needs under 100 s to build for them all.
+test "once the faults are over, everyone who stays gets a sandbox" (day: Day) {
+  set_time_limit(120s)
+  var scenario = Day { ..day, hosts: [day.hosts[0], :large, day.hosts[2]] }.scenario()
+  for edit crowd in scenario.crowds { crowd.stay = 200s }
+  outcome = ledger.run(scenario, day.seed)
+  expect outcome.visits.all((_, visit) => visit.wait is not none)
+  expect outcome.restart_waits.size == outcome.interruptions
+}
+
+test "once the faults are over and the students have left, nothing is left behind" (day: Day) {
+  set_time_limit(120s)
+  var simulation = Simulation.new(day.scenario(), day.seed)
+  while simulation.now < 2m { _ = simulation.step() }
+  expect simulation.hosts.all(host => host.machine.rack.used_mb() == 0)
+}

@@ -1,13 +1,4 @@
-import ./catalog { Megabytes }
-import ./samples { Kind, sample_catalog, sample_school, ticket_of }
-
-// Returns a machine that has finished preparing these sandboxes.
-fn machine_with(kinds: [Kind], capacity_mb: Megabytes = 2000) -> Machine {
-  var machine = Machine.new(sample_catalog(), capacity_mb), journal = Journal()
-  for kind in kinds { _ = machine.stock(kind.id(), 0s, edit journal) }
-  machine.work(1h, edit journal)
-  machine
-}
+import ./samples { Kind, machine_with, sample_school, ticket_of }
 
 fn Machine.with_student(take self, ticket: Ticket) -> Machine {
   var journal = Journal()

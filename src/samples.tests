@@ -1,7 +1,12 @@
 // A small school that the tests share.
 import ./catalog { Catalog, Layer, LayerId, Megabytes }
+import ./demand { Needs }
+import ./journal { Journal }
+import ./machine { Machine }
 import ./rack { Student, Ticket }
-import ./scenario { Crowd, Headcount, HostEntry, Lesson, NetworkSettings, Outage, Scenario, School }
+import ./scenario {
+  Crowd, Headcount, HostEntry, Lesson, NetworkSettings, Outage, Scenario, School, Timing,
+}
 
 pub table Kind | parent: LayerId? | size_mb: u16 | download_time: Duration | setup_time: Duration {
   base         | none             | 400          | 8s                      | 1s
@@ -32,7 +37,13 @@ pub fn sample_catalog() -> Frozen<Catalog> {
 
 pub fn sample_school(capacities: [Megabytes], timetable: [Lesson] = []) -> Frozen<School> {
   hosts = List.filled_by(capacities.size, id => HostEntry { name: "h{id}", mb: capacities[id] })
-  Frozen.of(School { layers: sample_catalog(), hosts, timetable, max_delay: 100ms })
+  Frozen.of(School {
+    layers: sample_catalog(),
+    hosts,
+    timetable,
+    timing: Timing {},
+    max_delay: 100ms,
+  })
 }
 
 pub fn ticket_of(number: Size) -> Ticket { Ticket { number, student: Student(number) } }
@@ -47,4 +58,20 @@ pub fn scenario_of(
   outages: [Outage] = [],
 ) -> Scenario {
   Scenario { school, crowds: copy crowds, outages: copy outages, network: NetworkSettings {} }
+}
+
+pub fn lesson_of(kind: Kind, start: Duration, booked: Headcount) -> Lesson {
+  Lesson { course: kind.id(), start, booked }
+}
+
+// Returns a machine that has finished preparing these sandboxes.
+pub fn machine_with(kinds: [Kind], capacity_mb: Megabytes = 2000) -> Machine {
+  var machine = Machine.new(sample_catalog(), capacity_mb), journal = Journal()
+  for kind in kinds { _ = machine.stock(kind.id(), 0s, edit journal) }
+  machine.work(1h, edit journal)
+  machine
+}
+
+pub fn needs(counts: [(Kind, Int)]) -> Needs {
+  Map.of(counts, ((kind, count)) => (kind.id(), count))
 }

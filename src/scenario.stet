@@ -32,12 +32,20 @@ data File {
   timetable: List<LessonEntry> = [],
   arrivals: List<CrowdEntry> = [],
   outages: List<OutageEntry> = [],
+  timing: Timing = Timing {},
   network: NetworkSettings = NetworkSettings {},
 }
 
 File is Json
 
 pub data HostEntry { name: Name, mb: Megabytes }
+
+pub data Timing {
+  prepare_s: Seconds = 5m,     // Hosts start on a lesson's lower layers this long before it.
+  specialize_s: Seconds = 1m,  // They add its top layer this long before it.
+  grace_s: Seconds = 1m,       // They expect latecomers for this long after it starts.
+  linger_s: Seconds = 2m,      // They keep a spare sandbox for this long.
+}
 
 pub data NetworkSettings {
   max_delay_s: Delay = 100ms,
@@ -68,6 +76,7 @@ pub data School {
   layers: Frozen<Catalog>,
   hosts: List<HostEntry>,
   timetable: List<Lesson>,
+  timing: Timing,
   max_delay: Duration,
 }
 
@@ -110,6 +119,7 @@ pub fn parse(source: [u8]) -> Scenario {
     layers: Frozen.of(layers),
     hosts: file.hosts,
     timetable: timetable.sorted_by(lesson => lesson.start),
+    timing: file.timing,
     max_delay: file.network.max_delay_s,
   }
 

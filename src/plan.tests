@@ -1,0 +1,92 @@
+import ./journal { Journal }
+import ./machine { Machine }
+import ./samples { Kind, machine_with, needs, sample_school, ticket_of }
+
+fn plan_for(demand: Demand, machines: [Machine]) -> List<Order> {
+  school = sample_school(machines.map(machine => machine.rack.capacity_mb))
+  reports = List.filled_by(machines.size, host => {
+    Frozen.of(Report { host, boot: 0, sent_at: 0s, machine: machines[host] })
+  })
+
+  make(school.value, demand, reports)
+}
+
+fn urgent(kind: Kind, count: Int) -> Demand { Demand { urgent: needs([(kind, count)]) } }
+
+fn hosts_of(orders: [Order]) -> List<HostId> { orders.map(order => order.host) }
+
+test "equal hosts take equal shares" {
+  empty = machine_with([])
+  expect hosts_of(plan_for(urgent(:loops, 6), [empty, empty, empty])) == [0, 1, 2, 0, 1, 2]
+}
+
+test "a class stays on the host that has its layers, until the queue outlasts a download" {
+  orders = plan_for(urgent(:loops, 6), [machine_with([]), machine_with([:loops])])
+  expect hosts_of(orders) == [1, 1, 1, 1, 1, 0]
+  expect orders[0].source == :keep(0) and orders[1..].all(order => order.source == :scratch)
+}
+
+test "what doesn't fit is left out" {
+  machines = [machine_with([], 720), machine_with([], 600)]
+  expect hosts_of(plan_for(urgent(:loops, 9), machines)) == [0, 0]
+}
+
+test "an urgent need takes partly built sandboxes from a later lesson, which is built again" {
+  demand = Demand { urgent: needs([(:loops, 1)]), early: needs([(:python, 2)]) }
+  sources = plan_for(demand, [machine_with([:python, :python])]).map(order => order.source)
+  expect sources == [:specialize(1), :keep(0), :scratch]
+}
+
+test "two classes that are both due don't take each other's sandboxes" {
+  demand = Demand { urgent: needs([(:loops, 1), (:charts, 1)]) }
+  expect plan_for(demand, [machine_with([:charts])]).map(order => order.source)
+    == [:keep(0), :scratch]
+}
+
+data HostPlan { capacity_mb: Room, waiting: [Kind?; 4], student: Kind? }
+type Room = Int where 400 <= it <= 1500
+
+fn HostPlan.machine(self) -> Machine {
+  var machine = machine_with(@waiting.filter_map(kind => kind), @capacity_mb), journal = Journal()
+  if @student is some(kind) { _ = machine.admit(ticket_of(0), kind.id(), edit journal) }
+  machine
+}
+
+fn demand_of(due: [Kind?], later: [Kind?]) -> Demand {
+  var demand = Demand {}
+  for kind in due { demand.urgent.increment((kind else continue).id()) }
+  for kind in later { demand.early.increment((kind else continue).id()) }
+  demand
+}
+
+test "a plan fits, uses each waiting sandbox once at most, and stops only for lack of room" (
+  hosts: [HostPlan; 3],
+  due: [Kind?; 6],
+  later: [Kind?; 6],
+) {
+  machines = hosts.map(host => host.machine())
+  demand = demand_of(due, later)
+  orders = plan_for(demand, machines)
+
+  var used = Set<(HostId, Serial)>()
+  var tops = machines.map(machine => {
+    machine.rack.sandboxes.filter_map((_, each) => if each.owner is none { none } else { each.top })
+  })
+
+  for order in orders {
+    tops[order.host].push(order.top)
+    if order.source is :keep(serial) | :specialize(serial) {
+      expect machines[order.host].rack.is_waiting(serial) and used.add((order.host, serial))
+    }
+  }
+
+  for host, machine in machines {
+    expect machine.rack.layers.space_mb(tops[host]) <= machine.rack.capacity_mb
+    for kind in Kind.all {
+      needed = due.count(each => each == kind) + later.count(each => each == kind)
+      ordered = orders.count(order => order.top == kind.id())
+      is_full = machine.rack.layers.space_mb(tops[host] + [kind.id()]) > machine.rack.capacity_mb
+      expect ordered == needed or (ordered < needed and is_full)
+    }
+  }
+}

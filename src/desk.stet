@@ -1,5 +1,6 @@
 // The rules of the front desk, which sends each student to a host and tracks their claim.
 import ./catalog { LayerId }
+import ./demand { Attendance }
 import ./journal { Journal }
 import ./machine { Machine }
 import ./messages { Boot, Bulletin, Claim, Letter, Message, Report }
@@ -37,6 +38,7 @@ pub type Desk {
   links: List<Link>,          // By host.
   queue: List<Request> = [],  // Students who have no open ticket.
   next_ticket: Size = 0,
+  attendance: Attendance = Attendance.new(),
 }
 
 pub fn Desk.new(take school: Frozen<School>) -> Desk {
@@ -45,7 +47,10 @@ pub fn Desk.new(take school: Frozen<School>) -> Desk {
 }
 
 // Students are numbered in the order that they arrive.
-pub fn Desk.arrive(edit self, request: Request) { @queue.push(request) }
+pub fn Desk.arrive(edit self, now: Duration, request: Request) {
+  @attendance.record(@school.value, request.course, now)
+  @queue.push(request)
+}
 
 pub fn Desk.leave(edit self, students: Set<Student>) {
   if students.is_empty() { return }
@@ -228,13 +233,20 @@ fn Desk.open_ticket(
   out.send(choice.host, :claim(claim))
 }
 
-fn Desk.publish(self, now: Duration, edit out: DeskOutbox) {
+fn Desk.publish(edit self, now: Duration, edit out: DeskOutbox) {
+  @attendance.forget_past(@school.value, now)
   var open_tickets = Set<Ticket>()
   for link in @links {
     for _, attempt in link.attempts { open_tickets.add(attempt.claim.ticket) }
   }
 
-  bulletin = Frozen.of(Bulletin { sent_at: now, next_ticket: @next_ticket, open_tickets })
+  bulletin = Frozen.of(Bulletin {
+    sent_at: now,
+    next_ticket: @next_ticket,
+    open_tickets,
+    attendance: @attendance,
+  })
+
   for host in 0..@links.size { out.send(host, :bulletin(bulletin)) }
 }
 

@@ -18,7 +18,7 @@ fn desk_of(machines: [Machine]) -> Desk {
 }
 
 fn Desk.greet(edit self, student: Size, kind: Kind = :loops) {
-  @arrive(Request { student: Student(student), course: kind.id() })
+  @arrive(100ms, Request { student: Student(student), course: kind.id() })
 }
 
 // Returns the host of each claim that was sent, with its ticket's number.

@@ -2,21 +2,29 @@
 import ./journal { Journal, Waste }
 import ./machine { Machine }
 import ./messages { Boot, Bulletin, Claim, Letter, Message, Node, Report, is_heartbeat, tick }
+import ./plan { Order }
+import ./policy { Policy }
+import ./rack { Serial }
 import ./scenario { HostId, School }
 
 pub data Outbox { letters: List<Letter> = [], journal: Journal = [] }
 
 pub type Host {
   school: Frozen<School>,
+  policy: Policy,
   id: HostId,
   pub readonly boot: Boot,
   pub readonly machine: Machine,
   bulletin: Frozen<Bulletin>? = none,  // The newest that has arrived.
+  // By host: the newest from each, and the last that this one sent.
+  reports: List<Frozen<Report>?>,
+  spare_since: Map<Serial, Duration> = Map(),
 }
 
-pub fn Host.new(take school: Frozen<School>, id: HostId, boot: Boot) -> Host {
+pub fn Host.new(take school: Frozen<School>, policy: Policy, id: HostId, boot: Boot) -> Host {
   machine = Machine.new(school.layers, school.hosts[id].mb)
-  Host { school, id, boot, machine }
+  reports = List.filled<Frozen<Report>?>(school.hosts.size, none)
+  Host { school, policy, id, boot, machine, reports }
 }
 
 // Does the work of the tick that ends now, and then answers the messages that came during it.
@@ -27,20 +35,39 @@ pub fn Host.step(edit self, now: Duration, inbox: [Message]) -> Outbox {
     match message {
       :claim(claim) => @on_claim(claim, edit out)
       :bulletin(bulletin) => @on_bulletin(bulletin, edit out)
-      :refusal(_) | :report(_) => panic("that message is for the desk")
+      :report(report) => @on_report(report)
+      :refusal(_) => panic("that message is for the desk")
     }
+  }
+
+  // Planning comes halfway between heartbeats, so that all hosts are likely to have the same
+  // reports.
+  if @policy.prepares and is_heartbeat(now + messages.heartbeat / 2) {
+    @carry_out(@own_orders(now), edit out)
+    @expire_spares(now, edit out)
   }
 
   // A student may be waiting for an answer, for a sandbox to be ready, or for room.
   has_news = inbox.any(message => message is :claim(_))
     or out.journal.any(event => event is :readied(_, _) | :closed(_, _, _))
 
-  if has_news or is_heartbeat(now) {
-    report = Report { host: @id, boot: @boot, sent_at: now, machine: @machine }
-    @send(:desk, :report(Frozen.of(report)), edit out)
-  }
-
+  if has_news or is_heartbeat(now) { @report(now, edit out) }
   out
+}
+
+fn Host.report(edit self, now: Duration, edit out: Outbox) {
+  report = Frozen.of(Report { host: @id, boot: @boot, sent_at: now, machine: @machine })
+  @send(:desk, :report(report), edit out)
+  if not (@policy.prepares and is_heartbeat(now)) { return }
+  @reports[@id] = report
+  for peer in 0..@reports.size {
+    if peer != @id { @send(:host(peer), :report(report), edit out) }
+  }
+}
+
+fn Host.on_report(edit self, report: Frozen<Report>) {
+  if @reports[report.host] is some(known) and known.sent_at >= report.sent_at { return }
+  @reports[report.host] = report
 }
 
 fn Host.send(self, to: Node, take message: Message, edit out: Outbox) {
@@ -67,6 +94,53 @@ fn Host.on_bulletin(edit self, bulletin: Frozen<Bulletin>, edit out: Outbox) {
   })
 
   for serial in closed { @machine.destroy(serial, :abandoned, edit out.journal) }
+}
+
+fn Host.is_recent(self, sent_at: Duration, now: Duration) -> Bool {
+  now - sent_at <= messages.silence_limit(@school.value)
+}
+
+// A host that can't hear the desk prepares nothing. No student could reach it, and it would take
+// the silence of the others to mean that the whole timetable was its own.
+fn Host.own_orders(self, now: Duration) -> List<Order> {
+  bulletin = @bulletin else return []
+  if not @is_recent(bulletin.sent_at, now) { return [] }
+  live = @reports.filter_map(report => report).filter(report => @is_recent(report.sent_at, now))
+  demand = bulletin.attendance.demand(@school.value, now)
+  plan.make(@school.value, demand, live).filter(order => order.host == @id)
+}
+
+// Students may have taken sandboxes or space since the reports were made. An order that no longer
+// works is dropped, and the next plan will see what's still missing.
+fn Host.carry_out(edit self, orders: [Order], edit out: Outbox) {
+  // This comes first, so that one order doesn't evict the sandbox that a later one needs.
+  @machine.want(orders.filter_map(order => {
+    if order.source is :keep(serial) | :specialize(serial) { serial } else { none }
+  }))
+
+  var wanted = List<Serial>()
+  for order in orders {
+    match order.source {
+      :keep(serial) => wanted.push(serial)
+      :specialize(serial) => if @machine.specialize(serial, order.top, edit out.journal) {
+        wanted.push(serial)
+      }
+      :scratch => if @machine.stock(order.top, 0s, edit out.journal) is some(serial) {
+        wanted.push(serial)
+      }
+    }
+  }
+
+  @machine.want(wanted)
+}
+
+fn Host.expire_spares(edit self, now: Duration, edit out: Outbox) {
+  @spare_since = Map.of(@machine.spares(), serial => (serial, @spare_since.get(serial) else now))
+  for serial, since in @spare_since {
+    if now - since >= @school.timing.linger_s {
+      @machine.destroy(serial, :unclaimed, edit out.journal)
+    }
+  }
 }
 
 // Ends the host, and returns the account of what it was holding.

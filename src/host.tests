@@ -1,3 +1,4 @@
+import ./demand { Attendance }
 import ./samples { Kind, sample_school, ticket_of }
 
 fn claim_of(number: Size, boot: Boot = 0) -> Message {
@@ -6,7 +7,12 @@ fn claim_of(number: Size, boot: Boot = 0) -> Message {
 
 fn bulletin_of(sent_at: Duration, next_ticket: Size, open: [Size]) -> Message {
   open_tickets = Set.of(open.map(number => ticket_of(number)))
-  :bulletin(Frozen.of(Bulletin { sent_at, next_ticket, open_tickets }))
+  :bulletin(Frozen.of(Bulletin {
+    sent_at,
+    next_ticket,
+    open_tickets,
+    attendance: Attendance.new(),
+  }))
 }
 
 fn Host.ticket_numbers(self) -> List<Size> {
@@ -14,7 +20,7 @@ fn Host.ticket_numbers(self) -> List<Size> {
 }
 
 test "a repeated claim gets one sandbox, and an answer each time" {
-  var host = Host.new(sample_school([2000]), 0, 0)
+  var host = Host.new(sample_school([2000]), :cold, 0, 0)
   for now in [100ms, 200ms] {
     out = host.step(now, [claim_of(0), claim_of(0)])
     expect out.letters.size == 1 and out.letters[0].message is :report(_)
@@ -24,26 +30,26 @@ test "a repeated claim gets one sandbox, and an answer each time" {
 }
 
 test "a full host refuses a claim" {
-  var host = Host.new(sample_school([700]), 0, 0)
+  var host = Host.new(sample_school([700]), :cold, 0, 0)
   out = host.step(100ms, [claim_of(0), claim_of(1)])
   expect out.letters[0].message is :refusal(ticket) and ticket == ticket_of(1)
 }
 
 test "a claim from before a crash is ignored" {
-  var host = Host.new(sample_school([2000]), 0, 1)
+  var host = Host.new(sample_school([2000]), :cold, 0, 1)
   _ = host.step(100ms, [claim_of(0, boot: 0), claim_of(1, boot: 1)])
   expect host.ticket_numbers() == [1]
 }
 
 test "a closed ticket loses its sandbox, and a late claim doesn't bring it back" {
-  var host = Host.new(sample_school([2000]), 0, 0)
+  var host = Host.new(sample_school([2000]), :cold, 0, 0)
   _ = host.step(100ms, [claim_of(0), claim_of(1)])
   _ = host.step(2s, [bulletin_of(1s, 2, [1]), bulletin_of(0s, 1, [0]), claim_of(0)])
   expect host.ticket_numbers() == [1]
 }
 
 test "a bulletin that's older than a ticket doesn't close it" {
-  var host = Host.new(sample_school([2000]), 0, 0)
+  var host = Host.new(sample_school([2000]), :cold, 0, 0)
   _ = host.step(2s, [claim_of(5), bulletin_of(1s, 5, [])])
   expect host.ticket_numbers() == [5]
 }

@@ -4,6 +4,7 @@ import ./catalog { LayerId }
 import ./desk { DeskEvent, SandboxId }
 import ./journal { Event, Waste }
 import ./messages { Boot }
+import ./policy { Policy }
 import ./rack { Student }
 import ./scenario { HostId, Scenario }
 import ./simulation { Entry, Simulation }
@@ -37,8 +38,8 @@ type Ledger {
 }
 
 // Runs a scenario to its end.
-pub fn run(scenario: Scenario, seed: Int) -> Outcome {
-  var simulation = Simulation.new(scenario, seed)
+pub fn run(scenario: Scenario, policy: Policy, seed: Int) -> Outcome {
+  var simulation = Simulation.new(scenario, policy, seed)
   host_memory = List.filled(scenario.school.hosts.size, Memory {})
   var ledger = Ledger { outcome: Outcome { host_memory } }
   while not simulation.is_over() {

@@ -1,11 +1,11 @@
 // Whole runs, small enough to work out by hand. A claim and its answer take 200 ms between them.
-import ./scenario { NetworkSettings, Outage, OutageKind }
-import ./samples { Kind, crowd_of, sample_school, scenario_of }
+import ./scenario { Headcount, NetworkSettings, Outage, OutageKind }
+import ./samples { Kind, crowd_of, lesson_of, sample_school, scenario_of }
 
 fn Outcome.waits(self) -> List<Duration> { @visits.filter_map((_, visit) => visit.wait) }
 
 test "on a cold host, students wait for the downloads and for each other" {
-  outcome = run(scenario_of(sample_school([2000]), [crowd_of(:loops, 10s, 3)]), 1)
+  outcome = run(scenario_of(sample_school([2000]), [crowd_of(:loops, 10s, 3)]), :cold, 1)
   expect outcome.waits() == [16.7s, 20.2s, 23.7s]
   expect outcome.worked == 13s + 3 * 3.5s and outcome.used == outcome.worked
   expect outcome.memory.peak_mb == 620 + 3 * 50
@@ -13,38 +13,38 @@ test "on a cold host, students wait for the downloads and for each other" {
 
 test "a late student goes to the host that has the layers" {
   crowds = [crowd_of(:rust, 1s, 1), crowd_of(:loops, 2s, 1), crowd_of(:loops, 1m, 1)]
-  outcome = run(scenario_of(sample_school([2000, 2000]), crowds), 1)
+  outcome = run(scenario_of(sample_school([2000, 2000]), crowds), :cold, 1)
   expect outcome.waits() == [17.2s, 16.7s, 3.7s]
   expect outcome.host_memory.map(memory => memory.peak_mb) == [750, 720]
 }
 
 test "a student waits for room, and gets a new sandbox and not the last student's" {
   crowds = [crowd_of(:loops, 1s, 1, stay: 29s), crowd_of(:loops, 2s, 1)]
-  outcome = run(scenario_of(sample_school([700]), crowds), 1)
+  outcome = run(scenario_of(sample_school([700]), crowds), :cold, 1)
   expect outcome.waits() == [16.7s, 28s + 200ms + 16.7s]
   expect outcome.worked == 2 * 16.5s
 }
 
 test "work for a student who gives up is wasted" {
-  outcome = run(scenario_of(sample_school([2000]), [crowd_of(:loops, 1s, 1, stay: 5s)]), 1)
+  outcome = run(scenario_of(sample_school([2000]), [crowd_of(:loops, 1s, 1, stay: 5s)]), :cold, 1)
   expect outcome.visits.size == 1 and outcome.waits().is_empty()
   expect outcome.wasted.get(:abandoned) == 5s and outcome.used == 0s
 }
 
 test "a course that fits on no host never starts" {
-  outcome = run(scenario_of(sample_school([600]), [crowd_of(:loops, 1s, 2)]), 1)
+  outcome = run(scenario_of(sample_school([600]), [crowd_of(:loops, 1s, 2)]), :cold, 1)
   expect outcome.visits.size == 2 and outcome.waits().is_empty() and outcome.worked == 0s
 }
 
 fn run_with_outage(kind: OutageKind, from: Duration, until: Duration) -> Outcome {
   outage = Outage { host: 0, kind, from, until }
-  run(scenario_of(sample_school([2000, 2000]), [crowd_of(:loops, 10s, 1)], [outage]), 1)
+  run(scenario_of(sample_school([2000, 2000]), [crowd_of(:loops, 10s, 1)], [outage]), :cold, 1)
 }
 
 test "a lost claim is sent again" {
   var day = scenario_of(sample_school([2000, 2000]), [crowd_of(:loops, 10s, 1)])
   day.outages = [Outage { host: 0, kind: :cut_off, from: 10s, until: 10.5s }]
-  outcome = run(day, 1)
+  outcome = run(day, :cold, 1)
   expect outcome.lost_claims == 2 and outcome.waits() == [400ms + 16.7s]
   expect outcome.total_waste() == 0s
 }
@@ -79,6 +79,38 @@ test "a short silence interrupts nobody" {
 test "repeated messages change nothing" {
   var day = scenario_of(sample_school([2000]), [crowd_of(:loops, 10s, 3)])
   day.network = NetworkSettings { repeat_percent: 100 }
-  outcome = run(day, 1)
+  outcome = run(day, :cold, 1)
   expect outcome.waits().sorted() == [16.7s, 20.2s, 23.7s] and outcome.total_waste() == 0s
+}
+
+// Ten are booked for 5 minutes in, on two hosts.
+fn booked_class(students: Headcount, outages: [Outage] = []) -> Scenario {
+  school = sample_school([2000, 2000], [lesson_of(:loops, 5m, 10)])
+  scenario_of(school, [crowd_of(:loops, 5m, students, stay: 5m)], outages)
+}
+
+test "a booked class starts at once, and nothing is built twice" {
+  outcome = run(booked_class(10), :timetable, 1)
+  expect outcome.waits() == List.filled(10, 200ms)
+  expect outcome.worked == 2 * 13s + 10 * 3.5s and outcome.total_waste() == 0s
+  expect outcome.host_memory.map(memory => memory.peak_mb) == [620 + 5 * 50, 620 + 5 * 50]
+}
+
+test "the sandboxes of students who don't come are wasted" {
+  outcome = run(booked_class(7), :timetable, 1)
+  expect outcome.wasted.get(:unclaimed) == 3 * 3.5s and outcome.total_waste() == 3 * 3.5s
+}
+
+test "a host takes over the share of one that crashed before the lesson" {
+  crash = Outage { host: 0, kind: :crash, from: 250s, until: 1h }
+  outcome = run(booked_class(10, [crash]), :timetable, 1)
+  expect outcome.waits() == List.filled(10, 200ms)
+  expect outcome.wasted.get(:crashed) == 13s + 5 * 3.5s
+}
+
+test "a host that's cut off doesn't prepare the whole timetable" {
+  outage = Outage { host: 0, kind: :cut_off, from: 2s, until: 1h }
+  outcome = run(booked_class(10, [outage]), :timetable, 1)
+  expect outcome.waits() == List.filled(10, 200ms)
+    and outcome.host_memory[0].peak_mb == 600 + 5 * 50
 }

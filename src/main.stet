@@ -3,16 +3,18 @@ import cli
 import io
 import system
 import ./ledger
+import ./policy { Policy }
 import ./report { Column }
 import ./scenario
 
 // Simulates hosts that prepare coding sandboxes for a school's lessons.
 data Options {
-  file: cli.File,  // a JSON file that describes the school and its day
-  seed: Int = 1,   // decides when students arrive, and what the network does
+  file: cli.File,          // a JSON file that describes the school and its day
+  policies: List<Policy>,  // run only this policy, instead of comparing them all
+  seed: Int = 1,           // decides when students arrive, and what the network does
 }
 
-Options is cli.Cli { file as "SCENARIO" }
+Options is cli.Cli { file as "SCENARIO", policies as "--policy" }
 
 fn refuse(message: Str) -> u8 { io.report(2, "warm: {system.unquoted_line(message)}") }
 
@@ -21,7 +23,12 @@ fn main() -> u8 {
   source = io.read(options.file.path()) catch e { return refuse("{e}") }
   day = scenario.parse(source) catch e { return refuse("{options.file.text()}: {e.message}") }
 
-  columns = [Column { title: "cold", outcome: ledger.run(day, options.seed) }]
+  policies =
+    Policy.all.filter(policy => options.policies.is_empty() or options.policies.has(policy))
+  columns = policies.map(policy => {
+    Column { title: policy.name, outcome: ledger.run(day, policy, options.seed) }
+  })
+
   io.write_stdout(report.render(day.school.value, columns)) catch e {
     return io.report(3, "warm: output was lost: {e}")
   }

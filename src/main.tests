@@ -50,7 +50,7 @@ fn words_by_line(text: Str) -> List<Text> {
 
 test "the report for one class" with scenarios {
   with_tool(() => {
-    CommandResult { exit_code, stdout, stderr, .. } = run_command("class.json")
+    CommandResult { exit_code, stdout, stderr, .. } = run_command("class.json --policy cold")
     expect exit_code == 0 and stderr == ""
     expect words_by_line(stdout) == words_by_line(cold_report)
   })
@@ -65,6 +65,7 @@ test "a file that's missing or wrong exits with 2" with scenarios {
     expect run_command("empty.json")
       == CommandResult { exit_code: 2, stderr: "warm: empty.json: there are no hosts\n" }
 
+    expect run_command("class.json --policy hot").exit_code == 2
     expect run_command("").exit_code == 2
     expect run_command("--help").stdout.contains("usage")
   })

@@ -1,5 +1,6 @@
 // What the nodes say to each other. Any message may be lost, late or repeated.
 import ./catalog { LayerId }
+import ./demand { Attendance }
 import ./machine { Machine }
 import ./rack { Ticket }
 import ./scenario { HostId, School }
@@ -27,7 +28,12 @@ pub data Claim { ticket: Ticket, course: LayerId, boot: Boot }
 
 pub data Report { host: HostId, boot: Boot, sent_at: Duration, machine: Machine }
 
-pub data Bulletin { sent_at: Duration, next_ticket: Size, open_tickets: Set<Ticket> }
+pub data Bulletin {
+  sent_at: Duration,
+  next_ticket: Size,
+  open_tickets: Set<Ticket>,
+  attendance: Attendance,
+}
 
 // A ticket is never reopened, so even an old bulletin is right about this.
 pub fn Bulletin.has_closed(self, ticket: Ticket) -> Bool {
@@ -38,6 +44,6 @@ pub type Message =
   | claim(Claim)                // From the desk to a host.
   | bulletin(Frozen<Bulletin>)  // From the desk to every host.
   | refusal(Ticket)             // From a host that has no room.
-  | report(Frozen<Report>)      // From a host.
+  | report(Frozen<Report>)      // From a host to the desk and to the other hosts.
 
 pub data Letter { from: Node, to: Node, message: Message }

@@ -6,6 +6,7 @@ import ./host { Host }
 import ./journal { Event, Journal }
 import ./messages { Boot, Letter, Message, Node, tick }
 import ./network { Network }
+import ./policy { Policy }
 import ./rack { Student }
 import ./scenario { Crowd, HostId, Outage, Scenario, School }
 
@@ -23,6 +24,7 @@ pub type Simulation {
   pub readonly hosts: List<Host>,
   pub readonly network: Network,
   school: Frozen<School>,
+  policy: Policy,
   outages: List<Outage>,
   desk: Desk,
   arrivals: Map<Duration, List<Request>>,  // By tick.
@@ -30,7 +32,7 @@ pub type Simulation {
   end: Duration,
 }
 
-pub fn Simulation.new(scenario: Scenario, seed: Int) -> Simulation {
+pub fn Simulation.new(scenario: Scenario, policy: Policy, seed: Int) -> Simulation {
   var arrivals = Map<Duration, List<Request>>(), departures = Map<Duration, Set<Student>>()
   for number, visit in draw_visits(scenario.crowds, seed) {
     student = Student(number)
@@ -40,15 +42,17 @@ pub fn Simulation.new(scenario: Scenario, seed: Int) -> Simulation {
 
   school = scenario.school
   last_departure = departures.keys().max() else 0s
+  last_lesson = school.timetable.last().map(lesson => lesson.start + school.timing.grace_s) else 0s
   Simulation {
-    hosts: List.filled_by(school.hosts.size, id => Host.new(school, id, 0)),
+    hosts: List.filled_by(school.hosts.size, id => Host.new(school, policy, id, 0)),
     network: Network.new(scenario.network, random.stream(seed, 1)),
     school,
+    policy,
     outages: scenario.outages,
     desk: Desk.new(school),
     arrivals,
     departures,
-    end: last_departure + messages.silence_limit(school.value),
+    end: max(last_departure, last_lesson) + messages.silence_limit(school.value),
   }
 }
 
@@ -98,7 +102,7 @@ pub fn Simulation.step(edit self) -> List<Entry> {
 
 fn Simulation.move_students(edit self, edit entries: List<Entry>) {
   for request in @arrivals.swap_remove(@now) else [] {
-    @desk.arrive(request)
+    @desk.arrive(@now, request)
     entries.push(:arrived(request))
   }
 
@@ -113,7 +117,7 @@ fn Simulation.crash_hosts(edit self, edit entries: List<Entry>) {
   for outage in @outages {
     if outage.kind is not :crash or outage.from.round_up(tick) != @now { continue }
     boot = @hosts[outage.host].boot
-    crashed = replace(edit @hosts[outage.host], Host.new(@school, outage.host, boot + 1))
+    crashed = replace(edit @hosts[outage.host], Host.new(@school, @policy, outage.host, boot + 1))
     entries.push(:crashed(outage.host))
     record(outage.host, boot, crashed.shut_down(is_crash: true), edit entries)
   }

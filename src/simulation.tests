@@ -2,8 +2,8 @@
 // run and balances its books, and these tests look at the hosts themselves.
 import ./ledger
 import ./rack { Rack, Serial }
-import ./samples { Kind, sample_school }
-import ./scenario { NetworkSettings, OutageKind }
+import ./samples { Kind, lesson_of, sample_school }
+import ./scenario { NetworkSettings, OutageKind, Timing }
 
 type Second = Int where 0 <= it <= 40
 type Few = Int where 0 <= it <= 5
@@ -23,11 +23,14 @@ table Lag | max_delay: Duration {
 }
 
 data CrowdPlan { kind: Kind, at: Second, students: Few, spread: Few, stay: Second }
+data LessonPlan { kind: Kind, start: Second, booked: Few }
 data OutagePlan { host: Few, kind: OutageKind, from: Second, length: Second }
 
 // All of its faults are over after 80 s.
 data Day {
+  policy: Policy,
   hosts: [HostSize; 3],
+  lessons: [LessonPlan; 3],
   crowds: [CrowdPlan; 3],
   outages: [OutagePlan?; 3],
   lag: Lag,
@@ -37,7 +40,12 @@ data Day {
 }
 
 fn Day.scenario(self) -> Scenario {
-  var school = sample_school(@hosts.map(size => size.mb)).into_owned()
+  timetable = @lessons.map(plan => lesson_of(plan.kind, plan.start * 1s, plan.booked))
+  var school = sample_school(
+    @hosts.map(size => size.mb),
+    timetable.sorted_by(lesson => lesson.start),
+  ).into_owned()
+  school.timing = Timing { prepare_s: 40s, specialize_s: 10s, grace_s: 5s, linger_s: 20s }
   school.max_delay = @lag.max_delay
   crowds = @crowds.map(plan => Crowd {
     course: plan.kind.id(),
@@ -79,7 +87,7 @@ fn plain_space_mb(rack: Rack) -> Int {
 
 test "at every tick, each host fits, and each sandbox has had one owner at most" (day: Day) {
   set_time_limit(120s)
-  var simulation = Simulation.new(day.scenario(), day.seed)
+  var simulation = Simulation.new(day.scenario(), day.policy, day.seed)
   var owners = Map<(HostId, Boot, Serial), Student>()
   while not simulation.is_over() {
     _ = simulation.step()
@@ -99,9 +107,9 @@ test "at every tick, each host fits, and each sandbox has had one owner at most"
 
 test "every student is counted, and a seed repeats its run" (day: Day) {
   set_time_limit(120s)
-  outcome = ledger.run(day.scenario(), day.seed)
+  outcome = ledger.run(day.scenario(), day.policy, day.seed)
   expect outcome.visits.size == day.crowds.sum(crowd => Int(crowd.students))
-  expect outcome == ledger.run(day.scenario(), day.seed)
+  expect outcome == ledger.run(day.scenario(), day.policy, day.seed)
 }
 
 // One large host has room for every student, and needs under 100 s to build for them all.
@@ -109,14 +117,14 @@ test "once the faults are over, everyone who stays gets a sandbox" (day: Day) {
   set_time_limit(120s)
   var scenario = Day { ..day, hosts: [day.hosts[0], :large, day.hosts[2]] }.scenario()
   for edit crowd in scenario.crowds { crowd.stay = 200s }
-  outcome = ledger.run(scenario, day.seed)
+  outcome = ledger.run(scenario, day.policy, day.seed)
   expect outcome.visits.all((_, visit) => visit.wait is not none)
   expect outcome.restart_waits.size == outcome.interruptions
 }
 
 test "once the faults are over and the students have left, nothing is left behind" (day: Day) {
   set_time_limit(120s)
-  var simulation = Simulation.new(day.scenario(), day.seed)
+  var simulation = Simulation.new(day.scenario(), day.policy, day.seed)
   while simulation.now < 2m { _ = simulation.step() }
   expect simulation.hosts.all(host => host.machine.rack.used_mb() == 0)
 }

@@ -1,0 +1,5 @@
+// How much the hosts do ahead of their students. Each policy adds to the one before it.
+pub table Policy | prepares: Bool {
+  cold           | false
+  timetable      | true
+}

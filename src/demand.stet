@@ -1,6 +1,7 @@
 // Works out how many waiting sandboxes the school needs, from the timetable and who has come so
 // far.
 import ./catalog { LayerId }
+import ./policy { Policy }
 import ./scenario { Lesson, School }
 
 // How many sandboxes to have waiting, by their top layer, most urgent first.
@@ -11,9 +12,13 @@ pub data Demand {
   early: Needs = Map(),   // Partly built ones for later lessons, which urgent needs may take.
 }
 
+// A student who had no seat in the timetable.
+data WalkIn { course: LayerId, at: Duration }
+
 // The desk keeps this, and copies it into its bulletins.
 pub type Attendance {
   seated: Map<Int, Int> = Map(),  // How many have come to each lesson that's open, by its position.
+  walk_ins: List<WalkIn> = [],
 }
 
 pub fn Attendance.new() -> Attendance { Attendance {} }
@@ -23,11 +28,16 @@ fn is_open(school: School, lesson: Lesson, now: Duration) -> Bool {
   lesson.start - school.timing.specialize_s <= now < lesson.start + school.timing.grace_s
 }
 
+fn is_recent(school: School, walk_in: WalkIn, now: Duration) -> Bool {
+  now - walk_in.at < school.timing.surge_s
+}
+
 fn Attendance.empty_seats(self, school: School, lesson: Int) -> Int {
   school.timetable[lesson].booked - (@seated.get(lesson) else 0)
 }
 
-// Counts a student toward the earliest open lesson in their course that has an empty seat.
+// Counts a student toward the earliest open lesson in their course that has an empty seat, or else
+// as a walk-in.
 pub fn Attendance.record(edit self, school: School, course: LayerId, now: Duration) {
   for index, lesson in school.timetable {
     if lesson.course == course
@@ -36,14 +46,17 @@ pub fn Attendance.record(edit self, school: School, course: LayerId, now: Durati
       return @seated.increment(index)
     }
   }
+
+  @walk_ins.push(WalkIn { course, at: now })
 }
 
 // Drops what no longer matters, to keep bulletins small.
 pub fn Attendance.forget_past(edit self, school: School, now: Duration) {
   @seated.retain((index, _) => is_open(school, school.timetable[index], now))
+  @walk_ins.retain(walk_in => is_recent(school, walk_in, now))
 }
 
-pub fn Attendance.demand(self, school: School, now: Duration) -> Demand {
+pub fn Attendance.demand(self, school: School, policy: Policy, now: Duration) -> Demand {
   var demand = Demand {}
   for index, lesson in school.timetable {
     seats = @empty_seats(school, index)
@@ -54,6 +67,11 @@ pub fn Attendance.demand(self, school: School, now: Duration) -> Demand {
       below = school.layers.parent(lesson.course) else lesson.course
       demand.early.get_or_insert(below, 0) += seats
     }
+  }
+
+  // Each recent walk-in is taken as a sign of one more. That's a guess, so bookings come first.
+  for walk_in in @walk_ins {
+    if policy.adapts and is_recent(school, walk_in, now) { demand.urgent.increment(walk_in.course) }
   }
 
   demand

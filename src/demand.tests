@@ -5,24 +5,37 @@ fn school_of(timetable: [Lesson]) -> School { sample_school([2000], timetable).i
 test "a lesson needs its language early, and its own files near the start" {
   school = school_of([lesson_of(:loops, 10m, 3)])
   nobody = Attendance.new()
-  expect nobody.demand(school, 5m - 1s) == Demand {}
-  expect nobody.demand(school, each(5m, 9m - 1s)) == Demand { early: needs([(:python, 3)]) }
-  expect nobody.demand(school, each(9m, 11m - 1s)) == Demand { urgent: needs([(:loops, 3)]) }
-  expect nobody.demand(school, 11m) == Demand {}
+  expect nobody.demand(school, :adapt, 5m - 1s) == Demand {}
+  expect nobody.demand(school, :adapt, each(5m, 9m - 1s)) == Demand { early: needs([(:python, 3)]) }
+  expect nobody.demand(school, :adapt, each(9m, 11m - 1s))
+    == Demand { urgent: needs([(:loops, 3)]) }
+  expect nobody.demand(school, :adapt, 11m) == Demand {}
 }
 
 test "courses in one language share their early sandboxes" {
   school = school_of([lesson_of(:loops, 4m, 3), lesson_of(:charts, 5m, 2), lesson_of(:base, 5m, 1)])
-  expect Attendance.new().demand(school, 0s).early == needs([(:python, 5), (:base, 1)])
+  expect Attendance.new().demand(school, :adapt, 0s).early == needs([(:python, 5), (:base, 1)])
 }
 
 test "each student who comes takes one seat, in the earliest lesson that has one" {
   school = school_of([lesson_of(:loops, 1m, 1), lesson_of(:loops, 90s, 2)])
   var attendance = Attendance.new()
   for _ in 0..2 { attendance.record(school, Kind.loops.id(), 1m) }
-  expect attendance.demand(school, 1m).urgent == needs([(:loops, 1)])
+  expect attendance.demand(school, :adapt, 1m).urgent == needs([(:loops, 1)])
 
   attendance.forget_past(school, 2m)
   expect attendance.seated.size == 1
-    and attendance.demand(school, 2m).urgent == needs([(:loops, 1)])
+    and attendance.demand(school, :adapt, 2m).urgent == needs([(:loops, 1)])
+}
+
+test "students who had no seat are a sign of more, for a while" {
+  school = school_of([lesson_of(:loops, 1m, 1)])
+  var attendance = Attendance.new()
+  for kind in [Kind.loops, Kind.loops, Kind.rust, Kind.rust] {
+    attendance.record(school, kind.id(), 1m)
+  }
+
+  expect attendance.demand(school, :adapt, 79s).urgent == needs([(:loops, 1), (:rust, 2)])
+  expect attendance.demand(school, :adapt, 80s) == Demand {}
+  expect attendance.demand(school, :timetable, 1m) == Demand {}
 }

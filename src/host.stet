@@ -106,7 +106,7 @@ fn Host.own_orders(self, now: Duration) -> List<Order> {
   bulletin = @bulletin else return []
   if not @is_recent(bulletin.sent_at, now) { return [] }
   live = @reports.filter_map(report => report).filter(report => @is_recent(report.sent_at, now))
-  demand = bulletin.attendance.demand(@school.value, now)
+  demand = bulletin.attendance.demand(@school.value, @policy, now)
   plan.make(@school.value, demand, live).filter(order => order.host == @id)
 }
 

@@ -114,3 +114,10 @@ test "a host that's cut off doesn't prepare the whole timetable" {
   expect outcome.waits() == List.filled(10, 200ms)
     and outcome.host_memory[0].peak_mb == 600 + 5 * 50
 }
+
+test "after a wave of walk-ins, hosts have sandboxes ready for the next" {
+  crowds = [crowd_of(:rust, 10s, 1), crowd_of(:rust, 1m, 2), crowd_of(:rust, 78s, 2)]
+  day = scenario_of(sample_school([2000]), crowds)
+  expect run(day, :timetable, 1).waits()[3..].sorted() == [4.2s, 8.2s]
+  expect run(day, :adapt, 1).waits()[3..] == [200ms, 200ms]
+}

@@ -44,6 +44,7 @@ pub data Timing {
   prepare_s: Seconds = 5m,     // Hosts start on a lesson's lower layers this long before it.
   specialize_s: Seconds = 1m,  // They add its top layer this long before it.
   grace_s: Seconds = 1m,       // They expect latecomers for this long after it starts.
+  surge_s: Seconds = 20s,      // They expect as many unbooked students as came in this long.
   linger_s: Seconds = 2m,      // They keep a spare sandbox for this long.
 }
 

@@ -1,21 +1,24 @@
 // Checks, as a run goes, the rules that no single node can see the whole of.
 import ./catalog { LayerId }
-import ./desk { DeskEvent, SandboxId }
+import ./desk { DeskEvent }
+import ./ids { Boot, SandboxId }
 import ./journal { Event }
-import ./messages { Boot }
 import ./rack { Student }
 import ./scenario { HostId }
 import ./simulation { Entry }
 
 pub type Violation =
-  | reused         // A sandbox was given out twice.
+  | reused         // A sandbox was given out twice, to students or to other hosts.
+  | cloned         // A sandbox arrived without leaving, or twice.
   | not_the_owner  // A student started in a sandbox that they hadn't claimed.
   | not_ready      // A student started in a sandbox that was unfinished, or for another course.
   | started_twice  // A student started while already in a sandbox.
   | taken_away     // A host destroyed a sandbox with its student in it, and not by crashing.
 
 pub type Audit {
-  owners: Map<SandboxId, Student> = Map(),  // These are never forgotten.
+  given_out: Set<SandboxId> = Set(),  // These are never forgotten.
+  in_transit: Set<SandboxId> = Set(),
+  owners: Map<SandboxId, Student> = Map(),
   ready_for: Map<SandboxId, LayerId> = Map(),
   running: Map<Student, SandboxId> = Map(),
 }
@@ -46,10 +49,16 @@ fn Audit.check_desk(edit self, event: DeskEvent) {
 fn Audit.check_host(edit self, host: HostId, boot: Boot, event: Event) {
   match event {
     :claimed(serial, ticket) => {
-      if @owners.put(SandboxId { host, boot, serial }, ticket.student) is not none {
-        fail Violation.reused
-      }
+      sandbox = SandboxId { host, boot, serial }
+      if not @given_out.add(sandbox) { fail Violation.reused }
+      @owners[sandbox] = ticket.student
     }
+    :shipped(serial, _) => {
+      sandbox = SandboxId { host, boot, serial }
+      if not @given_out.add(sandbox) { fail Violation.reused }
+      @in_transit.add(sandbox)
+    }
+    :landed(was, _) => if not @in_transit.swap_remove(was) { fail Violation.cloned }
     :readied(serial, top) => @ready_for[SandboxId { host, boot, serial }] = top
     :closed(serial, _, cause) => {
       sandbox = SandboxId { host, boot, serial }

@@ -33,3 +33,11 @@ test "each broken rule is caught, and a fair run passes" {
   expect verdict([claimed(1), readied, started(1), started(1)]) == :started_twice
   expect verdict([claimed(1), readied, started(1), closed]) == :taken_away
 }
+
+test "a move can't clone a sandbox, or pass on a student's" {
+  shipped = on_host(:shipped(0, 1s))
+  landed: Entry = :at_host(1, 0, :landed(SandboxId { host: 0, boot: 0, serial: 0 }, 0))
+  expect verdict([shipped, landed]) is none
+  expect verdict([shipped, landed, landed]) == :cloned
+  expect verdict([claimed(1), shipped]) == :reused and verdict([shipped, claimed(1)]) == :reused
+}

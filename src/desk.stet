@@ -1,14 +1,14 @@
 // The rules of the front desk, which sends each student to a host and tracks their claim.
 import ./catalog { LayerId }
 import ./demand { Attendance }
+import ./ids { Boot, SandboxId }
 import ./journal { Journal }
 import ./machine { Machine }
-import ./messages { Boot, Bulletin, Claim, Letter, Message, Report }
-import ./rack { Serial, Student, Ticket }
+import ./messages { Bulletin, Claim, Letter, Message, Report }
+import ./rack { Student, Ticket }
 import ./scenario { HostId, School }
 
 pub data Request { student: Student, course: LayerId }
-pub data SandboxId { host: HostId, boot: Boot, serial: Serial }
 
 pub type DeskEvent =
   | sent(request: Request, host: HostId, estimate: Duration)

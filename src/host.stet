@@ -1,11 +1,13 @@
 // The rules that each host follows. A host knows only the school and what its messages tell it.
+import ./ids { Boot }
 import ./journal { Journal, Waste }
 import ./machine { Machine }
-import ./messages { Boot, Bulletin, Claim, Letter, Message, Node, Report, is_heartbeat, tick }
+import ./messages { Bulletin, Claim, Letter, Message, Node, Report, is_heartbeat, tick }
 import ./plan { Order }
 import ./policy { Policy }
 import ./rack { Serial }
 import ./scenario { HostId, School }
+import ./trade { Trader }
 
 pub data Outbox { letters: List<Letter> = [], journal: Journal = [] }
 
@@ -15,6 +17,7 @@ pub type Host {
   id: HostId,
   pub readonly boot: Boot,
   pub readonly machine: Machine,
+  trader: Trader,
   bulletin: Frozen<Bulletin>? = none,  // The newest that has arrived.
   // By host: the newest from each, and the last that this one sent.
   reports: List<Frozen<Report>?>,
@@ -24,7 +27,7 @@ pub type Host {
 pub fn Host.new(take school: Frozen<School>, policy: Policy, id: HostId, boot: Boot) -> Host {
   machine = Machine.new(school.layers, school.hosts[id].mb)
   reports = List.filled<Frozen<Report>?>(school.hosts.size, none)
-  Host { school, policy, id, boot, machine, reports }
+  Host { school, policy, id, boot, machine, trader: Trader.new(id, boot), reports }
 }
 
 // Does the work of the tick that ends now, and then answers the messages that came during it.
@@ -36,9 +39,15 @@ pub fn Host.step(edit self, now: Duration, inbox: [Message]) -> Outbox {
       :claim(claim) => @on_claim(claim, edit out)
       :bulletin(bulletin) => @on_bulletin(bulletin, edit out)
       :report(report) => @on_report(report)
+      :ask(ask) => if @trader.give(ask, edit @machine, edit out.journal) is some(parcel) {
+        @send(:host(ask.asker), :parcel(parcel), edit out)
+      }
+      :parcel(parcel) => _ = @trader.receive(parcel, edit @machine, edit out.journal)
       :refusal(_) => panic("that message is for the desk")
     }
   }
+
+  @trader.expire(now)
 
   // Planning comes halfway between heartbeats, so that all hosts are likely to have the same
   // reports.
@@ -56,7 +65,14 @@ pub fn Host.step(edit self, now: Duration, inbox: [Message]) -> Outbox {
 }
 
 fn Host.report(edit self, now: Duration, edit out: Outbox) {
-  report = Frozen.of(Report { host: @id, boot: @boot, sent_at: now, machine: @machine })
+  report = Frozen.of(Report {
+    host: @id,
+    boot: @boot,
+    sent_at: now,
+    machine: @machine,
+    asks: @trader.open_asks,
+  })
+
   @send(:desk, :report(report), edit out)
   if not (@policy.prepares and is_heartbeat(now)) { return }
   @reports[@id] = report

@@ -1,5 +1,6 @@
 // What a host writes down as it works. The report and the audit read this, and no node does.
 import ./catalog { LayerId }
+import ./ids { SandboxId }
 import ./rack { Serial, Ticket }
 
 // The ways that preparation goes to waste.
@@ -8,6 +9,7 @@ pub table Waste | label: Str {
   undone        | "undone to specialize"
   abandoned     | "claimed, never entered"
   crashed       | "lost in a crash"
+  dropped       | "lost in a move"
 }
 
 pub type Event =
@@ -15,6 +17,8 @@ pub type Event =
   | wasted(cause: Waste, time: Duration)
   | used_download(time: Duration)
   | specialized(serial: Serial, top: LayerId)
+  | shipped(serial: Serial, built: Duration)
+  | landed(was: SandboxId, serial: Serial)
   | claimed(serial: Serial, ticket: Ticket)
   | readied(serial: Serial, top: LayerId)
   | closed(serial: Serial, built: Duration, cause: Waste)  // It's waste if nobody had got in.

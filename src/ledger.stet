@@ -1,9 +1,9 @@
 // Watches a run from outside, and adds up its waits, its preparation and its memory.
 import ./audit { Audit }
 import ./catalog { LayerId }
-import ./desk { DeskEvent, SandboxId }
+import ./desk { DeskEvent }
+import ./ids { Boot, SandboxId }
 import ./journal { Event, Waste }
-import ./messages { Boot }
 import ./policy { Policy }
 import ./rack { Student }
 import ./scenario { HostId, Scenario }
@@ -19,6 +19,7 @@ pub data Outcome {
   lost_claims: Int = 0,
   interruptions: Int = 0,
   restart_waits: List<Duration> = [],
+  moves: Int = 0,
   worked: Duration = 0s,
   used: Duration = 0s,
   wasted: Map<Waste, Duration> = Map(),
@@ -31,6 +32,7 @@ type Ledger {
   outcome: Outcome,
   audit: Audit = Audit.new(),
   interrupted_since: Map<Student, Duration> = Map(),
+  in_transit: Map<SandboxId, Duration> = Map(),
   entered: Set<SandboxId> = Set(),
 
   // These are settled at the end, since news of a sandbox may reach the desk after it's gone.
@@ -92,6 +94,11 @@ fn Ledger.record_host(edit self, host: HostId, boot: Boot, event: Event) {
     :used_download(time) => @outcome.used += time
     :wasted(cause, time) => @outcome.waste(cause, time)
     :closed(serial, built, cause) => @closed.push((SandboxId { host, boot, serial }, built, cause))
+    :shipped(serial, built) => @in_transit[SandboxId { host, boot, serial }] = built
+    :landed(was, _) => {
+      @in_transit.swap_remove(was)
+      @outcome.moves += 1
+    }
     :specialized(_, _) | :claimed(_, _) | :readied(_, _) => {}
   }
 }
@@ -118,6 +125,7 @@ fn Memory.add(edit self, used_mb: Int) {
 }
 
 fn Ledger.settle(take self) -> Outcome {
+  for _, built in @in_transit { @outcome.waste(:dropped, built) }
   for (sandbox, built, cause) in @closed {
     if @entered.has(sandbox) { @outcome.used += built } else { @outcome.waste(cause, built) }
   }

@@ -124,6 +124,16 @@ pub fn Machine.specialize(edit self, base: Serial, top: LayerId, edit journal: J
   true
 }
 
+// Takes a waiting sandbox off the machine, to send it to another.
+pub fn Machine.ship(edit self, serial: Serial, edit journal: Journal) -> Sandbox? {
+  claim if result is some(sandbox) { sandbox.owner is none and not @rack.sandboxes.has(serial) }
+
+  sandbox = try @rack.withdraw(serial)
+  journal.push(:shipped(serial, sandbox.built))
+  @tidy(:unclaimed, edit journal)
+  sandbox
+}
+
 // Says which waiting sandboxes to finish, most urgent first.
 pub fn Machine.want(edit self, serials: [Serial]) {
   @wanted = serials.filter(serial => @rack.is_waiting(serial))

@@ -35,6 +35,7 @@ const cold_report = """
       undone to specialize    0.0
       claimed, never entered  0.0
       lost in a crash         0.0
+      lost in a move          0.0
 
   Memory (MB)                cold
     mean                      236

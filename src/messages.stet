@@ -1,8 +1,9 @@
 // What the nodes say to each other. Any message may be lost, late or repeated.
 import ./catalog { LayerId }
 import ./demand { Attendance }
+import ./ids { Boot, SandboxId }
 import ./machine { Machine }
-import ./rack { Ticket }
+import ./rack { Sandbox, Ticket }
 import ./scenario { HostId, School }
 
 // Every node acts once each tick, and repeats its state once each heartbeat.
@@ -19,14 +20,29 @@ pub fn round_trip(school: School) -> Duration { school.max_delay.round_up(tick) 
 
 pub type Node = desk | host(HostId)
 
-// How many times a host has started before. It's the one thing that survives a crash, and it lets
-// the host ignore messages that were meant for its earlier life.
-pub type Boot = Size
-
 // Asks a host for a sandbox. The answer is a refusal, or a report that has the ticket in it.
 pub data Claim { ticket: Ticket, course: LayerId, boot: Boot }
 
-pub data Report { host: HostId, boot: Boot, sent_at: Duration, machine: Machine }
+// Asks another host for a waiting sandbox, to turn it into one for `top`. If that sandbox is gone,
+// there's no answer.
+pub data Ask {
+  asker: HostId,
+  boot: Boot,
+  number: Size,  // With the two above, this tells it from every other ask.
+  sandbox: SandboxId,
+  top: LayerId,
+  expires: Duration,
+}
+
+pub data Parcel { ask: Ask, sandbox: Sandbox }
+
+pub data Report {
+  host: HostId,
+  boot: Boot,
+  sent_at: Duration,
+  machine: Machine,
+  asks: List<Ask> = [],
+}
 
 pub data Bulletin {
   sent_at: Duration,
@@ -45,5 +61,7 @@ pub type Message =
   | bulletin(Frozen<Bulletin>)  // From the desk to every host.
   | refusal(Ticket)             // From a host that has no room.
   | report(Frozen<Report>)      // From a host to the desk and to the other hosts.
+  | ask(Ask)                    // From one host to another.
+  | parcel(Parcel)              // The answer to an ask.
 
 pub data Letter { from: Node, to: Node, message: Message }

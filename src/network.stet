@@ -7,6 +7,7 @@ data InFlight { due: Duration, order: Int, letter: Letter }
 
 pub type Network {
   settings: NetworkSettings,
+  move_time: Duration,
   rng: random.Rng,
   in_flight: Heap<InFlight> = Heap(),
   unreachable: Set<Node> = Set(),
@@ -14,8 +15,12 @@ pub type Network {
   pub readonly lost_claims: Int = 0,
 }
 
-pub fn Network.new(settings: NetworkSettings, take rng: random.Rng) -> Network {
-  Network { settings, rng }
+pub fn Network.new(
+  settings: NetworkSettings,
+  move_time: Duration,
+  take rng: random.Rng,
+) -> Network {
+  Network { settings, move_time, rng }
 }
 
 fn is_earlier(one: InFlight, other: InFlight) -> Bool {
@@ -36,7 +41,8 @@ pub fn Network.send(edit self, now: Duration, letter: Letter) {
 }
 
 fn Network.post(edit self, now: Duration, letter: Letter) {
-  delay = @rng.between(1, @settings.max_delay_s.micros()) * 1us
+  var delay = @rng.between(1, @settings.max_delay_s.micros()) * 1us
+  if letter.message is :parcel(_) { delay += @move_time }
   @in_flight.push(InFlight { due: now + delay, order: @posted, letter }, is_earlier)
   @posted += 1
 }

@@ -11,7 +11,7 @@ fn numbers(letters: [Letter]) -> List<Size> {
 }
 
 fn after_sending(settings: NetworkSettings, count: Size) -> Network {
-  var network = Network.new(settings, random.new(1))
+  var network = Network.new(settings, 1s, random.new(1))
   for number in 0..count { network.send(0s, numbered(number)) }
   network
 }

@@ -41,11 +41,12 @@ File is Json
 pub data HostEntry { name: Name, mb: Megabytes }
 
 pub data Timing {
-  prepare_s: Seconds = 5m,     // Hosts start on a lesson's lower layers this long before it.
+  prepare_s: Seconds = 5m,  // Hosts start on a lesson's lower layers this long before it.
   specialize_s: Seconds = 1m,  // They add its top layer this long before it.
-  grace_s: Seconds = 1m,       // They expect latecomers for this long after it starts.
-  surge_s: Seconds = 20s,      // They expect as many unbooked students as came in this long.
-  linger_s: Seconds = 2m,      // They keep a spare sandbox for this long.
+  grace_s: Seconds = 1m,  // They expect latecomers for this long after it starts.
+  surge_s: Seconds = 20s,  // They expect as many unbooked students as came in this long.
+  linger_s: Seconds = 2m,  // They keep a spare sandbox for this long.
+  move_s: Seconds = 1s,  // A sandbox takes this much longer than a message to cross the network.
 }
 
 pub data NetworkSettings {

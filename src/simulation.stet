@@ -3,8 +3,9 @@ import random
 import ./catalog { LayerId }
 import ./desk { Desk, DeskEvent, Request }
 import ./host { Host }
+import ./ids { Boot }
 import ./journal { Event, Journal }
-import ./messages { Boot, Letter, Message, Node, tick }
+import ./messages { Letter, Message, Node, tick }
 import ./network { Network }
 import ./policy { Policy }
 import ./rack { Student }
@@ -45,7 +46,7 @@ pub fn Simulation.new(scenario: Scenario, policy: Policy, seed: Int) -> Simulati
   last_lesson = school.timetable.last().map(lesson => lesson.start + school.timing.grace_s) else 0s
   Simulation {
     hosts: List.filled_by(school.hosts.size, id => Host.new(school, policy, id, 0)),
-    network: Network.new(scenario.network, random.stream(seed, 1)),
+    network: Network.new(scenario.network, school.timing.move_s, random.stream(seed, 1)),
     school,
     policy,
     outages: scenario.outages,

@@ -1,0 +1,54 @@
+// A host's side of moving sandboxes between hosts.
+//
+// The giver lets go of a sandbox before it sends it, and the asker takes in at most one parcel for
+// each ask. So the network can lose a sandbox, which only wastes work, but it can never clone one.
+import ./catalog { LayerId }
+import ./ids { Boot, SandboxId }
+import ./journal { Journal }
+import ./machine { Machine, kept_setup }
+import ./messages { Ask, Parcel }
+import ./rack { Serial }
+import ./scenario { HostId }
+
+pub type Trader {
+  host: HostId,
+  boot: Boot,
+  next_number: Size = 0,
+  pub readonly open_asks: List<Ask> = [],
+}
+
+pub fn Trader.new(host: HostId, boot: Boot) -> Trader { Trader { host, boot } }
+
+pub fn Trader.ask(edit self, sandbox: SandboxId, top: LayerId, expires: Duration) -> Ask {
+  ask = Ask { asker: @host, boot: @boot, number: @next_number, sandbox, top, expires }
+  @next_number += 1
+  @open_asks.push(ask)
+  ask
+}
+
+// An ask that gets no answer isn't repeated. The next plan finds the sandbox still missing.
+pub fn Trader.expire(edit self, now: Duration) { @open_asks.retain(ask => now < ask.expires) }
+
+pub fn Trader.give(self, ask: Ask, edit machine: Machine, edit journal: Journal) -> Parcel? {
+  if ask.sandbox.boot != @boot { return none }
+  Parcel { ask, sandbox: try machine.ship(ask.sandbox.serial, edit journal) }
+}
+
+// Drops the parcel if its ask is closed, or if students have since taken its room.
+pub fn Trader.receive(
+  edit self,
+  parcel: Parcel,
+  edit machine: Machine,
+  edit journal: Journal,
+) -> Serial? {
+  claim if result is not none { (old @open_asks).has(parcel.ask) }
+  claim not @open_asks.has(parcel.ask)
+
+  if not @open_asks.has(parcel.ask) { return none }
+  @open_asks.retain(ask => ask != parcel.ask)
+  kept = kept_setup(machine.rack.layers.value, parcel.sandbox, parcel.ask.top)
+  serial = try machine.stock(parcel.ask.top, kept, edit journal)
+  journal.push(:landed(parcel.ask.sandbox, serial))
+  journal.push(:wasted(:undone, parcel.sandbox.built - kept))
+  serial
+}

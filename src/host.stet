@@ -52,7 +52,7 @@ pub fn Host.step(edit self, now: Duration, inbox: [Message]) -> Outbox {
   // Planning comes halfway between heartbeats, so that all hosts are likely to have the same
   // reports.
   if @policy.prepares and is_heartbeat(now + messages.heartbeat / 2) {
-    @carry_out(@own_orders(now), edit out)
+    @carry_out(now, @own_orders(now), edit out)
     @expire_spares(now, edit out)
   }
 
@@ -76,6 +76,7 @@ fn Host.report(edit self, now: Duration, edit out: Outbox) {
   @send(:desk, :report(report), edit out)
   if not (@policy.prepares and is_heartbeat(now)) { return }
   @reports[@id] = report
+  @trader.forget_landed()
   for peer in 0..@reports.size {
     if peer != @id { @send(:host(peer), :report(report), edit out) }
   }
@@ -123,31 +124,43 @@ fn Host.own_orders(self, now: Duration) -> List<Order> {
   if not @is_recent(bulletin.sent_at, now) { return [] }
   live = @reports.filter_map(report => report).filter(report => @is_recent(report.sent_at, now))
   demand = bulletin.attendance.demand(@school.value, @policy, now)
-  plan.make(@school.value, demand, live).filter(order => order.host == @id)
+  plan.make(@school.value, @policy, demand, live).filter(order => order.host == @id)
 }
 
 // Students may have taken sandboxes or space since the reports were made. An order that no longer
 // works is dropped, and the next plan will see what's still missing.
-fn Host.carry_out(edit self, orders: [Order], edit out: Outbox) {
+fn Host.carry_out(edit self, now: Duration, orders: [Order], edit out: Outbox) {
   // This comes first, so that one order doesn't evict the sandbox that a later one needs.
   @machine.want(orders.filter_map(order => {
-    if order.source is :keep(serial) | :specialize(serial) { serial } else { none }
+    match order.source {
+      :keep(serial) | :specialize(serial) => serial
+      :on_its_way(ask) => @trader.landed_as(ask)
+      :fetch(_, _) | :scratch => none
+    }
   }))
 
-  var wanted = List<Serial>()
-  for order in orders {
-    match order.source {
-      :keep(serial) => wanted.push(serial)
-      :specialize(serial) => if @machine.specialize(serial, order.top, edit out.journal) {
-        wanted.push(serial)
-      }
-      :scratch => if @machine.stock(order.top, 0s, edit out.journal) is some(serial) {
-        wanted.push(serial)
-      }
+  wanted = orders.filter_map(order => @follow(now, order, edit out))
+  @machine.want(wanted)
+}
+
+// Returns the sandbox that meets the order, if it's on this host by now.
+fn Host.follow(edit self, now: Duration, order: Order, edit out: Outbox) -> Serial? {
+  match order.source {
+    :keep(serial) => serial
+    :specialize(serial) => if @machine.specialize(serial, order.top, edit out.journal) {
+      serial
+    } else {
+      none
+    }
+    :scratch => @machine.stock(order.top, 0s, edit out.journal)
+    :on_its_way(ask) => @trader.landed_as(ask)
+    :fetch(sandbox, kept) => {
+      expires = now + messages.round_trip(@school.value) + @school.timing.move_s.round_up(tick)
+      ask = @trader.ask(sandbox, order.top, kept, expires)
+      @send(:host(sandbox.host), :ask(ask), edit out)
+      none
     }
   }
-
-  @machine.want(wanted)
 }
 
 fn Host.expire_spares(edit self, now: Duration, edit out: Outbox) {

@@ -121,3 +121,20 @@ test "after a wave of walk-ins, hosts have sandboxes ready for the next" {
   expect run(day, :timetable, 1).waits()[3..].sorted() == [4.2s, 8.2s]
   expect run(day, :adapt, 1).waits()[3..] == [200ms, 200ms]
 }
+
+// Nobody comes to a class that host 0 prepared, and it has no room for the files of `charts`. Then
+// two waves of walk-ins want that course, which host 1 can run.
+test "trading turns a missed class's sandboxes into a surprise class's" {
+  school = sample_school([720, 2000], [lesson_of(:loops, 1m, 2)])
+  crowds = [
+    crowd_of(:charts, 0s, 1, stay: 5m),
+    crowd_of(:charts, 130s, 3),
+    crowd_of(:charts, 145s, 3),
+  ]
+  day = scenario_of(school, crowds, [Outage { host: 1, kind: :cut_off, from: 0s, until: 30s }])
+  adapted = run(day, :adapt, 1)
+  traded = run(day, :trade, 1)
+  expect adapted.moves == 0 and traded.moves == 2
+  expect adapted.worked - traded.worked == 2 * 3s
+  expect adapted.total_waste() - traded.total_waste() >= 2 * 3s
+}

@@ -36,6 +36,7 @@ const cold_report = """
       claimed, never entered  0.0
       lost in a crash         0.0
       lost in a move          0.0
+    sandboxes moved (count)     0
 
   Memory (MB)                cold
     mean                      236

@@ -31,6 +31,7 @@ pub data Ask {
   number: Size,  // With the two above, this tells it from every other ask.
   sandbox: SandboxId,
   top: LayerId,
+  kept: Duration,  // How much of its setup the asker expects to keep.
   expires: Duration,
 }
 

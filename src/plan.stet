@@ -5,49 +5,77 @@
 // differ, too much or too little gets built, and the next plan corrects for that.
 import ./catalog { Catalog, LayerId }
 import ./demand { Demand, Needs }
+import ./ids { SandboxId }
 import ./load { Load }
 import ./machine { kept_setup }
-import ./messages { Report }
+import ./messages { Ask, Report }
+import ./policy { Policy }
 import ./rack { Sandbox, Serial }
 import ./scenario { HostId, School }
 
 pub type Source =
-  | keep(Serial)        // The host already has a sandbox of this kind.
-  | specialize(Serial)  // It has one that shares some of the layers.
+  | keep(Serial)                      // The host already has a sandbox of this kind.
+  | specialize(Serial)                // It has one that shares some of the layers.
+  | fetch(SandboxId, kept: Duration)  // Another host has one.
+  | on_its_way(ask: Size)             // It has already asked for one.
   | scratch
 
 // Tells a host to have one sandbox for `top` waiting.
 pub data Order { host: HostId, top: LayerId, source: Source }
 
 // A waiting sandbox that the plan has no use for yet. `at` is a position in the reports.
-data Spare { at: Int, serial: Serial, sandbox: Sandbox }
+data Spare { at: Int, id: SandboxId, sandbox: Sandbox }
 
 // One way for the host at `at` to get a sandbox, and when its builder would have finished it.
-data Offer { at: Int, source: Source, built: Duration, finish: Duration }
+// `base_at` is the host whose best spare it uses.
+data Offer { at: Int, source: Source, base_at: Int?, built: Duration, finish: Duration }
 
 type Planner {
   layers: Frozen<Catalog>,
+  move_time: Duration?,  // This is none if hosts don't trade.
   reports: [Frozen<Report>],
-  loads: List<Load>,    // By position in the reports.
-  spares: List<Spare>,  // The most built first.
+  loads: List<Load>,       // By position in the reports.
+  spares: List<Spare>,     // The most built first.
+  asks: List<(Int, Ask)>,  // Moves that have begun, and that the plan has no use for yet.
   orders: List<Order> = [],
 }
 
 // Returns the orders for all the hosts that reported, most urgent first.
-pub fn make(school: School, demand: Demand, reports: [Frozen<Report>]) -> List<Order> {
-  var spares = List<Spare>()
+pub fn make(
+  school: School,
+  policy: Policy,
+  demand: Demand,
+  reports: [Frozen<Report>],
+) -> List<Order> {
+  var asks = List<(Int, Ask)>()
   for at, report in reports {
-    for serial, sandbox in report.machine.rack.sandboxes {
-      if sandbox.owner is none { spares.push(Spare { at, serial, sandbox }) }
-    }
+    for ask in report.asks { asks.push((at, ask)) }
   }
 
-  spares.sort_by(spare => (-spare.sandbox.built, spare.at, spare.serial))
-  loads = reports.map(report => report.machine.student_load())
-  var planner = Planner { layers: school.layers, reports, loads, spares }
+  var planner = Planner {
+    layers: school.layers,
+    move_time: if policy.trades { school.timing.move_s } else { none },
+    reports,
+    loads: reports.map(report => report.machine.student_load()),
+    spares: waiting_in(reports, Set.of(asks.map(((_, ask)) => ask.sandbox))),
+    asks,
+  }
+
   planner.meet(demand.urgent)
   planner.meet(demand.early)
   planner.orders
+}
+
+fn waiting_in(reports: [Frozen<Report>], asked_for: Set<SandboxId>) -> List<Spare> {
+  var spares = List<Spare>()
+  for at, report in reports {
+    for serial, sandbox in report.machine.rack.sandboxes {
+      id = SandboxId { host: report.host, boot: report.boot, serial }
+      if sandbox.owner is none and not asked_for.has(id) { spares.push(Spare { at, id, sandbox }) }
+    }
+  }
+
+  spares.sorted_by(spare => (-spare.sandbox.built, spare.at, spare.id.serial))
 }
 
 // Every need keeps the sandboxes that match it before any is filled, so that two classes that are
@@ -55,18 +83,33 @@ pub fn make(school: School, demand: Demand, reports: [Frozen<Report>]) -> List<O
 fn Planner.meet(edit self, needs: Needs) {
   var missing = copy needs
   for spare in @spares.take() {
-    top = spare.sandbox.top
-    if missing.get(top) is some(count) and count > 0 and @has_room(spare.at, top) {
-      missing[top] -= 1
-      @order(spare.at, top, :keep(spare.serial), spare.sandbox.built)
+    Sandbox { top, built, .. } = spare.sandbox
+    if @take_need(edit missing, spare.at, top) {
+      @order(spare.at, top, :keep(spare.id.serial), built)
     } else {
       @spares.push(spare)
+    }
+  }
+
+  for (at, ask) in @asks.take() {
+    if @take_need(edit missing, at, ask.top) {
+      @order(at, ask.top, :on_its_way(ask.number), ask.kept)
+    } else {
+      @asks.push((at, ask))
     }
   }
 
   for top, count in missing {
     if count > 0 { @fill(top, count) }
   }
+}
+
+// Counts one sandbox as found, if it's needed and this host has room for it.
+fn Planner.take_need(self, edit missing: Needs, at: Int, top: LayerId) -> Bool {
+  edit count = missing.get(top) else return false
+  if count == 0 or not @has_room(at, top) { return false }
+  count -= 1
+  true
 }
 
 // Spares don't count, since they give way.
@@ -82,29 +125,28 @@ fn Planner.order(edit self, at: Int, top: LayerId, source: Source, built: Durati
 // Gives each sandbox in turn to the host that would finish it first. So a class stays on the hosts
 // that have its layers, until their queues are longer than another host's download.
 fn Planner.fill(edit self, top: LayerId, count: Int) {
-  var bases = @bases_for(top), taken = Set<(Int, Serial)>()
+  var bases = @bases_for(top), taken = Set<SandboxId>()
   for _ in 0..count {
     offer = @best_offer(top, bases) else break
-    if offer.source is :specialize(serial) {
-      bases[offer.at].pop()
-      taken.add((offer.at, serial))
+    if offer.base_at is some(at) {
+      taken.add(bases[at].pop()?.id else panic("the offer was for this host's best spare"))
     }
 
     @order(offer.at, top, offer.source, offer.built)
   }
 
-  @spares.retain(spare => not taken.has((spare.at, spare.serial)))
+  @spares.retain(spare => not taken.has(spare.id))
 }
 
 // A spare, with the setup that it would keep and the setup that would be undone.
-data Base { serial: Serial, kept: Duration, undone: Duration }
+data Base { id: SandboxId, kept: Duration, undone: Duration }
 
 // Returns each host's spares that would save some work, with the best last.
 fn Planner.bases_for(self, top: LayerId) -> List<List<Base>> {
   var bases = List.filled(@reports.size, List<Base>())
   for spare in @spares {
     kept = kept_setup(@layers.value, spare.sandbox, top)
-    base = Base { serial: spare.serial, kept, undone: spare.sandbox.built - kept }
+    base = Base { id: spare.id, kept, undone: spare.sandbox.built - kept }
     if kept > 0s { bases[spare.at].push(base) }
   }
 
@@ -112,20 +154,37 @@ fn Planner.bases_for(self, top: LayerId) -> List<List<Base>> {
   bases
 }
 
+// Each host with room may use its own best spare, start from nothing, or fetch the best spare that
+// there is. A move may be lost, so it's chosen only if it's sooner even with its time in transit.
 fn Planner.best_offer(self, top: LayerId, bases: [List<Base>]) -> Offer? {
+  giver = bases.find_max_by(own => (own.last()?.kept else 0s, own.size))
   var offers = List<Offer>()
   for at, own in bases {
     if not @has_room(at, top) { continue }
     if own.last() is some(base) {
-      offers.push(@offer(at, top, :specialize(base.serial), base.kept))
+      offers.push(@offer(at, top, :specialize(base.id.serial), base.kept, at))
     }
 
-    offers.push(@offer(at, top, :scratch, 0s))
+    offers.push(@offer(at, top, :scratch, 0s, none))
+    if @move_time is some(transit)
+        and giver is some(from)
+        and from != at
+        and bases[from].last() is some(base) {
+      fetch = @offer(at, top, :fetch(base.id, base.kept), base.kept, from)
+      offers.push(Offer { ..fetch, finish: fetch.finish + transit })
+    }
   }
 
-  offers.min_by(offer => (offer.finish, -offer.built))
+  offers.min_by(offer => (offer.finish, offer.source is :fetch(_, _), -offer.built))
 }
 
-fn Planner.offer(self, at: Int, top: LayerId, source: Source, built: Duration) -> Offer {
-  Offer { at, source, built, finish: @loads[at].time + @loads[at].extra_time(top, built) }
+fn Planner.offer(
+  self,
+  at: Int,
+  top: LayerId,
+  source: Source,
+  built: Duration,
+  base_at: Int?,
+) -> Offer {
+  Offer { at, source, base_at, built, finish: @loads[at].time + @loads[at].extra_time(top, built) }
 }

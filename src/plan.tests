@@ -2,13 +2,24 @@ import ./journal { Journal }
 import ./machine { Machine }
 import ./samples { Kind, machine_with, needs, sample_school, ticket_of }
 
-fn plan_for(demand: Demand, machines: [Machine]) -> List<Order> {
+fn plan_for(
+  demand: Demand,
+  machines: [Machine],
+  policy: Policy = :trade,
+  asks: [Ask] = [],
+) -> List<Order> {
   school = sample_school(machines.map(machine => machine.rack.capacity_mb))
   reports = List.filled_by(machines.size, host => {
-    Frozen.of(Report { host, boot: 0, sent_at: 0s, machine: machines[host] })
+    Frozen.of(Report {
+      host,
+      boot: 0,
+      sent_at: 0s,
+      machine: machines[host],
+      asks: asks.filter(ask => ask.asker == host),
+    })
   })
 
-  make(school.value, demand, reports)
+  make(school.value, policy, demand, reports)
 }
 
 fn urgent(kind: Kind, count: Int) -> Demand { Demand { urgent: needs([(kind, count)]) } }
@@ -43,6 +54,26 @@ test "two classes that are both due don't take each other's sandboxes" {
     == [:keep(0), :scratch]
 }
 
+test "a spare moves to the host that has the course's files, if hosts trade" {
+  machines = [machine_with([:python]), machine_with([:charts])]
+  spare = SandboxId { host: 0, boot: 0, serial: 0 }
+  expect plan_for(urgent(:charts, 2), machines)[1].source == :fetch(spare, 3s)
+  expect plan_for(urgent(:charts, 2), machines, :adapt)[1].source == :scratch
+}
+
+test "a spare stays put if moving it would save no time" {
+  orders = plan_for(urgent(:charts, 2), [machine_with([:base]), machine_with([:charts])])
+  expect orders[1] == Order { host: 1, top: Kind.charts.id(), source: :scratch }
+}
+
+test "a sandbox that's been asked for counts once, where it's going" {
+  sandbox = SandboxId { host: 0, boot: 0, serial: 0 }
+  ask = Ask { asker: 1, boot: 0, number: 7, sandbox, top: Kind.charts.id(), kept: 3s, expires: 2s }
+  orders =
+    plan_for(urgent(:charts, 3), [machine_with([:python]), machine_with([:charts])], asks: [ask])
+  expect orders.map(order => order.source) == [:keep(0), :on_its_way(7), :scratch]
+}
+
 data HostPlan { capacity_mb: Room, waiting: [Kind?; 4], student: Kind? }
 type Room = Int where 400 <= it <= 1500
 
@@ -60,13 +91,14 @@ fn demand_of(due: [Kind?], later: [Kind?]) -> Demand {
 }
 
 test "a plan fits, uses each waiting sandbox once at most, and stops only for lack of room" (
+  policy: Policy,
   hosts: [HostPlan; 3],
   due: [Kind?; 6],
   later: [Kind?; 6],
 ) {
   machines = hosts.map(host => host.machine())
   demand = demand_of(due, later)
-  orders = plan_for(demand, machines)
+  orders = plan_for(demand, machines, policy)
 
   var used = Set<(HostId, Serial)>()
   var tops = machines.map(machine => {
@@ -77,6 +109,11 @@ test "a plan fits, uses each waiting sandbox once at most, and stops only for la
     tops[order.host].push(order.top)
     if order.source is :keep(serial) | :specialize(serial) {
       expect machines[order.host].rack.is_waiting(serial) and used.add((order.host, serial))
+    }
+
+    if order.source is :fetch(id, _) {
+      expect policy == :trade and id.host != order.host
+      expect machines[id.host].rack.is_waiting(id.serial) and used.add((id.host, id.serial))
     }
   }
 

@@ -49,6 +49,8 @@ pub fn render(school: School, columns: [Column]) -> Text {
     table.row("  {cause.label}", run => seconds(run.wasted.get(cause) else 0s))
   }
 
+  table.row("sandboxes moved (count)", run => run.moves.with_commas())
+
   table.section("Memory (MB)")
   capacity_mb = school.hosts.sum(host => Int(host.mb))
   table.row("mean", run => mean_mb(run.memory, run.ticks))

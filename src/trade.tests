@@ -14,7 +14,7 @@ fn new_pair() -> Pair {
 }
 
 fn Pair.ask(edit self) -> Ask {
-  @asker.ask(SandboxId { host: 0, boot: 0, serial: 0 }, Kind.charts.id(), 2s)
+  @asker.ask(SandboxId { host: 0, boot: 0, serial: 0 }, Kind.charts.id(), 3s, 2s)
 }
 
 fn Pair.give(edit self, ask: Ask) -> Parcel? { @giver.give(ask, edit @from, edit @journal) }

@@ -152,7 +152,11 @@ fn Host.follow(edit self, now: Duration, order: Order, edit out: Outbox) -> Seri
     } else {
       none
     }
-    :scratch => @machine.stock(order.top, 0s, edit out.journal)
+    :scratch => {
+      serial = try @machine.stock(order.top, 0s, edit out.journal)
+      out.journal.push(:begun(serial, order.top))
+      serial
+    }
     :on_its_way(ask) => @trader.landed_as(ask)
     :fetch(sandbox, kept) => {
       expires = now + messages.round_trip(@school.value) + @school.timing.move_s.round_up(tick)

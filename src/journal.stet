@@ -16,6 +16,7 @@ pub type Event =
   | worked(time: Duration)
   | wasted(cause: Waste, time: Duration)
   | used_download(time: Duration)
+  | begun(serial: Serial, top: LayerId)
   | specialized(serial: Serial, top: LayerId)
   | shipped(serial: Serial, built: Duration)
   | landed(was: SandboxId, serial: Serial)

@@ -41,12 +41,26 @@ type Ledger {
 
 // Runs a scenario to its end.
 pub fn run(scenario: Scenario, policy: Policy, seed: Int) -> Outcome {
+  run_and_watch(scenario, policy, seed, (_, _) => {})
+}
+
+// Runs a scenario to its end, and shows each entry to `watch`.
+pub fn run_and_watch<E>(
+  scenario: Scenario,
+  policy: Policy,
+  seed: Int,
+  watch: fn(Duration, Entry) fails E,
+) -> Outcome {
   var simulation = Simulation.new(scenario, policy, seed)
   host_memory = List.filled(scenario.school.hosts.size, Memory {})
   var ledger = Ledger { outcome: Outcome { host_memory } }
   while not simulation.is_over() {
     now = simulation.now
-    for entry in simulation.step() { ledger.record(now, entry) }
+    for entry in simulation.step() {
+      watch(now, entry)
+      ledger.record(now, entry)
+    }
+
     ledger.measure(simulation.hosts.map(host => host.machine.rack.used_mb()))
   }
 
@@ -99,7 +113,7 @@ fn Ledger.record_host(edit self, host: HostId, boot: Boot, event: Event) {
       @in_transit.swap_remove(was)
       @outcome.moves += 1
     }
-    :specialized(_, _) | :claimed(_, _) | :readied(_, _) => {}
+    :begun(_, _) | :specialized(_, _) | :claimed(_, _) | :readied(_, _) => {}
   }
 }
 

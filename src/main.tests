@@ -72,3 +72,24 @@ test "a file that's missing or wrong exits with 2" with scenarios {
     expect run_command("--help").stdout.contains("usage")
   })
 }
+
+test "a trace follows a sandbox from its start to its end" with scenarios {
+  with_tool(() => {
+    lines = words_by_line(run_command("class.json --policy trade --trace").stdout)
+    expect lines[0] == "Policy trade"
+    expect lines.has("300.0 student 0 is sent to ash, with 0.0 s to go")
+    expect lines.filter(line => line.contains("elm/0.0")).first()
+      == "0.5 elm/0.0 is begun for python"
+    for step in ["specialized for loops", "claimed for student", "destroyed"] {
+      expect lines.count(line => line.contains("ash/0.0 is {step}")) == 1
+    }
+  })
+}
+
+test "without --policy, every policy has a column" with scenarios {
+  with_tool(() => {
+    lines = words_by_line(run_command("class.json").stdout)
+    expect lines[0] == "Students cold timetable adapt trade"
+    expect lines.has("median 16.7 0.2 0.2 0.2") and lines.has("wasted 0.0 7.0 7.0 7.0")
+  })
+}

@@ -66,6 +66,6 @@ fn Audit.check_host(edit self, host: HostId, boot: Boot, event: Event) {
         fail Violation.taken_away
       }
     }
-    :worked(_) | :wasted(_, _) | :used_download(_) | :begun(_, _) | :specialized(_, _) => {}
+    :worked(_) | :wasted(_, _) | :dropped_layer(_, _, _) | :begun(_, _) | :specialized(_, _) => {}
   }
 }

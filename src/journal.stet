@@ -15,7 +15,7 @@ pub table Waste | label: Str {
 pub type Event =
   | worked(time: Duration)
   | wasted(cause: Waste, time: Duration)
-  | used_download(time: Duration)
+  | dropped_layer(layer: LayerId, time: Duration, cause: Waste)  // It's waste if nobody ran on it.
   | begun(serial: Serial, top: LayerId)
   | specialized(serial: Serial, top: LayerId)
   | shipped(serial: Serial, built: Duration)

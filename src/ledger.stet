@@ -1,6 +1,6 @@
 // Watches a run from outside, and adds up its waits, its preparation and its memory.
 import ./audit { Audit }
-import ./catalog { LayerId }
+import ./catalog { Catalog, LayerId }
 import ./desk { DeskEvent }
 import ./ids { Boot, SandboxId }
 import ./journal { Event, Waste }
@@ -28,15 +28,20 @@ pub data Outcome {
   host_memory: List<Memory>,
 }
 
+// Work that counts as used if a student entered any of these sandboxes.
+data Stake { sandboxes: List<SandboxId>, time: Duration, cause: Waste }
+
 type Ledger {
+  layers: Frozen<Catalog>,
   outcome: Outcome,
   audit: Audit = Audit.new(),
   interrupted_since: Map<Student, Duration> = Map(),
   in_transit: Map<SandboxId, Duration> = Map(),
   entered: Set<SandboxId> = Set(),
+  readied_on: Map<(HostId, LayerId), List<SandboxId>> = Map(),  // Since the layer was downloaded.
 
   // These are settled at the end, since news of a sandbox may reach the desk after it's gone.
-  closed: List<(SandboxId, Duration, Waste)> = [],
+  stakes: List<Stake> = [],
 }
 
 // Runs a scenario to its end.
@@ -53,7 +58,7 @@ pub fn run_and_watch<E>(
 ) -> Outcome {
   var simulation = Simulation.new(scenario, policy, seed)
   host_memory = List.filled(scenario.school.hosts.size, Memory {})
-  var ledger = Ledger { outcome: Outcome { host_memory } }
+  var ledger = Ledger { layers: scenario.school.layers, outcome: Outcome { host_memory } }
   while not simulation.is_over() {
     now = simulation.now
     for entry in simulation.step() {
@@ -105,15 +110,22 @@ fn Ledger.record_desk(edit self, now: Duration, event: DeskEvent) {
 fn Ledger.record_host(edit self, host: HostId, boot: Boot, event: Event) {
   match event {
     :worked(time) => @outcome.worked += time
-    :used_download(time) => @outcome.used += time
     :wasted(cause, time) => @outcome.waste(cause, time)
-    :closed(serial, built, cause) => @closed.push((SandboxId { host, boot, serial }, built, cause))
+    :readied(serial, top) => for layer in @layers.stack(top) {
+      @readied_on.get_or_insert((host, layer), []).push(SandboxId { host, boot, serial })
+    }
+    :dropped_layer(layer, time, cause) => {
+      @stakes.push(Stake { sandboxes: @readied_on.swap_remove((host, layer)) else [], time, cause })
+    }
+    :closed(serial, time, cause) => {
+      @stakes.push(Stake { sandboxes: [SandboxId { host, boot, serial }], time, cause })
+    }
     :shipped(serial, built) => @in_transit[SandboxId { host, boot, serial }] = built
     :landed(was, _) => {
       @in_transit.swap_remove(was)
       @outcome.moves += 1
     }
-    :begun(_, _) | :specialized(_, _) | :claimed(_, _) | :readied(_, _) => {}
+    :begun(_, _) | :specialized(_, _) | :claimed(_, _) => {}
   }
 }
 
@@ -140,8 +152,9 @@ fn Memory.add(edit self, used_mb: Int) {
 
 fn Ledger.settle(take self) -> Outcome {
   for _, built in @in_transit { @outcome.waste(:dropped, built) }
-  for (sandbox, built, cause) in @closed {
-    if @entered.has(sandbox) { @outcome.used += built } else { @outcome.waste(cause, built) }
+  for stake in @stakes {
+    is_used = stake.sandboxes.any(sandbox => @entered.has(sandbox))
+    if is_used { @outcome.used += stake.time } else { @outcome.waste(stake.cause, stake.time) }
   }
 
   if @outcome.worked != @outcome.used + @outcome.total_waste() {

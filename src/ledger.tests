@@ -69,7 +69,7 @@ test "a crash is noticed even if the host is back at once" {
 test "a sandbox that was finished out of reach is destroyed, and not handed out" {
   outcome = run_with_outage(:cut_off, 15s, 40s)
   expect outcome.waits() == [9.3s + 16.7s] and outcome.interruptions == 0
-  expect outcome.wasted.get(:abandoned) == 3.5s
+  expect outcome.wasted.get(:abandoned) == 13s + 3.5s
 }
 
 test "a short silence interrupts nobody" {

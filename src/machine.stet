@@ -8,24 +8,19 @@ import ./journal { Journal, Waste }
 import ./load { Load }
 import ./rack { Rack, Sandbox, Serial, Ticket }
 
-data Download { done: Duration = 0s, was_used: Bool = false }
-
 pub type Machine {
   pub readonly rack: Rack,
-  downloads: List<Download>,  // By layer.
-  queue: List<Serial> = [],   // Claimed sandboxes that aren't ready yet.
+  downloaded: List<Duration>,  // By layer, the time spent on it so far.
+  queue: List<Serial> = [],  // Claimed sandboxes that aren't ready yet.
   wanted: List<Serial> = [],  // Waiting sandboxes to finish, most urgent first. The rest are spare.
 }
 
 pub fn Machine.new(layers: Frozen<Catalog>, capacity_mb: Megabytes) -> Machine {
-  Machine {
-    rack: Rack.new(layers, capacity_mb),
-    downloads: List.filled(layers.layers.size, Download {}),
-  }
+  Machine { rack: Rack.new(layers, capacity_mb), downloaded: List.filled(layers.layers.size, 0s) }
 }
 
 fn Machine.download_left(self, layer: LayerId) -> Duration {
-  @rack.layers.layers[layer].download_time - @downloads[layer].done
+  @rack.layers.layers[layer].download_time - @downloaded[layer]
 }
 
 fn Machine.is_complete(self, top: LayerId, built: Duration) -> Bool {
@@ -40,7 +35,7 @@ pub fn Machine.is_ready(self, serial: Serial) -> Bool {
 
 // Returns what the machine owes to the students that it has.
 pub fn Machine.student_load(self) -> Load {
-  download_left = List.filled_by(@downloads.size, layer => @download_left(layer))
+  download_left = List.filled_by(@downloaded.size, layer => @download_left(layer))
   var load = Load.new(@rack.layers, download_left)
   for _, sandbox in @rack.sandboxes {
     if sandbox.owner is not none { load.add(sandbox.top, sandbox.built) }
@@ -170,7 +165,7 @@ fn Machine.work_on(edit self, serial: Serial, edit left: Duration) {
   Sandbox { top, built, .. } = @rack.sandboxes[serial]
   for layer in @rack.layers.stack(top) {
     spent = min(left, @download_left(layer))
-    @downloads[layer].done += spent
+    @downloaded[layer] += spent
     left -= spent
   }
 
@@ -181,10 +176,8 @@ fn Machine.work_on(edit self, serial: Serial, edit left: Duration) {
 
 fn Machine.hand_over_ready(edit self, edit journal: Journal) {
   for serial in @queue.filter(serial => @is_ready(serial)) {
-    top = @rack.sandboxes[serial].top
-    for layer in @rack.layers.stack(top) { @downloads[layer].was_used = true }
     @queue.retain(other => other != serial)
-    journal.push(:readied(serial, top))
+    journal.push(:readied(serial, @rack.sandboxes[serial].top))
   }
 }
 
@@ -201,8 +194,7 @@ fn Machine.tidy(edit self, cause: Waste, edit journal: Journal) {
   @queue.retain(serial => @rack.sandboxes.has(serial))
   @wanted.retain(serial => @rack.is_waiting(serial))
   for layer, is_needed in @rack.layers.needed_layers(@rack.tops()) {
-    if is_needed or @downloads[layer] == Download {} { continue }
-    Download { done, was_used } = replace(edit @downloads[layer], Download {})
-    journal.push(if was_used { :used_download(done) } else { :wasted(cause, done) })
+    if is_needed or @downloaded[layer] == 0s { continue }
+    journal.push(:dropped_layer(layer, replace(edit @downloaded[layer], 0s), cause))
   }
 }

@@ -46,7 +46,7 @@ test "a layer goes with the last sandbox that needs it" {
   expect bench.admit(:loops) == 0 and bench.admit(:charts) == 1
   bench.work(1m)
   bench.machine.destroy(1, :abandoned, edit bench.journal)
-  expect bench.journal.last() == :used_download(6s)
+  expect bench.journal.last() == :dropped_layer(Kind.charts.id(), 6s, :abandoned)
   expect bench.estimate(:charts) == 6s + 3.5s
 }
 
@@ -145,7 +145,7 @@ test "all of the builder's time is accounted for" (steps: List<Step>) {
   var unexplained = 0s
   for event in bench.journal {
     if event is :worked(time) { unexplained += time }
-    if event is :wasted(_, time) | :used_download(time) | :closed(_, time, _) {
+    if event is :wasted(_, time) | :dropped_layer(_, time, _) | :closed(_, time, _) {
       unexplained -= time
     }
   }

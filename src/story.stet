@@ -51,6 +51,6 @@ fn at_host(school: School, event: Event, id: fn(Serial) -> SandboxId) -> Text? {
     :landed(was, serial) => "{name(school, was)} arrives as {name(school, id(serial))}"
     :claimed(serial, ticket) => "{name(school, id(serial))} is claimed for student {ticket.student}"
     :closed(serial, _, _) => "{name(school, id(serial))} is destroyed"
-    :worked(_) | :wasted(_, _) | :used_download(_) | :readied(_, _) => none
+    :worked(_) | :wasted(_, _) | :dropped_layer(_, _, _) | :readied(_, _) => none
   }
 }

@@ -76,6 +76,15 @@ test "a short silence interrupts nobody" {
   expect run_with_outage(:cut_off, 60s, 63s).interruptions == 0
 }
 
+test "a patient desk waits out a longer silence" {
+  var school = sample_school([2000, 2000]).into_owned()
+  school.timing.silence_s = 30s
+  outage = Outage { host: 0, kind: :cut_off, from: 60s, until: 80s }
+  day = scenario_of(Frozen.of(school), [crowd_of(:loops, 10s, 1)], [outage])
+  expect run(day, :cold, 1).interruptions == 0
+    and run_with_outage(:cut_off, 60s, 80s).interruptions == 1
+}
+
 test "repeated messages change nothing" {
   var day = scenario_of(sample_school([2000]), [crowd_of(:loops, 10s, 3)])
   day.network = NetworkSettings { repeat_percent: 100 }

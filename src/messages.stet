@@ -13,7 +13,7 @@ pub const heartbeat = 1s
 pub fn is_heartbeat(now: Duration) -> Bool { now.round_down(heartbeat) == now }
 
 // How long a node may go unheard before the others give up on it.
-pub fn silence_limit(school: School) -> Duration { heartbeat * 5 + school.max_delay }
+pub fn silence_limit(school: School) -> Duration { school.timing.silence_s + school.max_delay }
 
 // How long an answer may take, if nothing is lost.
 pub fn round_trip(school: School) -> Duration { school.max_delay.round_up(tick) * 2 }

@@ -10,6 +10,7 @@ pub type Seconds = time.Seconds where 0s <= it <= 168h, "must be 0 to 604800 sec
 pub type Headcount = Int where 0 <= it <= 1_000_000
 pub type Percent = Int where 0 <= it <= 100
 pub type Delay = time.Seconds where 1ms <= it <= 1m, "must be 0.001 to 60 seconds"
+pub type Silence = time.Seconds where 1s <= it <= 1h, "must be 1 to 3600 seconds"
 type Name = Text where not it.is_blank(), "can't be blank"
 
 data LayerEntry { name: Name, on: Name?, mb: Megabytes, download_s: Seconds, setup_s: Seconds }
@@ -41,12 +42,13 @@ File is Json
 pub data HostEntry { name: Name, mb: Megabytes }
 
 pub data Timing {
-  prepare_s: Seconds = 5m,  // Hosts start on a lesson's lower layers this long before it.
+  prepare_s: Seconds = 5m,     // Hosts start on a lesson's lower layers this long before it.
   specialize_s: Seconds = 1m,  // They add its top layer this long before it.
-  grace_s: Seconds = 1m,  // They expect latecomers for this long after it starts.
-  surge_s: Seconds = 20s,  // They expect as many unbooked students as came in this long.
-  linger_s: Seconds = 2m,  // They keep a spare sandbox for this long.
-  move_s: Seconds = 1s,  // A sandbox takes this much longer than a message to cross the network.
+  grace_s: Seconds = 1m,       // They expect latecomers for this long after it starts.
+  surge_s: Seconds = 20s,      // They expect as many unbooked students as came in this long.
+  linger_s: Seconds = 2m,      // They keep a spare sandbox for this long.
+  move_s: Seconds = 1s,        // A sandbox takes this much longer to send than a message.
+  silence_s: Silence = 5s,     // Nodes give up on one that's unheard for this plus a delay.
 }
 
 pub data NetworkSettings {

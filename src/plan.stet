@@ -47,6 +47,7 @@ pub fn make(
   demand: Demand,
   reports: [Frozen<Report>],
 ) -> List<Order> {
+  if demand == Demand {} { return [] }  // That's most of a day, so it's worth a shortcut.
   var asks = List<(Int, Ask)>()
   for at, report in reports {
     for ask in report.asks { asks.push((at, ask)) }

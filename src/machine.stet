@@ -92,6 +92,17 @@ pub fn Machine.spares(self) -> List<Serial> {
 
 // Gives a student a sandbox, if there's room.
 pub fn Machine.admit(edit self, ticket: Ticket, course: LayerId, edit journal: Journal) -> Bool {
+  // A student who fits is never refused, and gets a sandbox for their own course.
+  claim if (old @rack).fits_student(course) { result }
+  claim if result {
+    any _, each in @rack.sandboxes { each.owner == ticket and each.top == course }
+  }
+
+  // No other student pays for it.
+  claim every serial, was in old @rack.sandboxes {
+    was.owner is none or @rack.sandboxes.get(serial) == was
+  }
+
   evictable = @spares() + @wanted.reversed()
   base = @best_base(course)
   sandbox = Sandbox { top: course, built: @head_start(base, course), owner: ticket }

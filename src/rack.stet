@@ -26,9 +26,12 @@ pub type Rack {
   pub readonly sandboxes: Map<Serial, Sandbox> = Map(),
   next_serial: Serial = 0,
 }
-  claim @layers.space(tops_of(@sandboxes)) <= @capacity_mb
+  claim @layers.space(all_tops(@sandboxes)) <= @capacity_mb
   claim every serial, _ in @sandboxes { serial < @next_serial }
   claim every method { is_never_reused(old self, self) }
+  claim every method {
+    @capacity_mb == old @capacity_mb and identical(@layers, old @layers)
+  }
 
 // A sandbox that has an owner keeps that owner and its course, and one that's gone never returns.
 spec fn is_never_reused(before: Rack, after: Rack) -> Bool {
@@ -39,6 +42,10 @@ spec fn is_never_reused(before: Rack, after: Rack) -> Bool {
       serial >= before.next_serial
     }
   }
+}
+
+spec fn all_tops(sandboxes: Map<Serial, Sandbox>) -> [LayerId] {
+  sandboxes.values().map(sandbox => sandbox.top)
 }
 
 fn tops_of(sandboxes: Map<Serial, Sandbox>) -> List<LayerId> {
@@ -52,7 +59,7 @@ pub fn Rack.new(take layers: Frozen<Catalog>, capacity_mb: Megabytes) -> Rack {
 pub fn Rack.tops(self) -> List<LayerId> { tops_of(@sandboxes) }
 
 pub fn Rack.used_mb(self) -> Int {
-  claim result == @layers.space(tops_of(@sandboxes)) and result <= @capacity_mb
+  claim result == @layers.space(all_tops(@sandboxes)) and result <= @capacity_mb
 
   @layers.space_mb(@tops())
 }
@@ -88,6 +95,8 @@ pub fn Rack.has_room(self, top: LayerId) -> Bool {
 pub fn Rack.place(edit self, sandbox: Sandbox, base: Serial?, evictable: [Serial]) -> Placement? {
   claim if result is some(placed) { @sandboxes.get(placed.serial) == sandbox }
   claim if result is none { identical(self, old self) }
+
+  claim if result is some(placed) and base is none { not (old @sandboxes).has(placed.serial) }
 
   // No student's sandbox is taken to make room.
   claim every serial, was in old @sandboxes { was.owner is none or @sandboxes.get(serial) == was }

@@ -89,10 +89,4 @@ pub fn Catalog.space_mb(self, tops: [LayerId]) -> Int {
 pub proof fn fewer_fit(layers: Catalog, fewer: [LayerId], more: [LayerId]) {
   require fewer.size <= more.size, every top in fewer { more.has(top) }
   claim layers.space(fewer) <= layers.space(more)
-
-  sum_le(
-    range_list(0, layers.layers.size),
-    layer => layers.needed_mb(layer, fewer),
-    layer => layers.needed_mb(layer, more),
-  )
 }

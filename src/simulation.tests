@@ -128,3 +128,39 @@ test "once the faults are over and the students have left, nothing is left behin
   while simulation.now < 2m { _ = simulation.step() }
   expect simulation.hosts.all(host => host.machine.rack.used_mb() == 0)
 }
+
+// Generated days seldom call for a move, so this one is built to. Two small hosts prepare a class
+// that nobody comes to, and only the third has room for the course that walk-ins then want.
+test "trades race with claims and crashes on a bad network, and break no rule" {
+  var school = sample_school([720, 720, 3000], [lesson_of(:loops, 40s, 4)]).into_owned()
+  school.timing.grace_s = 5s
+  school.max_delay = 700ms
+  crowds = [
+    Crowd { course: Kind.charts.id(), at: 30s, students: 12, spread: 40s, stay: 2m },
+    Crowd { course: Kind.loops.id(), at: 45s, students: 1, spread: 20s, stay: 2m },
+  ]
+
+  network = NetworkSettings {
+    max_delay_s: 700ms,
+    loss_percent: 20,
+    repeat_percent: 50,
+    faulty_until_s: 80s,
+  }
+
+  var moves = 0, dropped = 0s
+  for seed in 0..200 {
+    crash_at = 45s + 100ms * seed
+    outages: List<Outage> = [
+      Outage { host: 2, kind: :cut_off, from: 0s, until: 25s },
+      Outage { host: seed % 3, kind: :crash, from: crash_at, until: crash_at },
+    ]
+
+    outcome =
+      ledger.run(Scenario { school: Frozen.of(school), crowds, outages, network }, :trade, seed)
+    expect outcome.visits.all((_, visit) => visit.wait is not none)
+    moves += outcome.moves
+    dropped += outcome.wasted.get(:dropped) else 0s
+  }
+
+  expect moves >= 100 and dropped > 0s
+}

@@ -1,7 +1,7 @@
 // The rules of the front desk, which sends each student to a host and tracks their claim.
 import ./catalog { LayerId }
 import ./demand { Attendance }
-import ./ids { Boot, SandboxId }
+import ./ids { SandboxId }
 import ./journal { Journal }
 import ./machine { Machine }
 import ./messages { Bulletin, Claim, Letter, Message, Report }

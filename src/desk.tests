@@ -1,3 +1,4 @@
+import ./ids { Boot }
 import ./samples { Kind, machine_with, sample_school, ticket_of }
 
 fn Machine.with_student(take self, ticket: Ticket) -> Machine {

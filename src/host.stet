@@ -19,8 +19,7 @@ pub type Host {
   pub readonly machine: Machine,
   trader: Trader,
   bulletin: Frozen<Bulletin>? = none,  // The newest that has arrived.
-  // By host: the newest from each, and the last that this one sent.
-  reports: List<Frozen<Report>?>,
+  reports: List<Frozen<Report>?>,      // The newest from each host, including this one.
   spare_since: Map<Serial, Duration> = Map(),
 }
 

@@ -43,6 +43,11 @@ pub fn Trader.landed_as(self, number: Size) -> Serial? { @landed.get(number) }
 pub fn Trader.forget_landed(edit self) { @landed.clear() }
 
 pub fn Trader.give(self, ask: Ask, edit machine: Machine, edit journal: Journal) -> Parcel? {
+  claim if result is not none {
+    (old machine).rack.is_waiting(ask.sandbox.serial)
+      and not machine.rack.sandboxes.has(ask.sandbox.serial)
+  }
+
   if ask.sandbox.boot != @boot { return none }
   Parcel { ask, sandbox: try machine.ship(ask.sandbox.serial, edit journal) }
 }

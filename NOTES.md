@@ -7,6 +7,9 @@
   give way to a student, even if they were built for a later class.
 - **When is a sandbox used?** Here it's from the moment that it's claimed. If the student never gets
   in, it's still destroyed, and not offered to anyone else.
+- **What becomes of students on a host that goes silent?** Here the desk can't tell that from a crash,
+  so it restarts them elsewhere, in new sandboxes. On a very lossy network that interrupts students
+  whose host is fine, unless the scenario raises `silence_s`.
 
 ## Rules that must always hold
 1. My sandbox is mine alone. Nobody had it before me, and nobody gets it after me.
@@ -15,3 +18,22 @@
 4. I start in a finished sandbox for my own course, and it's never taken away to make room.
 5. A crash or a lost claim may delay me, but once the trouble is over I start, if a host has room.
 6. The report adds up: it counts every student, and every second of preparation as used or wasted.
+
+## Other rules
+- The shortest estimate is by the desk's latest reports, plus its own claims since. A tie goes to the
+  host that's listed first.
+- Students who fit nowhere wait in the order that they came, and don't hold up those who do fit.
+- A booking is a count and not a list of names, so anyone in that course may take a booked sandbox.
+- An unclaimed sandbox can change course. It keeps the layers that both share, and the rest is undone
+  and wasted. A student never undoes one that's still expected to be needed, but may evict it for room.
+- A layer takes its space from when a sandbox first needs it, and goes with the last one that does.
+- A host that can't hear the desk stops preparing, and keeps its students' sandboxes.
+- All nodes share one clock, which starts at 0 with every host empty. Times round up to 0.1 s.
+- A startup wait runs from pressing Run until the desk hears that the sandbox is ready. Students who
+  gave up have no wait, and are counted on their own line. Percentiles use the nearest rank.
+- A wait to restart is reported apart, and runs from the lost host's last report.
+- "Lost claims" counts each claim message that the network dropped, including repeats.
+- Setup is used if a student entered that sandbox, and a download is used if one ran on that layer.
+  All else is wasted, including what's still waiting when the run ends.
+- A run ends a few seconds after the last student leaves or the last lesson stops expecting any,
+  whichever is later. Mean memory is over the whole run.

@@ -56,6 +56,9 @@ pub fn run_and_watch<E>(
   seed: Int,
   watch: fn(Duration, Entry) fails E,
 ) -> Outcome {
+  // This holds because `settle` checks it, and panics otherwise.
+  claim if succeeds { result.worked == result.used + result.total_waste() }
+
   var simulation = Simulation.new(scenario, policy, seed)
   host_memory = List.filled(scenario.school.hosts.size, Memory {})
   var ledger = Ledger { layers: scenario.school.layers, outcome: Outcome { host_memory } }
@@ -76,6 +79,9 @@ pub fn run_and_watch<E>(
 }
 
 fn Ledger.record(edit self, now: Duration, entry: Entry) {
+  // A run never gets past an entry that the audit hasn't passed.
+  claim Audit.check(_, entry) returned _
+
   @audit.check(entry) catch violation { panic("a rule was broken at {now}: {violation}") }
   match entry {
     :arrived(request) => @outcome.visits[request.student] = Visit {

@@ -1,6 +1,11 @@
 // Whole runs, small enough to work out by hand. A claim and its answer take 200 ms between them.
+import runtime
+import sim
+import tasks
 import ./scenario { Headcount, NetworkSettings, Outage, OutageKind }
-import ./samples { Kind, crowd_of, lesson_of, sample_school, scenario_of }
+import ./samples {
+  Kind, crowd_of, lesson_of, sample_catalog, sample_school, scenario_of, ticket_of,
+}
 
 fn Outcome.waits(self) -> List<Duration> { @visits.filter_map((_, visit) => visit.wait) }
 
@@ -146,4 +151,32 @@ test "trading turns a missed class's sandboxes into a surprise class's" {
   expect adapted.moves == 0 and traded.moves == 2
   expect adapted.worked - traded.worked == 2 * 3s
   expect adapted.total_waste() - traded.total_waste() >= 2 * 3s
+}
+
+// The nodes never break a rule, so this makes up a run. Returns why the ledger stopped it, if it
+// did.
+fn panic_from(events: [Event]) -> Text? {
+  sim.allow_panics(1)
+  tasks.isolated(() => {
+    var ledger = Ledger { layers: sample_catalog(), outcome: Outcome { host_memory: [] } }
+    for event in events { ledger.record(5s, :at_host(0, 0, event)) }
+    _ = ledger.settle()
+  }) catch _ {
+    return runtime.last_stop()?.message
+  }
+
+  none
+}
+
+test "a broken rule stops the run" {
+  expect panic_from([:claimed(0, ticket_of(1)), :claimed(1, ticket_of(2))]) is none
+  expect panic_from([:claimed(0, ticket_of(1)), :claimed(0, ticket_of(2))])
+    == `a rule was broken at {now}: {violation}`
+}
+
+test "work that's missing from the books, or in them twice, stops the run" {
+  wasted: Event = :wasted(:unclaimed, 1s)
+  expect panic_from([:worked(1s), wasted]) is none
+  expect panic_from([:worked(1s)]) == "the ledger doesn't balance"
+  expect panic_from([:worked(1s), wasted, wasted]) == "the ledger doesn't balance"
 }

@@ -11,7 +11,8 @@ pub type Violation =
   | reused         // A sandbox was given out twice, to students or to other hosts.
   | cloned         // A sandbox arrived without leaving, or twice.
   | not_the_owner  // A student started in a sandbox that they hadn't claimed.
-  | not_ready      // A student started in a sandbox that was unfinished, or for another course.
+  | not_present    // A student started before they arrived, or after they left.
+  | not_ready      // A student started in a sandbox that was unfinished, gone or the wrong kind.
   | started_twice  // A student started while already in a sandbox.
   | taken_away     // A host destroyed a sandbox with its student in it, and not by crashing.
 
@@ -20,6 +21,8 @@ pub type Audit {
   in_transit: Set<SandboxId> = Set(),
   owners: Map<SandboxId, Student> = Map(),
   ready_for: Map<SandboxId, LayerId> = Map(),
+  // The course that each asked for, whatever the desk says.
+  present: Map<Student, LayerId> = Map(),
   running: Map<Student, SandboxId> = Map(),
 }
 
@@ -27,18 +30,23 @@ pub fn Audit.new() -> Audit { Audit {} }
 
 pub fn Audit.check(edit self, entry: Entry) {
   match entry {
-    :left(student) => @running.swap_remove(student)
+    :arrived(request) => @present[request.student] = request.course
+    :left(student) => {
+      @present.swap_remove(student)
+      @running.swap_remove(student)
+    }
     :at_desk(event) => @check_desk(event)
     :at_host(host, boot, event) => @check_host(host, boot, event)
-    :arrived(_) | :crashed(_) => {}
+    :crashed(_) => {}
   }
 }
 
 fn Audit.check_desk(edit self, event: DeskEvent) {
   match event {
     :started(request, sandbox) => {
+      course = @present.get(request.student) else fail Violation.not_present
       if @owners.get(sandbox) != request.student { fail Violation.not_the_owner }
-      if @ready_for.get(sandbox) != request.course { fail Violation.not_ready }
+      if @ready_for.get(sandbox) != course { fail Violation.not_ready }
       if @running.put(request.student, sandbox) is not none { fail Violation.started_twice }
     }
     :interrupted(student, _) => @running.swap_remove(student)
@@ -61,10 +69,11 @@ fn Audit.check_host(edit self, host: HostId, boot: Boot, event: Event) {
     :landed(was, _) => if not @in_transit.swap_remove(was) { fail Violation.cloned }
     :readied(serial, top) => @ready_for[SandboxId { host, boot, serial }] = top
     :closed(serial, _, cause) => {
+      // After a crash, a report that the sandbox is ready may still be on its way to the desk.
+      if cause is :crashed { return }
       sandbox = SandboxId { host, boot, serial }
-      if cause is not :crashed and @running.get(@owners[sandbox]) == sandbox {
-        fail Violation.taken_away
-      }
+      if @running.get(@owners[sandbox]) == sandbox { fail Violation.taken_away }
+      @ready_for.swap_remove(sandbox)
     }
     :worked(_) | :wasted(_, _) | :dropped_layer(_, _, _) | :begun(_, _) | :specialized(_, _) => {}
   }

@@ -11,8 +11,13 @@ fn started(student: Size, course: LayerId = 2) -> Entry {
   :at_desk(:started(Request { student: Student(student), course }, sandbox))
 }
 
+// Students 1 and 2 have already arrived, for course 2.
 fn verdict(entries: [Entry]) -> Violation? {
   var audit = Audit.new()
+  for student in 1..=2 {
+    audit.check(:arrived(Request { student: Student(student), course: 2 }))
+  }
+
   for entry in entries {
     audit.check(entry) catch violation { return violation }
   }
@@ -29,7 +34,7 @@ test "each broken rule is caught, and a fair run passes" {
   expect verdict([claimed(1), closed, claimed(2)]) == :reused
   expect verdict([claimed(1), readied, started(2)]) == :not_the_owner
   expect verdict([claimed(1), started(1)]) == :not_ready
-  expect verdict([claimed(1), readied, started(1, course: 3)]) == :not_ready
+  expect verdict([claimed(1), on_host(:readied(0, 3)), started(1)]) == :not_ready
   expect verdict([claimed(1), readied, started(1), started(1)]) == :started_twice
   expect verdict([claimed(1), readied, started(1), closed]) == :taken_away
 }
@@ -40,4 +45,21 @@ test "a move can't clone a sandbox, or pass on a student's" {
   expect verdict([shipped, landed]) is none
   expect verdict([shipped, landed, landed]) == :cloned
   expect verdict([claimed(1), shipped]) == :reused and verdict([shipped, claimed(1)]) == :reused
+}
+
+test "the course that counts is the one that the student asked for" {
+  expect verdict([claimed(1), on_host(:readied(0, 3)), started(1, course: 3)]) == :not_ready
+}
+
+test "only a student who's there can start" {
+  readied = on_host(:readied(0, 2))
+  expect verdict([claimed(3), readied, started(3)]) == :not_present
+  expect verdict([claimed(1), readied, :left(Student(1)), started(1)]) == :not_present
+}
+
+test "nobody starts in a destroyed sandbox, unless the news of it crossed a crash" {
+  readied = on_host(:readied(0, 2))
+  expect verdict([claimed(1), readied, on_host(:closed(0, 1s, :abandoned)), started(1)])
+    == :not_ready
+  expect verdict([claimed(1), readied, on_host(:closed(0, 1s, :crashed)), started(1)]) is none
 }

@@ -138,19 +138,36 @@ test "after a wave of walk-ins, hosts have sandboxes ready for the next" {
 
 // Nobody comes to a class that host 0 prepared, and it has no room for the files of `charts`. Then
 // two waves of walk-ins want that course, which host 1 can run.
-test "trading turns a missed class's sandboxes into a surprise class's" {
+fn missed_class() -> Scenario {
   school = sample_school([720, 2000], [lesson_of(:loops, 1m, 2)])
   crowds = [
     crowd_of(:charts, 0s, 1, stay: 5m),
     crowd_of(:charts, 130s, 3),
     crowd_of(:charts, 145s, 3),
   ]
-  day = scenario_of(school, crowds, [Outage { host: 1, kind: :cut_off, from: 0s, until: 30s }])
-  adapted = run(day, :adapt, 1)
-  traded = run(day, :trade, 1)
+
+  scenario_of(school, crowds, [Outage { host: 1, kind: :cut_off, from: 0s, until: 30s }])
+}
+
+test "trading turns a missed class's sandboxes into a surprise class's" {
+  adapted = run(missed_class(), :adapt, 1)
+  traded = run(missed_class(), :trade, 1)
   expect adapted.moves == 0 and traded.moves == 2
   expect adapted.worked - traded.worked == 2 * 3s
   expect adapted.total_waste() - traded.total_waste() >= 2 * 3s
+}
+
+test "a move takes the scenario's time for one, and a message's" {
+  var day = missed_class()
+  move_s = each(500ms, 2s)
+  day.school.edit_value(school => school.timing.move_s = move_s)
+  var shipped = List<Duration>(), landed = List<Duration>()
+  _ = run_and_watch(day, :trade, 1, (now, entry) => {
+    if entry is :at_host(_, _, :shipped(_, _)) { shipped.push(now) }
+    if entry is :at_host(_, _, :landed(_, _)) { landed.push(now) }
+  })
+
+  expect shipped.size == 2 and landed == shipped.map(time => time + move_s + 100ms)
 }
 
 // The nodes never break a rule, so this makes up a run. Returns why the ledger stopped it, if it

@@ -1,5 +1,6 @@
 // These tests run the real main on a simulated machine.
 import server/scenarios { CommandResult, run_command, write_file }
+import ./samples { words_by_line }
 
 const one_class: [u8] = embed "../examples/one-class.json"
 
@@ -45,11 +46,6 @@ const cold_report = """
     peak on elm, of 1,000     720
   """
 
-// The width of a column doesn't matter here.
-fn words_by_line(text: Str) -> List<Text> {
-  text.lines().map(line => line.words().map(word => copy word).join(" "))
-}
-
 test "the report for one class" with scenarios {
   with_tool(() => {
     CommandResult { exit_code, stdout, stderr, .. } = run_command("class.json --policy cold")
@@ -92,4 +88,17 @@ test "without --policy, every policy has a column" with scenarios {
     expect lines[0] == "Students cold timetable adapt trade"
     expect lines.has("median 16.7 0.2 0.2 0.2") and lines.has("wasted 0.0 7.0 7.0 7.0")
   })
+}
+
+test "the seed decides when students arrive, and every policy gets the same ones" with scenarios {
+  with_tool(() => {
+    write_file("spread.json", one_class.replace(`"spread_s": 0`, `"spread_s": 60`))
+    first = arrivals_in("spread.json --policy cold")
+    expect first.size == 4 and arrivals_in("spread.json --policy trade --seed 1") == first
+    expect arrivals_in("spread.json --policy cold --seed 2") != first
+  })
+}
+
+fn arrivals_in(arguments: Str) -> List<Text> {
+  words_by_line(run_command("{arguments} --trace").stdout).filter(line => line.contains("presses"))
 }

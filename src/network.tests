@@ -1,5 +1,6 @@
-import ./messages { Claim }
-import ./rack { Student, Ticket }
+import ./ids { SandboxId }
+import ./messages { Ask, Claim, Message, Parcel }
+import ./rack { Sandbox, Student, Ticket }
 
 fn numbered(number: Size) -> Letter {
   ticket = Ticket { number, student: Student(0) }
@@ -41,4 +42,14 @@ test "a node that's cut off neither sends nor receives" {
   network.cut_off([each(Node.desk, Node.host(0))])
   network.send(0s, numbered(0))
   expect network.deliver(1s).is_empty() and network.lost_claims == 1
+}
+
+test "a sandbox takes the time of a move on top of the delay, and other letters don't" {
+  var network = after_sending(NetworkSettings {}, 1)
+  sandbox = SandboxId { host: 0, boot: 0, serial: 0 }
+  ask = Ask { asker: 1, boot: 0, number: 0, sandbox, top: 0, kept: 0s, expires: 2s }
+  message: Message = :parcel(Parcel { ask, sandbox: Sandbox { top: 0 } })
+  network.send(0s, Letter { from: :host(0), to: :host(1), message })
+  expect numbers(network.deliver(100ms)) == [0]
+  expect network.deliver(1s).is_empty() and network.deliver(1.1s).size == 1
 }

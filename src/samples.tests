@@ -75,3 +75,8 @@ pub fn machine_with(kinds: [Kind], capacity_mb: Megabytes = 2000) -> Machine {
 pub fn needs(counts: [(Kind, Int)]) -> Needs {
   Map.of(counts, ((kind, count)) => (kind.id(), count))
 }
+
+// Evens out the spaces in a report, since the width of a column doesn't matter.
+pub fn words_by_line(text: Str) -> List<Text> {
+  text.lines().map(line => line.words().map(word => copy word).join(" "))
+}

@@ -2,7 +2,7 @@
 // run and balances its books, and these tests look at the hosts themselves.
 import ./ledger
 import ./rack { Rack, Serial }
-import ./samples { Kind, lesson_of, sample_school }
+import ./samples { Kind, crowd_of, lesson_of, sample_school, scenario_of }
 import ./scenario { NetworkSettings, OutageKind, Timing }
 
 type Second = Int where 0 <= it <= 40
@@ -163,4 +163,21 @@ test "trades race with claims and crashes on a bad network, and break no rule" {
   }
 
   expect moves >= 100 and dropped > 0s
+}
+
+test "students come in order, all through their crowd's spread, and stay their time" (seed: Int) {
+  late = Crowd { course: Kind.rust.id(), at: 30s, students: 200, spread: 10s, stay: 4.95s }
+  visits = draw_visits([late, crowd_of(:loops, 1.01s, 1)], seed)
+  expect visits.size == 201 and visits.map(visit => visit.arrives).is_sorted()
+  expect visits[0] == Visit { course: Kind.loops.id(), arrives: 1.1s, leaves: 1.1s + 2m }
+  expect 30s <= visits[1].arrives < 32s and 38s < visits[200].arrives <= 40s
+  expect visits[1..].all(
+    visit => visit.course == late.course and visit.leaves == visit.arrives + 5s
+  )
+}
+
+test "the seed also decides what the network does" {
+  var day = scenario_of(sample_school([2000]), [crowd_of(:loops, 10s, 20)])
+  day.network.loss_percent = 30
+  expect ledger.run(day, :cold, 1) != ledger.run(day, :cold, 2)
 }

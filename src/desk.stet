@@ -89,6 +89,13 @@ fn Attempt.request(self) -> Request {
 }
 
 fn Desk.on_report(edit self, now: Duration, report: Frozen<Report>, edit out: DeskOutbox) {
+  // A report that's late or repeated changes nothing, and any other becomes the latest.
+  claim if messages.is_news(report, old @links[report.host].report) {
+    identical(@links[report.host].report, some(report)) and @links[report.host].heard_at == now
+  } else {
+    identical(self, old self) and identical(out, old out)
+  }
+
   if @links[report.host].report is some(known) {
     if known.sent_at >= report.sent_at { return }
     if known.boot != report.boot { @give_up_on(report.host, edit out) }

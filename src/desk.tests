@@ -87,3 +87,23 @@ test "a refused student is sent elsewhere, once, under a new ticket" {
   refusal = Letter { from: :host(0), to: :desk, message: :refusal(ticket_of(0)) }
   expect desk.step(300ms, [refusal, refusal]).claims() == [(1, 1)]
 }
+
+test "a late report doesn't bring back a sandbox that's gone" {
+  var desk = desk_of([machine_with([]), machine_with([:python])])
+  desk.greet(0)
+  inbox = [report_of(0, 2s, machine_with([])), report_of(0, 1s, machine_with([:loops]))]
+  expect desk.step(3s, inbox).claims() == [(1, 0)]
+}
+
+test "a late report from before a crash doesn't look like another crash" {
+  var desk = desk_of([machine_with([])])
+  desk.greet(0)
+  expect desk.step(2s, [report_of(0, 1.9s, machine_with([]), boot: 1)]).claims() == [(0, 0)]
+  expect desk.step(2.1s, [report_of(0, 1s, machine_with([]))]).events.is_empty()
+}
+
+test "a repeated report is no sign of life" {
+  var desk = desk_of([machine_with([])])
+  expect desk.step(5.2s, [report_of(0, 0s, machine_with([]))]).events.is_empty()
+  expect desk.step(5.3s, []).events == [:gave_up_on(0)]
+}

@@ -82,6 +82,13 @@ fn Host.report(edit self, now: Duration, edit out: Outbox) {
 }
 
 fn Host.on_report(edit self, report: Frozen<Report>) {
+  // A report that's late or repeated changes nothing, and any other becomes the latest.
+  claim if messages.is_news(report, old @reports[report.host]) {
+    identical(@reports[report.host], some(report))
+  } else {
+    identical(self, old self)
+  }
+
   if @reports[report.host] is some(known) and known.sent_at >= report.sent_at { return }
   @reports[report.host] = report
 }

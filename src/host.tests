@@ -1,5 +1,5 @@
 import ./demand { Attendance }
-import ./samples { Kind, sample_school, ticket_of }
+import ./samples { Kind, lesson_of, machine_with, sample_school, ticket_of }
 
 fn claim_of(number: Size, boot: Boot = 0) -> Message {
   :claim(Claim { ticket: ticket_of(number), course: Kind.loops.id(), boot })
@@ -52,4 +52,21 @@ test "a bulletin that's older than a ticket doesn't close it" {
   var host = Host.new(sample_school([2000]), :cold, 0, 0)
   _ = host.step(2s, [claim_of(5), bulletin_of(1s, 5, [])])
   expect host.ticket_numbers() == [5]
+}
+
+fn peer_report(sent_at: Duration, waiting: [Kind]) -> Message {
+  :report(Frozen.of(Report { host: 1, boot: 0, sent_at, machine: machine_with(waiting) }))
+}
+
+// Returns how many sandboxes host 0 begins for a class of one, once it has had these reports.
+fn begun_after(reports: [Message]) -> Int {
+  var host = Host.new(sample_school([2000, 2000], [lesson_of(:loops, 30s, 1)]), :timetable, 0, 0)
+  _ = host.step(3s, [bulletin_of(2s, 0, [])] + reports)
+  host.step(3.5s, []).journal.count(event => event is :begun(_, _))
+}
+
+test "a host plans by a peer's newest report, whichever comes last" {
+  expect begun_after([peer_report(1s, []), peer_report(2s, [:loops])]) == 0
+  expect begun_after([peer_report(2s, [:loops]), peer_report(1s, [])]) == 0
+  expect begun_after([peer_report(2s, []), peer_report(1s, [:loops])]) == 1
 }

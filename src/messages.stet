@@ -45,6 +45,11 @@ pub data Report {
   asks: List<Ask> = [],
 }
 
+// Says whether a report was sent after the one that a node already has from that host.
+pub spec fn is_news(report: Frozen<Report>, known: Frozen<Report>?) -> Bool {
+  if known is some(latest) { report.sent_at > latest.sent_at } else { true }
+}
+
 pub data Bulletin {
   sent_at: Duration,
   next_ticket: Size,

@@ -16,16 +16,57 @@ pub data Layer {
 pub type Catalog {
   pub readonly sandbox_mb: Megabytes,  // What a sandbox takes for itself, apart from its layers.
   pub readonly layers: List<Layer> = [],
+  pub readonly parents: List<LayerId?> = [],  // By layer, the one that it's on.
   stacks: List<List<LayerId>> = [],
+}
+  claim @parents.size == @layers.size and @stacks.size == @layers.size
+  claim every top, parent in @parents {
+    if parent is some(below) {
+      below < top and @stacks[top] == @stacks[below] + [top]
+    } else {
+      @stacks[top] == [top]
+    }
+  }
+
+// Says whether a sandbox for `top` needs a layer. This goes by the parents alone, so the claims
+// that use it don't trust the stored stacks.
+pub spec fn Catalog.is_built_on(self, top: Int, layer: Int) -> Bool {
+  decreases top
+
+  parent = @parents.get(top) else return false
+  top == layer or (parent is some(below) and below < top and @is_built_on(below, layer))
+}
+
+// A stack has each layer that its top is built on, once and from the base up, and no others.
+proof fn stack_follows_parents(layers: Catalog, top: LayerId) {
+  require top < layers.layers.size
+  claim every layer: LayerId {
+    layers.stacks[top].has(layer) == layers.is_built_on(top, layer)
+  }
+
+  claim is_rising(layers.stacks[top])
+  claim every layer in layers.stacks[top] { layer <= top }
+  decreases top
+
+  if layers.parents[top] is some(below) { stack_follows_parents(layers, below) }
+}
+
+pub spec fn is_rising(stack: [LayerId]) -> Bool {
+  every later in 0..stack.size {
+    every earlier in 0..later { stack[earlier] < stack[later] }
+  }
 }
 
 pub fn Catalog.new(sandbox_mb: Megabytes) -> Catalog { Catalog { sandbox_mb } }
 
 pub fn Catalog.add(edit self, take layer: Layer, parent: LayerId?) -> ignorable LayerId {
+  claim @layers == old @layers + [layer] and @parents == old @parents + [parent]
+
   id = @layers.size
   var stack = if parent is some(below) { copy @stacks[below] } else { List<LayerId>() }
   stack.push(id)
   @layers.push(layer)
+  @parents.push(parent)
   @stacks.push(stack)
   id
 }
@@ -33,9 +74,16 @@ pub fn Catalog.add(edit self, take layer: Layer, parent: LayerId?) -> ignorable 
 pub fn Catalog.find(self, name: Str) -> LayerId? { @layers.find_where(layer => layer.name == name) }
 
 // Returns the layers of a sandbox, from the base up to and including `top`.
-pub fn Catalog.stack(self, top: LayerId) -> [LayerId] { @stacks[top] }
+pub fn Catalog.stack(self, top: LayerId) -> [LayerId] {
+  claim every layer: LayerId { result.has(layer) == @is_built_on(top, layer) }
+  claim is_rising(result)
 
-pub fn Catalog.parent(self, top: LayerId) -> LayerId? { @stack(top).get(@stack(top).size - 2) }
+  stack = @stacks[top]
+  proof stack_follows_parents(self, top)
+  stack
+}
+
+pub fn Catalog.parent(self, top: LayerId) -> LayerId? { @parents[top] }
 
 // Returns how long it takes to set up a sandbox from nothing, once its layers are downloaded.
 pub fn Catalog.setup_time(self, top: LayerId) -> Duration { @shared_setup_time(top, top) }
@@ -48,7 +96,7 @@ pub fn Catalog.shared_setup_time(self, one: LayerId, other: LayerId) -> Duration
 }
 
 pub spec fn Catalog.is_needed(self, layer: Int, tops: [LayerId]) -> Bool {
-  any top in tops { top < @stacks.size and @stacks[top].has(layer) }
+  any top in tops { @is_built_on(top, layer) }
 }
 
 spec fn Catalog.needed_mb(self, layer: Int, tops: [LayerId]) -> Int {
@@ -67,8 +115,17 @@ pub fn Catalog.needed_layers(self, tops: [LayerId]) -> List<Bool> {
   claim every layer, is_marked in result { is_marked == @is_needed(layer, tops) }
 
   var marks = List.filled(@layers.size, false)
-  for top in tops {
-    for layer in @stacks[top] { marks[layer] = true }
+  for at, top in tops {
+    invariant every layer, is_marked in marks { is_marked == @is_needed(layer, tops[..at]) }
+
+    stack = @stack(top)
+    for done, layer in stack {
+      invariant every other, is_marked in marks {
+        is_marked == (@is_needed(other, tops[..at]) or stack[..done].has(other))
+      }
+
+      marks[layer] = true
+    }
   }
 
   marks

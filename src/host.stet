@@ -24,6 +24,10 @@ pub type Host {
 }
 
 pub fn Host.new(take school: Frozen<School>, policy: Policy, id: HostId, boot: Boot) -> Host {
+  // The rack's limit is this host's own space, and it's measured in the school's layers.
+  claim result.machine.rack.capacity_mb == school.hosts[id].mb
+  claim identical(result.machine.rack.layers, school.layers)
+
   machine = Machine.new(school.layers, school.hosts[id].mb)
   reports = List.filled<Frozen<Report>?>(school.hosts.size, none)
   Host { school, policy, id, boot, machine, trader: Trader.new(id, boot), reports }

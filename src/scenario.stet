@@ -94,7 +94,34 @@ pub data Scenario {
 pub data Invalid { message: Text }
 
 pub fn parse(source: [u8]) -> Scenario {
-  file = json.decode_strict<File>(source) catch e { fail Invalid { message: "{e}" } }
+  scenario_in(json.decode_strict<File>(source) catch e { fail Invalid { message: "{e}" } })
+}
+
+// Says whether a layer has the figures in the file, and is on the layer that the file names.
+spec fn is_as_listed(layers: Catalog, id: Int, entry: LayerEntry) -> Bool {
+  layer = layers.layers.get(id) else return false
+  layer.name == entry.name
+    and layer.size_mb == entry.mb
+    and layer.download_time == entry.download_s
+    and layer.setup_time == entry.setup_s
+    and if layers.parents[id] is some(below) {
+      entry.on == layers.layers[below].name
+    } else {
+      entry.on is none
+    }
+}
+
+spec fn is_catalog_in(file: File, layers: Catalog) -> Bool {
+  layers.sandbox_mb == file.sandbox_mb
+    and layers.layers.size == file.layers.size
+    and every id, entry in file.layers { is_as_listed(layers, id, entry) }
+}
+
+fn scenario_in(file: File) -> Scenario {
+  claim if succeeds {
+    is_catalog_in(file, result.school.layers.value) and result.school.hosts == file.hosts
+  }
+
   if file.hosts.is_empty() { fail Invalid { message: "there are no hosts" } }
   check_distinct("hosts", file.hosts.map(host => host.name))
   check_distinct("layers", file.layers.map(layer => layer.name))
@@ -141,8 +168,13 @@ fn check_distinct(kind: Str, names: [Name]) {
 
 // A layer has to come after the one that it's on, which rules out cycles.
 fn catalog_of(file: File) -> Catalog {
+  claim if succeeds { is_catalog_in(file, result) }
+
   var layers = Catalog.new(file.sandbox_mb)
-  for entry in file.layers {
+  for at, entry in file.layers {
+    invariant layers.layers.size == at and layers.sandbox_mb == file.sandbox_mb
+    invariant every id in 0..at { is_as_listed(layers, id, file.layers[id]) }
+
     var parent: LayerId? = none
     if entry.on is some(name) {
       parent = layers.find(name) else fail Invalid {

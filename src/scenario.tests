@@ -53,3 +53,11 @@ test "a damaged file is read or refused, without a panic" (position: u16, new_by
   if new_byte is some(byte) { source[at] = byte } else { source.truncate(at) }
   _ = parse(source) catch _ { return }
 }
+
+test "a layer is on the one that it names, and not just the one above it" {
+  more = `{"name": "rust", "on": "base", "mb": 300, "download_s": 5, "setup_s": 3}, `
+    + `{"name": "bsd", "mb": 100, "download_s": 1, "setup_s": 1}, {"name": "loops"`
+  layers = parse(example.replace(`{"name": "loops"`, more)).school.layers
+  expect layers.stack(1) == [0, 1] and layers.stack(2) == [2] and layers.stack(3) == [0, 3]
+  expect layers.space_mb([1, 2, 3]) == 400 + 300 + 100 + 20 + 3 * 50
+}

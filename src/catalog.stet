@@ -2,15 +2,17 @@
 //
 // Layers form a tree, such as a base system, then a language, then a course's files. So a sandbox
 // is described by its top layer alone, and the path down from there is its stack.
+part proofs/stacks
 
 pub type LayerId = Size
 pub type Megabytes = Int where 0 <= it <= 1_000_000_000
+pub type WorkTime = Duration where it >= 0s
 
 pub data Layer {
   name: Text,
   size_mb: Megabytes,
-  download_time: Duration,  // Each host spends this once, however many sandboxes use the layer.
-  setup_time: Duration,     // Each sandbox spends this.
+  download_time: WorkTime,  // Each host spends this once, however many sandboxes use the layer.
+  setup_time: WorkTime,     // Each sandbox spends this.
 }
 
 pub type Catalog {
@@ -35,20 +37,6 @@ pub spec fn Catalog.is_built_on(self, top: Int, layer: Int) -> Bool {
 
   parent = @parents.get(top) else return false
   top == layer or (parent is some(below) and below < top and @is_built_on(below, layer))
-}
-
-// A stack has each layer that its top is built on, once and from the base up, and no others.
-proof fn stack_follows_parents(layers: Catalog, top: LayerId) {
-  require top < layers.layers.size
-  claim every layer: LayerId {
-    layers.stacks[top].has(layer) == layers.is_built_on(top, layer)
-  }
-
-  claim is_rising(layers.stacks[top])
-  claim every layer in layers.stacks[top] { layer <= top }
-  decreases top
-
-  if layers.parents[top] is some(below) { stack_follows_parents(layers, below) }
 }
 
 pub spec fn is_rising(stack: [LayerId]) -> Bool {
@@ -85,13 +73,51 @@ pub fn Catalog.stack(self, top: LayerId) -> [LayerId] {
 
 pub fn Catalog.parent(self, top: LayerId) -> LayerId? { @parents[top] }
 
+// Claims count time in microseconds. A Duration stops at about 36,000 years, and so does this.
+pub spec fn capped(micros: Int) -> Int { min(micros, 1 << 60) }
+
+spec fn Catalog.layer_setup(self, layer: Int) -> Int {
+  claim result >= 0
+
+  if @layers.get(layer) is some(found) { found.setup_time.micros() } else { 0 }
+}
+
+// The setup of the layers that two kinds of sandbox are both built on.
+pub spec fn Catalog.shared_setup(self, one: Int, other: Int) -> Int {
+  claim 0 <= result
+
+  capped(range_list(0, @layers.size).sum(layer => {
+    if @is_built_on(one, layer) and @is_built_on(other, layer) { @layer_setup(layer) } else { 0 }
+  }))
+}
+
+pub spec fn Catalog.setup(self, top: Int) -> Int { @shared_setup(top, top) }
+
 // Returns how long it takes to set up a sandbox from nothing, once its layers are downloaded.
-pub fn Catalog.setup_time(self, top: LayerId) -> Duration { @shared_setup_time(top, top) }
+pub fn Catalog.setup_time(self, top: LayerId) -> Duration {
+  claim result.micros() == @setup(top)
+
+  @shared_setup_time(top, top)
+}
 
 // Returns how much of a finished sandbox's setup is kept if it's turned into the other kind.
 pub fn Catalog.shared_setup_time(self, one: LayerId, other: LayerId) -> Duration {
+  claim result.micros() == @shared_setup(one, other)
+  claim result.micros() <= @setup(other)
+
+  shared = @stack(one).common_prefix(@stack(other))
+  prove every at, layer in shared { layer == @stacks[one][at] }
+  prove is_rising(shared)
   var total = 0s
-  for layer in @stack(one).common_prefix(@stack(other)) { total += @layers[layer].setup_time }
+  for at, layer in shared {
+    invariant total.micros() == capped(shared[..at].sum(each => @layer_setup(each)))
+    invariant total >= 0s
+
+    total += @layers[layer].setup_time
+  }
+
+  proof stacks_share_a_prefix(self, one, other, shared.size)
+  proof sum_over_stack(shared, @layers.size, layer => @layer_setup(layer))
   total
 }
 

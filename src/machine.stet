@@ -3,20 +3,38 @@
 // The builder does one thing at a time: students' sandboxes in the order that they were claimed,
 // and then the waiting ones that are wanted. A machine is a plain value, so a host can report a
 // copy of it, and the desk can try claims on that copy.
-import ./catalog { Catalog, LayerId, Megabytes }
+import ./catalog { Catalog, LayerId, Megabytes, WorkTime }
 import ./journal { Journal, Waste }
 import ./load { Load }
 import ./rack { Rack, Sandbox, Serial, Ticket }
 
 pub type Machine {
   pub readonly rack: Rack,
-  downloaded: List<Duration>,  // By layer, the time spent on it so far.
+  downloaded: List<WorkTime>,  // By layer, the time spent on it so far.
   queue: List<Serial> = [],  // Claimed sandboxes that aren't ready yet.
   wanted: List<Serial> = [],  // Waiting sandboxes to finish, most urgent first. The rest are spare.
 }
+  claim @downloaded.size == @rack.layers.layers.size
+  claim every layer, time in @downloaded { time <= @rack.layers.layers[layer].download_time }
+  claim every method {
+    if (old self).has_no_stray_layer() { @has_no_stray_layer() }
+  }
+  claim every method {
+    @rack.capacity_mb == old @rack.capacity_mb and identical(@rack.layers, old @rack.layers)
+  }
+
+// A layer that no sandbox needs would take space that the rack doesn't count.
+spec fn Machine.has_no_stray_layer(self) -> Bool {
+  every layer, time in @downloaded {
+    time == 0s or any _, sandbox in @rack.sandboxes { @rack.layers.is_built_on(sandbox.top, layer) }
+  }
+}
 
 pub fn Machine.new(layers: Frozen<Catalog>, capacity_mb: Megabytes) -> Machine {
-  Machine { rack: Rack.new(layers, capacity_mb), downloaded: List.filled(layers.layers.size, 0s) }
+  claim result.has_no_stray_layer()
+
+  downloaded = List.filled<WorkTime>(layers.layers.size, 0s)
+  Machine { rack: Rack.new(layers, capacity_mb), downloaded }
 }
 
 fn Machine.download_left(self, layer: LayerId) -> Duration {
@@ -115,6 +133,8 @@ pub fn Machine.admit(edit self, ticket: Ticket, course: LayerId, edit journal: J
 
 // Adds a wanted sandbox, of which `built` is already done, if it fits once the spares give way.
 pub fn Machine.stock(edit self, top: LayerId, built: Duration, edit journal: Journal) -> Serial? {
+  proved require built.micros() <= @rack.layers.setup(top)
+
   serial = try @place(Sandbox { top, built }, none, @spares(), edit journal)
   @wanted.push(serial)
   serial
@@ -152,6 +172,8 @@ fn Machine.place(
   evictable: [Serial],
   edit journal: Journal,
 ) -> Serial? {
+  proved require sandbox.setup_left(@rack.layers.value) >= 0
+
   undone = if base is some(serial) { @rack.sandboxes[serial].built - sandbox.built } else { 0s }
   placed = try @rack.place(sandbox, base, evictable)
   if undone > 0s { journal.push(:wasted(:undone, undone)) }
@@ -202,6 +224,8 @@ pub fn Machine.destroy(edit self, serial: Serial, cause: Waste, edit journal: Jo
 
 // Forgets the sandboxes that have left the rack, and drops the layers that only they needed.
 fn Machine.tidy(edit self, cause: Waste, edit journal: Journal) {
+  claim @has_no_stray_layer()
+
   @queue.retain(serial => @rack.sandboxes.has(serial))
   @wanted.retain(serial => @rack.is_waiting(serial))
   for layer, is_needed in @rack.layers.needed_layers(@rack.tops()) {

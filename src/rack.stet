@@ -1,7 +1,7 @@
 // The sandboxes on one host: who owns each, and whether they fit.
 //
 // Only this module can change them, so its claims hold whatever the rest of a host decides to do.
-import ./catalog { Catalog, LayerId, Megabytes }
+import ./catalog { Catalog, LayerId, Megabytes, WorkTime }
 
 pub type Student = distinct Size
 
@@ -14,8 +14,12 @@ pub data Ticket { number: Size, student: Student }
 
 pub data Sandbox {
   top: LayerId,
-  built: Duration = 0s,   // How much of its setup is done, counting from the base layer.
+  built: WorkTime = 0s,   // How much of its setup is done, counting from the base layer.
   owner: Ticket? = none,  // A sandbox that has no owner is waiting.
+}
+
+pub spec fn Sandbox.setup_left(self, layers: Catalog) -> Int {
+  layers.setup(@top) - @built.micros()
 }
 
 pub data Placement { serial: Serial, evicted: List<Sandbox> }
@@ -28,6 +32,7 @@ pub type Rack {
 }
   claim @layers.space(all_tops(@sandboxes)) <= @capacity_mb
   claim every serial, _ in @sandboxes { serial < @next_serial }
+  claim every _, sandbox in @sandboxes { sandbox.setup_left(@layers.value) >= 0 }
   claim every method { is_never_reused(old self, self) }
   claim every method {
     @capacity_mb == old @capacity_mb and identical(@layers, old @layers)
@@ -93,6 +98,8 @@ pub fn Rack.has_room(self, top: LayerId) -> Bool {
 // sandboxes from `evictable`, in that order. Returns none, and changes nothing, if that's not
 // enough.
 pub fn Rack.place(edit self, sandbox: Sandbox, base: Serial?, evictable: [Serial]) -> Placement? {
+  proved require sandbox.setup_left(@layers.value) >= 0
+
   claim if result is some(placed) { @sandboxes.get(placed.serial) == sandbox }
   claim if result is none { identical(self, old self) }
 
@@ -142,7 +149,12 @@ pub fn Rack.place(edit self, sandbox: Sandbox, base: Serial?, evictable: [Serial
   Placement { serial, evicted }
 }
 
-pub fn Rack.build(edit self, serial: Serial, time: Duration) { @sandboxes[serial].built += time }
+pub fn Rack.build(edit self, serial: Serial, time: WorkTime) {
+  proved require @sandboxes.get(serial) is some(sandbox)
+    and time.micros() <= sandbox.setup_left(@layers.value)
+
+  @sandboxes[serial].built += time
+}
 
 // Takes out a waiting sandbox, to trade it or throw it away.
 pub fn Rack.withdraw(edit self, serial: Serial) -> Sandbox? {

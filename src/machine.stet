@@ -3,10 +3,10 @@
 // The builder does one thing at a time: students' sandboxes in the order that they were claimed,
 // and then the waiting ones that are wanted. A machine is a plain value, so a host can report a
 // copy of it, and the desk can try claims on that copy.
-import ./catalog { Catalog, LayerId, Megabytes, WorkTime }
+import ./catalog { Catalog, LayerId, Megabytes, WorkTime, capped }
 import ./journal { Journal, Waste }
 import ./load { Load }
-import ./rack { Rack, Sandbox, Serial, Ticket }
+import ./rack { Rack, Sandbox, Serial, Ticket, claimed_tops }
 
 pub type Machine {
   pub readonly rack: Rack,
@@ -51,12 +51,68 @@ pub fn Machine.is_ready(self, serial: Serial) -> Bool {
   @is_complete(sandbox.top, sandbox.built)
 }
 
+spec fn Machine.undownloaded(self, layer: Int) -> Int {
+  claim result >= 0
+
+  done = @downloaded.get(layer) else return 0
+  @rack.layers.layers[layer].download_time.micros() - done.micros()
+}
+
+// What's left to download for these sandboxes, with each layer counted once.
+spec fn Machine.downloads_for(self, tops: [LayerId]) -> Int {
+  claim result >= 0
+
+  range_list(0, @downloaded.size).sum(layer => {
+    if @rack.layers.is_needed(layer, tops) { @undownloaded(layer) } else { 0 }
+  })
+}
+
+spec fn Machine.setup_for(self, sandboxes: [Sandbox]) -> Int {
+  sandboxes.sum(sandbox => sandbox.setup_left(@rack.layers.value))
+}
+
+spec fn claimed_of(sandboxes: [Sandbox]) -> [Sandbox] {
+  sandboxes.filter(sandbox => sandbox.owner is not none)
+}
+
+spec fn tops_in(sandboxes: [Sandbox]) -> [LayerId] { sandboxes.map(sandbox => sandbox.top) }
+
+// Says whether a load counts just what's left to do for these sandboxes.
+spec fn Machine.is_load_of(self, load: Load, sandboxes: [Sandbox]) -> Bool {
+  identical(load.layers, @rack.layers)
+    and load.download_left.size == @downloaded.size
+    and (every layer, time in load.download_left { time.micros() == @undownloaded(layer) })
+    and (every layer, is_counted in load.is_counted {
+      is_counted == @rack.layers.is_needed(layer, tops_in(sandboxes))
+    })
+    and @setup_for(sandboxes) >= 0
+    and load.time.micros() == capped(@setup_for(sandboxes) + @downloads_for(tops_in(sandboxes)))
+}
+
+proof fn downloads_add_up(machine: Machine, load: Load, sandboxes: [Sandbox], top: LayerId) {
+  require machine.is_load_of(load, sandboxes)
+  claim machine.downloads_for(tops_in(sandboxes) + [top])
+    == machine.downloads_for(tops_in(sandboxes)) + load.extra_downloads(top)
+}
+
 // Returns what the machine owes to the students that it has.
 pub fn Machine.student_load(self) -> Load {
-  download_left = List.filled_by(@downloaded.size, layer => @download_left(layer))
+  claim @is_load_of(result, claimed_of(@rack.sandboxes.values()))
+
+  download_left = List.filled_by<WorkTime>(@downloaded.size, layer => @download_left(layer))
   var load = Load.new(@rack.layers, download_left)
-  for _, sandbox in @rack.sandboxes {
-    if sandbox.owner is not none { load.add(sandbox.top, sandbox.built) }
+  spec all = @rack.sandboxes.values()
+  for at in 0..@rack.sandboxes.size {
+    invariant @is_load_of(load, claimed_of(all[..at]))
+
+    sandbox = @rack.sandboxes.value_at(at)
+    spec before = claimed_of(all[..at])
+    proof downloads_add_up(self, load, before, sandbox.top)
+    if sandbox.owner is not none {
+      prove claimed_of(all[..at + 1]) == before + [sandbox]
+      prove tops_in(before + [sandbox]) == tops_in(before) + [sandbox.top]
+      load.add(sandbox.top, sandbox.built)
+    }
   }
 
   load

@@ -73,7 +73,7 @@ pub fn Rack.is_waiting(self, serial: Serial) -> Bool {
   @sandboxes.get(serial) is some(sandbox) and sandbox.owner is none
 }
 
-spec fn claimed_tops(sandboxes: Map<Serial, Sandbox>) -> [LayerId] {
+pub spec fn claimed_tops(sandboxes: Map<Serial, Sandbox>) -> [LayerId] {
   sandboxes.values().filter(sandbox => sandbox.owner is not none).map(sandbox => sandbox.top)
 }
 

@@ -42,6 +42,8 @@ fn Machine.download_left(self, layer: LayerId) -> Duration {
 }
 
 fn Machine.is_complete(self, top: LayerId, built: Duration) -> Bool {
+  claim result == (built.micros() == @rack.layers.setup(top) and @downloads_for([top]) == 0)
+
   built == @rack.layers.setup_time(top)
     and @rack.layers.stack(top).all(layer => @download_left(layer) == 0s)
 }
@@ -118,14 +120,45 @@ pub fn Machine.student_load(self) -> Load {
   load
 }
 
+// The setup that a student would find done in this sandbox. They can't have another student's, or
+// undo work on one that's wanted.
+spec fn Machine.usable_setup(self, serial: Serial, course: LayerId) -> Int {
+  claim result >= 0
+
+  sandbox = @rack.sandboxes.get(serial) else return 0
+  kept = sandbox.kept_as(@rack.layers.value, course)
+  is_free = sandbox.owner is none and (kept == sandbox.built.micros() or not @wanted.has(serial))
+  if is_free { kept } else { 0 }
+}
+
+spec fn Machine.most_usable_setup(self, course: LayerId) -> Int {
+  claim every serial, _ in @rack.sandboxes { @usable_setup(serial, course) <= result }
+  claim result == 0 or any serial, _ in @rack.sandboxes { @usable_setup(serial, course) == result }
+  claim result >= 0
+
+  @rack.sandboxes.keys().map(serial => @usable_setup(serial, course)).max() else 0
+}
+
+// The preparation that's left before one more student could start. That's none if a sandbox is
+// ready for them. Otherwise it's their own and every earlier student's setup, and the downloads for
+// all.
+pub spec fn Machine.preparation_left(self, course: LayerId) -> Int {
+  own_setup = @rack.layers.setup(course) - @most_usable_setup(course)
+  if own_setup == 0 and @downloads_for([course]) == 0 { return 0 }
+  students = claimed_of(@rack.sandboxes.values())
+  capped(own_setup + @setup_for(students) + @downloads_for(tops_in(students) + [course]))
+}
+
 // Returns how long a student who claimed a sandbox now would wait, or none if there's no room.
 pub fn Machine.estimate(self, course: LayerId) -> Duration? {
   claim (result is not none) == @rack.fits_student(course)
+  claim if result is some(wait) { wait.micros() == @preparation_left(course) }
 
   if not @rack.has_room(course) { return none }
   built = @head_start(@best_base(course), course)
   if @is_complete(course, built) { return 0s }
   load = @student_load()
+  proof downloads_add_up(self, load, claimed_of(@rack.sandboxes.values()), course)
   load.time + load.extra_time(course, built)
 }
 
@@ -144,6 +177,13 @@ fn Machine.head_start(self, base: Serial?, top: LayerId) -> Duration {
 // least to undo. It never undoes work on a wanted sandbox, which would cost a class more time than
 // it saved this student.
 fn Machine.best_base(self, course: LayerId) -> Serial? {
+  claim if result is some(serial) {
+    @rack.is_waiting(serial)
+      and @most_usable_setup(course) == @rack.sandboxes[serial].kept_as(@rack.layers.value, course)
+  } else {
+    @most_usable_setup(course) == 0
+  }
+
   wanted = Set.of(@wanted)
   candidates = @rack.sandboxes.filter_map((serial, sandbox) => {
     if sandbox.owner is not none { return none }
@@ -170,6 +210,13 @@ pub fn Machine.admit(edit self, ticket: Ticket, course: LayerId, edit journal: J
   claim if (old @rack).fits_student(course) { result }
   claim if result {
     any _, each in @rack.sandboxes { each.owner == ticket and each.top == course }
+  }
+
+  // It has the head start that the estimate counted on.
+  claim if result {
+    any _, each in @rack.sandboxes {
+      each.owner == ticket and each.built.micros() == (old self).most_usable_setup(course)
+    }
   }
 
   // No other student pays for it.

@@ -1,3 +1,4 @@
+import ./catalog { Layer }
 import ./rack { Student }
 import ./samples { Kind, sample_catalog }
 
@@ -133,6 +134,49 @@ test "a student waits exactly as long as the estimate says" (steps: List<Step>, 
   }
 
   expect bench.machine.is_ready(serial)
+}
+
+type Cost = Int where 0 <= it <= 2
+data LayerPlan { parent: u8?, size: Cost, download: Cost, setup: Cost }
+
+// Returns any forest with a layer for each kind. Some of them take no time or space.
+fn odd_catalog(plans: [LayerPlan; 5]) -> Frozen<Catalog> {
+  var layers = Catalog.new(50)
+  for id, plan in plans {
+    layer = Layer {
+      name: "{id}",
+      size_mb: plan.size * 200,
+      download_time: plan.download * 7s,
+      setup_time: plan.setup * 3s,
+    }
+
+    layers.add(layer, if id == 0 { none } else { plan.parent.map(pick => Int(pick) % id) })
+  }
+
+  Frozen.of(layers)
+}
+
+// A student with no setup left needs only downloads, so they may be done before those ahead.
+test "with any layers, no student waits longer than their estimate, whoever comes after" (
+  plans: [LayerPlan; 5],
+  steps: List<Step>,
+  kind: Kind,
+  later: [Kind?; 2],
+) {
+  var bench = Bench { machine: Machine.new(odd_catalog(plans), 1300) }
+  for step in steps { bench.take_step(step) }
+  wait = bench.estimate(kind) else return
+  serial = bench.admit(kind) else panic("a student who has an estimate fits")
+  rack = bench.machine.rack
+  has_setup_left = rack.sandboxes[serial].built < rack.layers.setup_time(kind.id())
+  for other in later { _ = bench.admit(other else continue) }
+  if wait > 0s {
+    bench.work(wait - 1us)
+    if has_setup_left { expect not bench.machine.is_ready(serial) }
+    bench.work(1us)
+  }
+
+  expect bench.journal.has(:readied(serial, kind.id()))
 }
 
 test "all of the builder's time is accounted for" (steps: List<Step>) {

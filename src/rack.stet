@@ -22,6 +22,11 @@ pub spec fn Sandbox.setup_left(self, layers: Catalog) -> Int {
   layers.setup(@top) - @built.micros()
 }
 
+// The setup that's still done once a sandbox has been turned into one for `top`.
+pub spec fn Sandbox.kept_as(self, layers: Catalog, top: LayerId) -> Int {
+  min(@built.micros(), layers.shared_setup(@top, top))
+}
+
 pub data Placement { serial: Serial, evicted: List<Sandbox> }
 
 pub type Rack {

@@ -161,6 +161,12 @@ fn Desk.give_up_on(edit self, host: HostId, edit out: DeskOutbox) {
 
 // The same ticket goes to the same host, in case it was only the answer that got lost.
 fn Desk.repeat_claims(edit self, now: Duration, host: HostId, edit out: DeskOutbox) {
+  claim before DeskOutbox.send(_, to, message) {
+    to == host
+      and message is :claim(sent)
+      and any _, attempt in old @links[host].attempts { attempt.claim == sent }
+  }
+
   for _, edit attempt in @links[host].attempts {
     :unanswered(sent_at) = attempt.stage else continue
     if now - sent_at < messages.round_trip(@school.value) { continue }
@@ -169,8 +175,10 @@ fn Desk.repeat_claims(edit self, now: Duration, host: HostId, edit out: DeskOutb
   }
 }
 
-fn Link.has_room(self, course: LayerId) -> Bool {
-  @expected is some(machine) and machine.rack.has_room(course)
+// The preparation that a student would wait for there, or none if it has no room or is given up on.
+spec fn Link.preparation_left(self, course: LayerId) -> Int? {
+  machine = try @expected
+  if machine.rack.fits_student(course) { machine.preparation_left(course) } else { none }
 }
 
 fn Link.estimate(self, course: LayerId) -> Duration? {
@@ -180,23 +188,37 @@ fn Link.estimate(self, course: LayerId) -> Duration? {
 
 data Choice { host: HostId, estimate: Duration }
 
-// Returns the host with room that has the shortest estimate, and the first one if there's a tie.
-fn choose_host(links: [Link], course: LayerId) -> Choice? {
-  claim (result is not none) == links.any(link => link.has_room(course))
-  claim if result is some(choice) {
-    choice.host < links.size
-      and links[choice.host].has_room(course)
-      and links[choice.host].estimate(course) == choice.estimate
-  }
+spec fn fits_nowhere(links: [Link], course: LayerId) -> Bool {
+  every link in links { link.preparation_left(course) is none }
+}
 
-  claim if result is some(choice) {
-    every link in links {
-      if link.estimate(course) is some(estimate) { choice.estimate <= estimate }
+// The host has room and the least preparation left, and it's the first one if there's a tie.
+spec fn Choice.is_best(self, links: [Link], course: LayerId) -> Bool {
+  least = @estimate.micros()
+  @host < links.size
+    and links[@host].preparation_left(course) == least
+    and every host, link in links {
+      if link.preparation_left(course) is some(left) {
+        least < left or (least == left and @host <= host)
+      }
     }
+}
+
+fn choose_host(links: [Link], course: LayerId) -> Choice? {
+  claim if result is some(choice) {
+    choice.is_best(links, course)
+  } else {
+    fits_nowhere(links, course)
   }
 
   var best: Choice? = none
   for host, link in links {
+    invariant if best is some(choice) {
+      choice.is_best(links[..host], course)
+    } else {
+      fits_nowhere(links[..host], course)
+    }
+
     estimate = link.estimate(course) else continue
     if best is some(choice) and choice.estimate <= estimate { continue }
     best = Choice { host, estimate }
@@ -226,6 +248,27 @@ fn Desk.open_ticket(
   choice: Choice,
   edit out: DeskOutbox,
 ) {
+  // Whoever calls this, a student is only ever sent to the best host.
+  proved require choice.is_best(@links, request.course)
+
+  // Their claim goes to that host alone, under a new ticket, and the desk remembers where it went.
+  claim @links[choice.host].attempts.get(request.student) is some(attempt)
+    and attempt.claim.ticket == Ticket { number: old @next_ticket, student: request.student }
+    and attempt.claim.course == request.course
+    and out.letters
+      == old out.letters
+        + [Letter { from: :desk, to: :host(choice.host), message: :claim(attempt.claim) }]
+  claim out.events == old out.events + [:sent(request, choice.host, choice.estimate)]
+  claim @next_ticket == old @next_ticket + 1
+
+  // The next student's estimates count this one on that host, and on no other.
+  claim @links[choice.host].expected is some(machine) and any _, sandbox in machine.rack.sandboxes {
+    sandbox.owner?.number == old @next_ticket and sandbox.top == request.course
+  }
+
+  claim @links.size == old @links.size
+    and every host, link in @links { host == choice.host or identical(link, old @links[host]) }
+
   edit link = @links[choice.host]
   claim = Claim {
     ticket: Ticket { number: @next_ticket, student: request.student },
@@ -258,5 +301,7 @@ fn Desk.publish(edit self, now: Duration, edit out: DeskOutbox) {
 }
 
 fn DeskOutbox.send(edit self, host: HostId, take message: Message) {
+  claim identical(@letters, old @letters + [Letter { from: :desk, to: :host(host), message }])
+
   @letters.push(Letter { from: :desk, to: :host(host), message })
 }

@@ -107,3 +107,9 @@ test "a repeated report is no sign of life" {
   expect desk.step(5.2s, [report_of(0, 0s, machine_with([]))]).events.is_empty()
   expect desk.step(5.3s, []).events == [:gave_up_on(0)]
 }
+
+test "a tie goes to the host that's listed first" {
+  var desk = desk_of([machine_with([]), machine_with([:python]), machine_with([:python])])
+  desk.greet(0)
+  expect desk.step(200ms, []).claims() == [(1, 0)]
+}

@@ -227,10 +227,32 @@ fn choose_host(links: [Link], course: LayerId) -> Choice? {
   best
 }
 
+spec fn DeskOutbox.has_sent(self, request: Request) -> Bool {
+  any event in @events { event is :sent(sent, _, _) and sent == request }
+}
+
 // Sends students on in the order that they arrived. One who fits nowhere doesn't hold up the rest.
 fn Desk.dispatch(edit self, now: Duration, edit out: DeskOutbox) {
+  // Nobody is passed over for someone who came later, unless they fit nowhere.
+  claim before Desk.open_ticket(desk, _, request, _, so_far) {
+    every other in old @queue {
+      other.student >= request.student
+        or so_far.has_sent(other)
+        or fits_nowhere(desk.links, other.course)
+    }
+  }
+
+  // Nobody is forgotten, or left waiting while a host has room for them.
+  claim every request in old @queue { out.has_sent(request) or @queue.has(request) }
+  claim every request in @queue { fits_nowhere(@links, request.course) }
+
   var full_courses = Set<LayerId>()
-  for request in @queue.take().sorted_by(request => request.student) {
+  waiting = @queue.take().sorted_by(request => request.student)
+  for at, request in waiting {
+    invariant every course in full_courses { fits_nowhere(@links, course) }
+    invariant every other in @queue { full_courses.has(other.course) }
+    invariant every other in waiting[..at] { out.has_sent(other) or @queue.has(other) }
+
     if not full_courses.has(request.course)
         and choose_host(@links, request.course) is some(choice) {
       @open_ticket(now, request, choice, edit out)
@@ -268,6 +290,12 @@ fn Desk.open_ticket(
 
   claim @links.size == old @links.size
     and every host, link in @links { host == choice.host or identical(link, old @links[host]) }
+
+  claim every course: LayerId {
+    if fits_nowhere(old @links, course) { fits_nowhere(@links, course) }
+  }
+
+  claim @queue == old @queue
 
   edit link = @links[choice.host]
   claim = Claim {

@@ -113,3 +113,30 @@ test "a tie goes to the host that's listed first" {
   desk.greet(0)
   expect desk.step(200ms, []).claims() == [(1, 0)]
 }
+
+// Student 0 has been sent to the only host, which has room for one, and student 1 is waiting.
+fn desk_with_queue() -> Desk {
+  var desk = desk_of([machine_with([:loops], 700)])
+  for student in 0..2 { desk.greet(student) }
+  expect desk.step(200ms, []).students_sent() == [Student(0)]
+  desk
+}
+
+fn DeskOutbox.students_sent(self) -> List<Student> {
+  @events.filter_map(event => if event is :sent(request, _, _) { request.student } else { none })
+}
+
+test "a refused student stays ahead of those who came later" {
+  var desk = desk_with_queue()
+  refusal = Letter { from: :host(0), to: :desk, message: :refusal(ticket_of(0)) }
+  expect desk.step(400ms, [refusal, report_of(0, 300ms, machine_with([], 700))]).students_sent()
+    == [Student(0)]
+}
+
+test "an interrupted student stays ahead of those who came later" {
+  var desk = desk_with_queue()
+  running = machine_with([:loops], 700).with_student(ticket_of(0))
+  expect desk.step(400ms, [report_of(0, 300ms, running)]).starts() == 1
+  expect desk.step(2s, [report_of(0, 1s, machine_with([], 700), boot: 1)]).students_sent()
+    == [Student(0)]
+}

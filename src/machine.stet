@@ -224,6 +224,10 @@ pub fn Machine.admit(edit self, ticket: Ticket, course: LayerId, edit journal: J
     was.owner is none or @rack.sandboxes.get(serial) == was
   }
 
+  claim every top: LayerId {
+    if @rack.fits_student(top) { (old @rack).fits_student(top) }
+  }
+
   evictable = @spares() + @wanted.reversed()
   base = @best_base(course)
   sandbox = Sandbox { top: course, built: @head_start(base, course), owner: ticket }

@@ -1,6 +1,8 @@
 // The sandboxes on one host: who owns each, and whether they fit.
 //
 // Only this module can change them, so its claims hold whatever the rest of a host decides to do.
+part proofs/room
+
 import ./catalog { Catalog, LayerId, Megabytes, WorkTime }
 
 pub type Student = distinct Size
@@ -113,6 +115,11 @@ pub fn Rack.place(edit self, sandbox: Sandbox, base: Serial?, evictable: [Serial
   // No student's sandbox is taken to make room.
   claim every serial, was in old @sandboxes { was.owner is none or @sandboxes.get(serial) == was }
 
+  // So it never makes room for a student who didn't fit before.
+  claim every top: LayerId {
+    if @fits_student(top) { (old self).fits_student(top) }
+  }
+
   // A student who fits is placed, so long as every waiting sandbox may give way.
   claim if sandbox.owner is not none
       and (old self).fits_student(sandbox.top)
@@ -127,6 +134,8 @@ pub fn Rack.place(edit self, sandbox: Sandbox, base: Serial?, evictable: [Serial
   after[serial] = sandbox
   for at, victim in evictable {
     invariant claimed_count(after) <= claimed_count(@sandboxes) + 1
+    invariant claimed_count(after) >= claimed_count(@sandboxes)
+    invariant every other, was in @sandboxes { was.owner is none or after.get(other) == was }
     invariant after.get(serial) == sandbox
     invariant every other, kept in after { other == serial or @sandboxes.get(other) == kept }
     invariant every other in evictable[..at] {
@@ -143,10 +152,16 @@ pub fn Rack.place(edit self, sandbox: Sandbox, base: Serial?, evictable: [Serial
     prove if sandbox.owner is not none and every _, each in after { each.owner is not none } {
       not @fits_student(sandbox.top)
     } by {
-      catalog.fewer_fit(@layers.value, tops_of(after), claimed_tops(@sandboxes) + [sandbox.top])
+      only_students_are_left(@layers.value, @sandboxes, after, sandbox.top)
     }
 
     return none
+  }
+
+  prove every top: LayerId {
+    @layers.space(claimed_tops(@sandboxes) + [top]) <= @layers.space(claimed_tops(after) + [top])
+  } by {
+    more_students_take_more(@layers.value, @sandboxes, after, top)
   }
 
   @sandboxes = after

@@ -5,7 +5,7 @@ import ./machine { Machine }
 import ./messages { Bulletin, Claim, Letter, Message, Node, Report, is_heartbeat, tick }
 import ./plan { Order }
 import ./policy { Policy }
-import ./rack { Serial }
+import ./rack { Serial, is_same_rack }
 import ./scenario { HostId, School }
 import ./trade { Trader }
 
@@ -22,6 +22,7 @@ pub type Host {
   reports: List<Frozen<Report>?>,      // The newest from each host, including this one.
   spare_since: Map<Serial, Duration> = Map(),
 }
+  claim every method { is_same_rack(old @machine.rack, @machine.rack) }
 
 pub fn Host.new(take school: Frozen<School>, policy: Policy, id: HostId, boot: Boot) -> Host {
   // The rack's limit is this host's own space, and it's measured in the school's layers.

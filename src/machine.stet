@@ -6,7 +6,7 @@
 import ./catalog { Catalog, LayerId, Megabytes, WorkTime, capped }
 import ./journal { Journal, Waste }
 import ./load { Load }
-import ./rack { Rack, Sandbox, Serial, Ticket, claimed_tops }
+import ./rack { Rack, Sandbox, Serial, Ticket, is_same_rack }
 
 pub type Machine {
   pub readonly rack: Rack,
@@ -19,9 +19,7 @@ pub type Machine {
   claim every method {
     if (old self).has_no_stray_layer() { @has_no_stray_layer() }
   }
-  claim every method {
-    @rack.capacity_mb == old @rack.capacity_mb and identical(@rack.layers, old @rack.layers)
-  }
+  claim every method { is_same_rack(old @rack, @rack) }
 
 // A layer that no sandbox needs would take space that the rack doesn't count.
 spec fn Machine.has_no_stray_layer(self) -> Bool {

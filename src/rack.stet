@@ -40,10 +40,7 @@ pub type Rack {
   claim @layers.space(all_tops(@sandboxes)) <= @capacity_mb
   claim every serial, _ in @sandboxes { serial < @next_serial }
   claim every _, sandbox in @sandboxes { sandbox.setup_left(@layers.value) >= 0 }
-  claim every method { is_never_reused(old self, self) }
-  claim every method {
-    @capacity_mb == old @capacity_mb and identical(@layers, old @layers)
-  }
+  claim every method { is_same_rack(old self, self) }
 
 // A sandbox that has an owner keeps that owner and its course, and one that's gone never returns.
 spec fn is_never_reused(before: Rack, after: Rack) -> Bool {
@@ -54,6 +51,14 @@ spec fn is_never_reused(before: Rack, after: Rack) -> Bool {
       serial >= before.next_serial
     }
   }
+}
+
+// Says whether `after` can be the same rack later on. What holds a rack claims this too, so that it
+// can't get round the rack's rules by swapping in another one.
+pub spec fn is_same_rack(before: Rack, after: Rack) -> Bool {
+  is_never_reused(before, after)
+    and after.capacity_mb == before.capacity_mb
+    and identical(after.layers, before.layers)
 }
 
 spec fn all_tops(sandboxes: Map<Serial, Sandbox>) -> [LayerId] {
@@ -80,7 +85,7 @@ pub fn Rack.is_waiting(self, serial: Serial) -> Bool {
   @sandboxes.get(serial) is some(sandbox) and sandbox.owner is none
 }
 
-pub spec fn claimed_tops(sandboxes: Map<Serial, Sandbox>) -> [LayerId] {
+spec fn claimed_tops(sandboxes: Map<Serial, Sandbox>) -> [LayerId] {
   sandboxes.values().filter(sandbox => sandbox.owner is not none).map(sandbox => sandbox.top)
 }
 

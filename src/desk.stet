@@ -312,6 +312,15 @@ fn Desk.open_ticket(
 }
 
 fn Desk.publish(edit self, now: Duration, edit out: DeskOutbox) {
+  // A bulletin never closes a ticket that's open, or one that's still to be given out.
+  claim before DeskOutbox.send(_, _, message) {
+    message is :bulletin(sent)
+      and sent.next_ticket == old @next_ticket
+      and every link in old @links {
+        every _, attempt in link.attempts { not sent.has_closed(attempt.claim.ticket) }
+      }
+  }
+
   @attendance.forget_past(@school.value, now)
   var open_tickets = Set<Ticket>()
   for link in @links {

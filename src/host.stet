@@ -5,7 +5,7 @@ import ./machine { Machine }
 import ./messages { Bulletin, Claim, Letter, Message, Node, Report, is_heartbeat, tick }
 import ./plan { Order }
 import ./policy { Policy }
-import ./rack { Serial, is_same_rack }
+import ./rack { Rack, Serial, is_same_rack, keeps_students }
 import ./scenario { HostId, School }
 import ./trade { Trader }
 
@@ -34,11 +34,28 @@ pub fn Host.new(take school: Frozen<School>, policy: Policy, id: HostId, boot: B
   Host { school, policy, id, boot, machine, trader: Trader.new(id, boot), reports }
 }
 
+// Says whether every student still has their sandbox, unless one of these closed their ticket.
+spec fn keeps_open_tickets(before: Rack, after: Rack, inbox: [Message]) -> Bool {
+  every serial, was in before.sandboxes {
+    if was.owner is some(ticket) {
+      (after.sandboxes.get(serial) is some(kept) and kept.owner == ticket) or any message in inbox {
+        message is :bulletin(bulletin) and bulletin.has_closed(ticket)
+      }
+    }
+  }
+}
+
 // Does the work of the tick that ends now, and then answers the messages that came during it.
 pub fn Host.step(edit self, now: Duration, inbox: [Message]) -> Outbox {
+  // No claim, plan, trade or passing of time costs a student their sandbox.
+  claim keeps_open_tickets(old @machine.rack, @machine.rack, inbox)
+
   var out = Outbox {}
   @machine.work(tick, edit out.journal)
   for message in inbox {
+    invariant keeps_open_tickets(old @machine.rack, @machine.rack, inbox)
+    invariant is_same_rack(old @machine.rack, @machine.rack)
+
     match message {
       :claim(claim) => @on_claim(claim, edit out)
       :bulletin(bulletin) => @on_bulletin(bulletin, edit out)
@@ -104,6 +121,8 @@ fn Host.send(self, to: Node, take message: Message, edit out: Outbox) {
 
 // The desk repeats a claim until it's answered, so one ticket must get only one sandbox.
 fn Host.on_claim(edit self, claim: Claim, edit out: Outbox) {
+  claim keeps_students(old @machine.rack, @machine.rack)
+
   is_stale = claim.boot != @boot or (@bulletin is some(known) and known.has_closed(claim.ticket))
   is_repeat = @machine.rack.sandboxes.any((_, sandbox) => sandbox.owner == claim.ticket)
   if is_stale or is_repeat { return }
@@ -115,6 +134,11 @@ fn Host.on_claim(edit self, claim: Claim, edit out: Outbox) {
 // A ticket closes when its student leaves or is sent elsewhere. Only that ends a claimed sandbox,
 // so a silent desk costs nobody their work.
 fn Host.on_bulletin(edit self, bulletin: Frozen<Bulletin>, edit out: Outbox) {
+  claim every serial, was in old @machine.rack.sandboxes {
+    @machine.rack.sandboxes.get(serial) == was
+      or (was.owner is some(ticket) and bulletin.has_closed(ticket))
+  }
+
   if @bulletin is some(known) and known.sent_at >= bulletin.sent_at { return }
   @bulletin = bulletin
   closed = @machine.rack.sandboxes.filter_map((serial, sandbox) => {
@@ -141,6 +165,8 @@ fn Host.own_orders(self, now: Duration) -> List<Order> {
 // Students may have taken sandboxes or space since the reports were made. An order that no longer
 // works is dropped, and the next plan will see what's still missing.
 fn Host.carry_out(edit self, now: Duration, orders: [Order], edit out: Outbox) {
+  claim keeps_students(old @machine.rack, @machine.rack)
+
   // This comes first, so that one order doesn't evict the sandbox that a later one needs.
   @machine.want(orders.filter_map(order => {
     match order.source {
@@ -150,12 +176,19 @@ fn Host.carry_out(edit self, now: Duration, orders: [Order], edit out: Outbox) {
     }
   }))
 
-  wanted = orders.filter_map(order => @follow(now, order, edit out))
+  wanted = orders.filter_map(order => {
+    invariant keeps_students(old @machine.rack, @machine.rack)
+
+    @follow(now, order, edit out)
+  })
+
   @machine.want(wanted)
 }
 
 // Returns the sandbox that meets the order, if it's on this host by now.
 fn Host.follow(edit self, now: Duration, order: Order, edit out: Outbox) -> Serial? {
+  claim keeps_students(old @machine.rack, @machine.rack)
+
   match order.source {
     :keep(serial) => serial
     :specialize(serial) => if @machine.specialize(serial, order.top, edit out.journal) {
@@ -179,6 +212,8 @@ fn Host.follow(edit self, now: Duration, order: Order, edit out: Outbox) -> Seri
 }
 
 fn Host.expire_spares(edit self, now: Duration, edit out: Outbox) {
+  claim keeps_students(old @machine.rack, @machine.rack)
+
   @spare_since = Map.of(@machine.spares(), serial => (serial, @spare_since.get(serial) else now))
   for serial, since in @spare_since {
     if now - since >= @school.timing.linger_s {

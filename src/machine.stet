@@ -6,7 +6,7 @@
 import ./catalog { Catalog, LayerId, Megabytes, WorkTime, capped }
 import ./journal { Journal, Waste }
 import ./load { Load }
-import ./rack { Rack, Sandbox, Serial, Ticket, is_same_rack }
+import ./rack { Rack, Sandbox, Serial, Ticket, is_same_rack, keeps_students }
 
 pub type Machine {
   pub readonly rack: Rack,
@@ -289,6 +289,8 @@ fn Machine.place(
 
 // Runs the builder for this long.
 pub fn Machine.work(edit self, time: Duration, edit journal: Journal) {
+  claim keeps_students(old @rack, @rack)
+
   var left = time
   for serial in @queue + @wanted {
     if left == 0s { break }

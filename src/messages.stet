@@ -59,6 +59,8 @@ pub data Bulletin {
 
 // A ticket is never reopened, so even an old bulletin is right about this.
 pub fn Bulletin.has_closed(self, ticket: Ticket) -> Bool {
+  claim if @open_tickets.has(ticket) or ticket.number >= @next_ticket { not result }
+
   ticket.number < @next_ticket and not @open_tickets.has(ticket)
 }
 

@@ -61,6 +61,13 @@ pub spec fn is_same_rack(before: Rack, after: Rack) -> Bool {
     and identical(after.layers, before.layers)
 }
 
+// Says whether every student still has their sandbox.
+pub spec fn keeps_students(before: Rack, after: Rack) -> Bool {
+  every serial, was in before.sandboxes {
+    was.owner is none or (after.sandboxes.get(serial) is some(kept) and kept.owner == was.owner)
+  }
+}
+
 spec fn all_tops(sandboxes: Map<Serial, Sandbox>) -> [LayerId] {
   sandboxes.values().map(sandbox => sandbox.top)
 }

@@ -7,7 +7,7 @@ import ./ids { Boot, SandboxId }
 import ./journal { Journal }
 import ./machine { Machine, kept_setup }
 import ./messages { Ask, Parcel }
-import ./rack { Serial }
+import ./rack { Serial, is_same_rack, keeps_students }
 import ./scenario { HostId }
 
 pub type Trader {
@@ -48,6 +48,9 @@ pub fn Trader.give(self, ask: Ask, edit machine: Machine, edit journal: Journal)
       and not machine.rack.sandboxes.has(ask.sandbox.serial)
   }
 
+  claim is_same_rack(old machine.rack, machine.rack)
+    and keeps_students(old machine.rack, machine.rack)
+
   if ask.sandbox.boot != @boot { return none }
   Parcel { ask, sandbox: try machine.ship(ask.sandbox.serial, edit journal) }
 }
@@ -61,6 +64,8 @@ pub fn Trader.receive(
 ) -> Serial? {
   claim if result is not none { (old @open_asks).has(parcel.ask) }
   claim not @open_asks.has(parcel.ask)
+  claim is_same_rack(old machine.rack, machine.rack)
+    and keeps_students(old machine.rack, machine.rack)
 
   if not @open_asks.has(parcel.ask) { return none }
   @open_asks.retain(ask => ask != parcel.ask)

@@ -1,4 +1,7 @@
 import ./demand { Attendance }
+import ./ids { SandboxId }
+import ./messages { Parcel }
+import ./rack { Sandbox }
 import ./samples { Kind, lesson_of, machine_with, sample_school, ticket_of }
 
 fn claim_of(number: Size, boot: Boot = 0) -> Message {
@@ -69,4 +72,59 @@ test "a host plans by a peer's newest report, whichever comes last" {
   expect begun_after([peer_report(1s, []), peer_report(2s, [:loops])]) == 0
   expect begun_after([peer_report(2s, [:loops]), peer_report(1s, [])]) == 0
   expect begun_after([peer_report(2s, []), peer_report(1s, [:loops])]) == 1
+}
+
+test "a host reports to its peers once a heartbeat, and only if they plan" {
+  policy = each(Policy.all)
+  var host = Host.new(sample_school([2000, 2000]), policy, 0, 0)
+  expect host.step(100ms, [claim_of(0)]).letters.map(letter => letter.to) == [:desk]
+  expect host.step(1s, []).letters.any(letter => letter.to == :host(1)) == (policy != :cold)
+}
+
+fn order_of(kind: Kind, source: plan.Source) -> Order { Order { host: 0, top: kind.id(), source } }
+
+test "a host builds in the plan's order, and not in the order that it began" {
+  var host = Host.new(sample_school([2000]), :timetable, 0, 0), out = Outbox {}
+  host.carry_out(0s, [order_of(:rust, :scratch)], edit out)
+  host.carry_out(0s, [order_of(:loops, :scratch), order_of(:rust, :keep(0))], edit out)
+  host.machine.work(16.5s, edit out.journal)
+  expect host.machine.is_ready(1) and not host.machine.is_ready(0)
+}
+
+test "a spare is kept for as long as the school says" {
+  var host = Host.new(sample_school([2000]), :timetable, 0, 0), out = Outbox {}
+  host.carry_out(0s, [order_of(:rust, :scratch)], edit out)
+  for now in [500ms, 119.5s] { _ = host.step(now, []) }
+  expect host.machine.rack.sandboxes.size == 1
+  _ = host.step(120.5s, [])
+  expect host.machine.rack.sandboxes.is_empty()
+}
+
+// At 0.5 s, the host asks host 1 for a sandbox. Returns the answer that it's waiting for.
+fn Host.fetch(edit self) -> Message {
+  var out = Outbox {}
+  sandbox = SandboxId { host: 1, boot: 0, serial: 0 }
+  @carry_out(500ms, [order_of(:loops, :fetch(sandbox, 3s))], edit out)
+  [Letter { to: :host(1), message: :ask(ask), .. }] = out.letters else panic("it sends one ask")
+  :parcel(Parcel { ask, sandbox: Sandbox { top: Kind.python.id(), built: 3s } })
+}
+
+test "an ask stays open for as long as an answer can take, and no longer" {
+  var school = sample_school([2000, 2000])
+  school.edit_value(value => value.timing.move_s = 950ms)
+  var host = Host.new(school, :trade, 0, 0)
+  _ = host.fetch()
+  _ = host.step(1.6s, [])
+  expect host.trader.open_asks.map(ask => ask.expires) == [1.7s]
+  _ = host.step(1.7s, [])
+  expect host.trader.open_asks.is_empty()
+}
+
+test "a sandbox that has landed since the host's last report is still wanted" {
+  var host = Host.new(sample_school([2000, 2000]), :trade, 0, 0), out = Outbox {}
+  _ = host.step(1.2s, [host.fetch()])
+  host.carry_out(1.5s, [order_of(:loops, :on_its_way(0))], edit out)
+  expect host.machine.rack.sandboxes.size == 1 and host.machine.spares().is_empty()
+  _ = host.step(2s, [])
+  expect host.trader.landed_as(0) is none
 }

@@ -196,3 +196,17 @@ test "all of the builder's time is accounted for" (steps: List<Step>) {
 
   expect unexplained == 0s
 }
+
+test "a student evicts the least urgent of the wanted sandboxes" {
+  var bench = bench_of(720 + 50)
+  for serial in 0..3 { expect bench.stock(:loops) == serial }
+  bench.work(1m)
+  bench.machine.want([1, 2, 0])
+  expect bench.admit(:python) == 3 and bench.machine.rack.sandboxes.keys().sorted() == [1, 2, 3]
+}
+
+test "a plan can't specialize a sandbox that has since been claimed, or is gone" {
+  var bench = bench_of(2000)
+  expect bench.admit(:python) == 0
+  expect not bench.machine.specialize(each(0, 1), Kind.loops.id(), edit bench.journal)
+}

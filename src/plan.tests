@@ -127,3 +127,22 @@ test "a plan fits, uses each waiting sandbox once at most, and stops only for la
     }
   }
 }
+
+test "a host specializes its closest spare, and none that would save nothing" {
+  expect plan_for(urgent(:charts, 3), [machine_with([:rust, :loops, :python])])
+      .map(order => order.source)
+    == [:specialize(2), :specialize(1), :specialize(0)]
+
+  var unbuilt = machine_with([]), journal = Journal()
+  _ = unbuilt.stock(Kind.rust.id(), 0s, edit journal)
+  expect plan_for(urgent(:charts, 1), [unbuilt])[0].source == :scratch
+}
+
+test "a move that's under way counts toward a later lesson too" {
+  sandbox = SandboxId { host: 0, boot: 0, serial: 0 }
+  ask = Ask { asker: 1, boot: 0, number: 7, sandbox, top: Kind.python.id(), kept: 3s, expires: 2s }
+  demand = Demand { early: needs([(:python, 1)]) }
+  expect plan_for(demand, [machine_with([:loops]), machine_with([])], asks: [ask])
+      .map(order => order.source)
+    == [:on_its_way(7)]
+}

@@ -71,6 +71,10 @@ test "a crash is noticed even if the host is back at once" {
   expect run_with_outage(:crash, 60s, 60s).restart_waits == [1.1s + 16.7s]
 }
 
+test "a crash between two ticks happens at the next" {
+  expect run_with_outage(:crash, 59.95s, 59.95s).restart_waits == [1.1s + 16.7s]
+}
+
 test "a sandbox that was finished out of reach is destroyed, and not handed out" {
   outcome = run_with_outage(:cut_off, 15s, 40s)
   expect outcome.waits() == [9.3s + 16.7s] and outcome.interruptions == 0
@@ -113,6 +117,13 @@ test "a booked class starts at once, and nothing is built twice" {
 test "the sandboxes of students who don't come are wasted" {
   outcome = run(booked_class(7), :timetable, 1)
   expect outcome.wasted.get(:unclaimed) == 3 * 3.5s and outcome.total_waste() == 3 * 3.5s
+}
+
+test "a run outlasts the last student and the last lesson by the silence limit" {
+  school = sample_school([2000], [lesson_of(:loops, 30s, 0), lesson_of(:loops, 1m, 1)])
+  expect run(scenario_of(school, []), :cold, 1).ticks == (2m + 5.1s) / 100ms + 1
+  expect run(scenario_of(school, [crowd_of(:loops, 1m, 1)]), :cold, 1).ticks
+    == (3m + 5.1s) / 100ms + 1
 }
 
 test "a host takes over the share of one that crashed before the lesson" {

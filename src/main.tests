@@ -82,6 +82,17 @@ test "a trace follows a sandbox from its start to its end" with scenarios {
   })
 }
 
+test "a trace tells of a crash and what follows it" with scenarios {
+  with_tool(() => {
+    crash = `"outages": [{"host": "ash", "kind": "crash", "at_s": 330, "for_s": 60}], "arrivals"`
+    write_file("crash.json", one_class.replace(`"arrivals"`, crash))
+    lines = words_by_line(run_command("crash.json --policy cold --trace").stdout)
+    expect lines.has("330.0 ash crashes") and lines.has("334.3 the desk gives up on ash")
+    expect lines.has("334.3 student 0 is interrupted")
+    expect lines.has("334.3 student 0 is sent to elm, with 3.5 s to go")
+  })
+}
+
 test "without --policy, every policy has a column" with scenarios {
   with_tool(() => {
     lines = words_by_line(run_command("class.json").stdout)

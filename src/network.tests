@@ -53,3 +53,20 @@ test "a sandbox takes the time of a move on top of the delay, and other letters 
   expect numbers(network.deliver(100ms)) == [0]
   expect network.deliver(1s).is_empty() and network.deliver(1.1s).size == 1
 }
+
+test "at 0 percent, nothing is ever lost or repeated" {
+  var network = after_sending(NetworkSettings {}, 2000)
+  expect network.deliver(100ms).size == 2000 and network.lost_claims == 0
+}
+
+test "letters that are due together arrive on time, in the order that they were sent" {
+  var network = after_sending(NetworkSettings { max_delay_s: 1ms }, 5000)
+  var count = 0
+  for micros in 1..=1000 {
+    arrived = numbers(network.deliver(micros * 1us))
+    expect arrived.is_sorted()
+    count += arrived.size
+  }
+
+  expect count == 5000
+}

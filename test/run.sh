@@ -13,3 +13,8 @@ code=0
 "$PROGRAM" missing.json 2> err || code=$?
 [ "$code" = 2 ]
 grep -qF 'no such file or folder' err
+
+code=0
+"$PROGRAM" "$example" > /dev/full 2> err || code=$?
+[ "$code" = 3 ]
+grep -qF 'output was lost' err

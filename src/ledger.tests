@@ -36,6 +36,20 @@ test "work for a student who gives up is wasted" {
   expect outcome.wasted.get(:abandoned) == 5s and outcome.used == 0s
 }
 
+test "a download is used if anyone ran on it, but not if they ran on an earlier copy" {
+  school = sample_school([2000])
+
+  // The second student leaves just as their sandbox is finished.
+  crowds = [crowd_of(:loops, 1s, 1, stay: 29s), crowd_of(:loops, 20s, 1, stay: 3.6s)]
+  shared = run(scenario_of(school, crowds), :cold, 1)
+  expect shared.used == 16.5s and shared.wasted.get(:abandoned) == 3.5s
+
+  // This time, the first student's layers are gone by then.
+  later = [crowds[0], crowd_of(:loops, 1m, 1, stay: 16.6s)]
+  separate = run(scenario_of(school, later), :cold, 1)
+  expect separate.used == 16.5s and separate.wasted.get(:abandoned) == 16.5s
+}
+
 test "a course that fits on no host never starts" {
   outcome = run(scenario_of(sample_school([600]), [crowd_of(:loops, 1s, 2)]), :cold, 1)
   expect outcome.visits.size == 2 and outcome.waits().is_empty() and outcome.worked == 0s
@@ -69,6 +83,12 @@ test "a student whose host crashes during the lesson restarts" {
 
 test "a crash is noticed even if the host is back at once" {
   expect run_with_outage(:crash, 60s, 60s).restart_waits == [1.1s + 16.7s]
+}
+
+test "a host's second crash is noticed too, and its sandboxes get new ids" {
+  crashes = [60s, 90s].map(at => Outage { host: 0, kind: :crash, from: at, until: at })
+  outcome = run(scenario_of(sample_school([2000]), [crowd_of(:loops, 10s, 1)], crashes), :cold, 1)
+  expect outcome.restart_waits == [1.1s + 16.7s, 1.1s + 16.7s]
 }
 
 test "a crash between two ticks happens at the next" {
@@ -117,6 +137,11 @@ test "a booked class starts at once, and nothing is built twice" {
 test "the sandboxes of students who don't come are wasted" {
   outcome = run(booked_class(7), :timetable, 1)
   expect outcome.wasted.get(:unclaimed) == 3 * 3.5s and outcome.total_waste() == 3 * 3.5s
+}
+
+test "what's still waiting when the run ends was never claimed" {
+  outcome = run(booked_class(0), :timetable, 1)
+  expect outcome.worked == 2 * 13s + 10 * 3.5s and outcome.wasted.get(:unclaimed) == outcome.worked
 }
 
 test "a run outlasts the last student and the last lesson by the silence limit" {

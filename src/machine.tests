@@ -205,6 +205,16 @@ test "a student evicts the least urgent of the wanted sandboxes" {
   expect bench.admit(:python) == 3 and bench.machine.rack.sandboxes.keys().sorted() == [1, 2, 3]
 }
 
+test "a student evicts a spare before a wanted sandbox, and the least built spare first" {
+  var bench = bench_of(600 + 3 * 50)
+  for serial in 0..4 { expect bench.stock(:base) == serial }
+  bench.work(8s + 2.5s)
+  bench.machine.want([3])
+
+  // The student takes the first, and has to evict one more to make room for the language.
+  expect bench.admit(:python) == 0 and bench.machine.rack.sandboxes.keys().sorted() == [0, 1, 3]
+}
+
 test "a plan can't specialize a sandbox that has since been claimed, or is gone" {
   var bench = bench_of(2000)
   expect bench.admit(:python) == 0

@@ -129,9 +129,9 @@ test "a plan fits, uses each waiting sandbox once at most, and stops only for la
 }
 
 test "a host specializes its closest spare, and none that would save nothing" {
-  expect plan_for(urgent(:charts, 3), [machine_with([:rust, :loops, :python])])
+  expect plan_for(urgent(:charts, 3), [machine_with([:python, :loops, :rust, :base])])
       .map(order => order.source)
-    == [:specialize(2), :specialize(1), :specialize(0)]
+    == [:specialize(0), :specialize(1), :specialize(3)]
 
   var unbuilt = machine_with([]), journal = Journal()
   _ = unbuilt.stock(Kind.rust.id(), 0s, edit journal)

@@ -30,6 +30,13 @@ test "names become numbers, and the timetable is sorted" {
   expect outages == [Outage { host: 1, kind: :cut_off, from: 310s, until: 330s }]
 }
 
+test "the file's timing and network reach the run" {
+  day = parse(example.replace(`"network"`, `"timing": {"move_s": 3, "silence_s": 9}, "network"`))
+  expect day.school.timing == Timing { move_s: 3s, silence_s: 9s }
+  expect day.network == NetworkSettings { loss_percent: 5, max_delay_s: 300ms }
+  expect day.school.max_delay == 300ms
+}
+
 test "a mistake in the names is refused" {
   expect refusal(`"elm"`, `"ash"`) == `two hosts are named "ash"`
   expect refusal(`"host": "elm"`, `"host": "oak"`) == `there's no host "oak"`

@@ -61,6 +61,12 @@ pub fn Desk.leave(edit self, students: Set<Student>) {
 }
 
 pub fn Desk.step(edit self, now: Duration, inbox: [Letter]) -> DeskOutbox {
+  // By the end of each tick, only those who fit nowhere are still waiting.
+  claim every request in @queue { fits_nowhere(@links, request.course) }
+
+  // Each of these says what it may send, and to whom.
+  claim never uses DeskOutbox.send except [Desk.open_ticket, Desk.repeat_claims, Desk.publish]
+
   var out = DeskOutbox {}
   for letter in inbox {
     :host(host) = letter.from else panic("only hosts write to the desk")
@@ -291,6 +297,7 @@ fn Desk.open_ticket(
   claim @links.size == old @links.size
     and every host, link in @links { host == choice.host or identical(link, old @links[host]) }
 
+  // Nobody else gains room by it.
   claim every course: LayerId {
     if fits_nowhere(old @links, course) { fits_nowhere(@links, course) }
   }

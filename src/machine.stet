@@ -222,6 +222,7 @@ pub fn Machine.admit(edit self, ticket: Ticket, course: LayerId, edit journal: J
     was.owner is none or @rack.sandboxes.get(serial) == was
   }
 
+  // Nobody gains room by it.
   claim every top: LayerId {
     if @rack.fits_student(top) { (old @rack).fits_student(top) }
   }

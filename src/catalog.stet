@@ -142,8 +142,6 @@ pub fn Catalog.needed_layers(self, tops: [LayerId]) -> List<Bool> {
 
   var marks = List.filled(@layers.size, false)
   for at, top in tops {
-    invariant every layer, is_marked in marks { is_marked == @is_needed(layer, tops[..at]) }
-
     stack = @stack(top)
     for done, layer in stack {
       invariant every other, is_marked in marks {

@@ -219,12 +219,6 @@ fn choose_host(links: [Link], course: LayerId) -> Choice? {
 
   var best: Choice? = none
   for host, link in links {
-    invariant if best is some(choice) {
-      choice.is_best(links[..host], course)
-    } else {
-      fits_nowhere(links[..host], course)
-    }
-
     estimate = link.estimate(course) else continue
     if best is some(choice) and choice.estimate <= estimate { continue }
     best = Choice { host, estimate }

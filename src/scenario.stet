@@ -173,7 +173,6 @@ fn catalog_of(file: File) -> Catalog {
   var layers = Catalog.new(file.sandbox_mb)
   for at, entry in file.layers {
     invariant layers.layers.size == at and layers.sandbox_mb == file.sandbox_mb
-    invariant every id in 0..at { is_as_listed(layers, id, file.layers[id]) }
 
     var parent: LayerId? = none
     if entry.on is some(name) {

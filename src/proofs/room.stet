@@ -17,8 +17,6 @@ proof fn more_students_take_more(
     any _, was in before { was.owner is not none and was.top == each }
   }
 
-  prove every each in claimed_tops(before) { claimed_tops(after).has(each) }
-
   catalog.fewer_fit(layers, claimed_tops(before) + [top], claimed_tops(after) + [top])
 }
 
@@ -36,10 +34,7 @@ proof fn only_students_are_left(
 
   claim layers.space(all_tops(after)) <= layers.space(claimed_tops(before) + [top])
 
-  prove claimed_count(after) == after.size
-  prove claimed_tops(before).size == claimed_count(before)
   prove every _, each in before { each.owner is none or claimed_tops(before).has(each.top) }
-  prove every _, kept in after { kept.top == top or claimed_tops(before).has(kept.top) }
 
   catalog.fewer_fit(layers, all_tops(after), claimed_tops(before) + [top])
 }

@@ -56,6 +56,8 @@ proof fn stacks_share_a_prefix(layers: Catalog, one: LayerId, other: LayerId, si
 
   stacks_nest(layers, one)
   stacks_nest(layers, other)
+
+  // A layer that's in both has the same stack below it in both, so it comes before they part.
   prove every i in 0..left.size {
     every j in 0..right.size {
       if left[i] == right[j] { i == j and i < size }

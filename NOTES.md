@@ -22,10 +22,14 @@
 ## Other rules
 - The shortest estimate is by the desk's latest reports, plus its own claims since. A tie goes to the
   host that's listed first.
-- Students who fit nowhere wait in the order that they came, and don't hold up those who do fit.
+- An estimate counts all the work for a host's earlier students, unless a finished sandbox is waiting.
+  So it can be too long for a student who needs no setup, only a download that's ahead in the queue.
+- Students who fit nowhere wait in the order that they came, and don't hold up those who do fit. One
+  who's refused or interrupted keeps that place.
 - A booking is a count and not a list of names, so anyone in that course may take a booked sandbox.
 - An unclaimed sandbox can change course. It keeps the layers that both share, and the rest is undone
   and wasted. A student never undoes one that's still expected to be needed, but may evict it for room.
+- To make room for a student, spares go first, the least built first, and then the least urgent.
 - A layer takes its space from when a sandbox first needs it, and goes with the last one that does.
 - A host that can't hear the desk stops preparing, and keeps its students' sandboxes.
 - All nodes share one clock, which starts at 0 with every host empty. Times round up to 0.1 s.

@@ -158,6 +158,14 @@ test "a host takes over the share of one that crashed before the lesson" {
   expect outcome.wasted.get(:crashed) == 13s + 5 * 3.5s
 }
 
+// The host has room for the files of either course, and not both.
+test "a missed class's sandboxes become the next class's, even on a full host" {
+  var school = sample_school([800], [lesson_of(:loops, 1m, 2), lesson_of(:charts, 170s, 2)])
+  school.edit_value(value => value.timing.prepare_s = 1m)
+  outcome = run(scenario_of(school, [crowd_of(:charts, 170s, 2)]), :timetable, 1)
+  expect outcome.waits() == [200ms, 200ms] and outcome.wasted.get(:undone) == 2 * 500ms
+}
+
 test "a host that's cut off doesn't prepare the whole timetable" {
   outage = Outage { host: 0, kind: :cut_off, from: 2s, until: 1h }
   outcome = run(booked_class(10, [outage]), :timetable, 1)

@@ -1,8 +1,9 @@
-import ./demand { Attendance }
+import ./catalog { LayerId }
+import ./demand { Attendance, Demand }
 import ./ids { SandboxId }
 import ./messages { Parcel }
 import ./rack { Sandbox }
-import ./samples { Kind, lesson_of, machine_with, sample_school, ticket_of }
+import ./samples { Kind, lesson_of, machine_with, needs, sample_school, ticket_of }
 
 fn claim_of(number: Size, boot: Boot = 0) -> Message {
   :claim(Claim { ticket: ticket_of(number), course: Kind.loops.id(), boot })
@@ -127,4 +128,42 @@ test "a sandbox that has landed since the host's last report is still wanted" {
   expect host.machine.rack.sandboxes.size == 1 and host.machine.spares().is_empty()
   _ = host.step(2s, [])
   expect host.trader.landed_as(0) is none
+}
+
+// Returns the top layer of each waiting sandbox that the host means to finish.
+fn Host.wanted_tops(self) -> List<LayerId> {
+  spares = @machine.spares()
+  @machine.rack.sandboxes.filter_map((serial, sandbox) => {
+    if sandbox.owner is none and not spares.has(serial) { sandbox.top } else { none }
+  })
+}
+
+type Few = Int where 1 <= it <= 3
+
+// An order may be dropped only because things have changed since the report.
+test "with any room, a host carries out the whole of a plan that's up to date" (
+  waiting: [(Kind, Few); 2],
+  student: Kind?,
+  due: [(Kind, Few); 2],
+  later: (Kind, Few),
+) {
+  demand = Demand {
+    urgent: needs(due.map(((kind, count)) => (kind, Int(count)))),
+    early: needs([(later.0, Int(later.1))]),
+  }
+
+  for capacity_mb in 450..1500 by 10 {
+    school = sample_school([capacity_mb])
+    var host = Host.new(school, :timetable, 0, 0), out = Outbox {}
+    kinds = waiting.flat_map(((kind, count)) => List.filled(count, kind))
+    host.machine = machine_with(kinds, capacity_mb)
+    if student is some(kind) {
+      _ = host.machine.admit(ticket_of(0), kind.id(), edit out.journal)
+    }
+
+    report = Frozen.of(Report { host: 0, boot: 0, sent_at: 0s, machine: host.machine })
+    orders = plan.make(school.value, :timetable, demand, [report])
+    host.carry_out(500ms, orders, edit out)
+    expect host.wanted_tops().sorted() == orders.map(order => order.top).sorted()
+  }
 }

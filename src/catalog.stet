@@ -73,6 +73,11 @@ pub fn Catalog.stack(self, top: LayerId) -> [LayerId] {
 
 pub fn Catalog.parent(self, top: LayerId) -> LayerId? { @parents[top] }
 
+// Returns the highest layer that two kinds of sandbox are both built on.
+pub fn Catalog.shared_top(self, one: LayerId, other: LayerId) -> LayerId? {
+  @stack(one).common_prefix(@stack(other)).last()
+}
+
 // Claims count time in microseconds. A Duration stops at about 36,000 years, and so does this.
 pub spec fn capped(micros: Int) -> Int { min(micros, 1 << 60) }
 

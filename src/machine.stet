@@ -256,6 +256,18 @@ pub fn Machine.specialize(edit self, base: Serial, top: LayerId, edit journal: J
   true
 }
 
+// Takes off a waiting sandbox the layers that it wouldn't keep as one for `top`.
+pub fn Machine.strip(edit self, base: Serial, top: LayerId, edit journal: Journal) {
+  claim keeps_students(old @rack, @rack)
+
+  if not @rack.is_waiting(base) { return }
+  old_top = @rack.sandboxes[base].top
+  shared = @rack.layers.shared_top(old_top, top) else return
+  if shared == old_top { return }
+  sandbox = Sandbox { top: shared, built: @head_start(base, shared) }
+  _ = @place(sandbox, base, [], edit journal) else panic("fewer layers take no more space")
+}
+
 // Takes a waiting sandbox off the machine, to send it to another.
 pub fn Machine.ship(edit self, serial: Serial, edit journal: Journal) -> Sandbox? {
   claim if result is some(sandbox) { sandbox.owner is none and not @rack.sandboxes.has(serial) }

@@ -96,6 +96,7 @@ type Step =
   | admit(Kind)
   | stock(Kind)
   | specialize(pick: u8, Kind)
+  | strip(pick: u8, Kind)
   | want(pick: u8)
   | work(tenths: u8)
   | destroy(pick: u8)
@@ -112,6 +113,7 @@ fn Bench.take_step(edit self, step: Step) {
     :specialize(pick, kind) => {
       _ = @machine.specialize(@pick(pick) else return, kind.id(), edit @journal)
     }
+    :strip(pick, kind) => @machine.strip(@pick(pick) else return, kind.id(), edit @journal)
     :want(pick) => @machine.want([@pick(pick) else return])
     :work(tenths) => @work(100ms * Int(tenths))
     :destroy(pick) => @machine.destroy(@pick(pick) else return, :abandoned, edit @journal)

@@ -81,6 +81,13 @@ test "a student whose host crashes during the lesson restarts" {
   expect outcome.total_waste() == 0s
 }
 
+// The sandbox is ready at 26.6 s, and the desk hears of that at 26.7 s.
+test "a student can't start in a sandbox that crashed while its report was on the way" {
+  outcome = run_with_outage(:crash, 26.7s, 1h)
+  expect outcome.waits() == [21.9s + 16.7s] and outcome.interruptions == 0
+  expect outcome.restart_waits.is_empty() and outcome.wasted.get(:crashed) == 16.5s
+}
+
 test "a crash is noticed even if the host is back at once" {
   expect run_with_outage(:crash, 60s, 60s).restart_waits == [1.1s + 16.7s]
 }

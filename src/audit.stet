@@ -69,10 +69,9 @@ fn Audit.check_host(edit self, host: HostId, boot: Boot, event: Event) {
     :landed(was, _) => if not @in_transit.swap_remove(was) { fail Violation.cloned }
     :readied(serial, top) => @ready_for[SandboxId { host, boot, serial }] = top
     :closed(serial, _, cause) => {
-      // After a crash, a report that the sandbox is ready may still be on its way to the desk.
-      if cause is :crashed { return }
       sandbox = SandboxId { host, boot, serial }
-      if @running.get(@owners[sandbox]) == sandbox { fail Violation.taken_away }
+      is_occupied = @running.get(@owners[sandbox]) == sandbox
+      if is_occupied and cause is not :crashed { fail Violation.taken_away }
       @ready_for.swap_remove(sandbox)
     }
     :worked(_) | :wasted(_, _) | :dropped_layer(_, _, _) | :begun(_, _) | :specialized(_, _) => {}

@@ -1,5 +1,6 @@
 // The nodes never break these rules, so each test makes up a run that does.
 import ./desk { Request }
+import ./journal { Waste }
 import ./samples { ticket_of }
 
 fn on_host(event: Event) -> Entry { :at_host(0, 0, event) }
@@ -57,9 +58,7 @@ test "only a student who's there can start" {
   expect verdict([claimed(1), readied, :left(Student(1)), started(1)]) == :not_present
 }
 
-test "nobody starts in a destroyed sandbox, unless the news of it crossed a crash" {
-  readied = on_host(:readied(0, 2))
-  expect verdict([claimed(1), readied, on_host(:closed(0, 1s, :abandoned)), started(1)])
-    == :not_ready
-  expect verdict([claimed(1), readied, on_host(:closed(0, 1s, :crashed)), started(1)]) is none
+test "nobody starts in a destroyed sandbox, whatever destroyed it" {
+  closed = on_host(:closed(0, 1s, each(Waste.all)))
+  expect verdict([claimed(1), on_host(:readied(0, 2)), closed, started(1)]) == :not_ready
 }

@@ -33,8 +33,9 @@
 - A layer takes its space from when a sandbox first needs it, and goes with the last one that does.
 - A host that can't hear the desk stops preparing, and keeps its students' sandboxes.
 - All nodes share one clock, which starts at 0 with every host empty. Times round up to 0.1 s.
-- A startup wait runs from pressing Run until the desk hears that the sandbox is ready. Students who
-  gave up have no wait, and are counted on their own line. Percentiles use the nearest rank.
+- A startup wait runs from pressing Run until the desk hears that a sandbox is ready, unless its host
+  has crashed by then. Students who gave up have no wait, and are counted on their own line.
+  Percentiles use the nearest rank.
 - A wait to restart is reported apart, and runs from the lost host's last report.
 - "Lost claims" counts each claim message that the network dropped, including repeats.
 - Setup is used if a student entered that sandbox, and a download is used if one ran on that layer.

@@ -28,9 +28,6 @@ pub data Outcome {
   host_memory: List<Memory>,
 }
 
-// Work that counts as used if a student entered any of these sandboxes.
-data Stake { sandboxes: List<SandboxId>, time: Duration, cause: Waste }
-
 type Ledger {
   layers: Frozen<Catalog>,
   outcome: Outcome,
@@ -39,9 +36,6 @@ type Ledger {
   in_transit: Map<SandboxId, Duration> = Map(),
   entered: Set<SandboxId> = Set(),
   readied_on: Map<(HostId, LayerId), List<SandboxId>> = Map(),  // Since the layer was downloaded.
-
-  // These are settled at the end, since news of a sandbox may reach the desk after it's gone.
-  stakes: List<Stake> = [],
 }
 
 // Runs a scenario to its end.
@@ -121,11 +115,9 @@ fn Ledger.record_host(edit self, host: HostId, boot: Boot, event: Event) {
       @readied_on.get_or_insert((host, layer), []).push(SandboxId { host, boot, serial })
     }
     :dropped_layer(layer, time, cause) => {
-      @stakes.push(Stake { sandboxes: @readied_on.swap_remove((host, layer)) else [], time, cause })
+      @book(@readied_on.swap_remove((host, layer)) else [], time, cause)
     }
-    :closed(serial, time, cause) => {
-      @stakes.push(Stake { sandboxes: [SandboxId { host, boot, serial }], time, cause })
-    }
+    :closed(serial, time, cause) => @book([SandboxId { host, boot, serial }], time, cause)
     :shipped(serial, built) => @in_transit[SandboxId { host, boot, serial }] = built
     :landed(was, _) => {
       @in_transit.swap_remove(was)
@@ -133,6 +125,12 @@ fn Ledger.record_host(edit self, host: HostId, boot: Boot, event: Event) {
     }
     :begun(_, _) | :specialized(_, _) | :claimed(_, _) => {}
   }
+}
+
+// Counts work as used if a student entered any of these sandboxes, which are all gone by now.
+fn Ledger.book(edit self, sandboxes: [SandboxId], time: Duration, cause: Waste) {
+  is_used = sandboxes.any(sandbox => @entered.has(sandbox))
+  if is_used { @outcome.used += time } else { @outcome.waste(cause, time) }
 }
 
 fn Outcome.waste(edit self, cause: Waste, time: Duration) {
@@ -158,11 +156,6 @@ fn Memory.add(edit self, used_mb: Int) {
 
 fn Ledger.settle(take self) -> Outcome {
   for _, built in @in_transit { @outcome.waste(:dropped, built) }
-  for stake in @stakes {
-    is_used = stake.sandboxes.any(sandbox => @entered.has(sandbox))
-    if is_used { @outcome.used += stake.time } else { @outcome.waste(stake.cause, stake.time) }
-  }
-
   if @outcome.worked != @outcome.used + @outcome.total_waste() {
     panic("the ledger doesn't balance")
   }

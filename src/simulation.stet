@@ -3,7 +3,7 @@ import random
 import ./catalog { LayerId }
 import ./desk { Desk, DeskEvent, Request }
 import ./host { Host }
-import ./ids { Boot }
+import ./ids { Boot, SandboxId }
 import ./journal { Event, Journal }
 import ./messages { Letter, Message, Node, tick }
 import ./network { Network }
@@ -30,6 +30,7 @@ pub type Simulation {
   desk: Desk,
   arrivals: Map<Duration, List<Request>>,  // By tick.
   departures: Map<Duration, Set<Student>>,
+  entered: Map<Student, SandboxId> = Map(),  // Until they leave, or the desk takes them out.
   end: Duration,
 }
 
@@ -88,7 +89,10 @@ pub fn Simulation.step(edit self) -> List<Entry> {
   }
 
   from_desk = @desk.step(@now, for_desk)
-  for event in from_desk.events { entries.push(:at_desk(event)) }
+  for event in from_desk.events {
+    if @take_effect(event) { entries.push(:at_desk(event)) }
+  }
+
   for letter in from_desk.letters { @network.send(@now, letter) }
 
   for id, edit host in @hosts {
@@ -101,6 +105,24 @@ pub fn Simulation.step(edit self) -> List<Entry> {
   entries
 }
 
+fn Simulation.has_crashed(self, sandbox: SandboxId) -> Bool {
+  @hosts[sandbox.host].boot != sandbox.boot
+}
+
+// Returns whether it really happens. The desk may hear that a sandbox is ready after its host has
+// crashed. Then the student can't get in, and is still waiting when the desk finds that out.
+fn Simulation.take_effect(edit self, event: DeskEvent) -> Bool {
+  match event {
+    :started(request, sandbox) => {
+      if @has_crashed(sandbox) { return false }
+      @entered[request.student] = sandbox
+      true
+    }
+    :interrupted(student, _) => @entered.swap_remove(student) is not none
+    :sent(_, _, _) | :gave_up_on(_) => true
+  }
+}
+
 fn Simulation.move_students(edit self, edit entries: List<Entry>) {
   for request in @arrivals.swap_remove(@now) else [] {
     @desk.arrive(@now, request)
@@ -109,7 +131,10 @@ fn Simulation.move_students(edit self, edit entries: List<Entry>) {
 
   leaving = @departures.swap_remove(@now) else return
   @desk.leave(leaving)
-  for student in leaving { entries.push(:left(student)) }
+  for student in leaving {
+    @entered.swap_remove(student)
+    entries.push(:left(student))
+  }
 }
 
 // A crash replaces the host with an empty one. That's cut off until the outage ends, and a host

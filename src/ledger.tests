@@ -121,6 +121,14 @@ test "a patient desk waits out a longer silence" {
     and run_with_outage(:cut_off, 60s, 80s).interruptions == 1
 }
 
+test "a crash interrupts a student even if they leave before the desk notices it" {
+  var school = sample_school([2000, 2000])
+  school.edit_value(value => value.timing.silence_s = 10m)
+  crash = Outage { host: 0, kind: :crash, from: 60s, until: 1h }
+  outcome = run(scenario_of(school, [crowd_of(:loops, 10s, 1)], [crash]), :cold, 1)
+  expect outcome.interruptions == 1 and outcome.restart_waits.is_empty()
+}
+
 test "repeated messages change nothing" {
   var day = scenario_of(sample_school([2000]), [crowd_of(:loops, 10s, 3)])
   day.network = NetworkSettings { repeat_percent: 100 }

@@ -112,6 +112,28 @@ test "every student is counted, and a seed repeats its run" (day: Day) {
   expect outcome == ledger.run(day.scenario(), day.policy, day.seed)
 }
 
+test "each student who's in a sandbox when its host crashes or is given up on counts once" (
+  day: Day,
+) {
+  set_time_limit(120s)
+  var scenario = day.scenario(), host_of = Map<Student, HostId>(), put_out = 0
+  for edit crowd in scenario.crowds { crowd.stay += 20s }
+  scenario.school.edit_value(school => school.timing.silence_s = each(5s, 1m))
+  outcome = ledger.run_and_watch(scenario, day.policy, day.seed, (_, entry) => {
+    match entry {
+      :at_desk(:started(request, sandbox)) => host_of[request.student] = sandbox.host
+      :left(student) => host_of.swap_remove(student)
+      :crashed(lost) | :at_desk(:gave_up_on(lost)) => {
+        put_out += host_of.count((_, host) => host == lost)
+        host_of.retain((_, host) => host != lost)
+      }
+      else => {}
+    }
+  })
+
+  expect outcome.interruptions == put_out
+}
+
 // One large host has room for every student, and needs under 100 s to build for them all.
 test "once the faults are over, everyone who stays gets a sandbox" (day: Day) {
   set_time_limit(120s)

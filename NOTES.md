@@ -36,6 +36,8 @@
 - A startup wait runs from pressing Run until the desk hears that a sandbox is ready, unless its host
   has crashed by then. Students who gave up have no wait, and are counted on their own line.
   Percentiles use the nearest rank.
+- A student is interrupted if their host crashes or the desk gives up on it while they're in a
+  sandbox, even if they leave before the desk notices the crash.
 - A wait to restart is reported apart, and runs from the lost host's last report.
 - "Lost claims" counts each claim message that the network dropped, including repeats.
 - Setup is used if a student entered that sandbox, and a download is used if one ran on that layer.

@@ -37,7 +37,7 @@ pub fn Audit.check(edit self, entry: Entry) {
     }
     :at_desk(event) => @check_desk(event)
     :at_host(host, boot, event) => @check_host(host, boot, event)
-    :crashed(_) => {}
+    :stranded(_) | :crashed(_) => {}
   }
 }
 

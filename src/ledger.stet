@@ -82,6 +82,7 @@ fn Ledger.record(edit self, now: Duration, entry: Entry) {
       course: request.course,
       arrived: now,
     }
+    :stranded(_) => @outcome.interruptions += 1
     :left(_) | :crashed(_) => {}
     :at_desk(event) => @record_desk(now, event)
     :at_host(host, boot, event) => @record_host(host, boot, event)

@@ -13,6 +13,7 @@ import ./scenario { Crowd, HostId, Outage, Scenario, School }
 
 pub type Entry =
   | arrived(Request)
+  | stranded(Student)  // A crash took their sandbox, and they leave before the desk notices.
   | left(Student)
   | crashed(HostId)
   | at_desk(DeskEvent)
@@ -132,7 +133,10 @@ fn Simulation.move_students(edit self, edit entries: List<Entry>) {
   leaving = @departures.swap_remove(@now) else return
   @desk.leave(leaving)
   for student in leaving {
-    @entered.swap_remove(student)
+    if @entered.swap_remove(student) is some(sandbox) and @has_crashed(sandbox) {
+      entries.push(:stranded(student))
+    }
+
     entries.push(:left(student))
   }
 }

@@ -14,6 +14,7 @@ pub fn line(school: School, now: Duration, entry: Entry) -> Text? {
   what = match entry {
     :arrived(request) =>
       "student {request.student} presses Run for {course(school, request.course)}"
+    :stranded(student) => "student {student} has had no sandbox since a crash"
     :left(student) => "student {student} leaves"
     :crashed(host) => "{school.hosts[host].name} crashes"
     :at_desk(event) => at_desk(school, event)

@@ -166,6 +166,14 @@ test "a run outlasts the last student and the last lesson by the silence limit" 
     == (3m + 5.1s) / 100ms + 1
 }
 
+test "a patient desk doesn't lower the mean memory" {
+  var day = booked_class(10)
+  usual = run(day, :timetable, 1)
+  day.school.edit_value(school => school.timing.silence_s = 1h)
+  patient = run(day, :timetable, 1)
+  expect patient.memory.total_mb / patient.ticks == usual.memory.total_mb / usual.ticks
+}
+
 test "a host takes over the share of one that crashed before the lesson" {
   crash = Outage { host: 0, kind: :crash, from: 250s, until: 1h }
   outcome = run(booked_class(10, [crash]), :timetable, 1)

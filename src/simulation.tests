@@ -134,6 +134,14 @@ test "each student who's in a sandbox when its host crashes or is given up on co
   expect outcome.interruptions == put_out
 }
 
+test "on a day with no faults, how long a node may be silent changes nothing" (day: Day) {
+  set_time_limit(120s)
+  var scenario = Day { ..day, loss_percent: 0, outages: [none; 3] }.scenario()
+  usual = ledger.run(scenario, day.policy, day.seed)
+  scenario.school.edit_value(school => school.timing.silence_s = each(1s, 1m))
+  expect ledger.run(scenario, day.policy, day.seed) == usual
+}
+
 // One large host has room for every student, and needs under 100 s to build for them all.
 test "once the faults are over, everyone who stays gets a sandbox" (day: Day) {
   set_time_limit(120s)

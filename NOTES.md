@@ -42,5 +42,5 @@
 - "Lost claims" counts each claim message that the network dropped, including repeats.
 - Setup is used if a student entered that sandbox, and a download is used if one ran on that layer.
   All else is wasted, including what's still waiting when the run ends.
-- A run ends a few seconds after the last student leaves or the last lesson stops expecting any,
-  whichever is later. Mean memory is over the whole run.
+- A run ends 5 s plus `max_delay_s` after the last student leaves or the last lesson stops expecting
+  any, whichever is later. Mean memory is over the whole run.

@@ -159,7 +159,7 @@ test "what's still waiting when the run ends was never claimed" {
   expect outcome.worked == 2 * 13s + 10 * 3.5s and outcome.wasted.get(:unclaimed) == outcome.worked
 }
 
-test "a run outlasts the last student and the last lesson by the silence limit" {
+test "a run outlasts the last student and the last lesson by 5 s and a delay" {
   school = sample_school([2000], [lesson_of(:loops, 30s, 0), lesson_of(:loops, 1m, 1)])
   expect run(scenario_of(school, []), :cold, 1).ticks == (2m + 5.1s) / 100ms + 1
   expect run(scenario_of(school, [crowd_of(:loops, 1m, 1)]), :cold, 1).ticks

@@ -11,6 +11,10 @@ import ./policy { Policy }
 import ./rack { Student }
 import ./scenario { Crowd, HostId, Outage, Scenario, School }
 
+// A run goes on for this long, plus a message's delay, so that hosts can clear up after the last
+// student. It counts toward the mean memory, so it's short.
+const wind_down = 5s
+
 pub type Entry =
   | arrived(Request)
   | stranded(Student)  // A crash took their sandbox, and they leave before the desk notices.
@@ -55,7 +59,7 @@ pub fn Simulation.new(scenario: Scenario, policy: Policy, seed: Int) -> Simulati
     desk: Desk.new(school),
     arrivals,
     departures,
-    end: max(last_departure, last_lesson) + messages.silence_limit(school.value),
+    end: max(last_departure, last_lesson) + wind_down + school.max_delay,
   }
 }
 

@@ -149,6 +149,12 @@ test "a booked class starts at once, and nothing is built twice" {
   expect outcome.host_memory.map(memory => memory.peak_mb) == [620 + 5 * 50, 620 + 5 * 50]
 }
 
+test "a class that's on time isn't taken for walk-ins, even if no latecomers are expected" {
+  var day = booked_class(10)
+  day.school.edit_value(school => school.timing.grace_s = 0s)
+  expect run(day, :adapt, 1).total_waste() == 0s
+}
+
 test "the sandboxes of students who don't come are wasted" {
   outcome = run(booked_class(7), :timetable, 1)
   expect outcome.wasted.get(:unclaimed) == 3 * 3.5s and outcome.total_waste() == 3 * 3.5s

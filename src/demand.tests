@@ -1,3 +1,4 @@
+import ./messages { tick }
 import ./samples { Kind, lesson_of, needs, sample_school }
 
 fn school_of(timetable: [Lesson]) -> School { sample_school([2000], timetable).into_owned() }
@@ -38,4 +39,15 @@ test "students who had no seat are a sign of more, for a while" {
   expect attendance.demand(school, :adapt, 79s).urgent == needs([(:loops, 1), (:rust, 2)])
   expect attendance.demand(school, :adapt, 80s) == Demand {}
   expect attendance.demand(school, :timetable, 1m) == Demand {}
+}
+
+// Students are seen at the first tick after they press Run.
+test "with any timing, a booked student who's on time takes their seat" (start_ms: u16) {
+  start = Int(start_ms) * 1ms
+  var school = school_of([lesson_of(:loops, start, 1)]), attendance = Attendance.new()
+  school.timing.specialize_s = each(0s, 1ms, 1m)
+  school.timing.grace_s = each(0s, 1ms, 99ms, 1m)
+  now = start.round_up(tick)
+  attendance.record(school, Kind.loops.id(), now)
+  expect attendance.demand(school, :adapt, now) == Demand {}
 }

@@ -1,6 +1,7 @@
 // Works out how many waiting sandboxes the school needs, from the timetable and who has come so
 // far.
 import ./catalog { LayerId }
+import ./messages { tick }
 import ./policy { Policy }
 import ./scenario { Lesson, School }
 
@@ -24,8 +25,9 @@ pub type Attendance {
 pub fn Attendance.new() -> Attendance { Attendance {} }
 
 // Says whether a lesson's students are due, from a little before it starts until a little after.
+// That's at least a tick after, since it can take that long to see a student who's on time.
 fn is_open(school: School, lesson: Lesson, now: Duration) -> Bool {
-  lesson.start - school.timing.specialize_s <= now < lesson.start + school.timing.grace_s
+  lesson.start - school.timing.specialize_s <= now < lesson.start + max(school.timing.grace_s, tick)
 }
 
 fn is_recent(school: School, walk_in: WalkIn, now: Duration) -> Bool {

@@ -23,6 +23,29 @@ test "a late student goes to the host that has the layers" {
   expect outcome.host_memory.map(memory => memory.peak_mb) == [750, 720]
 }
 
+// The last student needs only the download that's under way on elm, and not the setup behind it.
+test "a student who needs no setup goes to the host that's downloading their course" {
+  day = scenario.parse("""
+    \{
+      "sandbox_mb": 1,
+      "layers": [
+        \{"name": "quick", "mb": 1, "download_s": 0, "setup_s": 20},
+        \{"name": "files", "mb": 1, "download_s": 5, "setup_s": 0},
+        \{"name": "slow", "mb": 1, "download_s": 0, "setup_s": 100}
+      ],
+      "hosts": [\{"name": "ash", "mb": 10}, \{"name": "elm", "mb": 10}],
+      "arrivals": [
+        \{"course": "quick", "at_s": 1, "students": 1, "spread_s": 0},
+        \{"course": "files", "at_s": 1, "students": 1, "spread_s": 0},
+        \{"course": "slow", "at_s": 1, "students": 1, "spread_s": 0},
+        \{"course": "files", "at_s": 2, "students": 1, "spread_s": 0}
+      ]
+    }
+    """)
+
+  expect run(day, :cold, 1).waits() == [20.2s, 5.2s, 105.2s, 4.2s]
+}
+
 test "a student waits for room, and gets a new sandbox and not the last student's" {
   crowds = [crowd_of(:loops, 1s, 1, stay: 29s), crowd_of(:loops, 2s, 1)]
   outcome = run(scenario_of(sample_school([700]), crowds), :cold, 1)

@@ -158,8 +158,7 @@ fn odd_catalog(plans: [LayerPlan; 5]) -> Frozen<Catalog> {
   Frozen.of(layers)
 }
 
-// A student with no setup left needs only downloads, so they may be done before those ahead.
-test "with any layers, no student waits longer than their estimate, whoever comes after" (
+test "with any layers, a student waits exactly as long as their estimate, whoever comes after" (
   plans: [LayerPlan; 5],
   steps: List<Step>,
   kind: Kind,
@@ -169,12 +168,10 @@ test "with any layers, no student waits longer than their estimate, whoever come
   for step in steps { bench.take_step(step) }
   wait = bench.estimate(kind) else return
   serial = bench.admit(kind) else panic("a student who has an estimate fits")
-  rack = bench.machine.rack
-  has_setup_left = rack.sandboxes[serial].built < rack.layers.setup_time(kind.id())
   for other in later { _ = bench.admit(other else continue) }
   if wait > 0s {
     bench.work(wait - 1us)
-    if has_setup_left { expect not bench.machine.is_ready(serial) }
+    expect not bench.machine.is_ready(serial)
     bench.work(1us)
   }
 

@@ -22,8 +22,6 @@
 ## Other rules
 - The shortest estimate is by the desk's latest reports, plus its own claims since. A tie goes to the
   host that's listed first.
-- An estimate counts all the work for a host's earlier students, unless a finished sandbox is waiting.
-  So it can be too long for a student who needs no setup, only a download that's ahead in the queue.
 - Students who fit nowhere wait in the order that they came, and don't hold up those who do fit. One
   who's refused or interrupted keeps that place.
 - A booking is a count and not a list of names, so anyone in that course may take a booked sandbox.

@@ -95,27 +95,67 @@ proof fn downloads_add_up(machine: Machine, load: Load, sandboxes: [Sandbox], to
     == machine.downloads_for(tops_in(sandboxes)) + load.extra_downloads(top)
 }
 
-// Returns what the machine owes to the students that it has.
-pub fn Machine.student_load(self) -> Load {
-  claim @is_load_of(result, claimed_of(@rack.sandboxes.values()))
+// Returns what the machine owes to those of these sandboxes that have a student.
+fn Machine.load_of(self, sandboxes: [Sandbox]) -> Load {
+  proved require every sandbox in sandboxes { sandbox.setup_left(@rack.layers.value) >= 0 }
+  claim @is_load_of(result, claimed_of(sandboxes))
 
   download_left = List.filled_by<WorkTime>(@downloaded.size, layer => @download_left(layer))
   var load = Load.new(@rack.layers, download_left)
-  spec all = @rack.sandboxes.values()
-  for at in 0..@rack.sandboxes.size {
-    invariant @is_load_of(load, claimed_of(all[..at]))
+  for at, sandbox in sandboxes {
+    invariant @is_load_of(load, claimed_of(sandboxes[..at]))
 
-    sandbox = @rack.sandboxes.value_at(at)
-    spec before = claimed_of(all[..at])
+    spec before = claimed_of(sandboxes[..at])
     proof downloads_add_up(self, load, before, sandbox.top)
     if sandbox.owner is not none {
-      prove claimed_of(all[..at + 1]) == before + [sandbox]
+      prove claimed_of(sandboxes[..at + 1]) == before + [sandbox]
       prove tops_in(before + [sandbox]) == tops_in(before) + [sandbox.top]
       load.add(sandbox.top, sandbox.built)
     }
   }
 
   load
+}
+
+// Returns what the machine owes to the students that it has.
+pub fn Machine.student_load(self) -> Load { @load_of(@rack.sandboxes.values()) }
+
+// Says whether building this sandbox brings in all that's left to download for a course.
+spec fn Machine.brings_in(self, sandbox: Sandbox, course: LayerId) -> Bool {
+  every layer in 0..@downloaded.size {
+    if @rack.layers.is_built_on(course, layer) and @undownloaded(layer) > 0 {
+      @rack.layers.is_built_on(sandbox.top, layer)
+    }
+  }
+}
+
+// The sandboxes that are built before the last of a course's downloads. Layers come in from the
+// base up, so nothing else of the one that brings it in comes first.
+spec fn Machine.before_downloads(self, course: LayerId) -> [Sandbox] {
+  // The default is never used, since the queue is all on the rack. The code panics if it isn't.
+  queued = @queue.map(serial => @rack.sandboxes.get(serial) else Sandbox { top: course })
+  queued[..queued.find_where(sandbox => @brings_in(sandbox, course)) else queued.size]
+}
+
+fn Machine.ahead_of_downloads(self, course: LayerId) -> List<Sandbox> {
+  claim result == @before_downloads(course)
+  claim every sandbox in result { sandbox.setup_left(@rack.layers.value) >= 0 }
+
+  missing = @rack.layers.stack(course).filter(layer => @download_left(layer) > 0s)
+  var ahead = List<Sandbox>()
+  for at, serial in @queue {
+    invariant ahead.size == at and every before, each in ahead {
+      @rack.sandboxes.get(@queue[before]) == each and not @brings_in(each, course)
+    }
+
+    sandbox = @rack.sandboxes[serial]
+    stack = @rack.layers.stack(sandbox.top)
+    prove missing.all(layer => stack.has(layer)) == @brings_in(sandbox, course)
+    if missing.all(layer => stack.has(layer)) { break }
+    ahead.push(sandbox)
+  }
+
+  ahead
 }
 
 // The setup that a student would find done in this sandbox. They can't have another student's, or
@@ -138,12 +178,13 @@ spec fn Machine.most_usable_setup(self, course: LayerId) -> Int {
 }
 
 // The preparation that's left before one more student could start. That's none if a sandbox is
-// ready for them. Otherwise it's their own and every earlier student's setup, and the downloads for
-// all.
+// ready for them. Otherwise it's the setup and the downloads for them and for those ahead of them.
+// That's every earlier student, unless they need only downloads.
 pub spec fn Machine.preparation_left(self, course: LayerId) -> Int {
   own_setup = @rack.layers.setup(course) - @most_usable_setup(course)
   if own_setup == 0 and @downloads_for([course]) == 0 { return 0 }
-  students = claimed_of(@rack.sandboxes.values())
+  ahead = if own_setup == 0 { @before_downloads(course) } else { @rack.sandboxes.values() }
+  students = claimed_of(ahead)
   capped(own_setup + @setup_for(students) + @downloads_for(tops_in(students) + [course]))
 }
 
@@ -155,8 +196,10 @@ pub fn Machine.estimate(self, course: LayerId) -> Duration? {
   if not @rack.has_room(course) { return none }
   built = @head_start(@best_base(course), course)
   if @is_complete(course, built) { return 0s }
-  load = @student_load()
-  proof downloads_add_up(self, load, claimed_of(@rack.sandboxes.values()), course)
+  is_set_up = built == @rack.layers.setup_time(course)
+  ahead = if is_set_up { @ahead_of_downloads(course) } else { @rack.sandboxes.values() }
+  load = @load_of(ahead)
+  proof downloads_add_up(self, load, claimed_of(ahead), course)
   load.time + load.extra_time(course, built)
 }
 

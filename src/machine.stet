@@ -314,6 +314,7 @@ pub fn Machine.strip(edit self, base: Serial, top: LayerId, edit journal: Journa
 // Takes a waiting sandbox off the machine, to send it to another.
 pub fn Machine.ship(edit self, serial: Serial, edit journal: Journal) -> Sandbox? {
   claim if result is some(sandbox) { sandbox.owner is none and not @rack.sandboxes.has(serial) }
+  claim result is none or result == (old @rack).sandboxes.get(serial)
 
   sandbox = try @rack.withdraw(serial)
   journal.push(:shipped(serial, sandbox.built))

@@ -193,6 +193,7 @@ pub fn Rack.withdraw(edit self, serial: Serial) -> Sandbox? {
   // A sandbox that a student has claimed can't leave this way.
   claim (result is not none) == (old self).is_waiting(serial)
   claim if result is some(sandbox) { sandbox.owner is none and not @sandboxes.has(serial) }
+  claim result is none or result == (old @sandboxes).get(serial)
   claim every other, was in old @sandboxes { was.owner is none or @sandboxes.get(other) == was }
 
   if not @is_waiting(serial) { return none }

@@ -43,8 +43,10 @@ pub fn Trader.landed_as(self, number: Size) -> Serial? { @landed.get(number) }
 pub fn Trader.forget_landed(edit self) { @landed.clear() }
 
 pub fn Trader.give(self, ask: Ask, edit machine: Machine, edit journal: Journal) -> Parcel? {
-  claim if result is not none {
-    (old machine).rack.is_waiting(ask.sandbox.serial)
+  // What's sent is the sandbox that was asked for, which was unclaimed and is now gone.
+  claim if result is some(parcel) {
+    (old machine).rack.sandboxes.get(ask.sandbox.serial) == parcel.sandbox
+      and parcel.sandbox.owner is none
       and not machine.rack.sandboxes.has(ask.sandbox.serial)
   }
 
@@ -62,7 +64,7 @@ pub fn Trader.receive(
   edit machine: Machine,
   edit journal: Journal,
 ) -> Serial? {
-  claim if result is not none { (old @open_asks).has(parcel.ask) }
+  claim (old @open_asks).has(parcel.ask) or (result is none and identical(machine, old machine))
   claim not @open_asks.has(parcel.ask)
   claim is_same_rack(old machine.rack, machine.rack)
     and keeps_students(old machine.rack, machine.rack)

@@ -75,6 +75,14 @@ test "a host plans by a peer's newest report, whichever comes last" {
   expect begun_after([peer_report(2s, []), peer_report(1s, [:loops])]) == 1
 }
 
+test "a host takes over from a peer once it's been silent for longer than the limit" {
+  for (sent_at, begun) in [(1.4s, 0), (1.3s, 1)] {
+    var host = Host.new(sample_school([2000, 2000], [lesson_of(:loops, 30s, 1)]), :timetable, 0, 0)
+    _ = host.step(6s, [bulletin_of(5s, 0, []), peer_report(sent_at, [:loops])])
+    expect host.step(6.5s, []).journal.count(event => event is :begun(_, _)) == begun
+  }
+}
+
 test "a host reports to its peers once a heartbeat, and only if they plan" {
   policy = each(Policy.all)
   var host = Host.new(sample_school([2000, 2000]), policy, 0, 0)

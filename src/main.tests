@@ -93,6 +93,16 @@ test "a trace tells of a crash and what follows it" with scenarios {
   })
 }
 
+test "a trace tells of a student who leaves before their crash is noticed" with scenarios {
+  with_tool(() => {
+    crash = `"outages": [{"host": "ash", "kind": "crash", "at_s": 358, "for_s": 60}], "arrivals"`
+    write_file("crash.json", one_class.replace(`"arrivals"`, crash))
+    lines = words_by_line(run_command("crash.json --policy cold --trace").stdout)
+    expect lines.has("360.0 student 0 has had no sandbox since a crash")
+    expect lines.has("interruptions 2") and lines.has("restarts 0")
+  })
+}
+
 test "without --policy, every policy has a column" with scenarios {
   with_tool(() => {
     lines = words_by_line(run_command("class.json").stdout)

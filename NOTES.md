@@ -10,6 +10,18 @@
 - **What becomes of students on a host that goes silent?** Here the desk can't tell that from a crash,
   so it restarts them elsewhere, in new sandboxes. On a very lossy network that interrupts students
   whose host is fine, unless the scenario raises `silence_s`.
+- **Should a host that comes back get its share of a class back?** Here a sandbox stays with the host
+  that it was given to, even if no work on it has begun. So if one of two hosts is down for 10 s, five
+  minutes before a class of 140, it then sits idle, and the mean wait can be 13 s in place of 0.2 s.
+  Dealing unbuilt sandboxes out again mends such cases. But on varied days it made waits worse about
+  as often as better, and wasted about 3% more.
+- **Should a host prepare for a course that it has no room for?** Here it builds a share of the lower
+  layers anyway, and only `trade` can move those. So under `timetable` and `adapt`, adding small hosts
+  can make waits longer, which favors `trade`. The alternative is to leave such hosts out.
+- **May a student with a large course be passed over for good?** Here they may, if later students with
+  smaller courses keep taking the room as it comes free. The alternative is to hold room for them.
+- **How large a school has to be quick?** Here it's up to a few hundred hosts, and a few thousand
+  sandboxes on each (README.md). A larger one is accepted, but can take hours.
 
 ## Rules that must always hold
 1. My sandbox is mine alone. Nobody had it before me, and nobody gets it after me.
@@ -25,12 +37,14 @@
 - Students who fit nowhere wait in the order that they came, and don't hold up those who do fit. One
   who's refused or interrupted keeps that place.
 - A booking is a count and not a list of names, so anyone in that course may take a booked sandbox.
+- A student who presses Run as their lesson starts has a seat, even if `grace_s` is 0.
 - An unclaimed sandbox can change course. It keeps the layers that both share, and the rest is undone
   and wasted. A student never undoes one that's still expected to be needed, but may evict it for room.
 - To make room for a student, spares go first, the least built first, and then the least urgent.
 - A layer takes its space from when a sandbox first needs it, and goes with the last one that does.
 - A host that can't hear the desk stops preparing, and keeps its students' sandboxes.
-- All nodes share one clock, which starts at 0 with every host empty. Times round up to 0.1 s.
+- All nodes share one clock, which starts at 0 with every host empty. Arrivals, departures, outages
+  and messages round up to 0.1 s, but the time that a layer takes doesn't.
 - A startup wait runs from pressing Run until the desk hears that a sandbox is ready, unless its host
   has crashed by then. Students who gave up have no wait, and are counted on their own line.
   Percentiles use the nearest rank.

@@ -178,16 +178,10 @@ fn Host.carry_out(edit self, now: Duration, orders: [Order], edit out: Outbox) {
 
   // The plan counts on the space of the layers that come off, so they all go before any are added.
   for order in orders {
-    invariant keeps_students(old @machine.rack, @machine.rack)
-
     if order.source is :specialize(serial) { @machine.strip(serial, order.top, edit out.journal) }
   }
 
-  wanted = orders.filter_map(order => {
-    invariant keeps_students(old @machine.rack, @machine.rack)
-
-    @follow(now, order, edit out)
-  })
+  wanted = orders.filter_map(order => @follow(now, order, edit out))
 
   @machine.want(wanted)
 }

@@ -171,9 +171,7 @@ fn catalog_of(file: File) -> Catalog {
   claim if succeeds { is_catalog_in(file, result) }
 
   var layers = Catalog.new(file.sandbox_mb)
-  for at, entry in file.layers {
-    invariant layers.layers.size == at and layers.sandbox_mb == file.sandbox_mb
-
+  for entry in file.layers {
     var parent: LayerId? = none
     if entry.on is some(name) {
       parent = layers.find(name) else fail Invalid {

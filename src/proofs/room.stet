@@ -34,7 +34,5 @@ proof fn only_students_are_left(
 
   claim layers.space(all_tops(after)) <= layers.space(claimed_tops(before) + [top])
 
-  prove every _, each in before { each.owner is none or claimed_tops(before).has(each.top) }
-
   catalog.fewer_fit(layers, all_tops(after), claimed_tops(before) + [top])
 }

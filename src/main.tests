@@ -123,3 +123,69 @@ test "the seed decides when students arrive, and every policy gets the same ones
 fn arrivals_in(arguments: Str) -> List<Text> {
   words_by_line(run_command("{arguments} --trace").stdout).filter(line => line.contains("presses"))
 }
+
+const morning: [u8] = embed "../examples/morning.json"
+
+// Returns a day with the layers of morning.json, on which a class is booked for 600 s and all come.
+fn class_day(course: Str, students: Int, hosts_mb: [Int]) -> Text {
+  (layers, _) = morning.utf8_lossy().cut_text(`"hosts"`)
+  names = ["ash", "birch", "cedar", "elm"]
+  hosts =
+    List.filled_by(hosts_mb.size, at => "\{\"name\": \"{names[at]}\", \"mb\": {hosts_mb[at]}}")
+  """
+    {layers}
+    "hosts": [{hosts.join(", ")}],
+    "timetable": [\{"course": "{course}", "start_s": 600, "booked": {students}}],
+    "arrivals": [\{"course": "{course}", "at_s": 600, "students": {students}, "spread_s": 0}]
+    }
+    """
+}
+
+// Returns a report's main figures, and each host's peak.
+fn figures_of(day: Str, policy: Str) -> Text {
+  write_file("day.json", day)
+  lines = words_by_line(run_command("day.json --policy {policy}").stdout)
+  labels = ["started", "longest", "done", "wasted", "mean"]
+  figures = lines.filter(line => line.cut_last(' ') is (label, _) and labels.has(label))
+  peaks = lines.filter(line => line.starts_with("peak on")).filter_map(line => line.words().last())
+  "{figures.join("; ")}; peaks {peaks.join(" ")}"
+}
+
+test "hosts that are too small for a course don't slow its class down" with scenarios {
+  with_tool(() => {
+    day = class_day("data-science", 20, [12000, 3000, 3000, 3000])
+    expect figures_of(day, each("timetable", "adapt"))
+      == "started 20; longest 0.2; mean 0.2; done 148.0; wasted 0.0; mean 3,458; peaks 5,300 0 0 0"
+  })
+}
+
+test "a host prepares as many as it could hold finished, to the megabyte" with scenarios {
+  with_tool(() => {
+    day = class_day("data-science", 20, [12000, 3500, 3400, 3399])
+    expect figures_of(day, each("timetable", "adapt"))
+      == "started 20; longest 0.2; mean 0.2; done 264.0; wasted 0.0; mean 7,389; "
+        + "peaks 5,000 3,500 3,400 0"
+  })
+}
+
+test "what no host could finish isn't begun" with scenarios {
+  with_tool(() => {
+    expect figures_of(class_day("data-science", 10, [3000, 3000]), each("timetable", "adapt"))
+      == "started 0; longest -; mean -; done 0.0; wasted 0.0; mean 0; peaks 0 0"
+  })
+}
+
+test "a small host prepares for a large course if it can trade what it builds" with scenarios {
+  with_tool(() => {
+    expect figures_of(class_day("data-science", 20, [12000, 3000, 3000, 3000]), "trade")
+      == "started 20; longest 0.2; mean 0.2; done 187.0; wasted 39.0; mean 3,935; "
+        + "peaks 5,300 1,300 1,300 1,300"
+  })
+}
+
+test "a small host prepares its share of a small course" with scenarios {
+  with_tool(() => {
+    expect figures_of(class_day("loops", 30, [12000, 3000]), each("timetable", "adapt"))
+      == "started 30; longest 0.2; mean 0.2; done 157.0; wasted 0.0; mean 3,455; peaks 2,320 2,320"
+  })
+}

@@ -1,9 +1,8 @@
-import ./catalog { LayerId }
 import ./demand { Attendance, Demand }
 import ./ids { SandboxId }
 import ./messages { Parcel }
 import ./rack { Sandbox }
-import ./samples { Kind, lesson_of, machine_with, needs, sample_school, ticket_of }
+import ./samples { Kind, lesson_of, machine_with, needs, sample_school, ticket_of, wanted_tops }
 
 fn claim_of(number: Size, boot: Boot = 0) -> Message {
   :claim(Claim { ticket: ticket_of(number), course: Kind.loops.id(), boot })
@@ -138,14 +137,6 @@ test "a sandbox that has landed since the host's last report is still wanted" {
   expect host.trader.landed_as(0) is none
 }
 
-// Returns the top layer of each waiting sandbox that the host means to finish.
-fn Host.wanted_tops(self) -> List<LayerId> {
-  spares = @machine.spares()
-  @machine.rack.sandboxes.filter_map((serial, sandbox) => {
-    if sandbox.owner is none and not spares.has(serial) { sandbox.top } else { none }
-  })
-}
-
 type Few = Int where 1 <= it <= 3
 
 // An order may be dropped only because things have changed since the report.
@@ -172,6 +163,6 @@ test "with any room, a host carries out the whole of a plan that's up to date" (
     report = Frozen.of(Report { host: 0, boot: 0, sent_at: 0s, machine: host.machine })
     orders = plan.make(school.value, :timetable, demand, [report])
     host.carry_out(500ms, orders, edit out)
-    expect host.wanted_tops().sorted() == orders.map(order => order.top).sorted()
+    expect wanted_tops(host.machine).sorted() == orders.map(order => order.top).sorted()
   }
 }

@@ -72,6 +72,14 @@ pub fn machine_with(kinds: [Kind], capacity_mb: Megabytes = 2000) -> Machine {
   machine
 }
 
+// Returns the top layer of each waiting sandbox that a host means to finish.
+pub fn wanted_tops(machine: Machine) -> List<LayerId> {
+  spares = machine.spares()
+  machine.rack.sandboxes.filter_map((serial, sandbox) => {
+    if sandbox.owner is none and not spares.has(serial) { sandbox.top } else { none }
+  })
+}
+
 pub fn needs(counts: [(Kind, Int)]) -> Needs {
   Map.of(counts, ((kind, count)) => (kind.id(), count))
 }

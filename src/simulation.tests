@@ -2,7 +2,7 @@
 // run and balances its books, and these tests look at the hosts themselves.
 import ./ledger
 import ./rack { Rack, Serial }
-import ./samples { Kind, crowd_of, lesson_of, sample_school, scenario_of }
+import ./samples { Kind, crowd_of, lesson_of, sample_school, scenario_of, wanted_tops }
 import ./scenario { NetworkSettings, OutageKind, Timing }
 
 type Second = Int where 0 <= it <= 40
@@ -103,6 +103,67 @@ test "at every tick, each host fits, and each sandbox has had one owner at most"
       }
     }
   }
+}
+
+// How many finished sandboxes of one kind a host has room for, going by the table of kinds.
+fn most_finished(kind: Kind, capacity_mb: Int) -> Int {
+  var room_mb = capacity_mb, next: LayerId? = kind.id()
+  while next is some(layer) {
+    room_mb -= Kind.all[layer].size_mb
+    next = Kind.all[layer].parent
+  }
+
+  max(room_mb / 50, 0)
+}
+
+type Room = Int where 400 <= it <= 900
+
+// A sandbox may be for a booked course that it's the lower layers of, or for its own.
+test "without trades, a host never prepares more than it could hold finished" (
+  day: Day,
+  rooms: [Room; 3],
+) {
+  set_time_limit(120s)
+  var scenario = day.scenario()
+  scenario.school.edit_value(school => {
+    for id, edit host in school.hosts { host.mb = rooms[id] }
+  })
+
+  policy = each(Policy.timetable, Policy.adapt)
+  booked = Set.of(day.lessons.map(lesson => lesson.kind))
+  walk_ins = Set.of(day.crowds.filter(_ => policy == :adapt).map(crowd => crowd.kind))
+  var simulation = Simulation.new(scenario, policy, day.seed)
+  while not simulation.is_over() {
+    _ = simulation.step()
+    for id, host in simulation.hosts {
+      tops = wanted_tops(host.machine)
+      for top in Kind.all {
+        courses = Kind.all.filter(kind => {
+          (booked.has(kind) and (kind == top or kind.parent == top.id()))
+            or (walk_ins.has(kind) and kind == top)
+        })
+
+        expect tops.count(each => each == top.id())
+          <= courses.sum(kind => most_finished(kind, rooms[id]))
+      }
+    }
+  }
+}
+
+type ClassSize = Int where 1 <= it <= 15
+
+// The large host alone has the class ready on time.
+test "whatever hosts are added, a booked class starts at once and nothing is wasted" (
+  kind: Kind,
+  students: ClassSize,
+  added: [Room; 3],
+) {
+  set_time_limit(120s)
+  var school = sample_school([2500, added[0], added[1], added[2]], [lesson_of(kind, 90s, students)])
+  school.edit_value(value => value.timing.specialize_s = 20s)
+  day = scenario_of(school, [crowd_of(kind, 90s, students, stay: 1s)])
+  outcome = ledger.run(day, each(Policy.timetable, Policy.adapt), 1)
+  expect outcome.visits.all((_, visit) => visit.wait == 200ms) and outcome.total_waste() == 0s
 }
 
 test "every student is counted, and a seed repeats its run" (day: Day) {

@@ -15,9 +15,6 @@
   minutes before a class of 140, it then sits idle, and the mean wait can be 13 s in place of 0.2 s.
   Dealing unbuilt sandboxes out again mends such cases. But on varied days it made waits worse about
   as often as better, and wasted about 3% more.
-- **Should a host prepare for a course that it has no room for?** Here it builds a share of the lower
-  layers anyway, and only `trade` can move those. So under `timetable` and `adapt`, adding small hosts
-  can make waits longer, which favors `trade`. The alternative is to leave such hosts out.
 - **May a student with a large course be passed over for good?** Here they may, if later students with
   smaller courses keep taking the room as it comes free. The alternative is to hold room for them.
 - **How large a school has to be quick?** Here it's up to a few hundred hosts, and a few thousand
@@ -30,8 +27,13 @@
 4. I start in a finished sandbox for my own course, and it's never taken away to make room.
 5. A crash or a lost claim may delay me, but once the trouble is over I start, if a host has room.
 6. The report adds up: it counts every student, and every second of preparation as used or wasted.
+7. Under `timetable` and `adapt`, a host never prepares more for a course's lessons than it could hold
+   finished.
 
 ## Other rules
+- That limit counts lower layers too, and is what the host could hold if it held nothing else. It's for
+  each course, and `trade` has none. Any more that are waiting there don't count toward those lessons,
+  and what no host could finish isn't begun.
 - The shortest estimate is by the desk's latest reports, plus its own claims since. A tie goes to the
   host that's listed first.
 - Students who fit nowhere wait in the order that they came, and don't hold up those who do fit. One

@@ -73,6 +73,15 @@ pub fn Catalog.stack(self, top: LayerId) -> [LayerId] {
 
 pub fn Catalog.parent(self, top: LayerId) -> LayerId? { @parents[top] }
 
+// Returns the space that a sandbox's layers take, without the sandbox itself.
+pub fn Catalog.stack_mb(self, top: LayerId) -> Int {
+  claim result + @sandbox_mb == @space([top])
+
+  stack = @stack(top)
+  proof sum_over_stack(stack, @layers.size, layer => @needed_mb(layer, [top]))
+  stack.sum(layer => Int(@layers[layer].size_mb))
+}
+
 // Returns the highest layer that two kinds of sandbox are both built on.
 pub fn Catalog.shared_top(self, one: LayerId, other: LayerId) -> LayerId? {
   @stack(one).common_prefix(@stack(other)).last()

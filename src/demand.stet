@@ -5,8 +5,11 @@ import ./messages { tick }
 import ./policy { Policy }
 import ./scenario { Lesson, School }
 
-// How many sandboxes to have waiting, by their top layer, most urgent first.
-pub type Needs = Map<LayerId, Int>
+// How many sandboxes to have waiting for one lesson, or for walk-ins if there's none.
+pub data Need { count: Int, lesson: Lesson? = none }
+
+// The needs for each top layer, most urgent first.
+pub type Needs = Map<LayerId, List<Need>>
 
 pub data Demand {
   urgent: Needs = Map(),  // Finished sandboxes, for students who are due.
@@ -61,20 +64,23 @@ pub fn Attendance.forget_past(edit self, school: School, now: Duration) {
 pub fn Attendance.demand(self, school: School, policy: Policy, now: Duration) -> Demand {
   var demand = Demand {}
   for index, lesson in school.timetable {
-    seats = @empty_seats(school, index)
-    if seats == 0 { continue }
+    need = Need { count: @empty_seats(school, index), lesson }
+    if need.count == 0 { continue }
     if is_open(school, lesson, now) {
-      demand.urgent.get_or_insert(lesson.course, 0) += seats
+      demand.urgent.get_or_insert(lesson.course, []).push(need)
     } else if lesson.start - school.timing.prepare_s <= now < lesson.start {
       below = school.layers.parent(lesson.course) else lesson.course
-      demand.early.get_or_insert(below, 0) += seats
+      demand.early.get_or_insert(below, []).push(need)
     }
   }
 
   // Each recent walk-in is taken as a sign of one more. That's a guess, so bookings come first.
+  var expected = Map<LayerId, Int>()
   for walk_in in @walk_ins {
-    if policy.adapts and is_recent(school, walk_in, now) { demand.urgent.increment(walk_in.course) }
+    if policy.adapts and is_recent(school, walk_in, now) { expected.increment(walk_in.course) }
   }
+
+  for course, count in expected { demand.urgent.get_or_insert(course, []).push(Need { count }) }
 
   demand
 }

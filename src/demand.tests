@@ -1,32 +1,39 @@
 import ./messages { tick }
-import ./samples { Kind, lesson_of, needs, sample_school }
+import ./samples { Kind, lesson_of, needs, needs_of, sample_school }
 
 fn school_of(timetable: [Lesson]) -> School { sample_school([2000], timetable).into_owned() }
+
+fn counts(needs: Needs) -> List<(Kind, List<Int>)> {
+  needs.map((top, own) => (Kind.all[top], own.map(need => need.count)))
+}
 
 test "a lesson needs its language early, and its own files near the start" {
   school = school_of([lesson_of(:loops, 10m, 3)])
   nobody = Attendance.new()
   expect nobody.demand(school, :adapt, 5m - 1s) == Demand {}
-  expect nobody.demand(school, :adapt, each(5m, 9m - 1s)) == Demand { early: needs([(:python, 3)]) }
+  expect nobody.demand(school, :adapt, each(5m, 9m - 1s))
+    == Demand { early: needs_of(:python, school.timetable) }
   expect nobody.demand(school, :adapt, each(9m, 11m - 1s))
-    == Demand { urgent: needs([(:loops, 3)]) }
+    == Demand { urgent: needs_of(:loops, school.timetable) }
   expect nobody.demand(school, :adapt, 11m) == Demand {}
 }
 
 test "courses in one language share their early sandboxes" {
   school = school_of([lesson_of(:loops, 4m, 3), lesson_of(:charts, 5m, 2), lesson_of(:base, 5m, 1)])
-  expect Attendance.new().demand(school, :adapt, 0s).early == needs([(:python, 5), (:base, 1)])
+  expect counts(Attendance.new().demand(school, :adapt, 0s).early)
+    == [(:python, [3, 2]), (:base, [1])]
 }
 
 test "each student who comes takes one seat, in the earliest lesson that has one" {
   school = school_of([lesson_of(:loops, 1m, 1), lesson_of(:loops, 90s, 2)])
   var attendance = Attendance.new()
   for _ in 0..2 { attendance.record(school, Kind.loops.id(), 1m) }
-  expect attendance.demand(school, :adapt, 1m).urgent == needs([(:loops, 1)])
+  second: Needs =
+    Map.of_pairs([(Kind.loops.id(), [Need { count: 1, lesson: school.timetable[1] }])])
+  expect attendance.demand(school, :adapt, 1m).urgent == second
 
   attendance.forget_past(school, 2m)
-  expect attendance.seated.size == 1
-    and attendance.demand(school, :adapt, 2m).urgent == needs([(:loops, 1)])
+  expect attendance.seated.size == 1 and attendance.demand(school, :adapt, 2m).urgent == second
 }
 
 test "students who had no seat are a sign of more, for a while" {

@@ -12,6 +12,7 @@ import ./messages { Ask, Report }
 import ./policy { Policy }
 import ./rack { Sandbox, Serial }
 import ./scenario { HostId, School }
+import ./shares { Shares }
 
 pub type Source =
   | keep(Serial)                      // The host already has a sandbox of this kind.
@@ -82,10 +83,10 @@ fn waiting_in(reports: [Frozen<Report>], asked_for: Set<SandboxId>) -> List<Spar
 // Every need keeps the sandboxes that match it before any is filled, so that two classes that are
 // both due don't take each other's.
 fn Planner.meet(edit self, needs: Needs) {
-  var missing = copy needs
+  var found = @empty_shares(needs)
   for spare in @spares.take() {
     Sandbox { top, built, .. } = spare.sandbox
-    if @take_need(edit missing, spare.at, top) {
+    if @take_need(edit found, spare.at, top) {
       @order(spare.at, top, :keep(spare.id.serial), built)
     } else {
       @spares.push(spare)
@@ -93,24 +94,30 @@ fn Planner.meet(edit self, needs: Needs) {
   }
 
   for (at, ask) in @asks.take() {
-    if @take_need(edit missing, at, ask.top) {
+    if @take_need(edit found, at, ask.top) {
       @order(at, ask.top, :on_its_way(ask.number), ask.kept)
     } else {
       @asks.push((at, ask))
     }
   }
 
-  for top, count in missing {
-    if count > 0 { @fill(top, count) }
+  for top, edit shares in found {
+    for need in 0..shares.needs.size { @fill(top, edit shares, need) }
   }
 }
 
+// A host that can't trade is limited to what it could finish itself.
+fn Planner.empty_shares(self, needs: Needs) -> Map<LayerId, Shares> {
+  capacities = @reports.map(report => report.machine.rack.capacity_mb)
+  Map.of_pairs(
+    needs.map((top, own) => (top, Shares.new(@layers, capacities, @move_time is none, own)))
+  )
+}
+
 // Counts one sandbox as found, if it's needed and this host has room for it.
-fn Planner.take_need(self, edit missing: Needs, at: Int, top: LayerId) -> Bool {
-  edit count = missing.get(top) else return false
-  if count == 0 or not @has_room(at, top) { return false }
-  count -= 1
-  true
+fn Planner.take_need(self, edit found: Map<LayerId, Shares>, at: Int, top: LayerId) -> Bool {
+  edit shares = found.get(top) else return false
+  @has_room(at, top) and shares.count_in(at)
 }
 
 // Spares don't count, since they give way.
@@ -125,10 +132,12 @@ fn Planner.order(edit self, at: Int, top: LayerId, source: Source, built: Durati
 
 // Gives each sandbox in turn to the host that would finish it first. So a class stays on the hosts
 // that have its layers, until their queues are longer than another host's download.
-fn Planner.fill(edit self, top: LayerId, count: Int) {
+fn Planner.fill(edit self, top: LayerId, edit shares: Shares, need: Int) {
+  if shares.missing[need] == 0 { return }
   var bases = @bases_for(top), taken = Set<SandboxId>()
-  for _ in 0..count {
-    offer = @best_offer(top, bases) else break
+  while shares.missing[need] > 0 {
+    offer = @best_offer(top, bases, shares, need) else break
+    shares.add(offer.at, need)
     if offer.base_at is some(at) {
       taken.add(bases[at].pop()?.id else panic("the offer was for this host's best spare"))
     }
@@ -157,11 +166,21 @@ fn Planner.bases_for(self, top: LayerId) -> List<List<Base>> {
 
 // Each host with room may use its own best spare, start from nothing, or fetch the best spare that
 // there is. A move may be lost, so it's chosen only if it's sooner even with its time in transit.
-fn Planner.best_offer(self, top: LayerId, bases: [List<Base>]) -> Offer? {
+fn Planner.best_offer(
+  self,
+  top: LayerId,
+  bases: [List<Base>],
+  shares: Shares,
+  need: Int,
+) -> Offer? {
+  claim if result is some(offer) { shares.is_under_limit(offer.at, need) }
+
   giver = bases.find_max_by(own => (own.last()?.kept else 0s, own.size))
   var offers = List<Offer>()
   for at, own in bases {
-    if not @has_room(at, top) { continue }
+    invariant every offer in offers { shares.is_under_limit(offer.at, need) }
+
+    if not (@has_room(at, top) and shares.may_take(at, need)) { continue }
     if own.last() is some(base) {
       offers.push(@offer(at, top, :specialize(base.id.serial), base.kept, at))
     }

@@ -1,6 +1,7 @@
+import ./demand { Need }
 import ./journal { Journal }
 import ./machine { Machine }
-import ./samples { Kind, machine_with, needs, sample_school, ticket_of }
+import ./samples { Kind, lesson_of, machine_with, needs, needs_of, sample_school, ticket_of }
 
 fn plan_for(
   demand: Demand,
@@ -85,8 +86,14 @@ fn HostPlan.machine(self) -> Machine {
 
 fn demand_of(due: [Kind?], later: [Kind?]) -> Demand {
   var demand = Demand {}
-  for kind in due { demand.urgent.increment((kind else continue).id()) }
-  for kind in later { demand.early.increment((kind else continue).id()) }
+  for kind in due {
+    demand.urgent.get_or_insert((kind else continue).id(), []).push(Need { count: 1 })
+  }
+
+  for kind in later {
+    demand.early.get_or_insert((kind else continue).id(), []).push(Need { count: 1 })
+  }
+
   demand
 }
 
@@ -145,4 +152,31 @@ test "a move that's under way counts toward a later lesson too" {
   expect plan_for(demand, [machine_with([:loops]), machine_with([])], asks: [ask])
       .map(order => order.source)
     == [:on_its_way(7)]
+}
+
+// Returns the demand for classes in python, some time before they start.
+fn booked(classes: [(Kind, Int)]) -> Demand {
+  Demand { early: needs_of(:python, classes.map(((kind, count)) => lesson_of(kind, 5m, count))) }
+}
+
+// A host of 800 MB could finish two for charts, or three for loops.
+test "a host's limit is for each course, however many lessons that has" {
+  machines = [machine_with([], 800)]
+  expect plan_for(booked([(:charts, 1), (:charts, 3)]), machines, :timetable).size == 2
+  expect plan_for(booked([(:charts, 3), (:loops, 1)]), machines, :timetable).size == 3
+  expect plan_for(booked([(:charts, 4)]), machines, :trade).size == 4
+}
+
+test "what's waiting beyond a host's limit doesn't count toward a lesson" {
+  machines = [machine_with([:python, :python, :python], 750), machine_with([])]
+  expect plan_for(booked([(:charts, 3)]), machines, :adapt).map(order => (order.host, order.source))
+    == [(0, :keep(0)), (1, :scratch), (1, :scratch)]
+}
+
+test "a small host's sandboxes count toward the small course, whichever is counted first" {
+  large = machine_with([:python, :python])
+  small = machine_with([:python, :python], 720)
+  demand = booked(each([(:loops, 2), (:charts, 2)], [(:charts, 2), (:loops, 2)]))
+  orders = plan_for(demand, each([large, small], [small, large]), :timetable)
+  expect orders.size == 4 and orders.all(order => order.source is :keep(_))
 }

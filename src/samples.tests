@@ -1,6 +1,6 @@
 // A small school that the tests share.
 import ./catalog { Catalog, Layer, LayerId, Megabytes }
-import ./demand { Needs }
+import ./demand { Need, Needs }
 import ./journal { Journal }
 import ./machine { Machine }
 import ./rack { Student, Ticket }
@@ -33,6 +33,17 @@ pub fn sample_catalog() -> Frozen<Catalog> {
   }
 
   Frozen.of(layers)
+}
+
+// How many finished sandboxes of one kind a host has room for, going by the table of kinds.
+pub fn most_finished(kind: Kind, capacity_mb: Int) -> Int {
+  var room_mb = capacity_mb, next: LayerId? = kind.id()
+  while next is some(layer) {
+    room_mb -= Kind.all[layer].size_mb
+    next = Kind.all[layer].parent
+  }
+
+  max(room_mb / 50, 0)
 }
 
 pub fn sample_school(capacities: [Megabytes], timetable: [Lesson] = []) -> Frozen<School> {
@@ -80,8 +91,14 @@ pub fn wanted_tops(machine: Machine) -> List<LayerId> {
   })
 }
 
+// Returns needs that aren't for any lesson.
 pub fn needs(counts: [(Kind, Int)]) -> Needs {
-  Map.of(counts, ((kind, count)) => (kind.id(), count))
+  Map.of(counts, ((kind, count)) => (kind.id(), [Need { count }]))
+}
+
+// Returns the needs of lessons that nobody has come to, for sandboxes of one kind.
+pub fn needs_of(top: Kind, lessons: [Lesson]) -> Needs {
+  Map.of_pairs([(top.id(), lessons.map(lesson => Need { count: lesson.booked, lesson }))])
 }
 
 // Evens out the spaces in a report, since the width of a column doesn't matter.

@@ -2,7 +2,9 @@
 // run and balances its books, and these tests look at the hosts themselves.
 import ./ledger
 import ./rack { Rack, Serial }
-import ./samples { Kind, crowd_of, lesson_of, sample_school, scenario_of, wanted_tops }
+import ./samples {
+  Kind, crowd_of, lesson_of, most_finished, sample_school, scenario_of, wanted_tops,
+}
 import ./scenario { NetworkSettings, OutageKind, Timing }
 
 type Second = Int where 0 <= it <= 40
@@ -105,17 +107,6 @@ test "at every tick, each host fits, and each sandbox has had one owner at most"
   }
 }
 
-// How many finished sandboxes of one kind a host has room for, going by the table of kinds.
-fn most_finished(kind: Kind, capacity_mb: Int) -> Int {
-  var room_mb = capacity_mb, next: LayerId? = kind.id()
-  while next is some(layer) {
-    room_mb -= Kind.all[layer].size_mb
-    next = Kind.all[layer].parent
-  }
-
-  max(room_mb / 50, 0)
-}
-
 type Room = Int where 400 <= it <= 900
 
 // A sandbox may be for a booked course that it's the lower layers of, or for its own.
@@ -159,9 +150,8 @@ test "whatever hosts are added, a booked class starts at once and nothing is was
   added: [Room; 3],
 ) {
   set_time_limit(120s)
-  var school = sample_school([2500, added[0], added[1], added[2]], [lesson_of(kind, 90s, students)])
-  school.edit_value(value => value.timing.specialize_s = 20s)
-  day = scenario_of(school, [crowd_of(kind, 90s, students, stay: 1s)])
+  school = sample_school([2500, added[0], added[1], added[2]], [lesson_of(kind, 2m, students)])
+  day = scenario_of(school, [crowd_of(kind, 2m, students, stay: 1s)])
   outcome = ledger.run(day, each(Policy.timetable, Policy.adapt), 1)
   expect outcome.visits.all((_, visit) => visit.wait == 200ms) and outcome.total_waste() == 0s
 }

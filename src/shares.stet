@@ -1,0 +1,134 @@
+// How the sandboxes of one kind are shared out: how many each host has for each need.
+//
+// Courses in one language use the same lower layers, so a waiting sandbox isn't tied to a lesson.
+// Each plan counts it toward one that its host could finish it for.
+import ./catalog { Catalog, LayerId, Megabytes }
+import ./demand { Need }
+
+pub type Shares {
+  layers: Frozen<Catalog>,
+  pub readonly capacities: List<Megabytes>,  // By host.
+  is_limited: Bool,  // It's false if hosts can pass on what they can't finish.
+  pub readonly needs: List<Need>,
+  pub readonly missing: List<Int>,  // By need.
+  held: List<List<Size>>,           // By host, and then by need.
+}
+  // No host has more for a course's lessons than it could hold finished.
+  claim @held.size == @capacities.size and every row in @held { row.size == @needs.size }
+  claim every at, row in @held {
+    every course: LayerId {
+      not @is_limited
+        or fits_finished(@layers.value, course, for_course(@needs, row, course), @capacities[at])
+    }
+  }
+
+spec fn for_course(needs: [Need], row: [Size], course: LayerId) -> Int {
+  range_list(0, row.size)
+    .sum(need => if needs.get(need)?.lesson?.course == course { row[need] } else { 0 })
+}
+
+spec fn fits_finished(layers: Catalog, course: LayerId, count: Int, capacity_mb: Int) -> Bool {
+  count == 0 or layers.space([course]) + (count - 1) * layers.sandbox_mb <= capacity_mb
+}
+
+pub fn Shares.new(
+  take layers: Frozen<Catalog>,
+  take capacities: List<Megabytes>,
+  is_limited: Bool,
+  take needs: List<Need>,
+) -> Shares {
+  held = List.filled(capacities.size, List.filled<Size>(needs.size, 0))
+  Shares { layers, capacities, is_limited, missing: needs.map(need => need.count), needs, held }
+}
+
+// Says whether a host could finish one more for this need, if it held nothing but that course.
+pub spec fn Shares.is_under_limit(self, at: Int, need: Int) -> Bool {
+  row = @held.get(at) else return false
+  capacity_mb = @capacities.get(at) else return false
+  course = @needs.get(need)?.lesson?.course else return true
+  count = for_course(@needs, row, course)
+  not @is_limited or fits_finished(@layers.value, course, count + 1, capacity_mb)
+}
+
+pub fn Shares.may_take(self, at: Int, need: Int) -> Bool {
+  require 0 <= at < @capacities.size
+  claim result == @is_under_limit(at, need)
+
+  if not @is_limited { return true }
+  lesson = @needs[need].lesson else return true
+  var count = 1
+  for other, held in @held[at] {
+    if @needs[other].lesson?.course == lesson.course { count += held }
+  }
+
+  @layers.stack_mb(lesson.course) + count * @layers.sandbox_mb <= @capacities[at]
+}
+
+// Says whether nothing has changed but one host's share, and so what's missing.
+spec fn Shares.differs_only_at(self, before: Shares, at: Int) -> Bool {
+  identical(@layers, before.layers)
+    and @capacities == before.capacities
+    and @is_limited == before.is_limited
+    and @needs == before.needs
+    and every host, row in before.held { host == at or @held.get(host) == row }
+}
+
+pub fn Shares.add(edit self, at: Int, need: Int) {
+  proved require @is_under_limit(at, need)
+  claim @differs_only_at(old self, at)
+
+  @held[at][need] += 1
+  @missing[need] -= 1
+}
+
+fn Shares.remove(edit self, at: Int, need: Int) {
+  claim @differs_only_at(old self, at)
+
+  @held[at][need] -= 1
+  @missing[need] += 1
+}
+
+// Counts a sandbox that a host already has toward the first need that can use it, if any can.
+pub fn Shares.count_in(edit self, at: Int) -> Bool {
+  if @missing.all(count => count == 0) { return false }
+  var asked = Set<Int>()
+  @find_need(at, edit asked)
+}
+
+// A small host's sandbox may be of use only to a lesson that has all that it needs. Then another
+// host is asked to count one of its own toward a larger course. Without that, what's kept would
+// depend on the order in which it's counted, and a class could be built twice.
+fn Shares.find_need(edit self, at: Int, edit asked: Set<Int>) -> Bool {
+  require 0 <= at < @held.size
+  claim asked.has_all(old asked)
+  claim result or identical(self, old self)
+  claim identical(self, Shares { ..old self, held: @held, missing: @missing })
+  claim every host, row in old @held {
+    host == at or not (old asked).has(host) or @held[host] == row
+  }
+
+  for need in 0..@needs.size {
+    if @missing[need] > 0 and @may_take(at, need) {
+      @add(at, need)
+      return true
+    }
+  }
+
+  asked.add(at)
+  for need in 0..@needs.size {
+    invariant identical(self, old self) and asked.has(at) and asked.has_all(old asked)
+
+    if not @may_take(at, need) { continue }
+    for other in 0..@held.size {
+      invariant identical(self, old self) and asked.has(at) and asked.has_all(old asked)
+
+      if @held[other][need] > 0 and not asked.has(other) and @find_need(other, edit asked) {
+        @remove(other, need)
+        @add(at, need)
+        return true
+      }
+    }
+  }
+
+  false
+}

@@ -189,3 +189,52 @@ test "a small host prepares its share of a small course" with scenarios {
       == "started 30; longest 0.2; mean 0.2; done 157.0; wasted 0.0; mean 3,455; peaks 2,320 2,320"
   })
 }
+
+// Adds an outage of 10 s on the second host.
+fn with_outage(day: Str, kind: Str, at_s: Int) -> Text {
+  outage = "\{\"host\": \"birch\", \"kind\": \"{kind}\", \"at_s\": {at_s}, \"for_s\": 10}"
+  day.replace(`"arrivals"`, "\"outages\": [{outage}], \"arrivals\"")
+}
+
+// Gives sandboxes and layers a size of 0.
+fn weightless(day: Str) -> Text {
+  var changed = day.replace(`"sandbox_mb": 100`, `"sandbox_mb": 0`)
+  for mb in [500, 300, 250, 20, 2500, 150] {
+    changed = changed.replace("\"mb\": {mb},", `"mb": 0,`)
+  }
+
+  changed
+}
+
+test "a short outage doesn't spoil a class five minutes later" with scenarios {
+  with_tool(() => {
+    day = class_day("loops", 140, [20000, 20000]).replace(`, "spread_s": 0`, "")
+    figures = figures_of(with_outage(day, "crash", 293), each("timetable", "adapt", "trade"))
+    expect figures.starts_with("started 140;")
+    expect figures.contains("; mean 0.") or figures.contains("; mean 1.")
+  })
+}
+
+test "a host that's back from a crash takes a share of a class that would be late" with scenarios {
+  with_tool(() => {
+    day = with_outage(weightless(class_day("loops", 100, [1000, 1000])), "crash", 315)
+    expect figures_of(day, each("timetable", "adapt"))
+      == "started 100; longest 0.2; mean 0.2; done 472.4; wasted 14.4; mean 0; peaks 0 0"
+  })
+}
+
+test "so does one that was cut off, and no work is lost" with scenarios {
+  with_tool(() => {
+    day = with_outage(weightless(class_day("loops", 100, [1000, 1000])), "cut_off", 330)
+    expect figures_of(day, each("timetable", "adapt"))
+      == "started 100; longest 0.2; mean 0.2; done 458.0; wasted 0.0; mean 0; peaks 0 0"
+  })
+}
+
+test "a class that will be finished in time stays where it is" with scenarios {
+  with_tool(() => {
+    day = with_outage(class_day("loops", 30, [20000, 20000]), "crash", 293)
+    expect figures_of(day, each("timetable", "adapt"))
+      == "started 30; longest 0.2; mean 0.2; done 143.0; wasted 0.0; mean 2,847; peaks 3,820 0"
+  })
+}

@@ -210,6 +210,36 @@ test "once the faults are over and the students have left, nothing is left behin
   expect simulation.hosts.all(host => host.machine.rack.used_mb() == 0)
 }
 
+type Load = Int where 1 <= it <= 20
+type Lead = Int where 0 <= it <= 20
+
+// A class is booked for 2 minutes in, and is prepared from 20 s. One host is out for a while, and
+// is back by 30 s. Either way, the hosts then have time to build all of it from nothing between
+// them.
+data Comeback { has_third_host: Bool, away: Few, kind: OutageKind, back_before: Few, length: Lead }
+
+fn Comeback.hosts(self) -> Int {
+  if @has_third_host { 3 } else { 2 }
+}
+
+fn Comeback.scenario(self, students: Int) -> Scenario {
+  var school = sample_school(List.filled(@hosts(), 9000), [lesson_of(:loops, 2m, students)])
+  school.edit_value(value => value.timing = Timing { prepare_s: 100s, specialize_s: 15s })
+  until = 30s - @back_before * 1s
+  outage = Outage { host: @away % @hosts(), kind: @kind, from: until - @length * 1s, until }
+  scenario_of(school, [crowd_of(:loops, 2m, students, stay: 1s)], [outage])
+}
+
+test "a class is on time if its hosts are back soon enough to build it between them" (
+  comeback: Comeback,
+  each_host: Load,
+) {
+  set_time_limit(120s)
+  scenario = comeback.scenario(comeback.hosts() * each_host)
+  outcome = ledger.run(scenario, each(Policy.timetable, Policy.adapt, Policy.trade), 1)
+  expect outcome.visits.all((_, visit) => visit.wait == 200ms)
+}
+
 // Generated days seldom call for a move, so this one is built to. Two small hosts prepare a class
 // that nobody comes to, and only the third has room for the course that walk-ins then want.
 test "trades race with claims and crashes on a bad network, and break no rule" {

@@ -170,7 +170,7 @@ fn Host.carry_out(edit self, now: Duration, orders: [Order], edit out: Outbox) {
   // This comes first, so that one order doesn't evict the sandbox that a later one needs.
   @machine.want(orders.filter_map(order => {
     match order.source {
-      :keep(serial) | :specialize(serial) => serial
+      :keep(serial) | :specialize(serial) | :give_up(serial) => serial
       :on_its_way(ask) => @trader.landed_as(ask)
       :fetch(_, _) | :scratch => none
     }
@@ -179,6 +179,7 @@ fn Host.carry_out(edit self, now: Duration, orders: [Order], edit out: Outbox) {
   // The plan counts on the space of the layers that come off, so they all go before any are added.
   for order in orders {
     if order.source is :specialize(serial) { @machine.strip(serial, order.top, edit out.journal) }
+    if order.source is :give_up(serial) { @machine.give_up(serial, edit out.journal) }
   }
 
   wanted = orders.filter_map(order => @follow(now, order, edit out))
@@ -192,6 +193,7 @@ fn Host.follow(edit self, now: Duration, order: Order, edit out: Outbox) -> Seri
 
   match order.source {
     :keep(serial) => serial
+    :give_up(_) => none
     :specialize(serial) => if @machine.specialize(serial, order.top, edit out.journal) {
       serial
     } else {

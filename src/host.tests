@@ -99,6 +99,28 @@ test "a host builds in the plan's order, and not in the order that it began" {
   expect host.machine.is_ready(1) and not host.machine.is_ready(0)
 }
 
+test "a host gives up a sandbox only if nobody has claimed it and no work on it has begun" {
+  var host = Host.new(sample_school([2000]), :timetable, 0, 0), out = Outbox {}
+  kinds = [Kind.python, :python, :rust, :rust, :loops, :charts]
+  host.carry_out(0s, kinds.map(kind => order_of(kind, :scratch)), edit out)
+
+  // Two are finished, and one of the next two has to stay for the download that's under way. A
+  // student gets a seventh.
+  host.machine.work(19s, edit out.journal)
+  _ = host.machine.admit(ticket_of(0), Kind.base.id(), edit out.journal)
+  host.carry_out(19s, List.filled_by(7, serial => order_of(:python, :give_up(serial))), edit out)
+  expect host.machine.rack.sandboxes.keys().sorted() == [0, 1, 3, 6]
+  expect host.ticket_numbers() == [0]
+}
+
+test "a sandbox that was begun too late for the plan to know isn't evicted for a new one" {
+  var host = Host.new(sample_school([800]), :timetable, 0, 0), out = Outbox {}
+  host.carry_out(0s, [order_of(:python, :scratch)], edit out)
+  host.machine.work(1s, edit out.journal)
+  host.carry_out(1s, [order_of(:rust, :scratch), order_of(:python, :give_up(0))], edit out)
+  expect host.machine.rack.tops() == [Kind.python.id()]
+}
+
 test "a spare is kept for as long as the school says" {
   var host = Host.new(sample_school([2000]), :timetable, 0, 0), out = Outbox {}
   host.carry_out(0s, [order_of(:rust, :scratch)], edit out)

@@ -322,6 +322,27 @@ pub fn Machine.ship(edit self, serial: Serial, edit journal: Journal) -> Sandbox
   sandbox
 }
 
+// Drops a waiting sandbox so that another host can build it, unless work on it has begun. That
+// includes a download that no other sandbox needs.
+pub fn Machine.give_up(edit self, serial: Serial, edit journal: Journal) {
+  // No student's sandbox is touched, and no setup or download is lost.
+  claim every other, was in old @rack.sandboxes {
+    @rack.sandboxes.get(other) == was or (other == serial and was.owner is none and was.built == 0s)
+  }
+
+  claim @downloaded == old @downloaded
+
+  if not @rack.is_waiting(serial) or @rack.sandboxes[serial].built > 0s { return }
+  var rest = copy @rack
+  rest.destroy(serial)
+  for layer, is_needed in @rack.layers.needed_layers(rest.tops()) {
+    if not is_needed and @downloaded[layer] > 0s { return }
+  }
+
+  @rack = rest
+  @tidy(:unclaimed, edit journal)
+}
+
 // Says which waiting sandboxes to finish, most urgent first.
 pub fn Machine.want(edit self, serials: [Serial]) {
   @wanted = serials.filter(serial => @rack.is_waiting(serial))

@@ -20,6 +20,7 @@ pub type Source =
   | fetch(SandboxId, kept: Duration)  // Another host has one.
   | on_its_way(ask: Size)             // It has already asked for one.
   | scratch
+  | give_up(Serial)                   // It's to drop one that it hasn't begun, and have one fewer.
 
 // Tells a host to have one sandbox for `top` waiting.
 pub data Order { host: HostId, top: LayerId, source: Source }

@@ -10,11 +10,10 @@
 - **What becomes of students on a host that goes silent?** Here the desk can't tell that from a crash,
   so it restarts them elsewhere, in new sandboxes. On a very lossy network that interrupts students
   whose host is fine, unless the scenario raises `silence_s`.
-- **Should a host that comes back get its share of a class back?** Here a sandbox stays with the host
-  that it was given to, even if no work on it has begun. So if one of two hosts is down for 10 s, five
-  minutes before a class of 140, it then sits idle, and the mean wait can be 13 s in place of 0.2 s.
-  Dealing unbuilt sandboxes out again mends such cases. But on varied days it made waits worse about
-  as often as better, and wasted about 3% more.
+- **May dividing a class afresh undo or evict a spare that has been worked on?** A new class would, but
+  rule 8 says that no begun work is thrown away, so here it only adds to spares, and moves none. So a
+  host that comes back full of another course's spares gets no share. The alternative is to let
+  spares give way as usual.
 - **May a student with a large course be passed over for good?** Here they may, if later students with
   smaller courses keep taking the room as it comes free. The alternative is to hold room for them.
 - **How large a school has to be quick?** Here it's up to a few hundred hosts, and a few thousand
@@ -29,11 +28,20 @@
 6. The report adds up: it counts every student, and every second of preparation as used or wasted.
 7. Under `timetable` and `adapt`, a host never prepares more for a course's lessons than it could hold
    finished.
+8. Dividing a class afresh never touches a student's sandbox, and never throws away work that has begun.
 
 ## Other rules
 - That limit counts lower layers too, and is what the host could hold if it held nothing else. It's for
   each course, and `trade` has none. Any more that are waiting there don't count toward those lessons,
   and what no host could finish isn't begun.
+- When a host is heard from again before a lesson starts, and the class as it's divided wouldn't be
+  finished by then, its sandboxes on which no work has begun are divided afresh, as a new class's would
+  be and within that limit. A class that would be in time stays where it is.
+- A host is heard from again if it has crashed, or was unheard for longer than `silence_s` plus
+  `max_delay_s`, which lost messages can also cause.
+- Whether a class would be late counts its course's files, which aren't begun until `specialize_s`
+  before it. Classes are judged earliest first, each once those before it have moved.
+- A download is work too, so a host keeps a sandbox for each one that it has begun.
 - The shortest estimate is by the desk's latest reports, plus its own claims since. A tie goes to the
   host that's listed first.
 - Students who fit nowhere wait in the order that they came, and don't hold up those who do fit. One

@@ -19,7 +19,8 @@ pub type Host {
   pub readonly machine: Machine,
   trader: Trader,
   bulletin: Frozen<Bulletin>? = none,  // The newest that has arrived.
-  reports: List<Frozen<Report>?>,      // The newest from each host, including this one.
+  reports: List<Frozen<Report>?>,  // The newest from each host, including this one.
+  counted_on: List<Boot?>,  // By host, its boot at the last plan, unless it's been silent since.
   spare_since: Map<Serial, Duration> = Map(),
 }
   claim every method { is_same_rack(old @machine.rack, @machine.rack) }
@@ -31,7 +32,8 @@ pub fn Host.new(take school: Frozen<School>, policy: Policy, id: HostId, boot: B
 
   machine = Machine.new(school.layers, school.hosts[id].mb)
   reports = List.filled<Frozen<Report>?>(school.hosts.size, none)
-  Host { school, policy, id, boot, machine, trader: Trader.new(id, boot), reports }
+  counted_on = List.filled<Boot?>(school.hosts.size, 0)
+  Host { school, policy, id, boot, machine, trader: Trader.new(id, boot), reports, counted_on }
 }
 
 // Says whether every student still has their sandbox, unless one of these closed their ticket.
@@ -70,9 +72,8 @@ pub fn Host.step(edit self, now: Duration, inbox: [Message]) -> Outbox {
 
   @trader.expire(now)
 
-  // Planning comes halfway between heartbeats, so that all hosts are likely to have the same
-  // reports.
-  if @policy.prepares and is_heartbeat(now + messages.heartbeat / 2) {
+  if @policy.prepares and messages.next_planning(now) == now {
+    @note_silences(now)
     @carry_out(now, @own_orders(now), edit out)
     @expire_spares(now, edit out)
   }
@@ -152,14 +153,29 @@ fn Host.is_recent(self, sent_at: Duration, now: Duration) -> Bool {
   now - sent_at <= messages.silence_limit(@school.value)
 }
 
+// A host whose first report is still on its way isn't silent.
+fn Host.note_silences(edit self, now: Duration) {
+  for peer, report in @reports {
+    if not @is_recent(report?.sent_at else 0s, now) { @counted_on[peer] = none }
+  }
+}
+
 // A host that can't hear the desk prepares nothing. No student could reach it, and it would take
 // the silence of the others to mean that the whole timetable was its own.
-fn Host.own_orders(self, now: Duration) -> List<Order> {
+fn Host.own_orders(edit self, now: Duration) -> List<Order> {
   bulletin = @bulletin else return []
   if not @is_recent(bulletin.sent_at, now) { return [] }
   live = @reports.filter_map(report => report).filter(report => @is_recent(report.sent_at, now))
   demand = bulletin.attendance.demand(@school.value, @policy, now)
-  plan.make(@school.value, @policy, demand, live).filter(order => order.host == @id)
+  is_anyone_back = live.any(report => @counted_on[report.host] != report.boot)
+  for report in live { @counted_on[report.host] = report.boot }
+  orders = if is_anyone_back {
+    plan.make_afresh(@school.value, @policy, demand, live, now)
+  } else {
+    plan.make(@school.value, @policy, demand, live)
+  }
+
+  orders.filter(order => order.host == @id)
 }
 
 // Students may have taken sandboxes or space since the reports were made. An order that no longer

@@ -2,7 +2,9 @@ import ./demand { Attendance, Demand }
 import ./ids { SandboxId }
 import ./messages { Parcel }
 import ./rack { Sandbox }
-import ./samples { Kind, lesson_of, machine_with, needs, sample_school, ticket_of, wanted_tops }
+import ./samples {
+  Kind, lesson_of, machine_with, most_finished, needs, sample_school, ticket_of, wanted_tops,
+}
 
 fn claim_of(number: Size, boot: Boot = 0) -> Message {
   :claim(Claim { ticket: ticket_of(number), course: Kind.loops.id(), boot })
@@ -80,6 +82,25 @@ test "a host takes over from a peer once it's been silent for longer than the li
     _ = host.step(6s, [bulletin_of(5s, 0, []), peer_report(sent_at, [:loops])])
     expect host.step(6.5s, []).journal.count(event => event is :begun(_, _)) == begun
   }
+}
+
+// Host 0 takes on a class that it can't finish in time, and then has a report from its idle peer.
+// Returns how many sandboxes it keeps.
+fn kept_after(first_plan: Duration, peer_boot: Boot) -> Int {
+  var host = Host.new(sample_school([2000, 2000], [lesson_of(:loops, 30s, 20)]), :timetable, 0, 0)
+  _ = host.step(first_plan - 500ms, [bulletin_of(first_plan - 1.5s, 0, [])])
+  _ = host.step(first_plan, [])
+  sent_at = first_plan - 500ms
+  report = Frozen.of(Report { host: 1, boot: peer_boot, sent_at, machine: machine_with([]) })
+  _ = host.step(first_plan + 500ms, [:report(report)])
+  _ = host.step(first_plan + 1s, [])
+  host.machine.rack.sandboxes.size
+}
+
+test "a peer is back if it was silent or has crashed, but not if its first report was only slow" {
+  expect kept_after(5.5s, peer_boot: 0) == 10
+  expect kept_after(4.5s, peer_boot: 1) == 10
+  expect kept_after(4.5s, peer_boot: 0) == 20
 }
 
 test "a host reports to its peers once a heartbeat, and only if they plan" {
@@ -187,4 +208,165 @@ test "with any room, a host carries out the whole of a plan that's up to date" (
     host.carry_out(500ms, orders, edit out)
     expect wanted_tops(host.machine).sorted() == orders.map(order => order.top).sorted()
   }
+}
+
+type Many = Int where 0 <= it <= 8
+type Seconds = Int where 0 <= it <= 90
+type Room = Int where 600 <= it <= 1600
+
+// A host that has been working on these sandboxes for a while, and may then have had a student.
+data Busy { room_mb: Room, waiting: [(Kind, Many); 3], worked: Seconds, student: Kind? }
+
+fn Busy.machine(self) -> Machine {
+  var machine = machine_with([], @room_mb), journal = Journal()
+  for (kind, count) in @waiting {
+    for _ in 0..count { _ = machine.stock(kind.id(), 0s, edit journal) }
+  }
+
+  machine.work(@worked * 500ms, edit journal)
+  if @student is some(kind) { _ = machine.admit(ticket_of(0), kind.id(), edit journal) }
+  machine
+}
+
+// Carries out a host's orders, and returns the work that this throws away.
+fn Host.waste_from(edit self, orders: [Order]) -> Duration {
+  var out = Outbox {}, waste = 0s
+  @carry_out(500ms, orders.filter(order => order.host == @id), edit out)
+  for event in out.journal {
+    if event is :wasted(_, time) | :dropped_layer(_, time, _) { waste += time }
+  }
+
+  waste
+}
+
+// The usual plan may undo or evict spares for what's missing, so that's what this compares with.
+fn expect_harmless(busy: [Busy], lessons: [(Kind, Seconds, Many)]) {
+  timetable = lessons.map(((kind, start, count)) => lesson_of(kind, start * 1s, 2 * count))
+  var school =
+    sample_school(busy.map(each => each.room_mb), timetable.sorted_by(lesson => lesson.start))
+  school.edit_value(value => value.timing.specialize_s = 20s)
+  policy = each(Policy.timetable, Policy.trade)
+  demand = Attendance.new().demand(school.value, policy, 500ms)
+  reports = List.filled_by(busy.size, host => {
+    Frozen.of(Report { host, boot: 0, sent_at: 0s, machine: busy[host].machine() })
+  })
+
+  usual = plan.make(school.value, policy, demand, reports)
+  afresh = plan.make_afresh(school.value, policy, demand, reports, 500ms)
+  for id, report in reports {
+    var host = Host.new(school, policy, id, 0)
+    host.machine = report.machine
+    var twin = copy host
+    expect host.waste_from(afresh) <= twin.waste_from(usual)
+    for serial, sandbox in report.machine.rack.sandboxes {
+      if sandbox.owner is not none { expect host.machine.rack.sandboxes.get(serial) == sandbox }
+    }
+
+    if policy == :trade { continue }
+    for top in Kind.all {
+      courses = Set.of(lessons.map(((kind, _, _)) => kind))
+        .keys()
+        .filter(kind => kind == top or kind.parent == top.id())
+      expect wanted_tops(host.machine).count(each => each == top.id())
+        <= courses.sum(kind => most_finished(kind, busy[id].room_mb))
+    }
+  }
+}
+
+test "dividing afresh loses no work, touches no student's sandbox, and stays within the limit" (
+  busy: [Busy; 3],
+  lessons: [(Kind, Seconds, Many); 3],
+) {
+  expect_harmless(busy, lessons)
+}
+
+// The last host is full of spares, and only one of them holds the download for loops.
+test "dividing afresh doesn't evict the spare that holds a download" {
+  idle = Busy { room_mb: 700, waiting: [(:base, 0); 3], worked: 0, student: none }
+  busy = [
+    idle,
+    Busy {
+      room_mb: 800,
+      waiting: [(:base, 0), (:base, 0), (:python, 1)],
+      worked: 17,
+      student: none,
+    },
+    Busy {
+      room_mb: 1470,
+      waiting: [(:loops, 2), (:charts, 5), (:rust, 0)],
+      worked: 27,
+      student: :rust,
+    },
+  ]
+
+  expect_harmless(busy, [(:rust, 21, 2), (:rust, 0, 1), (:rust, 21, 2)])
+}
+
+// The usual plan evicts the second host's spare for a new sandbox, which takes over its download.
+test "dividing afresh leaves a new sandbox where it inherits a download" {
+  busy = [(750, 10, 1), (750, 17, 1), (600, 0, 0)].map(((room_mb, worked, count)) => {
+    Busy { room_mb, waiting: [(:charts, count), (:base, 0), (:base, 0)], worked, student: none }
+  })
+
+  expect_harmless(busy, [(:loops, 1, 1), (:python, 21, 1)])
+}
+
+// The second host has two partly built spares, and room to finish only one.
+test "dividing afresh doesn't evict one spare to finish another" {
+  busy = [(800, Kind.rust, 0), (750, Kind.base, 19)].map(((room_mb, kind, worked)) => {
+    Busy { room_mb, waiting: [(kind, 2), (:base, 0), (:base, 0)], worked, student: none }
+  })
+
+  expect_harmless(busy, [(:rust, 1, 1)])
+}
+
+// The first host fetches the second's spare for charts, and has too much left to do for loops.
+test "dividing afresh doesn't evict a spare that another host is to fetch" {
+  busy = [
+    Busy { room_mb: 870, waiting: [(:loops, 2), (:base, 0), (:base, 0)], worked: 0, student: none },
+    Busy {
+      room_mb: 670,
+      waiting: [(:python, 1), (:base, 0), (:base, 0)],
+      worked: 27,
+      student: none,
+    },
+  ]
+
+  expect_harmless(busy, [(:loops, 1, 1), (:charts, 0, 1)])
+}
+
+// The usual plan evicts one of the last host's spares, and the other then holds their download.
+test "dividing afresh gives up no spare on a host that's short of room" {
+  busy = [
+    Busy { room_mb: 600, waiting: [(:base, 0); 3], worked: 0, student: none },
+    Busy {
+      room_mb: 1100,
+      waiting: [(:python, 1), (:base, 0), (:base, 0)],
+      worked: 17,
+      student: none,
+    },
+    Busy {
+      room_mb: 1370,
+      waiting: [(:charts, 1), (:loops, 1), (:base, 0)],
+      worked: 17,
+      student: none,
+    },
+  ]
+
+  expect_harmless(busy, [(:base, 13, 3), (:base, 16, 5), (:rust, 1, 2)])
+}
+
+// The first host's spare for charts holds a download, until two others have been specialized.
+test "dividing afresh doesn't count on the space of a spare that can't be given up yet" {
+  busy = [
+    Busy {
+      room_mb: 1000,
+      waiting: [(:base, 5), (:charts, 1), (:base, 0)],
+      worked: 27,
+      student: none,
+    },
+    Busy { room_mb: 720, waiting: [(:loops, 2), (:base, 0), (:base, 0)], worked: 0, student: none },
+  ]
+
+  expect_harmless(busy, [(:loops, 1, 2)])
 }

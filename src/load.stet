@@ -61,6 +61,13 @@ pub fn Load.extra_mb(self, top: LayerId) -> Int {
   space_mb
 }
 
+// Says whether one more sandbox would be the first to need a download that has begun.
+pub fn Load.adds_begun_download(self, top: LayerId) -> Bool {
+  @layers.stack(top).any(layer => {
+    not @is_counted[layer] and @download_left[layer] < @layers.layers[layer].download_time
+  })
+}
+
 pub fn Load.add(edit self, top: LayerId, built: WorkTime) {
   spec setup_left = (old @layers).setup(top) - built.micros()
   claim if setup_left >= 0 and old @time >= 0s {

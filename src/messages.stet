@@ -12,6 +12,12 @@ pub const heartbeat = 1s
 
 pub fn is_heartbeat(now: Duration) -> Bool { now.round_down(heartbeat) == now }
 
+// Returns the first time from `now` on at which hosts plan. That's halfway between heartbeats, so
+// that all hosts are likely to have the same reports.
+pub fn next_planning(now: Duration) -> Duration {
+  (now + heartbeat / 2).round_up(heartbeat) - heartbeat / 2
+}
+
 // How long a node may go unheard before the others give up on it.
 pub fn silence_limit(school: School) -> Duration { school.timing.silence_s + school.max_delay }
 

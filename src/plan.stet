@@ -3,6 +3,8 @@
 // There's no leader. Each host makes the whole plan from the reports that it has, and carries out
 // its own part. Hosts that have the same reports make the same plan. When a lost report makes them
 // differ, too much or too little gets built, and the next plan corrects for that.
+part redivide
+
 import ./catalog { Catalog, LayerId }
 import ./demand { Demand, Needs }
 import ./ids { SandboxId }
@@ -11,7 +13,7 @@ import ./machine { kept_setup }
 import ./messages { Ask, Report }
 import ./policy { Policy }
 import ./rack { Sandbox, Serial }
-import ./scenario { HostId, School }
+import ./scenario { HostId, Lesson, School, Timing }
 import ./shares { Shares }
 
 pub type Source =
@@ -20,12 +22,20 @@ pub type Source =
   | fetch(SandboxId, kept: Duration)  // Another host has one.
   | on_its_way(ask: Size)             // It has already asked for one.
   | scratch
-  | give_up(Serial)                   // It's to drop one that it hasn't begun, and have one fewer.
+  | give_up(Serial)  // It's to drop one that it hasn't begun, and have one fewer.
 
 // Tells a host to have one sandbox for `top` waiting.
 pub data Order { host: HostId, top: LayerId, source: Source }
 
-// A waiting sandbox that the plan has no use for yet. `at` is a position in the reports.
+// An order for the host at `at`, which is a position in the reports. `built` of its setup is done,
+// and the rest would be at `finish`, counting from the host's report.
+data Job { at: Int, top: LayerId, source: Source, built: Duration = 0s, finish: Duration = 0s }
+
+fn Job.order(self, reports: [Frozen<Report>]) -> Order {
+  Order { host: reports[@at].host, top: @top, source: @source }
+}
+
+// A waiting sandbox that the plan has no use for yet.
 data Spare { at: Int, id: SandboxId, sandbox: Sandbox }
 
 // One way for the host at `at` to get a sandbox, and when its builder would have finished it.
@@ -36,10 +46,11 @@ type Planner {
   layers: Frozen<Catalog>,
   move_time: Duration?,  // This is none if hosts don't trade.
   reports: [Frozen<Report>],
-  loads: List<Load>,       // By position in the reports.
-  spares: List<Spare>,     // The most built first.
-  asks: List<(Int, Ask)>,  // Moves that have begun, and that the plan has no use for yet.
-  orders: List<Order> = [],
+  loads: List<Load>,          // By position in the reports.
+  spares: List<Spare>,        // The most built first.
+  asks: List<(Int, Ask)>,     // Moves that have begun, and that the plan has no use for yet.
+  overtaken: List<Duration>,  // The part of each load's time that new jobs would go ahead of.
+  jobs: List<Job> = [],
 }
 
 // Returns the orders for all the hosts that reported, most urgent first.
@@ -50,23 +61,27 @@ pub fn make(
   reports: [Frozen<Report>],
 ) -> List<Order> {
   if demand == Demand {} { return [] }  // That's most of a day, so it's worth a shortcut.
+  var planner = Planner.new(school, policy, reports)
+  planner.meet(demand.urgent)
+  planner.meet(demand.early)
+  planner.jobs.map(job => job.order(reports))
+}
+
+fn Planner.new(school: School, policy: Policy, reports: [Frozen<Report>]) -> Planner {
   var asks = List<(Int, Ask)>()
   for at, report in reports {
     for ask in report.asks { asks.push((at, ask)) }
   }
 
-  var planner = Planner {
+  Planner {
     layers: school.layers,
     move_time: if policy.trades { school.timing.move_s } else { none },
     reports,
     loads: reports.map(report => report.machine.student_load()),
+    overtaken: List.filled(reports.size, 0s),
     spares: waiting_in(reports, Set.of(asks.map(((_, ask)) => ask.sandbox))),
     asks,
   }
-
-  planner.meet(demand.urgent)
-  planner.meet(demand.early)
-  planner.orders
 }
 
 fn waiting_in(reports: [Frozen<Report>], asked_for: Set<SandboxId>) -> List<Spare> {
@@ -122,13 +137,14 @@ fn Planner.take_need(self, edit found: Map<LayerId, Shares>, at: Int, top: Layer
 }
 
 // Spares don't count, since they give way.
-fn Planner.has_room(self, at: Int, top: LayerId) -> Bool {
-  @loads[at].space_mb + @loads[at].extra_mb(top) <= @reports[at].machine.rack.capacity_mb
+fn Planner.has_room(self, at: Int, top: LayerId, count: Int = 1) -> Bool {
+  extra_mb = @loads[at].extra_mb(top) + (count - 1) * @layers.sandbox_mb
+  @loads[at].space_mb + extra_mb <= @reports[at].machine.rack.capacity_mb
 }
 
 fn Planner.order(edit self, at: Int, top: LayerId, source: Source, built: Duration) {
   @loads[at].add(top, built)
-  @orders.push(Order { host: @reports[at].host, top, source })
+  @jobs.push(Job { at, top, source, built, finish: @loads[at].time - @overtaken[at] })
 }
 
 // Gives each sandbox in turn to the host that would finish it first. So a class stays on the hosts
@@ -207,5 +223,6 @@ fn Planner.offer(
   built: Duration,
   base_at: Int?,
 ) -> Offer {
-  Offer { at, source, base_at, built, finish: @loads[at].time + @loads[at].extra_time(top, built) }
+  finish = @loads[at].time - @overtaken[at] + @loads[at].extra_time(top, built)
+  Offer { at, source, base_at, built, finish }
 }

@@ -81,11 +81,18 @@ pub fn Shares.add(edit self, at: Int, need: Int) {
   @missing[need] -= 1
 }
 
-fn Shares.remove(edit self, at: Int, need: Int) {
+pub fn Shares.remove(edit self, at: Int, need: Int) {
   claim @differs_only_at(old self, at)
 
   @held[at][need] -= 1
   @missing[need] += 1
+}
+
+// Takes one off a host's share of the first need that it has any for, and returns that need.
+pub fn Shares.remove_first(edit self, at: Int) -> Int {
+  need = @held[at].find_where(count => count > 0) else panic("this host's sandbox was counted")
+  @remove(at, need)
+  need
 }
 
 // Counts a sandbox that a host already has toward the first need that can use it, if any can.

@@ -240,6 +240,34 @@ test "a class is on time if its hosts are back soon enough to build it between t
   expect outcome.visits.all((_, visit) => visit.wait == 200ms)
 }
 
+type Large = Int where 10 <= it <= 40
+
+// The second host is away when the class is divided. The same day without it says whether the first
+// would be on time, and it's looked at before the class is due, when any class is shared out again.
+test "a host that comes back gets a share of a class just when that would be late without it" (
+  kind: Kind,
+  students: Large,
+  specialize: Second,
+  outage_kind: OutageKind,
+) {
+  set_time_limit(120s)
+  var school = sample_school([9000, 9000], [lesson_of(kind, 2m, students)])
+  school.edit_value(value => value.timing = Timing {
+    prepare_s: 100s,
+    specialize_s: specialize * 1s,
+  })
+
+  crowds = [crowd_of(kind, 2m, students, stay: 1s)]
+  away = Outage { host: 1, kind: outage_kind, from: 10s, until: 1h }
+  alone = ledger.run(scenario_of(school, crowds, [away]), :timetable, 1)
+
+  day = scenario_of(school, crowds, [Outage { ..away, until: 22s }])
+  var simulation = Simulation.new(day, :timetable, 1)
+  while simulation.now < 1m { _ = simulation.step() }
+  expect simulation.hosts[1].machine.rack.sandboxes.is_empty()
+    == alone.visits.all((_, visit) => visit.wait == 200ms)
+}
+
 // Generated days seldom call for a move, so this one is built to. Two small hosts prepare a class
 // that nobody comes to, and only the third has room for the course that walk-ins then want.
 test "trades race with claims and crashes on a bad network, and break no rule" {

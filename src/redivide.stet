@@ -1,0 +1,290 @@
+// Divides late classes afresh, once a host that was silent is back.
+//
+// A plan keeps each sandbox on the host that has it, even if no work on it has begun. So the hosts
+// that took over a share would keep it for good, however long their queues were.
+part of plan
+
+// The sandboxes for one need. `shares` is a position in the division's, and `need` is one in those.
+data Class { top: LayerId, lesson: Lesson?, is_urgent: Bool, shares: Int, need: Int }
+
+// A job in a host's queue. `class` is a position in the division's classes.
+data Task { job: Job, class: Int, has_begun: Bool = false }
+
+type Division {
+  planner: Planner,
+  timing: Timing,
+  now: Duration,
+  classes: List<Class> = [],  // Most urgent first.
+  shares: List<Shares> = [],
+  queues: List<List<Task>>,   // By position in the reports.
+  leaving: List<Spare> = [],  // Those that another host is to fetch, which take space until then.
+  given_up: List<Job> = [],
+}
+
+// Returns the orders that `make` does, except for each class that those wouldn't finish by its
+// start. Each host's are most urgent first.
+pub fn make_afresh(
+  school: School,
+  policy: Policy,
+  demand: Demand,
+  reports: [Frozen<Report>],
+  now: Duration,
+) -> List<Order> {
+  var division = Division {
+    planner: Planner.new(school, policy, reports),
+    timing: school.timing,
+    now,
+    queues: List.filled(reports.size, List<Task>()),
+  }
+
+  division.meet(demand.urgent, is_urgent: true)
+  division.meet(demand.early, is_urgent: false)
+  division.mark_begun()
+  division.stop_moves()
+
+  // A class may be late only because of an earlier one, so each is judged once those have moved.
+  for class in 0..division.classes.size {
+    if division.should_move(class) { division.redivide(class) }
+  }
+
+  jobs = division.queues.flat_map(queue => queue.map(task => task.job)) + division.given_up
+  jobs.map(job => job.order(reports))
+}
+
+// Plans as usual, and works out which class each job is for. Of the sandboxes of one kind, those
+// that will be finished first are for the earliest lesson.
+fn Division.meet(edit self, needs: Needs, is_urgent: Bool) {
+  @planner.meet(needs)
+  jobs = @planner.jobs.take()
+  var found = @planner.empty_shares(needs)
+  for job in jobs.sorted_by(job => job.finish) {
+    if not found[job.top].count_in(job.at) { panic("the plan was within the limits") }
+  }
+
+  var classes = List<Class>()
+  for top, shares in found {
+    for need, each in shares.needs {
+      classes.push(Class { top, lesson: each.lesson, is_urgent, shares: @shares.size, need })
+    }
+
+    @shares.push(shares)
+  }
+
+  var positions = Map<(LayerId, Int), Int>()
+  for class in classes.sorted_by(class => (class.lesson is none, class.lesson?.start else 0s)) {
+    positions[(class.top, class.need)] = @classes.size
+    @classes.push(class)
+  }
+
+  for job in jobs {
+    need = found[job.top].remove_first(job.at)
+    @queues[job.at].push(Task { job, class: positions[(job.top, need)] })
+  }
+}
+
+// Work has also begun on the first sandbox to need a download that has, and on any that the builder
+// has reached since its host's report.
+fn Division.mark_begun(edit self) {
+  for at, edit queue in @queues {
+    report = @planner.reports[at]
+    var load = report.machine.student_load()
+    for edit task in queue {
+      Job { top, source, built, .. } = task.job
+      is_reached = source is :keep(_) and report.sent_at + load.time < @now
+      task.has_begun = built > 0s or load.adds_begun_download(top) or is_reached
+      load.add(top, built)
+    }
+  }
+}
+
+// A move may lose a sandbox that has been worked on, so this adds none to the usual plan's.
+fn Division.stop_moves(edit self) {
+  @planner.move_time = none
+  var ids = Set.of(@planner.reports.flat_map(report => report.asks.map(ask => ask.sandbox)))
+  for queue in @queues {
+    for task in queue {
+      if task.job.source is :fetch(id, _) { ids.add(id) }
+    }
+  }
+
+  @leaving = waiting_in(@planner.reports, Set()).filter(spare => ids.has(spare.id))
+}
+
+fn Task.may_move(self, class: Int) -> Bool { @class == class and not @has_begun }
+
+fn Division.should_move(self, class: Int) -> Bool {
+  lesson = @classes[class].lesson else return false
+  if lesson.start <= @now or not @queues.any(queue => queue.any(task => task.may_move(class))) {
+    return false
+  }
+
+  for at, queue in @queues {
+    if queue.any(task => task.class == class) and @finish_time(at, class) > lesson.start {
+      return true
+    }
+  }
+
+  false
+}
+
+// Returns when hosts will first plan for a class as an urgent one.
+fn Division.due_time(self, class: Class) -> Duration {
+  lesson = class.lesson else return @now
+  messages.next_planning(lesson.start - @timing.specialize_s)
+}
+
+// Returns when a host would have finished its share of a class, course files and all.
+fn Division.finish_time(self, at: Int, class: Int) -> Duration {
+  report = @planner.reports[at]
+  due = @due_time(@classes[class])
+  last = @queues[at].find_last_where(task => task.class <= class) else panic("it has a share")
+  queue = @queues[at][..last + 1]
+  var load = report.machine.student_load()
+  var clock = report.sent_at + load.time
+  for task in queue {
+    Job { top, source, built, .. } = task.job
+    if source is not :keep(_) { clock = max(clock, @now) }
+    finish = clock + load.extra_time(top, built)
+
+    // A later lesson's lower layers hold this class up only until it's due.
+    if task.class > class and not @classes[task.class].is_urgent and finish > due {
+      clock = max(clock, due)
+    } else {
+      clock = finish
+      load.add(top, built)
+    }
+  }
+
+  for task in queue.filter(task => task.class <= class).sorted_by(task => task.class) {
+    own = @classes[task.class]
+    course = own.lesson?.course else continue
+    if course == own.top { continue }
+    built = @planner.layers.setup_time(own.top)
+    clock = max(clock, @due_time(own)) + load.extra_time(course, built)
+    load.add(course, built)
+  }
+
+  clock
+}
+
+// What dividing a class afresh has taken out of one host's queue: where it was, and the sandboxes.
+data Gap { place: Int, unbuilt: Deque<Serial> = Deque() }
+
+// Takes the class's sandboxes that haven't been begun out of the queues, and fills its need again.
+fn Division.redivide(edit self, class: Int) {
+  Class { top, shares, need, .. } = @classes[class]
+  var gaps = List<Gap>()
+  spares = @planner.spares.take().group_by(spare => spare.at)
+  var set_aside = List<Spare>()
+  for at in 0..@queues.size {
+    var gap = @take_out(at, class)
+    set_aside.append(@sort_spares(at, top, spares.get(at) else [], edit gap))
+    gaps.push(gap)
+  }
+
+  @planner.fill(top, edit @shares[shares], need)
+  @planner.spares.append(set_aside)
+
+  // A host reuses the sandboxes that it had, so that they keep their turn in later plans.
+  for job in @planner.jobs.take() {
+    edit gap = gaps[job.at]
+    reused = if job.source is :scratch { gap.unbuilt.pop_front() } else { none }
+    source = reused.map(serial => Source.keep(serial)) else job.source
+    @queues[job.at].insert(gap.place, Task { job: Job { ..job, source }, class })
+    gap.place += 1
+  }
+
+  for at, gap in gaps {
+    for serial in gap.unbuilt { @given_up.push(Job { at, top, source: :give_up(serial) }) }
+  }
+}
+
+// Takes them out of one host's queue, and sets its load to what's left. If it had none, the gap is
+// at the end, though an urgent class goes before any that isn't.
+fn Division.take_out(edit self, at: Int, class: Int) -> Gap {
+  Class { top, is_urgent, shares, need, .. } = @classes[class]
+  edit queue = @queues[at]
+  place = queue.find_where(task => {
+    task.may_move(class) or (is_urgent and not @classes[task.class].is_urgent)
+  })
+
+  var gap = Gap { place: place else queue.size }
+  for task in queue.filter(task => task.may_move(class)) {
+    @shares[shares].remove(at, need)
+    if task.job.source is :keep(serial) { gap.unbuilt.push_back(serial) }
+  }
+
+  queue.retain(task => not task.may_move(class))
+  @planner.loads[at] = @planner.reports[at].machine.student_load()
+  @planner.overtaken[at] = 0s
+  for task in queue[..gap.place] { @planner.loads[at].add(task.job.top, task.job.built) }
+  for task in queue[gap.place..] { @planner.add_behind(at, task.job.top, task.job.built, top) }
+  for spare in @leaving {
+    if spare.at == at {
+      @planner.add_behind(at, spare.sandbox.top, spare.sandbox.built, top)
+    }
+  }
+
+  gap
+}
+
+// A new class would undo or evict spares. This may only add to them, so it gives the planner those
+// of a host's that it can turn into `top`. It reserves the space of any others that hold some work,
+// and returns them. The rest are reused or given up: a cut-off leaves copies of a class's sandboxes
+// as spares, and the next plan might keep those in place of the new ones.
+fn Division.sort_spares(
+  edit self,
+  at: Int,
+  top: LayerId,
+  spares: [Spare],
+  edit gap: Gap,
+) -> List<Spare> {
+  // A download needs a sandbox that's there already, or the host won't give up its spare.
+  var staying = @planner.reports[at].machine.student_load()
+  for Task { job, .. } in @queues[at] {
+    if job.source is :keep(_) { staying.add(job.top, job.built) }
+  }
+
+  var bases = List<Spare>(), unbuilt = List<Spare>(), others = List<Spare>()
+  for spare in spares {
+    Sandbox { top: kind, built, .. } = spare.sandbox
+    if built > 0s and @planner.layers.stack(top).has(kind) {
+      bases.push(spare)
+    } else if built > 0s or staying.adds_begun_download(kind) {
+      @planner.add_behind(at, kind, built, top)
+      others.push(spare)
+    } else {
+      unbuilt.push(spare)
+    }
+
+    staying.add(kind, built)
+  }
+
+  // Unless it could finish all of them, the layers for one would evict another.
+  if not @planner.has_room(at, top, max(bases.size, 1)) {
+    for spare in bases {
+      @planner.add_behind(at, spare.sandbox.top, spare.sandbox.built, top)
+    }
+
+    return copy spares
+  }
+
+  for Spare { id, sandbox, .. } in unbuilt {
+    if sandbox.top == top {
+      gap.unbuilt.push_back(id.serial)
+    } else {
+      @given_up.push(Job { at, top: sandbox.top, source: :give_up(id.serial) })
+    }
+  }
+
+  @planner.spares.append(bases)
+  others
+}
+
+// Adds a sandbox to a host's load that takes space, but that new ones for `next` won't wait for.
+fn Planner.add_behind(edit self, at: Int, top: LayerId, built: Duration, next: LayerId) {
+  edit load = @loads[at]
+  before = load.time + load.extra_time(next, 0s)
+  load.add(top, built)
+  @overtaken[at] += load.time + load.extra_time(next, 0s) - before
+}

@@ -1,0 +1,79 @@
+import ./demand { Attendance }
+import ./journal { Journal }
+import ./machine { Machine }
+import ./samples { Kind, lesson_of, machine_with, sample_school }
+
+// Returns a machine that has been given these sandboxes, and has done nothing yet.
+fn machine_to_build(counts: [(Kind, Int)], capacity_mb: Int = 9000) -> Machine {
+  var machine = machine_with([], capacity_mb), journal = Journal()
+  for (kind, count) in counts {
+    for _ in 0..count { _ = machine.stock(kind.id(), 0s, edit journal) }
+  }
+
+  machine
+}
+
+// Returns how many of each kind each host is to have, if a host is heard from again at 0.5 s.
+fn divided(timetable: [Lesson], machines: [Machine]) -> List<List<(Kind, Int)>> {
+  school = sample_school(machines.map(machine => machine.rack.capacity_mb), timetable)
+  reports = List.filled_by(machines.size, host => {
+    Frozen.of(Report { host, boot: 0, sent_at: 0s, machine: machines[host] })
+  })
+
+  demand = Attendance.new().demand(school.value, :timetable, 500ms)
+  var counts = List.filled(machines.size, Map<Kind, Int>())
+  for order in make_afresh(school.value, :timetable, demand, reports, 500ms) {
+    if order.source is not :give_up(_) { counts[order.host].increment(Kind.all[order.top]) }
+  }
+
+  counts.map(own => own.map((kind, count) => (kind, count)))
+}
+
+// Twenty take 12 s of downloads and 60 s of setup, and then 11 s for their course.
+test "a class moves only if it would be late, counting its course's files" {
+  machines = [machine_to_build([(:python, 20)]), machine_with([], 9000)]
+  expect divided([lesson_of(:loops, 83s, 20)], machines) == [[(:python, 20)], []]
+  expect divided([lesson_of(:loops, 82s, 20)], machines) == [[(:python, 10)], [(:python, 10)]]
+}
+
+test "a class that's due moves too, but not once its lesson has started" {
+  machines = [machine_to_build([(:loops, 20)]), machine_with([], 9000)]
+  expect divided([lesson_of(:loops, 1s, 20)], machines) == [[(:loops, 10)], [(:loops, 10)]]
+  expect divided([lesson_of(:loops, 500ms, 20)], machines) == [[(:loops, 20)], []]
+}
+
+test "a later class that's in time stays, and doesn't count as ahead of the one that moves" {
+  machines = [machine_to_build([(:python, 20), (:base, 30)]), machine_with([], 9000)]
+  expect divided([lesson_of(:loops, 70s, 20), lesson_of(:base, 4m, 30)], machines)
+    == [[(:python, 10), (:base, 30)], [(:python, 10)]]
+}
+
+test "a class that's late only behind another stays, once that one has moved" {
+  machines = [machine_to_build([(:python, 20), (:base, 30)]), machine_with([], 9000)]
+  expect divided([lesson_of(:loops, 70s, 20), lesson_of(:base, 90s, 30)], machines)
+    == [[(:python, 10), (:base, 30)], [(:python, 10)]]
+}
+
+test "a later class's work is in the way only until a class is due" {
+  machines = [machine_to_build([(:base, 200), (:python, 10)], 20000), machine_with([], 9000)]
+  expect divided([lesson_of(:loops, 100s, 10), lesson_of(:base, 5m, 200)], machines)[1] == []
+}
+
+// Either host alone would be late with the first lesson.
+test "lessons in one language have its sandboxes in the order that they'll be finished" {
+  half = machine_to_build([(:python, 20)])
+  expect divided(
+    [lesson_of(:loops, 70s, 20), lesson_of(:charts, 4m, 20)],
+    [half, half, machine_with([])],
+  )[2] == []
+}
+
+test "a small host that's back takes only what it could finish" {
+  machines = [machine_to_build([(:python, 20)]), machine_with([], 800), machine_with([], 749)]
+  expect divided([lesson_of(:charts, 70s, 20)], machines) == [[(:python, 18)], [(:python, 2)], []]
+}
+
+test "a host that was cut off finishes what it had built" {
+  machines = [machine_to_build([(:loops, 10)]), machine_with(List.filled(8, Kind.python))]
+  expect divided([lesson_of(:loops, 10s, 10)], machines) == [[(:loops, 1)], [(:loops, 9)]]
+}

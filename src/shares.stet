@@ -12,9 +12,14 @@ pub type Shares {
   pub readonly needs: List<Need>,
   pub readonly missing: List<Int>,  // By need.
   held: List<List<Size>>,           // By host, and then by need.
+
+  // These two save going through all the needs for each sandbox.
+  totals: List<Int>,       // By host.
+  first_missing: Int = 0,  // No need before this one is missing any.
 }
   // No host has more for a course's lessons than it could hold finished.
   claim @held.size == @capacities.size and every row in @held { row.size == @needs.size }
+  claim @totals.size == @held.size and every at, row in @held { @totals[at] == row.sum() }
   claim every at, row in @held {
     every course: LayerId {
       not @is_limited
@@ -38,7 +43,9 @@ pub fn Shares.new(
   take needs: List<Need>,
 ) -> Shares {
   held = List.filled(capacities.size, List.filled<Size>(needs.size, 0))
-  Shares { layers, capacities, is_limited, missing: needs.map(need => need.count), needs, held }
+  missing = needs.map(need => need.count)
+  totals = List.filled(capacities.size, 0)
+  Shares { layers, capacities, is_limited, needs, missing, held, totals }
 }
 
 // Says whether a host could finish one more for this need, if it held nothing but that course.
@@ -56,12 +63,15 @@ pub fn Shares.may_take(self, at: Int, need: Int) -> Bool {
 
   if not @is_limited { return true }
   lesson = @needs[need].lesson else return true
+  room_mb = @capacities[at] - @layers.stack_mb(lesson.course)
+  prove for_course(@needs, @held[at], lesson.course) <= @totals[at]
+  if (@totals[at] + 1) * @layers.sandbox_mb <= room_mb { return true }
   var count = 1
   for other, held in @held[at] {
     if @needs[other].lesson?.course == lesson.course { count += held }
   }
 
-  @layers.stack_mb(lesson.course) + count * @layers.sandbox_mb <= @capacities[at]
+  count * @layers.sandbox_mb <= room_mb
 }
 
 // Says whether nothing has changed but one host's share, and so what's missing.
@@ -78,6 +88,7 @@ pub fn Shares.add(edit self, at: Int, need: Int) {
   claim @differs_only_at(old self, at)
 
   @held[at][need] += 1
+  @totals[at] += 1
   @missing[need] -= 1
 }
 
@@ -85,7 +96,9 @@ pub fn Shares.remove(edit self, at: Int, need: Int) {
   claim @differs_only_at(old self, at)
 
   @held[at][need] -= 1
+  @totals[at] -= 1
   @missing[need] += 1
+  @first_missing = min(@first_missing, need)
 }
 
 // Takes one off a host's share of the first need that it has any for, and returns that need.
@@ -97,7 +110,15 @@ pub fn Shares.remove_first(edit self, at: Int) -> Int {
 
 // Counts a sandbox that a host already has toward the first need that can use it, if any can.
 pub fn Shares.count_in(edit self, at: Int) -> Bool {
-  if @missing.all(count => count == 0) { return false }
+  while @missing.get(@first_missing) == 0 { @first_missing += 1 }
+  if @first_missing == @needs.size { return false }
+
+  // That's nearly always the one, so it's worth a shortcut.
+  if @may_take(at, @first_missing) {
+    @add(at, @first_missing)
+    return true
+  }
+
   var asked = Set<Int>()
   @find_need(at, edit asked)
 }
@@ -109,12 +130,19 @@ fn Shares.find_need(edit self, at: Int, edit asked: Set<Int>) -> Bool {
   require 0 <= at < @held.size
   claim asked.has_all(old asked)
   claim result or identical(self, old self)
-  claim identical(self, Shares { ..old self, held: @held, missing: @missing })
+  claim identical(self, Shares {
+    ..old self,
+    missing: @missing,
+    held: @held,
+    totals: @totals,
+    first_missing: @first_missing,
+  })
+
   claim every host, row in old @held {
     host == at or not (old asked).has(host) or @held[host] == row
   }
 
-  for need in 0..@needs.size {
+  for need in @first_missing..@needs.size {
     if @missing[need] > 0 and @may_take(at, need) {
       @add(at, need)
       return true

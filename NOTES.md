@@ -1,23 +1,15 @@
 # Notes
 
 ## Open questions about the spec
-- **Who sends a student to a host?** The spec doesn't say. Here one front desk does, going by what
-  the hosts last reported. Hosts crash and messages get lost, but the desk never fails.
-- **Does a host have room if it's full of sandboxes that nobody has claimed?** Here it does: those
-  give way to a student, even if they were built for a later class.
-- **When is a sandbox used?** Here it's from the moment that it's claimed. If the student never gets
-  in, it's still destroyed, and not offered to anyone else.
-- **What becomes of students on a host that goes silent?** Here the desk can't tell that from a crash,
-  so it restarts them elsewhere, in new sandboxes. On a very lossy network that interrupts students
-  whose host is fine, unless the scenario raises `silence_s`.
 - **May dividing a class afresh undo or evict a spare that has been worked on?** A new class would, but
   rule 8 says that no begun work is thrown away, so here it only adds to spares, and moves none. So a
   host that comes back full of another course's spares gets no share. The alternative is to let
   spares give way as usual.
-- **May a student with a large course be passed over for good?** Here they may, if later students with
-  smaller courses keep taking the room as it comes free. The alternative is to hold room for them.
-- **How large a school has to be quick?** Here it's up to a few hundred hosts, and a few thousand
-  sandboxes on each (README.md). A larger one is accepted, but can take hours.
+- **Should a host's limit also count the other courses that it prepares for?** Here it's for each course
+  alone, and a class that's due takes any lower layers that it can finish soonest. So with two courses
+  at once, a small host can still prepare for one and then lose that work to the other. Ten for
+  data-science and twenty for loops, all at 600 s, wait 0.2 s on one host of 12,000 MB, and 4.1 s if
+  one of 3,500 is added.
 
 ## Rules that must always hold
 1. My sandbox is mine alone. Nobody had it before me, and nobody gets it after me.
@@ -31,7 +23,17 @@
 8. Dividing a class afresh never touches a student's sandbox, and never throws away work that has begun.
 
 ## Other rules
-- That limit counts lower layers too, and is what the host could hold if it held nothing else. It's for
+- One front desk sends students to hosts, going by what those last reported. It never fails.
+- A host that's full of unclaimed sandboxes has room. They give way to a student, even if they were
+  built for a later class.
+- A sandbox is used from the moment that it's claimed. If the student never gets in, it's still
+  destroyed, and not offered to anyone else.
+- The desk can't tell a silent host from one that has crashed, so its students restart elsewhere, in new
+  sandboxes.
+- No room is held for a student with a large course, so later ones with smaller courses may keep
+  taking it.
+- A school of the sizes in README.md has to be quick. A larger one is accepted, but can take hours.
+- The limit in rule 7 counts lower layers too, and is what the host could hold if it held nothing else. It's for
   each course, and `trade` has none. Any more that are waiting there don't count toward those lessons,
   and what no host could finish isn't begun.
 - When a host is heard from again before a lesson starts, and the class as it's divided wouldn't be

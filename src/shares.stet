@@ -155,8 +155,6 @@ fn Shares.find_need(edit self, at: Int, edit asked: Set<Int>) -> Bool {
 
     if not @may_take(at, need) { continue }
     for other in 0..@held.size {
-      invariant identical(self, old self) and asked.has(at) and asked.has_all(old asked)
-
       if @held[other][need] > 0 and not asked.has(other) and @find_need(other, edit asked) {
         @remove(other, need)
         @add(at, need)

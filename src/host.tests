@@ -370,3 +370,13 @@ test "dividing afresh doesn't count on the space of a spare that can't be given 
 
   expect_harmless(busy, [(:loops, 1, 2)])
 }
+
+// The second host's spare is evicted, and only a new sandbox can take over its download in time.
+test "dividing afresh doesn't leave a download to a sandbox that's still to be fetched" {
+  busy = [(1000, 6, 74), (820, 1, 24), (600, 0, 0)].map(((room_mb, count, worked)) => {
+    student: Kind? = if count == 1 { :base } else { none }
+    Busy { room_mb, waiting: [(:charts, count), (:base, 0), (:base, 0)], worked, student }
+  })
+
+  expect_harmless(busy, [(:python, 21, 1), (:loops, 1, 4)])
+}

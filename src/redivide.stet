@@ -92,7 +92,9 @@ fn Division.mark_begun(edit self) {
       Job { top, source, built, .. } = task.job
       is_reached = source is :keep(_) and report.sent_at + load.time < @now
       task.has_begun = built > 0s or load.adds_begun_download(top) or is_reached
-      load.add(top, built)
+
+      // One that's still on another host can't keep a download here.
+      if source is not :fetch(_, _) | :on_its_way(_) { load.add(top, built) }
     }
   }
 }

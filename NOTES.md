@@ -8,7 +8,7 @@
 - **Should a host's limit also count the other courses that it prepares for?** Here it's for each course
   alone, and a class that's due takes any lower layers that it can finish soonest. So with two courses
   at once, a small host can still prepare for one and then lose that work to the other. Ten for
-  data-science and twenty for loops, all at 600 s, wait 0.2 s on one host of 12,000 MB, and 4.1 s if
+  data-science and twenty for loops, all at 600 s, wait 0.2 s on one host of 12,000 MB, and 10.1 s if
   one of 3,500 is added.
 
 ## Rules that must always hold
@@ -33,9 +33,9 @@
 - No room is held for a student with a large course, so later ones with smaller courses may keep
   taking it.
 - A school of the sizes in README.md has to be quick. A larger one is accepted, but can take hours.
-- The limit in rule 7 counts lower layers too, and is what the host could hold if it held nothing else. It's for
-  each course, and `trade` has none. Any more that are waiting there don't count toward those lessons,
-  and what no host could finish isn't begun.
+- The limit in rule 7 counts lower layers too, and is what the host could hold if it held nothing else.
+  It's for each course, and `trade` has none. Any more that are waiting there don't count toward those
+  lessons, and what no host could finish isn't begun.
 - When a host is heard from again before a lesson starts, and the class as it's divided wouldn't be
   finished by then, its sandboxes on which no work has begun are divided afresh, as a new class's would
   be and within that limit. A class that would be in time stays where it is.

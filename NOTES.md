@@ -1,15 +1,7 @@
 # Notes
 
 ## Open questions about the spec
-- **May dividing a class afresh undo or evict a spare that has been worked on?** A new class would, but
-  rule 8 says that no begun work is thrown away, so here it only adds to spares, and moves none. So a
-  host that comes back full of another course's spares gets no share. The alternative is to let
-  spares give way as usual.
-- **Should a host's limit also count the other courses that it prepares for?** Here it's for each course
-  alone, and a class that's due takes any lower layers that it can finish soonest. So with two courses
-  at once, a small host can still prepare for one and then lose that work to the other. Ten for
-  data-science and twenty for loops, all at 600 s, wait 0.2 s on one host of 12,000 MB, and 10.1 s if
-  one of 3,500 is added.
+None.
 
 ## Rules that must always hold
 1. My sandbox is mine alone. Nobody had it before me, and nobody gets it after me.
@@ -21,6 +13,10 @@
 7. Under `timetable` and `adapt`, a host never prepares more for a course's lessons than it could hold
    finished.
 8. Dividing a class afresh never touches a student's sandbox, and never throws away work that has begun.
+9. The seating plan never gives a host more than fits at any moment, or its builder two shares at once.
+10. Under `seating`, every student finds a finished sandbox, on any day when every seat has a place,
+    there's no outage, the network is the default, and each student is counted toward a lesson, comes no
+    earlier than its start and leaves while its space is still held.
 
 ## Other rules
 - One front desk sends students to hosts, going by what those last reported. It never fails.
@@ -34,18 +30,23 @@
   taking it.
 - A school of the sizes in README.md has to be quick. A larger one is accepted, but can take hours.
 - The limit in rule 7 counts lower layers too, and is what the host could hold if it held nothing else.
-  It's for each course, and `trade` has none. Any more that are waiting there don't count toward those
-  lessons, and what no host could finish isn't begun.
+  `trade` and `seating` have none. Any more that are waiting there don't count toward those lessons, and
+  what no host could finish isn't begun.
+- That limit is for each course alone, and a class that's due takes any lower layers that it can finish
+  soonest. So with two courses at once, a small host can prepare for one and lose that work to the other.
 - When a host is heard from again before a lesson starts, and the class as it's divided wouldn't be
   finished by then, its sandboxes on which no work has begun are divided afresh, as a new class's would
   be and within that limit. A class that would be in time stays where it is.
+- Dividing afresh only adds to a spare that has been worked on, and never undoes, evicts or moves one. So
+  a host that comes back full of another course's spares gets no share.
 - A host is heard from again if it has crashed, or was unheard for longer than `silence_s` plus
   `max_delay_s`, which lost messages can also cause.
 - Whether a class would be late counts its course's files, which aren't begun until `specialize_s`
   before it. Classes are judged earliest first, each once those before it have moved.
 - A download is work too, so a host keeps a sandbox for each one that it has begun.
 - The shortest estimate is by the desk's latest reports, plus its own claims since. A tie goes to the
-  host that's listed first.
+  host that's listed first, but under `seating` it goes first to one with a seat left in the lesson that
+  the student is counted toward.
 - Students who fit nowhere wait in the order that they came, and don't hold up those who do fit. One
   who's refused or interrupted keeps that place.
 - A booking is a count and not a list of names, so anyone in that course may take a booked sandbox.
@@ -68,3 +69,25 @@
   All else is wasted, including what's still waiting when the run ends.
 - A run ends 5 s plus `max_delay_s` after the last student leaves or the last lesson stops expecting
   any, whichever is later. Mean memory is over the whole run.
+
+### The seating plan
+- It ignores arrivals and outages, and nothing else uses a lesson's `length_s`.
+- Lessons are placed earliest first, in file order on a tie, and nothing placed is moved.
+- A share is some of one lesson's seats on one host. It takes the builder for all the course's downloads,
+  even those that the host may have, plus each sandbox's setup. It gets the latest unbroken stretch of
+  free time that begins at 0 or later and ends at least 10 s before the lesson. Stretches may touch, and
+  one of no length clashes with none.
+- A share holds its space from its stretch's beginning up to, but not including, `length_s` plus
+  `grace_s` after the lesson starts.
+- The host that can take most of a lesson's remaining seats takes those, the first listed on a tie. That
+  repeats among the other hosts, until no seat remains or none can take one.
+
+### Under `seating`
+Everything is as under `trade`, except for the desk's ties and these:
+- A host takes on each share whole, course files and all, when it first plans at or after the stretch's
+  beginning, whatever `prepare_s` and `specialize_s` say.
+- Until their lesson stops expecting students, a share's sandboxes are never moved, undone or evicted for
+  other preparation. They still give way to a student.
+- Only seats that have no place, or that their host won't have ready by the lesson because it's silent,
+  full or behind, are prepared as under `trade`. Work begun elsewhere counts toward the class, so a host
+  that comes back builds only what's missing.

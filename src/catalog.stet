@@ -82,6 +82,13 @@ pub fn Catalog.stack_mb(self, top: LayerId) -> Int {
   stack.sum(layer => Int(@layers[layer].size_mb))
 }
 
+// Returns how long it takes a host that has nothing to download a sandbox's layers.
+pub fn Catalog.download_time(self, top: LayerId) -> Duration {
+  var total = 0s
+  for layer in @stack(top) { total += @layers[layer].download_time }
+  total
+}
+
 // Returns the highest layer that two kinds of sandbox are both built on.
 pub fn Catalog.shared_top(self, one: LayerId, other: LayerId) -> LayerId? {
   @stack(one).common_prefix(@stack(other)).last()

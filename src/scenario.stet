@@ -14,7 +14,7 @@ pub type Silence = time.Seconds where 1s <= it <= 1h, "must be 1 to 3600 seconds
 type Name = Text where not it.is_blank(), "can't be blank"
 
 data LayerEntry { name: Name, on: Name?, mb: Megabytes, download_s: Seconds, setup_s: Seconds }
-data LessonEntry { course: Name, start_s: Seconds, booked: Headcount }
+data LessonEntry { course: Name, start_s: Seconds, booked: Headcount, length_s: Seconds = 10m }
 
 data CrowdEntry {
   course: Name,
@@ -58,7 +58,8 @@ pub data NetworkSettings {
   faulty_until_s: Seconds? = none,  // After this, nothing is lost or repeated.
 }
 
-pub data Lesson { course: LayerId, start: Duration, booked: Headcount }
+// Only the seating plan uses a lesson's length.
+pub data Lesson { course: LayerId, start: Duration, booked: Headcount, length: Duration = 10m }
 
 // Students who each press Run within `spread` of `at`, and leave `stay` after they pressed it.
 pub data Crowd {
@@ -127,8 +128,11 @@ fn scenario_in(file: File) -> Scenario {
   check_distinct("layers", file.layers.map(layer => layer.name))
   layers = catalog_of(file)
 
-  timetable = file.timetable.map(entry => {
-    Lesson { course: find_course(layers, entry.course), start: entry.start_s, booked: entry.booked }
+  timetable = file.timetable.map(entry => Lesson {
+    course: find_course(layers, entry.course),
+    start: entry.start_s,
+    booked: entry.booked,
+    length: entry.length_s,
   })
 
   crowds = file.arrivals.map(entry => Crowd {

@@ -30,6 +30,14 @@ test "names become numbers, and the timetable is sorted" {
   expect outages == [Outage { host: 1, kind: :cut_off, from: 310s, until: 330s }]
 }
 
+test "a lesson lasts ten minutes, unless it says otherwise, and a week at most" {
+  day = parse(example.replace(`"booked": 5`, `"booked": 5, "length_s": 0.5`))
+  expect day.school.timetable.map(lesson => lesson.length) == [10m, 500ms]
+  expect refusal(`"booked": 5`, `"booked": 5, "length_s": 604800`) == "accepted"
+  expect refusal(`"booked": 5`, `"booked": 5, "length_s": ` + each("-1", "604801"))
+    .contains("timetable[0].length_s")
+}
+
 test "the file's timing and network reach the run" {
   day = parse(example.replace(`"network"`, `"timing": {"move_s": 3, "silence_s": 9}, "network"`))
   expect day.school.timing == Timing { move_s: 3s, silence_s: 9s }

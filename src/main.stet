@@ -1,11 +1,12 @@
-// The command: reads a scenario, simulates it, and prints the report.
+// The command: reads a scenario, and prints the report of its simulation or its seating plan.
 import cli
 import io
 import system
 import ./ledger
 import ./policy { Policy }
 import ./report { Column }
-import ./scenario { Scenario }
+import ./scenario { Scenario, School }
+import ./seating
 import ./story
 
 // Simulates hosts that prepare coding sandboxes for a school's lessons.
@@ -14,6 +15,7 @@ data Options {
   policies: List<Policy>,  // run only this policy, instead of comparing them all
   seed: Int = 1,           // decides when students arrive, and what the network does
   trace: Bool,             // print what happens, before the report
+  seats: Bool,             // print the seating plan instead, and exit with 1 if a seat has no place
 }
 
 Options is cli.Cli { file as "SCENARIO", policies as "--policy" }
@@ -38,14 +40,20 @@ fn simulate_all(day: Scenario, options: Options, add: fn([u8]) fails io.Error) {
   add(report.render(day.school.value, columns))
 }
 
+fn output_lost(error: io.Error) -> u8 { io.report(3, "warm: output was lost: {error}") }
+
+fn print_seating(school: School) -> u8 {
+  plan = seating.make(school)
+  io.with_stdout(add => add(report.render_seating(school, plan))) catch e { return output_lost(e) }
+  if plan.seats_everyone(school) { 0 } else { 1 }
+}
+
 fn main() -> u8 {
   options = cli.read<Options>("warm") catch e { return cli.report(e) }
   source = io.read(options.file.path()) catch e { return refuse("{e}") }
   day = scenario.parse(source) catch e { return refuse("{options.file.text()}: {e.message}") }
 
-  io.with_stdout(add => simulate_all(day, options, add)) catch e {
-    return io.report(3, "warm: output was lost: {e}")
-  }
-
+  if options.seats { return print_seating(day.school.value) }
+  io.with_stdout(add => simulate_all(day, options, add)) catch e { return output_lost(e) }
   0
 }

@@ -238,3 +238,117 @@ test "a class that will be finished in time stays where it is" with scenarios {
       == "started 30; longest 0.2; mean 0.2; done 143.0; wasted 0.0; mean 2,847; peaks 3,820 0"
   })
 }
+
+// Returns a day with the layers of morning.json. `rest` is the file's fields after its hosts.
+fn day_of(hosts_mb: [Int], rest: Str) -> Text {
+  (start, _) = class_day("web", 0, hosts_mb).cut_text(`"timetable"`)
+  "{start}{rest}}"
+}
+
+fn run_on(day: Str, options: Str) -> CommandResult {
+  write_file("day.json", day)
+  run_command("day.json {options}")
+}
+
+const two_classes = """
+  "timetable": [
+    \{"course": "web", "start_s": 600, "booked": 90, "length_s": 2700},
+    \{"course": "data-science", "start_s": 900, "booked": 20, "length_s": 2400}
+  ],
+  "arrivals": [
+    \{"course": "web", "at_s": 600, "students": 90, "spread_s": 0, "stay_s": 2700},
+    \{"course": "data-science", "at_s": 900, "students": 20, "spread_s": 0, "stay_s": 2400}
+  ]
+  """
+
+test "--seats prints the plan" with scenarios {
+  with_tool(() => {
+    stdout = """
+      web at 600.0: 90 of 90 seated
+        ash 51, from 396.5
+        birch 39, from 438.5
+      data-science at 900.0: 20 of 20 seated
+        cedar 20, from 742.0
+
+      """
+
+    expect run_on(day_of([6000, 6000, 6000], two_classes), "--seats")
+      == CommandResult { exit_code: 0, stdout }
+  })
+}
+
+test "--seats lists lessons in the order placed, whatever the other options" with scenarios {
+  with_tool(() => {
+    day = day_of([20000], """
+      "timetable": [
+        \{"course": "web", "start_s": 700, "booked": 10},
+        \{"course": "loops", "start_s": 600, "booked": 20},
+        \{"course": "web", "start_s": 600, "booked": 30},
+        \{"course": "data-science", "start_s": 640, "booked": 0},
+        \{"course": "loops", "start_s": 720, "booked": 2},
+        \{"course": "data-science", "start_s": 740, "booked": 10},
+        \{"course": "blank", "start_s": 650, "booked": 3}
+      ]
+      """)
+
+    blank = `"layers": [{"name": "blank", "mb": 0, "download_s": 0, "setup_s": 0},`
+    stdout = """
+      loops at 600.0: 20 of 20 seated
+        ash 20, from 490.0
+      web at 600.0: 30 of 30 seated
+        ash 30, from 370.0
+      data-science at 640.0: 0 of 0 seated
+      blank at 650.0: 3 of 3 seated
+        ash 3, from 640.0
+      web at 700.0: 10 of 10 seated
+        ash 10, from 640.0
+      loops at 720.0: 2 of 2 seated
+        ash 2, from 617.4
+      data-science at 740.0: 10 of 10 seated
+        ash 10, from 267.0
+
+      """
+
+    expect run_on(day.replace(`"layers": [`, blank), "--seats --policy cold --trace")
+      == CommandResult { exit_code: 0, stdout }
+  })
+}
+
+test "--seats exits with 1 if a seat has no place" with scenarios {
+  with_tool(() => {
+    day = day_of([1820, 2820], """
+      "timetable": [
+        \{"course": "loops", "start_s": 50, "booked": 15, "length_s": 100},
+        \{"course": "data-science", "start_s": 300, "booked": 4},
+        \{"course": "loops", "start_s": 600, "booked": 30, "length_s": 300},
+        \{"course": "loops", "start_s": 1007, "booked": 30, "length_s": 300}
+      ],
+      "timing": \{"grace_s": 40}
+      """)
+
+    stdout = """
+      loops at 50.0: 12 of 15 seated
+        ash 6, from 0.2
+        birch 6, from 0.2
+      data-science at 300.0: 0 of 4 seated
+      loops at 600.0: 30 of 30 seated
+        birch 20, from 490.0
+        ash 10, from 533.0
+      loops at 1007.0: 20 of 30 seated
+        ash 10, from 940.0
+        birch 10, from 940.0
+
+      """
+
+    expect run_on(day, "--seats") == CommandResult { exit_code: 1, stdout }
+  })
+}
+
+test "--seats prints nothing for a bad file or an empty timetable" with scenarios {
+  with_tool(() => {
+    long = `"timetable": [{"course": "loops", "start_s": 600, "booked": 10, "length_s": 604801}]`
+    CommandResult { exit_code, stdout, stderr, .. } = run_on(day_of([6000], long), "--seats")
+    expect exit_code == 2 and stdout == "" and stderr.contains("length_s")
+    expect run_on(day_of([6000], `"timetable": []`), "--seats") == CommandResult { exit_code: 0 }
+  })
+}

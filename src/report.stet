@@ -1,9 +1,11 @@
-// Lays out the outcomes of runs side by side, with a column for each.
+// Lays out the outcomes of runs side by side, with a column for each, or else the seating plan.
+import printf
 import unicode { Align }
 import ./catalog { LayerId }
 import ./journal { Waste }
 import ./ledger { Memory, Outcome }
 import ./scenario { School }
+import ./seating { Seating }
 
 pub data Column { title: Text, outcome: Outcome }
 
@@ -61,6 +63,21 @@ pub fn render(school: School, columns: [Column]) -> Text {
   }
 
   unicode.format_table(table.rows, [Align.left] + List.filled(columns.size, Align.right))
+}
+
+pub fn render_seating(school: School, seating: Seating) -> Text {
+  var text = ""
+  for position, lesson in school.timetable {
+    course = printf.replace_control_chars(school.layers.layers[lesson.course].name)
+    seated = seating.seated(position)
+    text.add("{course} at {seconds(lesson.start)}: {seated} of {lesson.booked} seated\n")
+    for share in seating.of_lesson(position) {
+      host = printf.replace_control_chars(school.hosts[share.host].name)
+      text.add("  {host} {share.seats}, from {seconds(share.from)}\n")
+    }
+  }
+
+  text
 }
 
 // Returns the waits of those who started, in one course or in all.

@@ -18,3 +18,8 @@ code=0
 "$PROGRAM" "$example" > /dev/full 2> err || code=$?
 [ "$code" = 3 ]
 grep -qF 'output was lost' err
+
+code=0
+"$PROGRAM" "$example" --seats > /dev/full 2> err || code=$?
+[ "$code" = 3 ]
+grep -qF 'output was lost' err

@@ -41,18 +41,25 @@ fn Attendance.empty_seats(self, school: School, lesson: Int) -> Int {
   school.timetable[lesson].booked - (@seated.get(lesson) else 0)
 }
 
-// Counts a student toward the earliest open lesson in their course that has an empty seat, or else
-// as a walk-in.
-pub fn Attendance.record(edit self, school: School, course: LayerId, now: Duration) {
+// Counts a student toward the earliest open lesson in their course that has an empty seat, and
+// returns its position. If there's none, they count as a walk-in.
+pub fn Attendance.record(
+  edit self,
+  school: School,
+  course: LayerId,
+  now: Duration,
+) -> ignorable Int? {
   for index, lesson in school.timetable {
     if lesson.course == course
         and is_open(school, lesson, now)
         and @empty_seats(school, index) > 0 {
-      return @seated.increment(index)
+      @seated.increment(index)
+      return index
     }
   }
 
   @walk_ins.push(WalkIn { course, at: now })
+  none
 }
 
 // Drops what no longer matters, to keep bulletins small.

@@ -7,8 +7,10 @@ import ./machine { Machine }
 import ./messages { Bulletin, Claim, Letter, Message, Report }
 import ./rack { Student, Ticket }
 import ./scenario { HostId, School }
+import ./seating { Seating }
 
-pub data Request { student: Student, course: LayerId }
+// The desk fills in `lesson`, which is the position of the one that the student is counted toward.
+pub data Request { student: Student, course: LayerId, lesson: Int? = none }
 
 pub type DeskEvent =
   | sent(request: Request, host: HostId, estimate: Duration)
@@ -31,6 +33,9 @@ data Link {
   // The reported machine, with the unanswered claims added. Without those, a whole class would be
   // sent after the same sandbox. It's none while the host is given up for dead.
   expected: Machine? = none,
+
+  // By lesson, the host's share in the seating plan, less the students who were sent there.
+  seats_left: Map<Int, Int> = Map(),
 }
 
 pub type Desk {
@@ -41,15 +46,18 @@ pub type Desk {
   attendance: Attendance = Attendance.new(),
 }
 
-pub fn Desk.new(take school: Frozen<School>) -> Desk {
-  links = List.filled(school.hosts.size, Link {})
+pub fn Desk.new(take school: Frozen<School>, seating: Seating = Seating {}) -> Desk {
+  links = List.filled_by(school.hosts.size, host => Link {
+    seats_left: Map.of(seating.of_host(host), share => (share.lesson, Int(share.seats))),
+  })
+
   Desk { school, links }
 }
 
 // Students are numbered in the order that they arrive.
 pub fn Desk.arrive(edit self, now: Duration, request: Request) {
-  @attendance.record(@school.value, request.course, now)
-  @queue.push(request)
+  lesson = @attendance.record(@school.value, request.course, now)
+  @queue.push(Request { ..request, lesson })
 }
 
 pub fn Desk.leave(edit self, students: Set<Student>) {
@@ -91,7 +99,7 @@ pub fn Desk.step(edit self, now: Duration, inbox: [Letter]) -> DeskOutbox {
 }
 
 fn Attempt.request(self) -> Request {
-  Request { student: @claim.ticket.student, course: @claim.course }
+  Request { student: @claim.ticket.student, course: @claim.course, lesson: @claim.lesson }
 }
 
 fn Desk.on_report(edit self, now: Duration, report: Frozen<Report>, edit out: DeskOutbox) {
@@ -141,12 +149,22 @@ fn Link.expect_claim(edit self, claim: Claim) {
   if edit @expected is some(machine) { _ = machine.admit(claim.ticket, claim.course, edit unread) }
 }
 
+fn Link.has_seat(self, lesson: Int?) -> Bool {
+  lesson is some(position) and @seats_left.get(position) is some(left) and left > 0
+}
+
+// A student who's sent to a host takes a seat there, and gives it back only if they're sent on.
+fn count_seat(edit seats_left: Map<Int, Int>, claim: Claim, change: Int) {
+  if claim.lesson is some(lesson) and edit seats_left.get(lesson) is some(left) { left += change }
+}
+
 fn Desk.on_refusal(edit self, host: HostId, ticket: Ticket) {
   attempt = @links[host].attempts.get(ticket.student) else return
 
   // A claim that was sent twice may have been refused once and then accepted.
   if attempt.claim.ticket != ticket or attempt.stage is not :unanswered(_) { return }
   @queue.push(attempt.request())
+  count_seat(edit @links[host].seats_left, attempt.claim, 1)
   @links[host].attempts.retain((student, _) => student != ticket.student)
 }
 
@@ -160,6 +178,7 @@ fn Desk.give_up_on(edit self, host: HostId, edit out: DeskOutbox) {
   for student, attempt in link.attempts {
     if attempt.stage is :running { out.events.push(:interrupted(student, last_up)) }
     @queue.push(attempt.request())
+    count_seat(edit link.seats_left, attempt.claim, 1)
   }
 
   link.attempts.clear()
@@ -198,29 +217,41 @@ spec fn fits_nowhere(links: [Link], course: LayerId) -> Bool {
   every link in links { link.preparation_left(course) is none }
 }
 
-// The host has room and the least preparation left, and it's the first one if there's a tie.
-spec fn Choice.is_best(self, links: [Link], course: LayerId) -> Bool {
+spec fn Link.is_seat_left(self, request: Request) -> Bool {
+  lesson = request.lesson else return false
+  (@seats_left.get(lesson) else 0) >= 1
+}
+
+// The host has room and the least preparation left. If there's a tie, it's one that has a seat left
+// in the student's lesson, and then the first.
+spec fn Choice.is_best(self, links: [Link], request: Request) -> Bool {
   least = @estimate.micros()
   @host < links.size
-    and links[@host].preparation_left(course) == least
+    and links[@host].preparation_left(request.course) == least
     and every host, link in links {
-      if link.preparation_left(course) is some(left) {
-        least < left or (least == left and @host <= host)
+      has_seat = links[@host].is_seat_left(request)
+      wins_tie = if has_seat == link.is_seat_left(request) { @host <= host } else { has_seat }
+      if link.preparation_left(request.course) is some(left) {
+        least < left or (least == left and wins_tie)
       }
     }
 }
 
-fn choose_host(links: [Link], course: LayerId) -> Choice? {
+fn choose_host(links: [Link], request: Request) -> Choice? {
   claim if result is some(choice) {
-    choice.is_best(links, course)
+    choice.is_best(links, request)
   } else {
-    fits_nowhere(links, course)
+    fits_nowhere(links, request.course)
   }
 
   var best: Choice? = none
   for host, link in links {
-    estimate = link.estimate(course) else continue
-    if best is some(choice) and choice.estimate <= estimate { continue }
+    estimate = link.estimate(request.course) else continue
+    if best is some(choice) {
+      wins_tie = link.has_seat(request.lesson) and not links[choice.host].has_seat(request.lesson)
+      if choice.estimate < estimate or (choice.estimate == estimate and not wins_tie) { continue }
+    }
+
     best = Choice { host, estimate }
   }
 
@@ -253,8 +284,7 @@ fn Desk.dispatch(edit self, now: Duration, edit out: DeskOutbox) {
     invariant every other in @queue { full_courses.has(other.course) }
     invariant every other in waiting[..at] { out.has_sent(other) or @queue.has(other) }
 
-    if not full_courses.has(request.course)
-        and choose_host(@links, request.course) is some(choice) {
+    if not full_courses.has(request.course) and choose_host(@links, request) is some(choice) {
       @open_ticket(now, request, choice, edit out)
     } else {
       full_courses.add(request.course)
@@ -271,7 +301,7 @@ fn Desk.open_ticket(
   edit out: DeskOutbox,
 ) {
   // Whoever calls this, a student is only ever sent to the best host.
-  proved require choice.is_best(@links, request.course)
+  proved require choice.is_best(@links, request)
 
   // Their claim goes to that host alone, under a new ticket, and the desk remembers where it went.
   claim @links[choice.host].attempts.get(request.student) is some(attempt)
@@ -303,9 +333,11 @@ fn Desk.open_ticket(
     ticket: Ticket { number: @next_ticket, student: request.student },
     course: request.course,
     boot: link.report?.boot else panic("a host that has an estimate has reported"),
+    lesson: request.lesson,
   }
 
   @next_ticket += 1
+  count_seat(edit link.seats_left, claim, -1)
   link.attempts[request.student] = Attempt { claim, stage: :unanswered(now) }
   link.expect_claim(claim)
   out.events.push(:sent(request, choice.host, choice.estimate))

@@ -1,5 +1,5 @@
 import ./ids { Boot }
-import ./samples { Kind, machine_with, sample_school, ticket_of }
+import ./samples { Kind, lesson_of, machine_with, sample_school, ticket_of }
 
 fn Machine.with_student(take self, ticket: Ticket) -> Machine {
   var journal = Journal()
@@ -116,6 +116,39 @@ test "a tie goes to the host that's listed first" {
   var desk = desk_of([machine_with([]), machine_with([:python]), machine_with([:python])])
   desk.greet(0)
   expect desk.step(200ms, []).claims() == [(1, 0)]
+}
+
+// Two lessons in loops are open. The plan seats the first's two students on host 2, and the
+// second's one on host 1.
+fn seated_desk(machines: [Machine]) -> Desk {
+  timetable = [lesson_of(:loops, 45s, 2), lesson_of(:loops, 50s, 1)]
+  school = sample_school([600, 670, 720], timetable)
+  var desk = Desk.new(school, seating.make(school.value))
+  _ = desk.step(100ms, List.filled_by(3, host => report_of(host, 0s, machines[host])))
+  desk
+}
+
+test "a tie goes to a host that has a seat left in the student's own lesson" {
+  ready = machine_with([:loops, :loops, :loops, :loops])
+  var desk = seated_desk([ready, ready, ready])
+  for student in 0..4 { desk.greet(student) }
+  expect desk.step(200ms, []).claims() == [(2, 0), (2, 1), (1, 2), (0, 3)]
+}
+
+test "a seat doesn't outweigh a shorter estimate" {
+  var desk = seated_desk([machine_with([]), machine_with([:loops]), machine_with([:python])])
+  desk.greet(0)
+  expect desk.step(200ms, []).claims() == [(1, 0)]
+}
+
+test "a seat is left again if its student is refused or their host crashes" {
+  ready = machine_with([:loops, :loops, :loops, :loops])
+  var desk = seated_desk([ready, ready, ready])
+  for student in 0..2 { desk.greet(student) }
+  _ = desk.step(200ms, [])
+  refused = desk.step(300ms, [refusal_of(2, ticket_of(0))])
+  expect refused.claims() == [(2, 2)]
+  expect desk.step(400ms, [report_of(2, 300ms, ready, boot: 1)]).claims() == [(2, 3), (2, 4)]
 }
 
 // Student 0 has been sent to the only host, which has room for one, and student 1 is waiting.

@@ -27,7 +27,7 @@ pub fn round_trip(school: School) -> Duration { school.max_delay.round_up(tick) 
 pub type Node = desk | host(HostId)
 
 // Asks a host for a sandbox. The answer is a refusal, or a report that has the ticket in it.
-pub data Claim { ticket: Ticket, course: LayerId, boot: Boot }
+pub data Claim { ticket: Ticket, course: LayerId, boot: Boot, lesson: Int? = none }
 
 // Asks another host for a waiting sandbox, to turn it into one for `top`. If that sandbox is gone,
 // there's no answer.

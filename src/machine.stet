@@ -11,8 +11,11 @@ import ./rack { Rack, Sandbox, Serial, Ticket, is_same_rack, keeps_students }
 pub type Machine {
   pub readonly rack: Rack,
   downloaded: List<WorkTime>,  // By layer, the time spent on it so far.
-  queue: List<Serial> = [],  // Claimed sandboxes that aren't ready yet.
-  wanted: List<Serial> = [],  // Waiting sandboxes to finish, most urgent first. The rest are spare.
+  queue: List<Serial> = [],    // Claimed sandboxes that aren't ready yet.
+  wanted: List<Serial> = [],   // Waiting sandboxes to finish, most urgent first.
+
+  // Waiting sandboxes that give way only to a student. Those in neither of these two are spare.
+  pub readonly reserved: Set<Serial> = Set(),
 }
   claim @downloaded.size == @rack.layers.layers.size
   claim every layer, time in @downloaded { time <= @rack.layers.layers[layer].download_time }
@@ -25,6 +28,15 @@ pub type Machine {
 spec fn Machine.has_no_stray_layer(self) -> Bool {
   every layer, time in @downloaded {
     time == 0s or any _, sandbox in @rack.sandboxes { @rack.layers.is_built_on(sandbox.top, layer) }
+  }
+}
+
+// Says whether every reserved sandbox is still there, just as it was.
+pub spec fn keeps_reserved(before: Machine, after: Machine) -> Bool {
+  every serial, was in before.rack.sandboxes {
+    if was.owner is none and before.reserved.has(serial) {
+      after.rack.sandboxes.get(serial) == was and after.reserved.has(serial)
+    }
   }
 }
 
@@ -238,10 +250,15 @@ fn Machine.best_base(self, course: LayerId) -> Serial? {
   serial
 }
 
-// Returns the waiting sandboxes that aren't wanted, the least built first.
+// Says whether a sandbox may be taken for other preparation, here or on another host.
+fn Machine.is_unreserved(self, serial: Serial) -> Bool {
+  @rack.is_waiting(serial) and not @reserved.has(serial)
+}
+
+// Returns the waiting sandboxes that aren't wanted or reserved, the least built first.
 pub fn Machine.spares(self) -> List<Serial> {
   wanted = Set.of(@wanted)
-  spares = @rack.sandboxes.keys().filter(each => @rack.is_waiting(each) and not wanted.has(each))
+  spares = @rack.sandboxes.keys().filter(each => @is_unreserved(each) and not wanted.has(each))
   spares.sorted_by(serial => @rack.sandboxes[serial].built)
 }
 
@@ -270,7 +287,7 @@ pub fn Machine.admit(edit self, ticket: Ticket, course: LayerId, edit journal: J
     if @rack.fits_student(top) { (old @rack).fits_student(top) }
   }
 
-  evictable = @spares() + @wanted.reversed()
+  evictable = @spares() + @wanted.reversed() + @reserved.keys()
   base = @best_base(course)
   sandbox = Sandbox { top: course, built: @head_start(base, course), owner: ticket }
   serial = @place(sandbox, base, evictable, edit journal) else return false
@@ -283,6 +300,7 @@ pub fn Machine.admit(edit self, ticket: Ticket, course: LayerId, edit journal: J
 // Adds a wanted sandbox, of which `built` is already done, if it fits once the spares give way.
 pub fn Machine.stock(edit self, top: LayerId, built: Duration, edit journal: Journal) -> Serial? {
   proved require built.micros() <= @rack.layers.setup(top)
+  claim keeps_reserved(old self, self)
 
   serial = try @place(Sandbox { top, built }, none, @spares(), edit journal)
   @wanted.push(serial)
@@ -291,7 +309,9 @@ pub fn Machine.stock(edit self, top: LayerId, built: Duration, edit journal: Jou
 
 // Turns a waiting sandbox into a wanted one for `top`, if that fits once the spares give way.
 pub fn Machine.specialize(edit self, base: Serial, top: LayerId, edit journal: Journal) -> Bool {
-  if not @rack.is_waiting(base) { return false }
+  claim keeps_reserved(old self, self)
+
+  if not @is_unreserved(base) { return false }
   sandbox = Sandbox { top, built: @head_start(base, top) }
   if @place(sandbox, base, @spares(), edit journal) is none { return false }
   @wanted.push_unique(base)
@@ -301,9 +321,9 @@ pub fn Machine.specialize(edit self, base: Serial, top: LayerId, edit journal: J
 
 // Takes off a waiting sandbox the layers that it wouldn't keep as one for `top`.
 pub fn Machine.strip(edit self, base: Serial, top: LayerId, edit journal: Journal) {
-  claim keeps_students(old @rack, @rack)
+  claim keeps_students(old @rack, @rack) and keeps_reserved(old self, self)
 
-  if not @rack.is_waiting(base) { return }
+  if not @is_unreserved(base) { return }
   old_top = @rack.sandboxes[base].top
   shared = @rack.layers.shared_top(old_top, top) else return
   if shared == old_top { return }
@@ -315,7 +335,9 @@ pub fn Machine.strip(edit self, base: Serial, top: LayerId, edit journal: Journa
 pub fn Machine.ship(edit self, serial: Serial, edit journal: Journal) -> Sandbox? {
   claim if result is some(sandbox) { sandbox.owner is none and not @rack.sandboxes.has(serial) }
   claim result is none or result == (old @rack).sandboxes.get(serial)
+  claim keeps_reserved(old self, self)
 
+  if not @is_unreserved(serial) { return none }
   sandbox = try @rack.withdraw(serial)
   journal.push(:shipped(serial, sandbox.built))
   @tidy(:unclaimed, edit journal)
@@ -346,6 +368,11 @@ pub fn Machine.give_up(edit self, serial: Serial, edit journal: Journal) {
 // Says which waiting sandboxes to finish, most urgent first.
 pub fn Machine.want(edit self, serials: [Serial]) {
   @wanted = serials.filter(serial => @rack.is_waiting(serial))
+}
+
+// Says which waiting sandboxes are not to be moved, undone or evicted for other preparation.
+pub fn Machine.reserve(edit self, serials: [Serial]) {
+  @reserved = Set.of(serials.filter(serial => @rack.is_waiting(serial)))
 }
 
 fn Machine.place(
@@ -413,6 +440,7 @@ fn Machine.tidy(edit self, cause: Waste, edit journal: Journal) {
 
   @queue.retain(serial => @rack.sandboxes.has(serial))
   @wanted.retain(serial => @rack.is_waiting(serial))
+  @reserved.retain(serial => @rack.is_waiting(serial))
   for layer, is_needed in @rack.layers.needed_layers(@rack.tops()) {
     if is_needed or @downloaded[layer] == 0s { continue }
     journal.push(:dropped_layer(layer, replace(edit @downloaded[layer], 0s), cause))

@@ -219,3 +219,29 @@ test "a plan can't specialize a sandbox that has since been claimed, or is gone"
   expect bench.admit(:python) == 0
   expect not bench.machine.specialize(each(0, 1), Kind.loops.id(), edit bench.journal)
 }
+
+test "a reserved sandbox gives way to a student, and to nothing else" {
+  var bench = bench_of(770)
+  expect bench.stock(:loops) == 0
+  bench.work(1m)
+  bench.machine.want([])
+  bench.machine.reserve([0])
+  before = copy bench.machine
+  expect bench.machine.spares().is_empty() and bench.stock(:rust) is none
+  expect bench.machine.ship(0, edit bench.journal) is none
+  expect not bench.machine.specialize(0, Kind.charts.id(), edit bench.journal)
+  bench.machine.strip(0, Kind.charts.id(), edit bench.journal)
+  expect bench.machine == before
+
+  expect bench.admit(each(:loops, :rust)) is not none
+  expect bench.machine.rack.sandboxes.size == 1 and bench.machine.reserved.is_empty()
+}
+
+test "spares and other wanted sandboxes give way to a student before an idle reserved one" {
+  var bench = bench_of(850)
+  for serial in 0..3 { expect bench.stock(:base) == serial }
+  bench.machine.want([1])
+  bench.machine.reserve([0])
+  for _ in 0..2 { expect bench.admit(:rust) is not none }
+  expect bench.machine.rack.is_waiting(0) and bench.machine.rack.sandboxes.size == 3
+}

@@ -33,6 +33,14 @@ fn is_open(school: School, lesson: Lesson, now: Duration) -> Bool {
   lesson.start - school.timing.specialize_s <= now < lesson.start + max(school.timing.grace_s, tick)
 }
 
+// Returns the kind of sandbox that a lesson calls for by now: its course once it's open, and the
+// layers below that for a while before.
+pub fn top_needed(school: School, lesson: Lesson, now: Duration) -> LayerId? {
+  if is_open(school, lesson, now) { return lesson.course }
+  if not (lesson.start - school.timing.prepare_s <= now < lesson.start) { return none }
+  school.layers.parent(lesson.course) else lesson.course
+}
+
 fn is_recent(school: School, walk_in: WalkIn, now: Duration) -> Bool {
   now - walk_in.at < school.timing.surge_s
 }
@@ -71,14 +79,11 @@ pub fn Attendance.forget_past(edit self, school: School, now: Duration) {
 pub fn Attendance.demand(self, school: School, policy: Policy, now: Duration) -> Demand {
   var demand = Demand {}
   for index, lesson in school.timetable {
+    top = top_needed(school, lesson, now) else continue
     need = Need { count: @empty_seats(school, index), lesson }
     if need.count == 0 { continue }
-    if is_open(school, lesson, now) {
-      demand.urgent.get_or_insert(lesson.course, []).push(need)
-    } else if lesson.start - school.timing.prepare_s <= now < lesson.start {
-      below = school.layers.parent(lesson.course) else lesson.course
-      demand.early.get_or_insert(below, []).push(need)
-    }
+    edit needs = if is_open(school, lesson, now) { demand.urgent } else { demand.early }
+    needs.get_or_insert(top, []).push(need)
   }
 
   // Each recent walk-in is taken as a sign of one more. That's a guess, so bookings come first.

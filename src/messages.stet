@@ -49,6 +49,7 @@ pub data Report {
   sent_at: Duration,
   machine: Machine,
   asks: List<Ask> = [],
+  admitted: Map<Int, Int> = Map(),  // Under `seating`, how many students it has had, by lesson.
 }
 
 // Says whether a report was sent after the one that a node already has from that host.

@@ -1,0 +1,106 @@
+// What one host has toward its shares of the seating plan, and what it has room to add.
+//
+// A student takes any finished sandbox of their course, so a reserved one isn't tied to a lesson.
+// The most built ones count toward the earliest.
+import ./catalog { LayerId }
+import ./demand
+import ./diary { Share }
+import ./machine { kept_setup }
+import ./messages { Report }
+import ./plan { Source }
+import ./rack { Serial }
+import ./scenario { School }
+import ./seating { Seating }
+
+// How a host can have a sandbox for one seat, of which `built` is done.
+pub data Seat { source: Source, built: Duration = 0s, is_reserved: Bool = false }
+
+// `left` of the share's seats have had no student. There's a `Seat` for each of those that the host
+// has room for, once the share's stretch has begun.
+pub data Row { share: Share, left: Int, seats: List<Seat> = [] }
+
+// Returns the waiting sandbox that the seat would use, if any.
+pub fn Seat.serial(self) -> Serial? {
+  if @source is :keep(serial) | :specialize(serial) { serial } else { none }
+}
+
+pub fn reserved_in(rows: [Row]) -> List<Serial> {
+  rows.flat_map(row => row.seats.filter(seat => seat.is_reserved).filter_map(seat => seat.serial()))
+}
+
+// Returns a row for each share whose stretch has begun, or whose lesson it's time to prepare for,
+// until that lesson stops expecting students. The earliest lesson is first.
+pub fn of(school: School, seating: Seating, report: Report, now: Duration) -> List<Row> {
+  var rows = seating.of_host(report.host).filter_map(share => {
+    lesson = school.timetable[share.lesson]
+    is_current =
+      share.from <= now < lesson.start or demand.top_needed(school, lesson, now) is not none
+    if not is_current { return none }
+    Row { share, left: max(share.seats - (report.admitted.get(share.lesson) else 0), 0) }
+  })
+
+  if rows.any(row => row.share.from <= now) {
+    released = count_reserved(edit rows, report, now)
+    add_missing(edit rows, report, released + report.machine.spares(), now)
+  }
+
+  rows
+}
+
+// Returns the reserved sandboxes that no share needs any more.
+fn count_reserved(edit rows: List<Row>, report: Report, now: Duration) -> List<Serial> {
+  sandboxes = report.machine.rack.sandboxes
+  var by_course = report.machine.reserved.keys()
+    .sorted_by(serial => (sandboxes[serial].built, -serial))
+    .group_by(serial => sandboxes[serial].top)
+
+  for edit row in rows {
+    if now < row.share.from { continue }
+    edit serials = by_course.get(row.share.course) else continue
+    while row.seats.size < row.left and serials.pop() is some(serial) {
+      row.seats.push(Seat {
+        source: :keep(serial),
+        built: sandboxes[serial].built,
+        is_reserved: true,
+      })
+    }
+  }
+
+  by_course.values().flat_map(serials => serials)
+}
+
+// Only students and other shares take room from a share. Whatever else is waiting gives way.
+fn add_missing(edit rows: List<Row>, report: Report, spares: [Serial], now: Duration) {
+  var load = report.machine.student_load(), used = Set<Serial>()
+  for row in rows {
+    for seat in row.seats { load.add(row.share.course, seat.built) }
+  }
+
+  for edit row in rows {
+    if now < row.share.from or row.seats.size == row.left { continue }
+    course = row.share.course
+    var bases = bases_for(report, course, spares.filter(serial => not used.has(serial)))
+    while row.seats.size < row.left
+        and load.space_mb + load.extra_mb(course) <= report.machine.rack.capacity_mb {
+      seat = bases.pop() else Seat { source: :scratch }
+      if seat.serial() is some(serial) { used.add(serial) }
+      load.add(course, seat.built)
+      row.seats.push(seat)
+    }
+  }
+}
+
+// Returns those of these sandboxes that are for this course or would save some work, the best last.
+fn bases_for(report: Report, course: LayerId, serials: [Serial]) -> List<Seat> {
+  rack = report.machine.rack
+  ranked = serials.filter_map(serial => {
+    sandbox = rack.sandboxes[serial]
+    kept = kept_setup(rack.layers.value, sandbox, course)
+    if kept == 0s and sandbox.top != course { return none }
+    (kept, -sandbox.built, sandbox.top == course, serial)
+  })
+
+  ranked.sorted().map(((built, _, is_same, serial)) => {
+    Seat { source: if is_same { :keep(serial) } else { :specialize(serial) }, built }
+  })
+}

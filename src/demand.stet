@@ -45,7 +45,7 @@ fn is_recent(school: School, walk_in: WalkIn, now: Duration) -> Bool {
   now - walk_in.at < school.timing.surge_s
 }
 
-fn Attendance.empty_seats(self, school: School, lesson: Int) -> Int {
+pub fn Attendance.empty_seats(self, school: School, lesson: Int) -> Int {
   school.timetable[lesson].booked - (@seated.get(lesson) else 0)
 }
 
@@ -76,12 +76,19 @@ pub fn Attendance.forget_past(edit self, school: School, now: Duration) {
   @walk_ins.retain(walk_in => is_recent(school, walk_in, now))
 }
 
-pub fn Attendance.demand(self, school: School, policy: Policy, now: Duration) -> Demand {
+// `covered` says how many of each lesson's empty seats to leave out, by its position.
+pub fn Attendance.demand(
+  self,
+  school: School,
+  policy: Policy,
+  now: Duration,
+  covered: Map<Int, Int> = Map(),
+) -> Demand {
   var demand = Demand {}
   for index, lesson in school.timetable {
     top = top_needed(school, lesson, now) else continue
-    need = Need { count: @empty_seats(school, index), lesson }
-    if need.count == 0 { continue }
+    need = Need { count: @empty_seats(school, index) - (covered.get(index) else 0), lesson }
+    if need.count <= 0 { continue }
     edit needs = if is_open(school, lesson, now) { demand.urgent } else { demand.early }
     needs.get_or_insert(top, []).push(need)
   }

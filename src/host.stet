@@ -6,7 +6,10 @@ import ./messages { Bulletin, Claim, Letter, Message, Node, Report, is_heartbeat
 import ./plan { Order }
 import ./policy { Policy }
 import ./rack { Rack, Serial, is_same_rack, keeps_students }
+import ./rows { Row }
 import ./scenario { HostId, School }
+import ./seated { View }
+import ./seating { Seating }
 import ./trade { Trader }
 
 pub data Outbox { letters: List<Letter> = [], journal: Journal = [] }
@@ -14,6 +17,7 @@ pub data Outbox { letters: List<Letter> = [], journal: Journal = [] }
 pub type Host {
   school: Frozen<School>,
   policy: Policy,
+  seating: Frozen<Seating>,
   id: HostId,
   pub readonly boot: Boot,
   pub readonly machine: Machine,
@@ -22,10 +26,17 @@ pub type Host {
   reports: List<Frozen<Report>?>,  // The newest from each host, including this one.
   counted_on: List<Boot?>,  // By host, its boot at the last plan, unless it's been silent since.
   spare_since: Map<Serial, Duration> = Map(),
+  admitted: Map<Int, Int> = Map(),  // How many students it has had, by the lesson of each share.
 }
   claim every method { is_same_rack(old @machine.rack, @machine.rack) }
 
-pub fn Host.new(take school: Frozen<School>, policy: Policy, id: HostId, boot: Boot) -> Host {
+pub fn Host.new(
+  take school: Frozen<School>,
+  policy: Policy,
+  id: HostId,
+  boot: Boot,
+  take seating: Frozen<Seating> = Frozen.of(Seating {}),
+) -> Host {
   // The rack's limit is this host's own space, and it's measured in the school's layers.
   claim result.machine.rack.capacity_mb == school.hosts[id].mb
   claim identical(result.machine.rack.layers, school.layers)
@@ -33,7 +44,17 @@ pub fn Host.new(take school: Frozen<School>, policy: Policy, id: HostId, boot: B
   machine = Machine.new(school.layers, school.hosts[id].mb)
   reports = List.filled<Frozen<Report>?>(school.hosts.size, none)
   counted_on = List.filled<Boot?>(school.hosts.size, 0)
-  Host { school, policy, id, boot, machine, trader: Trader.new(id, boot), reports, counted_on }
+  Host {
+    school,
+    policy,
+    seating,
+    id,
+    boot,
+    machine,
+    trader: Trader.new(id, boot),
+    reports,
+    counted_on,
+  }
 }
 
 // Says whether every student still has their sandbox, unless one of these closed their ticket.
@@ -74,7 +95,8 @@ pub fn Host.step(edit self, now: Duration, inbox: [Message]) -> Outbox {
 
   if @policy.prepares and messages.next_planning(now) == now {
     @note_silences(now)
-    @carry_out(now, @own_orders(now), edit out)
+    shares = @review_shares(now)
+    @carry_out(now, @own_orders(now, shares), edit out)
     @expire_spares(now, edit out)
   }
 
@@ -86,15 +108,19 @@ pub fn Host.step(edit self, now: Duration, inbox: [Message]) -> Outbox {
   out
 }
 
-fn Host.report(edit self, now: Duration, edit out: Outbox) {
-  report = Frozen.of(Report {
+fn Host.state(self, now: Duration) -> Report {
+  Report {
     host: @id,
     boot: @boot,
     sent_at: now,
     machine: @machine,
     asks: @trader.open_asks,
-  })
+    admitted: @admitted,
+  }
+}
 
+fn Host.report(edit self, now: Duration, edit out: Outbox) {
+  report = Frozen.of(@state(now))
   @send(:desk, :report(report), edit out)
   if not (@policy.prepares and is_heartbeat(now)) { return }
   @reports[@id] = report
@@ -129,6 +155,8 @@ fn Host.on_claim(edit self, claim: Claim, edit out: Outbox) {
   if is_stale or is_repeat { return }
   if not @machine.admit(claim.ticket, claim.course, edit out.journal) {
     @send(:desk, :refusal(claim.ticket), edit out)
+  } else if @policy.seats and claim.lesson is some(lesson) {
+    @admitted.increment(lesson)
   }
 }
 
@@ -160,15 +188,29 @@ fn Host.note_silences(edit self, now: Duration) {
   }
 }
 
+// Returns the host's shares as they stand, and lets go of the sandboxes that those no longer need.
+fn Host.review_shares(edit self, now: Duration) -> List<Row> {
+  if not @policy.seats { return [] }
+  shares = rows.of(@school.value, @seating.value, @state(now), now)
+  @machine.reserve(rows.reserved_in(shares))
+  @admitted.retain((lesson, _) => shares.any(row => row.share.lesson == lesson))
+  shares
+}
+
 // A host that can't hear the desk prepares nothing. No student could reach it, and it would take
 // the silence of the others to mean that the whole timetable was its own.
-fn Host.own_orders(edit self, now: Duration) -> List<Order> {
+fn Host.own_orders(edit self, now: Duration, shares: [Row]) -> List<Order> {
   bulletin = @bulletin else return []
   if not @is_recent(bulletin.sent_at, now) { return [] }
   live = @reports.filter_map(report => report).filter(report => @is_recent(report.sent_at, now))
-  demand = bulletin.attendance.demand(@school.value, @policy, now)
   is_anyone_back = live.any(report => @counted_on[report.host] != report.boot)
   for report in live { @counted_on[report.host] = report.boot }
+  if @policy.seats {
+    view = View { host: @id, rows: shares, bulletin: bulletin.value, reports: live, is_anyone_back }
+    return seated.own_orders(@school.value, @seating.value, view, now)
+  }
+
+  demand = bulletin.attendance.demand(@school.value, @policy, now)
   orders = if is_anyone_back {
     plan.make_afresh(@school.value, @policy, demand, live, now)
   } else {
@@ -198,9 +240,15 @@ fn Host.carry_out(edit self, now: Duration, orders: [Order], edit out: Outbox) {
     if order.source is :give_up(serial) { @machine.give_up(serial, edit out.journal) }
   }
 
-  wanted = orders.filter_map(order => @follow(now, order, edit out))
+  var wanted = List<Serial>(), reserved = @machine.reserved.keys()
+  for order in orders {
+    serial = @follow(now, order, edit out) else continue
+    wanted.push(serial)
+    if order.purpose is :share { reserved.push(serial) }
+  }
 
   @machine.want(wanted)
+  @machine.reserve(reserved)
 }
 
 // Returns the sandbox that meets the order, if it's on this host by now.

@@ -106,8 +106,8 @@ test "a trace tells of a student who leaves before their crash is noticed" with 
 test "without --policy, every policy has a column" with scenarios {
   with_tool(() => {
     lines = words_by_line(run_command("class.json").stdout)
-    expect lines[0] == "Students cold timetable adapt trade"
-    expect lines.has("median 16.7 0.2 0.2 0.2") and lines.has("wasted 0.0 7.0 7.0 7.0")
+    expect lines[0] == "Students cold timetable adapt trade seating"
+    expect lines.has("median 16.7 0.2 0.2 0.2 0.2") and lines.has("wasted 0.0 7.0 7.0 7.0 7.0")
   })
 }
 
@@ -350,5 +350,55 @@ test "--seats prints nothing for a bad file or an empty timetable" with scenario
     CommandResult { exit_code, stdout, stderr, .. } = run_on(day_of([6000], long), "--seats")
     expect exit_code == 2 and stdout == "" and stderr.contains("length_s")
     expect run_on(day_of([6000], `"timetable": []`), "--seats") == CommandResult { exit_code: 0 }
+  })
+}
+
+test "under seating, two classes that both fit are both ready" with scenarios {
+  with_tool(() => {
+    day = day_of([6000, 6000, 6000], two_classes)
+    expect figures_of(day, "seating")
+      == "started 110; longest 0.2; mean 0.2; done 493.0; wasted 0.0; mean 13,527; "
+        + "peaks 6,000 4,800 5,300"
+    expect figures_of(day, "trade")
+      == "started 90; longest 0.2; mean 0.2; done 455.0; wasted 95.0; mean 10,900; "
+        + "peaks 4,900 4,900 4,800"
+  })
+}
+
+test "under seating, a large class is begun as early as it needs" with scenarios {
+  with_tool(() => {
+    day = class_day("loops", 300, [40000, 40000]).replace("_s\": 600", "_s\": 1000")
+    expect figures_of(day, "seating")
+      == "started 300; longest 0.2; mean 0.2; done 1318.0; wasted 0.0; mean 28,101; "
+        + "peaks 23,420 8,220"
+  })
+}
+
+test "under seating, students sit where their own lesson's space is held" with scenarios {
+  with_tool(() => {
+    day = day_of([1820, 2820], """
+      "timetable": [
+        \{"course": "loops", "start_s": 600, "booked": 20, "length_s": 300},
+        \{"course": "loops", "start_s": 615, "booked": 10, "length_s": 3000},
+        \{"course": "web", "start_s": 1200, "booked": 19}
+      ],
+      "arrivals": [
+        \{"course": "loops", "at_s": 600, "students": 20, "spread_s": 0, "stay_s": 300},
+        \{"course": "loops", "at_s": 615, "students": 10, "spread_s": 0, "stay_s": 3000},
+        \{"course": "web", "at_s": 1200, "students": 19, "spread_s": 0, "stay_s": 600}
+      ]
+      """)
+
+    expect figures_of(day, "seating")
+      == "started 49; longest 0.2; mean 0.2; done 238.5; wasted 0.0; mean 2,395; peaks 1,820 2,820"
+  })
+}
+
+test "under seating, a silent host's seats are prepared as under trade" with scenarios {
+  with_tool(() => {
+    crash = `"outages": [{"host": "ash", "kind": "crash", "at_s": 100, "for_s": 3000}], "arrivals"`
+    day = class_day("loops", 40, [6000, 6000, 6000]).replace("_s\": 600", "_s\": 900")
+    expect figures_of(day.replace(`"arrivals"`, crash), each("trade", "seating"))
+      == "started 40; longest 0.2; mean 0.2; done 200.0; wasted 0.0; mean 3,364; peaks 0 2,820 2,820"
   })
 }

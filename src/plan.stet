@@ -24,8 +24,24 @@ pub type Source =
   | scratch
   | give_up(Serial)  // It's to drop one that it hasn't begun, and have one fewer.
 
+// Returns the sandbox of the host's own that this names, if any.
+pub fn Source.serial(self) -> Serial? {
+  if self is :keep(serial) | :specialize(serial) | :give_up(serial) { serial } else { none }
+}
+
+// What a host has to remember about a sandbox, under `seating`.
+pub type Purpose =
+  | share  // It's for one of the host's shares, and is to be reserved.
+  | other
+
 // Tells a host to have one sandbox for `top` waiting.
-pub data Order { host: HostId, top: LayerId, source: Source }
+pub data Order { host: HostId, top: LayerId, source: Source, purpose: Purpose = :other }
+
+// The hosts' shares of the seating plan, which go ahead of all that's planned here.
+pub data Pinned {
+  work: Map<Int, List<(LayerId, Duration)>> = Map(),  // By position, each one's top and setup done.
+  sandboxes: Set<SandboxId> = Set(),
+}
 
 // An order for the host at `at`, which is a position in the reports. `built` of its setup is done,
 // and the rest would be at `finish`, counting from the host's report.
@@ -46,6 +62,7 @@ type Planner {
   layers: Frozen<Catalog>,
   move_time: Duration?,  // This is none if hosts don't trade.
   reports: [Frozen<Report>],
+  pinned: read Pinned,
   loads: List<Load>,          // By position in the reports.
   spares: List<Spare>,        // The most built first.
   asks: List<(Int, Ask)>,     // Moves that have begun, and that the plan has no use for yet.
@@ -59,37 +76,55 @@ pub fn make(
   policy: Policy,
   demand: Demand,
   reports: [Frozen<Report>],
+  pinned: Pinned = Pinned {},
 ) -> List<Order> {
   if demand == Demand {} { return [] }  // That's most of a day, so it's worth a shortcut.
-  var planner = Planner.new(school, policy, reports)
+  var planner = Planner.new(school, policy, reports, pinned)
   planner.meet(demand.urgent)
   planner.meet(demand.early)
   planner.jobs.map(job => job.order(reports))
 }
 
-fn Planner.new(school: School, policy: Policy, reports: [Frozen<Report>]) -> Planner {
+fn Planner.new(
+  school: School,
+  policy: Policy,
+  reports: [Frozen<Report>],
+  pinned: Pinned,
+) -> Planner {
   var asks = List<(Int, Ask)>()
   for at, report in reports {
     for ask in report.asks { asks.push((at, ask)) }
   }
 
+  var taken = Set.of(asks.map(((_, ask)) => ask.sandbox))
+  taken.add_all(pinned.sandboxes)
   Planner {
     layers: school.layers,
     move_time: if policy.trades { school.timing.move_s } else { none },
     reports,
-    loads: reports.map(report => report.machine.student_load()),
+    pinned,
+    loads: List.filled_by(reports.size, at => pinned.load(reports, at)),
     overtaken: List.filled(reports.size, 0s),
-    spares: waiting_in(reports, Set.of(asks.map(((_, ask)) => ask.sandbox))),
+    spares: waiting_in(reports, taken),
     asks,
   }
 }
 
-fn waiting_in(reports: [Frozen<Report>], asked_for: Set<SandboxId>) -> List<Spare> {
+// Returns what a host owes before any of a plan's jobs, which is to its students and its shares.
+fn Pinned.load(self, reports: [Frozen<Report>], at: Int) -> Load {
+  var load = reports[at].machine.student_load()
+  for (top, built) in @work.get(at) else [] { load.add(top, built) }
+  load
+}
+
+fn Planner.first_load(self, at: Int) -> Load { @pinned.load(@reports, at) }
+
+fn waiting_in(reports: [Frozen<Report>], taken: Set<SandboxId>) -> List<Spare> {
   var spares = List<Spare>()
   for at, report in reports {
     for serial, sandbox in report.machine.rack.sandboxes {
       id = SandboxId { host: report.host, boot: report.boot, serial }
-      if sandbox.owner is none and not asked_for.has(id) { spares.push(Spare { at, id, sandbox }) }
+      if sandbox.owner is none and not taken.has(id) { spares.push(Spare { at, id, sandbox }) }
     }
   }
 

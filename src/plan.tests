@@ -119,7 +119,7 @@ test "a plan fits, uses each waiting sandbox once at most, and stops only for la
     }
 
     if order.source is :fetch(id, _) {
-      expect policy == :trade and id.host != order.host
+      expect policy is :trade | :seating and id.host != order.host
       expect machines[id.host].rack.is_waiting(id.serial) and used.add((id.host, id.serial))
     }
   }

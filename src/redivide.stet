@@ -29,9 +29,10 @@ pub fn make_afresh(
   demand: Demand,
   reports: [Frozen<Report>],
   now: Duration,
+  pinned: Pinned = Pinned {},
 ) -> List<Order> {
   var division = Division {
-    planner: Planner.new(school, policy, reports),
+    planner: Planner.new(school, policy, reports, pinned),
     timing: school.timing,
     now,
     queues: List.filled(reports.size, List<Task>()),
@@ -87,7 +88,7 @@ fn Division.meet(edit self, needs: Needs, is_urgent: Bool) {
 fn Division.mark_begun(edit self) {
   for at, edit queue in @queues {
     report = @planner.reports[at]
-    var load = report.machine.student_load()
+    var load = @planner.first_load(at)
     for edit task in queue {
       Job { top, source, built, .. } = task.job
       is_reached = source is :keep(_) and report.sent_at + load.time < @now
@@ -141,7 +142,7 @@ fn Division.finish_time(self, at: Int, class: Int) -> Duration {
   due = @due_time(@classes[class])
   last = @queues[at].find_last_where(task => task.class <= class) else panic("it has a share")
   queue = @queues[at][..last + 1]
-  var load = report.machine.student_load()
+  var load = @planner.first_load(at)
   var clock = report.sent_at + load.time
   for task in queue {
     Job { top, source, built, .. } = task.job
@@ -217,7 +218,7 @@ fn Division.take_out(edit self, at: Int, class: Int) -> Gap {
   }
 
   queue.retain(task => not task.may_move(class))
-  @planner.loads[at] = @planner.reports[at].machine.student_load()
+  @planner.loads[at] = @planner.first_load(at)
   @planner.overtaken[at] = 0s
   for task in queue[..gap.place] { @planner.loads[at].add(task.job.top, task.job.built) }
   for task in queue[gap.place..] { @planner.add_behind(at, task.job.top, task.job.built, top) }
@@ -242,7 +243,7 @@ fn Division.sort_spares(
   edit gap: Gap,
 ) -> List<Spare> {
   // A download needs a sandbox that's there already, or the host won't give up its spare.
-  var staying = @planner.reports[at].machine.student_load()
+  var staying = @planner.first_load(at)
   for Task { job, .. } in @queues[at] {
     if job.source is :keep(_) { staying.add(job.top, job.built) }
   }

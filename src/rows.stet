@@ -19,13 +19,10 @@ pub data Seat { source: Source, built: Duration = 0s, is_reserved: Bool = false 
 // has room for, once the share's stretch has begun.
 pub data Row { share: Share, left: Int, seats: List<Seat> = [] }
 
-// Returns the waiting sandbox that the seat would use, if any.
-pub fn Seat.serial(self) -> Serial? {
-  if @source is :keep(serial) | :specialize(serial) { serial } else { none }
-}
-
 pub fn reserved_in(rows: [Row]) -> List<Serial> {
-  rows.flat_map(row => row.seats.filter(seat => seat.is_reserved).filter_map(seat => seat.serial()))
+  rows.flat_map(
+    row => row.seats.filter(seat => seat.is_reserved).filter_map(seat => seat.source.serial())
+  )
 }
 
 // Returns a row for each share whose stretch has begun, or whose lesson it's time to prepare for,
@@ -83,7 +80,7 @@ fn add_missing(edit rows: List<Row>, report: Report, spares: [Serial], now: Dura
     while row.seats.size < row.left
         and load.space_mb + load.extra_mb(course) <= report.machine.rack.capacity_mb {
       seat = bases.pop() else Seat { source: :scratch }
-      if seat.serial() is some(serial) { used.add(serial) }
+      if seat.source.serial() is some(serial) { used.add(serial) }
       load.add(course, seat.built)
       row.seats.push(seat)
     }

@@ -10,6 +10,7 @@ import ./network { Network }
 import ./policy { Policy }
 import ./rack { Student }
 import ./scenario { Crowd, HostId, Outage, Scenario, School }
+import ./seating { Seating }
 
 // A run goes on for this long, plus a message's delay, so that hosts can clear up after the last
 // student. It counts toward the mean memory, so it's short.
@@ -31,6 +32,7 @@ pub type Simulation {
   pub readonly network: Network,
   school: Frozen<School>,
   policy: Policy,
+  plan: Frozen<Seating>,
   outages: List<Outage>,
   desk: Desk,
   arrivals: Map<Duration, List<Request>>,  // By tick.
@@ -50,13 +52,15 @@ pub fn Simulation.new(scenario: Scenario, policy: Policy, seed: Int) -> Simulati
   school = scenario.school
   last_departure = departures.keys().max() else 0s
   last_lesson = school.timetable.last().map(lesson => lesson.start + school.timing.grace_s) else 0s
+  plan = Frozen.of(if policy.seats { seating.make(school.value) } else { Seating {} })
   Simulation {
-    hosts: List.filled_by(school.hosts.size, id => Host.new(school, policy, id, 0)),
+    hosts: List.filled_by(school.hosts.size, id => Host.new(school, policy, id, 0, plan)),
     network: Network.new(scenario.network, school.timing.move_s, random.stream(seed, 1)),
     school,
     policy,
+    plan,
     outages: scenario.outages,
-    desk: Desk.new(school),
+    desk: Desk.new(school, plan.value),
     arrivals,
     departures,
     end: max(last_departure, last_lesson) + wind_down + school.max_delay,
@@ -151,7 +155,8 @@ fn Simulation.crash_hosts(edit self, edit entries: List<Entry>) {
   for outage in @outages {
     if outage.kind is not :crash or outage.from.round_up(tick) != @now { continue }
     boot = @hosts[outage.host].boot
-    crashed = replace(edit @hosts[outage.host], Host.new(@school, @policy, outage.host, boot + 1))
+    empty = Host.new(@school, @policy, outage.host, boot + 1, @plan)
+    crashed = replace(edit @hosts[outage.host], empty)
     entries.push(:crashed(outage.host))
     record(outage.host, boot, crashed.shut_down(is_crash: true), edit entries)
   }

@@ -1,0 +1,147 @@
+// Whole runs under `seating`.
+import ./catalog { Catalog, Layer, Megabytes }
+import ./demand { Attendance }
+import ./ledger
+import ./samples { Kind, crowd_of, lesson_of, sample_school, scenario_of }
+import ./scenario { Crowd, Lesson, Scenario, Timing }
+
+type Room = Int where 0 <= it <= 20
+type Tenths = Int where 0 <= it <= 1200
+type Short = Int where 0 <= it <= 300
+type Few = Int where 0 <= it <= 8
+
+// Up to `booked` students come, some time in the grace, and leave a little before the space is
+// free.
+data Class {
+  kind: Kind,
+  start: Tenths,
+  booked: Few,
+  length: Short,
+  absent: Few,
+  late: Short,
+  early: Few,
+}
+
+// `instant` has the layers that take no setup, and `cached` those that take no download.
+data GoodDay {
+  rooms: [Room; 3],
+  classes: [Class; 7],
+  timing: [Short; 4],
+  instant: [Kind?; 2],
+  cached: Kind?,
+}
+
+fn GoodDay.layers(self) -> Frozen<Catalog> {
+  var layers = Catalog.new(50)
+  for kind in Kind.all {
+    layer = Layer {
+      name: kind.name,
+      size_mb: kind.size_mb,
+      download_time: if @cached == kind { 0s } else { kind.download_time },
+      setup_time: if @instant.has(kind) { 0s } else { kind.setup_time },
+    }
+
+    layers.add(layer, kind.parent)
+  }
+
+  Frozen.of(layers)
+}
+
+// Returns a day that rule 10 of NOTES.md covers. Bookings that have no place are cut, and students
+// stay at home if they'd be counted toward a later lesson, or none.
+fn GoodDay.scenario(self) -> Scenario {
+  classes = @classes.sorted_by(class => class.start)
+  timetable = classes.map(class => Lesson {
+    ..lesson_of(class.kind, 20s + class.start * 130ms, class.booked),
+    length: class.length * 100ms,
+  })
+
+  capacities: List<Megabytes> = @rooms[..].map(room => 650 + room * 30)
+  var school = sample_school(capacities, timetable).into_owned()
+  [prepare, specialize, grace, linger] = @timing
+  school.layers = @layers()
+  school.timing = Timing {
+    prepare_s: prepare * 1s,
+    specialize_s: specialize * 100ms,
+    grace_s: grace * 100ms,
+    linger_s: linger * 100ms,
+  }
+
+  seats = seating.make(school)
+  for position, edit lesson in school.timetable { lesson.booked = seats.seated(position) }
+  expect seating.make(school).seats_everyone(school)
+
+  var comers = List<(Duration, Kind, Int)>()
+  for position, class in classes {
+    lesson = school.timetable[position]
+    for student in 0..lesson.booked - class.absent / 3 {
+      at = lesson.start + (student / 2 * class.late % (grace + 1)) * 100ms
+      comers.push((at.round_up(100ms), class.kind, Int(class.early)))
+    }
+  }
+
+  var attendance = Attendance.new(), crowds = List<Crowd>()
+  for (at, kind, early) in comers.sorted_by(comer => comer.0) {
+    var tried = copy attendance
+    lesson = school.timetable[tried.record(school, kind.id(), at) else continue]
+    freed = lesson.start + lesson.length + school.timing.grace_s
+    stay = freed.round_up(100ms) - (early + 1) * 100ms - at
+    if at < lesson.start or stay < 300ms { continue }
+    attendance = tried
+    crowds.push(crowd_of(kind, at, 1, stay))
+  }
+
+  scenario_of(Frozen.of(school), crowds)
+}
+
+test "on a day that goes to plan, every student finds a finished sandbox" (day: GoodDay) {
+  set_time_limit(120s)
+  outcome = ledger.run_and_watch(day.scenario(), :seating, 1, (_, entry) => {
+    if entry is :at_desk(:sent(_, _, estimate)) { expect estimate == 0s }
+  })
+
+  expect outcome.visits.all((_, visit) => visit.wait == 200ms) and outcome.moves == 0
+}
+
+// Returns when each sandbox is begun, where, and for what.
+fn begun_on(day: Scenario) -> List<(Duration, HostId, Kind)> {
+  var begun = List<(Duration, HostId, Kind)>()
+  _ = ledger.run_and_watch(day, :seating, 1, (now, entry) => {
+    if entry is :at_host(host, _, :begun(_, top)) { begun.push((now, host, Kind.all[top])) }
+  })
+
+  begun
+}
+
+test "a host takes on its share whole when it first plans, whatever the timing says" {
+  (start, first_plan) = each((100s, 70.5s), (100.5s, 70.5s), (100.6s, 71.5s))
+  var school = sample_school([2000, 2000], [lesson_of(:loops, start, 2)])
+  school.edit_value(value => {
+    value.timing = Timing { prepare_s: each(0s, 1h), specialize_s: each(0s, 1h) }
+  })
+
+  expect begun_on(scenario_of(school, [])) == List.filled(2, (first_plan, 0, :loops))
+}
+
+test "a host whose first report is slow keeps its share" {
+  var day = scenario_of(sample_school([2000, 2000], [lesson_of(:loops, 100s, 2)]), [])
+  day.school.edit_value(school => school.max_delay = 4s)
+  day.network.max_delay_s = 4s
+  for seed in 0..20 {
+    expect ledger.run(day, :seating, seed).host_memory[1].peak_mb == 0
+  }
+}
+
+// Nobody comes to the first lesson, whose sandboxes linger on host 0 while host 1 is the only one
+// that the plan has room on for the second. The third needs host 0's space.
+test "what's left over from another lesson doesn't draw a class away from its seats" {
+  timetable = [
+    Lesson { ..lesson_of(:loops, 40s, 2), length: 100s },
+    lesson_of(:loops, 160s, 2),
+    lesson_of(:base, 5m, 6),
+  ]
+
+  crowds = [crowd_of(:loops, 160s, 2, stay: 5m), crowd_of(:base, 5m, 6, stay: 1s)]
+  outcome = ledger.run(scenario_of(sample_school([720, 720], timetable), crowds), :seating, 1)
+  expect outcome.visits.all((_, visit) => visit.wait == 200ms)
+}

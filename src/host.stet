@@ -27,6 +27,9 @@ pub type Host {
   counted_on: List<Boot?>,  // By host, its boot at the last plan, unless it's been silent since.
   spare_since: Map<Serial, Duration> = Map(),
   admitted: Map<Int, Int> = Map(),  // How many students it has had, by the lesson of each share.
+  // By the last plan that it made, the lesson that each is for.
+  stand_ins: Map<Serial, Int> = Map(),
+  last_cut_off: Duration = 0s,
 }
   claim every method { is_same_rack(old @machine.rack, @machine.rack) }
 
@@ -86,7 +89,12 @@ pub fn Host.step(edit self, now: Duration, inbox: [Message]) -> Outbox {
       :ask(ask) => if @trader.give(ask, edit @machine, edit out.journal) is some(parcel) {
         @send(:host(ask.asker), :parcel(parcel), edit out)
       }
-      :parcel(parcel) => _ = @trader.receive(parcel, edit @machine, edit out.journal)
+      :parcel(parcel) => {
+        landed = @trader.receive(parcel, edit @machine, edit out.journal)
+        if landed is some(serial) and parcel.ask.stands_in is some(lesson) {
+          @stand_ins[serial] = lesson
+        }
+      }
       :refusal(_) => panic("that message is for the desk")
     }
   }
@@ -116,6 +124,8 @@ fn Host.state(self, now: Duration) -> Report {
     machine: @machine,
     asks: @trader.open_asks,
     admitted: @admitted,
+    stand_ins: @stand_ins,
+    last_cut_off: @last_cut_off,
   }
 }
 
@@ -191,6 +201,7 @@ fn Host.note_silences(edit self, now: Duration) {
 // Returns the host's shares as they stand, and lets go of the sandboxes that those no longer need.
 fn Host.review_shares(edit self, now: Duration) -> List<Row> {
   if not @policy.seats { return [] }
+  if not (@bulletin is some(known) and @is_recent(known.sent_at, now)) { @last_cut_off = now }
   shares = rows.of(@school.value, @seating.value, @state(now), now)
   @machine.reserve(rows.reserved_in(shares))
   @admitted.retain((lesson, _) => shares.any(row => row.share.lesson == lesson))
@@ -202,6 +213,7 @@ fn Host.review_shares(edit self, now: Duration) -> List<Row> {
 fn Host.own_orders(edit self, now: Duration, shares: [Row]) -> List<Order> {
   bulletin = @bulletin else return []
   if not @is_recent(bulletin.sent_at, now) { return [] }
+  @stand_ins.clear()
   live = @reports.filter_map(report => report).filter(report => @is_recent(report.sent_at, now))
   is_anyone_back = live.any(report => @counted_on[report.host] != report.boot)
   for report in live { @counted_on[report.host] = report.boot }
@@ -244,7 +256,11 @@ fn Host.carry_out(edit self, now: Duration, orders: [Order], edit out: Outbox) {
   for order in orders {
     serial = @follow(now, order, edit out) else continue
     wanted.push(serial)
-    if order.purpose is :share { reserved.push(serial) }
+    match order.purpose {
+      :share => reserved.push(serial)
+      :stand_in(lesson) => @stand_ins[serial] = lesson
+      :other => {}
+    }
   }
 
   @machine.want(wanted)
@@ -271,7 +287,8 @@ fn Host.follow(edit self, now: Duration, order: Order, edit out: Outbox) -> Seri
     :on_its_way(ask) => @trader.landed_as(ask)
     :fetch(sandbox, kept) => {
       expires = now + messages.round_trip(@school.value) + @school.timing.move_s.round_up(tick)
-      ask = @trader.ask(sandbox, order.top, kept, expires)
+      stands_in = if order.purpose is :stand_in(lesson) { some(lesson) } else { none }
+      ask = @trader.ask(sandbox, order.top, kept, expires, stands_in)
       @send(:host(sandbox.host), :ask(ask), edit out)
       none
     }

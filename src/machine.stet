@@ -262,6 +262,25 @@ pub fn Machine.spares(self) -> List<Serial> {
   spares.sorted_by(serial => @rack.sandboxes[serial].built)
 }
 
+// Returns the waiting sandboxes that have had some work by the time the builder has run `ahead`
+// more. A download counts as work on the first one that needs it.
+pub fn Machine.begun(self, ahead: Duration) -> Set<Serial> {
+  var load = @student_load(), begun = Set<Serial>()
+  wanted = Set.of(@wanted)
+  for serial in @wanted + @rack.sandboxes.keys().filter(serial => not wanted.has(serial)) {
+    Sandbox { top, built, owner, .. } = @rack.sandboxes[serial]
+    if owner is not none { continue }
+    is_reached = wanted.has(serial) and load.time < ahead
+    if built > 0s or load.adds_begun_download(top) or is_reached or @is_ready(serial) {
+      begun.add(serial)
+    }
+
+    load.add(top, built)
+  }
+
+  begun
+}
+
 // Gives a student a sandbox, if there's room.
 pub fn Machine.admit(edit self, ticket: Ticket, course: LayerId, edit journal: Journal) -> Bool {
   // A student who fits is never refused, and gets a sandbox for their own course.

@@ -3,7 +3,7 @@ import ./catalog { LayerId }
 import ./demand { Attendance }
 import ./ids { Boot, SandboxId }
 import ./machine { Machine }
-import ./rack { Sandbox, Ticket }
+import ./rack { Sandbox, Serial, Ticket }
 import ./scenario { HostId, School }
 
 // Every node acts once each tick, and repeats its state once each heartbeat.
@@ -39,6 +39,7 @@ pub data Ask {
   top: LayerId,
   kept: Duration,  // How much of its setup the asker expects to keep.
   expires: Duration,
+  stands_in: Int? = none,  // Under `seating`, the lesson that it's for.
 }
 
 pub data Parcel { ask: Ask, sandbox: Sandbox }
@@ -49,7 +50,11 @@ pub data Report {
   sent_at: Duration,
   machine: Machine,
   asks: List<Ask> = [],
-  admitted: Map<Int, Int> = Map(),  // Under `seating`, how many students it has had, by lesson.
+
+  // The rest are only for `seating`.
+  admitted: Map<Int, Int> = Map(),      // How many students it has had, by lesson.
+  stand_ins: Map<Serial, Int> = Map(),  // The lesson of each sandbox that isn't part of a share.
+  last_cut_off: Duration = 0s,          // When it last couldn't hear the desk.
 }
 
 // Says whether a report was sent after the one that a node already has from that host.

@@ -31,7 +31,8 @@ pub fn Source.serial(self) -> Serial? {
 
 // What a host has to remember about a sandbox, under `seating`.
 pub type Purpose =
-  | share  // It's for one of the host's shares, and is to be reserved.
+  | share                  // It's for one of the host's shares, and is to be reserved.
+  | stand_in(lesson: Int)  // It's for a seat that no share covers.
   | other
 
 // Tells a host to have one sandbox for `top` waiting.
@@ -41,6 +42,9 @@ pub data Order { host: HostId, top: LayerId, source: Source, purpose: Purpose = 
 pub data Pinned {
   work: Map<Int, List<(LayerId, Duration)>> = Map(),  // By position, each one's top and setup done.
   sandboxes: Set<SandboxId> = Set(),
+
+  // The stand-ins that the shares count on, which are kept before others that are as built.
+  counted: Set<SandboxId> = Set(),
 }
 
 // An order for the host at `at`, which is a position in the reports. `built` of its setup is done,
@@ -98,6 +102,11 @@ fn Planner.new(
 
   var taken = Set.of(asks.map(((_, ask)) => ask.sandbox))
   taken.add_all(pinned.sandboxes)
+  var spares = waiting_in(reports, taken)
+  if not pinned.counted.is_empty() {
+    spares.sort_by(spare => (-spare.sandbox.built, not pinned.counted.has(spare.id)))
+  }
+
   Planner {
     layers: school.layers,
     move_time: if policy.trades { school.timing.move_s } else { none },
@@ -105,7 +114,7 @@ fn Planner.new(
     pinned,
     loads: List.filled_by(reports.size, at => pinned.load(reports, at)),
     overtaken: List.filled(reports.size, 0s),
-    spares: waiting_in(reports, taken),
+    spares,
     asks,
   }
 }

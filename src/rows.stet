@@ -12,11 +12,17 @@ import ./rack { Serial }
 import ./scenario { School }
 import ./seating { Seating }
 
-// How a host can have a sandbox for one seat, of which `built` is done.
-pub data Seat { source: Source, built: Duration = 0s, is_reserved: Bool = false }
+// How a host can have a sandbox for one seat, of which `built` is done. `has_begun` says whether
+// that's work for this class, or else finished, so that it counts before any that's elsewhere.
+pub data Seat {
+  source: Source,
+  built: Duration = 0s,
+  is_reserved: Bool = false,
+  has_begun: Bool = false,
+}
 
 // `left` of the share's seats have had no student. There's a `Seat` for each of those that the host
-// has room for, once the share's stretch has begun.
+// has room for, once the share's stretch has begun. Those that have begun are first.
 pub data Row { share: Share, left: Int, seats: List<Seat> = [] }
 
 pub fn reserved_in(rows: [Row]) -> List<Serial> {
@@ -39,6 +45,7 @@ pub fn of(school: School, seating: Seating, report: Report, now: Duration) -> Li
   if rows.any(row => row.share.from <= now) {
     released = count_reserved(edit rows, report, now)
     add_missing(edit rows, report, released + report.machine.spares(), now)
+    mark_begun(edit rows, report, now)
   }
 
   rows
@@ -66,7 +73,8 @@ fn count_reserved(edit rows: List<Row>, report: Report, now: Duration) -> List<S
   by_course.values().flat_map(serials => serials)
 }
 
-// Only students and other shares take room from a share. Whatever else is waiting gives way.
+// Only students and other shares take room from a share. Whatever else is waiting gives way, but
+// it's built on only if it's spare, or stands in for the same lesson.
 fn add_missing(edit rows: List<Row>, report: Report, spares: [Serial], now: Duration) {
   var load = report.machine.student_load(), used = Set<Serial>()
   for row in rows {
@@ -76,7 +84,8 @@ fn add_missing(edit rows: List<Row>, report: Report, spares: [Serial], now: Dura
   for edit row in rows {
     if now < row.share.from or row.seats.size == row.left { continue }
     course = row.share.course
-    var bases = bases_for(report, course, spares.filter(serial => not used.has(serial)))
+    free = Set.of(spares + stand_ins_for(report, row.share.lesson))
+    var bases = bases_for(report, course, free.difference(used).keys())
     while row.seats.size < row.left
         and load.space_mb + load.extra_mb(course) <= report.machine.rack.capacity_mb {
       seat = bases.pop() else Seat { source: :scratch }
@@ -84,6 +93,26 @@ fn add_missing(edit rows: List<Row>, report: Report, spares: [Serial], now: Dura
       load.add(course, seat.built)
       row.seats.push(seat)
     }
+  }
+}
+
+pub fn stand_ins_for(report: Report, lesson: Int) -> List<Serial> {
+  report.stand_ins.filter_map((serial, own) => {
+    if own == lesson and report.machine.rack.is_waiting(serial) { serial } else { none }
+  })
+}
+
+fn mark_begun(edit rows: List<Row>, report: Report, now: Duration) {
+  begun = report.machine.begun(now - report.sent_at)
+  for edit row in rows {
+    for edit seat in row.seats {
+      serial = seat.source.serial() else continue
+      is_for_class = seat.is_reserved or report.stand_ins.get(serial) == row.share.lesson
+      is_ready = seat.source is :keep(_) and report.machine.is_ready(serial)
+      seat.has_begun = is_ready or (is_for_class and begun.has(serial))
+    }
+
+    row.seats.sort_by(seat => not seat.has_begun)
   }
 }
 

@@ -3,6 +3,11 @@
 // Every host works out from the reports how many seats each share covers, and hands the others to
 // the usual plan. But it fills its own shares from its machine as it is now, since students may
 // have taken sandboxes since its report.
+//
+// What the usual plan prepares for a lesson is a stand-in. Only those count as work begun
+// elsewhere. Another lesson's leftovers would draw students to a host that holds no space for them.
+import ./catalog { LayerId }
+import ./demand
 import ./ids { SandboxId }
 import ./messages { Bulletin, Report }
 import ./plan { Order, Pinned }
@@ -18,7 +23,8 @@ type Cover {
   reports: [Frozen<Report>],
   now: Duration,
   parts: Map<Int, List<Part>> = Map(),  // By lesson.
-  covered: Map<Int, Int> = Map(),       // By lesson, the seats that the usual plan is to leave out.
+  covered: Map<Int, Int> = Map(),  // By lesson, the seats that the usual plan is to leave out.
+  counted: Set<SandboxId> = Set(),  // The stand-ins that have begun, and that no share takes over.
 }
 
 // What one host knows when it plans. `reports` are from the hosts that aren't silent.
@@ -41,16 +47,17 @@ pub fn own_orders(school: School, seating: Seating, view: View, now: Duration) -
   cover.await_first_reports(seating)
   for lesson in cover.parts.keys().sorted() { cover.divide(lesson, view.bulletin) }
 
-  demand = view.bulletin.attendance.demand(school, :seating, now, cover.covered)
-  rest = if view.is_anyone_back {
-    plan.make_afresh(school, :seating, demand, view.reports, now, cover.pinned())
+  needs = view.bulletin.attendance.demand(school, :seating, now, cover.covered)
+  var rest = if view.is_anyone_back {
+    plan.make_afresh(school, :seating, needs, view.reports, now, cover.pinned())
   } else {
-    plan.make(school, :seating, demand, view.reports, cover.pinned())
+    plan.make(school, :seating, needs, view.reports, cover.pinned())
   }
 
+  cover.assign(edit rest, view.bulletin)
   var orders = view.rows.flat_map(row => share_orders(row, cover.count_of(view.host, row)))
   in_shares = Set.of(orders.filter_map(order => order.source.serial()))
-  for order in rest {
+  for order in take rest {
     if order.source.serial() is some(serial) and in_shares.has(serial) { continue }
     if order.host == view.host { orders.push(order) }
   }
@@ -78,15 +85,72 @@ fn Cover.still_expected(self, lesson: Int, bulletin: Bulletin) -> Int {
   min(expected, @school.timetable[lesson].booked - admitted)
 }
 
-// Works out how many of a lesson's seats each of its shares covers.
+// Covers up to `most` seats in all, of those that are missing.
+fn Part.cover(edit self, most: Int, edit missing: Int) {
+  more = min(most - @count, missing)
+  @count += more
+  missing -= more
+}
+
+// Works out how many of a lesson's seats each of its shares covers. Work that has begun counts
+// first, wherever it is, and the shares make up the rest.
 fn Cover.divide(edit self, lesson: Int, bulletin: Bulletin) {
   var missing = max(@still_expected(lesson, bulletin) - (@covered.get(lesson) else 0), 0)
   for edit part in @parts[lesson] {
-    part.count = min(part.row.left, missing)
-    missing -= part.count
+    part.cover(part.row.seats.count(seat => seat.has_begun), edit missing)
   }
 
-  @covered[lesson] = bulletin.attendance.empty_seats(@school, lesson) - missing
+  elsewhere = min(@count_stand_ins(lesson), missing)
+  missing -= elsewhere
+
+  // If they needn't all be whole, it's the host that has come back that builds fewer.
+  @parts[lesson].sort_by(part => (part.lacks_sandboxes(@now), @reports[part.at].last_cut_off))
+  for edit part in @parts[lesson] { part.cover(part.row.left, edit missing) }
+  @covered[lesson] = bulletin.attendance.empty_seats(@school, lesson) - elsewhere - missing
+}
+
+fn Part.lacks_sandboxes(self, now: Duration) -> Bool {
+  @row.share.from <= now and @row.seats.count(seat => seat.is_reserved) < @row.left
+}
+
+// Returns how many stand-ins for a lesson have begun, apart from those that its shares take over.
+fn Cover.count_stand_ins(edit self, lesson: Int) -> Int {
+  var count = 0
+  for at, report in @reports {
+    count += report.asks.count(ask => ask.stands_in == lesson)
+    stand_ins = rows.stand_ins_for(report.value, lesson)
+    if stand_ins.is_empty() { continue }
+    var begun = report.machine.begun(@now - report.sent_at)
+    if @parts[lesson].first_where(part => part.at == at) is some(part) {
+      begun = begun.difference(
+        Set.of(part.row.seats[..part.count].filter_map(seat => seat.source.serial()))
+      )
+    }
+
+    for serial in stand_ins.filter(serial => begun.has(serial)) {
+      @counted.add(SandboxId { host: report.host, boot: report.boot, serial })
+      count += 1
+    }
+  }
+
+  count
+}
+
+// Says which lesson each of the usual plan's orders stands in for. It has the most built of each
+// kind first, and those go to the earliest lesson.
+fn Cover.assign(self, edit orders: List<Order>, bulletin: Bulletin) {
+  var by_top = Map<LayerId, Deque<Int>>()
+  for at, order in orders {
+    if order.source is not :give_up(_) { by_top.get_or_insert(order.top, Deque()).push_back(at) }
+  }
+
+  for position, lesson in @school.timetable {
+    edit own = by_top.get(demand.top_needed(@school, lesson, @now) else continue) else continue
+    for _ in 0
+        ..bulletin.attendance.empty_seats(@school, position) - (@covered.get(position) else 0) {
+      orders[own.pop_front() else break].purpose = :stand_in(position)
+    }
+  }
 }
 
 fn Cover.count_of(self, host: HostId, row: Row) -> Int {
@@ -96,7 +160,7 @@ fn Cover.count_of(self, host: HostId, row: Row) -> Int {
 
 // A share keeps what it has begun, even if the class no longer needs it.
 fn is_kept(row: Row, seat: Int, count: Int) -> Bool {
-  seat < count or (row.seats[seat].is_reserved and row.seats[seat].built > 0s)
+  seat < count or (row.seats[seat].is_reserved and row.seats[seat].has_begun)
 }
 
 fn share_orders(row: Row, count: Int) -> List<Order> {
@@ -114,7 +178,7 @@ fn share_orders(row: Row, count: Int) -> List<Order> {
 }
 
 fn Cover.pinned(self) -> Pinned {
-  var pinned = Pinned {}
+  var pinned = Pinned { counted: @counted }
   for _, parts in @parts {
     for Part { at, row, count, .. } in parts {
       report = @reports[at]

@@ -1,9 +1,9 @@
 // Whole runs under `seating`.
 import ./catalog { Catalog, Layer, Megabytes }
 import ./demand { Attendance }
-import ./ledger
+import ./ledger { Outcome }
 import ./samples { Kind, crowd_of, lesson_of, sample_school, scenario_of }
-import ./scenario { Crowd, Lesson, Scenario, Timing }
+import ./scenario { Crowd, Lesson, Outage, OutageKind, Scenario, Timing }
 
 type Room = Int where 0 <= it <= 20
 type Tenths = Int where 0 <= it <= 1200
@@ -144,4 +144,64 @@ test "what's left over from another lesson doesn't draw a class away from its se
   crowds = [crowd_of(:loops, 160s, 2, stay: 5m), crowd_of(:base, 5m, 6, stay: 1s)]
   outcome = ledger.run(scenario_of(sample_school([720, 720], timetable), crowds), :seating, 1)
   expect outcome.visits.all((_, visit) => visit.wait == 200ms)
+}
+
+fn Outcome.is_prompt(self) -> Bool { @visits.all((_, visit) => visit.wait == 200ms) }
+
+// Returns how many students start on each host.
+fn starts_on(day: Scenario) -> (Outcome, List<Int>) {
+  var counts = List.filled(day.school.hosts.size, 0)
+  outcome = ledger.run_and_watch(day, :seating, 1, (_, entry) => {
+    if entry is :at_desk(:started(_, sandbox)) { counts[sandbox.host] += 1 }
+  })
+
+  (outcome, counts)
+}
+
+// Host 0 has 12 of the seats from 135 s, and host 1 has the other 8 from 149 s. Stand-ins are begun
+// at 100 s, and take a host 12 s and then 3 s each.
+fn class_with(outage: Outage) -> Scenario {
+  var school = sample_school([1220, 1220, 1220], [lesson_of(:loops, 200s, 20)])
+  school.edit_value(value => value.timing.prepare_s = 100s)
+  scenario_of(school, [crowd_of(:loops, 200s, 20, stay: 1s)], [outage])
+}
+
+// Host 1's share takes over the stand-ins that it has, so it's host 2's that stay where they are.
+test "a host that comes back builds only what hasn't been begun elsewhere" {
+  (until, seats) = each(
+    (99s, [12, 8, 0]),
+    (105s, [11, 8, 1]),
+    (119s, [9, 8, 3]),
+    (134s, [6, 8, 6]),
+    (170s, [0, 10, 10]),
+  )
+
+  outage = Outage { host: 0, kind: each(OutageKind.all), from: 50s, until }
+  day = class_with(outage)
+  (outcome, counts) = starts_on(day)
+  expect outcome.is_prompt() and outcome.total_waste() == 0s
+  expect counts == seats and begun_on(day).count(((_, host, _)) => host == 0) == seats[0]
+}
+
+type Second = Int where 0 <= it <= 170
+
+test "however long a host is cut off well before a lesson, no sandbox is built twice" (
+  from: Second,
+  length: Second,
+) {
+  set_time_limit(120s)
+  outage = Outage { host: 0, kind: :cut_off, from: from * 1s, until: min(from + length, 150) * 1s }
+  outcome = ledger.run(class_with(outage), :seating, 1)
+  expect outcome.is_prompt() and (outcome.wasted.get(:undone) else 0s) == 0s
+  expect outcome.worked <= 3 * 13s + 20 * 3.5s
+}
+
+// Host 1 stands in, and has no room for the course's files. Host 2 comes back with host 0.
+test "a stand-in that's being moved still counts toward the class" {
+  var school = sample_school([900, 790, 1000], [lesson_of(:charts, 200s, 3)])
+  school.edit_value(value => value.timing = Timing { prepare_s: 100s, move_s: 3s })
+  outages = [0, 2].map(host => Outage { host, kind: :crash, from: 10s, until: 130s })
+  day = scenario_of(school, [crowd_of(:charts, 200s, 3, stay: 1s)], outages)
+  outcome = ledger.run(day, :seating, 1)
+  expect outcome.is_prompt() and outcome == ledger.run(day, :trade, 1)
 }

@@ -28,8 +28,19 @@ pub fn Trader.ask(
   top: LayerId,
   kept: Duration,
   expires: Duration,
+  stands_in: Int? = none,
 ) -> Ask {
-  ask = Ask { asker: @host, boot: @boot, number: @next_number, sandbox, top, kept, expires }
+  ask = Ask {
+    asker: @host,
+    boot: @boot,
+    number: @next_number,
+    sandbox,
+    top,
+    kept,
+    expires,
+    stands_in,
+  }
+
   @next_number += 1
   @open_asks.push(ask)
   ask

@@ -85,6 +85,14 @@ fn Cover.still_expected(self, lesson: Int, bulletin: Bulletin) -> Int {
   min(expected, @school.timetable[lesson].booked - admitted)
 }
 
+// Returns how many of a share's seats its host has room for. Until a stretch begins, the space may
+// be an earlier class's. The next bulletin closes the last of those tickets, so it takes a report
+// after that to show that the host is full.
+fn Cover.room_for(self, part: Part) -> Int {
+  cleared_by = part.row.share.from + messages.heartbeat + @school.max_delay
+  if @reports[part.at].sent_at > cleared_by { part.row.seats.size } else { part.row.left }
+}
+
 // Covers up to `most` seats in all, of those that are missing.
 fn Part.cover(edit self, most: Int, edit missing: Int) {
   more = min(most - @count, missing)
@@ -105,7 +113,8 @@ fn Cover.divide(edit self, lesson: Int, bulletin: Bulletin) {
 
   // If they needn't all be whole, it's the host that has come back that builds fewer.
   @parts[lesson].sort_by(part => (part.lacks_sandboxes(@now), @reports[part.at].last_cut_off))
-  for edit part in @parts[lesson] { part.cover(part.row.left, edit missing) }
+  rooms = @parts[lesson].map(part => @room_for(part))
+  for at, edit part in @parts[lesson] { part.cover(rooms[at], edit missing) }
   @covered[lesson] = bulletin.attendance.empty_seats(@school, lesson) - elsewhere - missing
 }
 

@@ -205,3 +205,24 @@ test "a stand-in that's being moved still counts toward the class" {
   outcome = ledger.run(day, :seating, 1)
   expect outcome.is_prompt() and outcome == ledger.run(day, :trade, 1)
 }
+
+// The plan puts six on host 0 from 156 s. A walk-in for rust leaves room for none or for two.
+test "the seats that a full host has no room for are prepared elsewhere" {
+  (capacity_mb, seats) = each((920, [1, 6]), (1070, [3, 4]))
+  school = sample_school([capacity_mb, 1000], [lesson_of(:loops, 200s, 6)])
+  crowds = [crowd_of(:rust, 1s, 1, stay: 5m), crowd_of(:loops, 200s, 6, stay: 1s)]
+  var day = scenario_of(school, crowds)
+  day.school.edit_value(value => value.timing.surge_s = 0s)
+  (outcome, counts) = starts_on(day)
+  expect outcome.visits.all((_, visit) => visit.arrived == 1s or visit.wait == 200ms)
+  expect counts == seats and outcome.total_waste() == 0s
+}
+
+test "a host isn't full of students who left just before its share began" {
+  first = Lesson { ..lesson_of(:rust, 40s, 2), length: 70s + each(0..10) * 100ms }
+  timetable = [first, lesson_of(:loops, 130s + first.length, 2)]
+  crowds = [crowd_of(:rust, 40s, 2, stay: first.length + 59.9s)]
+  expect begun_on(scenario_of(sample_school([800, 800], timetable), crowds))
+      .map(((_, host, _)) => host)
+    == [0, 0, 0, 0]
+}

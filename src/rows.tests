@@ -1,4 +1,3 @@
-import ./machine { Machine }
 import ./samples { Kind, lesson_of, machine_with, sample_school }
 import ./scenario { Lesson }
 

@@ -226,3 +226,17 @@ test "a host isn't full of students who left just before its share began" {
       .map(((_, host, _)) => host)
     == [0, 0, 0, 0]
 }
+
+// The first class's student leaves just as the last share begins. That's for the same course as a
+// share that's already built, and for an earlier lesson.
+test "a share that's waiting for a student to leave doesn't make another seem short of room" {
+  timetable = [
+    Lesson { ..lesson_of(:base, 30s, 1), length: 113.5s },
+    lesson_of(:loops, 230s, 1),
+    lesson_of(:loops, 231s, 1),
+  ]
+
+  school = sample_school([720, 670], timetable)
+  day = scenario_of(school, [crowd_of(:base, 30s, 1, stay: 173.4s)])
+  expect begun_on(day).map(((_, host, _)) => host) == [0, 0, 0]
+}

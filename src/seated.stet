@@ -9,14 +9,16 @@
 import ./catalog { LayerId }
 import ./demand
 import ./ids { SandboxId }
+import ./load { Load }
 import ./messages { Bulletin, Report }
 import ./plan { Order, Pinned }
 import ./rows { Row }
 import ./scenario { HostId, School }
 import ./seating { Seating }
 
-// The share of the host at `at`, which is a position in the reports. It covers `count` seats.
-data Part { at: Int, row: Row, count: Int = 0 }
+// The share of the host at `at`, which is a position in the reports. Its host has room for `room`
+// of the seats, and would have `timely` of those ready by the lesson. It covers `count`.
+data Part { at: Int, row: Row, room: Int = 0, timely: Int = 0, count: Int = 0 }
 
 type Cover {
   school: read School,
@@ -25,6 +27,7 @@ type Cover {
   parts: Map<Int, List<Part>> = Map(),  // By lesson.
   covered: Map<Int, Int> = Map(),  // By lesson, the seats that the usual plan is to leave out.
   counted: Set<SandboxId> = Set(),  // The stand-ins that have begun, and that no share takes over.
+  loads: Map<Int, Load> = Map(),  // By position, a host's students and the lessons so far.
 }
 
 // What one host knows when it plans. `reports` are from the hosts that aren't silent.
@@ -48,13 +51,13 @@ pub fn own_orders(school: School, seating: Seating, view: View, now: Duration) -
   for lesson in cover.parts.keys().sorted() { cover.divide(lesson, view.bulletin) }
 
   needs = view.bulletin.attendance.demand(school, :seating, now, cover.covered)
-  var rest = if view.is_anyone_back {
+  usual = if view.is_anyone_back {
     plan.make_afresh(school, :seating, needs, view.reports, now, cover.pinned())
   } else {
     plan.make(school, :seating, needs, view.reports, cover.pinned())
   }
 
-  cover.assign(edit rest, view.bulletin)
+  rest = cover.assign(usual, view.bulletin)
   var orders = view.rows.flat_map(row => share_orders(row, cover.count_of(view.host, row)))
   in_shares = Set.of(orders.filter_map(order => order.source.serial()))
   for order in take rest {
@@ -93,6 +96,27 @@ fn Cover.room_for(self, part: Part) -> Int {
   if @reports[part.at].sent_at > cleared_by { part.row.seats.size } else { part.row.left }
 }
 
+// The seats beyond the row's are still to be taken on.
+fn Part.built(self, seat: Int) -> Duration { @row.seats.get(seat)?.built else 0s }
+
+// Returns how many seats the host would have ready by the lesson, after its students and its shares
+// of earlier lessons. That's not judged until the usual plan could take the others on.
+fn Cover.timely_for(self, part: Part, load: Load) -> Int {
+  share = part.row.share
+  lesson = @school.timetable[share.lesson]
+  if demand.top_needed(@school, lesson, @now) is none { return part.room }
+  report = @reports[part.at]
+  var after = copy load
+  for seat in 0..part.room {
+    after.add(share.course, part.built(seat))
+    is_ready =
+      part.row.seats.get(seat)?.source is some(:keep(serial)) and report.machine.is_ready(serial)
+    if report.sent_at + after.time > lesson.start and not is_ready { return seat }
+  }
+
+  part.room
+}
+
 // Covers up to `most` seats in all, of those that are missing.
 fn Part.cover(edit self, most: Int, edit missing: Int) {
   more = min(most - @count, missing)
@@ -104,17 +128,25 @@ fn Part.cover(edit self, most: Int, edit missing: Int) {
 // first, wherever it is, and the shares make up the rest.
 fn Cover.divide(edit self, lesson: Int, bulletin: Bulletin) {
   var missing = max(@still_expected(lesson, bulletin) - (@covered.get(lesson) else 0), 0)
-  for edit part in @parts[lesson] {
-    part.cover(part.row.seats.count(seat => seat.has_begun), edit missing)
+  var parts = @parts[lesson].take()
+  for edit part in parts {
+    if not @loads.has(part.at) { @loads[part.at] = @reports[part.at].machine.student_load() }
+    part.room = @room_for(part)
+    part.timely = @timely_for(part, @loads[part.at])
+    part.cover(min(part.row.seats.count(seat => seat.has_begun), part.timely), edit missing)
   }
 
-  elsewhere = min(@count_stand_ins(lesson), missing)
+  elsewhere = min(@count_stand_ins(lesson, parts), missing)
   missing -= elsewhere
 
   // If they needn't all be whole, it's the host that has come back that builds fewer.
-  @parts[lesson].sort_by(part => (part.lacks_sandboxes(@now), @reports[part.at].last_cut_off))
-  rooms = @parts[lesson].map(part => @room_for(part))
-  for at, edit part in @parts[lesson] { part.cover(rooms[at], edit missing) }
+  parts.sort_by(part => (part.lacks_sandboxes(@now), @reports[part.at].last_cut_off))
+  for edit part in parts {
+    part.cover(part.timely, edit missing)
+    for seat in 0..part.count { @loads[part.at].add(part.row.share.course, part.built(seat)) }
+  }
+
+  @parts[lesson] = parts
   @covered[lesson] = bulletin.attendance.empty_seats(@school, lesson) - elsewhere - missing
 }
 
@@ -123,14 +155,14 @@ fn Part.lacks_sandboxes(self, now: Duration) -> Bool {
 }
 
 // Returns how many stand-ins for a lesson have begun, apart from those that its shares take over.
-fn Cover.count_stand_ins(edit self, lesson: Int) -> Int {
+fn Cover.count_stand_ins(edit self, lesson: Int, parts: [Part]) -> Int {
   var count = 0
   for at, report in @reports {
     count += report.asks.count(ask => ask.stands_in == lesson)
     stand_ins = rows.stand_ins_for(report.value, lesson)
     if stand_ins.is_empty() { continue }
     var begun = report.machine.begun(@now - report.sent_at)
-    if @parts[lesson].first_where(part => part.at == at) is some(part) {
+    if parts.first_where(part => part.at == at) is some(part) {
       begun = begun.difference(
         Set.of(part.row.seats[..part.count].filter_map(seat => seat.source.serial()))
       )
@@ -147,19 +179,39 @@ fn Cover.count_stand_ins(edit self, lesson: Int) -> Int {
 
 // Says which lesson each of the usual plan's orders stands in for. It has the most built of each
 // kind first, and those go to the earliest lesson.
-fn Cover.assign(self, edit orders: List<Order>, bulletin: Bulletin) {
+fn Cover.assign(edit self, orders: [Order], bulletin: Bulletin) -> List<Order> {
   var by_top = Map<LayerId, Deque<Int>>()
   for at, order in orders {
     if order.source is not :give_up(_) { by_top.get_or_insert(order.top, Deque()).push_back(at) }
   }
 
+  var assigned: List<Order?> = orders.map(order => some(order))
   for position, lesson in @school.timetable {
-    edit own = by_top.get(demand.top_needed(@school, lesson, @now) else continue) else continue
-    for _ in 0
-        ..bulletin.attendance.empty_seats(@school, position) - (@covered.get(position) else 0) {
-      orders[own.pop_front() else break].purpose = :stand_in(position)
+    top = demand.top_needed(@school, lesson, @now) else continue
+    var unmet = bulletin.attendance.empty_seats(@school, position) - (@covered.get(position) else 0)
+    while unmet > 0 and edit by_top.get(top) is some(own) and own.pop_front() is some(at) {
+      order = Order { ..orders[at], purpose: :stand_in(position) }
+      stays = order.source is :scratch and @keep_late(position, order.host)
+      assigned[at] = if stays { none } else { order }
+      unmet -= 1
     }
+
+    while unmet > 0 and @keep_late(position, none) { unmet -= 1 }
   }
+
+  assigned.filter_map(order => order)
+}
+
+// A late seat stays in its share if no other host would finish it sooner. This keeps one on the
+// given host, or else on any, and says whether there was one.
+fn Cover.keep_late(edit self, lesson: Int, host: HostId?) -> Bool {
+  edit parts = @parts.get(lesson) else return false
+  edit part = parts.first_where(part => {
+    part.timely <= part.count < part.room and (host is none or host == part.row.share.host)
+  }) else return false
+
+  part.count += 1
+  true
 }
 
 fn Cover.count_of(self, host: HostId, row: Row) -> Int {
@@ -189,11 +241,13 @@ fn share_orders(row: Row, count: Int) -> List<Order> {
 fn Cover.pinned(self) -> Pinned {
   var pinned = Pinned { counted: @counted }
   for _, parts in @parts {
-    for Part { at, row, count, .. } in parts {
+    for Part { at, row, timely, count, .. } in parts {
       report = @reports[at]
       for position, seat in row.seats {
         is_built = is_kept(row, position, count)
-        if is_built {
+
+        // The usual plan is to weigh a late seat's own host against the others.
+        if is_built and position < timely {
           pinned.work.get_or_insert(at, []).push((row.share.course, seat.built))
         }
 

@@ -240,3 +240,44 @@ test "a share that's waiting for a student to leave doesn't make another seem sh
   day = scenario_of(school, [crowd_of(:base, 30s, 1, stay: 173.4s)])
   expect begun_on(day).map(((_, host, _)) => host) == [0, 0, 0]
 }
+
+// Twelve are booked on host 0, from 135 s. Host 1 has no room for rust, so walk-ins for that hold
+// up host 0's builder for 5 s, and then for 4 s each.
+fn class_behind(walk_ins: Int, second_host_mb: Megabytes) -> Scenario {
+  var school = sample_school([2500, second_host_mb], [lesson_of(:loops, 200s, 12)])
+  school.edit_value(value => value.timing.surge_s = 0s)
+  scenario_of(school, [crowd_of(:rust, 150s, walk_ins), crowd_of(:loops, 200s, 12, stay: 1m)])
+}
+
+test "the seats that a host is too far behind for are prepared elsewhere, and no others" {
+  (walk_ins, seats) = each((1, [13, 0]), (2, [13, 1]))
+  (outcome, counts) = starts_on(class_behind(walk_ins, 720))
+  expect outcome.visits.all((_, visit) => visit.arrived < 200s or visit.wait == 200ms)
+  expect counts == seats and outcome.total_waste() == 0s
+}
+
+test "a host that's behind keeps the late seats that another has no room for" {
+  (outcome, counts) = starts_on(class_behind(3, 720))
+  expect counts == [13, 2] and outcome.total_waste() == 0s
+  expect outcome.visits.count((_, visit) => visit.arrived == 200s and visit.wait != 200ms) == 1
+}
+
+test "a host that's behind keeps its whole share if no other can help" {
+  day = class_behind(5, 100)
+  expect begun_on(day) == List.filled(12, (135.5s, 0, :loops))
+  expect ledger.run(day, :seating, 1).total_waste() == 0s
+}
+
+test "a late seat stays where it is if another host would be later still" {
+  var day = class_behind(0, 720)
+  day.crowds[0] = crowd_of(:rust, 186s, 2)
+  expect ledger.run(day, :seating, 1).host_memory[1].peak_mb == 0
+}
+
+// It plans again at 162.5 s, and seven take it 37.5 s.
+test "a host that comes back too late for its share takes what it can finish" {
+  var day = class_with(Outage { host: 0, kind: :crash, from: 160s, until: 162s })
+  day.school.edit_value(school => school.hosts[1].mb = 1020)
+  (outcome, counts) = starts_on(day)
+  expect outcome.is_prompt() and counts == [7, 8, 5]
+}

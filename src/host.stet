@@ -26,8 +26,10 @@ pub type Host {
   reports: List<Frozen<Report>?>,  // The newest from each host, including this one.
   counted_on: List<Boot?>,  // By host, its boot at the last plan, unless it's been silent since.
   spare_since: Map<Serial, Duration> = Map(),
-  admitted: Map<Int, Int> = Map(),  // How many students it has had, by the lesson of each share.
-  // By the last plan that it made, the lesson that each is for.
+
+  // These are only for `seating`, and go into its reports.
+  admitted: Map<Int, Int> = Map(),
+  in_shares: Map<Int, Int> = Map(),
   stand_ins: Map<Serial, Int> = Map(),
   last_cut_off: Duration = 0s,
 }
@@ -124,6 +126,7 @@ fn Host.state(self, now: Duration) -> Report {
     machine: @machine,
     asks: @trader.open_asks,
     admitted: @admitted,
+    in_shares: @in_shares,
     stand_ins: @stand_ins,
     last_cut_off: @last_cut_off,
   }
@@ -213,11 +216,12 @@ fn Host.review_shares(edit self, now: Duration) -> List<Row> {
 fn Host.own_orders(edit self, now: Duration, shares: [Row]) -> List<Order> {
   bulletin = @bulletin else return []
   if not @is_recent(bulletin.sent_at, now) { return [] }
-  @stand_ins.clear()
   live = @reports.filter_map(report => report).filter(report => @is_recent(report.sent_at, now))
   is_anyone_back = live.any(report => @counted_on[report.host] != report.boot)
   for report in live { @counted_on[report.host] = report.boot }
   if @policy.seats {
+    @in_shares.clear()
+    @stand_ins.clear()
     view = View { host: @id, rows: shares, bulletin: bulletin.value, reports: live, is_anyone_back }
     return seated.own_orders(@school.value, @seating.value, view, now)
   }
@@ -257,7 +261,10 @@ fn Host.carry_out(edit self, now: Duration, orders: [Order], edit out: Outbox) {
     serial = @follow(now, order, edit out) else continue
     wanted.push(serial)
     match order.purpose {
-      :share => reserved.push(serial)
+      :share(lesson) => {
+        reserved.push(serial)
+        @in_shares.increment(lesson)
+      }
       :stand_in(lesson) => @stand_ins[serial] = lesson
       :other => {}
     }

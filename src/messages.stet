@@ -53,6 +53,7 @@ pub data Report {
 
   // The rest are only for `seating`.
   admitted: Map<Int, Int> = Map(),      // How many students it has had, by lesson.
+  in_shares: Map<Int, Int> = Map(),     // How many sandboxes its last plan reserved, by lesson.
   stand_ins: Map<Serial, Int> = Map(),  // The lesson of each sandbox that isn't part of a share.
   last_cut_off: Duration = 0s,          // When it last couldn't hear the desk.
 }

@@ -31,7 +31,7 @@ pub fn Source.serial(self) -> Serial? {
 
 // What a host has to remember about a sandbox, under `seating`.
 pub type Purpose =
-  | share                  // It's for one of the host's shares, and is to be reserved.
+  | share(lesson: Int)     // It's for one of the host's shares, and is to be reserved.
   | stand_in(lesson: Int)  // It's for a seat that no share covers.
   | other
 

@@ -1,11 +1,11 @@
 // What one host has toward its shares of the seating plan, and what it has room to add.
 //
 // A student takes any finished sandbox of their course, so a reserved one isn't tied to a lesson.
-// The most built ones count toward the earliest.
+// Each share has a number of them, and the most built ones count toward the earliest.
 import ./catalog { LayerId }
 import ./demand
 import ./diary { Share }
-import ./machine { Machine, kept_setup }
+import ./machine { kept_setup }
 import ./messages { Report }
 import ./plan { Source }
 import ./rack { Serial }
@@ -42,38 +42,26 @@ pub fn of(school: School, seating: Seating, report: Report, now: Duration) -> Li
     Row { share, left: max(share.seats - (report.admitted.get(share.lesson) else 0), 0) }
   })
 
-  // What a host has, and its room, go first to the share that began first. One that has only just
-  // begun may be waiting for an earlier class to leave, and mustn't make another seem short.
-  turns = List
-    .filled_by(rows.size, at => at)
-    .filter(at => rows[at].share.from <= now)
-    .sorted_by(at => rows[at].share.from)
+  if rows.any(row => row.share.from <= now) {
+    released = count_reserved(edit rows, report)
+    add_missing(edit rows, report, released + report.machine.spares(), now)
+    mark_begun(edit rows, report, now)
+  }
 
-  if turns.is_empty() { return rows }
-  released = count_reserved(edit rows, turns, report.machine)
-  add_missing(edit rows, turns, report, released + report.machine.spares())
-  mark_begun(edit rows, report, now)
   rows
 }
 
 // Returns the reserved sandboxes that no share needs any more.
-fn count_reserved(edit rows: List<Row>, turns: [Int], machine: Machine) -> List<Serial> {
-  sandboxes = machine.rack.sandboxes
-  var by_course = machine.reserved.keys()
+fn count_reserved(edit rows: List<Row>, report: Report) -> List<Serial> {
+  sandboxes = report.machine.rack.sandboxes
+  var by_course = report.machine.reserved.keys()
     .sorted_by(serial => (sandboxes[serial].built, -serial))
     .group_by(serial => sandboxes[serial].top)
 
-  var counts = List.filled(rows.size, 0), counted = Map<LayerId, Int>()
-  for at in turns {
-    course = rows[at].share.course
-    edit so_far = counted.get_or_insert(course, 0)
-    counts[at] = min(rows[at].left, (by_course.get(course)?.size else 0) - so_far)
-    so_far += counts[at]
-  }
-
-  for at, edit row in rows {
-    for _ in 0..counts[at] {
-      serial = by_course[row.share.course].pop() else panic("it was counted")
+  for edit row in rows {
+    edit serials = by_course.get(row.share.course) else continue
+    count = min(row.left, report.in_shares.get(row.share.lesson) else 0)
+    while row.seats.size < count and serials.pop() is some(serial) {
       row.seats.push(Seat {
         source: :keep(serial),
         built: sandboxes[serial].built,
@@ -87,15 +75,17 @@ fn count_reserved(edit rows: List<Row>, turns: [Int], machine: Machine) -> List<
 
 // Only students and other shares take room from a share. Whatever else is waiting gives way, but
 // it's built on only if it's spare, or stands in for the same lesson.
-fn add_missing(edit rows: List<Row>, turns: [Int], report: Report, spares: [Serial]) {
+fn add_missing(edit rows: List<Row>, report: Report, spares: [Serial], now: Duration) {
   var load = report.machine.student_load(), used = Set<Serial>()
   for row in rows {
     for seat in row.seats { load.add(row.share.course, seat.built) }
   }
 
-  for at in turns {
+  // Room goes first to the share that began first. One that has only just begun may be waiting for
+  // an earlier class to leave, and mustn't make another seem short.
+  for at in List.filled_by(rows.size, at => at).sorted_by(at => rows[at].share.from) {
     edit row = rows[at]
-    if row.seats.size == row.left { continue }
+    if now < row.share.from or row.seats.size == row.left { continue }
     course = row.share.course
     free = Set.of(spares + stand_ins_for(report, row.share.lesson))
     var bases = bases_for(report, course, free.difference(used).keys())

@@ -1,3 +1,4 @@
+import ./machine { Machine }
 import ./samples { Kind, lesson_of, machine_with, sample_school }
 import ./scenario { Lesson }
 
@@ -6,10 +7,19 @@ fn sources(
   timetable: [Lesson],
   machine: Machine,
   now: Duration,
+  in_shares: [(Int, Int)] = [],
   admitted: [(Int, Int)] = [],
 ) -> List<List<Source>> {
   school = sample_school([2000], timetable).into_owned()
-  report = Report { host: 0, boot: 0, sent_at: now, machine, admitted: Map.of_pairs(copy admitted) }
+  report = Report {
+    host: 0,
+    boot: 0,
+    sent_at: now,
+    machine,
+    in_shares: Map.of_pairs(copy in_shares),
+    admitted: Map.of_pairs(copy admitted),
+  }
+
   of(school, seating.make(school), report, now).map(row => row.seats.map(seat => seat.source))
 }
 
@@ -43,14 +53,17 @@ test "a share has no more seats than the host has room for" {
 test "reserved sandboxes count toward the earliest lesson that still has seats there" {
   timetable = [lesson_of(:loops, 1m, 2), lesson_of(:loops, 90s, 2)]
   machine = machine_with([:loops, :loops, :loops]).with_reserved([0, 1, 2])
-  expect sources(timetable, machine, 70s) == [[:keep(0), :keep(1)], [:keep(2), :scratch]]
-  expect sources(timetable, machine, 70s, [(0, 1)]) == [[:keep(0)], [:keep(1), :keep(2)]]
-  expect sources(timetable, machine, 2m) == [[:keep(0), :keep(1)]]
+  held = [(0, 2), (1, 2)]
+  expect sources(timetable, machine, 70s, held) == [[:keep(0), :keep(1)], [:keep(2), :scratch]]
+  expect sources(timetable, machine, 70s, held, [(0, 1)]) == [[:keep(0)], [:keep(1), :keep(2)]]
+  expect sources(timetable, machine, 2m, held) == [[:keep(0), :keep(1)]]
+  expect sources(timetable, machine, 70s, [(0, 1), (1, 2)])
+    == [[:keep(0), :scratch], [:keep(1), :keep(2)]]
 }
 
 test "a share takes another's sandboxes only once that one's lesson expects nobody" {
   timetable = [lesson_of(:loops, 1m, 1), lesson_of(:charts, 140s, 1)]
   machine = machine_with([:loops]).with_reserved([0])
-  expect sources(timetable, machine, 2m - 1us) == [[:keep(0)], [:scratch]]
-  expect sources(timetable, machine, 2m) == [[:specialize(0)]]
+  expect sources(timetable, machine, 2m - 1us, [(0, 1)]) == [[:keep(0)], [:scratch]]
+  expect sources(timetable, machine, 2m, [(0, 1)]) == [[:specialize(0)]]
 }

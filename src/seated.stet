@@ -178,40 +178,50 @@ fn Cover.count_stand_ins(edit self, lesson: Int, parts: [Part]) -> Int {
 }
 
 // Says which lesson each of the usual plan's orders stands in for. It has the most built of each
-// kind first, and those go to the earliest lesson.
-fn Cover.assign(edit self, orders: [Order], bulletin: Bulletin) -> List<Order> {
-  var by_top = Map<LayerId, Deque<Int>>()
-  for at, order in orders {
-    if order.source is not :give_up(_) { by_top.get_or_insert(order.top, Deque()).push_back(at) }
+// kind first, and those go to the earliest lesson. A late seat stays in its share if that plan
+// gives it to the same host, or to none.
+fn Cover.assign(edit self, take orders: List<Order>, bulletin: Bulletin) -> List<Order> {
+  var by_top = Map<LayerId, List<Int>>(), dropped = Set<Int>()
+  for at, order in reverse orders {
+    if order.source is not :give_up(_) { by_top.get_or_insert(order.top, []).push(at) }
   }
 
-  var assigned: List<Order?> = orders.map(order => some(order))
   for position, lesson in @school.timetable {
     top = demand.top_needed(@school, lesson, @now) else continue
+    edit unassigned = by_top.get_or_insert(top, [])
+    edit parts = @parts.get_or_insert(position, [])
     var unmet = bulletin.attendance.empty_seats(@school, position) - (@covered.get(position) else 0)
-    while unmet > 0 and edit by_top.get(top) is some(own) and own.pop_front() is some(at) {
-      order = Order { ..orders[at], purpose: :stand_in(position) }
-      stays = order.source is :scratch and @keep_late(position, order.host)
-      assigned[at] = if stays { none } else { order }
+    while unmet > 0 and unassigned.last() is some(at) {
+      host = orders[at].host
+
+      // It takes the place of a new sandbox there, so that the host doesn't drop one to begin
+      // another.
+      if edit parts.first_where(part => part.row.share.host == host and part.late() > 0)
+            is some(part)
+          and unassigned.find_where(
+            other => orders[other].host == host and orders[other].source is :scratch
+          ) is some(new) {
+        part.count += 1
+        dropped.add(replace(edit unassigned[new], at))
+      } else {
+        orders[at].purpose = :stand_in(position)
+      }
+
+      unassigned.pop()
       unmet -= 1
     }
 
-    while unmet > 0 and @keep_late(position, none) { unmet -= 1 }
+    for edit part in parts {
+      if unmet > 0 { part.cover(part.count + part.late(), edit unmet) }
+    }
   }
 
-  assigned.filter_map(order => order)
+  List.filled_by(orders.size, at => at).filter(at => not dropped.has(at)).map(at => orders[at])
 }
 
-// A late seat stays in its share if no other host would finish it sooner. This keeps one on the
-// given host, or else on any, and says whether there was one.
-fn Cover.keep_late(edit self, lesson: Int, host: HostId?) -> Bool {
-  edit parts = @parts.get(lesson) else return false
-  edit part = parts.first_where(part => {
-    part.timely <= part.count < part.room and (host is none or host == part.row.share.host)
-  }) else return false
-
-  part.count += 1
-  true
+// Returns how many more seats the host has room for, once those that it has time for are counted.
+fn Part.late(self) -> Int {
+  if @count < @timely { 0 } else { @room - @count }
 }
 
 fn Cover.count_of(self, host: HostId, row: Row) -> Int {
@@ -229,7 +239,7 @@ fn share_orders(row: Row, count: Int) -> List<Order> {
   for at, seat in row.seats {
     order = Order { host: row.share.host, top: row.share.course, source: seat.source }
     if is_kept(row, at, count) {
-      orders.push(Order { ..order, purpose: :share })
+      orders.push(Order { ..order, purpose: :share(row.share.lesson) })
     } else if seat.is_reserved and seat.source is :keep(serial) {
       orders.push(Order { ..order, source: :give_up(serial) })
     }

@@ -281,3 +281,24 @@ test "a host that comes back too late for its share takes what it can finish" {
   (outcome, counts) = starts_on(day)
   expect outcome.is_prompt() and counts == [7, 8, 5]
 }
+
+// Host 0 comes back when host 1 has built all of the first class. Its share of the second begins
+// while the first is still expected.
+test "a share whose seats went elsewhere doesn't take a later share's sandboxes" {
+  var school = sample_school([2000, 2000], [lesson_of(:loops, 200s, 4), lesson_of(:loops, 250s, 4)])
+  school.edit_value(value => value.timing = Timing { prepare_s: 100s, specialize_s: 20s })
+  crowds = [crowd_of(:loops, 200s, 4), crowd_of(:loops, 250s, 4)]
+  day = scenario_of(school, crowds, [Outage { host: 0, kind: :crash, from: 50s, until: 140s }])
+  (outcome, counts) = starts_on(day)
+  expect outcome.is_prompt() and outcome.total_waste() == 0s
+  expect counts == [4, 4] and begun_on(day).size == 8
+}
+
+// The host has room for 14, so it holds the first class and four of the second.
+test "a host that's behind doesn't drop its sandboxes only to begin others" {
+  var school = sample_school([1320], [lesson_of(:loops, 200s, 10), lesson_of(:loops, 230s, 30)])
+  school.edit_value(value => value.timing.specialize_s = 10s)
+  crash = Outage { host: 0, kind: :crash, from: 165s, until: 165s }
+  begun = begun_on(scenario_of(school, [], [crash]))
+  expect begun.count(((now, _, _)) => 165s < now < 190s) == 14
+}

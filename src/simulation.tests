@@ -210,6 +210,72 @@ test "once the faults are over and the students have left, nothing is left behin
   expect simulation.hosts.all(host => host.machine.rack.used_mb() == 0)
 }
 
+// A host lets go of a sandbox when it next plans after its lesson's grace, or after a student has
+// taken the seat in another sandbox.
+test "under seating, no work on a share is lost but to a student or a crash" (day: Day) {
+  set_time_limit(120s)
+  var scenario = day.scenario()
+  scenario.school.edit_value(school => {
+    for edit lesson in school.timetable { lesson.start += 25s }
+  })
+
+  var simulation = Simulation.new(scenario, :seating, day.seed), disturbed = List.filled(3, -1s)
+  while not simulation.is_over() {
+    now = simulation.now
+    before = simulation.hosts.map(host => copy host.machine)
+    for entry in simulation.step() {
+      if entry is :at_host(id, _, :claimed(_, _)) | :crashed(id) { disturbed[id] = now }
+    }
+
+    ended = scenario.school.timetable.filter(lesson => 0s <= now - lesson.start - 5s < 1s)
+    for id, host in simulation.hosts {
+      for serial in before[id].reserved {
+        was = before[id].rack.sandboxes[serial]
+        if was.built == 0s
+            or now - disturbed[id] < 1s
+            or ended.any(lesson => lesson.course == was.top) {
+          continue
+        }
+
+        expect host.machine.reserved.has(serial)
+        kept = host.machine.rack.sandboxes[serial]
+        expect kept.top == was.top and kept.built >= was.built
+      }
+    }
+  }
+}
+
+// The quickest share takes 9 s, so no lesson before 19 s has one.
+test "where no seat has a place, seating is the same as trade" (day: Day) {
+  set_time_limit(120s)
+  var scenario = day.scenario()
+  scenario.school.edit_value(school => {
+    for edit lesson in school.timetable { lesson.start = lesson.start / 3 }
+  })
+
+  expect ledger.run(scenario, :seating, day.seed) == ledger.run(scenario, :trade, day.seed)
+}
+
+test "under seating, a day of faults with time for shares leaves nobody out, and nothing behind" (
+  day: Day,
+) {
+  set_time_limit(120s)
+  var scenario = Day { ..day, hosts: [day.hosts[0], :large, day.hosts[2]] }.scenario()
+  scenario.school.edit_value(school => {
+    for edit lesson in school.timetable { lesson.start += 25s }
+  })
+
+  for edit crowd in scenario.crowds {
+    crowd.at += 25s
+    crowd.stay = 170s
+  }
+
+  expect ledger.run(scenario, :seating, day.seed).visits.all((_, visit) => visit.wait is not none)
+  var simulation = Simulation.new(scenario, :seating, day.seed)
+  while simulation.now < 250s { _ = simulation.step() }
+  expect simulation.hosts.all(host => host.machine.rack.used_mb() == 0)
+}
+
 type Load = Int where 1 <= it <= 20
 type Lead = Int where 0 <= it <= 20
 

@@ -257,6 +257,8 @@ fn Machine.is_unreserved(self, serial: Serial) -> Bool {
 
 // Returns the waiting sandboxes that aren't wanted or reserved, the least built first.
 pub fn Machine.spares(self) -> List<Serial> {
+  claim every serial in result { not @reserved.has(serial) }
+
   wanted = Set.of(@wanted)
   spares = @rack.sandboxes.keys().filter(each => @is_unreserved(each) and not wanted.has(each))
   spares.sorted_by(serial => @rack.sandboxes[serial].built)
@@ -402,6 +404,9 @@ fn Machine.place(
   edit journal: Journal,
 ) -> Serial? {
   proved require sandbox.setup_left(@rack.layers.value) >= 0
+  claim if every serial in old @reserved { base != serial and not evictable.has(serial) } {
+    keeps_reserved(old self, self)
+  }
 
   undone = if base is some(serial) { @rack.sandboxes[serial].built - sandbox.built } else { 0s }
   placed = try @rack.place(sandbox, base, evictable)

@@ -127,7 +127,12 @@ pub fn Rack.place(edit self, sandbox: Sandbox, base: Serial?, evictable: [Serial
   // No student's sandbox is taken to make room.
   claim every serial, was in old @sandboxes { was.owner is none or @sandboxes.get(serial) == was }
 
-  // So it never makes room for a student who didn't fit before.
+  // Nor is any other that wasn't offered.
+  claim every serial, was in old @sandboxes {
+    base == serial or evictable.has(serial) or @sandboxes.get(serial) == was
+  }
+
+  // It never makes room for a student who didn't fit before.
   claim every top: LayerId {
     if @fits_student(top) { (old self).fits_student(top) }
   }
@@ -148,6 +153,10 @@ pub fn Rack.place(edit self, sandbox: Sandbox, base: Serial?, evictable: [Serial
     invariant claimed_count(after) <= claimed_count(@sandboxes) + 1
     invariant claimed_count(after) >= claimed_count(@sandboxes)
     invariant every other, was in @sandboxes { was.owner is none or after.get(other) == was }
+    invariant every other, was in @sandboxes {
+      other == serial or evictable.has(other) or after.get(other) == was
+    }
+
     invariant after.get(serial) == sandbox
     invariant every other, kept in after { other == serial or @sandboxes.get(other) == kept }
     invariant every other in evictable[..at] {

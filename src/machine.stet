@@ -267,17 +267,21 @@ pub fn Machine.spares(self) -> List<Serial> {
 // Returns the waiting sandboxes that have had some work by the time the builder has run `ahead`
 // more. A download counts as work on the first one that needs it.
 pub fn Machine.begun(self, ahead: Duration) -> Set<Serial> {
-  var load = @student_load(), begun = Set<Serial>()
+  var load = @student_load(), begun = Set<Serial>(), seen = Set<LayerId>()
   wanted = Set.of(@wanted)
-  for serial in @wanted + @rack.sandboxes.keys().filter(serial => not wanted.has(serial)) {
+  for at, serial in @wanted + @rack.sandboxes.keys().filter(serial => not wanted.has(serial)) {
     Sandbox { top, built, owner, .. } = @rack.sandboxes[serial]
     if owner is not none { continue }
-    is_reached = wanted.has(serial) and load.time < ahead
-    if built > 0s or load.adds_begun_download(top) or is_reached or @is_ready(serial) {
+    is_reached = at < @wanted.size and load.time < ahead
+    is_first = seen.add(top)
+    if built > 0s
+        or is_reached
+        or (is_first and load.adds_begun_download(top))
+        or @is_complete(top, built) {
       begun.add(serial)
     }
 
-    load.add(top, built)
+    if is_reached or is_first { load.add(top, built) }
   }
 
   begun

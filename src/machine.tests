@@ -245,3 +245,14 @@ test "spares and other wanted sandboxes give way to a student before an idle res
   for _ in 0..2 { expect bench.admit(:rust) is not none }
   expect bench.machine.rack.is_waiting(0) and bench.machine.rack.sandboxes.size == 3
 }
+
+test "work has begun on a sandbox that holds a download, or that the builder is about to reach" {
+  var bench = bench_of(2000)
+  for kind in [Kind.python, :python, :python, :rust] { _ = bench.stock(kind) }
+  expect bench.machine.begun(0s).is_empty() and bench.machine.begun(1ms).keys() == [0]
+  bench.work(1s)
+  expect bench.machine.begun(14s).keys() == [0] and bench.machine.begun(14.1s).keys() == [0, 1]
+  bench.work(15s)
+  bench.machine.want([])
+  expect bench.machine.begun(1h).keys() == [0, 1]
+}

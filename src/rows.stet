@@ -55,22 +55,19 @@ pub fn of(school: School, seating: Seating, report: Report, now: Duration) -> Li
 fn count_reserved(edit rows: List<Row>, report: Report) -> List<Serial> {
   sandboxes = report.machine.rack.sandboxes
   var by_course = report.machine.reserved.keys()
-    .sorted_by(serial => (sandboxes[serial].built, -serial))
-    .group_by(serial => sandboxes[serial].top)
+    .map(serial => (serial, sandboxes[serial]))
+    .sorted_by(((serial, sandbox)) => (sandbox.built, -serial))
+    .group_by(((_, sandbox)) => sandbox.top)
 
   for edit row in rows {
-    edit serials = by_course.get(row.share.course) else continue
+    edit own = by_course.get(row.share.course) else continue
     count = min(row.left, report.in_shares.get(row.share.lesson) else 0)
-    while row.seats.size < count and serials.pop() is some(serial) {
-      row.seats.push(Seat {
-        source: :keep(serial),
-        built: sandboxes[serial].built,
-        is_reserved: true,
-      })
+    while row.seats.size < count and own.pop() is some((serial, sandbox)) {
+      row.seats.push(Seat { source: :keep(serial), built: sandbox.built, is_reserved: true })
     }
   }
 
-  by_course.values().flat_map(serials => serials)
+  by_course.values().flat_map(own => own.map(((serial, _)) => serial))
 }
 
 // Only students and other shares take room from a share. Whatever else is waiting gives way, but
@@ -110,9 +107,11 @@ fn mark_begun(edit rows: List<Row>, report: Report, now: Duration) {
   for edit row in rows {
     for edit seat in row.seats {
       serial = seat.source.serial() else continue
-      is_for_class = seat.is_reserved or report.stand_ins.get(serial) == row.share.lesson
-      is_ready = seat.source is :keep(_) and report.machine.is_ready(serial)
-      seat.has_begun = is_ready or (is_for_class and begun.has(serial))
+      seat.has_begun = if seat.is_reserved or report.stand_ins.get(serial) == row.share.lesson {
+        begun.has(serial)
+      } else {
+        seat.source is :keep(_) and report.machine.is_ready(serial)
+      }
     }
 
     row.seats.sort_by(seat => not seat.has_begun)

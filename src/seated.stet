@@ -7,7 +7,7 @@
 // What the usual plan prepares for a lesson is a stand-in. Only those count as work begun
 // elsewhere. Another lesson's leftovers would draw students to a host that holds no space for them.
 import ./catalog { LayerId }
-import ./demand
+import ./demand { Demand }
 import ./ids { SandboxId }
 import ./load { Load }
 import ./messages { Bulletin, Report }
@@ -50,14 +50,7 @@ pub fn own_orders(school: School, seating: Seating, view: View, now: Duration) -
   cover.await_first_reports(seating)
   for lesson in cover.parts.keys().sorted() { cover.divide(lesson, view.bulletin) }
 
-  needs = view.bulletin.attendance.demand(school, :seating, now, cover.covered)
-  usual = if view.is_anyone_back {
-    plan.make_afresh(school, :seating, needs, view.reports, now, cover.pinned())
-  } else {
-    plan.make(school, :seating, needs, view.reports, cover.pinned())
-  }
-
-  rest = cover.assign(usual, view.bulletin)
+  rest = cover.plan_the_rest(view)
   var orders = view.rows.flat_map(row => share_orders(row, cover.count_of(view.host, row)))
   in_shares = Set.of(orders.filter_map(order => order.source.serial()))
   for order in take rest {
@@ -109,9 +102,9 @@ fn Cover.timely_for(self, part: Part, load: Load) -> Int {
   var after = copy load
   for seat in 0..part.room {
     after.add(share.course, part.built(seat))
-    is_ready =
-      part.row.seats.get(seat)?.source is some(:keep(serial)) and report.machine.is_ready(serial)
-    if report.sent_at + after.time > lesson.start and not is_ready { return seat }
+    if report.sent_at + after.time <= lesson.start { continue }
+    source = part.row.seats.get(seat)?.source
+    if not (source is some(:keep(serial)) and report.machine.is_ready(serial)) { return seat }
   }
 
   part.room
@@ -175,6 +168,19 @@ fn Cover.count_stand_ins(edit self, lesson: Int, parts: [Part]) -> Int {
   }
 
   count
+}
+
+// Returns the usual plan's orders, for walk-ins and for the seats that no share covers.
+fn Cover.plan_the_rest(edit self, view: View) -> List<Order> {
+  needs = view.bulletin.attendance.demand(@school, :seating, @now, @covered)
+  if needs == Demand {} { return [] }  // That's all of a good day, so it's worth a shortcut.
+  orders = if view.is_anyone_back {
+    plan.make_afresh(@school, :seating, needs, @reports, @now, @pinned())
+  } else {
+    plan.make(@school, :seating, needs, @reports, @pinned())
+  }
+
+  @assign(orders, view.bulletin)
 }
 
 // Says which lesson each of the usual plan's orders stands in for. It has the most built of each

@@ -13,7 +13,14 @@ cat > crowd.json <<END
 }
 END
 
-"$PROGRAM" crowd.json --policy trade > report
-cat report
-grep -Eq '^  started +10$' report
-grep -Eq '^  gave up +999,990$' report
+for policy in trade seating; do
+  "$PROGRAM" crowd.json --policy $policy > report
+  cat report
+  grep -Eq '^  started +10$' report
+  grep -Eq '^  gave up +999,990$' report
+done
+
+code=0
+"$PROGRAM" crowd.json --seats > seats || code=$?
+[ "$code" = 1 ]
+printf 'linux at 60.0: 10 of 1000000 seated\n  ash 10, from 32.0\n' | diff - seats

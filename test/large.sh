@@ -25,7 +25,12 @@ cat > large.json <<END
 }
 END
 
-"$PROGRAM" large.json --policy trade > report
-cat report
-grep -Eq '^  started +5,000$' report
-grep -Eq '^  median +0\.[0-9]$' report
+for policy in trade seating; do
+  "$PROGRAM" large.json --policy $policy > report
+  cat report
+  grep -Eq '^  started +5,000$' report
+  grep -Eq '^  median +0\.[0-9]$' report
+done
+
+"$PROGRAM" large.json --seats > seats
+[ "$(grep -c ': 250 of 250 seated$' seats)" = 20 ]

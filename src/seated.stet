@@ -8,6 +8,7 @@
 // elsewhere. Another lesson's leftovers would draw students to a host that holds no space for them.
 import ./catalog { LayerId }
 import ./demand { Demand }
+import ./diary { Share }
 import ./ids { SandboxId }
 import ./load { Load }
 import ./messages { Bulletin, Report }
@@ -51,7 +52,7 @@ pub fn own_orders(school: School, seating: Seating, view: View, now: Duration) -
   for lesson in cover.parts.keys().sorted() { cover.divide(lesson, view.bulletin) }
 
   rest = cover.plan_the_rest(view)
-  var orders = view.rows.flat_map(row => share_orders(row, cover.count_of(view.host, row)))
+  var orders = view.rows.flat_map(row => cover.share_orders(row))
   in_shares = Set.of(orders.filter_map(order => order.source.serial()))
   for order in take rest {
     if order.source.serial() is some(serial) and in_shares.has(serial) { continue }
@@ -230,24 +231,26 @@ fn Part.late(self) -> Int {
   if @count < @timely { 0 } else { @room - @count }
 }
 
-fn Cover.count_of(self, host: HostId, row: Row) -> Int {
-  parts = @parts.get(row.share.lesson) else return 0
-  parts.first_where(part => part.row.share.host == host)?.count else 0
-}
-
 // A share keeps what it has begun, even if the class no longer needs it.
 fn is_kept(row: Row, seat: Int, count: Int) -> Bool {
   seat < count or (row.seats[seat].is_reserved and row.seats[seat].has_begun)
 }
 
-fn share_orders(row: Row, count: Int) -> List<Order> {
+// Returns the orders for one of the host's own shares, from its row as it stands now.
+fn Cover.share_orders(self, row: Row) -> List<Order> {
+  Share { host, lesson, course, .. } = row.share
+  parts: [Part] = @parts.get(lesson) else []
+  reported: read Part? = parts.first_where(part => part.row.share.host == host)
+  count = reported?.count else 0
+
+  // The count may be from before these students took their sandboxes, which aren't to be replaced.
+  newcomers = (reported?.row.left else row.left) - row.left
   var orders = List<Order>()
   for at, seat in row.seats {
-    order = Order { host: row.share.host, top: row.share.course, source: seat.source }
-    if is_kept(row, at, count) {
-      orders.push(Order { ..order, purpose: :share(row.share.lesson) })
+    if is_kept(row, at, if seat.is_reserved { count } else { count - newcomers }) {
+      orders.push(Order { host, top: course, source: seat.source, purpose: :share(lesson) })
     } else if seat.is_reserved and seat.source is :keep(serial) {
-      orders.push(Order { ..order, source: :give_up(serial) })
+      orders.push(Order { host, top: course, source: :give_up(serial) })
     }
   }
 

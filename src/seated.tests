@@ -302,3 +302,12 @@ test "a host that's behind doesn't drop its sandboxes only to begin others" {
   begun = begun_on(scenario_of(school, [], [crash]))
   expect begun.count(((now, _, _)) => 165s < now < 190s) == 14
 }
+
+test "a share that isn't whole doesn't replace the sandboxes that its students have just taken" {
+  var day = class_with(Outage { host: 0, kind: :crash, from: 50s, until: 119s })
+  day.crowds = [crowd_of(:loops, 200.2s, 20, stay: 1m)]
+  outcome = ledger.run(day, :seating, 1)
+  expect outcome.is_prompt()
+    and outcome.total_waste() == 0s
+    and begun_on(day).all(((now, _, _)) => now < 200s)
+}

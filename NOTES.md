@@ -1,7 +1,10 @@
 # Notes
 
 ## Open questions about the spec
-None.
+- **Should a share wait for what's being prepared for an earlier lesson?** Here a host takes on each
+  share whole and on time, as the ticket says. So it goes ahead of the seats that the host is preparing as
+  under `trade`, and may evict them, even if their lesson is sooner. With a host down or seats that have
+  no place, `seating` can then waste more than `trade`, and keep that class waiting longer.
 
 ## Rules that must always hold
 1. My sandbox is mine alone. Nobody had it before me, and nobody gets it after me.
@@ -91,3 +94,19 @@ Everything is as under `trade`, except for the desk's ties and these:
 - Only seats that have no place, or that their host won't have ready by the lesson because it's silent,
   full or behind, are prepared as under `trade`. Work begun elsewhere counts toward the class, so a host
   that comes back builds only what's missing.
+
+In detail:
+- A lesson stops expecting students when its grace ends, even if they've all come. A host that can't
+  hear the desk keeps its shares' sandboxes until then too.
+- A host builds its shares earliest lesson first, and before any other preparation. A share builds on
+  spares, and on what the host has prepared for the same lesson, and evicts the rest if it needs the
+  room.
+- Only students and other shares make a host full. That's judged from 1 s plus `max_delay_s` after the
+  stretch begins, since an earlier class may stay until it does.
+- A host is behind for the seats that it wouldn't finish by the lesson, after its students and its
+  earlier lessons. It keeps those that no other host would finish sooner, and drops the rest unless it
+  has begun them.
+- Work begun elsewhere is a download or setup that was done for that lesson. What's left from another
+  lesson or from walk-ins doesn't count, and seats on which no work has begun go back to their own host.
+- A host has a seat left until as many of the lesson's students as its share have been sent there. One
+  who's refused or sent on gives their seat back, and one who leaves doesn't.

@@ -258,10 +258,20 @@ fn Machine.is_unreserved(self, serial: Serial) -> Bool {
 // Returns the waiting sandboxes that aren't wanted or reserved, the least built first.
 pub fn Machine.spares(self) -> List<Serial> {
   claim every serial in result { not @reserved.has(serial) }
+  claim every serial, sandbox in @rack.sandboxes {
+    sandbox.owner is not none or @wanted.has(serial) or @reserved.has(serial) or result.has(serial)
+  }
 
   wanted = Set.of(@wanted)
   spares = @rack.sandboxes.keys().filter(each => @is_unreserved(each) and not wanted.has(each))
   spares.sorted_by(serial => @rack.sandboxes[serial].built)
+}
+
+// Returns all the waiting sandboxes, in the order that they give way to a student.
+fn Machine.giving_way(self) -> List<Serial> {
+  claim every serial, sandbox in @rack.sandboxes { sandbox.owner is not none or result.has(serial) }
+
+  @spares() + @wanted.reversed() + @reserved.keys()
 }
 
 // Returns the waiting sandboxes that have had some work by the time the builder has run `ahead`
@@ -312,7 +322,7 @@ pub fn Machine.admit(edit self, ticket: Ticket, course: LayerId, edit journal: J
     if @rack.fits_student(top) { (old @rack).fits_student(top) }
   }
 
-  evictable = @spares() + @wanted.reversed() + @reserved.keys()
+  evictable = @giving_way()
   base = @best_base(course)
   sandbox = Sandbox { top: course, built: @head_start(base, course), owner: ticket }
   serial = @place(sandbox, base, evictable, edit journal) else return false

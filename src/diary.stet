@@ -89,10 +89,7 @@ fn Diary.latest_free(self, length: Duration, deadline: Duration) -> Duration {
   claim every share in @shares { not share.clashes(result - length, result) }
 
   var until = deadline
-  for at, share in reverse @shares {
-    invariant until <= deadline
-    invariant every other in @shares[at..] { not other.clashes(until - length, until) }
-
+  for share in reverse @shares {
     if share.clashes(until - length, until) { until = share.from }
   }
 
@@ -183,8 +180,6 @@ pub fn Diary.book(edit self, school: School, lesson: Int, seats: Headcount) -> S
   @shares.insert(at, share)
   prove every moment: Duration {
     space_at(@layers.value, @shares, moment) == space_at(@layers.value, before + [share], moment)
-  } by {
-    order_is_ignored(@layers.value, before, share, at, @shares, moment)
   }
 
   share

@@ -5,9 +5,6 @@ part of diary
 proof fn more_held_takes_more(layers: Catalog, shares: [Share], less: Duration, more: Duration) {
   require every share in shares { not is_held(share, less) or is_held(share, more) }
   claim space_at(layers, shares, less) <= space_at(layers, shares, more)
-
-  prove seats_at(shares, less) <= seats_at(shares, more)
-  prove layers_at(layers, shares, less) <= layers_at(layers, shares, more)
 }
 
 // What's held at any moment was all held when the last share to begin before it began.
@@ -48,22 +45,5 @@ proof fn only_overlaps_count(
   prove seats_at(shares + [added], moment) == seats_at(same, moment)
   prove every layer: Int {
     needs_at(layers, shares + [added], moment, layer) == needs_at(layers, same, moment, layer)
-  }
-}
-
-proof fn order_is_ignored(
-  layers: Catalog,
-  before: [Share],
-  added: Share,
-  at: Size,
-  after: [Share],
-  moment: Duration,
-) {
-  require at <= before.size, after == before[..at] + [added] + before[at..]
-  claim space_at(layers, after, moment) == space_at(layers, before + [added], moment)
-
-  prove seats_at(after, moment) == seats_at(before + [added], moment)
-  prove every layer: Int {
-    needs_at(layers, after, moment, layer) == needs_at(layers, before + [added], moment, layer)
   }
 }

@@ -1,14 +1,16 @@
 # Notes
 
 ## Open questions about the spec
-- **Should a share wait for what's being prepared for an earlier lesson?** Here a host takes on each
-  share whole and on time, as the ticket says. So it goes ahead of the seats that the host is preparing as
-  under `trade`, and may evict them, even if their lesson is sooner. With a host down or seats that have
-  no place, `seating` can then waste more than `trade`, and keep that class waiting longer.
+- **What should give way when kept layers and sandboxes don't all fit?** The ticket for `keep_s` doesn't
+  say, and rule 2 rules out holding both. Here a kept layer gives way to any sandbox, even a spare that took
+  less work than its download. That includes a class that's divided afresh: a layer that no sandbox needs
+  isn't taken to be "work that has begun" in rule 8. So keeping never costs anyone room, but a full host may
+  download again what it had a moment ago.
 
 ## Rules that must always hold
 1. My sandbox is mine alone. Nobody had it before me, and nobody gets it after me.
-2. A host never holds more than fits, and a layer that its sandboxes share counts once.
+2. A host never holds more than fits, kept layers included, and a layer that its sandboxes share counts
+   once.
 3. I'm sent to the host with room that has the shortest estimated preparation left for me.
 4. I start in a finished sandbox for my own course, and it's never taken away to make room.
 5. A crash or a lost claim may delay me, but once the trouble is over I start, if a host has room.
@@ -20,6 +22,9 @@
 10. Under `seating`, every student finds a finished sandbox, on any day when every seat has a place,
     there's no outage, the network is the default, and each student is counted toward a lesson, comes no
     earlier than its start and leaves while its space is still held.
+11. A host never downloads a layer that it's keeping.
+12. No layer outlasts its last sandbox by more than `keep_s`, rounded up to 0.1 s.
+13. With `keep_s` at 0, no layer is kept, and no figure or trace depends on the rules for keeping them.
 
 ## Other rules
 - One front desk sends students to hosts, going by what those last reported. It never fails.
@@ -57,7 +62,7 @@
 - An unclaimed sandbox can change course. It keeps the layers that both share, and the rest is undone
   and wasted. A student never undoes one that's still expected to be needed, but may evict it for room.
 - To make room for a student, spares go first, the least built first, and then the least urgent.
-- A layer takes its space from when a sandbox first needs it, and goes with the last one that does.
+- A layer takes its space from when a sandbox first needs it, until it's neither needed nor kept.
 - A host that can't hear the desk stops preparing, and keeps its students' sandboxes.
 - All nodes share one clock, which starts at 0 with every host empty. Arrivals, departures, outages
   and messages round up to 0.1 s, but the time that a layer takes doesn't.
@@ -73,8 +78,26 @@
 - A run ends 5 s plus `max_delay_s` after the last student leaves or the last lesson stops expecting
   any, whichever is later. Mean memory is over the whole run.
 
+### Kept layers
+- Under every policy, a host keeps a layer when the last sandbox that needs it goes or changes course. It's
+  gone once `keep_s`, rounded up to 0.1 s, has passed, even for a claim that arrives just then. One that's
+  only partly downloaded, or takes no time to download, goes at once.
+- A sandbox that needs a kept layer skips its download, but none of its setup. The time starts afresh when
+  the last such sandbox goes.
+- Kept layers have only the room that the sandboxes leave. A host keeps each that still fits, taking first
+  those that were needed last, and of those the first listed. It chooses once it has carried out all of a
+  plan's orders, so one order doesn't cost the next its layers.
+- The desk's estimates and the hosts' plans count a kept layer as downloaded if the host's latest report has
+  it, though it may have gone since. A sandbox that takes one up holds that download like any other, so work
+  on it has begun.
+- A crash loses the kept layers, and being cut off doesn't.
+- The report's memory includes kept layers, and a run doesn't wait for them to go.
+- A download counts once, however often it's kept. If nobody ran on it, it's wasted under the heading of the
+  last sandbox that needed it, even if a crash ends it. That's "never claimed" for a sandbox that changed
+  course or moved.
+
 ### The seating plan
-- It ignores arrivals and outages, and nothing else uses a lesson's `length_s`.
+- It ignores arrivals, outages and kept layers, and nothing else uses a lesson's `length_s`.
 - Lessons are placed earliest first, in file order on a tie, and nothing placed is moved.
 - A share is some of one lesson's seats on one host. It takes the builder for all the course's downloads,
   even those that the host may have, plus each sandbox's setup. It gets the latest unbroken stretch of
@@ -88,7 +111,8 @@
 ### Under `seating`
 Everything is as under `trade`, except for the desk's ties and these:
 - A host takes on each share whole, course files and all, when it first plans at or after the stretch's
-  beginning, whatever `prepare_s` and `specialize_s` say.
+  beginning, whatever `prepare_s` and `specialize_s` say. That's so even if it holds up or evicts other
+  preparation for an earlier lesson.
 - Until their lesson stops expecting students, a share's sandboxes are never moved, undone or evicted for
   other preparation. They still give way to a student.
 - Only seats that have no place, or that their host won't have ready by the lesson because it's silent,

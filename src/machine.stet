@@ -8,6 +8,10 @@ import ./journal { Journal, Waste }
 import ./load { Load }
 import ./rack { Rack, Sandbox, Serial, Ticket, is_same_rack, keeps_students }
 
+// A download that no sandbox needs. It goes once `left` has passed, and `cause` is what to blame if
+// nobody has run on it.
+data KeptLayer { left: Duration, cause: Waste }
+
 pub type Machine {
   pub readonly rack: Rack,
   downloaded: List<WorkTime>,  // By layer, the time spent on it so far.
@@ -16,6 +20,9 @@ pub type Machine {
 
   // Waiting sandboxes that give way only to a student. Those in neither of these two are spare.
   pub readonly reserved: Set<Serial> = Set(),
+
+  keep_time: WorkTime,  // How long a layer is kept after its last sandbox.
+  kept_layers: Map<LayerId, KeptLayer> = Map(),
 }
   claim @downloaded.size == @rack.layers.layers.size
   claim every layer, time in @downloaded { time <= @rack.layers.layers[layer].download_time }
@@ -24,11 +31,13 @@ pub type Machine {
   }
   claim every method { is_same_rack(old @rack, @rack) }
 
-// A layer that no sandbox needs would take space that the rack doesn't count.
+spec fn Machine.needs(self, layer: Int) -> Bool {
+  any _, sandbox in @rack.sandboxes { @rack.layers.is_built_on(sandbox.top, layer) }
+}
+
+// A download that's neither needed nor kept would take space that isn't counted, and never go.
 spec fn Machine.has_no_stray_layer(self) -> Bool {
-  every layer, time in @downloaded {
-    time == 0s or any _, sandbox in @rack.sandboxes { @rack.layers.is_built_on(sandbox.top, layer) }
-  }
+  every layer, time in @downloaded { @kept_layers.has(layer) == (time > 0s and not @needs(layer)) }
 }
 
 // Says whether every reserved sandbox is still there, just as it was.
@@ -40,11 +49,15 @@ pub spec fn keeps_reserved(before: Machine, after: Machine) -> Bool {
   }
 }
 
-pub fn Machine.new(layers: Frozen<Catalog>, capacity_mb: Megabytes) -> Machine {
+pub fn Machine.new(
+  layers: Frozen<Catalog>,
+  capacity_mb: Megabytes,
+  keep_time: WorkTime = 0s,
+) -> Machine {
   claim result.has_no_stray_layer()
 
   downloaded = List.filled<WorkTime>(layers.layers.size, 0s)
-  Machine { rack: Rack.new(layers, capacity_mb), downloaded }
+  Machine { rack: Rack.new(layers, capacity_mb), downloaded, keep_time }
 }
 
 fn Machine.download_left(self, layer: LayerId) -> Duration {
@@ -393,7 +406,7 @@ pub fn Machine.give_up(edit self, serial: Serial, edit journal: Journal) {
   var rest = copy @rack
   rest.destroy(serial)
   for layer, is_needed in @rack.layers.needed_layers(rest.tops()) {
-    if not is_needed and @downloaded[layer] > 0s { return }
+    if not is_needed and @downloaded[layer] > 0s and not @kept_layers.has(layer) { return }
   }
 
   @rack = rest
@@ -430,7 +443,7 @@ fn Machine.place(
   placed.serial
 }
 
-// Runs the builder for this long.
+// Runs the builder for this long, and drops the kept layers whose time is then up.
 pub fn Machine.work(edit self, time: Duration, edit journal: Journal) {
   claim keeps_students(old @rack, @rack)
 
@@ -442,6 +455,17 @@ pub fn Machine.work(edit self, time: Duration, edit journal: Journal) {
 
   if left < time { journal.push(:worked(time - left)) }
   @hand_over_ready(edit journal)
+  @age_kept_layers(time, edit journal)
+}
+
+fn Machine.age_kept_layers(edit self, time: Duration, edit journal: Journal) {
+  for layer, kept in replace(edit @kept_layers, Map()) {
+    if kept.left > time {
+      @kept_layers[layer] = KeptLayer { ..kept, left: kept.left - time }
+    } else {
+      @drop_layer(layer, kept.cause, edit journal)
+    }
+  }
 }
 
 fn Machine.work_on(edit self, serial: Serial, edit left: Duration) {
@@ -472,7 +496,8 @@ pub fn Machine.destroy(edit self, serial: Serial, cause: Waste, edit journal: Jo
   @tidy(cause, edit journal)
 }
 
-// Forgets the sandboxes that have left the rack, and drops the layers that only they needed.
+// Forgets the sandboxes that have left the rack, and keeps or drops the layers that only they
+// needed.
 fn Machine.tidy(edit self, cause: Waste, edit journal: Journal) {
   claim @has_no_stray_layer()
 
@@ -480,7 +505,22 @@ fn Machine.tidy(edit self, cause: Waste, edit journal: Journal) {
   @wanted.retain(serial => @rack.is_waiting(serial))
   @reserved.retain(serial => @rack.is_waiting(serial))
   for layer, is_needed in @rack.layers.needed_layers(@rack.tops()) {
-    if is_needed or @downloaded[layer] == 0s { continue }
-    journal.push(:dropped_layer(layer, replace(edit @downloaded[layer], 0s), cause))
+    if @downloaded[layer] == 0s { continue }
+    if is_needed {
+      @kept_layers.swap_remove(layer)
+    } else if @keep_time == 0s or @download_left(layer) > 0s {
+      @drop_layer(layer, cause, edit journal)
+    } else if not @kept_layers.has(layer) {
+      @kept_layers[layer] = KeptLayer { left: @keep_time, cause }
+    }
   }
+}
+
+fn Machine.drop_layer(edit self, layer: LayerId, cause: Waste, edit journal: Journal) {
+  journal.push(:dropped_layer(layer, replace(edit @downloaded[layer], 0s), cause))
+}
+
+// Drops all the kept layers, as when the host ends.
+pub fn Machine.drop_kept_layers(edit self, edit journal: Journal) {
+  @age_kept_layers(@keep_time, edit journal)
 }

@@ -5,8 +5,8 @@ import ./samples { Kind, sample_catalog }
 // A machine with its journal, and a count of the tickets so far.
 data Bench { machine: Machine, journal: Journal = [], tickets: Size = 0 }
 
-fn bench_of(capacity_mb: Megabytes) -> Bench {
-  Bench { machine: Machine.new(sample_catalog(), capacity_mb) }
+fn bench_of(capacity_mb: Megabytes, keep_time: WorkTime = 0s) -> Bench {
+  Bench { machine: Machine.new(sample_catalog(), capacity_mb, keep_time) }
 }
 
 fn Bench.admit(edit self, kind: Kind) -> Serial? {
@@ -92,6 +92,85 @@ test "the builder leaves spares alone, and finishes one that's specialized" {
   expect bench.estimate(:loops) == 0s
 }
 
+fn Bench.destroy(edit self, serial: Serial, cause: Waste = :abandoned) {
+  @machine.destroy(serial, cause, edit @journal)
+}
+
+// A student's sandbox is finished at once, as far as kept layers can tell, and is then destroyed.
+fn Bench.visit(edit self, kind: Kind) {
+  serial = @admit(kind) else panic("the student fits")
+  var time = 1h
+  @machine.work_on(serial, edit time)
+  @destroy(serial)
+}
+
+fn Bench.kept(self) -> List<Kind> {
+  @machine.kept_layers.keys().sorted().map(layer => Kind.all[layer])
+}
+
+test "a kept layer saves its download but not its setup, until its time is up" {
+  var bench = bench_of(2000, 1m)
+  bench.visit(:loops)
+  bench.work(59.9s)
+  expect bench.estimate(:loops) == 3.5s and bench.estimate(:charts) == 6s + 3.5s
+  bench.work(100ms)
+  expect bench.kept().is_empty() and bench.estimate(:loops) == 13s + 3.5s
+}
+
+test "the time starts afresh for the layers that a sandbox needed, and for no others" {
+  var bench = bench_of(2000, 1m)
+  bench.visit(:loops)
+  bench.work(50s)
+  bench.visit(:rust)
+  bench.work(10s)
+  expect bench.kept() == [:base, :rust]
+}
+
+test "a layer that's needed again stays for as long as it's needed" {
+  var bench = bench_of(2000, 1m)
+  bench.visit(:loops)
+  expect bench.stock(:python) == 1
+  bench.work(1h)
+  expect bench.kept().is_empty() and bench.estimate(:loops) == 1.5s
+}
+
+test "a layer that's only partly downloaded goes at once" {
+  var bench = bench_of(2000, 1m)
+  expect bench.admit(:loops) == 0
+  bench.work(11.9s)
+  bench.destroy(0)
+  expect bench.kept() == [:base] and bench.estimate(:loops) == 5s + 3.5s
+}
+
+test "a layer is kept when its last sandbox changes course or moves" {
+  var bench = bench_of(2000, 1m)
+  expect bench.stock(:loops) == 0
+  bench.work(1m)
+  expect bench.machine.specialize(0, Kind.rust.id(), edit bench.journal)
+  expect bench.kept() == [:python, :loops]
+  expect bench.machine.ship(0, edit bench.journal) is not none
+  expect bench.kept() == [:base, :python, :loops]
+}
+
+test "a kept layer is dropped once, and blamed on the last sandbox that needed it" {
+  var bench = bench_of(2000, 1m)
+  bench.visit(:python)
+  expect bench.stock(:base) == 1
+  bench.destroy(1, :unclaimed)
+  bench.machine.drop_kept_layers(edit bench.journal)
+  drops = bench.journal.filter(event => event is :dropped_layer(_, _, _))
+  expect drops.size == 2 and drops.has(:dropped_layer(Kind.base.id(), 8s, :unclaimed))
+  expect drops.has(:dropped_layer(Kind.python.id(), 4s, :abandoned))
+}
+
+test "a kept layer doesn't stop a sandbox from being given up, unless that one holds it" {
+  var bench = bench_of(2000, 1m)
+  bench.visit(:rust)
+  expect bench.stock(:python) == 1 and bench.stock(:python) == 2
+  for serial in [2, 1] { bench.machine.give_up(serial, edit bench.journal) }
+  expect bench.machine.rack.sandboxes.keys() == [1] and bench.kept() == [:rust]
+}
+
 type Step =
   | admit(Kind)
   | stock(Kind)
@@ -121,7 +200,7 @@ fn Bench.take_step(edit self, step: Step) {
 }
 
 test "a student waits exactly as long as the estimate says" (steps: List<Step>, kind: Kind) {
-  var bench = bench_of(1300)
+  var bench = bench_of(1300, each(0s, 20s))
   for step in steps { bench.take_step(step) }
   estimate = bench.estimate(kind)
   admitted = bench.admit(kind)
@@ -164,7 +243,7 @@ test "with any layers, a student waits exactly as long as their estimate, whoeve
   kind: Kind,
   later: [Kind?; 2],
 ) {
-  var bench = Bench { machine: Machine.new(odd_catalog(plans), 1300) }
+  var bench = Bench { machine: Machine.new(odd_catalog(plans), 1300, each(0s, 20s)) }
   for step in steps { bench.take_step(step) }
   wait = bench.estimate(kind) else return
   serial = bench.admit(kind) else panic("a student who has an estimate fits")
@@ -179,12 +258,13 @@ test "with any layers, a student waits exactly as long as their estimate, whoeve
 }
 
 test "all of the builder's time is accounted for" (steps: List<Step>) {
-  var bench = bench_of(1300)
+  var bench = bench_of(1300, each(0s, 20s))
   for step in steps { bench.take_step(step) }
   while bench.pick(0) is some(serial) {
     bench.machine.destroy(serial, :crashed, edit bench.journal)
   }
 
+  bench.machine.drop_kept_layers(edit bench.journal)
   var unexplained = 0s
   for event in bench.journal {
     if event is :worked(time) { unexplained += time }

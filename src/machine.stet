@@ -60,6 +60,11 @@ pub fn Machine.new(
   Machine { rack: Rack.new(layers, capacity_mb), downloaded, keep_time }
 }
 
+// Returns the space that the sandboxes and the kept layers take.
+pub fn Machine.used_mb(self) -> Int {
+  @rack.used_mb() + @kept_layers.keys().sum(layer => Int(@rack.layers.layers[layer].size_mb))
+}
+
 fn Machine.download_left(self, layer: LayerId) -> Duration {
   @rack.layers.layers[layer].download_time - @downloaded[layer]
 }
@@ -339,6 +344,7 @@ pub fn Machine.admit(edit self, ticket: Ticket, course: LayerId, edit journal: J
   base = @best_base(course)
   sandbox = Sandbox { top: course, built: @head_start(base, course), owner: ticket }
   serial = @place(sandbox, base, evictable, edit journal) else return false
+  @fit_kept_layers(edit journal)
   journal.push(:claimed(serial, ticket))
   @queue.push(serial)
   @hand_over_ready(edit journal)
@@ -518,6 +524,23 @@ fn Machine.tidy(edit self, cause: Waste, edit journal: Journal) {
 
 fn Machine.drop_layer(edit self, layer: LayerId, cause: Waste, edit journal: Journal) {
   journal.push(:dropped_layer(layer, replace(edit @downloaded[layer], 0s), cause))
+}
+
+// Drops the kept layers that the sandboxes leave no room for. Those that were needed last get the
+// room first. Preparing a sandbox doesn't call this, since the next one may need what would go.
+pub fn Machine.fit_kept_layers(edit self, edit journal: Journal) {
+  if @kept_layers.is_empty() { return }
+  var room_mb = @rack.capacity_mb - @rack.used_mb()
+  all_kept = replace(edit @kept_layers, Map())
+  for layer in all_kept.keys().sorted_by(layer => (-all_kept[layer].left, layer)) {
+    size_mb = @rack.layers.layers[layer].size_mb
+    if size_mb <= room_mb {
+      @kept_layers[layer] = all_kept[layer]
+      room_mb -= size_mb
+    } else {
+      @drop_layer(layer, all_kept[layer].cause, edit journal)
+    }
+  }
 }
 
 // Drops all the kept layers, as when the host ends.

@@ -171,6 +171,30 @@ test "a kept layer doesn't stop a sandbox from being given up, unless that one h
   expect bench.machine.rack.sandboxes.keys() == [1] and bench.kept() == [:rust]
 }
 
+test "kept layers give way to a student, to the megabyte, and the latest keep their room" {
+  (capacity_mb, kept) = each(
+    (1070, [Kind.loops, :charts][..]),
+    (1069, [Kind.charts][..]),
+    (1049, [Kind.loops][..]),
+    (969, [Kind.loops][..0]),
+  )
+
+  var bench = bench_of(capacity_mb, 1m)
+  bench.visit(:loops)
+  bench.work(1s)
+  bench.visit(:charts)
+  expect bench.estimate(:rust) == 5s + 4s and bench.admit(:rust) is not none
+  expect bench.kept() == [Kind.python] + kept and bench.machine.used_mb() <= capacity_mb
+}
+
+test "a kept layer gives way before a spare does" {
+  var bench = bench_of(800, 1m)
+  bench.visit(:loops)
+  expect bench.stock(:base) == 1
+  bench.machine.want([])
+  expect bench.admit(:rust) == 2 and bench.machine.rack.is_waiting(1) and bench.kept().is_empty()
+}
+
 type Step =
   | admit(Kind)
   | stock(Kind)
@@ -197,6 +221,8 @@ fn Bench.take_step(edit self, step: Step) {
     :work(tenths) => @work(100ms * Int(tenths))
     :destroy(pick) => @machine.destroy(@pick(pick) else return, :abandoned, edit @journal)
   }
+
+  @machine.fit_kept_layers(edit @journal)
 }
 
 test "a student waits exactly as long as the estimate says" (steps: List<Step>, kind: Kind) {
@@ -255,6 +281,45 @@ test "with any layers, a student waits exactly as long as their estimate, whoeve
   }
 
   expect bench.journal.has(:readied(serial, kind.id()))
+}
+
+fn Machine.stack_set(self) -> Set<LayerId> {
+  Set.of(@rack.tops().flat_map(top => copy @rack.layers.stack(top)))
+}
+
+// This keeps its own note of when each layer lost its last sandbox.
+test "with any layers, a download stays just while it's needed, or has time left and room" (
+  plans: [LayerPlan; 5],
+  steps: List<Step>,
+) {
+  layers = odd_catalog(plans)
+  var bench = Bench { machine: Machine.new(layers, 900, 20s) }
+  var now = 0s, needed_at = Map<LayerId, Duration>()
+  for step in steps {
+    before = copy bench.machine
+    for layer in before.stack_set() { needed_at[layer] = now }
+    bench.take_step(step)
+    if step is :work(tenths) { now += 100ms * Int(tenths) }
+
+    machine = bench.machine
+    needed = machine.stack_set()
+    var used_mb = 50 * machine.rack.sandboxes.size
+    for id, layer in layers.layers {
+      if needed.has(id) or machine.downloaded[id] > 0s { used_mb += layer.size_mb }
+    }
+
+    expect machine.used_mb() == used_mb and used_mb <= 900
+    for id, layer in layers.layers {
+      if needed.has(id) {
+        expect machine.downloaded[id] >= before.downloaded[id]
+      } else if before.downloaded[id] == layer.download_time > 0s and now - needed_at[id] < 20s {
+        expect machine.downloaded[id] == layer.download_time
+          or (machine.downloaded[id] == 0s and used_mb + layer.size_mb > 900)
+      } else {
+        expect machine.downloaded[id] == 0s
+      }
+    }
+  }
 }
 
 test "all of the builder's time is accounted for" (steps: List<Step>) {

@@ -46,7 +46,7 @@ pub fn Host.new(
   claim result.machine.rack.capacity_mb == school.hosts[id].mb
   claim identical(result.machine.rack.layers, school.layers)
 
-  machine = Machine.new(school.layers, school.hosts[id].mb)
+  machine = Machine.new(school.layers, school.hosts[id].mb, school.timing.keep_s)
   reports = List.filled<Frozen<Report>?>(school.hosts.size, none)
   counted_on = List.filled<Boot?>(school.hosts.size, 0)
   Host {
@@ -109,6 +109,8 @@ pub fn Host.step(edit self, now: Duration, inbox: [Message]) -> Outbox {
     @carry_out(now, @own_orders(now, shares), edit out)
     @expire_spares(now, edit out)
   }
+
+  @machine.fit_kept_layers(edit out.journal)
 
   // A student may be waiting for an answer, for a sandbox to be ready, or for room.
   has_news = inbox.any(message => message is :claim(_))
@@ -321,5 +323,6 @@ pub fn Host.shut_down(take self, is_crash: Bool) -> Journal {
     @machine.destroy(serial, if is_crash { :crashed } else { idle_cause }, edit journal)
   }
 
+  @machine.drop_kept_layers(edit journal)
   journal
 }

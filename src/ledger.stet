@@ -63,7 +63,7 @@ pub fn run_and_watch<E>(
       ledger.record(now, entry)
     }
 
-    ledger.measure(simulation.hosts.map(host => host.machine.rack.used_mb()))
+    ledger.measure(simulation.hosts.map(host => host.machine.used_mb()))
   }
 
   end = simulation.now

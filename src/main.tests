@@ -402,3 +402,111 @@ test "under seating, a silent host's seats are prepared as under trade" with sce
       == "started 40; longest 0.2; mean 0.2; done 200.0; wasted 0.0; mean 3,364; peaks 0 2,820 2,820"
   })
 }
+
+// Returns a day with these hosts, on which layers are kept for 60 s. Each visit is one student's
+// course, `at_s` and `stay_s`.
+fn keeping_day(hosts_mb: [Int], visits: [(Str, Int, Int)], rest: Str = "") -> Text {
+  crowds = visits.map(((course, at_s, stay_s)) => """
+    \{"course": "{course}", "at_s": {at_s}, "students": 1, "spread_s": 0, "stay_s": {stay_s}}
+    """)
+
+  day_of(hosts_mb, """
+    {rest} "timing": \{"keep_s": 60}, "arrivals": [{crowds.join(", ")}]
+    """)
+}
+
+// Returns the lines of a report that have a figure other than 0, one after another.
+fn report_of(day: Str, policy: Str = "cold") -> Text {
+  CommandResult { exit_code, stdout, stderr, .. } = run_on(day, "--policy {policy}")
+  expect exit_code == 0 and stderr == ""
+  blanks = ["0", "0.0", "-", policy]
+  words_by_line(stdout)
+    .filter(line => line.words().last() is some(last) and not blanks.has(last))
+    .join("; ")
+}
+
+test "a student who comes soon after another doesn't wait for their downloads" with scenarios {
+  with_tool(() => {
+    visits = [("data-science", 10, 100), ("data-science", 140, 100)]
+    expect report_of(keeping_day([8000], visits))
+      == "pressed Run 2; started 2; median 4.7; 95th percentile 62.7; longest 62.7; mean 33.7; "
+        + "mean for data-science 33.7; done 67.0; used 67.0; mean 3,245; peak, of 8,000 3,400; "
+        + "peak on ash, of 8,000 3,400"
+  })
+}
+
+test "each layer is kept from its own last sandbox" with scenarios {
+  with_tool(() => {
+    visits = [("data-science", 10, 100), ("loops", 140, 40), ("data-science", 220, 100)]
+    expect report_of(keeping_day([8000], visits))
+      == "pressed Run 3; started 3; median 49.7; 95th percentile 62.7; longest 62.7; mean 39.3; "
+        + "mean for loops 5.5; mean for data-science 56.2; done 117.3; used 117.3; mean 2,893; "
+        + "peak, of 8,000 3,420; peak on ash, of 8,000 3,420"
+  })
+}
+
+test "a partial download isn't kept, and a kept one is used if anyone ever runs on it"
+    with scenarios {
+  with_tool(() => {
+    visits = [("data-science", 10, 30), ("data-science", 60, 100), ("web", 180, 8)]
+    expect report_of(keeping_day([8000], visits))
+      == "pressed Run 3; started 1; gave up 2; median 49.7; 95th percentile 49.7; longest 49.7; "
+        + "mean 49.7; mean for data-science 49.7; done 87.5; used 62.5; wasted 25.0; "
+        + "claimed, never entered 25.0; mean 2,967; peak, of 8,000 3,800; "
+        + "peak on ash, of 8,000 3,800"
+  })
+}
+
+test "a student goes to the host that kept their layers, even if it was cut off" with scenarios {
+  with_tool(() => {
+    cut_off = `"outages": [{"host": "birch", "kind": "cut_off", "at_s": 115, "for_s": 15}],`
+    visits = [("web", 10, 100), ("data-science", 10, 100), ("data-science", 140, 100)]
+    expect report_of(keeping_day([8000, 8000], visits, each("", cut_off)))
+      == "pressed Run 3; started 3; median 18.7; 95th percentile 62.7; longest 62.7; mean 28.7; "
+        + "mean for data-science 33.7; mean for web 18.7; done 85.5; used 85.5; mean 3,873; "
+        + "peak, of 16,000 4,400; peak on ash, of 8,000 1,000; peak on birch, of 8,000 3,400"
+  })
+}
+
+test "a crash loses the kept layers" with scenarios {
+  with_tool(() => {
+    crash = `"outages": [{"host": "birch", "kind": "crash", "at_s": 120, "for_s": 2}],`
+    visits = [("web", 10, 100), ("data-science", 10, 100), ("data-science", 140, 100)]
+    expect report_of(keeping_day([8000, 8000], visits, crash))
+      == "pressed Run 3; started 3; median 54.7; 95th percentile 62.7; longest 62.7; mean 45.4; "
+        + "mean for data-science 58.7; mean for web 18.7; done 135.5; used 135.5; mean 3,542; "
+        + "peak, of 16,000 4,400; peak on ash, of 8,000 3,800; peak on birch, of 8,000 3,400"
+  })
+}
+
+test "a share is built on kept layers, but the seating plan doesn't count on them" with scenarios {
+  with_tool(() => {
+    day = day_of([8000], """
+      "timing": \{"keep_s": 200},
+      "timetable": [
+        \{"course": "web", "start_s": 100, "booked": 2, "length_s": 100},
+        \{"course": "web", "start_s": 400, "booked": 2, "length_s": 100}
+      ],
+      "arrivals": [
+        \{"course": "web", "at_s": 100, "students": 2, "spread_s": 0, "stay_s": 100},
+        \{"course": "web", "at_s": 400, "students": 2, "spread_s": 0, "stay_s": 100}
+      ]
+      """)
+
+    expect report_of(day, "seating")
+      == "pressed Run 4; started 4; median 0.2; 95th percentile 0.2; longest 0.2; mean 0.2; "
+        + "mean for web 0.2; done 29.0; used 29.0; mean 882; peak, of 8,000 1,100; "
+        + "peak on ash, of 8,000 1,100"
+    expect run_on(day, "--seats").stdout
+      == "web at 100.0: 2 of 2 seated\n  ash 2, from 68.0\n"
+        + "web at 400.0: 2 of 2 seated\n  ash 2, from 368.0\n"
+  })
+}
+
+test "a negative time to keep layers exits with 2" with scenarios {
+  with_tool(() => {
+    day = keeping_day([8000], [("data-science", 10, 100)]).replace(`"keep_s": 60`, `"keep_s": -1`)
+    CommandResult { exit_code, stdout, stderr, .. } = run_on(day, "")
+    expect exit_code == 2 and stdout == "" and stderr.contains("604800")
+  })
+}

@@ -47,6 +47,7 @@ pub data Timing {
   grace_s: Seconds = 1m,       // They expect latecomers for this long after it starts.
   surge_s: Seconds = 20s,      // They expect as many unbooked students as came in this long.
   linger_s: Seconds = 2m,      // They keep a spare sandbox for this long.
+  keep_s: Seconds = 0s,        // They keep a downloaded layer this long after its last sandbox.
   move_s: Seconds = 1s,        // A sandbox takes this much longer to send than a message.
   silence_s: Silence = 5s,     // Nodes give up on one that's unheard for this plus a delay.
 }

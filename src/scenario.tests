@@ -45,6 +45,14 @@ test "the file's timing and network reach the run" {
   expect day.school.max_delay == 300ms
 }
 
+test "layers are kept for no time, unless the file says otherwise, and a week at most" {
+  expect parse(example).school.timing.keep_s == 0s
+  week = `"timing": {"keep_s": 604800}, "network"`
+  expect parse(example.replace(`"network"`, week)).school.timing.keep_s == 168h
+  expect refusal(`"network"`, week.replace("604800", each("-1", "604801")))
+    .contains("timing.keep_s")
+}
+
 test "a mistake in the names is refused" {
   expect refusal(`"elm"`, `"ash"`) == `two hosts are named "ash"`
   expect refusal(`"host": "elm"`, `"host": "oak"`) == `there's no host "oak"`

@@ -151,6 +151,24 @@ test "a spare is kept for as long as the school says" {
   expect host.machine.rack.sandboxes.is_empty()
 }
 
+// The host has kept all but rust. Beside that it has room for loops, or for charts, which was
+// needed later.
+test "one of a plan's orders doesn't cost the next its kept layers" {
+  var school = sample_school([1060], [lesson_of(:rust, 1m, 1), lesson_of(:loops, 1m, 1)])
+  school.edit_value(value => value.timing.keep_s = 1h)
+  var host = Host.new(school, :timetable, 0, 0), journal = Journal()
+  for kind in [Kind.loops, :charts] {
+    serial = host.machine.stock(kind.id(), 0s, edit journal) else panic("it fits")
+    host.machine.work(1m, edit journal)
+    host.machine.destroy(serial, :unclaimed, edit journal)
+  }
+
+  _ = host.step(1s, [bulletin_of(0s, 0, [])])
+  drops = host.step(1.5s, []).journal.filter(event => event is :dropped_layer(_, _, _))
+  expect host.machine.rack.tops() == [Kind.rust.id(), Kind.loops.id()]
+  expect drops == [:dropped_layer(Kind.charts.id(), 6s, :unclaimed)]
+}
+
 // At 0.5 s, the host asks host 1 for a sandbox. Returns the answer that it's waiting for.
 fn Host.fetch(edit self) -> Message {
   var out = Outbox {}

@@ -2,6 +2,7 @@
 import runtime
 import sim
 import tasks
+import ./catalog { Layer }
 import ./scenario { Headcount, NetworkSettings, Outage, OutageKind }
 import ./samples {
   Kind, crowd_of, lesson_of, sample_catalog, sample_school, scenario_of, ticket_of,
@@ -71,6 +72,58 @@ test "a download is used if anyone ran on it, but not if they ran on an earlier 
   later = [crowds[0], crowd_of(:loops, 1m, 1, stay: 16.6s)]
   separate = run(scenario_of(school, later), :cold, 1)
   expect separate.used == 16.5s and separate.wasted.get(:abandoned) == 16.5s
+}
+
+fn keeping(keep_s: Duration, take day: Scenario) -> Scenario {
+  day.school.edit_value(school => school.timing.keep_s = keep_s)
+  day
+}
+
+// The first student's sandbox is destroyed at 30.1 s, and a claim takes 0.1 s to arrive.
+test "a layer is kept until its time, rounded up to a tick, has passed" {
+  (keep_s, gone_at) = each((10s, 40.1s), (10.01s, 40.2s), (9.95s, 40.1s), (101ms, 30.3s))
+  (early, wait) = each((200ms, 3.7s), (100ms, 16.7s))
+  crowds = [crowd_of(:loops, 1s, 1, stay: 29s), crowd_of(:loops, gone_at - early, 1)]
+  day = keeping(keep_s, scenario_of(sample_school([2000]), crowds))
+  expect run(day, :cold, 1).waits() == [16.7s, wait]
+}
+
+test "every policy keeps layers, and a run doesn't wait for them to go" {
+  crowds = [crowd_of(:loops, 1s, 1, stay: 29s), crowd_of(:loops, 5m, 1)]
+  day = scenario_of(sample_school([2000]), crowds)
+  policy = each(Policy.all)
+  outcome = run(keeping(168h, day), policy, 1)
+  expect outcome.waits() == [16.7s, 3.7s] and outcome.ticks == run(day, policy, 1).ticks
+}
+
+test "a layer that takes no time to download isn't kept" {
+  var layers = Catalog.new(50)
+  layers.add(Layer { name: "base", size_mb: 400, download_time: 0s, setup_time: 1s }, none)
+  var day = scenario_of(sample_school([2000]), [crowd_of(:base, 1s, 1, stay: 29s)])
+  day.school.edit_value(school => school.layers = Frozen.of(layers))
+  expect run(keeping(1m, day), :cold, 1) == run(day, :cold, 1)
+}
+
+test "a kept layer that nobody ran on is wasted as its last sandbox was, however it goes" {
+  crash = Outage { host: 0, kind: :crash, from: 30s, until: 30s }
+  crowds = [crowd_of(:loops, 1s, 1, stay: 14s), crowd_of(:loops, 16s, 1, stay: 1s)]
+  school = sample_school([2000], [lesson_of(:loops, 1m, 0)])
+  day = scenario_of(school, crowds, [crash][..each(0, 1)])
+  outcome = run(keeping(each(20s, 1h), day), :cold, 1)
+  expect outcome.worked == 13s + 2 * 1s and outcome.wasted.get(:abandoned) == outcome.worked
+}
+
+test "kept layers don't keep a student out, or overfill their host" {
+  crowds = [crowd_of(:loops, 1s, 1, stay: 29s), crowd_of(:rust, 40s, 1)]
+  outcome = run(keeping(1h, scenario_of(sample_school([780]), crowds)), :cold, 1)
+  expect outcome.waits() == [16.7s, 9.2s] and outcome.memory.peak_mb == 750 + 20
+}
+
+test "a plan gives a class to the host that has kept its layers" {
+  school = sample_school([2000, 2000], [lesson_of(:loops, 10m, 2)])
+  crowds = [crowd_of(:base, 1s, 1), crowd_of(:loops, 1s, 1), crowd_of(:loops, 10m, 2)]
+  outcome = run(keeping(1h, scenario_of(school, crowds)), :timetable, 1)
+  expect outcome.worked == 9s + 16.5s + 2 * 3.5s and outcome.host_memory[0].peak_mb == 450
 }
 
 test "a course that fits on no host never starts" {

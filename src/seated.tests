@@ -26,7 +26,7 @@ data Class {
 data GoodDay {
   rooms: [Room; 3],
   classes: [Class; 7],
-  timing: [Short; 4],
+  timing: [Short; 5],
   instant: [Kind?; 2],
   cached: Kind?,
 }
@@ -58,13 +58,14 @@ fn GoodDay.scenario(self) -> Scenario {
 
   capacities: List<Megabytes> = @rooms[..].map(room => 650 + room * 30)
   var school = sample_school(capacities, timetable).into_owned()
-  [prepare, specialize, grace, linger] = @timing
+  [prepare, specialize, grace, linger, keep] = @timing
   school.layers = @layers()
   school.timing = Timing {
     prepare_s: prepare * 1s,
     specialize_s: specialize * 100ms,
     grace_s: grace * 100ms,
     linger_s: linger * 100ms,
+    keep_s: keep * 1s,
   }
 
   seats = seating.make(school)

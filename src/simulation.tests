@@ -1,6 +1,7 @@
 // Generated days, in which crowds, outages and a bad network all overlap. `ledger.run` audits each
 // run and balances its books, and these tests look at the hosts themselves.
 import ./ledger
+import ./machine { Machine }
 import ./rack { Rack, Serial }
 import ./samples {
   Kind, crowd_of, lesson_of, most_finished, sample_school, scenario_of, wanted_tops,
@@ -39,7 +40,10 @@ data Day {
   loss_percent: Share,
   repeat_percent: Share,
   seed: u16,
+  keep: Second?,  // In steps of 0.75 s, so that some are between two ticks.
 }
+
+fn Day.keep_time(self) -> Duration { (@keep else 0) * 750ms }
 
 fn Day.scenario(self) -> Scenario {
   timetable = @lessons.map(plan => lesson_of(plan.kind, plan.start * 1s, plan.booked))
@@ -48,6 +52,7 @@ fn Day.scenario(self) -> Scenario {
     timetable.sorted_by(lesson => lesson.start),
   ).into_owned()
   school.timing = Timing { prepare_s: 40s, specialize_s: 10s, grace_s: 5s, linger_s: 20s }
+  school.timing.keep_s = @keep_time()
   school.max_delay = @lag.max_delay
   crowds = @crowds.map(plan => Crowd {
     course: plan.kind.id(),
@@ -73,8 +78,8 @@ fn Day.scenario(self) -> Scenario {
   Scenario { school: Frozen.of(school), crowds, outages, network }
 }
 
-// Works out a rack's space from the table of kinds, without the catalog.
-fn plain_space_mb(rack: Rack) -> Int {
+// Works out which layers a rack needs from the table of kinds, without the catalog.
+fn plain_layers(rack: Rack) -> Set<LayerId> {
   var layers = Set<LayerId>()
   for _, sandbox in rack.sandboxes {
     var next: LayerId? = sandbox.top
@@ -84,7 +89,11 @@ fn plain_space_mb(rack: Rack) -> Int {
     }
   }
 
-  50 * rack.sandboxes.size + layers.keys().sum(layer => Int(Kind.all[layer].size_mb))
+  layers
+}
+
+fn plain_space_mb(rack: Rack) -> Int {
+  50 * rack.sandboxes.size + plain_layers(rack).keys().sum(layer => Int(Kind.all[layer].size_mb))
 }
 
 test "at every tick, each host fits, and each sandbox has had one owner at most" (day: Day) {
@@ -102,6 +111,38 @@ test "at every tick, each host fits, and each sandbox has had one owner at most"
         }
 
         if sandbox.owner is some(ticket) { owners[(id, host.boot, serial)] = ticket.student }
+      }
+    }
+  }
+}
+
+// Returns the layers that a host has some of, going by what it would tell a student.
+fn downloads_on(machine: Machine) -> List<Kind> {
+  left = machine.student_load().download_left
+  Kind.all.filter(kind => left[kind.id()] < kind.download_time)
+}
+
+// A sandbox may come and go within one tick, so the journal counts as well as the rack.
+test "at every tick, kept layers fit, are counted, and haven't outlasted their time" (day: Day) {
+  set_time_limit(120s)
+  var simulation = Simulation.new(day.scenario(), day.policy, day.seed)
+  var unneeded_since = Map<(HostId, LayerId), Duration>()
+  while not simulation.is_over() {
+    now = simulation.now
+    for entry in simulation.step() {
+      if entry is :at_host(id, _, :begun(_, top) | :readied(_, top) | :specialized(_, top)) {
+        for layer in simulation.school.layers.stack(top) { unneeded_since.swap_remove((id, layer)) }
+      }
+    }
+
+    for id, host in simulation.hosts {
+      needed = plain_layers(host.machine.rack)
+      for layer in needed { unneeded_since.swap_remove((id, layer)) }
+      kept = downloads_on(host.machine).filter(kind => not needed.has(kind.id()))
+      used_mb = plain_space_mb(host.machine.rack) + kept.sum(kind => Int(kind.size_mb))
+      expect host.machine.used_mb() == used_mb and used_mb <= day.hosts[id].mb
+      for kind in kept {
+        expect now - unneeded_since.get_or_insert((id, kind.id()), now) < day.keep_time()
       }
     }
   }
@@ -206,8 +247,8 @@ test "once the faults are over, everyone who stays gets a sandbox" (day: Day) {
 test "once the faults are over and the students have left, nothing is left behind" (day: Day) {
   set_time_limit(120s)
   var simulation = Simulation.new(day.scenario(), day.policy, day.seed)
-  while simulation.now < 2m { _ = simulation.step() }
-  expect simulation.hosts.all(host => host.machine.rack.used_mb() == 0)
+  while simulation.now < 2m + day.keep_time() { _ = simulation.step() }
+  expect simulation.hosts.all(host => host.machine.used_mb() == 0)
 }
 
 // A host lets go of a sandbox when it next plans after its lesson's grace, or after a student has
@@ -272,8 +313,8 @@ test "under seating, a day of faults with time for shares leaves nobody out, and
 
   expect ledger.run(scenario, :seating, day.seed).visits.all((_, visit) => visit.wait is not none)
   var simulation = Simulation.new(scenario, :seating, day.seed)
-  while simulation.now < 250s { _ = simulation.step() }
-  expect simulation.hosts.all(host => host.machine.rack.used_mb() == 0)
+  while simulation.now < 250s + day.keep_time() { _ = simulation.step() }
+  expect simulation.hosts.all(host => host.machine.used_mb() == 0)
 }
 
 type Load = Int where 1 <= it <= 20

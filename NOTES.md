@@ -6,6 +6,9 @@
   less work than its download. That includes a class that's divided afresh: a layer that no sandbox needs
   isn't taken to be "work that has begun" in rule 8. So keeping never costs anyone room, but a full host may
   download again what it had a moment ago.
+- **Should a spare that holds a download outlast equally built ones?** Today it needn't. So when a full host
+  evicts spares for one class, dividing another afresh can change which go, and cost a download. That bears on
+  rule 8 and happens with `keep_s` at 0 too, where mending it would change the traces.
 
 ## Rules that must always hold
 1. My sandbox is mine alone. Nobody had it before me, and nobody gets it after me.

@@ -3,7 +3,8 @@ import ./ids { SandboxId }
 import ./messages { Parcel }
 import ./rack { Sandbox }
 import ./samples {
-  Kind, lesson_of, machine_with, most_finished, needs, sample_school, ticket_of, wanted_tops,
+  Kind, lesson_of, machine_with, most_finished, needs, sample_catalog, sample_school, ticket_of,
+  wanted_tops,
 }
 
 fn claim_of(number: Size, boot: Boot = 0) -> Message {
@@ -235,12 +236,20 @@ type Room = Int where 600 <= it <= 1600
 // A host that has been working on these sandboxes for a while, and may then have had a student.
 data Busy { room_mb: Room, waiting: [(Kind, Many); 3], worked: Seconds, student: Kind? }
 
-fn Busy.machine(self) -> Machine {
-  var machine = machine_with([], @room_mb), journal = Journal()
+// Given a `kept` kind, the host keeps layers, and began with those of such a sandbox.
+fn Busy.machine(self, kept: Kind?) -> Machine {
+  keep_time = if kept is none { 0s } else { 1h }
+  var machine = Machine.new(sample_catalog(), @room_mb, keep_time), journal = Journal()
+  if kept is some(kind) and machine.stock(kind.id(), 0s, edit journal) is some(serial) {
+    machine.work(1m, edit journal)
+    machine.destroy(serial, :unclaimed, edit journal)
+  }
+
   for (kind, count) in @waiting {
     for _ in 0..count { _ = machine.stock(kind.id(), 0s, edit journal) }
   }
 
+  machine.fit_kept_layers(edit journal)
   machine.work(@worked * 500ms, edit journal)
   if @student is some(kind) { _ = machine.admit(ticket_of(0), kind.id(), edit journal) }
   machine
@@ -258,7 +267,7 @@ fn Host.waste_from(edit self, orders: [Order]) -> Duration {
 }
 
 // The usual plan may undo or evict spares for what's missing, so that's what this compares with.
-fn expect_harmless(busy: [Busy], lessons: [(Kind, Seconds, Many)]) {
+fn expect_harmless(busy: [Busy], lessons: [(Kind, Seconds, Many)], kept: [Kind?; 3] = [none; 3]) {
   timetable = lessons.map(((kind, start, count)) => lesson_of(kind, start * 1s, 2 * count))
   var school =
     sample_school(busy.map(each => each.room_mb), timetable.sorted_by(lesson => lesson.start))
@@ -266,7 +275,7 @@ fn expect_harmless(busy: [Busy], lessons: [(Kind, Seconds, Many)]) {
   policy = each(Policy.timetable, Policy.trade)
   demand = Attendance.new().demand(school.value, policy, 500ms)
   reports = List.filled_by(busy.size, host => {
-    Frozen.of(Report { host, boot: 0, sent_at: 0s, machine: busy[host].machine() })
+    Frozen.of(Report { host, boot: 0, sent_at: 0s, machine: busy[host].machine(kept[host]) })
   })
 
   usual = plan.make(school.value, policy, demand, reports)
@@ -296,6 +305,14 @@ test "dividing afresh loses no work, touches no student's sandbox, and stays wit
   lessons: [(Kind, Seconds, Many); 3],
 ) {
   expect_harmless(busy, lessons)
+}
+
+test "among kept layers, dividing afresh loses no setup and no download that's under way" (
+  busy: [Busy; 3],
+  lessons: [(Kind, Seconds, Many); 3],
+  kept: [Kind?; 3],
+) {
+  expect_harmless(busy, lessons, kept)
 }
 
 // The last host is full of spares, and only one of them holds the download for loops.

@@ -45,6 +45,7 @@ pub fn Host.new(
   // The rack's limit is this host's own space, and it's measured in the school's layers.
   claim result.machine.rack.capacity_mb == school.hosts[id].mb
   claim identical(result.machine.rack.layers, school.layers)
+  claim result.machine.keep_time == school.timing.keep_s
 
   machine = Machine.new(school.layers, school.hosts[id].mb, school.timing.keep_s)
   reports = List.filled<Frozen<Report>?>(school.hosts.size, none)
@@ -77,6 +78,9 @@ spec fn keeps_open_tickets(before: Rack, after: Rack, inbox: [Message]) -> Bool 
 pub fn Host.step(edit self, now: Duration, inbox: [Message]) -> Outbox {
   // No claim, plan, trade or passing of time costs a student their sandbox.
   claim keeps_open_tickets(old @machine.rack, @machine.rack, inbox)
+
+  // Its sandboxes and its kept layers fit together.
+  claim @machine.space() <= @machine.rack.capacity_mb
 
   var out = Outbox {}
   @machine.work(tick, edit out.journal)

@@ -21,11 +21,26 @@ pub type Machine {
   // Waiting sandboxes that give way only to a student. Those in neither of these two are spare.
   pub readonly reserved: Set<Serial> = Set(),
 
-  keep_time: WorkTime,  // How long a layer is kept after its last sandbox.
+  pub readonly keep_time: WorkTime,  // How long a layer is kept after its last sandbox.
   kept_layers: Map<LayerId, KeptLayer> = Map(),
 }
   claim @downloaded.size == @rack.layers.layers.size
   claim every layer, time in @downloaded { time <= @rack.layers.layers[layer].download_time }
+
+  // A kept layer has nothing left to download, and no more time left than the school allows.
+  claim every layer, kept in @kept_layers {
+    layer < @downloaded.size
+      and 0s < @downloaded[layer] == @rack.layers.layers[layer].download_time
+      and 0s < kept.left <= @keep_time
+  }
+
+  // Its time never goes up while it's kept.
+  claim every method {
+    @keep_time == old @keep_time and every layer, kept in @kept_layers {
+      if (old @kept_layers).get(layer) is some(was) { kept.left <= was.left }
+    }
+  }
+
   claim every method {
     if (old self).has_no_stray_layer() { @has_no_stray_layer() }
   }
@@ -38,6 +53,16 @@ spec fn Machine.needs(self, layer: Int) -> Bool {
 // A download that's neither needed nor kept would take space that isn't counted, and never go.
 spec fn Machine.has_no_stray_layer(self) -> Bool {
   every layer, time in @downloaded { @kept_layers.has(layer) == (time > 0s and not @needs(layer)) }
+}
+
+spec fn size_of(layers: Catalog, some_layers: [LayerId]) -> Int {
+  some_layers.sum(layer => layers.layers.get(layer)?.size_mb else 0)
+}
+
+// The space that the sandboxes and the kept layers take.
+pub spec fn Machine.space(self) -> Int {
+  @rack.layers.space(tops_in(@rack.sandboxes.values()))
+    + size_of(@rack.layers.value, @kept_layers.keys())
 }
 
 // Says whether every reserved sandbox is still there, just as it was.
@@ -54,7 +79,7 @@ pub fn Machine.new(
   capacity_mb: Megabytes,
   keep_time: WorkTime = 0s,
 ) -> Machine {
-  claim result.has_no_stray_layer()
+  claim result.has_no_stray_layer() and result.keep_time == keep_time
 
   downloaded = List.filled<WorkTime>(layers.layers.size, 0s)
   Machine { rack: Rack.new(layers, capacity_mb), downloaded, keep_time }
@@ -62,6 +87,8 @@ pub fn Machine.new(
 
 // Returns the space that the sandboxes and the kept layers take.
 pub fn Machine.used_mb(self) -> Int {
+  claim result == @space()
+
   @rack.used_mb() + @kept_layers.keys().sum(layer => Int(@rack.layers.layers[layer].size_mb))
 }
 
@@ -330,6 +357,13 @@ pub fn Machine.admit(edit self, ticket: Ticket, course: LayerId, edit journal: J
     }
   }
 
+  // No download that they need is dropped to make room for them, so it isn't done again.
+  claim every layer, time in old @downloaded {
+    if @rack.layers.is_built_on(course, layer) and (old self).has_no_stray_layer() {
+      @downloaded[layer] == time
+    }
+  }
+
   // No other student pays for it.
   claim every serial, was in old @rack.sandboxes {
     was.owner is none or @rack.sandboxes.get(serial) == was
@@ -449,11 +483,25 @@ fn Machine.place(
   placed.serial
 }
 
+// Says whether a layer that was kept has that much less time left, or else is gone.
+spec fn Machine.has_aged(self, layer: LayerId, was: KeptLayer, time: WorkTime) -> Bool {
+  if was.left > time {
+    @kept_layers.get(layer) is some(kept)
+      and kept.left == was.left - time
+      and kept.cause == was.cause
+  } else {
+    not @kept_layers.has(layer) and @downloaded.get(layer) == 0s
+  }
+}
+
 // Runs the builder for this long, and drops the kept layers whose time is then up.
-pub fn Machine.work(edit self, time: Duration, edit journal: Journal) {
+pub fn Machine.work(edit self, time: WorkTime, edit journal: Journal) {
   claim keeps_students(old @rack, @rack)
 
-  var left = time
+  // A kept layer stays for just as long as it had left.
+  claim every layer, was in old @kept_layers { @has_aged(layer, was, time) }
+
+  var left: WorkTime = time
   for serial in @queue + @wanted {
     if left == 0s { break }
     @work_on(serial, edit left)
@@ -464,19 +512,34 @@ pub fn Machine.work(edit self, time: Duration, edit journal: Journal) {
   @age_kept_layers(time, edit journal)
 }
 
-fn Machine.age_kept_layers(edit self, time: Duration, edit journal: Journal) {
-  for layer, kept in replace(edit @kept_layers, Map()) {
+fn Machine.age_kept_layers(edit self, time: WorkTime, edit journal: Journal) {
+  claim identical(self, Machine { ..old self, downloaded: @downloaded, kept_layers: @kept_layers })
+  claim every layer, was in old @kept_layers { @has_aged(layer, was, time) }
+
+  before = copy @kept_layers
+  for layer, kept in before {
+    invariant if (old self).has_no_stray_layer() { @has_no_stray_layer() }
+    invariant every other, _ in @kept_layers { (old @kept_layers).has(other) }
+    invariant every other, was in old @kept_layers {
+      if _rest.has(other) { @kept_layers.get(other) == was } else { @has_aged(other, was, time) }
+    }
+
     if kept.left > time {
-      @kept_layers[layer] = KeptLayer { ..kept, left: kept.left - time }
+      @kept_layers[layer].left -= time
     } else {
       @drop_layer(layer, kept.cause, edit journal)
     }
   }
 }
 
-fn Machine.work_on(edit self, serial: Serial, edit left: Duration) {
+fn Machine.work_on(edit self, serial: Serial, edit left: WorkTime) {
+  // A layer that's being kept is never downloaded.
+  claim every layer, _ in @kept_layers { @downloaded[layer] == (old @downloaded)[layer] }
+
   Sandbox { top, built, .. } = @rack.sandboxes[serial]
   for layer in @rack.layers.stack(top) {
+    invariant every other, _ in @kept_layers { @downloaded[other] == (old @downloaded)[other] }
+
     spent = min(left, @download_left(layer))
     @downloaded[layer] += spent
     left -= spent
@@ -506,39 +569,77 @@ pub fn Machine.destroy(edit self, serial: Serial, cause: Waste, edit journal: Jo
 // needed.
 fn Machine.tidy(edit self, cause: Waste, edit journal: Journal) {
   claim @has_no_stray_layer()
+  claim every layer, time in old @downloaded {
+    if time == 0s or @needs(layer) or (old @kept_layers).has(layer) { @downloaded[layer] == time }
+  }
 
   @queue.retain(serial => @rack.sandboxes.has(serial))
   @wanted.retain(serial => @rack.is_waiting(serial))
   @reserved.retain(serial => @rack.is_waiting(serial))
   for layer, is_needed in @rack.layers.needed_layers(@rack.tops()) {
+    invariant every other, _ in old @downloaded {
+      if other < layer {
+        @kept_layers.has(other) == (@downloaded[other] > 0s and not @needs(other))
+      } else {
+        @kept_layers.has(other) == (old @kept_layers).has(other)
+      }
+    }
+
+    invariant every other, time in old @downloaded {
+      if other >= layer or time == 0s or @needs(other) or (old @kept_layers).has(other) {
+        @downloaded[other] == time
+      }
+    }
+
+    invariant every other, kept in @kept_layers {
+      if (old @kept_layers).get(other) is some(was) { kept == was }
+    }
+
     if @downloaded[layer] == 0s { continue }
-    if is_needed {
-      @kept_layers.swap_remove(layer)
-    } else if @keep_time == 0s or @download_left(layer) > 0s {
-      @drop_layer(layer, cause, edit journal)
-    } else if not @kept_layers.has(layer) {
+    if is_needed { @kept_layers.swap_remove(layer) }
+    if is_needed or @kept_layers.has(layer) { continue }
+    if @keep_time > 0s and @download_left(layer) == 0s {
       @kept_layers[layer] = KeptLayer { left: @keep_time, cause }
+    } else {
+      @drop_layer(layer, cause, edit journal)
     }
   }
 }
 
 fn Machine.drop_layer(edit self, layer: LayerId, cause: Waste, edit journal: Journal) {
+  @kept_layers.swap_remove(layer)
   journal.push(:dropped_layer(layer, replace(edit @downloaded[layer], 0s), cause))
 }
 
 // Drops the kept layers that the sandboxes leave no room for. Those that were needed last get the
 // room first. Preparing a sandbox doesn't call this, since the next one may need what would go.
 pub fn Machine.fit_kept_layers(edit self, edit journal: Journal) {
+  claim @space() <= @rack.capacity_mb
+
+  // Nothing else goes.
+  claim identical(self, Machine { ..old self, downloaded: @downloaded, kept_layers: @kept_layers })
+  claim every layer, time in old @downloaded {
+    (old @kept_layers).has(layer) or @downloaded[layer] == time
+  }
+
   if @kept_layers.is_empty() { return }
   var room_mb = @rack.capacity_mb - @rack.used_mb()
-  all_kept = replace(edit @kept_layers, Map())
-  for layer in all_kept.keys().sorted_by(layer => (-all_kept[layer].left, layer)) {
+  latest_first = @kept_layers.keys().sorted_by(layer => (-@kept_layers[layer].left, layer))
+  for at, layer in latest_first {
+    invariant room_mb >= 0
+    invariant @space() + room_mb
+      == @rack.capacity_mb + size_of(@rack.layers.value, latest_first[at..])
+    invariant if (old self).has_no_stray_layer() { @has_no_stray_layer() }
+    invariant every other, kept in @kept_layers { (old @kept_layers).get(other) == kept }
+    invariant every other, time in old @downloaded {
+      (old @kept_layers).has(other) or @downloaded[other] == time
+    }
+
     size_mb = @rack.layers.layers[layer].size_mb
     if size_mb <= room_mb {
-      @kept_layers[layer] = all_kept[layer]
       room_mb -= size_mb
     } else {
-      @drop_layer(layer, all_kept[layer].cause, edit journal)
+      @drop_layer(layer, @kept_layers[layer].cause, edit journal)
     }
   }
 }

@@ -99,7 +99,7 @@ fn Bench.destroy(edit self, serial: Serial, cause: Waste = :abandoned) {
 // A student's sandbox is finished at once, as far as kept layers can tell, and is then destroyed.
 fn Bench.visit(edit self, kind: Kind) {
   serial = @admit(kind) else panic("the student fits")
-  var time = 1h
+  var time: WorkTime = 1h
   @machine.work_on(serial, edit time)
   @destroy(serial)
 }

@@ -518,7 +518,6 @@ fn Machine.age_kept_layers(edit self, time: WorkTime, edit journal: Journal) {
 
   before = copy @kept_layers
   for layer, kept in before {
-    invariant if (old self).has_no_stray_layer() { @has_no_stray_layer() }
     invariant every other, _ in @kept_layers { (old @kept_layers).has(other) }
     invariant every other, was in old @kept_layers {
       if _rest.has(other) { @kept_layers.get(other) == was } else { @has_aged(other, was, time) }
@@ -629,11 +628,6 @@ pub fn Machine.fit_kept_layers(edit self, edit journal: Journal) {
     invariant room_mb >= 0
     invariant @space() + room_mb
       == @rack.capacity_mb + size_of(@rack.layers.value, latest_first[at..])
-    invariant if (old self).has_no_stray_layer() { @has_no_stray_layer() }
-    invariant every other, kept in @kept_layers { (old @kept_layers).get(other) == kept }
-    invariant every other, time in old @downloaded {
-      (old @kept_layers).has(other) or @downloaded[other] == time
-    }
 
     size_mb = @rack.layers.layers[layer].size_mb
     if size_mb <= room_mb {

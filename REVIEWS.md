@@ -87,3 +87,91 @@ These follow NOTES.md, but can hurt a student. All arrivals have `spread_s` 0.
 - A file that's cut short, doubled, linked or piped, repeated and misspelled keys, control characters in names,
   no layers, the largest sizes and times, a crowd of a million, and a full disk.
 - The school in test/large.sh took 8 s under `trade`, and 27 s with its lessons nine hours into the day.
+
+## 2027-01-09, again, at 08e604d
+Four more bugs, numbered on from those above, which are still open. The inputs have the `sandbox_mb` and
+`layers` of examples/morning.json, and use the default seed.
+
+### Bug 3: `trade` moves nothing once a move takes as long as the setup that it saves
+This is the fleet from the ticket about small hosts (647712e). No host is full, so it isn't bug 1.
+
+    "hosts": [{"name": "ash", "mb": 12000}, {"name": "birch", "mb": 3000},
+              {"name": "cedar", "mb": 3000}, {"name": "elm", "mb": 3000}],
+    "timetable": [{"course": "data-science", "start_s": 600, "booked": 20}],
+    "arrivals": [{"course": "data-science", "at_s": 600, "students": 20, "spread_s": 0}],
+    "timing": {"move_s": 4}
+
+- **Right answer:** a mean wait of 0.2 s, as with ash alone, and as under `timetable`, `adapt` and `seating`.
+  Ash spends 45 s downloading the course from 540.5, so a 4 s move would delay nothing. With `move_s` at 3.9,
+  `trade` moves 15 sandboxes and gives 0.2 s. README.md says that it moves them to the hosts that can finish
+  them soonest, and the ticket calls it a fault when adding hosts makes a booked class wait longer.
+- **What it did:** a mean wait of **18.7 s**, a longest of 55.6 s, 99 s wasted and 0 sandboxes moved. The 18.7
+  and the 99 are the very figures that the ticket complained of. The small hosts build 15 sandboxes that they
+  can't finish and never pass on, and ash begins 15 from nothing at 540.5.
+
+The default `move_s` does it too, if the lower layers are quick. Leave out `timing`, and set `setup_s` to 0.2
+for linux and 0.8 for python. Then `trade` moves none, and has a mean of 2.3 s, a longest of 10.6 s and 54 s
+wasted, against 0.2, 0.2 and 0 under `adapt`.
+
+### Bug 4: with `linger_s` at 0, `trade` loses every sandbox that it was to move
+Take bug 3's input, with `"timing": {"linger_s": 0}` instead.
+
+- **Right answer:** a mean wait of 0.2 s and 15 moves, as with `linger_s` at 0.1. That setting is how long a
+  spare is kept, and these sandboxes were built for a booked class that's a minute off.
+- **What it did:** a mean wait of **18.7 s**, a longest of 55.6 s, 99 s wasted and 0 sandboxes moved. Unlike in
+  bug 3, ash holds off for 2 s, gets nothing, and begins 15 from nothing at 542.5.
+
+### Bug 5: a host puts a later lesson first, and makes an earlier class late
+It's so under `timetable`, `adapt` and `trade`, with one host, room to spare and no faults.
+
+    "hosts": [{"name": "ash", "mb": 12000}],
+    "timetable": [{"course": "web", "start_s": 600, "booked": 60},
+                  {"course": "data-science", "start_s": 620, "booked": 1}],
+    "arrivals": [{"course": "web", "at_s": 600, "students": 60, "spread_s": 0},
+                 {"course": "data-science", "at_s": 620, "students": 1, "spread_s": 0}]
+
+- **Right answer:** everyone waits 0.2 s. Web's course files take from 540.5 to 573.5, and data-science's would
+  then be done at 619.0, so there's time for both. No rule lets a later lesson go first, except for a share under
+  `seating`. It does give 0.2 s for all if python's `setup_s` is 1, which changes no work after 540.5.
+- **What it did:** the host leaves web unfinished for the later lesson's 45 s download. At 600, **24 of the 60
+  web students find no finished sandbox**. Web's mean wait is 2.7 s, and its longest 12.2 s. With the second
+  lesson at 610, they're 6.3 s and 19.1 s.
+
+### Bug 6: a week's run takes minutes, even when nothing happens in it
+Take 50 hosts of 16,000 MB, no timetable, and one student at nine on Friday morning:
+
+    "arrivals": [{"course": "web", "at_s": 378000, "students": 1}]
+
+- **Right answer:** seconds. README.md allows times of up to a week and gives about 10 s for 5,000 students on
+  50 hosts, and NOTES.md says that a school of those sizes has to be quick. Neither warns that idle time costs
+  anything. With that student at 10 s, `trade` takes 0.4 s.
+- **What it did:** **195 s** with `--policy trade`, and 17 s with `cold`. `timetable` and `seating` took about
+  four minutes each on a like input, on a busy machine, and the plain command runs all five. A real day, with
+  50 lessons of 100 from nine to five, took about a minute under `trade` and again under `seating`.
+
+### For the owner to decide
+These look deliberate, but README.md and NOTES.md don't warn of them. All arrivals have `spread_s` 0.
+- **A guess about walk-ins undoes a booked class's work,** though a real student never may. One host has 30,000
+  MB, 20 are booked for data-science at 600 s and all come, and 20 walk in for web at 530 s. `adapt` undoes 60 s
+  of the class's setup for web students who never come. The class's mean wait is 94.0 s, against 57.5 s under
+  `timetable`. Even 15 walk-ins at 510 s take 40 booked for loops from 0.2 s to 3.4 s, on 12,000 MB.
+- **The queue's order is lost on the way to the host.** Claims that are sent together arrive in any order, even
+  on the default network, and are built in that order. One host has 1,900 MB, under `cold` with `keep_s` 60. Ten
+  web students come at 10 s and one at 20 s, all to stay 100 s, and nine more come at 105 s. At 110.2 the one
+  who has waited 90 s is sent first, "with 3.5 s to go". They're put behind all nine and give up, as they did
+  for 8 seeds of 10.
+- **A `prepare_s` below `specialize_s` is silently ignored.** With `prepare_s` at 0, a lesson at 600 s is still
+  begun at 540.5. So trying 60, 30, 10 and 0 gives the same waits, as if no lead time were needed.
+- **`seating` puts a whole class on one host, so one outage costs more.** Two hosts have 30,000 MB, 80 are booked
+  for data-science at 600 s and come within 5 s, and the first host is down from 510 s on. The mean wait is
+  153.0 s, against 35.1 s under `trade`.
+
+### Tried, with nothing found
+- The report's counts and waits against my own sums from the trace, under all five policies, on 12,000 generated
+  days with random trees of layers, half of them with faults. None panicked.
+- The policies against each other, on 12,000 more days with walk-ins, an outage, or a slow or lossy
+  network. I looked into the worst cases only.
+- Delays of up to 60 s, times that fall between ticks or microseconds, a byte order mark, and odd or repeated
+  options and seeds.
+- 5,000 students as one class, as walk-ins after 5,000 no-shows, in 1,000 courses and in 1,000 lessons. Each
+  took under a minute for a policy. With `silence_s` at 1 and 30% loss, a school that large took two minutes.

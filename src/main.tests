@@ -510,3 +510,43 @@ test "a negative time to keep layers exits with 2" with scenarios {
     expect exit_code == 2 and stdout == "" and stderr.contains("604800")
   })
 }
+
+// Returns a day on which everyone who's booked comes on the dot. Each lesson is its course,
+// `start_s` and `booked`.
+fn booked_day(hosts_mb: [Int], lessons: [(Str, Int, Int)], timing: Str = "") -> Text {
+  timetable = lessons.map(((course, start_s, booked)) => """
+    \{"course": "{course}", "start_s": {start_s}, "booked": {booked}}
+    """)
+
+  crowds = lessons.map(((course, start_s, booked)) => """
+    \{"course": "{course}", "at_s": {start_s}, "students": {booked}, "spread_s": 0}
+    """)
+
+  day_of(hosts_mb, """
+    "timing": \{{timing}}, "timetable": [{timetable.join(", ")}], "arrivals": [{crowds.join(", ")}]
+    """)
+}
+
+test "a full host passes on what it can't finish, and then finishes the rest" with scenarios {
+  with_tool(() => {
+    expect figures_of(booked_day([12000, 3500], [("data-science", 600, 30)]), "trade")
+      .starts_with("started 30; longest 0.2; mean 0.2; done 251.0; wasted 0.0;")
+  })
+}
+
+// The small host's downloads are wasted, since no student fits there. None of its setup is.
+test "a full host passes on one class's sandboxes before it begins the next's" with scenarios {
+  with_tool(() => {
+    day = booked_day([12000, 1500], [("data-science", 600, 30), ("data-science", 840, 20)])
+    expect figures_of(day, "trade")
+      .starts_with("started 50; longest 0.2; mean 0.2; done 296.0; wasted 13.0;")
+  })
+}
+
+test "a host that keeps no spares still passes its sandboxes on" with scenarios {
+  with_tool(() => {
+    day = booked_day([12000, 3000, 3000, 3000], [("data-science", 600, 20)], `"linger_s": 0`)
+    expect figures_of(day, "trade")
+      .starts_with("started 20; longest 0.2; mean 0.2; done 187.0; wasted 39.0;")
+  })
+}

@@ -21,7 +21,7 @@ pub type Host {
   id: HostId,
   pub readonly boot: Boot,
   pub readonly machine: Machine,
-  trader: Trader,
+  pub readonly trader: Trader,
   bulletin: Frozen<Bulletin>? = none,  // The newest that has arrived.
   reports: List<Frozen<Report>?>,  // The newest from each host, including this one.
   counted_on: List<Boot?>,  // By host, its boot at the last plan, unless it's been silent since.

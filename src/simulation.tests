@@ -2,6 +2,7 @@
 // run and balances its books, and these tests look at the hosts themselves.
 import ./ledger
 import ./machine { Machine }
+import ./messages { Ask }
 import ./rack { Rack, Serial }
 import ./samples {
   Kind, crowd_of, lesson_of, most_finished, sample_school, scenario_of, wanted_tops,
@@ -426,4 +427,60 @@ test "the seed also decides what the network does" {
   var day = scenario_of(sample_school([2000]), [crowd_of(:loops, 10s, 20)])
   day.network.loss_percent = 30
   expect ledger.run(day, :cold, 1) != ledger.run(day, :cold, 2)
+}
+
+type Tenths = Int where 0 <= it <= 80
+type Tight = Int where 450 <= it <= 1100
+
+// A day without faults, on which three classes are booked. Two of its hosts are short of room.
+data TradingDay {
+  rooms: [Tight; 2],
+  classes: [(Kind, Second, ClassSize); 3],
+  do_come: Bool,
+  specialize: Second,
+  linger: Few,
+  move: Tenths,
+}
+
+fn TradingDay.scenario(self) -> Scenario {
+  timetable = @classes.map(((kind, start, booked)) => lesson_of(kind, 50s + start * 1s, booked))
+  var school = sample_school([@rooms[0], 2000, @rooms[1]], timetable.sorted_by(each => each.start))
+  school.edit_value(value => value.timing = Timing {
+    specialize_s: @specialize * 1s,
+    grace_s: 5s,
+    linger_s: @linger * 1s,
+    move_s: @move * 100ms,
+  })
+
+  crowds = timetable.map(each => crowd_of(Kind.all[each.course], each.start, each.booked, 10s))
+  scenario_of(school, crowds.filter(_ => @do_come))
+}
+
+// Only a student may get in its way, by taking the sandbox or the room on either host.
+test "on a day without faults, a sandbox that one host asks another for arrives" (day: TradingDay) {
+  set_time_limit(120s)
+  var simulation = Simulation.new(day.scenario(), each(Policy.trade, Policy.seating), 1)
+  var asked = Set<Ask>(), awaited = List<Ask>()
+  while not simulation.is_over() {
+    now = simulation.now
+    racks = simulation.hosts.map(host => copy host.machine.rack)
+    entries = simulation.step()
+    for host in simulation.hosts {
+      for ask in host.trader.open_asks {
+        if asked.add(ask) and racks[ask.sandbox.host].is_waiting(ask.sandbox.serial) {
+          awaited.push(ask)
+        }
+      }
+    }
+
+    for entry in entries {
+      if entry is :at_host(_, _, :landed(was, _)) { awaited.retain(ask => ask.sandbox != was) }
+    }
+
+    awaited.retain(ask => not [ask.asker, ask.sandbox.host].any(id => {
+      simulation.hosts[id].machine.rack.sandboxes.any((_, each) => each.owner is not none)
+    }))
+
+    expect awaited.all(ask => now < ask.expires)
+  }
 }

@@ -2,13 +2,13 @@
 import ./ids { Boot }
 import ./journal { Journal, Waste }
 import ./machine { Machine }
-import ./messages { Bulletin, Claim, Letter, Message, Node, Report, is_heartbeat, tick }
+import ./messages { Bulletin, Claim, Letter, Message, Node, Parcel, Report, is_heartbeat, tick }
 import ./plan { Order }
 import ./policy { Policy }
 import ./rack { Rack, Serial, is_same_rack, keeps_students }
-import ./rows { Row }
+import ./rows
 import ./scenario { HostId, School }
-import ./seated { View }
+import ./seated { Standing, View }
 import ./seating { Seating }
 import ./trade { Trader }
 
@@ -26,6 +26,7 @@ pub type Host {
   reports: List<Frozen<Report>?>,  // The newest from each host, including this one.
   counted_on: List<Boot?>,  // By host, its boot at the last plan, unless it's been silent since.
   spare_since: Map<Serial, Duration> = Map(),
+  held_up: List<Order> = [],  // The last plan's orders that wait for promised sandboxes to leave.
 
   // These are only for `seating`, and go into its reports.
   admitted: Map<Int, Int> = Map(),
@@ -94,23 +95,27 @@ pub fn Host.step(edit self, now: Duration, inbox: [Message]) -> Outbox {
       :report(report) => @on_report(report)
       :ask(ask) => if @trader.give(ask, edit @machine, edit out.journal) is some(parcel) {
         @send(:host(ask.asker), :parcel(parcel), edit out)
+        _ = @take_on(now, @held_up.take(), edit out)
       }
-      :parcel(parcel) => {
-        landed = @trader.receive(parcel, edit @machine, edit out.journal)
-        if landed is some(serial) and parcel.ask.stands_in is some(lesson) {
-          @stand_ins[serial] = lesson
-        }
-      }
+      :parcel(_) => {}
       :refusal(_) => panic("that message is for the desk")
     }
+  }
+
+  // These come last, since they may need the room of those that have just left.
+  for message in inbox {
+    invariant keeps_open_tickets(old @machine.rack, @machine.rack, inbox)
+    invariant is_same_rack(old @machine.rack, @machine.rack)
+
+    if message is :parcel(parcel) { @on_parcel(parcel, edit out) }
   }
 
   @trader.expire(now)
 
   if @policy.prepares and messages.next_planning(now) == now {
     @note_silences(now)
-    shares = @review_shares(now)
-    @carry_out(now, @own_orders(now, shares), edit out)
+    standing = @review_shares(now)
+    @carry_out(now, @own_orders(now, standing), edit out)
     @expire_spares(now, edit out)
   }
 
@@ -196,6 +201,13 @@ fn Host.on_bulletin(edit self, bulletin: Frozen<Bulletin>, edit out: Outbox) {
   for serial in closed { @machine.destroy(serial, :abandoned, edit out.journal) }
 }
 
+fn Host.on_parcel(edit self, parcel: Parcel, edit out: Outbox) {
+  claim keeps_students(old @machine.rack, @machine.rack)
+
+  serial = @trader.receive(parcel, edit @machine, edit out.journal) else return
+  if parcel.ask.stands_in is some(lesson) { @stand_ins[serial] = lesson }
+}
+
 fn Host.is_recent(self, sent_at: Duration, now: Duration) -> Bool {
   now - sent_at <= messages.silence_limit(@school.value)
 }
@@ -208,27 +220,28 @@ fn Host.note_silences(edit self, now: Duration) {
 }
 
 // Returns the host's shares as they stand, and lets go of the sandboxes that those no longer need.
-fn Host.review_shares(edit self, now: Duration) -> List<Row> {
-  if not @policy.seats { return [] }
+fn Host.review_shares(edit self, now: Duration) -> Standing? {
+  if not @policy.seats { return none }
   if not (@bulletin is some(known) and @is_recent(known.sent_at, now)) { @last_cut_off = now }
-  shares = rows.of(@school.value, @seating.value, @state(now), now)
+  state = @state(now)
+  shares = rows.of(@school.value, @seating.value, state, now)
   @machine.reserve(rows.reserved_in(shares))
   @admitted.retain((lesson, _) => shares.any(row => row.share.lesson == lesson))
-  shares
+  Standing { state, rows: shares }
 }
 
 // A host that can't hear the desk prepares nothing. No student could reach it, and it would take
 // the silence of the others to mean that the whole timetable was its own.
-fn Host.own_orders(edit self, now: Duration, shares: [Row]) -> List<Order> {
+fn Host.own_orders(edit self, now: Duration, standing: Standing?) -> List<Order> {
   bulletin = @bulletin else return []
   if not @is_recent(bulletin.sent_at, now) { return [] }
   live = @reports.filter_map(report => report).filter(report => @is_recent(report.sent_at, now))
   is_anyone_back = live.any(report => @counted_on[report.host] != report.boot)
   for report in live { @counted_on[report.host] = report.boot }
-  if @policy.seats {
+  if standing is some(own) {
     @in_shares.clear()
     @stand_ins.clear()
-    view = View { host: @id, rows: shares, bulletin: bulletin.value, reports: live, is_anyone_back }
+    view = View { own, bulletin: bulletin.value, reports: live, is_anyone_back }
     return seated.own_orders(@school.value, @seating.value, view, now)
   }
 
@@ -239,7 +252,7 @@ fn Host.own_orders(edit self, now: Duration, shares: [Row]) -> List<Order> {
     plan.make(@school.value, @policy, demand, live)
   }
 
-  orders.filter(order => order.host == @id)
+  orders.filter(order => order.involves(@id))
 }
 
 // Students may have taken sandboxes or space since the reports were made. An order that no longer
@@ -247,8 +260,10 @@ fn Host.own_orders(edit self, now: Duration, shares: [Row]) -> List<Order> {
 fn Host.carry_out(edit self, now: Duration, orders: [Order], edit out: Outbox) {
   claim keeps_students(old @machine.rack, @machine.rack)
 
-  // This comes first, so that one order doesn't evict the sandbox that a later one needs.
-  @machine.want(orders.filter_map(order => {
+  // These two come first, so that one order doesn't evict the sandbox that another needs.
+  own = orders.filter(order => order.host == @id)
+  @machine.promise(@asked_for(now, orders))
+  @machine.want(own.filter_map(order => {
     match order.source {
       :keep(serial) | :specialize(serial) | :give_up(serial) => serial
       :on_its_way(ask) => @trader.landed_as(ask)
@@ -257,14 +272,46 @@ fn Host.carry_out(edit self, now: Duration, orders: [Order], edit out: Outbox) {
   }))
 
   // The plan counts on the space of the layers that come off, so they all go before any are added.
-  for order in orders {
+  for order in own {
     if order.source is :specialize(serial) { @machine.strip(serial, order.top, edit out.journal) }
     if order.source is :give_up(serial) { @machine.give_up(serial, edit out.journal) }
   }
 
+  @held_up.clear()
+  wanted = @take_on(now, own, edit out)
+  @machine.want(wanted)
+}
+
+// Returns the host's sandboxes that others are about to ask for, and those whose asks may still be
+// on the way. A slow ask can be overtaken by the report that tells of it.
+fn Host.asked_for(self, now: Duration, orders: [Order]) -> List<Serial> {
+  var ids = orders.filter_map(order => order.taken_from(@id))
+  for report in @reports {
+    for ask in (report else continue).asks {
+      sent_at = ask.expires - messages.move_time(@school.value)
+      if now - sent_at < @school.max_delay { ids.push(ask.sandbox) }
+    }
+  }
+
+  ids.filter(id => id.host == @id and id.boot == @boot).map(id => id.serial)
+}
+
+// Follows these orders, and returns the sandboxes that they're to have. The plan counts on the room
+// of promised sandboxes, so an order that doesn't fit yet is held up, with any after it that need
+// room too.
+fn Host.take_on(edit self, now: Duration, orders: [Order], edit out: Outbox) -> List<Serial> {
+  claim keeps_students(old @machine.rack, @machine.rack)
+
   var wanted = List<Serial>(), reserved = @machine.reserved.keys()
   for order in orders {
-    serial = @follow(now, order, edit out) else continue
+    may_wait = order.source is :scratch | :specialize(_) and not @machine.promised.is_empty()
+    must_wait = may_wait and not @held_up.is_empty()
+    serial = (if must_wait { none } else { @follow(now, order, edit out) }) else {
+      if may_wait { @held_up.push(order) }
+      if may_wait and order.source is :specialize(base) { wanted.push(base) }
+      continue
+    }
+
     wanted.push(serial)
     match order.purpose {
       :share(lesson) => {
@@ -276,8 +323,8 @@ fn Host.carry_out(edit self, now: Duration, orders: [Order], edit out: Outbox) {
     }
   }
 
-  @machine.want(wanted)
   @machine.reserve(reserved)
+  wanted
 }
 
 // Returns the sandbox that meets the order, if it's on this host by now.
@@ -299,7 +346,7 @@ fn Host.follow(edit self, now: Duration, order: Order, edit out: Outbox) -> Seri
     }
     :on_its_way(ask) => @trader.landed_as(ask)
     :fetch(sandbox, kept) => {
-      expires = now + messages.round_trip(@school.value) + @school.timing.move_s.round_up(tick)
+      expires = now + messages.move_time(@school.value)
       stands_in = if order.purpose is :stand_in(lesson) { some(lesson) } else { none }
       ask = @trader.ask(sandbox, order.top, kept, expires, stands_in)
       @send(:host(sandbox.host), :ask(ask), edit out)
@@ -313,7 +360,7 @@ fn Host.expire_spares(edit self, now: Duration, edit out: Outbox) {
 
   @spare_since = Map.of(@machine.spares(), serial => (serial, @spare_since.get(serial) else now))
   for serial, since in @spare_since {
-    if now - since >= @school.timing.linger_s {
+    if now - since >= @school.timing.linger_s and not @machine.promised.has(serial) {
       @machine.destroy(serial, :unclaimed, edit out.journal)
     }
   }

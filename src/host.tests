@@ -1,6 +1,6 @@
 import ./demand { Attendance, Demand }
 import ./ids { SandboxId }
-import ./messages { Parcel }
+import ./messages { Ask, Parcel }
 import ./rack { Sandbox }
 import ./samples {
   Kind, lesson_of, machine_with, most_finished, needs, sample_catalog, sample_school, ticket_of,
@@ -414,4 +414,37 @@ test "dividing afresh doesn't leave a download to a sandbox that's still to be f
   })
 
   expect_harmless(busy, [(:python, 21, 1), (:loops, 1, 4)])
+}
+
+// Host 1 is to fetch the only sandbox that host 0 has room for.
+test "a sandbox that's to be fetched stays, and an order that needs its room waits until it's gone" {
+  var host = Host.new(sample_school([750, 2000]), :trade, 0, 0), out = Outbox {}
+  host.machine = machine_with([:python], 750)
+  sandbox = SandboxId { host: 0, boot: 0, serial: 0 }
+  fetch = Order { ..order_of(:charts, :fetch(sandbox, 3s)), host: 1 }
+  host.carry_out(500ms, [order_of(:rust, :scratch), fetch], edit out)
+  expect host.machine.rack.tops() == [Kind.python.id()] and out.letters.is_empty()
+
+  ask = Ask { asker: 1, boot: 0, number: 0, sandbox, top: fetch.top, kept: 3s, expires: 1.7s }
+  expect host.step(600ms, [:ask(ask)]).letters.any(letter => letter.message is :parcel(_))
+  expect wanted_tops(host.machine) == [Kind.rust.id()]
+}
+
+// The ask was sent at 0.5 s, and may take until 2.5 s.
+test "a sandbox stays for an ask that a report has overtaken, but not for one that's lost" {
+  var school = sample_school([2000, 2000])
+  school.edit_value(value => {
+    value.timing.linger_s = 0s
+    value.max_delay = 2s
+  })
+
+  var host = Host.new(school, :trade, 0, 0)
+  host.machine = machine_with([:python])
+  sandbox = SandboxId { host: 0, boot: 0, serial: 0 }
+  ask = Ask { asker: 1, boot: 0, number: 0, sandbox, top: 0, kept: 1s, expires: 5.5s }
+  report = Report { host: 1, boot: 0, sent_at: 1s, machine: machine_with([]), asks: [ask] }
+  _ = host.step(1.5s, [:report(Frozen.of(report))])
+  expect host.machine.rack.sandboxes.size == 1
+  _ = host.step(2.5s, [])
+  expect host.machine.rack.sandboxes.is_empty()
 }

@@ -21,6 +21,9 @@ pub type Machine {
   // Waiting sandboxes that give way only to a student. Those in neither of these two are spare.
   pub readonly reserved: Set<Serial> = Set(),
 
+  // Spares that another host is to fetch. They're not evicted for other preparation.
+  pub readonly promised: Set<Serial> = Set(),
+
   pub readonly keep_time: WorkTime,  // How long a layer is kept after its last sandbox.
   kept_layers: Map<LayerId, KeptLayer> = Map(),
 }
@@ -71,6 +74,13 @@ pub spec fn keeps_reserved(before: Machine, after: Machine) -> Bool {
     if was.owner is none and before.reserved.has(serial) {
       after.rack.sandboxes.get(serial) == was and after.reserved.has(serial)
     }
+  }
+}
+
+// Says whether every promised sandbox is still there, just as it was.
+spec fn keeps_promised(before: Machine, after: Machine) -> Bool {
+  every serial, was in before.rack.sandboxes {
+    if before.promised.has(serial) { after.rack.sandboxes.get(serial) == was }
   }
 }
 
@@ -312,6 +322,13 @@ pub fn Machine.spares(self) -> List<Serial> {
   spares.sorted_by(serial => @rack.sandboxes[serial].built)
 }
 
+// Returns the spares that give way to other preparation.
+fn Machine.evictable(self) -> List<Serial> {
+  claim every serial in result { not @reserved.has(serial) and not @promised.has(serial) }
+
+  @spares().filter(serial => not @promised.has(serial))
+}
+
 // Returns all the waiting sandboxes, in the order that they give way to a student.
 fn Machine.giving_way(self) -> List<Serial> {
   claim every serial, sandbox in @rack.sandboxes { sandbox.owner is not none or result.has(serial) }
@@ -388,9 +405,9 @@ pub fn Machine.admit(edit self, ticket: Ticket, course: LayerId, edit journal: J
 // Adds a wanted sandbox, of which `built` is already done, if it fits once the spares give way.
 pub fn Machine.stock(edit self, top: LayerId, built: Duration, edit journal: Journal) -> Serial? {
   proved require built.micros() <= @rack.layers.setup(top)
-  claim keeps_reserved(old self, self)
+  claim keeps_reserved(old self, self) and keeps_promised(old self, self)
 
-  serial = try @place(Sandbox { top, built }, none, @spares(), edit journal)
+  serial = try @place(Sandbox { top, built }, none, @evictable(), edit journal)
   @wanted.push(serial)
   serial
 }
@@ -398,10 +415,11 @@ pub fn Machine.stock(edit self, top: LayerId, built: Duration, edit journal: Jou
 // Turns a waiting sandbox into a wanted one for `top`, if that fits once the spares give way.
 pub fn Machine.specialize(edit self, base: Serial, top: LayerId, edit journal: Journal) -> Bool {
   claim keeps_reserved(old self, self)
+  claim (old @promised).has(base) or keeps_promised(old self, self)
 
   if not @is_unreserved(base) { return false }
   sandbox = Sandbox { top, built: @head_start(base, top) }
-  if @place(sandbox, base, @spares(), edit journal) is none { return false }
+  if @place(sandbox, base, @evictable(), edit journal) is none { return false }
   @wanted.push_unique(base)
   journal.push(:specialized(base, top))
   true
@@ -463,6 +481,11 @@ pub fn Machine.reserve(edit self, serials: [Serial]) {
   @reserved = Set.of(serials.filter(serial => @rack.is_waiting(serial)))
 }
 
+// Says which waiting sandboxes other hosts are to fetch.
+pub fn Machine.promise(edit self, serials: [Serial]) {
+  @promised = Set.of(serials.filter(serial => @rack.is_waiting(serial)))
+}
+
 fn Machine.place(
   edit self,
   sandbox: Sandbox,
@@ -473,6 +496,10 @@ fn Machine.place(
   proved require sandbox.setup_left(@rack.layers.value) >= 0
   claim if every serial in old @reserved { base != serial and not evictable.has(serial) } {
     keeps_reserved(old self, self)
+  }
+
+  claim if every serial in old @promised { base != serial and not evictable.has(serial) } {
+    keeps_promised(old self, self)
   }
 
   undone = if base is some(serial) { @rack.sandboxes[serial].built - sandbox.built } else { 0s }
@@ -575,6 +602,7 @@ fn Machine.tidy(edit self, cause: Waste, edit journal: Journal) {
   @queue.retain(serial => @rack.sandboxes.has(serial))
   @wanted.retain(serial => @rack.is_waiting(serial))
   @reserved.retain(serial => @rack.is_waiting(serial))
+  @promised.retain(serial => @rack.is_waiting(serial))
   for layer, is_needed in @rack.layers.needed_layers(@rack.tops()) {
     invariant every other, _ in old @downloaded {
       if other < layer {

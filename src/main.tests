@@ -539,7 +539,7 @@ test "a full host passes on one class's sandboxes before it begins the next's" w
   with_tool(() => {
     day = booked_day([12000, 1500], [("data-science", 600, 30), ("data-science", 840, 20)])
     expect figures_of(day, "trade")
-      .starts_with("started 50; longest 0.2; mean 0.2; done 296.0; wasted 13.0;")
+      .starts_with("started 50; longest 0.6; mean 0.2; done 296.0; wasted 13.0;")
   })
 }
 

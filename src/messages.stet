@@ -24,6 +24,11 @@ pub fn silence_limit(school: School) -> Duration { school.timing.silence_s + sch
 // How long an answer may take, if nothing is lost.
 pub fn round_trip(school: School) -> Duration { school.max_delay.round_up(tick) * 2 }
 
+// How long it may take from asking for a sandbox to having it, if nothing is lost.
+pub fn move_time(school: School) -> Duration {
+  round_trip(school) + school.timing.move_s.round_up(tick)
+}
+
 pub type Node = desk | host(HostId)
 
 // Asks a host for a sandbox. The answer is a refusal, or a report that has the ticket in it.

@@ -38,6 +38,14 @@ pub type Purpose =
 // Tells a host to have one sandbox for `top` waiting.
 pub data Order { host: HostId, top: LayerId, source: Source, purpose: Purpose = :other }
 
+// Returns the sandbox that this order has another host fetch from `giver`, if any.
+pub fn Order.taken_from(self, giver: HostId) -> SandboxId? {
+  if @source is :fetch(id, _) and id.host == giver { id } else { none }
+}
+
+// Says whether a host has a part in this order, which may be to pass a sandbox on.
+pub fn Order.involves(self, host: HostId) -> Bool { @host == host or @taken_from(host) is not none }
+
 // The hosts' shares of the seating plan, which go ahead of all that's planned here.
 pub data Pinned {
   work: Map<Int, List<(LayerId, Duration)>> = Map(),  // By position, each one's top and setup done.
@@ -195,18 +203,32 @@ fn Planner.order(edit self, at: Int, top: LayerId, source: Source, built: Durati
 // that have its layers, until their queues are longer than another host's download.
 fn Planner.fill(edit self, top: LayerId, edit shares: Shares, need: Int) {
   if shares.missing[need] == 0 { return }
-  var bases = @bases_for(top), taken = Set<SandboxId>()
+  var bases = @bases_for(top), coming = @coming_for(top), taken = Set<SandboxId>()
   while shares.missing[need] > 0 {
-    offer = @best_offer(top, bases, shares, need) else break
+    offer = @best_offer(top, bases, coming, shares, need) else break
     shares.add(offer.at, need)
     if offer.base_at is some(at) {
       taken.add(bases[at].pop()?.id else panic("the offer was for this host's best spare"))
+    } else if offer.source is :on_its_way(_) {
+      taken.add(coming[offer.at].pop()?.sandbox else panic("the offer was for this host's move"))
     }
 
     @order(offer.at, top, offer.source, offer.built)
   }
 
   @spares.retain(spare => not taken.has(spare.id))
+  @asks.retain(((_, ask)) => not taken.has(ask.sandbox))
+}
+
+// Returns each host's moves that bring the lower layers of `top`, with the first to arrive last. A
+// class can fall due while those are on their way.
+fn Planner.coming_for(self, top: LayerId) -> List<List<Ask>> {
+  var coming = List.filled(@reports.size, List<Ask>())
+  for (at, ask) in reverse @asks {
+    if @layers.stack(top).has(ask.top) { coming[at].push(ask) }
+  }
+
+  coming
 }
 
 // A spare, with the setup that it would keep and the setup that would be undone.
@@ -225,12 +247,14 @@ fn Planner.bases_for(self, top: LayerId) -> List<List<Base>> {
   bases
 }
 
-// Each host with room may use its own best spare, start from nothing, or fetch the best spare that
-// there is. A move may be lost, so it's chosen only if it's sooner even with its time in transit.
+// Each host with room may use its own best spare or one that's on its way, start from nothing, or
+// fetch the best spare that there is. A move may be lost, so it's chosen only if it's sooner even
+// with its time in transit.
 fn Planner.best_offer(
   self,
   top: LayerId,
   bases: [List<Base>],
+  coming: [List<Ask>],
   shares: Shares,
   need: Int,
 ) -> Offer? {
@@ -246,6 +270,11 @@ fn Planner.best_offer(
       offers.push(@offer(at, top, :specialize(base.id.serial), base.kept, at))
     }
 
+    if coming[at].last() is some(ask) {
+      arrival = ask.expires - @reports[at].sent_at
+      offers.push(@offer(at, top, :on_its_way(ask.number), ask.kept, none, arrival))
+    }
+
     offers.push(@offer(at, top, :scratch, 0s, none))
     if @move_time is some(transit)
         and giver is some(from)
@@ -259,6 +288,7 @@ fn Planner.best_offer(
   offers.min_by(offer => (offer.finish, offer.source is :fetch(_, _), -offer.built))
 }
 
+// The builder gets on with its queue until the sandbox's `arrival`.
 fn Planner.offer(
   self,
   at: Int,
@@ -266,7 +296,8 @@ fn Planner.offer(
   source: Source,
   built: Duration,
   base_at: Int?,
+  arrival: Duration = 0s,
 ) -> Offer {
-  finish = @loads[at].time - @overtaken[at] + @loads[at].extra_time(top, built)
+  finish = max(@loads[at].time - @overtaken[at], arrival) + @loads[at].extra_time(top, built)
   Offer { at, source, base_at, built, finish }
 }

@@ -154,6 +154,14 @@ test "a move that's under way counts toward a later lesson too" {
     == [:on_its_way(7)]
 }
 
+test "a class that falls due builds on lower layers that are on their way, if that's sooner" {
+  (expires, source) = each((2s, Source.on_its_way(7)), (4s, Source.scratch))
+  sandbox = SandboxId { host: 0, boot: 0, serial: 0 }
+  ask = Ask { asker: 1, boot: 0, number: 7, sandbox, top: Kind.python.id(), kept: 3s, expires }
+  orders = plan_for(urgent(:loops, 1), [machine_with([], 500), machine_with([])], asks: [ask])
+  expect orders.map(order => order.source) == [source]
+}
+
 // Returns the demand for classes in python, some time before they start.
 fn booked(classes: [(Kind, Int)]) -> Demand {
   Demand { early: needs_of(:python, classes.map(((kind, count)) => lesson_of(kind, 5m, count))) }

@@ -32,8 +32,15 @@ pub fn reserved_in(rows: [Row]) -> List<Serial> {
 }
 
 // Returns a row for each share whose stretch has begun, or whose lesson it's time to prepare for,
-// until that lesson stops expecting students. The earliest lesson is first.
-pub fn of(school: School, seating: Seating, report: Report, now: Duration) -> List<Row> {
+// until that lesson stops expecting students. The earliest lesson is first. None builds on a
+// sandbox that's `leaving`.
+pub fn of(
+  school: School,
+  seating: Seating,
+  report: Report,
+  now: Duration,
+  leaving: Set<Serial> = Set(),
+) -> List<Row> {
   var rows = seating.of_host(report.host).filter_map(share => {
     lesson = school.timetable[share.lesson]
     is_current =
@@ -44,7 +51,7 @@ pub fn of(school: School, seating: Seating, report: Report, now: Duration) -> Li
 
   if rows.any(row => row.share.from <= now) {
     released = count_reserved(edit rows, report)
-    add_missing(edit rows, report, released + report.machine.spares(), now)
+    add_missing(edit rows, report, released + report.machine.spares(), leaving, now)
     mark_begun(edit rows, report, now)
   }
 
@@ -72,8 +79,14 @@ fn count_reserved(edit rows: List<Row>, report: Report) -> List<Serial> {
 
 // Only students and other shares take room from a share. Whatever else is waiting gives way, but
 // it's built on only if it's spare, or stands in for the same lesson.
-fn add_missing(edit rows: List<Row>, report: Report, spares: [Serial], now: Duration) {
-  var load = report.machine.student_load(), used = Set<Serial>()
+fn add_missing(
+  edit rows: List<Row>,
+  report: Report,
+  spares: [Serial],
+  leaving: Set<Serial>,
+  now: Duration,
+) {
+  var load = report.machine.student_load(), used = copy leaving
   for row in rows {
     for seat in row.seats { load.add(row.share.course, seat.built) }
   }

@@ -14,7 +14,7 @@ import ./load { Load }
 import ./messages { Bulletin, Report }
 import ./plan { Order, Pinned }
 import ./rows { Row }
-import ./scenario { HostId, School }
+import ./scenario { School }
 import ./seating { Seating }
 
 // The share of the host at `at`, which is a position in the reports. Its host has room for `room`
@@ -31,10 +31,12 @@ type Cover {
   loads: Map<Int, Load> = Map(),  // By position, a host's students and the lessons so far.
 }
 
+// A host as it is now, and its rows.
+pub data Standing { state: Report, rows: List<Row> }
+
 // What one host knows when it plans. `reports` are from the hosts that aren't silent.
 pub data View {
-  host: HostId,
-  rows: [Row],
+  own: read Standing,
   bulletin: read Bulletin,
   reports: [Frozen<Report>],
   is_anyone_back: Bool,
@@ -51,12 +53,22 @@ pub fn own_orders(school: School, seating: Seating, view: View, now: Duration) -
   cover.await_first_reports(seating)
   for lesson in cover.parts.keys().sorted() { cover.divide(lesson, view.bulletin) }
 
+  host = view.own.state.host
   rest = cover.plan_the_rest(view)
-  var orders = view.rows.flat_map(row => cover.share_orders(row))
+
+  // A share may have chosen other sandboxes to build on than it would have at the last report.
+  leaving = Set.of(rest.filter_map(order => order.taken_from(host)?.serial))
+  own_rows = if leaving.is_empty() {
+    view.own.rows
+  } else {
+    rows.of(school, seating, view.own.state, now, leaving)
+  }
+
+  var orders = own_rows.flat_map(row => cover.share_orders(row))
   in_shares = Set.of(orders.filter_map(order => order.source.serial()))
   for order in take rest {
     if order.source.serial() is some(serial) and in_shares.has(serial) { continue }
-    if order.host == view.host { orders.push(order) }
+    if order.involves(host) { orders.push(order) }
   }
 
   orders

@@ -3,7 +3,7 @@ import ./catalog { Catalog, Layer, Megabytes }
 import ./demand { Attendance }
 import ./ledger { Outcome }
 import ./samples { Kind, crowd_of, lesson_of, sample_school, scenario_of }
-import ./scenario { Crowd, Lesson, Outage, OutageKind, Scenario, Timing }
+import ./scenario { Crowd, HostId, Lesson, Outage, OutageKind, Scenario, Timing }
 
 type Room = Int where 0 <= it <= 20
 type Tenths = Int where 0 <= it <= 1200

@@ -456,11 +456,11 @@ fn TradingDay.scenario(self) -> Scenario {
   scenario_of(school, crowds.filter(_ => @do_come))
 }
 
-// Only a student may get in its way, by taking the sandbox or the room on either host.
-test "on a day without faults, a sandbox that one host asks another for arrives" (day: TradingDay) {
-  set_time_limit(120s)
+// A student may take the sandbox, or the room on either host. And once it's been sent, a later plan
+// may give its room to a share or to a class that has fallen due.
+fn expect_arrivals(day: TradingDay) {
   var simulation = Simulation.new(day.scenario(), each(Policy.trade, Policy.seating), 1)
-  var asked = Set<Ask>(), awaited = List<Ask>()
+  var asked = Set<Ask>(), awaited = List<Ask>(), sent_at = Map<SandboxId, Duration>()
   while not simulation.is_over() {
     now = simulation.now
     racks = simulation.hosts.map(host => copy host.machine.rack)
@@ -474,7 +474,15 @@ test "on a day without faults, a sandbox that one host asks another for arrives"
     }
 
     for entry in entries {
-      if entry is :at_host(_, _, :landed(was, _)) { awaited.retain(ask => ask.sandbox != was) }
+      :at_host(host, boot, event) = entry else continue
+      match event {
+        :shipped(serial, _) => sent_at[SandboxId { host, boot, serial }] = now
+        :landed(was, _) => awaited.retain(ask => ask.sandbox != was)
+        :begun(_, _) | :specialized(_, _) => awaited.retain(ask => {
+          ask.asker != host or now == (sent_at.get(ask.sandbox) else now)
+        })
+        else => {}
+      }
     }
 
     awaited.retain(ask => not [ask.asker, ask.sandbox.host].any(id => {
@@ -483,4 +491,21 @@ test "on a day without faults, a sandbox that one host asks another for arrives"
 
     expect awaited.all(ask => now < ask.expires)
   }
+}
+
+test "on a day without faults, a sandbox that one host asks another for arrives" (day: TradingDay) {
+  set_time_limit(120s)
+  expect_arrivals(day)
+}
+
+// Since its last report, the third host has finished the second of its two sandboxes.
+test "a share doesn't build on the sandbox that its host is to pass on" {
+  expect_arrivals(TradingDay {
+    rooms: [450, 750],
+    classes: [(:charts, 0, 3), (:charts, 0, 3), (:charts, 0, 2)],
+    do_come: false,
+    specialize: 0,
+    linger: 0,
+    move: 0,
+  })
 }

@@ -550,3 +550,31 @@ test "a host that keeps no spares still passes its sandboxes on" with scenarios 
       .starts_with("started 20; longest 0.2; mean 0.2; done 187.0; wasted 39.0;")
   })
 }
+
+test "a move that's as slow as the setup it saves is made while the builder is busy"
+    with scenarios {
+  with_tool(() => {
+    fleet = [12000, 3000, 3000, 3000]
+    slow = booked_day(fleet, [("data-science", 600, 20)], "\"move_s\": {each("3.9", "4")}")
+    expect report_of(slow, "trade")
+      == "pressed Run 20; started 20; median 0.2; 95th percentile 0.2; longest 0.2; mean 0.2; "
+        + "mean for data-science 0.2; done 187.0; used 148.0; wasted 39.0; never claimed 39.0; "
+        + "sandboxes moved (count) 15; mean 3,931; peak, of 21,000 7,700; "
+        + "peak on ash, of 12,000 5,300; peak on birch, of 3,000 1,300; "
+        + "peak on cedar, of 3,000 1,300; peak on elm, of 3,000 1,300"
+  })
+}
+
+test "so is the usual move, when the lower layers are quick" with scenarios {
+  with_tool(() => {
+    day = booked_day([12000, 3000, 3000, 3000], [("data-science", 600, 20)])
+      .replace(`"setup_s": 1}`, `"setup_s": 0.2}`)
+      .replace(`"setup_s": 3}`, `"setup_s": 0.8}`)
+    expect report_of(day, "trade")
+      == "pressed Run 20; started 20; median 0.2; 95th percentile 0.2; longest 0.2; mean 0.2; "
+        + "mean for data-science 0.2; done 127.0; used 88.0; wasted 39.0; never claimed 39.0; "
+        + "sandboxes moved (count) 15; mean 3,935; peak, of 21,000 7,700; "
+        + "peak on ash, of 12,000 5,300; peak on birch, of 3,000 1,300; "
+        + "peak on cedar, of 3,000 1,300; peak on elm, of 3,000 1,300"
+  })
+}

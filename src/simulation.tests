@@ -1,5 +1,6 @@
 // Generated days, in which crowds, outages and a bad network all overlap. `ledger.run` audits each
 // run and balances its books, and these tests look at the hosts themselves.
+import ./catalog { Megabytes }
 import ./ledger
 import ./machine { Machine }
 import ./messages { Ask }
@@ -508,4 +509,43 @@ test "a share doesn't build on the sandbox that its host is to pass on" {
     linger: 0,
     move: 0,
   })
+}
+
+// A host's builder is busy for as long as a move takes once it has begun that much afresh, and from
+// then on a move is sooner. Under `seating`, the lesson is too early for most seats to have a
+// share.
+test "whatever the timing, what a host can't finish for a class is lost only while a move is slower" (
+  kind: Kind,
+  students: ClassSize,
+  added: [Room; 3],
+  specialize: Second,
+  linger: Few,
+  move: Tenths,
+) {
+  set_time_limit(120s)
+  (policy, start) = each((Policy.trade, 70s), (Policy.seating, 30s))
+  capacities: List<Megabytes> = [2500, added[0], added[1], added[2]]
+  var school = sample_school(capacities, [lesson_of(kind, start, students)])
+  school.edit_value(value => value.timing = Timing {
+    specialize_s: specialize * 500ms,
+    linger_s: linger * 1s,
+    move_s: move * 100ms,
+  })
+
+  var simulation = Simulation.new(scenario_of(school, []), policy, 1), lost = 0s
+  while simulation.now <= start {
+    for entry in simulation.step() {
+      if entry is :at_host(_, _, :wasted(_, time)) { lost += time }
+    }
+  }
+
+  for id, host in simulation.hosts {
+    built = host.machine.rack.sandboxes.map((_, sandbox) => sandbox.built).sorted().reversed()
+    for at, time in built {
+      if at >= most_finished(kind, capacities[id]) { lost += time }
+    }
+  }
+
+  finishers = capacities.count(mb => most_finished(kind, mb) > 0)
+  expect lost <= (move * 100ms + 200ms) * finishers
 }

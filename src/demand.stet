@@ -1,12 +1,13 @@
 // Works out how many waiting sandboxes the school needs, from the timetable and who has come so
 // far.
 import ./catalog { LayerId }
-import ./messages { tick }
+import ./messages { heartbeat, tick }
 import ./policy { Policy }
 import ./scenario { Lesson, School }
 
 // How many sandboxes to have waiting for one lesson, or for walk-ins if there's none.
-pub data Need { count: Int, lesson: Lesson? = none }
+// `is_last_call` says that they can't be left any longer on a host that couldn't finish them.
+pub data Need { count: Int, lesson: Lesson? = none, is_last_call: Bool = false }
 
 // The needs for each top layer, most urgent first.
 pub type Needs = Map<LayerId, List<Need>>
@@ -39,6 +40,16 @@ pub fn top_needed(school: School, lesson: Lesson, now: Duration) -> LayerId? {
   if is_open(school, lesson, now) { return lesson.course }
   if not (lesson.start - school.timing.prepare_s <= now < lesson.start) { return none }
   school.layers.parent(lesson.course) else lesson.course
+}
+
+// Lower layers are usually moved once their lesson is open. This says whether that would be too
+// late, since a move that the next plan began wouldn't be over by the start. There's no hurry for
+// moves that take longer than setting them all up again.
+fn is_last_call(school: School, lesson: Lesson, top: LayerId, now: Duration) -> Bool {
+  move_time = messages.move_time(school)
+  not is_open(school, lesson, now)
+    and now + heartbeat + move_time > lesson.start
+    and move_time < school.layers.setup_time(top) * lesson.booked
 }
 
 fn is_recent(school: School, walk_in: WalkIn, now: Duration) -> Bool {
@@ -87,7 +98,12 @@ pub fn Attendance.demand(
   var demand = Demand {}
   for index, lesson in school.timetable {
     top = top_needed(school, lesson, now) else continue
-    need = Need { count: @empty_seats(school, index) - (covered.get(index) else 0), lesson }
+    need = Need {
+      count: @empty_seats(school, index) - (covered.get(index) else 0),
+      lesson,
+      is_last_call: policy.trades and is_last_call(school, lesson, top, now),
+    }
+
     if need.count <= 0 { continue }
     edit needs = if is_open(school, lesson, now) { demand.urgent } else { demand.early }
     needs.get_or_insert(top, []).push(need)

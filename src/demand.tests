@@ -58,3 +58,23 @@ test "with any timing, a booked student who's on time takes their seat" (start_m
   attendance.record(school, Kind.loops.id(), now)
   expect attendance.demand(school, :adapt, now) == Demand {}
 }
+
+// A move takes 1.2 s, and three take 9 s to set up.
+test "it's the last call to move a class's lower layers only if it falls due too late for that" {
+  (specialize_s, move_s, first) = each<(Duration, Duration, Duration?)>(
+    (0s, 1s, 58.5s),
+    (1s, 1s, 58.5s),
+    (2s, 1s, none),
+    (0s, 8.7s, 50.5s),
+    (0s, 8.8s, none),
+  )
+  var school = school_of([lesson_of(:loops, 1m, 3)])
+  school.timing.specialize_s = specialize_s
+  school.timing.move_s = move_s
+  last_calls = List.filled_by(70, second => second * 1s + 500ms).filter(now => {
+    demand = Attendance.new().demand(school, :trade, now)
+    (demand.early.values() + demand.urgent.values()).any(own => own[0].is_last_call)
+  })
+
+  expect last_calls.first() == first
+}

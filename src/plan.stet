@@ -67,12 +67,13 @@ fn Job.order(self, reports: [Frozen<Report>]) -> Order {
 data Spare { at: Int, id: SandboxId, sandbox: Sandbox }
 
 // One way for the host at `at` to get a sandbox, and when its builder would have finished it.
-// `base_at` is the host whose best spare it uses.
-data Offer { at: Int, source: Source, base_at: Int?, built: Duration, finish: Duration }
+// `base` is the host whose spare it uses, and the spare's position in that host's bases.
+data Offer { at: Int, source: Source, base: (Int, Int)?, built: Duration, finish: Duration }
 
 type Planner {
   layers: Frozen<Catalog>,
   move_time: Duration?,  // This is none if hosts don't trade.
+  round_trip: Duration,
   reports: [Frozen<Report>],
   pinned: read Pinned,
   loads: List<Load>,          // By position in the reports.
@@ -118,6 +119,7 @@ fn Planner.new(
   Planner {
     layers: school.layers,
     move_time: if policy.trades { school.timing.move_s } else { none },
+    round_trip: messages.round_trip(school),
     reports,
     pinned,
     loads: List.filled_by(reports.size, at => pinned.load(reports, at)),
@@ -174,12 +176,13 @@ fn Planner.meet(edit self, needs: Needs) {
   }
 }
 
-// A host that can't trade is limited to what it could finish itself.
+// A host is limited to what it could finish itself, unless it can still pass the rest on.
 fn Planner.empty_shares(self, needs: Needs) -> Map<LayerId, Shares> {
   capacities = @reports.map(report => report.machine.rack.capacity_mb)
-  Map.of_pairs(
-    needs.map((top, own) => (top, Shares.new(@layers, capacities, @move_time is none, own)))
-  )
+  Map.of_pairs(needs.map((top, own) => {
+    is_limited = @move_time is none or own.any(need => need.is_last_call)
+    (top, Shares.new(@layers, capacities, is_limited, own))
+  }))
 }
 
 // Counts one sandbox as found, if it's needed and this host has room for it.
@@ -205,10 +208,11 @@ fn Planner.fill(edit self, top: LayerId, edit shares: Shares, need: Int) {
   if shares.missing[need] == 0 { return }
   var bases = @bases_for(top), coming = @coming_for(top), taken = Set<SandboxId>()
   while shares.missing[need] > 0 {
-    offer = @best_offer(top, bases, coming, shares, need) else break
+    usual = @best_offer(top, bases, coming, shares, need) else break
+    offer = @rescue(top, bases, shares, need, usual) else usual
     shares.add(offer.at, need)
-    if offer.base_at is some(at) {
-      taken.add(bases[at].pop()?.id else panic("the offer was for this host's best spare"))
+    if offer.base is some((at, position)) {
+      taken.add(bases[at].remove(position).id)
     } else if offer.source is :on_its_way(_) {
       taken.add(coming[offer.at].pop()?.sandbox else panic("the offer was for this host's move"))
     }
@@ -267,7 +271,7 @@ fn Planner.best_offer(
 
     if not (@has_room(at, top) and shares.may_take(at, need)) { continue }
     if own.last() is some(base) {
-      offers.push(@offer(at, top, :specialize(base.id.serial), base.kept, at))
+      offers.push(@offer(at, top, :specialize(base.id.serial), base.kept, (at, own.size - 1)))
     }
 
     if coming[at].last() is some(ask) {
@@ -280,12 +284,51 @@ fn Planner.best_offer(
         and giver is some(from)
         and from != at
         and bases[from].last() is some(base) {
-      fetch = @offer(at, top, :fetch(base.id, base.kept), base.kept, from)
+      fetch = @offer(at, top, :fetch(base.id, base.kept), base.kept, (from, bases[from].size - 1))
       offers.push(Offer { ..fetch, finish: fetch.finish + transit })
     }
   }
 
   offers.min_by(offer => (offer.finish, offer.source is :fetch(_, _), -offer.built))
+}
+
+// Returns a move of a booked class's sandbox that its own host can't finish, if that saves more
+// work than the usual offer and is sooner. Leaving it there is sure to lose it, so its time in
+// transit counts only as far as the builder would stand idle.
+fn Planner.rescue(
+  self,
+  top: LayerId,
+  bases: [List<Base>],
+  shares: Shares,
+  need: Int,
+  usual: Offer,
+) -> Offer? {
+  claim if result is some(offer) { shares.is_under_limit(offer.at, need) }
+
+  transit = try @move_time
+  if shares.needs[need].lesson is none { return none }
+  var stranded = List<(Int, Int)>()
+  for at, own in bases {
+    better = own[own.partition_point(base => base.kept <= usual.built)..]
+    position = better.find_last_where(base => base.undone == 0s) else continue
+    count = better.count(base => base.undone == 0s)
+    if not (@has_room(at, top, count) and shares.may_take(at, need)) {
+      stranded.push((at, own.size - better.size + position))
+    }
+  }
+
+  (from, position) = try stranded.max_by(((at, position)) => bases[at][position].kept)
+  Base { id, kept, .. } = bases[from][position]
+  var best: Offer? = none
+  for at in 0..bases.size {
+    invariant if best is some(offer) { shares.is_under_limit(offer.at, need) }
+
+    if at == from or not (@has_room(at, top) and shares.may_take(at, need)) { continue }
+    offer = @offer(at, top, :fetch(id, kept), kept, (from, position), transit + @round_trip)
+    if offer.finish < (best?.finish else usual.finish) { best = offer }
+  }
+
+  best
 }
 
 // The builder gets on with its queue until the sandbox's `arrival`.
@@ -295,9 +338,9 @@ fn Planner.offer(
   top: LayerId,
   source: Source,
   built: Duration,
-  base_at: Int?,
+  base: (Int, Int)?,
   arrival: Duration = 0s,
 ) -> Offer {
   finish = max(@loads[at].time - @overtaken[at], arrival) + @loads[at].extra_time(top, built)
-  Offer { at, source, base_at, built, finish }
+  Offer { at, source, base, built, finish }
 }

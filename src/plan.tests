@@ -188,3 +188,22 @@ test "a small host's sandboxes count toward the small course, whichever is count
   orders = plan_for(demand, each([large, small], [small, large]), :timetable)
   expect orders.size == 4 and orders.all(order => order.source is :keep(_))
 }
+
+// The first host has no room for charts, or room to finish one of its two. The second has a
+// download of 6 s ahead of it, once it has begun one.
+test "what a host can't finish is moved if the builder is busy meanwhile, but only for a class" {
+  (capacity_mb, moved) = each((500, 2), (750, 1))
+  machines = [machine_with([:base, :base], capacity_mb), machine_with([:python])]
+  class = Demand { urgent: needs_of(:charts, [lesson_of(:charts, 1m, 3)]) }
+  sources = plan_for(class, machines).map(order => order.source)
+  expect sources.count(source => source is :fetch(_, _)) == moved
+  expect plan_for(urgent(:charts, 3), machines).all(order => order.source is not :fetch(_, _))
+}
+
+test "a slow move isn't made to undo another course's sandbox" {
+  var full = machine_with([:rust, :rust], 800), journal = Journal()
+  _ = full.admit(ticket_of(0), Kind.rust.id(), edit journal)
+  machines = [full, machine_with([:python])]
+  class = Demand { urgent: needs_of(:charts, [lesson_of(:charts, 1m, 2)]) }
+  expect plan_for(class, machines)[1].source == :scratch
+}

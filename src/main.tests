@@ -578,3 +578,24 @@ test "so is the usual move, when the lower layers are quick" with scenarios {
         + "peak on cedar, of 3,000 1,300; peak on elm, of 3,000 1,300"
   })
 }
+
+test "a later lesson doesn't make an earlier class late" with scenarios {
+  with_tool(() => {
+    lessons = [("web", 600, 60), ("data-science", 620, 1)]
+    day = booked_day([12000], each(copy lessons[..], lessons.reversed()))
+    expect report_of(day, each("timetable", "adapt", "trade"))
+      == "pressed Run 61; started 61; median 0.2; 95th percentile 0.2; longest 0.2; mean 0.2; "
+        + "mean for data-science 0.2; mean for web 0.2; done 279.5; used 279.5; mean 6,684; "
+        + "peak, of 12,000 9,800; peak on ash, of 12,000 9,800"
+  })
+}
+
+test "where there isn't time for both, the later lesson waits" with scenarios {
+  with_tool(() => {
+    day = booked_day([12000], [("web", 600, 60), ("data-science", 610, 1)])
+    expect report_of(day, each("timetable", "adapt", "trade"))
+      == "pressed Run 61; started 61; median 0.2; 95th percentile 0.2; longest 9.1; mean 0.3; "
+        + "mean for data-science 9.1; mean for web 0.2; done 279.5; used 279.5; mean 6,735; "
+        + "peak, of 12,000 9,800; peak on ash, of 12,000 9,800"
+  })
+}

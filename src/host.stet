@@ -26,7 +26,11 @@ pub type Host {
   reports: List<Frozen<Report>?>,  // The newest from each host, including this one.
   counted_on: List<Boot?>,  // By host, its boot at the last plan, unless it's been silent since.
   spare_since: Map<Serial, Duration> = Map(),
-  held_up: List<Order> = [],  // The last plan's orders that wait for promised sandboxes to leave.
+  starts: Map<Serial, Duration> = Map(),  // When the lesson of each wanted sandbox starts.
+
+  // The last plan's orders that wait for promised sandboxes to leave, and by ask for one to arrive.
+  held_up: List<Order> = [],
+  awaited: Map<Size, Order> = Map(),
 
   // These are only for `seating`, and go into its reports.
   admitted: Map<Int, Int> = Map(),
@@ -107,9 +111,10 @@ pub fn Host.step(edit self, now: Duration, inbox: [Message]) -> Outbox {
     invariant keeps_open_tickets(old @machine.rack, @machine.rack, inbox)
     invariant is_same_rack(old @machine.rack, @machine.rack)
 
-    if message is :parcel(parcel) { @on_parcel(parcel, edit out) }
+    if message is :parcel(parcel) { @on_parcel(now, parcel, edit out) }
   }
 
+  if inbox.any(message => message is :ask(_) | :parcel(_)) { @line_up(@machine.wanted) }
   @trader.expire(now)
 
   if @policy.prepares and messages.next_planning(now) == now {
@@ -201,11 +206,12 @@ fn Host.on_bulletin(edit self, bulletin: Frozen<Bulletin>, edit out: Outbox) {
   for serial in closed { @machine.destroy(serial, :abandoned, edit out.journal) }
 }
 
-fn Host.on_parcel(edit self, parcel: Parcel, edit out: Outbox) {
+fn Host.on_parcel(edit self, now: Duration, parcel: Parcel, edit out: Outbox) {
   claim keeps_students(old @machine.rack, @machine.rack)
 
   serial = @trader.receive(parcel, edit @machine, edit out.journal) else return
   if parcel.ask.stands_in is some(lesson) { @stand_ins[serial] = lesson }
+  if @awaited.get(parcel.ask.number) is some(order) { _ = @take_on(now, [order], edit out) }
 }
 
 fn Host.is_recent(self, sent_at: Duration, now: Duration) -> Bool {
@@ -278,8 +284,19 @@ fn Host.carry_out(edit self, now: Duration, orders: [Order], edit out: Outbox) {
   }
 
   @held_up.clear()
+  @awaited.clear()
+  @starts.clear()
   wanted = @take_on(now, own, edit out)
-  @machine.want(wanted)
+  @line_up(wanted)
+}
+
+// Has the builder finish these sandboxes, the earliest lesson's first. Shares go before them all.
+fn Host.line_up(edit self, wanted: [Serial]) {
+  shares = wanted.filter(serial => @machine.reserved.has(serial))
+  others = wanted.filter(serial => not @machine.reserved.has(serial))
+  @machine.want(
+    [shares, others].flat_map(part => plan.in_lesson_order(part, serial => @starts.get(serial)))
+  )
 }
 
 // Returns the host's sandboxes that others are about to ask for, and those whose asks may still be
@@ -305,16 +322,14 @@ fn Host.take_on(edit self, now: Duration, orders: [Order], edit out: Outbox) -> 
   var wanted = List<Serial>(), reserved = @machine.reserved.keys()
   for order in orders {
     may_wait = order.source is :scratch | :specialize(_) and not @machine.promised.is_empty()
-    must_wait = may_wait and not @held_up.is_empty()
-    serial = (if must_wait { none } else { @follow(now, order, edit out) }) else {
-      if may_wait { @held_up.push(order) }
-      if may_wait and order.source is :specialize(base) { wanted.push(base) }
-      continue
-    }
-
+    met = if may_wait and not @held_up.is_empty() { none } else { @follow(now, order, edit out) }
+    is_held_up = may_wait and met is none
+    if is_held_up { @held_up.push(order) }
+    serial = (if is_held_up { order.source.serial() } else { met }) else continue
     wanted.push(serial)
+    if order.start is some(start) { @starts[serial] = start }
     match order.purpose {
-      :share(lesson) => {
+      :share(lesson) => if not is_held_up {
         reserved.push(serial)
         @in_shares.increment(lesson)
       }
@@ -344,11 +359,22 @@ fn Host.follow(edit self, now: Duration, order: Order, edit out: Outbox) -> Seri
       out.journal.push(:begun(serial, order.top))
       serial
     }
-    :on_its_way(ask) => @trader.landed_as(ask)
+    :on_its_way(ask) => {
+      @awaited[ask] = order
+      serial = try @trader.landed_as(ask)
+
+      // It may have been asked for before its class fell due.
+      if @machine.rack.sandboxes.get(serial)?.top != order.top {
+        _ = @machine.specialize(serial, order.top, edit out.journal)
+      }
+
+      serial
+    }
     :fetch(sandbox, kept) => {
       expires = now + messages.move_time(@school.value)
       stands_in = if order.purpose is :stand_in(lesson) { some(lesson) } else { none }
       ask = @trader.ask(sandbox, order.top, kept, expires, stands_in)
+      @awaited[ask.number] = Order { ..order, source: :on_its_way(ask.number) }
       @send(:host(sandbox.host), :ask(ask), edit out)
       none
     }

@@ -448,3 +448,17 @@ test "a sandbox stays for an ask that a report has overtaken, but not for one th
   _ = host.step(2.5s, [])
   expect host.machine.rack.sandboxes.is_empty()
 }
+
+test "a sandbox that arrives goes ahead of a later lesson's at once" {
+  var host = Host.new(sample_school([2000, 2000]), :trade, 0, 0), out = Outbox {}
+  sandbox = SandboxId { host: 1, boot: 0, serial: 0 }
+  orders = [
+    Order { ..order_of(:rust, :scratch), start: 2m },
+    Order { ..order_of(:loops, :fetch(sandbox, 3s)), start: 1m },
+  ]
+
+  host.carry_out(500ms, orders, edit out)
+  parcel = Parcel { ask: host.trader.open_asks[0], sandbox: Sandbox { top: 1, built: 3s } }
+  _ = host.step(1.2s, [:parcel(parcel)])
+  expect host.machine.wanted == [1, 0]
+}

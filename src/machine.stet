@@ -14,9 +14,9 @@ data KeptLayer { left: Duration, cause: Waste }
 
 pub type Machine {
   pub readonly rack: Rack,
-  downloaded: List<WorkTime>,  // By layer, the time spent on it so far.
-  queue: List<Serial> = [],    // Claimed sandboxes that aren't ready yet.
-  wanted: List<Serial> = [],   // Waiting sandboxes to finish, most urgent first.
+  downloaded: List<WorkTime>,              // By layer, the time spent on it so far.
+  queue: List<Serial> = [],                // Claimed sandboxes that aren't ready yet.
+  pub readonly wanted: List<Serial> = [],  // Waiting sandboxes to finish, most urgent first.
 
   // Waiting sandboxes that give way only to a student. Those in neither of these two are spare.
   pub readonly reserved: Set<Serial> = Set(),

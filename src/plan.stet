@@ -3,10 +3,10 @@
 // There's no leader. Each host makes the whole plan from the reports that it has, and carries out
 // its own part. Hosts that have the same reports make the same plan. When a lost report makes them
 // differ, too much or too little gets built, and the next plan corrects for that.
-part redivide
+part lineup, redivide
 
 import ./catalog { Catalog, LayerId }
-import ./demand { Demand, Needs }
+import ./demand { Demand, Need, Needs }
 import ./ids { SandboxId }
 import ./load { Load }
 import ./machine { kept_setup }
@@ -35,8 +35,15 @@ pub type Purpose =
   | stand_in(lesson: Int)  // It's for a seat that no share covers.
   | other
 
-// Tells a host to have one sandbox for `top` waiting.
-pub data Order { host: HostId, top: LayerId, source: Source, purpose: Purpose = :other }
+// Tells a host to have one sandbox for `top` waiting. `start` is when its lesson starts, unless
+// it's for walk-ins.
+pub data Order {
+  host: HostId,
+  top: LayerId,
+  source: Source,
+  start: Duration? = none,
+  purpose: Purpose = :other,
+}
 
 // Returns the sandbox that this order has another host fetch from `giver`, if any.
 pub fn Order.taken_from(self, giver: HostId) -> SandboxId? {
@@ -57,10 +64,18 @@ pub data Pinned {
 
 // An order for the host at `at`, which is a position in the reports. `built` of its setup is done,
 // and the rest would be at `finish`, counting from the host's report.
-data Job { at: Int, top: LayerId, source: Source, built: Duration = 0s, finish: Duration = 0s }
+data Job {
+  at: Int,
+  top: LayerId,
+  source: Source,
+  start: Duration? = none,  // Its lesson's.
+  built: Duration = 0s,
+  finish: Duration = 0s,
+  is_done: Bool = false,  // It gives the builder nothing to do.
+}
 
 fn Job.order(self, reports: [Frozen<Report>]) -> Order {
-  Order { host: reports[@at].host, top: @top, source: @source }
+  Order { host: reports[@at].host, top: @top, source: @source, start: @start }
 }
 
 // A waiting sandbox that the plan has no use for yet.
@@ -74,6 +89,7 @@ type Planner {
   layers: Frozen<Catalog>,
   move_time: Duration?,  // This is none if hosts don't trade.
   round_trip: Duration,
+  specialize_time: Duration,
   reports: [Frozen<Report>],
   pinned: read Pinned,
   loads: List<Load>,          // By position in the reports.
@@ -83,7 +99,7 @@ type Planner {
   jobs: List<Job> = [],
 }
 
-// Returns the orders for all the hosts that reported, most urgent first.
+// Returns the orders for all the hosts that reported. Those for urgent needs are first.
 pub fn make(
   school: School,
   policy: Policy,
@@ -120,6 +136,7 @@ fn Planner.new(
     layers: school.layers,
     move_time: if policy.trades { school.timing.move_s } else { none },
     round_trip: messages.round_trip(school),
+    specialize_time: school.timing.specialize_s,
     reports,
     pinned,
     loads: List.filled_by(reports.size, at => pinned.load(reports, at)),
@@ -154,10 +171,12 @@ fn waiting_in(reports: [Frozen<Report>], taken: Set<SandboxId>) -> List<Spare> {
 // both due don't take each other's.
 fn Planner.meet(edit self, needs: Needs) {
   var found = @empty_shares(needs)
+  first = @jobs.size
+  loads = copy @loads
   for spare in @spares.take() {
     Sandbox { top, built, .. } = spare.sandbox
     if @take_need(edit found, spare.at, top) {
-      @order(spare.at, top, :keep(spare.id.serial), built)
+      @order(spare.at, top, :keep(spare.id.serial), built, needs[top][0])
     } else {
       @spares.push(spare)
     }
@@ -165,14 +184,27 @@ fn Planner.meet(edit self, needs: Needs) {
 
   for (at, ask) in @asks.take() {
     if @take_need(edit found, at, ask.top) {
-      @order(at, ask.top, :on_its_way(ask.number), ask.kept)
+      @order(at, ask.top, :on_its_way(ask.number), ask.kept, needs[ask.top][0])
     } else {
       @asks.push((at, ask))
     }
   }
 
-  for top, edit shares in found {
-    for need in 0..shares.needs.size { @fill(top, edit shares, need) }
+  @sort_out(needs, first, loads)
+  latest = @jobs[first..].filter_map(job => job.start).max() else 0s
+  for (top, need) in turns_of(needs) {
+    edit shares = found[top]
+    if shares.missing[need] == 0 or not @may_anyone_take(top, shares, need) { continue }
+
+    // A class holds up a later lesson's queue only with what would be late without that.
+    if shares.needs[need].lesson is some(lesson) and lesson.start < latest {
+      lead = if top == lesson.course { messages.heartbeat } else { @specialize_time }
+      @fill(top, edit shares, need, deadline: lesson.start - lead)
+      if shares.missing[need] > 0 { @overtake(top, lesson.start, first, loads) }
+    }
+
+    @fill(top, edit shares, need)
+    @overtaken = List.filled(@reports.size, 0s)
   }
 }
 
@@ -197,19 +229,46 @@ fn Planner.has_room(self, at: Int, top: LayerId, count: Int = 1) -> Bool {
   @loads[at].space_mb + extra_mb <= @reports[at].machine.rack.capacity_mb
 }
 
-fn Planner.order(edit self, at: Int, top: LayerId, source: Source, built: Duration) {
+fn Planner.may_anyone_take(self, top: LayerId, shares: Shares, need: Int) -> Bool {
+  for at in 0..@reports.size {
+    if @has_room(at, top) and shares.may_take(at, need) { return true }
+  }
+
+  false
+}
+
+fn Planner.order(edit self, at: Int, top: LayerId, source: Source, built: Duration, need: Need) {
+  before = @loads[at].time
   @loads[at].add(top, built)
-  @jobs.push(Job { at, top, source, built, finish: @loads[at].time - @overtaken[at] })
+  time = @loads[at].time
+  start = need.lesson?.start
+  @jobs.push(Job {
+    at,
+    top,
+    source,
+    start,
+    built,
+    finish: time - @overtaken[at],
+    is_done: time == before,
+  })
 }
 
 // Gives each sandbox in turn to the host that would finish it first. So a class stays on the hosts
-// that have its layers, until their queues are longer than another host's download.
-fn Planner.fill(edit self, top: LayerId, edit shares: Shares, need: Int) {
+// that have its layers, until their queues are longer than another host's download. It stops at
+// the first that wouldn't be finished by the `deadline`.
+fn Planner.fill(
+  edit self,
+  top: LayerId,
+  edit shares: Shares,
+  need: Int,
+  deadline: Duration? = none,
+) {
   if shares.missing[need] == 0 { return }
   var bases = @bases_for(top), coming = @coming_for(top), taken = Set<SandboxId>()
   while shares.missing[need] > 0 {
     usual = @best_offer(top, bases, coming, shares, need) else break
     offer = @rescue(top, bases, shares, need, usual) else usual
+    if deadline is some(last) and @reports[offer.at].sent_at + offer.finish > last { break }
     shares.add(offer.at, need)
     if offer.base is some((at, position)) {
       taken.add(bases[at].remove(position).id)
@@ -217,7 +276,7 @@ fn Planner.fill(edit self, top: LayerId, edit shares: Shares, need: Int) {
       taken.add(coming[offer.at].pop()?.sandbox else panic("the offer was for this host's move"))
     }
 
-    @order(offer.at, top, offer.source, offer.built)
+    @order(offer.at, top, offer.source, offer.built, shares.needs[need])
   }
 
   @spares.retain(spare => not taken.has(spare.id))

@@ -58,7 +58,7 @@ fn Division.meet(edit self, needs: Needs, is_urgent: Bool) {
   @planner.meet(needs)
   jobs = @planner.jobs.take()
   var found = @planner.empty_shares(needs)
-  for job in jobs.sorted_by(job => job.finish) {
+  for job in jobs.sorted_by(job => (job.start is none, job.start else 0s, job.finish)) {
     if not found[job.top].count_in(job.at) { panic("the plan was within the limits") }
   }
 
@@ -79,8 +79,11 @@ fn Division.meet(edit self, needs: Needs, is_urgent: Bool) {
 
   for job in jobs {
     need = found[job.top].remove_first(job.at)
-    @queues[job.at].push(Task { job, class: positions[(job.top, need)] })
+    class = positions[(job.top, need)]
+    @queues[job.at].push(Task { job: Job { ..job, start: @classes[class].lesson?.start }, class })
   }
+
+  for edit queue in @queues { queue = in_lesson_order(queue, task => task.job.start) }
 }
 
 // Work has also begun on the first sandbox to need a download that has, and on any that the builder
@@ -149,7 +152,8 @@ fn Division.finish_time(self, at: Int, class: Int) -> Duration {
     if source is not :keep(_) { clock = max(clock, @now) }
     finish = clock + load.extra_time(top, built)
 
-    // A later lesson's lower layers hold this class up only until it's due.
+    // The lower layers of a lesson that starts at the same time hold this class up only until it's
+    // due.
     if task.class > class and not @classes[task.class].is_urgent and finish > due {
       clock = max(clock, due)
     } else {
@@ -203,13 +207,12 @@ fn Division.redivide(edit self, class: Int) {
 }
 
 // Takes them out of one host's queue, and sets its load to what's left. If it had none, the gap is
-// at the end, though an urgent class goes before any that isn't.
+// before the first job for a later lesson.
 fn Division.take_out(edit self, at: Int, class: Int) -> Gap {
-  Class { top, is_urgent, shares, need, .. } = @classes[class]
+  Class { top, lesson, shares, need, .. } = @classes[class]
+  start = lesson?.start else panic("only a lesson's class is divided afresh")
   edit queue = @queues[at]
-  place = queue.find_where(task => {
-    task.may_move(class) or (is_urgent and not @classes[task.class].is_urgent)
-  })
+  place = queue.find_where(task => task.may_move(class) or (task.job.start else start) > start)
 
   var gap = Gap { place: place else queue.size }
   for task in queue.filter(task => task.may_move(class)) {

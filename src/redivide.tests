@@ -54,7 +54,7 @@ test "a class that's late only behind another stays, once that one has moved" {
     == [[(:python, 10), (:base, 30)], [(:python, 10)]]
 }
 
-test "a later class's work is in the way only until a class is due" {
+test "a later class's work isn't in the way, even if it was begun first" {
   machines = [machine_to_build([(:base, 200), (:python, 10)], 20000), machine_with([], 9000)]
   expect divided([lesson_of(:loops, 100s, 10), lesson_of(:base, 5m, 200)], machines)[1] == []
 }

@@ -251,6 +251,7 @@ fn is_kept(row: Row, seat: Int, count: Int) -> Bool {
 // Returns the orders for one of the host's own shares, from its row as it stands now.
 fn Cover.share_orders(self, row: Row) -> List<Order> {
   Share { host, lesson, course, .. } = row.share
+  start = @school.timetable[lesson].start
   parts: [Part] = @parts.get(lesson) else []
   reported: read Part? = parts.first_where(part => part.row.share.host == host)
   count = reported?.count else 0
@@ -260,7 +261,7 @@ fn Cover.share_orders(self, row: Row) -> List<Order> {
   var orders = List<Order>()
   for at, seat in row.seats {
     if is_kept(row, at, if seat.is_reserved { count } else { count - newcomers }) {
-      orders.push(Order { host, top: course, source: seat.source, purpose: :share(lesson) })
+      orders.push(Order { host, top: course, source: seat.source, start, purpose: :share(lesson) })
     } else if seat.is_reserved and seat.source is :keep(serial) {
       orders.push(Order { host, top: course, source: :give_up(serial) })
     }

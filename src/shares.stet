@@ -101,6 +101,16 @@ pub fn Shares.remove(edit self, at: Int, need: Int) {
   @first_missing = min(@first_missing, need)
 }
 
+// Returns the need that each of a host's sandboxes counts toward, the most urgent first.
+pub fn Shares.needs_on(self, at: Int) -> List<Int> {
+  var needs = List<Int>()
+  for need, count in @held[at] {
+    for _ in 0..count { needs.push(need) }
+  }
+
+  needs
+}
+
 // Takes one off a host's share of the first need that it has any for, and returns that need.
 pub fn Shares.remove_first(edit self, at: Int) -> Int {
   need = @held[at].find_where(count => count > 0) else panic("this host's sandbox was counted")

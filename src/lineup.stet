@@ -1,0 +1,93 @@
+// Works out which lesson each of a plan's jobs is for, since a host builds for the earliest first.
+part of plan
+
+// Moves each item ahead of those for later lessons, and changes nothing else. One that's for no
+// lesson passes none.
+pub fn in_lesson_order<T: Copy>(items: [T], start_of: fn(T) -> Duration?) -> List<T> {
+  var latest = 0s, turns = List<(Duration, Int)>()
+  for at, item in items {
+    start = start_of(item) else latest
+    latest = max(latest, start)
+    turns.push((start, at))
+  }
+
+  turns.sorted().map(((_, at)) => items[at])
+}
+
+// Returns each need as its top layer and its position, in the order that they're to be built.
+fn turns_of(needs: Needs) -> List<(LayerId, Int)> {
+  var turns = List<(LayerId, Int)>()
+  for top, own in needs {
+    for need in 0..own.size { turns.push((top, need)) }
+  }
+
+  in_lesson_order(turns, ((top, need)) => needs[top][need].lesson?.start)
+}
+
+// Says which lesson each job from `first` on is for, where lessons share a kind of sandbox. Each in
+// turn has those that could be finished soonest, after `loads` and the lessons before it.
+fn Planner.sort_out(edit self, needs: Needs, first: Int, loads: [Load]) {
+  if needs.all((_, own) => own.all(need => need.lesson?.start == own[0].lesson?.start)) { return }
+  var found = @empty_shares(needs), ahead = copy loads
+
+  var lines = Map<LayerId, Map<Int, Line>>()  // By kind, and then by host.
+  for position in first..@jobs.size {
+    Job { at, top, is_done, .. } = @jobs[position]
+    edit line = lines.get_or_insert(top, Map()).get_or_insert(at, Line {})
+    line.jobs.push(position)
+    if is_done and line.counted + 1 == line.jobs.size { line.count(at, edit found[top]) }
+  }
+
+  for (top, need) in turns_of(needs) {
+    edit own = lines.get(top) else continue
+    edit shares = found[top]
+    if shares.missing[need] == 0 { continue }
+    var next = Heap<(Duration, Int)>()
+    for _, line in own { @offer_next(line, ahead, edit next) }
+    while shares.missing[need] > 0 and next.pop(is_sooner) is some((_, position)) {
+      Job { at, built, .. } = @jobs[position]
+      ahead[at].add(top, built)
+      own[at].count(at, edit shares)
+      @offer_next(own[at], ahead, edit next)
+    }
+  }
+
+  for top, own in lines {
+    for at, line in own {
+      for turn, need in found[top].needs_on(at) {
+        @jobs[line.jobs[turn]].start = needs[top][need].lesson?.start
+      }
+    }
+  }
+}
+
+// The positions of one host's jobs for one kind, and how many have been counted toward a need.
+data Line { jobs: List<Int> = [], counted: Int = 0 }
+
+fn Line.count(edit self, at: Int, edit shares: Shares) {
+  if not shares.count_in(at) { panic("the plan was within the limits") }
+  @counted += 1
+}
+
+fn is_sooner(one: (Duration, Int), other: (Duration, Int)) -> Bool { one < other }
+
+// Adds a line's next job to the heap, with when it would be finished.
+fn Planner.offer_next(self, line: Line, ahead: [Load], edit next: Heap<(Duration, Int)>) {
+  position = line.jobs.get(line.counted) else return
+  Job { at, top, built, .. } = @jobs[position]
+  next.push((ahead[at].time + ahead[at].extra_time(top, built), position), is_sooner)
+}
+
+// Sets how much of each host's load new sandboxes for `top` would go ahead of, if they're for a
+// lesson at `start`. `loads` are from before the job at `first`.
+fn Planner.overtake(edit self, top: LayerId, start: Duration, first: Int, loads: [Load]) {
+  var ahead = copy loads
+  for job in @jobs[first..] {
+    if (job.start else start) <= start { ahead[job.at].add(job.top, job.built) }
+  }
+
+  for at, load in @loads {
+    @overtaken[at] =
+      load.time + load.extra_time(top, 0s) - ahead[at].time - ahead[at].extra_time(top, 0s)
+  }
+}

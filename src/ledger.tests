@@ -346,3 +346,68 @@ test "work that's missing from the books, or in them twice, stops the run" {
   expect panic_from([:worked(1s)]) == "the ledger doesn't balance"
   expect panic_from([:worked(1s), wasted, wasted]) == "the ledger doesn't balance"
 }
+
+// Returns the work that each host throws away on this day, in the second from `from`.
+fn lost_in_second(day: Str, from: Duration) -> List<Duration> {
+  scenario = scenario.parse(day)
+  var lost = List.filled(scenario.school.hosts.size, 0s)
+  _ = run_and_watch(scenario, :timetable, 1, (now, entry) => {
+    if from <= now < from + 1s
+        and entry is :at_host(host, _, :wasted(_, time) | :dropped_layer(_, time, _)) {
+      lost[host] += time
+    }
+  })
+
+  lost
+}
+
+// Birch is full, and has started on its last sandbox since its report.
+test "when a host comes back, a full one keeps its finished sandboxes" {
+  day = """
+    \{
+      "sandbox_mb": 100,
+      "layers": [
+        \{"name": "linux", "mb": 500, "download_s": 8, "setup_s": 1},
+        \{"name": "node", "on": "linux", "mb": 250, "download_s": 4, "setup_s": 2},
+        \{"name": "web", "on": "node", "mb": 150, "download_s": 3, "setup_s": 0.5}
+      ],
+      "hosts": [\{"name": "ash", "mb": 6000}, \{"name": "birch", "mb": 2000}],
+      "timetable": [
+        \{"course": "web", "start_s": 80, "booked": 15},
+        \{"course": "web", "start_s": 150, "booked": 30}
+      ],
+      "outages": [\{"host": "ash", "kind": "cut_off", "at_s": 39, "for_s": 15}]
+    }
+    """
+
+  expect lost_in_second(day, each(54s, 55s, 56s)) == [0s, 0s]
+}
+
+// Since ash's report, a student has evicted the spare that the plan leaves the download of a to.
+test "when a host comes back, a full one keeps the download that its spares hold" {
+  day = """
+    \{
+      "sandbox_mb": 300,
+      "timing": \{"grace_s": 0},
+      "layers": [
+        \{"name": "a", "mb": 100, "download_s": 40, "setup_s": 0},
+        \{"name": "b", "mb": 100, "download_s": 20, "setup_s": 7},
+        \{"name": "c", "on": "b", "mb": 0, "download_s": 0, "setup_s": 0.3}
+      ],
+      "hosts": [
+        \{"name": "ash", "mb": 5000},
+        \{"name": "birch", "mb": 1500},
+        \{"name": "elm", "mb": 500},
+        \{"name": "fir", "mb": 800}
+      ],
+      "timetable": [
+        \{"course": "a", "start_s": 100, "booked": 22},
+        \{"course": "c", "start_s": 120, "booked": 20}
+      ],
+      "arrivals": [\{"course": "b", "at_s": 100, "students": 3, "spread_s": 0, "stay_s": 1}],
+      "outages": [\{"host": "birch", "kind": "crash", "at_s": 60, "for_s": 40}]
+    }
+    """
+
+  expect lost_in_second(day, each(100s, 101s, 102s))[0] == 0s
+}

@@ -2,6 +2,7 @@ import ./demand { Attendance, Demand }
 import ./ids { SandboxId }
 import ./messages { Ask, Parcel }
 import ./rack { Sandbox }
+import ./scenario { Timing }
 import ./samples {
   Kind, lesson_of, machine_with, most_finished, needs, sample_catalog, sample_school, ticket_of,
   wanted_tops,
@@ -461,4 +462,69 @@ test "a sandbox that arrives goes ahead of a later lesson's at once" {
   parcel = Parcel { ask: host.trader.open_asks[0], sandbox: Sandbox { top: 1, built: 3s } }
   _ = host.step(1.2s, [:parcel(parcel)])
   expect host.machine.wanted == [1, 0]
+}
+
+type Lag = Int where 1 <= it <= 20
+
+// What happens on a host between its report and the plan: a student may come, and it goes on
+// working.
+data Meanwhile { student: Kind?, kept: Kind? }
+
+// Returns the setup in a machine's sandboxes, and by layer the download that they hold.
+fn work_held(machine: Machine) -> List<Duration> {
+  left = machine.student_load().download_left
+  needed = machine.rack.layers.needed_layers(machine.rack.tops())
+  var setup = 0s
+  for _, sandbox in machine.rack.sandboxes { setup += sandbox.built }
+  [setup] + Kind.all.map(kind => if needed[kind.id()] {
+    kind.download_time - left[kind.id()]
+  } else {
+    0s
+  })
+}
+
+test "however a host has changed since its report, dividing afresh costs it no work" (
+  busy: [Busy; 3],
+  lessons: [(Kind, Seconds, Many); 3],
+  meanwhile: [Meanwhile; 3],
+  lag: Lag,
+) {
+  now = lag * 500ms
+  timetable = lessons.map(((kind, start, count)) => lesson_of(kind, start * 1s, 2 * count))
+  var school =
+    sample_school(busy.map(each => each.room_mb), timetable.sorted_by(lesson => lesson.start))
+  school.edit_value(value => value.timing = Timing { specialize_s: 20s, linger_s: each(0s, 2m) })
+
+  policy = each(Policy.timetable, Policy.trade)
+  demand = Attendance.new().demand(school.value, policy, now)
+  reports = List.filled_by(3, host => {
+    Frozen.of(Report {
+      host,
+      boot: 0,
+      sent_at: 0s,
+      machine: busy[host].machine(meanwhile[host].kept),
+    })
+  })
+
+  usual = plan.make(school.value, policy, demand, reports)
+  afresh = plan.make_afresh(school.value, policy, demand, reports, now)
+  for id, report in reports {
+    var before = Host.new(school, policy, id, 0), out = Outbox {}
+    before.machine = report.machine
+    if meanwhile[id].student is some(kind) {
+      _ = before.machine.admit(ticket_of(1), kind.id(), edit out.journal)
+    }
+
+    before.machine.work(now, edit out.journal)
+    held = [usual, afresh].map(orders => {
+      var host = copy before, unread = Outbox {}
+      host.carry_out(now, orders.filter(order => order.involves(id)), edit unread)
+      host.expire_spares(now, edit unread)
+      work_held(host.machine)
+    })
+
+    // The usual plan may undo or evict spares for what's missing, so that's what this compares
+    // with.
+    for at, time in work_held(before.machine) { expect held[1][at] >= min(time, held[0][at]) }
+  }
 }

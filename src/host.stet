@@ -120,8 +120,9 @@ pub fn Host.step(edit self, now: Duration, inbox: [Message]) -> Outbox {
   if @policy.prepares and messages.next_planning(now) == now {
     @note_silences(now)
     standing = @review_shares(now)
-    @carry_out(now, @own_orders(now, standing), edit out)
-    @expire_spares(now, edit out)
+    orders = @own_orders(now, standing)
+    @carry_out(now, orders, edit out)
+    @expire_spares(now, orders, edit out)
   }
 
   @machine.fit_kept_layers(edit out.journal)
@@ -346,16 +347,17 @@ fn Host.take_on(edit self, now: Duration, orders: [Order], edit out: Outbox) -> 
 fn Host.follow(edit self, now: Duration, order: Order, edit out: Outbox) -> Serial? {
   claim keeps_students(old @machine.rack, @machine.rack)
 
+  may_evict = order.may_evict
   match order.source {
     :keep(serial) => serial
     :give_up(_) => none
-    :specialize(serial) => if @machine.specialize(serial, order.top, edit out.journal) {
+    :specialize(serial) => if @machine.specialize(serial, order.top, edit out.journal, may_evict) {
       serial
     } else {
       none
     }
     :scratch => {
-      serial = try @machine.stock(order.top, 0s, edit out.journal)
+      serial = try @machine.stock(order.top, 0s, edit out.journal, may_evict)
       out.journal.push(:begun(serial, order.top))
       serial
     }
@@ -365,7 +367,7 @@ fn Host.follow(edit self, now: Duration, order: Order, edit out: Outbox) -> Seri
 
       // It may have been asked for before its class fell due.
       if @machine.rack.sandboxes.get(serial)?.top != order.top {
-        _ = @machine.specialize(serial, order.top, edit out.journal)
+        _ = @machine.specialize(serial, order.top, edit out.journal, may_evict)
       }
 
       serial
@@ -381,10 +383,13 @@ fn Host.follow(edit self, now: Duration, order: Order, edit out: Outbox) -> Seri
   }
 }
 
-fn Host.expire_spares(edit self, now: Duration, edit out: Outbox) {
+// None goes while a class is being divided afresh here, since that may have left work without a use
+// until the next plan.
+fn Host.expire_spares(edit self, now: Duration, orders: [Order], edit out: Outbox) {
   claim keeps_students(old @machine.rack, @machine.rack)
 
   @spare_since = Map.of(@machine.spares(), serial => (serial, @spare_since.get(serial) else now))
+  if orders.any(order => order.source is :give_up(_) or not order.may_evict) { return }
   for serial, since in @spare_since {
     if now - since >= @school.timing.linger_s and not @machine.promised.has(serial) {
       @machine.destroy(serial, :unclaimed, edit out.journal)

@@ -470,24 +470,41 @@ type Lag = Int where 1 <= it <= 20
 // working.
 data Meanwhile { student: Kind?, kept: Kind? }
 
-// Returns the setup in a machine's sandboxes, and by layer the download that they hold.
-fn work_held(machine: Machine) -> List<Duration> {
+// Returns the setup in a machine's sandboxes, and by layer the download that they hold or that it's
+// keeping.
+fn work_on(machine: Machine, with_kept: Bool = false) -> List<Duration> {
   left = machine.student_load().download_left
   needed = machine.rack.layers.needed_layers(machine.rack.tops())
-  var setup = 0s
-  for _, sandbox in machine.rack.sandboxes { setup += sandbox.built }
-  [setup] + Kind.all.map(kind => if needed[kind.id()] {
-    kind.download_time - left[kind.id()]
-  } else {
-    0s
-  })
+  var work: List<Duration> = [0s]
+  for _, sandbox in machine.rack.sandboxes { work[0] += sandbox.built }
+  for layer, kind in Kind.all {
+    work.push(if needed[layer] or with_kept { kind.download_time - left[layer] } else { 0s })
+  }
+
+  work
 }
 
-test "however a host has changed since its report, dividing afresh costs it no work" (
-  busy: [Busy; 3],
-  lessons: [(Kind, Seconds, Many); 3],
-  meanwhile: [Meanwhile; 3],
-  lag: Lag,
+// Returns the machine once the host has done its part of a plan and passed on what it was to, and
+// how many sandboxes it has begun or specialized.
+fn Host.after(self, now: Duration, orders: [Order]) -> (Machine, Int) {
+  var host = copy self, out = Outbox {}
+  own = orders.filter(order => order.involves(@id))
+  host.carry_out(now, own, edit out)
+  host.expire_spares(now, own, edit out)
+  for serial in host.machine.promised.keys() {
+    _ = host.machine.ship(serial, edit out.journal)
+    _ = host.take_on(now, host.held_up.take(), edit out)
+  }
+
+  host.machine.fit_kept_layers(edit out.journal)
+  (host.machine, out.journal.count(event => event is :begun(_, _) | :specialized(_, _)))
+}
+
+fn expect_no_loss(
+  busy: [Busy],
+  lessons: [(Kind, Seconds, Many)],
+  meanwhile: [Meanwhile],
+  lag: Lag = 1,
 ) {
   now = lag * 500ms
   timetable = lessons.map(((kind, start, count)) => lesson_of(kind, start * 1s, 2 * count))
@@ -516,15 +533,63 @@ test "however a host has changed since its report, dividing afresh costs it no w
     }
 
     before.machine.work(now, edit out.journal)
-    held = [usual, afresh].map(orders => {
-      var host = copy before, unread = Outbox {}
-      host.carry_out(now, orders.filter(order => order.involves(id)), edit unread)
-      host.expire_spares(now, edit unread)
-      work_held(host.machine)
-    })
+    (as_usual, taken_on) = before.after(now, usual)
+    (divided, _) = before.after(now, afresh)
 
     // The usual plan may undo or evict spares for what's missing, so that's what this compares
-    // with.
-    for at, time in work_held(before.machine) { expect held[1][at] >= min(time, held[0][at]) }
+    // with. If a student has crowded one of its orders out, that hasn't yet evicted all that it
+    // may.
+    ordered = usual.count(order => order.host == id and order.source is :scratch | :specialize(_))
+    if taken_on < ordered { continue }
+    for at, time in work_on(before.machine) {
+      expect work_on(divided, with_kept: true)[at] >= min(time, work_on(as_usual)[at])
+    }
   }
+}
+
+test "however a host has changed since its report, dividing afresh costs it no work" (
+  busy: [Busy; 3],
+  lessons: [(Kind, Seconds, Many); 3],
+  meanwhile: [Meanwhile; 3],
+  lag: Lag,
+) {
+  expect_no_loss(busy, lessons, meanwhile, lag)
+}
+
+fn busy_with(room_mb: Room, waiting: [(Kind, Many)] = [], worked: Seconds = 0) -> Busy {
+  var busy = Busy { room_mb, waiting: [(:base, 0); 3], worked, student: none }
+  for at, some_of in waiting { busy.waiting[at] = some_of }
+  busy
+}
+
+const unchanged = Meanwhile { student: none, kept: none }
+
+// A student evicts one of the second host's two, and the other then holds their download.
+test "a sandbox that couldn't be given up doesn't expire as a spare" {
+  expect_no_loss(
+    [busy_with(600), busy_with(1020, [(:python, 2)], worked: 1), busy_with(650)],
+    [(:python, 2, 1), (:loops, 1, 1), (:base, 0, 2)],
+    [unchanged, Meanwhile { student: :rust, kept: :loops }, unchanged],
+  )
+}
+
+// A student leaves the second host no room for the sandbox that was to take over the download.
+test "nor does the spare that a new sandbox couldn't evict" {
+  expect_no_loss(
+    [busy_with(800, [(:charts, 2)]), busy_with(1100, [(:charts, 1)]), busy_with(600)],
+    [(:charts, 21, 1), (:charts, 1, 1)],
+    [unchanged, Meanwhile { student: :rust, kept: :loops }, unchanged],
+  )
+}
+
+test "a download stays with a later lesson's sandbox, though an earlier one's is to be begun" {
+  expect_no_loss(
+    [
+      Busy { ..busy_with(600, [(:base, 2)]), student: :base },
+      busy_with(870, [(:charts, 1), (:python, 1)]),
+      busy_with(600),
+    ],
+    [(:base, 0, 2), (:python, 1, 1), (:loops, 0, 1)],
+    [unchanged, Meanwhile { student: none, kept: :rust }, unchanged],
+  )
 }

@@ -84,6 +84,13 @@ spec fn keeps_promised(before: Machine, after: Machine) -> Bool {
   }
 }
 
+// Says whether every sandbox but `base` is still there, just as it was.
+spec fn keeps_others(before: Machine, after: Machine, base: Serial?) -> Bool {
+  every serial, was in before.rack.sandboxes {
+    base == serial or after.rack.sandboxes.get(serial) == was
+  }
+}
+
 pub fn Machine.new(
   layers: Frozen<Catalog>,
   capacity_mb: Megabytes,
@@ -310,7 +317,8 @@ fn Machine.is_unreserved(self, serial: Serial) -> Bool {
   @rack.is_waiting(serial) and not @reserved.has(serial)
 }
 
-// Returns the waiting sandboxes that aren't wanted or reserved, the least built first.
+// Returns the waiting sandboxes that aren't wanted or reserved, the least built first. A download
+// is work too, so one that holds a download comes after others that are as built.
 pub fn Machine.spares(self) -> List<Serial> {
   claim every serial in result { not @reserved.has(serial) }
   claim every serial, sandbox in @rack.sandboxes {
@@ -319,13 +327,43 @@ pub fn Machine.spares(self) -> List<Serial> {
 
   wanted = Set.of(@wanted)
   spares = @rack.sandboxes.keys().filter(each => @is_unreserved(each) and not wanted.has(each))
-  spares.sorted_by(serial => @rack.sandboxes[serial].built)
+  held = @downloads_held(spares)
+  spares.sorted_by(serial => (@rack.sandboxes[serial].built, held.get(serial) else 0s))
 }
 
-// Returns the spares that give way to other preparation.
-fn Machine.evictable(self) -> List<Serial> {
-  claim every serial in result { not @reserved.has(serial) and not @promised.has(serial) }
+// Returns how much of the downloads each of these spares is to hold. One that no other sandbox
+// needs is left to the most built spare that does, and of those to the one that has most
+// downloaded.
+fn Machine.downloads_held(self, spares: [Serial]) -> Map<Serial, Duration> {
+  var held = Map<Serial, Duration>()
+  if spares.is_empty() { return held }
+  layers = @rack.layers
+  spare = Set.of(spares)
+  tops =
+    @rack.sandboxes.filter_map((serial, each) => if spare.has(serial) { none } else { each.top })
+  var is_held = layers.needed_layers(tops)
+  ranked = spares.sorted_by(serial => {
+    Sandbox { top, built, .. } = @rack.sandboxes[serial]
+    (built, layers.stack(top).sum(layer => @downloaded[layer].micros()))
+  })
 
+  for serial in reverse ranked {
+    for layer in layers.stack(@rack.sandboxes[serial].top) {
+      if not replace(edit is_held[layer], true) {
+        held.get_or_insert(serial, 0s) += @downloaded[layer]
+      }
+    }
+  }
+
+  held
+}
+
+// Returns the spares that give way to other preparation, if that may evict any.
+fn Machine.evictable(self, may_evict: Bool) -> List<Serial> {
+  claim every serial in result { not @reserved.has(serial) and not @promised.has(serial) }
+  claim may_evict or result.is_empty()
+
+  if not may_evict { return [] }
   @spares().filter(serial => not @promised.has(serial))
 }
 
@@ -403,23 +441,37 @@ pub fn Machine.admit(edit self, ticket: Ticket, course: LayerId, edit journal: J
 }
 
 // Adds a wanted sandbox, of which `built` is already done, if it fits once the spares give way.
-pub fn Machine.stock(edit self, top: LayerId, built: Duration, edit journal: Journal) -> Serial? {
+pub fn Machine.stock(
+  edit self,
+  top: LayerId,
+  built: Duration,
+  edit journal: Journal,
+  may_evict: Bool = true,
+) -> Serial? {
   proved require built.micros() <= @rack.layers.setup(top)
   claim keeps_reserved(old self, self) and keeps_promised(old self, self)
+  claim may_evict or keeps_others(old self, self, none)
 
-  serial = try @place(Sandbox { top, built }, none, @evictable(), edit journal)
+  serial = try @place(Sandbox { top, built }, none, @evictable(may_evict), edit journal)
   @wanted.push(serial)
   serial
 }
 
 // Turns a waiting sandbox into a wanted one for `top`, if that fits once the spares give way.
-pub fn Machine.specialize(edit self, base: Serial, top: LayerId, edit journal: Journal) -> Bool {
+pub fn Machine.specialize(
+  edit self,
+  base: Serial,
+  top: LayerId,
+  edit journal: Journal,
+  may_evict: Bool = true,
+) -> Bool {
   claim keeps_reserved(old self, self)
   claim (old @promised).has(base) or keeps_promised(old self, self)
+  claim may_evict or keeps_others(old self, self, base)
 
   if not @is_unreserved(base) { return false }
   sandbox = Sandbox { top, built: @head_start(base, top) }
-  if @place(sandbox, base, @evictable(), edit journal) is none { return false }
+  if @place(sandbox, base, @evictable(may_evict), edit journal) is none { return false }
   @wanted.push_unique(base)
   journal.push(:specialized(base, top))
   true
@@ -501,6 +553,8 @@ fn Machine.place(
   claim if every serial in old @promised { base != serial and not evictable.has(serial) } {
     keeps_promised(old self, self)
   }
+
+  claim if evictable.is_empty() { keeps_others(old self, self, base) }
 
   undone = if base is some(serial) { @rack.sandboxes[serial].built - sandbox.built } else { 0s }
   placed = try @rack.place(sandbox, base, evictable)

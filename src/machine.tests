@@ -1,6 +1,6 @@
 import ./catalog { Layer }
 import ./rack { Student }
-import ./samples { Kind, sample_catalog }
+import ./samples { Kind, sample_catalog, ticket_of }
 
 // A machine with its journal, and a count of the tickets so far.
 data Bench { machine: Machine, journal: Journal = [], tickets: Size = 0 }
@@ -400,4 +400,15 @@ test "work has begun on a sandbox that holds a download, or that the builder is 
   bench.work(15s)
   bench.machine.want([])
   expect bench.machine.begun(1h).keys() == [0, 1]
+}
+
+// The machine is full, and is 2 s into the download for rust.
+test "a spare that holds a download gives way after others that are as built" {
+  var machine = Machine.new(sample_catalog(), 1100), journal = Journal()
+  for kind in [Kind.rust, :python, :base, :base] { _ = machine.stock(kind.id(), 0s, edit journal) }
+  machine.work(10s, edit journal)
+  machine.want([])
+  expect machine.spares() == [1, 2, 3, 0]
+  expect machine.admit(ticket_of(0), Kind.base.id(), edit journal)
+  expect not journal.any(event => event is :dropped_layer(_, _, _))
 }

@@ -8,8 +8,9 @@ part lineup, redivide
 import ./catalog { Catalog, LayerId }
 import ./demand { Demand, Need, Needs }
 import ./ids { SandboxId }
+import ./journal { Journal }
 import ./load { Load }
-import ./machine { kept_setup }
+import ./machine { Machine, kept_setup }
 import ./messages { Ask, Report }
 import ./policy { Policy }
 import ./rack { Sandbox, Serial }
@@ -43,6 +44,8 @@ pub data Order {
   source: Source,
   start: Duration? = none,
   purpose: Purpose = :other,
+  // It's false where a class that's divided afresh may have been given room.
+  may_evict: Bool = true,
 }
 
 // Returns the sandbox that this order has another host fetch from `giver`, if any.
@@ -139,7 +142,7 @@ fn Planner.new(
     specialize_time: school.timing.specialize_s,
     reports,
     pinned,
-    loads: List.filled_by(reports.size, at => pinned.load(reports, at)),
+    loads: List.filled_by(reports.size, at => pinned.load(reports[at].machine, at)),
     overtaken: List.filled(reports.size, 0s),
     spares,
     asks,
@@ -147,13 +150,13 @@ fn Planner.new(
 }
 
 // Returns what a host owes before any of a plan's jobs, which is to its students and its shares.
-fn Pinned.load(self, reports: [Frozen<Report>], at: Int) -> Load {
-  var load = reports[at].machine.student_load()
+fn Pinned.load(self, machine: Machine, at: Int) -> Load {
+  var load = machine.student_load()
   for (top, built) in @work.get(at) else [] { load.add(top, built) }
   load
 }
 
-fn Planner.first_load(self, at: Int) -> Load { @pinned.load(@reports, at) }
+fn Planner.first_load(self, at: Int) -> Load { @pinned.load(@reports[at].machine, at) }
 
 fn waiting_in(reports: [Frozen<Report>], taken: Set<SandboxId>) -> List<Spare> {
   var spares = List<Spare>()

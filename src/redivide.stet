@@ -14,11 +14,13 @@ type Division {
   planner: Planner,
   timing: Timing,
   now: Duration,
+  machines: List<Machine>,    // As they'll be by now, if they've only worked since their reports.
   classes: List<Class> = [],  // Most urgent first.
   shares: List<Shares> = [],
   queues: List<List<Task>>,   // By position in the reports.
   leaving: List<Spare> = [],  // Those that another host is to fetch, which take space until then.
   given_up: List<Job> = [],
+  with_room: Set<Int> = Set(),  // The hosts that have had room for a class without losing any work.
 }
 
 // Returns the orders that `make` does, except for each class that those wouldn't finish by its
@@ -35,6 +37,7 @@ pub fn make_afresh(
     planner: Planner.new(school, policy, reports, pinned),
     timing: school.timing,
     now,
+    machines: reports.map(report => machine_by(now, report.value)),
     queues: List.filled(reports.size, List<Task>()),
   }
 
@@ -48,9 +51,19 @@ pub fn make_afresh(
     if division.should_move(class) { division.redivide(class) }
   }
 
+  // If students have taken a host's room since the reports, it's the orders that have to give way.
   jobs = division.queues.flat_map(queue => queue.map(task => task.job)) + division.given_up
-  jobs.map(job => job.order(reports))
+  jobs.map(job => Order { ..job.order(reports), may_evict: not division.with_room.has(job.at) })
 }
+
+fn machine_by(now: Duration, report: Report) -> Machine {
+  var machine = copy report.machine, unread = Journal()
+  machine.work(now - report.sent_at, edit unread)
+  machine
+}
+
+// Returns what a host owes before any of the plan's jobs, with its downloads as they'll be by now.
+fn Division.load_now(self, at: Int) -> Load { @planner.pinned.load(@machines[at], at) }
 
 // Plans as usual, and works out which class each job is for. Of the sandboxes of one kind, those
 // that will be finished first are for the earliest lesson.
@@ -89,16 +102,24 @@ fn Division.meet(edit self, needs: Needs, is_urgent: Bool) {
 // Work has also begun on the first sandbox to need a download that has, and on any that the builder
 // has reached since its host's report.
 fn Division.mark_begun(edit self) {
-  for at, edit queue in @queues {
+  for at in 0..@queues.size {
     report = @planner.reports[at]
-    var load = @planner.first_load(at)
-    for edit task in queue {
+    var load = @planner.first_load(at), holding = @load_now(at)
+
+    // A new sandbox may go ahead of those that are there, but it can't have had their work.
+    edit queue = @queues[at]
+    places = List.filled_by(queue.size, place => place)
+    for place in places.sorted_by(place => queue[place].job.source is not :keep(_)) {
+      edit task = queue[place]
       Job { top, source, built, .. } = task.job
       is_reached = source is :keep(_) and report.sent_at + load.time < @now
-      task.has_begun = built > 0s or load.adds_begun_download(top) or is_reached
+      has_setup = source is :keep(serial) and @machines[at].rack.sandboxes[serial].built > 0s
+      task.has_begun = built > 0s or holding.adds_begun_download(top) or is_reached or has_setup
 
       // One that's still on another host can't keep a download here.
-      if source is not :fetch(_, _) | :on_its_way(_) { load.add(top, built) }
+      if source is :fetch(_, _) | :on_its_way(_) { continue }
+      load.add(top, built)
+      holding.add(top, built)
     }
   }
 }
@@ -187,6 +208,7 @@ fn Division.redivide(edit self, class: Int) {
     var gap = @take_out(at, class)
     set_aside.append(@sort_spares(at, top, spares.get(at) else [], edit gap))
     gaps.push(gap)
+    if @planner.has_room(at, top) { @with_room.add(at) }
   }
 
   @planner.fill(top, edit @shares[shares], need)
@@ -246,7 +268,7 @@ fn Division.sort_spares(
   edit gap: Gap,
 ) -> List<Spare> {
   // A download needs a sandbox that's there already, or the host won't give up its spare.
-  var staying = @planner.first_load(at)
+  var staying = @load_now(at)
   for Task { job, .. } in @queues[at] {
     if job.source is :keep(_) { staying.add(job.top, job.built) }
   }
@@ -254,9 +276,10 @@ fn Division.sort_spares(
   var bases = List<Spare>(), unbuilt = List<Spare>(), others = List<Spare>()
   for spare in spares {
     Sandbox { top: kind, built, .. } = spare.sandbox
+    has_setup = @machines[at].rack.sandboxes[spare.id.serial].built > 0s
     if built > 0s and @planner.layers.stack(top).has(kind) {
       bases.push(spare)
-    } else if built > 0s or staying.adds_begun_download(kind) {
+    } else if has_setup or staying.adds_begun_download(kind) {
       @planner.add_behind(at, kind, built, top)
       others.push(spare)
     } else {

@@ -599,3 +599,43 @@ test "where there isn't time for both, the later lesson waits" with scenarios {
         + "peak, of 12,000 9,800; peak on ash, of 12,000 9,800"
   })
 }
+
+test "a week with two lessons and a crash is quick, and has the same trace" with scenarios {
+  with_tool(() => {
+    day = booked_day(
+      List.filled(4, 16000),
+      [("web", 32400, 1), ("web", 378000, 1)],
+      `"keep_s": 86400`,
+    )
+    crash =
+      `"outages": [{"host": "birch", "kind": "crash", "at_s": 200000, "for_s": 600}], "arrivals"`
+    lines =
+      words_by_line(run_on(day.replace(`"arrivals"`, crash), "--policy timetable --trace").stdout)
+    story = """
+      Policy timetable
+      32100.5 ash/0.0 is begun for node
+      32340.5 ash/0.0 is specialized for web
+      32400.0 student 0 presses Run for web
+      32400.0 student 0 is sent to ash, with 0.0 s to go
+      32400.1 ash/0.0 is claimed for student 0
+      32400.2 student 0 starts in ash/0.0
+      33000.0 student 0 leaves
+      33000.1 ash/0.0 is destroyed
+      200000.0 birch crashes
+      200004.3 the desk gives up on birch
+      377700.5 ash/0.1 is begun for node
+      377940.5 ash/0.1 is specialized for web
+      378000.0 student 1 presses Run for web
+      378000.0 student 1 is sent to ash, with 0.0 s to go
+      378000.1 ash/0.1 is claimed for student 1
+      378000.2 student 1 starts in ash/0.1
+      378600.0 student 1 leaves
+      378600.1 ash/0.1 is destroyed
+      """
+
+    expect lines[..lines.find("") else 0] == words_by_line(story)
+    expect ["done 37.0", "used 37.0", "mean 209", "peak, of 64,000 1,000"].all(
+      line => lines.has(line)
+    )
+  })
+}

@@ -619,3 +619,49 @@ test "a class that would be on time still is when later lessons are added" (
     expect ledger.run(scenario_of(school, crowds), policy, 1).visits == alone.visits
   }
 }
+
+// How many of a day's units each of its timings is.
+data Pace { prepare: Second, specialize: Few, grace: Few, surge: Few, linger: Few, keep: Few }
+
+// Returns the day on the default network, with `unit` between the times at which things can begin.
+// Outages and visits stay short.
+fn Day.stretched(self, unit: Duration, pace: Pace) -> Scenario {
+  var day = Day { ..self, lag: :quick, loss_percent: 0, repeat_percent: 0 }.scenario()
+  day.school.edit_value(school => {
+    for edit lesson in school.timetable { lesson.start = unit * lesson.start.seconds() }
+    school.timing = Timing {
+      prepare_s: unit * pace.prepare,
+      specialize_s: unit * pace.specialize,
+      grace_s: unit * pace.grace,
+      surge_s: unit * pace.surge,
+      linger_s: unit * pace.linger,
+      keep_s: unit * pace.keep,
+    }
+  })
+
+  for edit crowd in day.crowds { crowd.at = unit * crowd.at.seconds() }
+  for edit outage in day.outages {
+    from = unit * outage.from.seconds()
+    outage = Outage { ..outage, from, until: from + (outage.until - outage.from) }
+  }
+
+  day
+}
+
+// Any one wait that isn't skipped takes 10,000 steps.
+test "time with nobody present, no work and no outage takes few steps, however long it is" (
+  day: Day,
+  pace: Pace,
+) {
+  set_time_limit(120s)
+  scenario = day.stretched(1000.3s, pace)
+  var simulation = Simulation.new(scenario, day.policy, day.seed), present = 0, idle_steps = 0
+  while not simulation.is_over() {
+    is_out = scenario.outages.any(outage => outage.covers(simulation.now))
+    entries = simulation.step()
+    present += entries.count(entry => entry is :arrived(_))
+      - entries.count(entry => entry is :left(_))
+    if present == 0 and not is_out and entries.is_empty() { idle_steps += 1 }
+    expect idle_steps < 5000
+  }
+}

@@ -52,6 +52,17 @@ fn is_last_call(school: School, lesson: Lesson, top: LayerId, now: Duration) -> 
     and move_time < school.layers.setup_time(top) * lesson.booked
 }
 
+// Returns every time at which what a lesson calls for may change, if nobody comes.
+pub fn turning_points(school: School, lesson: Lesson) -> List<Duration> {
+  [
+    lesson.start - school.timing.prepare_s,
+    lesson.start - school.timing.specialize_s,
+    lesson.start - heartbeat - messages.move_time(school),
+    lesson.start,
+    lesson.start + max(school.timing.grace_s, tick),
+  ]
+}
+
 fn is_recent(school: School, walk_in: WalkIn, now: Duration) -> Bool {
   now - walk_in.at < school.timing.surge_s
 }

@@ -98,6 +98,11 @@ pub fn Desk.step(edit self, now: Duration, inbox: [Letter]) -> DeskOutbox {
   out
 }
 
+// Lets time pass in which every host would only have repeated its last report.
+pub fn Desk.skip(edit self, time: Duration) {
+  for edit link in @links { link.heard_at += time }
+}
+
 fn Attempt.request(self) -> Request {
   Request { student: @claim.ticket.student, course: @claim.course, lesson: @claim.lesson }
 }

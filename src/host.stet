@@ -1,4 +1,5 @@
 // The rules that each host follows. A host knows only the school and what its messages tell it.
+import ./catalog { WorkTime }
 import ./ids { Boot }
 import ./journal { Journal, Waste }
 import ./machine { Machine }
@@ -133,6 +134,36 @@ pub fn Host.step(edit self, now: Duration, inbox: [Message]) -> Outbox {
 
   if has_news or is_heartbeat(now) { @report(now, edit out) }
   out
+}
+
+// Says whether the host would report and plan as it did a `period` ago, and is waiting for no move.
+pub fn Host.is_as(self, before: Host, period: Duration) -> Bool {
+  @trader.open_asks.is_empty()
+    and before.trader.open_asks.is_empty()
+    and @machine.has_only_aged(before.machine)
+    and (@admitted, @in_shares, @stand_ins) == (before.admitted, before.in_shares, before.stand_ins)
+    and @spare_since.all((serial, since) => {
+      before.spare_since.get(serial) is some(was) and (since == was or since == was + period)
+    })
+}
+
+// Returns when its kept layers are to go, and the spares that it had before `cycle_start`. Any
+// others are wanted again in each cycle. Its last step was at `now`.
+pub fn Host.expiries(self, now: Duration, cycle_start: Duration) -> List<Duration> {
+  lasting = @spare_since.values().filter(since => since < cycle_start)
+  lasting.map(since => since + @school.timing.linger_s)
+    + @machine.kept_times().map(left => now + left)
+}
+
+// Lets time pass in which the host would only repeat what it has done since `cycle_start`.
+pub fn Host.skip(edit self, time: WorkTime, cycle_start: Duration) {
+  for _, edit since in @spare_since {
+    if since >= cycle_start { since += time }
+  }
+
+  var journal = Journal()
+  @machine.work(time, edit journal)
+  if not journal.is_empty() { panic("something happened in a lull") }
 }
 
 fn Host.state(self, now: Duration) -> Report {

@@ -4,6 +4,7 @@ import ./catalog { Catalog, LayerId }
 import ./desk { DeskEvent }
 import ./ids { Boot, SandboxId }
 import ./journal { Event, Waste }
+import ./messages { tick }
 import ./policy { Policy }
 import ./rack { Student }
 import ./scenario { HostId, Scenario }
@@ -63,7 +64,8 @@ pub fn run_and_watch<E>(
       ledger.record(now, entry)
     }
 
-    ledger.measure(simulation.hosts.map(host => host.machine.used_mb()))
+    used_mb = simulation.hosts.map(host => host.machine.used_mb())
+    ledger.measure(used_mb, ticks: (simulation.now - now) / tick)
   }
 
   end = simulation.now
@@ -144,15 +146,15 @@ pub fn Outcome.total_waste(self) -> Duration {
   total
 }
 
-fn Ledger.measure(edit self, used_mb: [Int]) {
-  @outcome.ticks += 1
-  @outcome.memory.add(used_mb.sum())
-  for host, edit memory in @outcome.host_memory { memory.add(used_mb[host]) }
+fn Ledger.measure(edit self, used_mb: [Int], ticks: Int) {
+  @outcome.ticks += ticks
+  @outcome.memory.add(used_mb.sum(), ticks)
+  for host, edit memory in @outcome.host_memory { memory.add(used_mb[host], ticks) }
 }
 
-fn Memory.add(edit self, used_mb: Int) {
+fn Memory.add(edit self, used_mb: Int, ticks: Int) {
   @peak_mb = max(@peak_mb, used_mb)
-  @total_mb += used_mb
+  @total_mb += i128(used_mb) * ticks
 }
 
 fn Ledger.settle(take self) -> Outcome {

@@ -109,6 +109,17 @@ pub fn Machine.used_mb(self) -> Int {
   @rack.used_mb() + @kept_layers.keys().sum(layer => Int(@rack.layers.layers[layer].size_mb))
 }
 
+// Returns how much longer each kept layer is to be kept.
+pub fn Machine.kept_times(self) -> List<Duration> { @kept_layers.map((_, kept) => kept.left) }
+
+// Says whether nothing has changed but the time that the kept layers have left.
+pub fn Machine.has_only_aged(self, before: Machine) -> Bool {
+  @rack == before.rack
+    and @downloaded == before.downloaded
+    and (@queue, @wanted) == (before.queue, before.wanted)
+    and (@reserved, @promised) == (before.reserved, before.promised)
+}
+
 fn Machine.download_left(self, layer: LayerId) -> Duration {
   @rack.layers.layers[layer].download_time - @downloaded[layer]
 }

@@ -51,6 +51,8 @@ fn Network.lose(edit self, letter: Letter) {
   if letter.message is :claim(_) { @lost_claims += 1 }
 }
 
+pub fn Network.is_empty(self) -> Bool { @in_flight.peek() is none }
+
 // Returns the letters that have arrived by now, earliest first.
 pub fn Network.deliver(edit self, now: Duration) -> List<Letter> {
   var arrived = List<Letter>()

@@ -1,15 +1,18 @@
 // Runs the desk and the hosts on a simulated network, a tick at a time, and says what happens.
+part lull
+
 import random
 import ./catalog { LayerId }
+import ./demand
 import ./desk { Desk, DeskEvent, Request }
 import ./host { Host }
 import ./ids { Boot, SandboxId }
 import ./journal { Event, Journal }
-import ./messages { Letter, Message, Node, tick }
+import ./messages { Letter, Message, Node, heartbeat, tick }
 import ./network { Network }
 import ./policy { Policy }
 import ./rack { Student }
-import ./scenario { Crowd, HostId, Outage, Scenario, School }
+import ./scenario { Crowd, HostId, NetworkSettings, Outage, Scenario, School }
 import ./seating { Seating }
 
 // A run goes on for this long, plus a message's delay, so that hosts can clear up after the last
@@ -38,12 +41,16 @@ pub type Simulation {
   arrivals: Map<Duration, List<Request>>,  // By tick.
   departures: Map<Duration, Set<Student>>,
   entered: Map<Student, SandboxId> = Map(),  // Until they leave, or the desk takes them out.
+  present: Int = 0,
+  moments: List<Duration>,  // When a lull has to end, the earliest last.
+  watch: Watch? = none,
   end: Duration,
 }
 
 pub fn Simulation.new(scenario: Scenario, policy: Policy, seed: Int) -> Simulation {
   var arrivals = Map<Duration, List<Request>>(), departures = Map<Duration, Set<Student>>()
-  for number, visit in draw_visits(scenario.crowds, seed) {
+  visits = draw_visits(scenario.crowds, seed)
+  for number, visit in visits {
     student = Student(number)
     arrivals.get_or_insert(visit.arrives, []).push(Request { student, course: visit.course })
     departures.get_or_insert(visit.leaves, Set()).add(student)
@@ -52,6 +59,7 @@ pub fn Simulation.new(scenario: Scenario, policy: Policy, seed: Int) -> Simulati
   school = scenario.school
   last_departure = departures.keys().max() else 0s
   last_lesson = school.timetable.last().map(lesson => lesson.start + school.timing.grace_s) else 0s
+  end = max(last_departure, last_lesson) + wind_down + school.max_delay
   plan = Frozen.of(if policy.seats { seating.make(school.value) } else { Seating {} })
   Simulation {
     hosts: List.filled_by(school.hosts.size, id => Host.new(school, policy, id, 0, plan)),
@@ -63,7 +71,8 @@ pub fn Simulation.new(scenario: Scenario, policy: Policy, seed: Int) -> Simulati
     desk: Desk.new(school, plan.value),
     arrivals,
     departures,
-    end: max(last_departure, last_lesson) + wind_down + school.max_delay,
+    moments: moments_of(scenario, plan.value, visits, end),
+    end,
   }
 }
 
@@ -83,8 +92,15 @@ fn draw_visits(crowds: [Crowd], seed: Int) -> List<Visit> {
 
 pub fn Simulation.is_over(self) -> Bool { @now > @end }
 
-// Runs the tick at `now`, and moves on to the next.
+// Runs the tick at `now`, and moves on to the next in which anything might happen.
 pub fn Simulation.step(edit self) -> List<Entry> {
+  entries = @run_tick()
+  if not entries.is_empty() { @watch = none } else if messages.is_heartbeat(@now) { @skip_lull() }
+
+  entries
+}
+
+fn Simulation.run_tick(edit self) -> List<Entry> {
   var entries = List<Entry>()
   @move_students(edit entries)
   @crash_hosts(edit entries)
@@ -135,11 +151,13 @@ fn Simulation.take_effect(edit self, event: DeskEvent) -> Bool {
 fn Simulation.move_students(edit self, edit entries: List<Entry>) {
   for request in @arrivals.swap_remove(@now) else [] {
     @desk.arrive(@now, request)
+    @present += 1
     entries.push(:arrived(request))
   }
 
   leaving = @departures.swap_remove(@now) else return
   @desk.leave(leaving)
+  @present -= leaving.size
   for student in leaving {
     if @entered.swap_remove(student) is some(sandbox) and @has_crashed(sandbox) {
       entries.push(:stranded(student))

@@ -639,3 +639,13 @@ test "a week with two lessons and a crash is quick, and has the same trace" with
     )
   })
 }
+
+// Birch has room for the lower layers of data-science, and not for the course.
+test "a share evicts a sandbox that would only move to another host that can't finish it"
+    with scenarios {
+  with_tool(() => {
+    day = booked_day([6000, 2000], [("web", 600, 20), ("data-science", 660, 10)])
+    expect figures_of(day, "seating")
+      .starts_with("started 30; longest 571.9; mean 130.4; done 225.0; wasted 45.0;")
+  })
+}

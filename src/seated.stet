@@ -54,24 +54,33 @@ pub fn own_orders(school: School, seating: Seating, view: View, now: Duration) -
   for lesson in cover.parts.keys().sorted() { cover.divide(lesson, view.bulletin) }
 
   host = view.own.state.host
-  rest = cover.plan_the_rest(view)
+  var rest = cover.plan_the_rest(view).filter(order => order.involves(host))
+  var orders = view.own.rows.flat_map(row => cover.share_orders(row))
+  if orders.any(order => order.source is :scratch | :specialize(_)) {
+    rest.retain(order => order.host == host or can_be_finished(school, order))
+  }
 
   // A share may have chosen other sandboxes to build on than it would have at the last report.
   leaving = Set.of(rest.filter_map(order => order.taken_from(host)?.serial))
-  own_rows = if leaving.is_empty() {
-    view.own.rows
-  } else {
-    rows.of(school, seating, view.own.state, now, leaving)
+  if not leaving.is_empty() {
+    own_rows = rows.of(school, seating, view.own.state, now, leaving)
+    orders = own_rows.flat_map(row => cover.share_orders(row))
   }
 
-  var orders = own_rows.flat_map(row => cover.share_orders(row))
   in_shares = Set.of(orders.filter_map(order => order.source.serial()))
   for order in take rest {
     if order.source.serial() is some(serial) and in_shares.has(serial) { continue }
-    if order.involves(host) { orders.push(order) }
+    orders.push(order)
   }
 
   orders
+}
+
+// Says whether an order is for a lesson whose course would fit on its host. A share makes way for
+// no other move.
+fn can_be_finished(school: School, order: Order) -> Bool {
+  :stand_in(lesson) = order.purpose else return false
+  school.layers.space_mb([school.timetable[lesson].course]) <= school.hosts[order.host].mb
 }
 
 // A host whose first report is still on its way isn't silent.

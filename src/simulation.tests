@@ -458,17 +458,23 @@ fn TradingDay.scenario(self) -> Scenario {
   scenario_of(school, crowds.filter(_ => @do_come))
 }
 
-// A student may take the sandbox, or the room on either host. And once it's been sent, a later plan
-// may give its room to a share or to a class that has fallen due.
+// A student may take the sandbox, or the room on either host. Once it's been sent, a later plan may
+// fill its new host with other sandboxes. And a share doesn't wait for a move to a host that
+// couldn't finish it.
 fn expect_arrivals(day: TradingDay) {
   var simulation = Simulation.new(day.scenario(), each(Policy.trade, Policy.seating), 1)
-  var asked = Set<Ask>(), awaited = List<Ask>(), sent_at = Map<SandboxId, Duration>()
+  var asked = Set<Ask>(), awaited = List<Ask>(), sent = Set<SandboxId>()
   while not simulation.is_over() {
     now = simulation.now
     racks = simulation.hosts.map(host => copy host.machine.rack)
     entries = simulation.step()
     for host in simulation.hosts {
       for ask in host.trader.open_asks {
+        if ask.stands_in is some(lesson) {
+          kind = Kind.all[simulation.school.timetable[lesson].course]
+          if most_finished(kind, racks[ask.asker].capacity_mb) == 0 { continue }
+        }
+
         if asked.add(ask) and racks[ask.sandbox.host].is_waiting(ask.sandbox.serial) {
           awaited.push(ask)
         }
@@ -477,19 +483,20 @@ fn expect_arrivals(day: TradingDay) {
 
     for entry in entries {
       :at_host(host, boot, event) = entry else continue
-      match event {
-        :shipped(serial, _) => sent_at[SandboxId { host, boot, serial }] = now
-        :landed(was, _) => awaited.retain(ask => ask.sandbox != was)
-        :begun(_, _) | :specialized(_, _) => awaited.retain(ask => {
-          ask.asker != host or now == (sent_at.get(ask.sandbox) else now)
-        })
-        else => {}
-      }
+      if event is :shipped(serial, _) { sent.add(SandboxId { host, boot, serial }) }
+      if event is :landed(was, _) { awaited.retain(ask => ask.sandbox != was) }
     }
 
-    awaited.retain(ask => not [ask.asker, ask.sandbox.host].any(id => {
-      simulation.hosts[id].machine.rack.sandboxes.any((_, each) => each.owner is not none)
-    }))
+    awaited = awaited.filter(ask => {
+      asker = simulation.hosts[ask.asker].machine
+      has_student = [ask.asker, ask.sandbox.host].any(id => {
+        simulation.hosts[id].machine.rack.sandboxes.any((_, each) => each.owner is not none)
+      })
+
+      coming = awaited.filter(each => each.asker == ask.asker).map(each => each.top)
+      is_full = asker.rack.layers.space_mb(wanted_tops(asker) + coming) > asker.rack.capacity_mb
+      not has_student and not (is_full and sent.has(ask.sandbox))
+    })
 
     expect awaited.all(ask => now < ask.expires)
   }

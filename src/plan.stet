@@ -161,13 +161,17 @@ fn Planner.first_load(self, at: Int) -> Load { @pinned.load(@reports[at].machine
 fn waiting_in(reports: [Frozen<Report>], taken: Set<SandboxId>) -> List<Spare> {
   var spares = List<Spare>()
   for at, report in reports {
+    first = spares.size
     for serial, sandbox in report.machine.rack.sandboxes {
       id = SandboxId { host: report.host, boot: report.boot, serial }
       if sandbox.owner is none and not taken.has(id) { spares.push(Spare { at, id, sandbox }) }
     }
+
+    spares[first..].sort_by_int(spare => spare.id.serial)
   }
 
-  spares.sorted_by(spare => (-spare.sandbox.built, spare.at, spare.id.serial))
+  spares.sort_by_int(spare => -spare.sandbox.built.micros())
+  spares
 }
 
 // Every need keeps the sandboxes that match it before any is filled, so that two classes that are

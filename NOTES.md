@@ -1,14 +1,11 @@
 # Notes
 
 ## Open questions about the spec
-- **What should give way when kept layers and sandboxes don't all fit?** The ticket for `keep_s` doesn't
-  say, and rule 2 rules out holding both. Here a kept layer gives way to any sandbox, even a spare that took
-  less work than its download. That includes a class that's divided afresh: a layer that no sandbox needs
-  isn't taken to be "work that has begun" in rule 8. So keeping never costs anyone room, but a full host may
-  download again what it had a moment ago.
-- **Should a spare that holds a download outlast equally built ones?** Today it needn't. So when a full host
-  evicts spares for one class, dividing another afresh can change which go, and cost a download. That bears on
-  rule 8 and happens with `keep_s` at 0 too, where mending it would change the traces.
+- **Should a move be made if it can't arrive before its lesson starts?** Rule 14 asks only whether the sandbox
+  would be finished sooner, so here it is. That helps latecomers, but a student who's on time has begun afresh
+  by then. It takes a `move_s` longer than `specialize_s` and than the whole class's lower layers take to set up.
+- **Should an earlier class take room from a later lesson that's due too?** Rule 15 is about the builder, so
+  here it doesn't. On a full host, each keeps the sandboxes that it has.
 
 ## Rules that must always hold
 1. My sandbox is mine alone. Nobody had it before me, and nobody gets it after me.
@@ -21,6 +18,7 @@
 7. Under `timetable` and `adapt`, a host never prepares more for a course's lessons than it could hold
    finished.
 8. Dividing a class afresh never touches a student's sandbox, and never throws away work that has begun.
+   A download that a sandbox holds is work, even if that's a spare.
 9. The seating plan never gives a host more than fits at any moment, or its builder two shares at once.
 10. Under `seating`, every student finds a finished sandbox, on any day when every seat has a place,
     there's no outage, the network is the default, and each student is counted toward a lesson, comes no
@@ -28,6 +26,13 @@
 11. A host never downloads a layer that it's keeping.
 12. No layer outlasts its last sandbox by more than `keep_s`, rounded up to 0.1 s.
 13. With `keep_s` at 0, no layer is kept, and no figure or trace depends on the rules for keeping them.
+14. When hosts trade on a day without faults, one that can't finish a booked class's sandbox passes it on, if
+    another has room and the move would have it finished sooner than beginning afresh. That's so whatever the
+    timing, and under `seating` for the seats that no share covers.
+15. Apart from a share, a host never builds for a later lesson while it has unfinished work in hand for an
+    earlier one. Students who have pressed Run come before both.
+16. On the default network, time in which nobody is present, nothing is being prepared and no host is out
+    costs next to nothing to simulate. Skipping it changes no report or trace, except by the messages' luck.
 
 ## Other rules
 - One front desk sends students to hosts, going by what those last reported. It never fails.
@@ -41,8 +46,8 @@
   taking it.
 - A school of the sizes in README.md has to be quick. A larger one is accepted, but can take hours.
 - The limit in rule 7 counts lower layers too, and is what the host could hold if it held nothing else.
-  `trade` and `seating` have none. Any more that are waiting there don't count toward those lessons, and
-  what no host could finish isn't begun.
+  `trade` and `seating` have none while there's time to move. Any more that are waiting there don't count
+  toward those lessons, and what no host could finish isn't begun.
 - That limit is for each course alone, and a class that's due takes any lower layers that it can finish
   soonest. So with two courses at once, a small host can prepare for one and lose that work to the other.
 - When a host is heard from again before a lesson starts, and the class as it's divided wouldn't be
@@ -50,6 +55,8 @@
   be and within that limit. A class that would be in time stays where it is.
 - Dividing afresh only adds to a spare that has been worked on, and never undoes, evicts or moves one. So
   a host that comes back full of another course's spares gets no share.
+- If students have since taken the room that dividing afresh counted on, the host begins fewer, and evicts
+  nothing and lets no spare expire until its next plan. That one may evict spares for what's still missing.
 - A host is heard from again if it has crashed, or was unheard for longer than `silence_s` plus
   `max_delay_s`, which lost messages can also cause.
 - Whether a class would be late counts its course's files, which aren't begun until `specialize_s`
@@ -64,7 +71,8 @@
 - A student who presses Run as their lesson starts has a seat, even if `grace_s` is 0.
 - An unclaimed sandbox can change course. It keeps the layers that both share, and the rest is undone
   and wasted. A student never undoes one that's still expected to be needed, but may evict it for room.
-- To make room for a student, spares go first, the least built first, and then the least urgent.
+- To make room for a student, spares go first, the least built first, and then the least urgent, which is the
+  latest lesson's. Of spares that are as built, those that hold a download go last, for preparation too.
 - A layer takes its space from when a sandbox first needs it, until it's neither needed nor kept.
 - A host that can't hear the desk stops preparing, and keeps its students' sandboxes.
 - All nodes share one clock, which starts at 0 with every host empty. Arrivals, departures, outages
@@ -81,12 +89,34 @@
 - A run ends 5 s plus `max_delay_s` after the last student leaves or the last lesson stops expecting
   any, whichever is later. Mean memory is over the whole run.
 
+### Moves
+- A sandbox that another host is to fetch isn't evicted for other preparation, and outlasts `linger_s`, until
+  it leaves or a plan no longer moves it. What needs its room is begun as it leaves. It still gives way to a
+  student, and to a share unless it's for a lesson whose course would fit on its new host.
+- A booked class's lower layers, on a host with no room to finish them, are moved if that's sooner once the
+  time in transit is counted only as far as the new host's builder would stand idle. Any other move has to be
+  sooner with all of `move_s` added.
+- Lower layers are moved when their lesson opens, `specialize_s` before it. If they couldn't then arrive by
+  its start, the limit in rule 7 holds for their kind from the last plan that's in time until it opens, so
+  they're moved or begun again then. That's unless one move takes as long as setting them all up.
+- A class that falls due builds on lower layers that are on their way, if that's sooner. A sandbox that
+  arrives at a host that has since filled up is lost.
+
+### The order of lessons
+- A lesson is earlier if it starts earlier, even if it has started and only latecomers are expected. Among
+  lessons that start together, the most built sandboxes are finished first.
+- Where lessons share a kind of sandbox, the earliest has those that could be finished soonest.
+- A class is put ahead of a later lesson's queue on a host only with the sandboxes that would otherwise be late.
+- A guess about walk-ins has no lesson. The most built go first, so it can be ahead of booked work, but never
+  because a later lesson has been put back.
+
 ### Kept layers
 - Under every policy, a host keeps a layer when the last sandbox that needs it goes or changes course. It's
   gone once `keep_s`, rounded up to 0.1 s, has passed, even for a claim that arrives just then. One that's
   only partly downloaded, or takes no time to download, goes at once.
 - A sandbox that needs a kept layer skips its download, but none of its setup. The time starts afresh when
   the last such sandbox goes.
+- A kept layer gives way to any sandbox, even a spare, and isn't work that has begun in rule 8.
 - Kept layers have only the room that the sandboxes leave. A host keeps each that still fits, taking first
   those that were needed last, and of those the first listed. It chooses once it has carried out all of a
   plan's orders, so one order doesn't cost the next its layers.

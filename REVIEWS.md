@@ -1,4 +1,5 @@
 # Reviews
+Bugs 1 to 6 have since been fixed. The seven cases for the owner stay as they are, and README.md warns of each.
 
 ## 2027-01-09, at 7714108
 Two bugs. Unless it gives its own, each input below also has the `sandbox_mb` and `layers` of

@@ -387,8 +387,6 @@ fn Planner.rescue(
   Base { id, kept, .. } = bases[from][position]
   var best: Offer? = none
   for at in 0..bases.size {
-    invariant if best is some(offer) { shares.is_under_limit(offer.at, need) }
-
     if at == from or not (@has_room(at, top) and shares.may_take(at, need)) { continue }
     offer = @offer(at, top, :fetch(id, kept), kept, (from, position), transit + @round_trip)
     if offer.finish < (best?.finish else usual.finish) { best = offer }

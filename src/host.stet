@@ -353,6 +353,9 @@ fn Host.take_on(edit self, now: Duration, orders: [Order], edit out: Outbox) -> 
 
   var wanted = List<Serial>(), reserved = @machine.reserved.keys()
   for order in orders {
+    // A share may have taken a sandbox that has arrived since the host's report.
+    landed = if order.source is :on_its_way(ask) { @trader.landed_as(ask) } else { none }
+    if landed is some(taken) and reserved.has(taken) { continue }
     may_wait = order.source is :scratch | :specialize(_) and not @machine.promised.is_empty()
     met = if may_wait and not @held_up.is_empty() { none } else { @follow(now, order, edit out) }
     is_held_up = may_wait and met is none

@@ -256,8 +256,7 @@ test "once the faults are over and the students have left, nothing is left behin
 
 // A host lets go of a sandbox when it next plans after its lesson's grace, or after a student has
 // taken the seat in another sandbox.
-test "under seating, no work on a share is lost but to a student or a crash" (day: Day) {
-  set_time_limit(120s)
+fn expect_shares_kept(day: Day) {
   var scenario = day.scenario()
   scenario.school.edit_value(school => {
     for edit lesson in school.timetable { lesson.start += 25s }
@@ -287,6 +286,33 @@ test "under seating, no work on a share is lost but to a student or a crash" (da
       }
     }
   }
+}
+
+test "under seating, no work on a share is lost but to a student or a crash" (day: Day) {
+  set_time_limit(120s)
+  expect_shares_kept(day)
+}
+
+// The third host comes back late, and its share takes a sandbox that has just been fetched.
+test "a sandbox that a share took as it arrived isn't turned back into what was asked for" {
+  crowd = CrowdPlan { kind: :python, at: 0, students: 0, spread: 0, stay: 0 }
+  nobody = LessonPlan { kind: :rust, start: 0, booked: 0 }
+  expect_shares_kept(Day {
+    policy: :seating,
+    hosts: [:tiny, :tiny, :medium],
+    lessons: [LessonPlan { kind: :loops, start: 26, booked: 2 }, nobody, nobody],
+    crowds: [
+      crowd,
+      CrowdPlan { ..crowd, kind: :base, students: 2 },
+      CrowdPlan { ..crowd, students: 1, stay: 33 },
+    ],
+    outages: [OutagePlan { host: 2, kind: :crash, from: 0, length: 32 }, none, none],
+    lag: :slow,
+    loss_percent: 0,
+    repeat_percent: 0,
+    seed: 0,
+    keep: none,
+  })
 }
 
 // The quickest share takes 9 s, so no lesson before 19 s has one.

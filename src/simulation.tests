@@ -129,13 +129,19 @@ fn downloads_on(machine: Machine) -> List<Kind> {
 test "at every tick, kept layers fit, are counted, and haven't outlasted their time" (day: Day) {
   set_time_limit(120s)
   var simulation = Simulation.new(day.scenario(), day.policy, day.seed)
-  var unneeded_since = Map<(HostId, LayerId), Duration>()
+  var unneeded_since = Map<(HostId, LayerId), Duration>(), courses = Map<Student, LayerId>()
   while not simulation.is_over() {
     now = simulation.now
     for entry in simulation.step() {
-      if entry is :at_host(id, _, :begun(_, top) | :readied(_, top) | :specialized(_, top)) {
-        for layer in simulation.school.layers.stack(top) { unneeded_since.swap_remove((id, layer)) }
+      if entry is :arrived(request) { courses[request.student] = request.course }
+      :at_host(id, _, event) = entry else continue
+      top = match event {
+        :begun(_, kind) | :readied(_, kind) | :specialized(_, kind) => kind
+        :claimed(_, ticket) => courses[ticket.student]
+        else => continue
       }
+
+      for layer in simulation.school.layers.stack(top) { unneeded_since.swap_remove((id, layer)) }
     }
 
     for id, host in simulation.hosts {

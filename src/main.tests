@@ -96,6 +96,14 @@ test "a file that's missing or wrong exits with 2" with scenarios {
   })
 }
 
+test "a course that isn't a layer exits with 2" with scenarios {
+  with_tool(() => {
+    CommandResult { exit_code, stdout, stderr, .. } =
+      run_on(day_on([2000]).crowd("cobol", 10, 1), "")
+    expect exit_code == 2 and stdout == "" and stderr.contains("cobol")
+  })
+}
+
 test "a trace follows a sandbox from its start to its end" with scenarios {
   with_tool(() => {
     lines = words_by_line(run_command("class.json --policy trade --trace").stdout)
@@ -146,6 +154,116 @@ test "the seed decides when students arrive, and every policy gets the same ones
 
 fn arrivals_in(day: Day, options: Str) -> List<Text> {
   lines_of(day, "{options} --trace").filter(line => line.contains("presses"))
+}
+
+// Crashes, lost claims and walk-ins
+
+test "a student whose host crashes starts again on another" with scenarios {
+  with_tool(() => {
+    day = day_on([2000, 2000]).crowd("web", 10, 1, stay_s: 100).outage("ash", "crash", 60, 3600)
+    story = """
+      10.0 student 0 presses Run for web
+      10.0 student 0 is sent to ash, with 18.5 s to go
+      10.1 ash/0.0 is claimed for student 0
+      28.7 student 0 starts in ash/0.0
+      60.0 ash crashes
+      60.0 ash/0.0 is destroyed
+      64.3 the desk gives up on ash
+      64.3 student 0 is interrupted
+      64.3 student 0 is sent to birch, with 18.5 s to go
+      64.4 birch/0.0 is claimed for student 0
+      83.0 student 0 starts in birch/0.0
+      110.0 student 0 leaves
+      110.1 birch/0.0 is destroyed
+      """
+
+    expect trace_of(day, "cold") == words_by_line(story)
+    expect report_of(day)
+      == "pressed Run 1; started 1; interruptions 1; restarts 1; median 18.7; "
+        + "95th percentile 18.7; longest 18.7; mean 18.7; mean for web 18.7; mean to restart 24.0; "
+        + "done 37.0; used 37.0; mean 829; peak, of 4,000 1,000; peak on ash, of 2,000 1,000; "
+        + "peak on birch, of 2,000 1,000"
+  })
+}
+
+test "a claim that's lost is counted, and sent again" with scenarios {
+  with_tool(() => {
+    day = day_on([2000, 2000]).crowd("web", 10, 1, stay_s: 100).outage("ash", "cut_off", 10, 0.5)
+    expect report_of(day)
+      == "pressed Run 1; started 1; lost claims 2; median 19.1; 95th percentile 19.1; "
+        + "longest 19.1; mean 19.1; mean for web 19.1; done 18.5; used 18.5; mean 864; "
+        + "peak, of 4,000 1,000; peak on ash, of 2,000 1,000"
+  })
+}
+
+test "a student waits for room, and one who fits nowhere gives up" with scenarios {
+  with_tool(() => {
+    day = day_on([1000])
+      .crowd("web", 10, 1, stay_s: 50)
+      .crowd("data-science", 15, 1, stay_s: 30)
+      .crowd("web", 20, 1, stay_s: 100)
+
+    story = """
+      10.0 student 0 presses Run for web
+      10.0 student 0 is sent to ash, with 18.5 s to go
+      10.1 ash/0.0 is claimed for student 0
+      15.0 student 1 presses Run for data-science
+      20.0 student 2 presses Run for web
+      28.7 student 0 starts in ash/0.0
+      45.0 student 1 leaves
+      60.0 student 0 leaves
+      60.1 ash/0.0 is destroyed
+      60.2 student 2 is sent to ash, with 18.5 s to go
+      60.3 ash/0.1 is claimed for student 2
+      78.9 student 2 starts in ash/0.1
+      120.0 student 2 leaves
+      120.1 ash/0.1 is destroyed
+      """
+
+    expect trace_of(day, "cold") == words_by_line(story)
+    expect report_of(day)
+      == "pressed Run 3; started 2; gave up 1; median 18.7; 95th percentile 58.9; longest 58.9; "
+        + "mean 38.8; mean for web 38.8; done 37.0; used 37.0; mean 876; peak, of 1,000 1,000; "
+        + "peak on ash, of 1,000 1,000"
+  })
+}
+
+test "under adapt, one walk-in shortens the next one's wait" with scenarios {
+  with_tool(() => {
+    day = day_on([2000]).crowd("web", 10, 1, stay_s: 100).crowd("web", 40, 1, stay_s: 100)
+    lines = lines_of(day, "--policy timetable --policy adapt")
+    expect lines[0] == "Students timetable adapt" and lines.has("mean 11.2 10.3")
+    expect report_of(day, "timetable")
+      == "pressed Run 2; started 2; median 3.7; 95th percentile 18.7; longest 18.7; mean 11.2; "
+        + "mean for web 11.2; done 22.0; used 22.0; mean 943; peak, of 2,000 1,100; "
+        + "peak on ash, of 2,000 1,100"
+    expect report_of(day, "adapt")
+      == "pressed Run 2; started 2; median 1.8; 95th percentile 18.7; longest 18.7; mean 10.3; "
+        + "mean for web 10.3; done 25.5; used 22.0; wasted 3.5; never claimed 3.5; mean 1,066; "
+        + "peak, of 2,000 1,200; peak on ash, of 2,000 1,200"
+  })
+}
+
+test "a walk-in takes a missed lesson's sandbox, which changes course" with scenarios {
+  with_tool(() => {
+    day = day_on([4000]).lesson("loops", 100, 1).crowd("data-science", 170, 1, stay_s: 100)
+    story = """
+      0.5 ash/0.0 is begun for python
+      40.5 ash/0.0 is specialized for loops
+      170.0 student 0 presses Run for data-science
+      170.0 student 0 is sent to ash, with 45.5 s to go
+      170.1 ash/0.0 is claimed for student 0
+      215.7 student 0 starts in ash/0.0
+      270.0 student 0 leaves
+      270.1 ash/0.0 is destroyed
+      """
+
+    expect trace_of(day, "timetable") == words_by_line(story)
+    expect report_of(day, "timetable")
+      == "pressed Run 1; started 1; median 45.7; 95th percentile 45.7; longest 45.7; mean 45.7; "
+        + "mean for data-science 45.7; done 63.8; used 62.5; wasted 1.3; never claimed 1.0; "
+        + "undone to specialize 0.3; mean 1,799; peak, of 4,000 3,400; peak on ash, of 4,000 3,400"
+  })
 }
 
 // The limit for a course
@@ -498,6 +616,42 @@ test "a negative time to keep layers exits with 2" with scenarios {
 }
 
 // Moves
+
+test "a trace follows a sandbox from one host to another" with scenarios {
+  with_tool(() => {
+    day = day_on([4000, 1000])
+      .lesson("data-science", 600, 2)
+      .crowd("data-science", 600, 1, stay_s: 100)
+      .crowd("data-science", 601, 1, stay_s: 100)
+
+    story = """
+      300.5 ash/0.0 is begun for python
+      300.5 birch/0.0 is begun for python
+      540.5 ash/0.0 is specialized for data-science
+      540.6 birch/0.0 is sent to another host
+      541.7 birch/0.0 arrives as ash/0.1
+      600.0 student 0 presses Run for data-science
+      600.0 student 0 is sent to ash, with 0.0 s to go
+      600.1 ash/0.0 is claimed for student 0
+      600.2 student 0 starts in ash/0.0
+      601.0 student 1 presses Run for data-science
+      601.0 student 1 is sent to ash, with 0.0 s to go
+      601.1 ash/0.1 is claimed for student 1
+      601.2 student 1 starts in ash/0.1
+      700.0 student 0 leaves
+      700.1 ash/0.0 is destroyed
+      701.0 student 1 leaves
+      701.1 ash/0.1 is destroyed
+      """
+
+    expect trace_of(day, "trade") == words_by_line(story)
+    expect report_of(day, "trade")
+      == "pressed Run 2; started 2; median 0.2; 95th percentile 0.2; longest 0.2; mean 0.2; "
+        + "mean for data-science 0.2; done 80.0; used 67.0; wasted 13.0; never claimed 13.0; "
+        + "sandboxes moved (count) 1; mean 1,407; peak, of 5,000 4,300; "
+        + "peak on ash, of 4,000 3,500; peak on birch, of 1,000 900"
+  })
+}
 
 test "a full host passes on what it can't finish, and then finishes the rest" with scenarios {
   with_tool(() => {

@@ -3,7 +3,9 @@ import ./catalog { WorkTime }
 import ./ids { Boot }
 import ./journal { Journal, Waste }
 import ./machine { Machine }
-import ./messages { Bulletin, Claim, Letter, Message, Node, Parcel, Report, is_heartbeat, tick }
+import ./messages {
+  Bulletin, Claim, Letter, Message, Node, Parcel, Register, Report, is_heartbeat, tick,
+}
 import ./plan { Order }
 import ./policy { Policy }
 import ./rack { Rack, Serial, is_same_rack, keeps_students }
@@ -23,6 +25,7 @@ pub type Host {
   pub readonly boot: Boot,
   pub readonly machine: Machine,
   pub readonly trader: Trader,
+  register: Register = Register {},
   bulletin: Frozen<Bulletin>? = none,  // The newest that has arrived.
   reports: List<Frozen<Report>?>,  // The newest from each host, including this one.
   counted_on: List<Boot?>,  // By host, its boot at the last plan, unless it's been silent since.
@@ -32,12 +35,6 @@ pub type Host {
   // The last plan's orders that wait for promised sandboxes to leave, and by ask for one to arrive.
   held_up: List<Order> = [],
   awaited: Map<Size, Order> = Map(),
-
-  // These are only for `seating`, and go into its reports.
-  admitted: Map<Int, Int> = Map(),
-  in_shares: Map<Int, Int> = Map(),
-  stand_ins: Map<Serial, Int> = Map(),
-  last_cut_off: Duration = 0s,
 }
   claim every method { is_same_rack(old @machine.rack, @machine.rack) }
 
@@ -136,12 +133,17 @@ pub fn Host.step(edit self, now: Duration, inbox: [Message]) -> Outbox {
   out
 }
 
-// Says whether the host would report and plan as it did a `period` ago, and is waiting for no move.
-pub fn Host.is_as(self, before: Host, period: Duration) -> Bool {
+// Says whether the host is back where it was a `period` ago, and is waiting for no move, so that it
+// would go on repeating that time. Only a lull may ask, since this leaves the other fields out:
+// - The bulletin and the reports are replaced every heartbeat, with what the nodes held by then.
+// - `counted_on` changes only when a host falls silent or comes back, which no lull has.
+// - What's left of the last plan's orders is used only when a sandbox moves.
+// - The rest never change.
+pub fn Host.has_come_round(self, before: Host, period: Duration) -> Bool {
   @trader.open_asks.is_empty()
     and before.trader.open_asks.is_empty()
     and @machine.has_only_aged(before.machine)
-    and (@admitted, @in_shares, @stand_ins) == (before.admitted, before.in_shares, before.stand_ins)
+    and @register == before.register
     and @spare_since.all((serial, since) => {
       before.spare_since.get(serial) is some(was) and (since == was or since == was + period)
     })
@@ -173,10 +175,7 @@ fn Host.state(self, now: Duration) -> Report {
     sent_at: now,
     machine: @machine,
     asks: @trader.open_asks,
-    admitted: @admitted,
-    in_shares: @in_shares,
-    stand_ins: @stand_ins,
-    last_cut_off: @last_cut_off,
+    register: @register,
   }
 }
 
@@ -217,7 +216,7 @@ fn Host.on_claim(edit self, claim: Claim, edit out: Outbox) {
   if not @machine.admit(claim.ticket, claim.course, edit out.journal) {
     @send(:desk, :refusal(claim.ticket), edit out)
   } else if @policy.seats and claim.lesson is some(lesson) {
-    @admitted.increment(lesson)
+    @register.admitted.increment(lesson)
   }
 }
 
@@ -242,7 +241,7 @@ fn Host.on_parcel(edit self, now: Duration, parcel: Parcel, edit out: Outbox) {
   claim keeps_students(old @machine.rack, @machine.rack)
 
   serial = @trader.receive(parcel, edit @machine, edit out.journal) else return
-  if parcel.ask.stands_in is some(lesson) { @stand_ins[serial] = lesson }
+  if parcel.ask.stands_in is some(lesson) { @register.stand_ins[serial] = lesson }
   if @awaited.get(parcel.ask.number) is some(order) { _ = @take_on(now, [order], edit out) }
 }
 
@@ -260,11 +259,14 @@ fn Host.note_silences(edit self, now: Duration) {
 // Returns the host's shares as they stand, and lets go of the sandboxes that those no longer need.
 fn Host.review_shares(edit self, now: Duration) -> Standing? {
   if not @policy.seats { return none }
-  if not (@bulletin is some(known) and @is_recent(known.sent_at, now)) { @last_cut_off = now }
+  if not (@bulletin is some(known) and @is_recent(known.sent_at, now)) {
+    @register.last_cut_off = now
+  }
+
   state = @state(now)
   shares = rows.of(@school.value, @seating.value, state, now)
   @machine.reserve(rows.reserved_in(shares))
-  @admitted.retain((lesson, _) => shares.any(row => row.share.lesson == lesson))
+  @register.admitted.retain((lesson, _) => shares.any(row => row.share.lesson == lesson))
   Standing { state, rows: shares }
 }
 
@@ -277,8 +279,8 @@ fn Host.own_orders(edit self, now: Duration, standing: Standing?) -> List<Order>
   is_anyone_back = live.any(report => @counted_on[report.host] != report.boot)
   for report in live { @counted_on[report.host] = report.boot }
   if standing is some(own) {
-    @in_shares.clear()
-    @stand_ins.clear()
+    @register.in_shares.clear()
+    @register.stand_ins.clear()
     view = View { own, bulletin: bulletin.value, reports: live, is_anyone_back }
     return seated.own_orders(@school.value, @seating.value, view, now)
   }
@@ -366,9 +368,9 @@ fn Host.take_on(edit self, now: Duration, orders: [Order], edit out: Outbox) -> 
     match order.purpose {
       :share(lesson) => if not is_held_up {
         reserved.push(serial)
-        @in_shares.increment(lesson)
+        @register.in_shares.increment(lesson)
       }
-      :stand_in(lesson) => @stand_ins[serial] = lesson
+      :stand_in(lesson) => @register.stand_ins[serial] = lesson
       :other => {}
     }
   }

@@ -65,7 +65,7 @@ fn Simulation.skip_lull(edit self) {
 
 fn Watch.has_come_round(self, now: Duration, hosts: [Host]) -> Bool {
   for id, host in hosts {
-    if not host.is_as(@hosts[id], now - @since) { return false }
+    if not host.has_come_round(@hosts[id], now - @since) { return false }
   }
 
   true

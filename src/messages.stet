@@ -49,18 +49,21 @@ pub data Ask {
 
 pub data Parcel { ask: Ask, sandbox: Sandbox }
 
+// What a host notes down under `seating`, and puts in its reports. It's empty under other policies.
+pub data Register {
+  admitted: Map<Int, Int> = Map(),      // How many students it has had, by lesson.
+  in_shares: Map<Int, Int> = Map(),     // How many sandboxes its last plan reserved, by lesson.
+  stand_ins: Map<Serial, Int> = Map(),  // The lesson of each sandbox that isn't part of a share.
+  last_cut_off: Duration = 0s,          // When it last couldn't hear the desk.
+}
+
 pub data Report {
   host: HostId,
   boot: Boot,
   sent_at: Duration,
   machine: Machine,
   asks: List<Ask> = [],
-
-  // The rest are only for `seating`.
-  admitted: Map<Int, Int> = Map(),      // How many students it has had, by lesson.
-  in_shares: Map<Int, Int> = Map(),     // How many sandboxes its last plan reserved, by lesson.
-  stand_ins: Map<Serial, Int> = Map(),  // The lesson of each sandbox that isn't part of a share.
-  last_cut_off: Duration = 0s,          // When it last couldn't hear the desk.
+  register: Register = Register {},
 }
 
 // Says whether a report was sent after the one that a node already has from that host.

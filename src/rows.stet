@@ -46,7 +46,7 @@ pub fn of(
     is_current =
       share.from <= now < lesson.start or demand.top_needed(school, lesson, now) is not none
     if not is_current { return none }
-    Row { share, left: max(share.seats - (report.admitted.get(share.lesson) else 0), 0) }
+    Row { share, left: max(share.seats - (report.register.admitted.get(share.lesson) else 0), 0) }
   })
 
   if rows.any(row => row.share.from <= now) {
@@ -68,7 +68,7 @@ fn count_reserved(edit rows: List<Row>, report: Report) -> List<Serial> {
 
   for edit row in rows {
     edit own = by_course.get(row.share.course) else continue
-    count = min(row.left, report.in_shares.get(row.share.lesson) else 0)
+    count = min(row.left, report.register.in_shares.get(row.share.lesson) else 0)
     while row.seats.size < count and own.pop() is some((serial, sandbox)) {
       row.seats.push(Seat { source: :keep(serial), built: sandbox.built, is_reserved: true })
     }
@@ -110,7 +110,7 @@ fn add_missing(
 }
 
 pub fn stand_ins_for(report: Report, lesson: Int) -> List<Serial> {
-  report.stand_ins.filter_map((serial, own) => {
+  report.register.stand_ins.filter_map((serial, own) => {
     if own == lesson and report.machine.rack.is_waiting(serial) { serial } else { none }
   })
 }
@@ -120,7 +120,8 @@ fn mark_begun(edit rows: List<Row>, report: Report, now: Duration) {
   for edit row in rows {
     for edit seat in row.seats {
       serial = seat.source.serial() else continue
-      seat.has_begun = if seat.is_reserved or report.stand_ins.get(serial) == row.share.lesson {
+      seat.has_begun = if seat.is_reserved
+          or report.register.stand_ins.get(serial) == row.share.lesson {
         begun.has(serial)
       } else {
         seat.source is :keep(_) and report.machine.is_ready(serial)

@@ -1,4 +1,5 @@
 import ./machine { Machine }
+import ./messages { Register }
 import ./samples { Kind, lesson_of, machine_with, sample_school }
 import ./scenario { Lesson }
 
@@ -11,15 +12,12 @@ fn sources(
   admitted: [(Int, Int)] = [],
 ) -> List<List<Source>> {
   school = sample_school([2000], timetable).into_owned()
-  report = Report {
-    host: 0,
-    boot: 0,
-    sent_at: now,
-    machine,
+  register = Register {
     in_shares: Map.of_pairs(copy in_shares),
     admitted: Map.of_pairs(copy admitted),
   }
 
+  report = Report { host: 0, boot: 0, sent_at: now, machine, register }
   of(school, seating.make(school), report, now).map(row => row.seats.map(seat => seat.source))
 }
 

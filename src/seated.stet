@@ -155,7 +155,7 @@ fn Cover.divide(edit self, lesson: Int, bulletin: Bulletin) {
   missing -= elsewhere
 
   // If they needn't all be whole, it's the host that has come back that builds fewer.
-  parts.sort_by(part => (part.lacks_sandboxes(@now), @reports[part.at].last_cut_off))
+  parts.sort_by(part => (part.lacks_sandboxes(@now), @reports[part.at].register.last_cut_off))
   for edit part in parts {
     part.cover(part.timely, edit missing)
     for seat in 0..part.count { @loads[part.at].add(part.row.share.course, part.built(seat)) }

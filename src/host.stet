@@ -1,10 +1,11 @@
 // The rules that each host follows. A host knows only the school and what its messages tell it.
+import ./agenda { Agenda }
 import ./catalog { WorkTime }
 import ./ids { Boot }
 import ./journal { Journal, Waste }
 import ./machine { Machine }
 import ./messages {
-  Bulletin, Claim, Letter, Message, Node, Parcel, Register, Report, is_heartbeat, tick,
+  Ask, Bulletin, Claim, Letter, Message, Node, Parcel, Register, Report, is_heartbeat, tick,
 }
 import ./plan { Order }
 import ./policy { Policy }
@@ -25,16 +26,12 @@ pub type Host {
   pub readonly boot: Boot,
   pub readonly machine: Machine,
   pub readonly trader: Trader,
+  agenda: Agenda = Agenda.new(),
   register: Register = Register {},
   bulletin: Frozen<Bulletin>? = none,  // The newest that has arrived.
   reports: List<Frozen<Report>?>,  // The newest from each host, including this one.
   counted_on: List<Boot?>,  // By host, its boot at the last plan, unless it's been silent since.
   spare_since: Map<Serial, Duration> = Map(),
-  starts: Map<Serial, Duration> = Map(),  // When the lesson of each wanted sandbox starts.
-
-  // The last plan's orders that wait for promised sandboxes to leave, and by ask for one to arrive.
-  held_up: List<Order> = [],
-  awaited: Map<Size, Order> = Map(),
 }
   claim every method { is_same_rack(old @machine.rack, @machine.rack) }
 
@@ -95,10 +92,7 @@ pub fn Host.step(edit self, now: Duration, inbox: [Message]) -> Outbox {
       :claim(claim) => @on_claim(claim, edit out)
       :bulletin(bulletin) => @on_bulletin(bulletin, edit out)
       :report(report) => @on_report(report)
-      :ask(ask) => if @trader.give(ask, edit @machine, edit out.journal) is some(parcel) {
-        @send(:host(ask.asker), :parcel(parcel), edit out)
-        _ = @take_on(now, @held_up.take(), edit out)
-      }
+      :ask(ask) => @on_ask(ask, edit out)
       :parcel(_) => {}
       :refusal(_) => panic("that message is for the desk")
     }
@@ -109,20 +103,15 @@ pub fn Host.step(edit self, now: Duration, inbox: [Message]) -> Outbox {
     invariant keeps_open_tickets(old @machine.rack, @machine.rack, inbox)
     invariant is_same_rack(old @machine.rack, @machine.rack)
 
-    if message is :parcel(parcel) { @on_parcel(now, parcel, edit out) }
+    if message is :parcel(parcel) { @on_parcel(parcel, edit out) }
   }
 
-  if inbox.any(message => message is :ask(_) | :parcel(_)) { @line_up(@machine.wanted) }
+  if inbox.any(message => message is :ask(_) | :parcel(_)) {
+    @machine.want(@agenda.in_turn(@machine.wanted, @machine.reserved))
+  }
+
   @trader.expire(now)
-
-  if @policy.prepares and messages.next_planning(now) == now {
-    @note_silences(now)
-    standing = @review_shares(now)
-    orders = @own_orders(now, standing)
-    @carry_out(now, orders, edit out)
-    @expire_spares(now, orders, edit out)
-  }
-
+  if @policy.prepares and messages.next_planning(now) == now { @prepare(now, edit out) }
   @machine.fit_kept_layers(edit out.journal)
 
   // A student may be waiting for an answer, for a sandbox to be ready, or for room.
@@ -137,7 +126,7 @@ pub fn Host.step(edit self, now: Duration, inbox: [Message]) -> Outbox {
 // would go on repeating that time. Only a lull may ask, since this leaves the other fields out:
 // - The bulletin and the reports are replaced every heartbeat, with what the nodes held by then.
 // - `counted_on` changes only when a host falls silent or comes back, which no lull has.
-// - What's left of the last plan's orders is used only when a sandbox moves.
+// - The agenda is made afresh by each plan, and in between is used only when a sandbox moves.
 // - The rest never change.
 pub fn Host.has_come_round(self, before: Host, period: Duration) -> Bool {
   @trader.open_asks.is_empty()
@@ -184,7 +173,7 @@ fn Host.report(edit self, now: Duration, edit out: Outbox) {
   @send(:desk, :report(report), edit out)
   if not (@policy.prepares and is_heartbeat(now)) { return }
   @reports[@id] = report
-  @trader.forget_landed()
+  @agenda.forget_landed()
   for peer in 0..@reports.size {
     if peer != @id { @send(:host(peer), :report(report), edit out) }
   }
@@ -237,12 +226,31 @@ fn Host.on_bulletin(edit self, bulletin: Frozen<Bulletin>, edit out: Outbox) {
   for serial in closed { @machine.destroy(serial, :abandoned, edit out.journal) }
 }
 
-fn Host.on_parcel(edit self, now: Duration, parcel: Parcel, edit out: Outbox) {
+fn Host.on_ask(edit self, ask: Ask, edit out: Outbox) {
+  claim keeps_students(old @machine.rack, @machine.rack)
+
+  parcel = @trader.give(ask, edit @machine, edit out.journal) else return
+  @send(:host(ask.asker), :parcel(parcel), edit out)
+  @agenda.on_departure(edit @machine, edit @register, edit out.journal)
+}
+
+fn Host.on_parcel(edit self, parcel: Parcel, edit out: Outbox) {
   claim keeps_students(old @machine.rack, @machine.rack)
 
   serial = @trader.receive(parcel, edit @machine, edit out.journal) else return
   if parcel.ask.stands_in is some(lesson) { @register.stand_ins[serial] = lesson }
-  if @awaited.get(parcel.ask.number) is some(order) { _ = @take_on(now, [order], edit out) }
+  @agenda.on_arrival(parcel.ask.number, serial, edit @machine, edit @register, edit out.journal)
+}
+
+// Makes a plan, and does the host's part of it.
+fn Host.prepare(edit self, now: Duration, edit out: Outbox) {
+  claim keeps_students(old @machine.rack, @machine.rack)
+
+  @note_silences(now)
+  standing = @review_shares(now)
+  orders = @own_orders(now, standing)
+  @carry_out(now, orders, edit out)
+  @expire_spares(now, orders, edit out)
 }
 
 fn Host.is_recent(self, sent_at: Duration, now: Duration) -> Bool {
@@ -295,42 +303,22 @@ fn Host.own_orders(edit self, now: Duration, standing: Standing?) -> List<Order>
   orders.filter(order => order.involves(@id))
 }
 
-// Students may have taken sandboxes or space since the reports were made. An order that no longer
-// works is dropped, and the next plan will see what's still missing.
+// Arranges the moves that these orders call for, and leaves the rest to the agenda.
 fn Host.carry_out(edit self, now: Duration, orders: [Order], edit out: Outbox) {
   claim keeps_students(old @machine.rack, @machine.rack)
 
-  // These two come first, so that one order doesn't evict the sandbox that another needs.
-  own = orders.filter(order => order.host == @id)
   @machine.promise(@asked_for(now, orders))
-  @machine.want(own.filter_map(order => {
-    match order.source {
-      :keep(serial) | :specialize(serial) | :give_up(serial) => serial
-      :on_its_way(ask) => @trader.landed_as(ask)
-      :fetch(_, _) | :scratch => none
-    }
-  }))
-
-  // The plan counts on the space of the layers that come off, so they all go before any are added.
-  for order in own {
-    if order.source is :specialize(serial) { @machine.strip(serial, order.top, edit out.journal) }
-    if order.source is :give_up(serial) { @machine.give_up(serial, edit out.journal) }
+  var own = orders.filter(order => order.host == @id)
+  for edit order in own {
+    :fetch(sandbox, kept) = order.source else continue
+    expires = now + messages.move_time(@school.value)
+    stands_in = if order.purpose is :stand_in(lesson) { some(lesson) } else { none }
+    ask = @trader.ask(sandbox, order.top, kept, expires, stands_in)
+    @send(:host(sandbox.host), :ask(ask), edit out)
+    order.source = :on_its_way(ask.number)
   }
 
-  @held_up.clear()
-  @awaited.clear()
-  @starts.clear()
-  wanted = @take_on(now, own, edit out)
-  @line_up(wanted)
-}
-
-// Has the builder finish these sandboxes, the earliest lesson's first. Shares go before them all.
-fn Host.line_up(edit self, wanted: [Serial]) {
-  shares = wanted.filter(serial => @machine.reserved.has(serial))
-  others = wanted.filter(serial => not @machine.reserved.has(serial))
-  @machine.want(
-    [shares, others].flat_map(part => plan.in_lesson_order(part, serial => @starts.get(serial)))
-  )
+  @agenda.begin(own, edit @machine, edit @register, edit out.journal)
 }
 
 // Returns the host's sandboxes that others are about to ask for, and those whose asks may still be
@@ -345,78 +333,6 @@ fn Host.asked_for(self, now: Duration, orders: [Order]) -> List<Serial> {
   }
 
   ids.filter(id => id.host == @id and id.boot == @boot).map(id => id.serial)
-}
-
-// Follows these orders, and returns the sandboxes that they're to have. The plan counts on the room
-// of promised sandboxes, so an order that doesn't fit yet is held up, with any after it that need
-// room too.
-fn Host.take_on(edit self, now: Duration, orders: [Order], edit out: Outbox) -> List<Serial> {
-  claim keeps_students(old @machine.rack, @machine.rack)
-
-  var wanted = List<Serial>(), reserved = @machine.reserved.keys()
-  for order in orders {
-    // A share may have taken a sandbox that has arrived since the host's report.
-    landed = if order.source is :on_its_way(ask) { @trader.landed_as(ask) } else { none }
-    if landed is some(taken) and reserved.has(taken) { continue }
-    may_wait = order.source is :scratch | :specialize(_) and not @machine.promised.is_empty()
-    met = if may_wait and not @held_up.is_empty() { none } else { @follow(now, order, edit out) }
-    is_held_up = may_wait and met is none
-    if is_held_up { @held_up.push(order) }
-    serial = (if is_held_up { order.source.serial() } else { met }) else continue
-    wanted.push(serial)
-    if order.start is some(start) { @starts[serial] = start }
-    match order.purpose {
-      :share(lesson) => if not is_held_up {
-        reserved.push(serial)
-        @register.in_shares.increment(lesson)
-      }
-      :stand_in(lesson) => @register.stand_ins[serial] = lesson
-      :other => {}
-    }
-  }
-
-  @machine.reserve(reserved)
-  wanted
-}
-
-// Returns the sandbox that meets the order, if it's on this host by now.
-fn Host.follow(edit self, now: Duration, order: Order, edit out: Outbox) -> Serial? {
-  claim keeps_students(old @machine.rack, @machine.rack)
-
-  may_evict = order.may_evict
-  match order.source {
-    :keep(serial) => serial
-    :give_up(_) => none
-    :specialize(serial) => if @machine.specialize(serial, order.top, edit out.journal, may_evict) {
-      serial
-    } else {
-      none
-    }
-    :scratch => {
-      serial = try @machine.stock(order.top, 0s, edit out.journal, may_evict)
-      out.journal.push(:begun(serial, order.top))
-      serial
-    }
-    :on_its_way(ask) => {
-      @awaited[ask] = order
-      serial = try @trader.landed_as(ask)
-
-      // It may have been asked for before its class fell due.
-      if @machine.rack.sandboxes.get(serial)?.top != order.top {
-        _ = @machine.specialize(serial, order.top, edit out.journal, may_evict)
-      }
-
-      serial
-    }
-    :fetch(sandbox, kept) => {
-      expires = now + messages.move_time(@school.value)
-      stands_in = if order.purpose is :stand_in(lesson) { some(lesson) } else { none }
-      ask = @trader.ask(sandbox, order.top, kept, expires, stands_in)
-      @awaited[ask.number] = Order { ..order, source: :on_its_way(ask.number) }
-      @send(:host(sandbox.host), :ask(ask), edit out)
-      none
-    }
-  }
 }
 
 // None goes while a class is being divided afresh here, since that may have left work without a use

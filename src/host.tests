@@ -1,6 +1,5 @@
 import ./demand { Attendance, Demand }
 import ./ids { SandboxId }
-import ./messages { Ask, Parcel }
 import ./rack { Sandbox }
 import ./scenario { Timing }
 import ./samples {
@@ -191,13 +190,14 @@ test "an ask stays open for as long as an answer can take, and no longer" {
   expect host.trader.open_asks.is_empty()
 }
 
-test "a sandbox that has landed since the host's last report is still wanted" {
+test "a sandbox that has landed since the host's last report is still wanted, and then forgotten" {
   var host = Host.new(sample_school([2000, 2000]), :trade, 0, 0), out = Outbox {}
   _ = host.step(1.2s, [host.fetch()])
   host.carry_out(1.5s, [order_of(:loops, :on_its_way(0))], edit out)
   expect host.machine.rack.sandboxes.size == 1 and host.machine.spares().is_empty()
   _ = host.step(2s, [])
-  expect host.trader.landed_as(0) is none
+  host.carry_out(2.5s, [order_of(:loops, :on_its_way(0))], edit out)
+  expect host.machine.spares() == [0]
 }
 
 type Few = Int where 1 <= it <= 3
@@ -493,7 +493,7 @@ fn Host.after(self, now: Duration, orders: [Order]) -> (Machine, Int) {
   host.expire_spares(now, own, edit out)
   for serial in host.machine.promised.keys() {
     _ = host.machine.ship(serial, edit out.journal)
-    _ = host.take_on(now, host.held_up.take(), edit out)
+    host.agenda.on_departure(edit host.machine, edit host.register, edit out.journal)
   }
 
   host.machine.fit_kept_layers(edit out.journal)

@@ -544,6 +544,11 @@ pub fn Machine.reserve(edit self, serials: [Serial]) {
   @reserved = Set.of(serials.filter(serial => @rack.is_waiting(serial)))
 }
 
+// Reserves one more, if it's still waiting.
+pub fn Machine.add_reserved(edit self, serial: Serial) {
+  if @rack.is_waiting(serial) { @reserved.add(serial) }
+}
+
 // Says which waiting sandboxes other hosts are to fetch.
 pub fn Machine.promise(edit self, serials: [Serial]) {
   @promised = Set.of(serials.filter(serial => @rack.is_waiting(serial)))

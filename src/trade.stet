@@ -15,9 +15,6 @@ pub type Trader {
   boot: Boot,
   next_number: Size = 0,
   pub readonly open_asks: List<Ask> = [],
-
-  // By the number of their asks, the sandboxes that have arrived since the host's last report.
-  landed: Map<Size, Serial> = Map(),
 }
 
 pub fn Trader.new(host: HostId, boot: Boot) -> Trader { Trader { host, boot } }
@@ -48,10 +45,6 @@ pub fn Trader.ask(
 
 // An ask that gets no answer isn't repeated. The next plan finds the sandbox still missing.
 pub fn Trader.expire(edit self, now: Duration) { @open_asks.retain(ask => now < ask.expires) }
-
-pub fn Trader.landed_as(self, number: Size) -> Serial? { @landed.get(number) }
-
-pub fn Trader.forget_landed(edit self) { @landed.clear() }
 
 pub fn Trader.give(self, ask: Ask, edit machine: Machine, edit journal: Journal) -> Parcel? {
   // What's sent is the sandbox that was asked for, which was unclaimed and is now gone.
@@ -84,7 +77,6 @@ pub fn Trader.receive(
   @open_asks.retain(ask => ask != parcel.ask)
   kept = kept_setup(machine.rack.layers.value, parcel.sandbox, parcel.ask.top)
   serial = try machine.stock(parcel.ask.top, kept, edit journal)
-  @landed[parcel.ask.number] = serial
   journal.push(:landed(parcel.ask.sandbox, serial))
   journal.push(:wasted(:undone, parcel.sandbox.built - kept))
   serial

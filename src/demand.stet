@@ -46,10 +46,10 @@ pub fn top_needed(school: School, lesson: Lesson, now: Duration) -> LayerId? {
 // late, since a move that the next plan began wouldn't be over by the start. There's no hurry for
 // moves that take longer than setting them all up again.
 fn is_last_call(school: School, lesson: Lesson, top: LayerId, now: Duration) -> Bool {
-  move_time = messages.move_time(school)
+  fetch_time = messages.fetch_time(school)
   not is_open(school, lesson, now)
-    and now + heartbeat + move_time > lesson.start
-    and move_time < school.layers.setup_time(top) * lesson.booked
+    and now + heartbeat + fetch_time > lesson.start
+    and fetch_time < school.layers.setup_time(top) * lesson.booked
 }
 
 // Returns every time at which what a lesson calls for may change, if nobody comes.
@@ -57,7 +57,7 @@ pub fn turning_points(school: School, lesson: Lesson) -> List<Duration> {
   [
     lesson.start - school.timing.prepare_s,
     lesson.start - school.timing.specialize_s,
-    lesson.start - heartbeat - messages.move_time(school),
+    lesson.start - heartbeat - messages.fetch_time(school),
     lesson.start,
     lesson.start + max(school.timing.grace_s, tick),
   ]

@@ -311,7 +311,7 @@ fn Host.carry_out(edit self, now: Duration, orders: [Order], edit out: Outbox) {
   var own = orders.filter(order => order.host == @id)
   for edit order in own {
     :fetch(sandbox, kept) = order.source else continue
-    expires = now + messages.move_time(@school.value)
+    expires = now + messages.fetch_time(@school.value)
     stands_in = if order.purpose is :stand_in(lesson) { some(lesson) } else { none }
     ask = @trader.ask(sandbox, order.top, kept, expires, stands_in)
     @send(:host(sandbox.host), :ask(ask), edit out)
@@ -327,7 +327,7 @@ fn Host.asked_for(self, now: Duration, orders: [Order]) -> List<Serial> {
   var ids = orders.filter_map(order => order.taken_from(@id))
   for report in @reports {
     for ask in (report else continue).asks {
-      sent_at = ask.expires - messages.move_time(@school.value)
+      sent_at = ask.expires - messages.fetch_time(@school.value)
       if now - sent_at < @school.max_delay { ids.push(ask.sandbox) }
     }
   }

@@ -256,7 +256,7 @@ test "a patient desk doesn't lower the mean memory" {
   expect patient.memory.total_mb / patient.ticks == usual.memory.total_mb / usual.ticks
 }
 
-test "a host takes over the share of one that crashed before the lesson" {
+test "a host takes over the part of one that crashed before the lesson" {
   crash = Outage { host: 0, kind: :crash, from: 250s, until: 1h }
   outcome = run(booked_class(10, [crash]), :timetable, 1)
   expect outcome.waits() == List.filled(10, 200ms)

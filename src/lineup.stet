@@ -28,7 +28,7 @@ fn turns_of(needs: Needs) -> List<(LayerId, Int)> {
 // turn has those that could be finished soonest, after `loads` and the lessons before it.
 fn Planner.sort_out(edit self, needs: Needs, first: Int, loads: [Load]) {
   if needs.all((_, own) => own.all(need => need.lesson?.start == own[0].lesson?.start)) { return }
-  var found = @empty_shares(needs), ahead = copy loads
+  var found = @empty_allotments(needs), ahead = copy loads
 
   var lines = Map<LayerId, Map<Int, Line>>()  // By kind, and then by host.
   for position in first..@jobs.size {
@@ -40,14 +40,14 @@ fn Planner.sort_out(edit self, needs: Needs, first: Int, loads: [Load]) {
 
   for (top, need) in turns_of(needs) {
     edit own = lines.get(top) else continue
-    edit shares = found[top]
-    if shares.missing[need] == 0 { continue }
+    edit allotment = found[top]
+    if allotment.missing[need] == 0 { continue }
     var next = Heap<(Duration, Int)>()
     for _, line in own { @offer_next(line, ahead, edit next) }
-    while shares.missing[need] > 0 and next.pop(is_sooner) is some((_, position)) {
+    while allotment.missing[need] > 0 and next.pop(is_sooner) is some((_, position)) {
       Job { at, built, .. } = @jobs[position]
       ahead[at].add(top, built)
-      own[at].count(at, edit shares)
+      own[at].count(at, edit allotment)
       @offer_next(own[at], ahead, edit next)
     }
   }
@@ -64,8 +64,8 @@ fn Planner.sort_out(edit self, needs: Needs, first: Int, loads: [Load]) {
 // The positions of one host's jobs for one kind, and how many have been counted toward a need.
 data Line { jobs: List<Int> = [], counted: Int = 0 }
 
-fn Line.count(edit self, at: Int, edit shares: Shares) {
-  if not shares.count_in(at) { panic("the plan was within the limits") }
+fn Line.count(edit self, at: Int, edit allotment: Allotment) {
+  if not allotment.count_in(at) { panic("the plan was within the limits") }
   @counted += 1
 }
 

@@ -14,19 +14,24 @@ const shortest_lull = 10s
 
 // Returns the moments at which a quiet day may change, the earliest last. There are none on a
 // network that loses, repeats or holds up messages, since then a node may fall silent at any time.
-fn moments_of(scenario: Scenario, plan: Seating, visits: [Visit], end: Duration) -> List<Duration> {
+fn moments_of(
+  scenario: Scenario,
+  seating_plan: Seating,
+  stays: [Stay],
+  end: Duration,
+) -> List<Duration> {
   NetworkSettings { max_delay_s, loss_percent, repeat_percent, .. } = scenario.network
   if max_delay_s > tick or loss_percent > 0 or repeat_percent > 0 { return [] }
   school = scenario.school.value
   var moments = Set.of([0s, end])
-  for Visit { arrives, leaves, .. } in visits {
+  for Stay { arrives, leaves, .. } in stays {
     moments.extend([arrives, arrives + school.timing.surge_s, leaves])
   }
 
   for outage in scenario.outages { moments.extend([outage.from, outage.until]) }
   for position, lesson in school.timetable {
     moments.extend(demand.turning_points(school, lesson))
-    moments.extend(plan.of_lesson(position).map(share => share.from))
+    moments.extend(seating_plan.of_lesson(position).map(share => share.from))
   }
 
   moments.keys().sorted().reversed()

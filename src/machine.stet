@@ -369,7 +369,7 @@ fn Machine.downloads_held(self, spares: [Serial]) -> Map<Serial, Duration> {
   held
 }
 
-// Returns the spares that give way to other preparation, if that may evict any.
+// Returns the spares that give way to other preparation, which is none unless it `may_evict`.
 fn Machine.evictable(self, may_evict: Bool) -> List<Serial> {
   claim every serial in result { not @reserved.has(serial) and not @promised.has(serial) }
   claim may_evict or result.is_empty()
@@ -451,7 +451,8 @@ pub fn Machine.admit(edit self, ticket: Ticket, course: LayerId, edit journal: J
   true
 }
 
-// Adds a wanted sandbox, of which `built` is already done, if it fits once the spares give way.
+// Adds a wanted sandbox, of which `built` is already done, if it fits. If it `may_evict`, the
+// spares that aren't promised give way to it. Otherwise nothing does.
 pub fn Machine.stock(
   edit self,
   top: LayerId,
@@ -468,7 +469,8 @@ pub fn Machine.stock(
   serial
 }
 
-// Turns a waiting sandbox into a wanted one for `top`, if that fits once the spares give way.
+// Turns a waiting sandbox that isn't reserved into a wanted one for `top`, if that fits. It makes
+// room as `stock` does.
 pub fn Machine.specialize(
   edit self,
   base: Serial,

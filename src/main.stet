@@ -43,9 +43,10 @@ fn simulate_all(day: Scenario, options: Options, add: fn([u8]) fails io.Error) {
 fn output_lost(error: io.Error) -> u8 { io.report(3, "warm: output was lost: {error}") }
 
 fn print_seating(school: School) -> u8 {
-  plan = seating.make(school)
-  io.with_stdout(add => add(report.render_seating(school, plan))) catch e { return output_lost(e) }
-  if plan.seats_everyone(school) { 0 } else { 1 }
+  seating_plan = seating.make(school)
+  text = report.render_seating(school, seating_plan)
+  io.with_stdout(add => add(text)) catch e { return output_lost(e) }
+  if seating_plan.seats_everyone(school) { 0 } else { 1 }
 }
 
 fn main() -> u8 {

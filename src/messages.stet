@@ -25,7 +25,7 @@ pub fn silence_limit(school: School) -> Duration { school.timing.silence_s + sch
 pub fn round_trip(school: School) -> Duration { school.max_delay.round_up(tick) * 2 }
 
 // How long it may take from asking for a sandbox to having it, if nothing is lost.
-pub fn move_time(school: School) -> Duration {
+pub fn fetch_time(school: School) -> Duration {
   round_trip(school) + school.timing.move_s.round_up(tick)
 }
 

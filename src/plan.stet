@@ -15,7 +15,7 @@ import ./messages { Ask, Report }
 import ./policy { Policy }
 import ./rack { Sandbox, Serial }
 import ./scenario { HostId, Lesson, School, Timing }
-import ./shares { Shares }
+import ./allotment { Allotment }
 
 pub type Source =
   | keep(Serial)                      // The host already has a sandbox of this kind.
@@ -81,11 +81,11 @@ fn Job.order(self, reports: [Frozen<Report>]) -> Order {
   Order { host: reports[@at].host, top: @top, source: @source, start: @start }
 }
 
-// A waiting sandbox that the plan has no use for yet.
-data Spare { at: Int, id: SandboxId, sandbox: Sandbox }
+// A sandbox that's waiting on the host at `at`. That host may want it, or have it as a spare.
+data Waiting { at: Int, id: SandboxId, sandbox: Sandbox }
 
 // One way for the host at `at` to get a sandbox, and when its builder would have finished it.
-// `base` is the host whose spare it uses, and the spare's position in that host's bases.
+// `base` is the host whose sandbox it builds on, and its position in that host's bases.
 data Offer { at: Int, source: Source, base: (Int, Int)?, built: Duration, finish: Duration }
 
 type Planner {
@@ -96,8 +96,8 @@ type Planner {
   reports: [Frozen<Report>],
   pinned: read Pinned,
   loads: List<Load>,          // By position in the reports.
-  spares: List<Spare>,        // The most built first.
-  asks: List<(Int, Ask)>,     // Moves that have begun, and that the plan has no use for yet.
+  unplanned: List<Waiting>,   // Those that the plan has no use for yet, the most built first.
+  asks: List<(Int, Ask)>,     // The same for moves that have begun.
   overtaken: List<Duration>,  // The part of each load's time that new jobs would go ahead of.
   jobs: List<Job> = [],
 }
@@ -130,9 +130,9 @@ fn Planner.new(
 
   var taken = Set.of(asks.map(((_, ask)) => ask.sandbox))
   taken.add_all(pinned.sandboxes)
-  var spares = waiting_in(reports, taken)
+  var unplanned = waiting_in(reports, taken)
   if not pinned.counted.is_empty() {
-    spares.sort_by(spare => (-spare.sandbox.built, not pinned.counted.has(spare.id)))
+    unplanned.sort_by(each => (-each.sandbox.built, not pinned.counted.has(each.id)))
   }
 
   Planner {
@@ -144,7 +144,7 @@ fn Planner.new(
     pinned,
     loads: List.filled_by(reports.size, at => pinned.load(reports[at].machine, at)),
     overtaken: List.filled(reports.size, 0s),
-    spares,
+    unplanned,
     asks,
   }
 }
@@ -158,34 +158,34 @@ fn Pinned.load(self, machine: Machine, at: Int) -> Load {
 
 fn Planner.first_load(self, at: Int) -> Load { @pinned.load(@reports[at].machine, at) }
 
-fn waiting_in(reports: [Frozen<Report>], taken: Set<SandboxId>) -> List<Spare> {
-  var spares = List<Spare>()
+fn waiting_in(reports: [Frozen<Report>], taken: Set<SandboxId>) -> List<Waiting> {
+  var waiting = List<Waiting>()
   for at, report in reports {
-    first = spares.size
+    first = waiting.size
     for serial, sandbox in report.machine.rack.sandboxes {
       id = SandboxId { host: report.host, boot: report.boot, serial }
-      if sandbox.owner is none and not taken.has(id) { spares.push(Spare { at, id, sandbox }) }
+      if sandbox.owner is none and not taken.has(id) { waiting.push(Waiting { at, id, sandbox }) }
     }
 
-    spares[first..].sort_by_int(spare => spare.id.serial)
+    waiting[first..].sort_by_int(each => each.id.serial)
   }
 
-  spares.sort_by_int(spare => -spare.sandbox.built.micros())
-  spares
+  waiting.sort_by_int(each => -each.sandbox.built.micros())
+  waiting
 }
 
 // Every need keeps the sandboxes that match it before any is filled, so that two classes that are
 // both due don't take each other's.
 fn Planner.meet(edit self, needs: Needs) {
-  var found = @empty_shares(needs)
+  var found = @empty_allotments(needs)
   first = @jobs.size
   loads = copy @loads
-  for spare in @spares.take() {
-    Sandbox { top, built, .. } = spare.sandbox
-    if @take_need(edit found, spare.at, top) {
-      @order(spare.at, top, :keep(spare.id.serial), built, needs[top][0])
+  for each in @unplanned.take() {
+    Sandbox { top, built, .. } = each.sandbox
+    if @take_need(edit found, each.at, top) {
+      @order(each.at, top, :keep(each.id.serial), built, needs[top][0])
     } else {
-      @spares.push(spare)
+      @unplanned.push(each)
     }
   }
 
@@ -200,45 +200,45 @@ fn Planner.meet(edit self, needs: Needs) {
   @sort_out(needs, first, loads)
   latest = @jobs[first..].filter_map(job => job.start).max() else 0s
   for (top, need) in turns_of(needs) {
-    edit shares = found[top]
-    if shares.missing[need] == 0 or not @may_anyone_take(top, shares, need) { continue }
+    edit allotment = found[top]
+    if allotment.missing[need] == 0 or not @may_anyone_take(top, allotment, need) { continue }
 
     // A class holds up a later lesson's queue only with what would be late without that.
-    if shares.needs[need].lesson is some(lesson) and lesson.start < latest {
+    if allotment.needs[need].lesson is some(lesson) and lesson.start < latest {
       lead = if top == lesson.course { messages.heartbeat } else { @specialize_time }
-      @fill(top, edit shares, need, deadline: lesson.start - lead)
-      if shares.missing[need] > 0 { @overtake(top, lesson.start, first, loads) }
+      @fill(top, edit allotment, need, deadline: lesson.start - lead)
+      if allotment.missing[need] > 0 { @overtake(top, lesson.start, first, loads) }
     }
 
-    @fill(top, edit shares, need)
+    @fill(top, edit allotment, need)
     @overtaken = List.filled(@reports.size, 0s)
   }
 }
 
 // A host is limited to what it could finish itself, unless it can still pass the rest on.
-fn Planner.empty_shares(self, needs: Needs) -> Map<LayerId, Shares> {
+fn Planner.empty_allotments(self, needs: Needs) -> Map<LayerId, Allotment> {
   capacities = @reports.map(report => report.machine.rack.capacity_mb)
   Map.of_pairs(needs.map((top, own) => {
     is_limited = @move_time is none or own.any(need => need.is_last_call)
-    (top, Shares.new(@layers, capacities, is_limited, own))
+    (top, Allotment.new(@layers, capacities, is_limited, own))
   }))
 }
 
 // Counts one sandbox as found, if it's needed and this host has room for it.
-fn Planner.take_need(self, edit found: Map<LayerId, Shares>, at: Int, top: LayerId) -> Bool {
-  edit shares = found.get(top) else return false
-  @has_room(at, top) and shares.count_in(at)
+fn Planner.take_need(self, edit found: Map<LayerId, Allotment>, at: Int, top: LayerId) -> Bool {
+  edit allotment = found.get(top) else return false
+  @has_room(at, top) and allotment.count_in(at)
 }
 
-// Spares don't count, since they give way.
+// Unplanned sandboxes don't count, since they give way.
 fn Planner.has_room(self, at: Int, top: LayerId, count: Int = 1) -> Bool {
   extra_mb = @loads[at].extra_mb(top) + (count - 1) * @layers.sandbox_mb
   @loads[at].space_mb + extra_mb <= @reports[at].machine.rack.capacity_mb
 }
 
-fn Planner.may_anyone_take(self, top: LayerId, shares: Shares, need: Int) -> Bool {
+fn Planner.may_anyone_take(self, top: LayerId, allotment: Allotment, need: Int) -> Bool {
   for at in 0..@reports.size {
-    if @has_room(at, top) and shares.may_take(at, need) { return true }
+    if @has_room(at, top) and allotment.may_take(at, need) { return true }
   }
 
   false
@@ -266,27 +266,27 @@ fn Planner.order(edit self, at: Int, top: LayerId, source: Source, built: Durati
 fn Planner.fill(
   edit self,
   top: LayerId,
-  edit shares: Shares,
+  edit allotment: Allotment,
   need: Int,
   deadline: Duration? = none,
 ) {
-  if shares.missing[need] == 0 { return }
+  if allotment.missing[need] == 0 { return }
   var bases = @bases_for(top), coming = @coming_for(top), taken = Set<SandboxId>()
-  while shares.missing[need] > 0 {
-    usual = @best_offer(top, bases, coming, shares, need) else break
-    offer = @rescue(top, bases, shares, need, usual) else usual
+  while allotment.missing[need] > 0 {
+    usual = @best_offer(top, bases, coming, allotment, need) else break
+    offer = @rescue(top, bases, allotment, need, usual) else usual
     if deadline is some(last) and @reports[offer.at].sent_at + offer.finish > last { break }
-    shares.add(offer.at, need)
+    allotment.add(offer.at, need)
     if offer.base is some((at, position)) {
       taken.add(bases[at].remove(position).id)
     } else if offer.source is :on_its_way(_) {
       taken.add(coming[offer.at].pop()?.sandbox else panic("the offer was for this host's move"))
     }
 
-    @order(offer.at, top, offer.source, offer.built, shares.needs[need])
+    @order(offer.at, top, offer.source, offer.built, allotment.needs[need])
   }
 
-  @spares.retain(spare => not taken.has(spare.id))
+  @unplanned.retain(each => not taken.has(each.id))
   @asks.retain(((_, ask)) => not taken.has(ask.sandbox))
 }
 
@@ -301,41 +301,42 @@ fn Planner.coming_for(self, top: LayerId) -> List<List<Ask>> {
   coming
 }
 
-// A spare, with the setup that it would keep and the setup that would be undone.
+// An unplanned sandbox to build on, with the setup that it would keep and the setup that would be
+// undone.
 data Base { id: SandboxId, kept: Duration, undone: Duration }
 
-// Returns each host's spares that would save some work, with the best last.
+// Returns each host's bases that would save some work, with the best last.
 fn Planner.bases_for(self, top: LayerId) -> List<List<Base>> {
   var bases = List.filled(@reports.size, List<Base>())
-  for spare in @spares {
-    kept = kept_setup(@layers.value, spare.sandbox, top)
-    base = Base { id: spare.id, kept, undone: spare.sandbox.built - kept }
-    if kept > 0s { bases[spare.at].push(base) }
+  for each in @unplanned {
+    kept = kept_setup(@layers.value, each.sandbox, top)
+    base = Base { id: each.id, kept, undone: each.sandbox.built - kept }
+    if kept > 0s { bases[each.at].push(base) }
   }
 
   for edit own in bases { own.sort_by(base => (base.kept, -base.undone)) }
   bases
 }
 
-// Each host with room may use its own best spare or one that's on its way, start from nothing, or
-// fetch the best spare that there is. A move may be lost, so it's chosen only if it's sooner even
+// Each host with room may use its own best base or one that's on its way, start from nothing, or
+// fetch the best base that there is. A move may be lost, so it's chosen only if it's sooner even
 // with its time in transit.
 fn Planner.best_offer(
   self,
   top: LayerId,
   bases: [List<Base>],
   coming: [List<Ask>],
-  shares: Shares,
+  allotment: Allotment,
   need: Int,
 ) -> Offer? {
-  claim if result is some(offer) { shares.is_under_limit(offer.at, need) }
+  claim if result is some(offer) { allotment.is_under_limit(offer.at, need) }
 
   giver = bases.find_max_by(own => (own.last()?.kept else 0s, own.size))
   var offers = List<Offer>()
   for at, own in bases {
-    invariant every offer in offers { shares.is_under_limit(offer.at, need) }
+    invariant every offer in offers { allotment.is_under_limit(offer.at, need) }
 
-    if not (@has_room(at, top) and shares.may_take(at, need)) { continue }
+    if not (@has_room(at, top) and allotment.may_take(at, need)) { continue }
     if own.last() is some(base) {
       offers.push(@offer(at, top, :specialize(base.id.serial), base.kept, (at, own.size - 1)))
     }
@@ -365,20 +366,20 @@ fn Planner.rescue(
   self,
   top: LayerId,
   bases: [List<Base>],
-  shares: Shares,
+  allotment: Allotment,
   need: Int,
   usual: Offer,
 ) -> Offer? {
-  claim if result is some(offer) { shares.is_under_limit(offer.at, need) }
+  claim if result is some(offer) { allotment.is_under_limit(offer.at, need) }
 
   transit = try @move_time
-  if shares.needs[need].lesson is none { return none }
+  if allotment.needs[need].lesson is none { return none }
   var stranded = List<(Int, Int)>()
   for at, own in bases {
     better = own[own.partition_point(base => base.kept <= usual.built)..]
     position = better.find_last_where(base => base.undone == 0s) else continue
     count = better.count(base => base.undone == 0s)
-    if not (@has_room(at, top, count) and shares.may_take(at, need)) {
+    if not (@has_room(at, top, count) and allotment.may_take(at, need)) {
       stranded.push((at, own.size - better.size + position))
     }
   }
@@ -387,7 +388,7 @@ fn Planner.rescue(
   Base { id, kept, .. } = bases[from][position]
   var best: Offer? = none
   for at in 0..bases.size {
-    if at == from or not (@has_room(at, top) and shares.may_take(at, need)) { continue }
+    if at == from or not (@has_room(at, top) and allotment.may_take(at, need)) { continue }
     offer = @offer(at, top, :fetch(id, kept), kept, (from, position), transit + @round_trip)
     if offer.finish < (best?.finish else usual.finish) { best = offer }
   }

@@ -27,7 +27,7 @@ fn urgent(kind: Kind, count: Int) -> Demand { Demand { urgent: needs([(kind, cou
 
 fn hosts_of(orders: [Order]) -> List<HostId> { orders.map(order => order.host) }
 
-test "equal hosts take equal shares" {
+test "equal hosts take equal parts" {
   empty = machine_with([])
   expect hosts_of(plan_for(urgent(:loops, 6), [empty, empty, empty])) == [0, 1, 2, 0, 1, 2]
 }

@@ -1,11 +1,12 @@
 // Divides late classes afresh, once a host that was silent is back.
 //
 // A plan keeps each sandbox on the host that has it, even if no work on it has begun. So the hosts
-// that took over a share would keep it for good, however long their queues were.
+// that took over its part would keep it for good, however long their queues were.
 part of plan
 
-// The sandboxes for one need. `shares` is a position in the division's, and `need` is one in those.
-data Class { top: LayerId, lesson: Lesson?, is_urgent: Bool, shares: Int, need: Int }
+// The sandboxes for one need. `allotment` is a position in the division's, and `need` is one in
+// that.
+data Class { top: LayerId, lesson: Lesson?, is_urgent: Bool, allotment: Int, need: Int }
 
 // A job in a host's queue. `class` is a position in the division's classes.
 data Task { job: Job, class: Int, has_begun: Bool = false }
@@ -16,9 +17,9 @@ type Division {
   now: Duration,
   machines: List<Machine>,    // As they'll be by now, if they've only worked since their reports.
   classes: List<Class> = [],  // Most urgent first.
-  shares: List<Shares> = [],
-  queues: List<List<Task>>,   // By position in the reports.
-  leaving: List<Spare> = [],  // Those that another host is to fetch, which take space until then.
+  allotments: List<Allotment> = [],
+  queues: List<List<Task>>,     // By position in the reports.
+  leaving: List<Waiting> = [],  // Those that another host is to fetch, which take space until then.
   given_up: List<Job> = [],
   with_room: Set<Int> = Set(),  // The hosts that have had room for a class without losing any work.
 }
@@ -70,18 +71,18 @@ fn Division.load_now(self, at: Int) -> Load { @planner.pinned.load(@machines[at]
 fn Division.meet(edit self, needs: Needs, is_urgent: Bool) {
   @planner.meet(needs)
   jobs = @planner.jobs.take()
-  var found = @planner.empty_shares(needs)
+  var found = @planner.empty_allotments(needs)
   for job in jobs.sorted_by(job => (job.start is none, job.start else 0s, job.finish)) {
     if not found[job.top].count_in(job.at) { panic("the plan was within the limits") }
   }
 
   var classes = List<Class>()
-  for top, shares in found {
-    for need, each in shares.needs {
-      classes.push(Class { top, lesson: each.lesson, is_urgent, shares: @shares.size, need })
+  for top, allotment in found {
+    for need, each in allotment.needs {
+      classes.push(Class { top, lesson: each.lesson, is_urgent, allotment: @allotments.size, need })
     }
 
-    @shares.push(shares)
+    @allotments.push(allotment)
   }
 
   var positions = Map<(LayerId, Int), Int>()
@@ -134,7 +135,7 @@ fn Division.stop_moves(edit self) {
     }
   }
 
-  @leaving = waiting_in(@planner.reports, Set()).filter(spare => ids.has(spare.id))
+  @leaving = waiting_in(@planner.reports, Set()).filter(each => ids.has(each.id))
 }
 
 fn Task.may_move(self, class: Int) -> Bool { @class == class and not @has_begun }
@@ -160,11 +161,11 @@ fn Division.due_time(self, class: Class) -> Duration {
   messages.next_planning(lesson.start - @timing.specialize_s)
 }
 
-// Returns when a host would have finished its share of a class, course files and all.
+// Returns when a host would have finished its part of a class, course files and all.
 fn Division.finish_time(self, at: Int, class: Int) -> Duration {
   report = @planner.reports[at]
   due = @due_time(@classes[class])
-  last = @queues[at].find_last_where(task => task.class <= class) else panic("it has a share")
+  last = @queues[at].find_last_where(task => task.class <= class) else panic("it has part of it")
   queue = @queues[at][..last + 1]
   var load = @planner.first_load(at)
   var clock = report.sent_at + load.time
@@ -200,19 +201,19 @@ data Gap { place: Int, unbuilt: Deque<Serial> = Deque() }
 
 // Takes the class's sandboxes that haven't been begun out of the queues, and fills its need again.
 fn Division.redivide(edit self, class: Int) {
-  Class { top, shares, need, .. } = @classes[class]
+  Class { top, allotment, need, .. } = @classes[class]
   var gaps = List<Gap>()
-  spares = @planner.spares.take().group_by(spare => spare.at)
-  var set_aside = List<Spare>()
+  unplanned = @planner.unplanned.take().group_by(each => each.at)
+  var set_aside = List<Waiting>()
   for at in 0..@queues.size {
     var gap = @take_out(at, class)
-    set_aside.append(@sort_spares(at, top, spares.get(at) else [], edit gap))
+    set_aside.append(@sort_unplanned(at, top, unplanned.get(at) else [], edit gap))
     gaps.push(gap)
     if @planner.has_room(at, top) { @with_room.add(at) }
   }
 
-  @planner.fill(top, edit @shares[shares], need)
-  @planner.spares.append(set_aside)
+  @planner.fill(top, edit @allotments[allotment], need)
+  @planner.unplanned.append(set_aside)
 
   // A host reuses the sandboxes that it had, so that they keep their turn in later plans.
   for job in @planner.jobs.take() {
@@ -231,14 +232,14 @@ fn Division.redivide(edit self, class: Int) {
 // Takes them out of one host's queue, and sets its load to what's left. If it had none, the gap is
 // before the first job for a later lesson.
 fn Division.take_out(edit self, at: Int, class: Int) -> Gap {
-  Class { top, lesson, shares, need, .. } = @classes[class]
+  Class { top, lesson, allotment, need, .. } = @classes[class]
   start = lesson?.start else panic("only a lesson's class is divided afresh")
   edit queue = @queues[at]
   place = queue.find_where(task => task.may_move(class) or (task.job.start else start) > start)
 
   var gap = Gap { place: place else queue.size }
   for task in queue.filter(task => task.may_move(class)) {
-    @shares[shares].remove(at, need)
+    @allotments[allotment].remove(at, need)
     if task.job.source is :keep(serial) { gap.unbuilt.push_back(serial) }
   }
 
@@ -247,9 +248,9 @@ fn Division.take_out(edit self, at: Int, class: Int) -> Gap {
   @planner.overtaken[at] = 0s
   for task in queue[..gap.place] { @planner.loads[at].add(task.job.top, task.job.built) }
   for task in queue[gap.place..] { @planner.add_behind(at, task.job.top, task.job.built, top) }
-  for spare in @leaving {
-    if spare.at == at {
-      @planner.add_behind(at, spare.sandbox.top, spare.sandbox.built, top)
+  for each in @leaving {
+    if each.at == at {
+      @planner.add_behind(at, each.sandbox.top, each.sandbox.built, top)
     }
   }
 
@@ -260,30 +261,30 @@ fn Division.take_out(edit self, at: Int, class: Int) -> Gap {
 // of a host's that it can turn into `top`. It reserves the space of any others that hold some work,
 // and returns them. The rest are reused or given up: a cut-off leaves copies of a class's sandboxes
 // as spares, and the next plan might keep those in place of the new ones.
-fn Division.sort_spares(
+fn Division.sort_unplanned(
   edit self,
   at: Int,
   top: LayerId,
-  spares: [Spare],
+  unplanned: [Waiting],
   edit gap: Gap,
-) -> List<Spare> {
+) -> List<Waiting> {
   // A download needs a sandbox that's there already, or the host won't give up its spare.
   var staying = @load_now(at)
   for Task { job, .. } in @queues[at] {
     if job.source is :keep(_) { staying.add(job.top, job.built) }
   }
 
-  var bases = List<Spare>(), unbuilt = List<Spare>(), others = List<Spare>()
-  for spare in spares {
-    Sandbox { top: kind, built, .. } = spare.sandbox
-    has_setup = @machines[at].rack.sandboxes[spare.id.serial].built > 0s
+  var bases = List<Waiting>(), unbuilt = List<Waiting>(), others = List<Waiting>()
+  for each in unplanned {
+    Sandbox { top: kind, built, .. } = each.sandbox
+    has_setup = @machines[at].rack.sandboxes[each.id.serial].built > 0s
     if built > 0s and @planner.layers.stack(top).has(kind) {
-      bases.push(spare)
+      bases.push(each)
     } else if has_setup or staying.adds_begun_download(kind) {
       @planner.add_behind(at, kind, built, top)
-      others.push(spare)
+      others.push(each)
     } else {
-      unbuilt.push(spare)
+      unbuilt.push(each)
     }
 
     staying.add(kind, built)
@@ -291,14 +292,14 @@ fn Division.sort_spares(
 
   // Unless it could finish all of them, the layers for one would evict another.
   if not @planner.has_room(at, top, max(bases.size, 1)) {
-    for spare in bases {
-      @planner.add_behind(at, spare.sandbox.top, spare.sandbox.built, top)
+    for each in bases {
+      @planner.add_behind(at, each.sandbox.top, each.sandbox.built, top)
     }
 
-    return copy spares
+    return copy unplanned
   }
 
-  for Spare { id, sandbox, .. } in unbuilt {
+  for Waiting { id, sandbox, .. } in unbuilt {
     if sandbox.top == top {
       gap.unbuilt.push_back(id.serial)
     } else {
@@ -306,7 +307,7 @@ fn Division.sort_spares(
     }
   }
 
-  @planner.spares.append(bases)
+  @planner.unplanned.append(bases)
   others
 }
 

@@ -27,7 +27,8 @@ pub type Entry =
   | at_desk(DeskEvent)
   | at_host(host: HostId, boot: Boot, event: Event)
 
-data Visit { course: LayerId, arrives: Duration, leaves: Duration }
+// When one student presses Run, and when they leave.
+data Stay { course: LayerId, arrives: Duration, leaves: Duration }
 
 pub type Simulation {
   pub readonly now: Duration = 0s,
@@ -35,7 +36,7 @@ pub type Simulation {
   pub readonly network: Network,
   school: Frozen<School>,
   policy: Policy,
-  plan: Frozen<Seating>,
+  seating_plan: Frozen<Seating>,
   outages: List<Outage>,
   desk: Desk,
   arrivals: Map<Duration, List<Request>>,  // By tick.
@@ -49,45 +50,45 @@ pub type Simulation {
 
 pub fn Simulation.new(scenario: Scenario, policy: Policy, seed: Int) -> Simulation {
   var arrivals = Map<Duration, List<Request>>(), departures = Map<Duration, Set<Student>>()
-  visits = draw_visits(scenario.crowds, seed)
-  for number, visit in visits {
+  stays = draw_stays(scenario.crowds, seed)
+  for number, stay in stays {
     student = Student(number)
-    arrivals.get_or_insert(visit.arrives, []).push(Request { student, course: visit.course })
-    departures.get_or_insert(visit.leaves, Set()).add(student)
+    arrivals.get_or_insert(stay.arrives, []).push(Request { student, course: stay.course })
+    departures.get_or_insert(stay.leaves, Set()).add(student)
   }
 
   school = scenario.school
   last_departure = departures.keys().max() else 0s
   last_lesson = school.timetable.last().map(lesson => lesson.start + school.timing.grace_s) else 0s
   end = max(last_departure, last_lesson) + wind_down + school.max_delay
-  plan = Frozen.of(if policy.seats { seating.make(school.value) } else { Seating {} })
+  seating_plan = Frozen.of(if policy.seats { seating.make(school.value) } else { Seating {} })
   Simulation {
-    hosts: List.filled_by(school.hosts.size, id => Host.new(school, policy, id, 0, plan)),
+    hosts: List.filled_by(school.hosts.size, id => Host.new(school, policy, id, 0, seating_plan)),
     network: Network.new(scenario.network, school.timing.move_s, random.stream(seed, 1)),
     school,
     policy,
-    plan,
+    seating_plan,
     outages: scenario.outages,
-    desk: Desk.new(school, plan.value),
+    desk: Desk.new(school, seating_plan.value),
     arrivals,
     departures,
-    moments: moments_of(scenario, plan.value, visits, end),
+    moments: moments_of(scenario, seating_plan.value, stays, end),
     end,
   }
 }
 
 // This has its own random stream, so that the same students come whatever the nodes do.
-fn draw_visits(crowds: [Crowd], seed: Int) -> List<Visit> {
-  var rng = random.stream(seed, 0), visits = List<Visit>()
+fn draw_stays(crowds: [Crowd], seed: Int) -> List<Stay> {
+  var rng = random.stream(seed, 0), stays = List<Stay>()
   for crowd in crowds {
     for _ in 0..crowd.students {
       arrives = (crowd.at + rng.between(0, crowd.spread.micros()) * 1us).round_up(tick)
       leaves = (arrives + crowd.stay).round_up(tick)
-      visits.push(Visit { course: crowd.course, arrives, leaves })
+      stays.push(Stay { course: crowd.course, arrives, leaves })
     }
   }
 
-  visits.sorted_by(visit => visit.arrives)
+  stays.sorted_by(stay => stay.arrives)
 }
 
 pub fn Simulation.is_over(self) -> Bool { @now > @end }
@@ -173,7 +174,7 @@ fn Simulation.crash_hosts(edit self, edit entries: List<Entry>) {
   for outage in @outages {
     if outage.kind is not :crash or outage.from.round_up(tick) != @now { continue }
     boot = @hosts[outage.host].boot
-    empty = Host.new(@school, @policy, outage.host, boot + 1, @plan)
+    empty = Host.new(@school, @policy, outage.host, boot + 1, @seating_plan)
     crashed = replace(edit @hosts[outage.host], empty)
     entries.push(:crashed(outage.host))
     record(outage.host, boot, crashed.shut_down(is_crash: true), edit entries)

@@ -13,7 +13,7 @@ import ./demand
 
 type Second = Int where 0 <= it <= 40
 type Few = Int where 0 <= it <= 5
-type Share = Int where 0 <= it <= 60
+type Percent = Int where 0 <= it <= 60
 
 table HostSize | mb: u16 {
   tiny         | 500
@@ -40,8 +40,8 @@ data Day {
   crowds: [CrowdPlan; 3],
   outages: [OutagePlan?; 3],
   lag: Lag,
-  loss_percent: Share,
-  repeat_percent: Share,
+  loss_percent: Percent,
+  repeat_percent: Percent,
   seed: u16,
   keep: Second?,  // In steps of 0.75 s, so that some are between two ticks.
 }
@@ -385,8 +385,8 @@ test "a class is on time if its hosts are back soon enough to build it between t
 type Large = Int where 10 <= it <= 40
 
 // The second host is away when the class is divided. The same day without it says whether the first
-// would be on time, and it's looked at before the class is due, when any class is shared out again.
-test "a host that comes back gets a share of a class just when that would be late without it" (
+// would be on time, and it's looked at before the class is due, when any class is divided again.
+test "a host that comes back gets part of a class just when that would be late without it" (
   kind: Kind,
   students: Large,
   specialize: Second,
@@ -448,13 +448,11 @@ test "trades race with claims and crashes on a bad network, and break no rule" {
 
 test "students come in order, all through their crowd's spread, and stay their time" (seed: Int) {
   late = Crowd { course: Kind.rust.id(), at: 30s, students: 200, spread: 10s, stay: 4.95s }
-  visits = draw_visits([late, crowd_of(:loops, 1.01s, 1)], seed)
-  expect visits.size == 201 and visits.map(visit => visit.arrives).is_sorted()
-  expect visits[0] == Visit { course: Kind.loops.id(), arrives: 1.1s, leaves: 1.1s + 2m }
-  expect 30s <= visits[1].arrives < 32s and 38s < visits[200].arrives <= 40s
-  expect visits[1..].all(
-    visit => visit.course == late.course and visit.leaves == visit.arrives + 5s
-  )
+  stays = draw_stays([late, crowd_of(:loops, 1.01s, 1)], seed)
+  expect stays.size == 201 and stays.map(stay => stay.arrives).is_sorted()
+  expect stays[0] == Stay { course: Kind.loops.id(), arrives: 1.1s, leaves: 1.1s + 2m }
+  expect 30s <= stays[1].arrives < 32s and 38s < stays[200].arrives <= 40s
+  expect stays[1..].all(stay => stay.course == late.course and stay.leaves == stay.arrives + 5s)
 }
 
 test "the seed also decides what the network does" {

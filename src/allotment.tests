@@ -27,13 +27,13 @@ test "as many waiting sandboxes count as the limits allow, in whatever order the
   waiting: [Host; 12],
 ) {
   needs = lessons.map(((kind, count)) => Need { count, lesson: lesson_of(kind, 5m, count) })
-  var shares = Shares.new(sample_catalog(), rooms.map(room => room), true, needs), counted = 0
+  var allotment = Allotment.new(sample_catalog(), rooms.map(room => room), true, needs), counted = 0
   for at in waiting {
-    if shares.count_in(at) { counted += 1 }
+    if allotment.count_in(at) { counted += 1 }
   }
 
   expect counted == most_counted(rooms, lessons, waiting)
-  expect shares.missing.all(count => count >= 0)
-  expect counted + shares.missing.sum() == needs.sum(need => need.count)
-  for at, row in shares.held { expect row.sum() <= waiting.count(host => host == at) }
+  expect allotment.missing.all(count => count >= 0)
+  expect counted + allotment.missing.sum() == needs.sum(need => need.count)
+  for at, row in allotment.held { expect row.sum() <= waiting.count(host => host == at) }
 }

@@ -1,11 +1,11 @@
-// How the sandboxes of one kind are shared out: how many each host has for each need.
+// How the sandboxes of one kind are allotted: how many each host has for each need.
 //
 // Courses in one language use the same lower layers, so a waiting sandbox isn't tied to a lesson.
 // Each plan counts it toward one that its host could finish it for.
 import ./catalog { Catalog, LayerId, Megabytes }
 import ./demand { Need }
 
-pub type Shares {
+pub type Allotment {
   layers: Frozen<Catalog>,
   pub readonly capacities: List<Megabytes>,  // By host.
   is_limited: Bool,  // It's false if hosts can pass on what they can't finish.
@@ -36,20 +36,20 @@ spec fn fits_finished(layers: Catalog, course: LayerId, count: Int, capacity_mb:
   count == 0 or layers.space([course]) + (count - 1) * layers.sandbox_mb <= capacity_mb
 }
 
-pub fn Shares.new(
+pub fn Allotment.new(
   take layers: Frozen<Catalog>,
   take capacities: List<Megabytes>,
   is_limited: Bool,
   take needs: List<Need>,
-) -> Shares {
+) -> Allotment {
   held = List.filled(capacities.size, List.filled<Size>(needs.size, 0))
   missing = needs.map(need => need.count)
   totals = List.filled(capacities.size, 0)
-  Shares { layers, capacities, is_limited, needs, missing, held, totals }
+  Allotment { layers, capacities, is_limited, needs, missing, held, totals }
 }
 
 // Says whether a host could finish one more for this need, if it held nothing but that course.
-pub spec fn Shares.is_under_limit(self, at: Int, need: Int) -> Bool {
+pub spec fn Allotment.is_under_limit(self, at: Int, need: Int) -> Bool {
   row = @held.get(at) else return false
   capacity_mb = @capacities.get(at) else return false
   course = @needs.get(need)?.lesson?.course else return true
@@ -57,7 +57,7 @@ pub spec fn Shares.is_under_limit(self, at: Int, need: Int) -> Bool {
   not @is_limited or fits_finished(@layers.value, course, count + 1, capacity_mb)
 }
 
-pub fn Shares.may_take(self, at: Int, need: Int) -> Bool {
+pub fn Allotment.may_take(self, at: Int, need: Int) -> Bool {
   require 0 <= at < @capacities.size
   claim result == @is_under_limit(at, need)
 
@@ -74,8 +74,8 @@ pub fn Shares.may_take(self, at: Int, need: Int) -> Bool {
   count * @layers.sandbox_mb <= room_mb
 }
 
-// Says whether nothing has changed but one host's share, and so what's missing.
-spec fn Shares.differs_only_at(self, before: Shares, at: Int) -> Bool {
+// Says whether nothing has changed but what one host holds, and so what's missing.
+spec fn Allotment.differs_only_at(self, before: Allotment, at: Int) -> Bool {
   identical(@layers, before.layers)
     and @capacities == before.capacities
     and @is_limited == before.is_limited
@@ -83,7 +83,7 @@ spec fn Shares.differs_only_at(self, before: Shares, at: Int) -> Bool {
     and every host, row in before.held { host == at or @held.get(host) == row }
 }
 
-pub fn Shares.add(edit self, at: Int, need: Int) {
+pub fn Allotment.add(edit self, at: Int, need: Int) {
   proved require @is_under_limit(at, need)
   claim @differs_only_at(old self, at)
 
@@ -92,7 +92,7 @@ pub fn Shares.add(edit self, at: Int, need: Int) {
   @missing[need] -= 1
 }
 
-pub fn Shares.remove(edit self, at: Int, need: Int) {
+pub fn Allotment.remove(edit self, at: Int, need: Int) {
   claim @differs_only_at(old self, at)
 
   @held[at][need] -= 1
@@ -102,7 +102,7 @@ pub fn Shares.remove(edit self, at: Int, need: Int) {
 }
 
 // Returns the need that each of a host's sandboxes counts toward, the most urgent first.
-pub fn Shares.needs_on(self, at: Int) -> List<Int> {
+pub fn Allotment.needs_on(self, at: Int) -> List<Int> {
   var needs = List<Int>()
   for need, count in @held[at] {
     for _ in 0..count { needs.push(need) }
@@ -111,15 +111,15 @@ pub fn Shares.needs_on(self, at: Int) -> List<Int> {
   needs
 }
 
-// Takes one off a host's share of the first need that it has any for, and returns that need.
-pub fn Shares.remove_first(edit self, at: Int) -> Int {
+// Takes one off what a host holds for the first need that it has any for, and returns that need.
+pub fn Allotment.remove_first(edit self, at: Int) -> Int {
   need = @held[at].find_where(count => count > 0) else panic("this host's sandbox was counted")
   @remove(at, need)
   need
 }
 
 // Counts a sandbox that a host already has toward the first need that can use it, if any can.
-pub fn Shares.count_in(edit self, at: Int) -> Bool {
+pub fn Allotment.count_in(edit self, at: Int) -> Bool {
   while @missing.get(@first_missing) == 0 { @first_missing += 1 }
   if @first_missing == @needs.size { return false }
 
@@ -136,11 +136,11 @@ pub fn Shares.count_in(edit self, at: Int) -> Bool {
 // A small host's sandbox may be of use only to a lesson that has all that it needs. Then another
 // host is asked to count one of its own toward a larger course. Without that, what's kept would
 // depend on the order in which it's counted, and a class could be built twice.
-fn Shares.find_need(edit self, at: Int, edit asked: Set<Int>) -> Bool {
+fn Allotment.find_need(edit self, at: Int, edit asked: Set<Int>) -> Bool {
   require 0 <= at < @held.size
   claim asked.has_all(old asked)
   claim result or identical(self, old self)
-  claim identical(self, Shares {
+  claim identical(self, Allotment {
     ..old self,
     missing: @missing,
     held: @held,

@@ -78,16 +78,22 @@ fn Planner.offer_next(self, line: Line, ahead: [Load], edit next: Heap<(Duration
   next.push((ahead[at].time + ahead[at].extra_time(top, built), position), is_sooner)
 }
 
-// Sets how much of each host's load new sandboxes for `top` would go ahead of, if they're for a
+// Returns how much of each host's load new sandboxes for `top` would go ahead of, if they're for a
 // lesson at `start`. `loads` are from before the job at `first`.
-fn Planner.overtake(edit self, top: LayerId, start: Duration, first: Int, loads: [Load]) {
+fn Planner.overtaken_by(
+  self,
+  top: LayerId,
+  start: Duration,
+  first: Int,
+  loads: [Load],
+) -> List<Duration> {
   var ahead = copy loads
   for job in @jobs[first..] {
     if (job.start else start) <= start { ahead[job.at].add(job.top, job.built) }
   }
 
-  for at, load in @loads {
-    @overtaken[at] =
-      load.time + load.extra_time(top, 0s) - ahead[at].time - ahead[at].extra_time(top, 0s)
-  }
+  List.filled_by(@loads.size, at => next_finish(@loads[at], top) - next_finish(ahead[at], top))
 }
+
+// Returns when a new sandbox for `top` would be finished, after this load.
+fn next_finish(load: Load, top: LayerId) -> Duration { load.time + load.extra_time(top, 0s) }

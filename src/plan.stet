@@ -3,7 +3,7 @@
 // There's no leader. Each host makes the whole plan from the reports that it has, and carries out
 // its own part. Hosts that have the same reports make the same plan. When a lost report makes them
 // differ, too much or too little gets built, and the next plan corrects for that.
-part lineup, redivide
+part lineup, offers, redivide
 
 import ./catalog { Catalog, LayerId }
 import ./demand { Demand, Need, Needs }
@@ -84,9 +84,8 @@ fn Job.order(self, reports: [Frozen<Report>]) -> Order {
 // A sandbox that's waiting on the host at `at`. That host may want it, or have it as a spare.
 data Waiting { at: Int, id: SandboxId, sandbox: Sandbox }
 
-// One way for the host at `at` to get a sandbox, and when its builder would have finished it.
-// `base` is the host whose sandbox it builds on, and its position in that host's bases.
-data Offer { at: Int, source: Source, base: (Int, Int)?, built: Duration, finish: Duration }
+// A move that the host at `at` has asked for.
+data Move { at: Int, ask: Ask }
 
 type Planner {
   layers: Frozen<Catalog>,
@@ -95,10 +94,9 @@ type Planner {
   specialize_time: Duration,
   reports: [Frozen<Report>],
   pinned: read Pinned,
-  loads: List<Load>,          // By position in the reports.
-  unplanned: List<Waiting>,   // Those that the plan has no use for yet, the most built first.
-  asks: List<(Int, Ask)>,     // The same for moves that have begun.
-  overtaken: List<Duration>,  // The part of each load's time that new jobs would go ahead of.
+  loads: List<Load>,         // By position in the reports.
+  unplanned: List<Waiting>,  // Those that the plan has no use for yet, the most built first.
+  moves: List<Move>,         // Those that have begun, and that the plan has no use for yet.
   jobs: List<Job> = [],
 }
 
@@ -123,12 +121,12 @@ fn Planner.new(
   reports: [Frozen<Report>],
   pinned: Pinned,
 ) -> Planner {
-  var asks = List<(Int, Ask)>()
+  var moves = List<Move>()
   for at, report in reports {
-    for ask in report.asks { asks.push((at, ask)) }
+    for ask in report.asks { moves.push(Move { at, ask }) }
   }
 
-  var taken = Set.of(asks.map(((_, ask)) => ask.sandbox))
+  var taken = Set.of(moves.map(move => move.ask.sandbox))
   taken.add_all(pinned.sandboxes)
   var unplanned = waiting_in(reports, taken)
   if not pinned.counted.is_empty() {
@@ -143,9 +141,8 @@ fn Planner.new(
     reports,
     pinned,
     loads: List.filled_by(reports.size, at => pinned.load(reports[at].machine, at)),
-    overtaken: List.filled(reports.size, 0s),
     unplanned,
-    asks,
+    moves,
   }
 }
 
@@ -189,29 +186,30 @@ fn Planner.meet(edit self, needs: Needs) {
     }
   }
 
-  for (at, ask) in @asks.take() {
+  for Move { at, ask } in @moves.take() {
     if @take_need(edit found, at, ask.top) {
       @order(at, ask.top, :on_its_way(ask.number), ask.kept, needs[ask.top][0])
     } else {
-      @asks.push((at, ask))
+      @moves.push(Move { at, ask })
     }
   }
 
   @sort_out(needs, first, loads)
   latest = @jobs[first..].filter_map(job => job.start).max() else 0s
+  none_overtaken = List.filled(@reports.size, 0s)
   for (top, need) in turns_of(needs) {
     edit allotment = found[top]
-    if allotment.missing[need] == 0 or not @may_anyone_take(top, allotment, need) { continue }
+    if allotment.missing[need] == 0 or not @can_anyone_take(top, allotment, need) { continue }
 
     // A class holds up a later lesson's queue only with what would be late without that.
     if allotment.needs[need].lesson is some(lesson) and lesson.start < latest {
       lead = if top == lesson.course { messages.heartbeat } else { @specialize_time }
-      @fill(top, edit allotment, need, deadline: lesson.start - lead)
-      if allotment.missing[need] > 0 { @overtake(top, lesson.start, first, loads) }
+      @fill(top, edit allotment, need, none_overtaken, deadline: lesson.start - lead)
+      if allotment.missing[need] == 0 { continue }
+      @fill(top, edit allotment, need, @overtaken_by(top, lesson.start, first, loads))
+    } else {
+      @fill(top, edit allotment, need, none_overtaken)
     }
-
-    @fill(top, edit allotment, need)
-    @overtaken = List.filled(@reports.size, 0s)
   }
 }
 
@@ -236,176 +234,42 @@ fn Planner.has_room(self, at: Int, top: LayerId, count: Int = 1) -> Bool {
   @loads[at].space_mb + extra_mb <= @reports[at].machine.rack.capacity_mb
 }
 
-fn Planner.may_anyone_take(self, top: LayerId, allotment: Allotment, need: Int) -> Bool {
+// Says whether a host has room for `count` more, and is within its limit for one more.
+fn Planner.can_take(
+  self,
+  at: Int,
+  top: LayerId,
+  allotment: Allotment,
+  need: Int,
+  count: Int = 1,
+) -> Bool {
+  claim if result { allotment.is_under_limit(at, need) }
+
+  @has_room(at, top, count) and allotment.may_take(at, need)
+}
+
+fn Planner.can_anyone_take(self, top: LayerId, allotment: Allotment, need: Int) -> Bool {
   for at in 0..@reports.size {
-    if @has_room(at, top) and allotment.may_take(at, need) { return true }
+    if @can_take(at, top, allotment, need) { return true }
   }
 
   false
 }
 
-fn Planner.order(edit self, at: Int, top: LayerId, source: Source, built: Duration, need: Need) {
-  before = @loads[at].time
-  @loads[at].add(top, built)
-  time = @loads[at].time
-  start = need.lesson?.start
-  @jobs.push(Job {
-    at,
-    top,
-    source,
-    start,
-    built,
-    finish: time - @overtaken[at],
-    is_done: time == before,
-  })
-}
-
-// Gives each sandbox in turn to the host that would finish it first. So a class stays on the hosts
-// that have its layers, until their queues are longer than another host's download. It stops at
-// the first that wouldn't be finished by the `deadline`.
-fn Planner.fill(
+// Adds a job, which goes ahead of `overtaken` of its host's load.
+fn Planner.order(
   edit self,
-  top: LayerId,
-  edit allotment: Allotment,
-  need: Int,
-  deadline: Duration? = none,
-) {
-  if allotment.missing[need] == 0 { return }
-  var bases = @bases_for(top), coming = @coming_for(top), taken = Set<SandboxId>()
-  while allotment.missing[need] > 0 {
-    usual = @best_offer(top, bases, coming, allotment, need) else break
-    offer = @rescue(top, bases, allotment, need, usual) else usual
-    if deadline is some(last) and @reports[offer.at].sent_at + offer.finish > last { break }
-    allotment.add(offer.at, need)
-    if offer.base is some((at, position)) {
-      taken.add(bases[at].remove(position).id)
-    } else if offer.source is :on_its_way(_) {
-      taken.add(coming[offer.at].pop()?.sandbox else panic("the offer was for this host's move"))
-    }
-
-    @order(offer.at, top, offer.source, offer.built, allotment.needs[need])
-  }
-
-  @unplanned.retain(each => not taken.has(each.id))
-  @asks.retain(((_, ask)) => not taken.has(ask.sandbox))
-}
-
-// Returns each host's moves that bring the lower layers of `top`, with the first to arrive last. A
-// class can fall due while those are on their way.
-fn Planner.coming_for(self, top: LayerId) -> List<List<Ask>> {
-  var coming = List.filled(@reports.size, List<Ask>())
-  for (at, ask) in reverse @asks {
-    if @layers.stack(top).has(ask.top) { coming[at].push(ask) }
-  }
-
-  coming
-}
-
-// An unplanned sandbox to build on, with the setup that it would keep and the setup that would be
-// undone.
-data Base { id: SandboxId, kept: Duration, undone: Duration }
-
-// Returns each host's bases that would save some work, with the best last.
-fn Planner.bases_for(self, top: LayerId) -> List<List<Base>> {
-  var bases = List.filled(@reports.size, List<Base>())
-  for each in @unplanned {
-    kept = kept_setup(@layers.value, each.sandbox, top)
-    base = Base { id: each.id, kept, undone: each.sandbox.built - kept }
-    if kept > 0s { bases[each.at].push(base) }
-  }
-
-  for edit own in bases { own.sort_by(base => (base.kept, -base.undone)) }
-  bases
-}
-
-// Each host with room may use its own best base or one that's on its way, start from nothing, or
-// fetch the best base that there is. A move may be lost, so it's chosen only if it's sooner even
-// with its time in transit.
-fn Planner.best_offer(
-  self,
-  top: LayerId,
-  bases: [List<Base>],
-  coming: [List<Ask>],
-  allotment: Allotment,
-  need: Int,
-) -> Offer? {
-  claim if result is some(offer) { allotment.is_under_limit(offer.at, need) }
-
-  giver = bases.find_max_by(own => (own.last()?.kept else 0s, own.size))
-  var offers = List<Offer>()
-  for at, own in bases {
-    invariant every offer in offers { allotment.is_under_limit(offer.at, need) }
-
-    if not (@has_room(at, top) and allotment.may_take(at, need)) { continue }
-    if own.last() is some(base) {
-      offers.push(@offer(at, top, :specialize(base.id.serial), base.kept, (at, own.size - 1)))
-    }
-
-    if coming[at].last() is some(ask) {
-      arrival = ask.expires - @reports[at].sent_at
-      offers.push(@offer(at, top, :on_its_way(ask.number), ask.kept, none, arrival))
-    }
-
-    offers.push(@offer(at, top, :scratch, 0s, none))
-    if @move_time is some(transit)
-        and giver is some(from)
-        and from != at
-        and bases[from].last() is some(base) {
-      fetch = @offer(at, top, :fetch(base.id, base.kept), base.kept, (from, bases[from].size - 1))
-      offers.push(Offer { ..fetch, finish: fetch.finish + transit })
-    }
-  }
-
-  offers.min_by(offer => (offer.finish, offer.source is :fetch(_, _), -offer.built))
-}
-
-// Returns a move of a booked class's sandbox that its own host can't finish, if that saves more
-// work than the usual offer and is sooner. Leaving it there is sure to lose it, so its time in
-// transit counts only as far as the builder would stand idle.
-fn Planner.rescue(
-  self,
-  top: LayerId,
-  bases: [List<Base>],
-  allotment: Allotment,
-  need: Int,
-  usual: Offer,
-) -> Offer? {
-  claim if result is some(offer) { allotment.is_under_limit(offer.at, need) }
-
-  transit = try @move_time
-  if allotment.needs[need].lesson is none { return none }
-  var stranded = List<(Int, Int)>()
-  for at, own in bases {
-    better = own[own.partition_point(base => base.kept <= usual.built)..]
-    position = better.find_last_where(base => base.undone == 0s) else continue
-    count = better.count(base => base.undone == 0s)
-    if not (@has_room(at, top, count) and allotment.may_take(at, need)) {
-      stranded.push((at, own.size - better.size + position))
-    }
-  }
-
-  (from, position) = try stranded.max_by(((at, position)) => bases[at][position].kept)
-  Base { id, kept, .. } = bases[from][position]
-  var best: Offer? = none
-  for at in 0..bases.size {
-    if at == from or not (@has_room(at, top) and allotment.may_take(at, need)) { continue }
-    offer = @offer(at, top, :fetch(id, kept), kept, (from, position), transit + @round_trip)
-    if offer.finish < (best?.finish else usual.finish) { best = offer }
-  }
-
-  best
-}
-
-// The builder gets on with its queue until the sandbox's `arrival`.
-fn Planner.offer(
-  self,
   at: Int,
   top: LayerId,
   source: Source,
   built: Duration,
-  base: (Int, Int)?,
-  arrival: Duration = 0s,
-) -> Offer {
-  finish = max(@loads[at].time - @overtaken[at], arrival) + @loads[at].extra_time(top, built)
-  Offer { at, source, base, built, finish }
+  need: Need,
+  overtaken: Duration = 0s,
+) {
+  before = @loads[at].time
+  @loads[at].add(top, built)
+  time = @loads[at].time
+  start = need.lesson?.start
+  finish = time - overtaken
+  @jobs.push(Job { at, top, source, start, built, finish, is_done: time == before })
 }

@@ -197,7 +197,8 @@ fn Division.finish_time(self, at: Int, class: Int) -> Duration {
 }
 
 // What dividing a class afresh has taken out of one host's queue: where it was, and the sandboxes.
-data Gap { place: Int, unbuilt: Deque<Serial> = Deque() }
+// `overtaken` is the part of the host's load that a sandbox in the gap doesn't wait for.
+data Gap { place: Int, unbuilt: Deque<Serial> = Deque(), overtaken: Duration = 0s }
 
 // Takes the class's sandboxes that haven't been begun out of the queues, and fills its need again.
 fn Division.redivide(edit self, class: Int) {
@@ -212,7 +213,7 @@ fn Division.redivide(edit self, class: Int) {
     if @planner.has_room(at, top) { @with_room.add(at) }
   }
 
-  @planner.fill(top, edit @allotments[allotment], need)
+  @planner.fill(top, edit @allotments[allotment], need, gaps.map(gap => gap.overtaken))
   @planner.unplanned.append(set_aside)
 
   // A host reuses the sandboxes that it had, so that they keep their turn in later plans.
@@ -244,16 +245,16 @@ fn Division.take_out(edit self, at: Int, class: Int) -> Gap {
   }
 
   queue.retain(task => not task.may_move(class))
-  @planner.loads[at] = @planner.first_load(at)
-  @planner.overtaken[at] = 0s
-  for task in queue[..gap.place] { @planner.loads[at].add(task.job.top, task.job.built) }
-  for task in queue[gap.place..] { @planner.add_behind(at, task.job.top, task.job.built, top) }
+  var load = @planner.first_load(at)
+  for task in queue[..gap.place] { load.add(task.job.top, task.job.built) }
+  for task in queue[gap.place..] { gap.add_behind(edit load, task.job.top, task.job.built, top) }
   for each in @leaving {
     if each.at == at {
-      @planner.add_behind(at, each.sandbox.top, each.sandbox.built, top)
+      gap.add_behind(edit load, each.sandbox.top, each.sandbox.built, top)
     }
   }
 
+  @planner.loads[at] = load
   gap
 }
 
@@ -281,7 +282,7 @@ fn Division.sort_unplanned(
     if built > 0s and @planner.layers.stack(top).has(kind) {
       bases.push(each)
     } else if has_setup or staying.adds_begun_download(kind) {
-      @planner.add_behind(at, kind, built, top)
+      gap.add_behind(edit @planner.loads[at], kind, built, top)
       others.push(each)
     } else {
       unbuilt.push(each)
@@ -293,7 +294,7 @@ fn Division.sort_unplanned(
   // Unless it could finish all of them, the layers for one would evict another.
   if not @planner.has_room(at, top, max(bases.size, 1)) {
     for each in bases {
-      @planner.add_behind(at, each.sandbox.top, each.sandbox.built, top)
+      gap.add_behind(edit @planner.loads[at], each.sandbox.top, each.sandbox.built, top)
     }
 
     return copy unplanned
@@ -312,9 +313,8 @@ fn Division.sort_unplanned(
 }
 
 // Adds a sandbox to a host's load that takes space, but that new ones for `next` won't wait for.
-fn Planner.add_behind(edit self, at: Int, top: LayerId, built: Duration, next: LayerId) {
-  edit load = @loads[at]
-  before = load.time + load.extra_time(next, 0s)
+fn Gap.add_behind(edit self, edit load: Load, top: LayerId, built: Duration, next: LayerId) {
+  before = next_finish(load, next)
   load.add(top, built)
-  @overtaken[at] += load.time + load.extra_time(next, 0s) - before
+  @overtaken += next_finish(load, next) - before
 }

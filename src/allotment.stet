@@ -111,13 +111,6 @@ pub fn Allotment.needs_on(self, at: Int) -> List<Int> {
   needs
 }
 
-// Takes one off what a host holds for the first need that it has any for, and returns that need.
-pub fn Allotment.remove_first(edit self, at: Int) -> Int {
-  need = @held[at].find_where(count => count > 0) else panic("this host's sandbox was counted")
-  @remove(at, need)
-  need
-}
-
 // Counts a sandbox that a host already has toward the first need that can use it, if any can.
 pub fn Allotment.count_in(edit self, at: Int) -> Bool {
   while @missing.get(@first_missing) == 0 { @first_missing += 1 }

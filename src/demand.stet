@@ -9,6 +9,8 @@ import ./scenario { Lesson, School }
 // `is_last_call` says that they can't be left any longer on a host that couldn't finish them.
 pub data Need { count: Int, lesson: Lesson? = none, is_last_call: Bool = false }
 
+pub fn Need.start(self) -> Duration? { @lesson?.start }
+
 // The needs for each top layer, most urgent first.
 pub type Needs = Map<LayerId, List<Need>>
 

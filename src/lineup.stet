@@ -1,4 +1,7 @@
 // Works out which lesson each of a plan's jobs is for, since a host builds for the earliest first.
+//
+// A new job is for the need that it was made for. One that a host already has could be for any
+// lesson that calls for its kind, so it's counted into an allotment, and then `label` says which.
 part of plan
 
 // Moves each item ahead of those for later lessons, and changes nothing else. One that's for no
@@ -21,13 +24,44 @@ fn turns_of(needs: Needs) -> List<(LayerId, Int)> {
     for need in 0..own.size { turns.push((top, need)) }
   }
 
-  in_lesson_order(turns, ((top, need)) => needs[top][need].lesson?.start)
+  in_lesson_order(turns, ((top, need)) => needs[top][need].start())
 }
 
-// Says which lesson each job from `first` on is for, where lessons share a kind of sandbox. Each in
-// turn has those that could be finished soonest, after `loads` and the lessons before it.
-fn Planner.sort_out(edit self, needs: Needs, first: Int, loads: [Load]) {
-  if needs.all((_, own) => own.all(need => need.lesson?.start == own[0].lesson?.start)) { return }
+// Gives each job its lesson, and returns the position of each one's need. The allotments have
+// counted just these jobs, and a host's first of each kind are for its most urgent needs.
+fn label(edit jobs: [Job], allotments: Map<LayerId, Allotment>) -> ignorable List<Int> {
+  var left = Map<(LayerId, Int), List<Int>>(), needs = List<Int>()
+  for edit job in jobs {
+    allotment = allotments[job.top]
+    edit own = left.get_or_insert_by((job.top, job.at), () => allotment.needs_on(job.at).reversed())
+    need = own.pop() else panic("this job was counted")
+    job.start = allotment.needs[need].start()
+    needs.push(need)
+  }
+
+  needs
+}
+
+// Gives a lesson to each job from `first` on, all of which the hosts already had. `loads` are from
+// before those.
+fn Planner.label_kept(edit self, needs: Needs, first: Int, loads: [Load]) {
+  if needs.any((_, own) => own.any(need => need.start() != own[0].start())) {
+    allotments = @count_soonest_first(needs, first, loads)
+    label(edit @jobs[first..], allotments)
+  } else {
+    // Each kind has only one start, which is usual, so it's worth a shortcut.
+    for edit job in @jobs[first..] { job.start = needs[job.top][0].start() }
+  }
+}
+
+// Counts the jobs from `first` on. Each lesson in turn has those that could be finished soonest,
+// after `loads` and the lessons before it.
+fn Planner.count_soonest_first(
+  self,
+  needs: Needs,
+  first: Int,
+  loads: [Load],
+) -> Map<LayerId, Allotment> {
   var found = @empty_allotments(needs), ahead = copy loads
 
   var lines = Map<LayerId, Map<Int, Line>>()  // By kind, and then by host.
@@ -52,13 +86,7 @@ fn Planner.sort_out(edit self, needs: Needs, first: Int, loads: [Load]) {
     }
   }
 
-  for top, own in lines {
-    for at, line in own {
-      for turn, need in found[top].needs_on(at) {
-        @jobs[line.jobs[turn]].start = needs[top][need].lesson?.start
-      }
-    }
-  }
+  found
 }
 
 // The positions of one host's jobs for one kind, and how many have been counted toward a need.

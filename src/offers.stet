@@ -52,7 +52,7 @@ fn Planner.fill(
       taken.add(search.coming[at].pop()?.sandbox else panic("the offer was for this host's move"))
     }
 
-    @order(at, top, source, built, allotment.needs[need], overtaken[at])
+    @add_job(at, top, source, built, allotment.needs[need].start(), overtaken[at])
   }
 
   @unplanned.retain(each => not taken.has(each.id))

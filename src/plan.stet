@@ -6,7 +6,7 @@
 part lineup, offers, redivide
 
 import ./catalog { Catalog, LayerId }
-import ./demand { Demand, Need, Needs }
+import ./demand { Demand, Needs }
 import ./ids { SandboxId }
 import ./journal { Journal }
 import ./load { Load }
@@ -177,24 +177,8 @@ fn Planner.meet(edit self, needs: Needs) {
   var found = @empty_allotments(needs)
   first = @jobs.size
   loads = copy @loads
-  for each in @unplanned.take() {
-    Sandbox { top, built, .. } = each.sandbox
-    if @take_need(edit found, each.at, top) {
-      @order(each.at, top, :keep(each.id.serial), built, needs[top][0])
-    } else {
-      @unplanned.push(each)
-    }
-  }
-
-  for Move { at, ask } in @moves.take() {
-    if @take_need(edit found, at, ask.top) {
-      @order(at, ask.top, :on_its_way(ask.number), ask.kept, needs[ask.top][0])
-    } else {
-      @moves.push(Move { at, ask })
-    }
-  }
-
-  @sort_out(needs, first, loads)
+  @keep_matching(edit found)
+  @label_kept(needs, first, loads)
   latest = @jobs[first..].filter_map(job => job.start).max() else 0s
   none_overtaken = List.filled(@reports.size, 0s)
   for (top, need) in turns_of(needs) {
@@ -209,6 +193,26 @@ fn Planner.meet(edit self, needs: Needs) {
       @fill(top, edit allotment, need, @overtaken_by(top, lesson.start, first, loads))
     } else {
       @fill(top, edit allotment, need, none_overtaken)
+    }
+  }
+}
+
+// Adds a job for each sandbox or move that a need can use as it is. Those have no lesson yet.
+fn Planner.keep_matching(edit self, edit found: Map<LayerId, Allotment>) {
+  for each in @unplanned.take() {
+    Sandbox { top, built, .. } = each.sandbox
+    if @take_need(edit found, each.at, top) {
+      @add_job(each.at, top, :keep(each.id.serial), built)
+    } else {
+      @unplanned.push(each)
+    }
+  }
+
+  for Move { at, ask } in @moves.take() {
+    if @take_need(edit found, at, ask.top) {
+      @add_job(at, ask.top, :on_its_way(ask.number), ask.kept)
+    } else {
+      @moves.push(Move { at, ask })
     }
   }
 }
@@ -256,20 +260,19 @@ fn Planner.can_anyone_take(self, top: LayerId, allotment: Allotment, need: Int) 
   false
 }
 
-// Adds a job, which goes ahead of `overtaken` of its host's load.
-fn Planner.order(
+// The job goes ahead of `overtaken` of its host's load.
+fn Planner.add_job(
   edit self,
   at: Int,
   top: LayerId,
   source: Source,
   built: Duration,
-  need: Need,
+  start: Duration? = none,
   overtaken: Duration = 0s,
 ) {
   before = @loads[at].time
   @loads[at].add(top, built)
   time = @loads[at].time
-  start = need.lesson?.start
   finish = time - overtaken
   @jobs.push(Job { at, top, source, start, built, finish, is_done: time == before })
 }

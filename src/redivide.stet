@@ -66,11 +66,13 @@ fn machine_by(now: Duration, report: Report) -> Machine {
 // Returns what a host owes before any of the plan's jobs, with its downloads as they'll be by now.
 fn Division.load_now(self, at: Int) -> Load { @planner.pinned.load(@machines[at], at) }
 
-// Plans as usual, and works out which class each job is for. Of the sandboxes of one kind, those
-// that will be finished first are for the earliest lesson.
+// Plans as usual, and works out which class each job is for. The plan's own labels won't do, since
+// they don't tell apart lessons that start together, and it chose among the kept sandboxes before
+// it had added any. So this counts all the jobs again, with those that will be finished first for
+// the earliest lesson.
 fn Division.meet(edit self, needs: Needs, is_urgent: Bool) {
   @planner.meet(needs)
-  jobs = @planner.jobs.take()
+  var jobs = @planner.jobs.take()
   var found = @planner.empty_allotments(needs)
   for job in jobs.sorted_by(job => (job.start is none, job.start else 0s, job.finish)) {
     if not found[job.top].count_in(job.at) { panic("the plan was within the limits") }
@@ -91,10 +93,9 @@ fn Division.meet(edit self, needs: Needs, is_urgent: Bool) {
     @classes.push(class)
   }
 
-  for job in jobs {
-    need = found[job.top].remove_first(job.at)
-    class = positions[(job.top, need)]
-    @queues[job.at].push(Task { job: Job { ..job, start: @classes[class].lesson?.start }, class })
+  for position, need in label(edit jobs, found) {
+    job = jobs[position]
+    @queues[job.at].push(Task { job, class: positions[(job.top, need)] })
   }
 
   for edit queue in @queues { queue = in_lesson_order(queue, task => task.job.start) }

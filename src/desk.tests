@@ -1,5 +1,5 @@
 import ./ids { Boot }
-import ./samples { Kind, lesson_of, machine_with, sample_school, ticket_of }
+import ./samples { Kind, lesson_of, machine_with, sample_school, school_for, ticket_of }
 
 fn Machine.with_student(take self, ticket: Ticket) -> Machine {
   var journal = Journal()
@@ -17,7 +17,7 @@ fn refusal_of(host: HostId, ticket: Ticket) -> Letter {
 }
 
 fn desk_of(machines: [Machine]) -> Desk {
-  var desk = Desk.new(sample_school(machines.map(machine => machine.rack.capacity_mb)))
+  var desk = Desk.new(school_for(machines))
   _ = desk.step(100ms, List.filled_by(machines.size, host => report_of(host, 0s, machines[host])))
   desk
 }

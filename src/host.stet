@@ -7,7 +7,7 @@ import ./machine { Machine }
 import ./messages {
   Ask, Bulletin, Claim, Letter, Message, Node, Parcel, Register, Report, is_heartbeat, tick,
 }
-import ./plan { Order }
+import ./plan { Fleet, Order }
 import ./policy { Policy }
 import ./rack { Rack, Serial, is_same_rack, keeps_students }
 import ./rows
@@ -286,21 +286,16 @@ fn Host.own_orders(edit self, now: Duration, standing: Standing?) -> List<Order>
   live = @reports.filter_map(report => report).filter(report => @is_recent(report.sent_at, now))
   is_anyone_back = live.any(report => @counted_on[report.host] != report.boot)
   for report in live { @counted_on[report.host] = report.boot }
+  fleet = Fleet { reports: live, now, is_anyone_back }
   if standing is some(own) {
     @register.in_shares.clear()
     @register.stand_ins.clear()
-    view = View { own, bulletin: bulletin.value, reports: live, is_anyone_back }
-    return seated.own_orders(@school.value, @seating.value, view, now)
+    view = View { own, bulletin: bulletin.value, fleet }
+    return seated.own_orders(@school.value, @seating.value, view)
   }
 
   demand = bulletin.attendance.demand(@school.value, @policy, now)
-  orders = if is_anyone_back {
-    plan.make_afresh(@school.value, @policy, demand, live, now)
-  } else {
-    plan.make(@school.value, @policy, demand, live)
-  }
-
-  orders.filter(order => order.involves(@id))
+  plan.make(@school.value, @policy, demand, fleet).filter(order => order.involves(@id))
 }
 
 // Arranges the moves that these orders call for, and leaves the rest to the agenda.

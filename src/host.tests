@@ -3,8 +3,8 @@ import ./ids { SandboxId }
 import ./rack { Sandbox }
 import ./scenario { Timing }
 import ./samples {
-  Kind, lesson_of, machine_with, most_finished, needs, sample_catalog, sample_school, ticket_of,
-  wanted_tops,
+  Kind, lesson_of, machine_with, most_finished, needs, plan_lessons, reports_of, sample_catalog,
+  sample_school, ticket_of, wanted_tops,
 }
 
 fn claim_of(number: Size, boot: Boot = 0) -> Message {
@@ -223,8 +223,9 @@ test "with any room, a host carries out the whole of a plan that's up to date" (
       _ = host.machine.admit(ticket_of(0), kind.id(), edit out.journal)
     }
 
-    report = Frozen.of(Report { host: 0, boot: 0, sent_at: 0s, machine: host.machine })
-    orders = plan.make(school.value, :timetable, demand, [report])
+    reports = reports_of([host.machine])
+    fleet = Fleet { reports, now: 500ms, is_anyone_back: false }
+    orders = plan.make(school.value, :timetable, demand, fleet)
     host.carry_out(500ms, orders, edit out)
     expect wanted_tops(host.machine).sorted() == orders.map(order => order.top).sorted()
   }
@@ -274,19 +275,15 @@ fn expect_harmless(busy: [Busy], lessons: [(Kind, Seconds, Many)], kept: [Kind?;
     sample_school(busy.map(each => each.room_mb), timetable.sorted_by(lesson => lesson.start))
   school.edit_value(value => value.timing.specialize_s = 20s)
   policy = each(Policy.timetable, Policy.trade)
-  demand = Attendance.new().demand(school.value, policy, 500ms)
-  reports = List.filled_by(busy.size, host => {
-    Frozen.of(Report { host, boot: 0, sent_at: 0s, machine: busy[host].machine(kept[host]) })
-  })
-
-  usual = plan.make(school.value, policy, demand, reports)
-  afresh = plan.make_afresh(school.value, policy, demand, reports, 500ms)
-  for id, report in reports {
+  machines = List.filled_by(busy.size, host => busy[host].machine(kept[host]))
+  usual = plan_lessons(school.value, machines, policy)
+  afresh = plan_lessons(school.value, machines, policy, is_anyone_back: true)
+  for id, machine in machines {
     var host = Host.new(school, policy, id, 0)
-    host.machine = report.machine
+    host.machine = machine
     var twin = copy host
     expect host.waste_from(afresh) <= twin.waste_from(usual)
-    for serial, sandbox in report.machine.rack.sandboxes {
+    for serial, sandbox in machine.rack.sandboxes {
       if sandbox.owner is not none { expect host.machine.rack.sandboxes.get(serial) == sandbox }
     }
 
@@ -513,21 +510,12 @@ fn expect_no_loss(
   school.edit_value(value => value.timing = Timing { specialize_s: 20s, linger_s: each(0s, 2m) })
 
   policy = each(Policy.timetable, Policy.trade)
-  demand = Attendance.new().demand(school.value, policy, now)
-  reports = List.filled_by(3, host => {
-    Frozen.of(Report {
-      host,
-      boot: 0,
-      sent_at: 0s,
-      machine: busy[host].machine(meanwhile[host].kept),
-    })
-  })
-
-  usual = plan.make(school.value, policy, demand, reports)
-  afresh = plan.make_afresh(school.value, policy, demand, reports, now)
-  for id, report in reports {
+  machines = List.filled_by(busy.size, host => busy[host].machine(meanwhile[host].kept))
+  usual = plan_lessons(school.value, machines, policy, now)
+  afresh = plan_lessons(school.value, machines, policy, now, is_anyone_back: true)
+  for id, machine in machines {
     var before = Host.new(school, policy, id, 0), out = Outbox {}
-    before.machine = report.machine
+    before.machine = machine
     if meanwhile[id].student is some(kind) {
       _ = before.machine.admit(ticket_of(1), kind.id(), edit out.journal)
     }

@@ -1,7 +1,5 @@
-import ./demand { Attendance }
-import ./journal { Journal }
 import ./machine { Machine }
-import ./samples { Kind, lesson_of, machine_with, sample_school }
+import ./samples { Kind, lesson_of, machine_to_build, plan_lessons, school_for }
 
 type Turn = Int where 0 <= it <= 3
 
@@ -18,43 +16,30 @@ test "lessons are put in order, and what's for none passes nothing" (turns: List
   }
 }
 
-// Returns a machine that has finished some sandboxes, and has just been given more.
-fn machine_given(done: [Kind], given: [Kind], capacity_mb: Int = 9000) -> Machine {
-  var machine = machine_with(done, capacity_mb), journal = Journal()
-  for kind in given { _ = machine.stock(kind.id(), 0s, edit journal) }
-  machine
-}
-
 // Returns, by host, when the lesson starts that each of its sandboxes of one kind is for.
 fn starts_of(kind: Kind, timetable: [Lesson], machines: [Machine]) -> List<List<Duration>> {
-  school = sample_school(machines.map(machine => machine.rack.capacity_mb), timetable)
-  reports = List.filled_by(machines.size, host => {
-    Frozen.of(Report { host, boot: 0, sent_at: 0s, machine: machines[host] })
-  })
-
-  demand = Attendance.new().demand(school.value, :timetable, 500ms)
-  orders = make(school.value, :timetable, demand, reports).filter(order => order.top == kind.id())
+  school = school_for(machines, timetable)
+  orders = plan_lessons(school.value, machines).filter(order => order.top == kind.id())
   List.filled_by(machines.size, host => {
     orders.filter(order => order.host == host).filter_map(order => order.start)
   })
 }
 
 test "hosts that share two lessons of one kind all build for the first one first" {
-  half = machine_given([], [:loops, :loops])
+  half = machine_to_build([(:loops, 2)])
   timetable = [lesson_of(:loops, 30s, 2), lesson_of(:loops, 50s, 2)]
   expect starts_of(:loops, timetable, [half, half]) == [[30s, 50s], [30s, 50s]]
 }
 
 test "a lesson's sandboxes are those that an earlier lesson holds up least" {
-  rust = List.filled(3, Kind.rust)
-  machines = [machine_given([], rust + [:loops, :loops]), machine_given([], [:loops, :loops])]
+  machines = [machine_to_build([(:rust, 3), (:loops, 2)]), machine_to_build([(:loops, 2)])]
   timetable = [lesson_of(:rust, 20s, 3), lesson_of(:loops, 30s, 2), lesson_of(:loops, 50s, 2)]
   expect starts_of(:loops, timetable, machines) == [[50s, 50s], [30s, 30s]]
 }
 
 // The first host could finish a sandbox for loops, but not one for charts.
 test "a sandbox isn't for a lesson that its host couldn't finish it for" {
-  machines = [machine_given([:python], [], 700), machine_given([], [:python])]
+  machines = [machine_to_build([], 700, done: [:python]), machine_to_build([(:python, 1)])]
   timetable = [lesson_of(:charts, 2m, 1), lesson_of(:loops, 3m, 1)]
   expect starts_of(:python, timetable, machines) == [[3m], [2m]]
 }
@@ -62,7 +47,7 @@ test "a sandbox isn't for a lesson that its host couldn't finish it for" {
 // The idle host would finish one at 16.5 s, and the next at 20 s.
 test "a class goes ahead of a later lesson's queue with just what would be late elsewhere" {
   (start, counts) = each((15s, [0, 3]), (19s, [1, 2]), (25s, [2, 1]))
-  busy = machine_given([:loops], List.filled(20, Kind.rust))
+  busy = machine_to_build([(:rust, 20)], done: [:loops])
   timetable = [lesson_of(:loops, start, 3), lesson_of(:rust, 50s, 20)]
-  expect starts_of(:loops, timetable, [machine_given([], []), busy]).map(own => own.size) == counts
+  expect starts_of(:loops, timetable, [machine_to_build([]), busy]).map(own => own.size) == counts
 }

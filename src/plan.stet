@@ -100,19 +100,27 @@ type Planner {
   jobs: List<Job> = [],
 }
 
-// Returns the orders for all the hosts that reported. Those for urgent needs are first.
+// What a host knows of the fleet when it plans. `reports` are from the hosts that aren't silent.
+pub data Fleet { reports: [Frozen<Report>], now: Duration, is_anyone_back: Bool }
+
+// Returns the orders for all the hosts that reported. If one has just come back, the classes that
+// would be late are divided afresh.
 pub fn make(
   school: School,
   policy: Policy,
   demand: Demand,
-  reports: [Frozen<Report>],
+  fleet: Fleet,
   pinned: Pinned = Pinned {},
 ) -> List<Order> {
   if demand == Demand {} { return [] }  // That's most of a day, so it's worth a shortcut.
-  var planner = Planner.new(school, policy, reports, pinned)
+  var planner = Planner.new(school, policy, fleet.reports, pinned)
+  if fleet.is_anyone_back {
+    return divide_afresh(planner, school.timing, demand, fleet.now)
+  }
+
   planner.meet(demand.urgent)
   planner.meet(demand.early)
-  planner.jobs.map(job => job.order(reports))
+  planner.jobs.map(job => job.order(fleet.reports))
 }
 
 fn Planner.new(

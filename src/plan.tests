@@ -1,7 +1,9 @@
 import ./demand { Need }
 import ./journal { Journal }
 import ./machine { Machine }
-import ./samples { Kind, lesson_of, machine_with, needs, needs_of, sample_school, ticket_of }
+import ./samples {
+  Kind, lesson_of, machine_with, needs, needs_of, reports_of, school_for, ticket_of,
+}
 
 fn plan_for(
   demand: Demand,
@@ -9,18 +11,9 @@ fn plan_for(
   policy: Policy = :trade,
   asks: [Ask] = [],
 ) -> List<Order> {
-  school = sample_school(machines.map(machine => machine.rack.capacity_mb))
-  reports = List.filled_by(machines.size, host => {
-    Frozen.of(Report {
-      host,
-      boot: 0,
-      sent_at: 0s,
-      machine: machines[host],
-      asks: asks.filter(ask => ask.asker == host),
-    })
-  })
-
-  make(school.value, policy, demand, reports)
+  reports = reports_of(machines, asks)
+  fleet = Fleet { reports, now: 500ms, is_anyone_back: false }
+  make(school_for(machines).value, policy, demand, fleet)
 }
 
 fn urgent(kind: Kind, count: Int) -> Demand { Demand { urgent: needs([(kind, count)]) } }

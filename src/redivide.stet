@@ -24,19 +24,18 @@ type Division {
   with_room: Set<Int> = Set(),  // The hosts that have had room for a class without losing any work.
 }
 
-// Returns the orders that `make` does, except for each class that those wouldn't finish by its
-// start. Each host's are most urgent first.
-pub fn make_afresh(
-  school: School,
-  policy: Policy,
+// Returns the usual orders, except for each class that those wouldn't finish by its start. Each
+// host's are most urgent first.
+fn divide_afresh(
+  take planner: Planner,
+  timing: Timing,
   demand: Demand,
-  reports: [Frozen<Report>],
   now: Duration,
-  pinned: Pinned = Pinned {},
 ) -> List<Order> {
+  reports = planner.reports
   var division = Division {
-    planner: Planner.new(school, policy, reports, pinned),
-    timing: school.timing,
+    planner,
+    timing,
     now,
     machines: reports.map(report => machine_by(now, report.value)),
     queues: List.filled(reports.size, List<Task>()),

@@ -1,28 +1,11 @@
-import ./demand { Attendance }
-import ./journal { Journal }
 import ./machine { Machine }
-import ./samples { Kind, lesson_of, machine_with, sample_school }
-
-// Returns a machine that has been given these sandboxes, and has done nothing yet.
-fn machine_to_build(counts: [(Kind, Int)], capacity_mb: Int = 9000) -> Machine {
-  var machine = machine_with([], capacity_mb), journal = Journal()
-  for (kind, count) in counts {
-    for _ in 0..count { _ = machine.stock(kind.id(), 0s, edit journal) }
-  }
-
-  machine
-}
+import ./samples { Kind, lesson_of, machine_to_build, machine_with, plan_lessons, school_for }
 
 // Returns how many of each kind each host is to have, if a host is heard from again at 0.5 s.
 fn divided(timetable: [Lesson], machines: [Machine]) -> List<List<(Kind, Int)>> {
-  school = sample_school(machines.map(machine => machine.rack.capacity_mb), timetable)
-  reports = List.filled_by(machines.size, host => {
-    Frozen.of(Report { host, boot: 0, sent_at: 0s, machine: machines[host] })
-  })
-
-  demand = Attendance.new().demand(school.value, :timetable, 500ms)
+  school = school_for(machines, timetable)
   var counts = List.filled(machines.size, Map<Kind, Int>())
-  for order in make_afresh(school.value, :timetable, demand, reports, 500ms) {
+  for order in plan_lessons(school.value, machines, is_anyone_back: true) {
     if order.source is not :give_up(_) { counts[order.host].increment(Kind.all[order.top]) }
   }
 

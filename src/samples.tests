@@ -1,8 +1,11 @@
 // A small school that the tests share.
 import ./catalog { Catalog, Layer, LayerId, Megabytes }
-import ./demand { Need, Needs }
+import ./demand { Attendance, Need, Needs }
 import ./journal { Journal }
 import ./machine { Machine }
+import ./messages { Ask, Report }
+import ./plan { Fleet, Order }
+import ./policy { Policy }
 import ./rack { Student, Ticket }
 import ./scenario {
   Crowd, Headcount, HostEntry, Lesson, NetworkSettings, Outage, Scenario, School, Timing,
@@ -81,6 +84,47 @@ pub fn machine_with(kinds: [Kind], capacity_mb: Megabytes = 2000) -> Machine {
   for kind in kinds { _ = machine.stock(kind.id(), 0s, edit journal) }
   machine.work(1h, edit journal)
   machine
+}
+
+// Returns a machine that has been given so many of each kind to build, and has done nothing since.
+// It had finished those that are `done`.
+pub fn machine_to_build(
+  counts: [(Kind, Int)],
+  capacity_mb: Megabytes = 9000,
+  done: [Kind] = [],
+) -> Machine {
+  var machine = machine_with(done, capacity_mb), journal = Journal()
+  for (kind, count) in counts {
+    for _ in 0..count { _ = machine.stock(kind.id(), 0s, edit journal) }
+  }
+
+  machine
+}
+
+// Returns a school that has a host of the same size as each machine.
+pub fn school_for(machines: [Machine], timetable: [Lesson] = []) -> Frozen<School> {
+  sample_school(machines.map(machine => machine.rack.capacity_mb), timetable)
+}
+
+// Returns what hosts with these machines and open asks would report at 0 s.
+pub fn reports_of(machines: [Machine], asks: [Ask] = []) -> List<Frozen<Report>> {
+  List.filled_by(machines.size, host => {
+    own = asks.filter(ask => ask.asker == host)
+    Frozen.of(Report { host, boot: 0, sent_at: 0s, machine: machines[host], asks: own })
+  })
+}
+
+// Returns the plan for a school's timetable, from such reports, if nobody has come yet.
+pub fn plan_lessons(
+  school: School,
+  machines: [Machine],
+  policy: Policy = :timetable,
+  now: Duration = 500ms,
+  is_anyone_back: Bool = false,
+) -> List<Order> {
+  demand = Attendance.new().demand(school, policy, now)
+  reports = reports_of(machines)
+  plan.make(school, policy, demand, Fleet { reports, now, is_anyone_back })
 }
 
 // Returns the top layer of each waiting sandbox that a host means to finish.

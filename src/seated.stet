@@ -12,7 +12,7 @@ import ./diary { Share }
 import ./ids { SandboxId }
 import ./load { Load }
 import ./messages { Bulletin, Report }
-import ./plan { Order, Pinned }
+import ./plan { Fleet, Order, Pinned }
 import ./rows { Row }
 import ./scenario { School }
 import ./seating { Seating }
@@ -34,17 +34,13 @@ type Cover {
 // A host as it is now, and its rows.
 pub data Standing { state: Report, rows: List<Row> }
 
-// What one host knows when it plans. `reports` are from the hosts that aren't silent.
-pub data View {
-  own: read Standing,
-  bulletin: read Bulletin,
-  reports: [Frozen<Report>],
-  is_anyone_back: Bool,
-}
+// What one host knows when it plans.
+pub data View { own: read Standing, bulletin: read Bulletin, fleet: Fleet }
 
-pub fn own_orders(school: School, seating: Seating, view: View, now: Duration) -> List<Order> {
-  var cover = Cover { school, reports: view.reports, now }
-  for at, report in view.reports {
+pub fn own_orders(school: School, seating: Seating, view: View) -> List<Order> {
+  Fleet { reports, now, .. } = view.fleet
+  var cover = Cover { school, reports, now }
+  for at, report in reports {
     for row in rows.of(school, seating, report.value, now) {
       cover.parts.get_or_insert(row.share.lesson, []).push(Part { at, row })
     }
@@ -196,13 +192,7 @@ fn Cover.count_stand_ins(edit self, lesson: Int, parts: [Part]) -> Int {
 fn Cover.plan_the_rest(edit self, view: View) -> List<Order> {
   needs = view.bulletin.attendance.demand(@school, :seating, @now, @covered)
   if needs == Demand {} { return [] }  // That's all of a good day, so it's worth a shortcut.
-  orders = if view.is_anyone_back {
-    plan.make_afresh(@school, :seating, needs, @reports, @now, @pinned())
-  } else {
-    plan.make(@school, :seating, needs, @reports, @pinned())
-  }
-
-  @assign(orders, view.bulletin)
+  @assign(plan.make(@school, :seating, needs, view.fleet, @pinned()), view.bulletin)
 }
 
 // Says which lesson each of the usual plan's orders stands in for. It has the most built of each

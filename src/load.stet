@@ -61,9 +61,11 @@ pub fn Load.extra_mb(self, top: LayerId) -> Int {
   space_mb
 }
 
-// Says whether one more sandbox would be the first to need a download that has begun.
-pub fn Load.adds_begun_download(self, top: LayerId) -> Bool {
-  @layers.stack(top).any(layer => {
+// Says whether one more sandbox holds work that has begun. That's any of its setup, or a download
+// that has begun and that no sandbox so far needs. So a download is the work of just one sandbox,
+// and the order in which they're added decides which.
+pub fn Load.adds_begun_work(self, top: LayerId, built: WorkTime) -> Bool {
+  built > 0s or @layers.stack(top).any(layer => {
     not @is_counted[layer] and @download_left[layer] < @layers.layers[layer].download_time
   })
 }

@@ -386,7 +386,8 @@ fn Machine.giving_way(self) -> List<Serial> {
 }
 
 // Returns the waiting sandboxes that have had some work by the time the builder has run `ahead`
-// more. A download counts as work on the first one that needs it.
+// more, taking them in the builder's order. One that's finished counts even if it took no work,
+// since `seating` asks this to find which seats are already provided for.
 pub fn Machine.begun(self, ahead: Duration) -> Set<Serial> {
   var load = @student_load(), begun = Set<Serial>(), seen = Set<LayerId>()
   wanted = Set.of(@wanted)
@@ -394,14 +395,12 @@ pub fn Machine.begun(self, ahead: Duration) -> Set<Serial> {
     Sandbox { top, built, owner, .. } = @rack.sandboxes[serial]
     if owner is not none { continue }
     is_reached = at < @wanted.size and load.time < ahead
-    is_first = seen.add(top)
-    if built > 0s
-        or is_reached
-        or (is_first and load.adds_begun_download(top))
-        or @is_complete(top, built) {
+    if is_reached or load.adds_begun_work(top, built) or @is_complete(top, built) {
       begun.add(serial)
     }
 
+    // Beyond the builder's reach only the layers matter, so one of each kind is enough.
+    is_first = seen.add(top)
     if is_reached or is_first { load.add(top, built) }
   }
 
@@ -515,8 +514,10 @@ pub fn Machine.ship(edit self, serial: Serial, edit journal: Journal) -> Sandbox
   sandbox
 }
 
-// Drops a waiting sandbox so that another host can build it, unless work on it has begun. That
-// includes a download that no other sandbox needs.
+// Drops a waiting sandbox so that another host can build it, unless work on it has begun. That's
+// `Load.adds_begun_work` with every other sandbox added first, since a download is lost only with
+// the last one that needs it. It's spelled out on the machine's own state, so that it's proved to
+// lose nothing whatever a plan has foreseen.
 pub fn Machine.give_up(edit self, serial: Serial, edit journal: Journal) {
   // No student's sandbox is touched, and no setup or download is lost.
   claim every other, was in old @rack.sandboxes {

@@ -100,22 +100,27 @@ fn Division.meet(edit self, needs: Needs, is_urgent: Bool) {
   for edit queue in @queues { queue = in_lesson_order(queue, task => task.job.start) }
 }
 
-// Work has also begun on the first sandbox to need a download that has, and on any that the builder
-// has reached since its host's report.
+// Returns how much of a waiting sandbox's setup will be done by now.
+fn Division.built_now(self, at: Int, serial: Serial) -> Duration {
+  @machines[at].rack.sandboxes[serial].built
+}
+
+// Marks the tasks that hold work by now, and those that the builder would have reached since its
+// host's report. Unlike `Machine.begun`, this goes by the plan's queues, since they have sandboxes
+// that are on no machine yet. Nor does being finished count, since only work can be lost.
 fn Division.mark_begun(edit self) {
   for at in 0..@queues.size {
     report = @planner.reports[at]
     var load = @planner.first_load(at), holding = @load_now(at)
 
     // A new sandbox may go ahead of those that are there, but it can't have had their work.
-    edit queue = @queues[at]
-    places = List.filled_by(queue.size, place => place)
-    for place in places.sorted_by(place => queue[place].job.source is not :keep(_)) {
-      edit task = queue[place]
-      Job { top, source, built, .. } = task.job
+    jobs = @queues[at].map(task => task.job)
+    places = List.filled_by(jobs.size, place => place)
+    for place in places.sorted_by(place => jobs[place].source is not :keep(_)) {
+      Job { top, source, built, .. } = jobs[place]
       is_reached = source is :keep(_) and report.sent_at + load.time < @now
-      has_setup = source is :keep(serial) and @machines[at].rack.sandboxes[serial].built > 0s
-      task.has_begun = built > 0s or holding.adds_begun_download(top) or is_reached or has_setup
+      built_now = if source is :keep(serial) { @built_now(at, serial) } else { built }
+      @queues[at][place].has_begun = is_reached or holding.adds_begun_work(top, built_now)
 
       // One that's still on another host can't keep a download here.
       if source is :fetch(_, _) | :on_its_way(_) { continue }
@@ -269,7 +274,8 @@ fn Division.sort_unplanned(
   unplanned: [Waiting],
   edit gap: Gap,
 ) -> List<Waiting> {
-  // A download needs a sandbox that's there already, or the host won't give up its spare.
+  // A download needs a sandbox that's there already, or the host won't give up its spare. The plan
+  // builds none of these, so unlike in `mark_begun`, the builder's reach doesn't count.
   var staying = @load_now(at)
   for Task { job, .. } in @queues[at] {
     if job.source is :keep(_) { staying.add(job.top, job.built) }
@@ -278,10 +284,9 @@ fn Division.sort_unplanned(
   var bases = List<Waiting>(), unbuilt = List<Waiting>(), others = List<Waiting>()
   for each in unplanned {
     Sandbox { top: kind, built, .. } = each.sandbox
-    has_setup = @machines[at].rack.sandboxes[each.id.serial].built > 0s
     if built > 0s and @planner.layers.stack(top).has(kind) {
       bases.push(each)
-    } else if has_setup or staying.adds_begun_download(kind) {
+    } else if staying.adds_begun_work(kind, @built_now(at, each.id.serial)) {
       gap.add_behind(edit @planner.loads[at], kind, built, top)
       others.push(each)
     } else {

@@ -7,6 +7,7 @@ import ./catalog { Catalog, LayerId, Megabytes, WorkTime, capped }
 import ./journal { Journal, Waste }
 import ./load { Load }
 import ./rack { Rack, Sandbox, Serial, Ticket, is_same_rack, keeps_students }
+import ./reuse { kept_setup }
 
 // A download that no sandbox needs. It goes once `left` has passed, and `cause` is what to blame if
 // nobody has run on it.
@@ -288,20 +289,13 @@ pub fn Machine.estimate(self, course: LayerId) -> Duration? {
   load.time + load.extra_time(course, built)
 }
 
-// Returns how much of its setup a sandbox keeps if it's turned into one for `top`. Layers that the
-// two don't share are taken off.
-pub fn kept_setup(layers: Catalog, sandbox: Sandbox, top: LayerId) -> Duration {
-  min(sandbox.built, layers.shared_setup_time(sandbox.top, top))
-}
-
 fn Machine.head_start(self, base: Serial?, top: LayerId) -> Duration {
   serial = base else return 0s
   kept_setup(@rack.layers.value, @rack.sandboxes[serial], top)
 }
 
-// Returns the waiting sandbox that's closest to this course. Of equals, it picks the one that has
-// least to undo. It never undoes work on a wanted sandbox, which would cost a class more time than
-// it saved this student.
+// Returns the best waiting sandbox for a student to build on. It never undoes work on a wanted one,
+// which would cost a class more time than it saved this student.
 fn Machine.best_base(self, course: LayerId) -> Serial? {
   claim if result is some(serial) {
     @rack.is_waiting(serial)
@@ -313,13 +307,12 @@ fn Machine.best_base(self, course: LayerId) -> Serial? {
   wanted = Set.of(@wanted)
   candidates = @rack.sandboxes.filter_map((serial, sandbox) => {
     if sandbox.owner is not none { return none }
-    kept = kept_setup(@rack.layers.value, sandbox, course)
-    if kept == 0s and sandbox.top != course { return none }
-    if kept < sandbox.built and wanted.has(serial) { return none }
-    (-kept, sandbox.built, sandbox.top != course, serial)
+    worth = try reuse.of(@rack.layers.value, sandbox, course)
+    if worth.undone > 0s and wanted.has(serial) { return none }
+    (worth, serial)
   })
 
-  (_, _, _, serial) = try candidates.min()
+  (_, serial) = try candidates.max_by(((worth, serial)) => (worth.rank(), -serial))
   serial
 }
 

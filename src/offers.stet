@@ -1,9 +1,8 @@
 // Finds the sandboxes that a need is missing, by comparing what each host can offer.
 part of plan
 
-// An unplanned sandbox to build on, with the setup that it would keep and the setup that would be
-// undone.
-data Base { id: SandboxId, kept: Duration, undone: Duration }
+// An unplanned sandbox to build on.
+data Base { id: SandboxId, worth: Reuse }
 
 // Where a base is: its host's position in the reports, and its own in that host's bases.
 data Slot { at: Int, position: Int }
@@ -69,16 +68,16 @@ fn Planner.coming_for(self, top: LayerId) -> List<List<Ask>> {
   coming
 }
 
-// Returns each host's bases that would save some work, with the best last.
+// Returns each host's bases that would save some work, with the best last. Being of the right kind
+// counts for nothing here, since the plan has already kept those that it can use as they are.
 fn Planner.bases_for(self, top: LayerId) -> List<List<Base>> {
   var bases = List.filled(@reports.size, List<Base>())
   for each in @unplanned {
-    kept = kept_setup(@layers.value, each.sandbox, top)
-    base = Base { id: each.id, kept, undone: each.sandbox.built - kept }
-    if kept > 0s { bases[each.at].push(base) }
+    worth = reuse.of(@layers.value, each.sandbox, top) else continue
+    if worth.kept > 0s { bases[each.at].push(Base { id: each.id, worth }) }
   }
 
-  for edit own in bases { own.sort_by(base => (base.kept, -base.undone)) }
+  for edit own in bases { own.sort_by(base => base.worth.saving()) }
   bases
 }
 
@@ -88,7 +87,7 @@ fn Planner.bases_for(self, top: LayerId) -> List<List<Base>> {
 fn Planner.best_offer(self, search: Search, allotment: Allotment) -> Offer? {
   claim if result is some(offer) { allotment.is_under_limit(offer.at, search.need) }
 
-  giver = try search.bases.find_max_by(own => (own.last()?.kept else 0s, own.size))
+  giver = try search.bases.find_max_by(own => (own.last()?.worth.kept else 0s, own.size))
   best = search.best_on(giver)
   var offers = List<Offer>()
   for at in 0..@reports.size {
@@ -136,20 +135,20 @@ fn Planner.rescue(self, search: Search, allotment: Allotment, usual: Offer) -> O
 fn Planner.best_stranded(self, search: Search, allotment: Allotment, built: Duration) -> Slot? {
   var stranded = List<Slot>()
   for at, own in search.bases {
-    first = own.partition_point(base => base.kept <= built)
-    last = own[first..].find_last_where(base => base.undone == 0s) else continue
-    count = own[first..].count(base => base.undone == 0s)
+    first = own.partition_point(base => base.worth.kept <= built)
+    last = own[first..].find_last_where(base => base.worth.undone == 0s) else continue
+    count = own[first..].count(base => base.worth.undone == 0s)
     if not @can_take(at, search.top, allotment, search.need, count) {
       stranded.push(Slot { at, position: first + last })
     }
   }
 
-  stranded.max_by(slot => search.base(slot).kept)
+  stranded.max_by(slot => search.base(slot).worth.kept)
 }
 
 // Returns a host's offer to build on a base, which it fetches if that's on another host.
 fn Planner.offer_on(self, search: Search, at: Int, slot: Slot, arrival: Duration = 0s) -> Offer {
-  Base { id, kept, .. } = search.base(slot)
+  Base { id, worth: Reuse { kept, .. } } = search.base(slot)
   source: Source = if slot.at == at { :specialize(id.serial) } else { :fetch(id, kept) }
   Offer { at, source, base: slot, built: kept, finish: @finish_on(search, at, kept, arrival) }
 }

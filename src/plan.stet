@@ -5,17 +5,18 @@
 // differ, too much or too little gets built, and the next plan corrects for that.
 part lineup, offers, redivide
 
+import ./allotment { Allotment }
 import ./catalog { Catalog, LayerId }
 import ./demand { Demand, Needs }
 import ./ids { SandboxId }
 import ./journal { Journal }
 import ./load { Load }
-import ./machine { Machine, kept_setup }
+import ./machine { Machine }
 import ./messages { Ask, Report }
 import ./policy { Policy }
 import ./rack { Sandbox, Serial }
+import ./reuse { Reuse }
 import ./scenario { HostId, Lesson, School, Timing }
-import ./allotment { Allotment }
 
 pub type Source =
   | keep(Serial)                      // The host already has a sandbox of this kind.

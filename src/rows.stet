@@ -5,10 +5,10 @@
 import ./catalog { LayerId }
 import ./demand
 import ./diary { Share }
-import ./machine { kept_setup }
 import ./messages { Report }
 import ./plan { Source }
 import ./rack { Serial }
+import ./reuse
 import ./scenario { School }
 import ./seating { Seating }
 
@@ -135,14 +135,12 @@ fn mark_begun(edit rows: List<Row>, report: Report, now: Duration) {
 // Returns those of these sandboxes that are for this course or would save some work, the best last.
 fn bases_for(report: Report, course: LayerId, serials: [Serial]) -> List<Seat> {
   rack = report.machine.rack
-  ranked = serials.filter_map(serial => {
-    sandbox = rack.sandboxes[serial]
-    kept = kept_setup(rack.layers.value, sandbox, course)
-    if kept == 0s and sandbox.top != course { return none }
-    (kept, -sandbox.built, sandbox.top == course, serial)
+  bases = serials.filter_map(serial => {
+    (try reuse.of(rack.layers.value, rack.sandboxes[serial], course), serial)
   })
 
-  ranked.sorted().map(((built, _, is_same, serial)) => {
-    Seat { source: if is_same { :keep(serial) } else { :specialize(serial) }, built }
+  bases.sorted_by(((worth, serial)) => (worth.rank(), serial)).map(((worth, serial)) => Seat {
+    source: if worth.is_same_kind { :keep(serial) } else { :specialize(serial) },
+    built: worth.kept,
   })
 }

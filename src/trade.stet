@@ -5,9 +5,10 @@
 import ./catalog { LayerId }
 import ./ids { Boot, SandboxId }
 import ./journal { Journal }
-import ./machine { Machine, kept_setup }
+import ./machine { Machine }
 import ./messages { Ask, Parcel }
 import ./rack { Serial, is_same_rack, keeps_students }
+import ./reuse { kept_setup }
 import ./scenario { HostId }
 
 pub type Trader {

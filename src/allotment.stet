@@ -101,14 +101,13 @@ pub fn Allotment.remove(edit self, at: Int, need: Int) {
   @first_missing = min(@first_missing, need)
 }
 
-// Returns the need that each of a host's sandboxes counts toward, the most urgent first.
-pub fn Allotment.needs_on(self, at: Int) -> List<Int> {
-  var needs = List<Int>()
-  for need, count in @held[at] {
-    for _ in 0..count { needs.push(need) }
-  }
-
-  needs
+// Returns, by host, the need that each of its sandboxes counts toward, the most urgent last.
+pub fn Allotment.needs_by_host(self) -> List<List<Int>> {
+  @held.map(row => {
+    var needs = List<Int>()
+    for need, count in reverse row { needs.grow_by(count, need) }
+    needs
+  })
 }
 
 // Counts a sandbox that a host already has toward the first need that can use it, if any can.

@@ -30,12 +30,11 @@ fn turns_of(needs: Needs) -> List<(LayerId, Int)> {
 // Gives each job its lesson, and returns the position of each one's need. The allotments have
 // counted just these jobs, and a host's first of each kind are for its most urgent needs.
 fn label(edit jobs: [Job], allotments: Map<LayerId, Allotment>) -> ignorable List<Int> {
-  var left = Map<(LayerId, Int), List<Int>>(), needs = List<Int>()
+  var left = Map.of_pairs(allotments.map((top, allotment) => (top, allotment.needs_by_host())))
+  var needs = List<Int>()
   for edit job in jobs {
-    allotment = allotments[job.top]
-    edit own = left.get_or_insert_by((job.top, job.at), () => allotment.needs_on(job.at).reversed())
-    need = own.pop() else panic("this job was counted")
-    job.start = allotment.needs[need].start()
+    need = left[job.top][job.at].pop() else panic("this job was counted")
+    job.start = allotments[job.top].needs[need].start()
     needs.push(need)
   }
 

@@ -4,7 +4,7 @@ import ./rack { Sandbox }
 import ./scenario { Timing }
 import ./samples {
   Kind, lesson_of, machine_with, most_finished, needs, plan_lessons, reports_of, sample_catalog,
-  sample_school, ticket_of, wanted_tops,
+  sample_school, school_for, ticket_of, wanted_tops,
 }
 
 fn claim_of(number: Size, boot: Boot = 0) -> Message {
@@ -200,220 +200,6 @@ test "a sandbox that has landed since the host's last report is still wanted, an
   expect host.machine.spares() == [0]
 }
 
-type Few = Int where 1 <= it <= 3
-
-// An order may be dropped only because things have changed since the report.
-test "with any room, a host carries out the whole of a plan that's up to date" (
-  waiting: [(Kind, Few); 2],
-  student: Kind?,
-  due: [(Kind, Few); 2],
-  later: (Kind, Few),
-) {
-  demand = Demand {
-    urgent: needs(due.map(((kind, count)) => (kind, Int(count)))),
-    early: needs([(later.0, Int(later.1))]),
-  }
-
-  for capacity_mb in 450..1500 by 10 {
-    school = sample_school([capacity_mb])
-    var host = Host.new(school, :timetable, 0, 0), out = Outbox {}
-    kinds = waiting.flat_map(((kind, count)) => List.filled(count, kind))
-    host.machine = machine_with(kinds, capacity_mb)
-    if student is some(kind) {
-      _ = host.machine.admit(ticket_of(0), kind.id(), edit out.journal)
-    }
-
-    reports = reports_of([host.machine])
-    fleet = Fleet { reports, now: 500ms, is_anyone_back: false }
-    orders = plan.make(school.value, :timetable, demand, fleet)
-    host.carry_out(500ms, orders, edit out)
-    expect wanted_tops(host.machine).sorted() == orders.map(order => order.top).sorted()
-  }
-}
-
-type Many = Int where 0 <= it <= 8
-type Seconds = Int where 0 <= it <= 90
-type Room = Int where 600 <= it <= 1600
-
-// A host that has been working on these sandboxes for a while, and may then have had a student.
-data Busy { room_mb: Room, waiting: [(Kind, Many); 3], worked: Seconds, student: Kind? }
-
-// Given a `kept` kind, the host keeps layers, and began with those of such a sandbox.
-fn Busy.machine(self, kept: Kind?) -> Machine {
-  keep_time = if kept is none { 0s } else { 1h }
-  var machine = Machine.new(sample_catalog(), @room_mb, keep_time), journal = Journal()
-  if kept is some(kind) and machine.stock(kind.id(), 0s, edit journal) is some(serial) {
-    machine.work(1m, edit journal)
-    machine.destroy(serial, :unclaimed, edit journal)
-  }
-
-  for (kind, count) in @waiting {
-    for _ in 0..count { _ = machine.stock(kind.id(), 0s, edit journal) }
-  }
-
-  machine.fit_kept_layers(edit journal)
-  machine.work(@worked * 500ms, edit journal)
-  if @student is some(kind) { _ = machine.admit(ticket_of(0), kind.id(), edit journal) }
-  machine
-}
-
-// Carries out a host's orders, and returns the work that this throws away.
-fn Host.waste_from(edit self, orders: [Order]) -> Duration {
-  var out = Outbox {}, waste = 0s
-  @carry_out(500ms, orders.filter(order => order.host == @id), edit out)
-  for event in out.journal {
-    if event is :wasted(_, time) | :dropped_layer(_, time, _) { waste += time }
-  }
-
-  waste
-}
-
-// The usual plan may undo or evict spares for what's missing, so that's what this compares with.
-fn expect_harmless(busy: [Busy], lessons: [(Kind, Seconds, Many)], kept: [Kind?; 3] = [none; 3]) {
-  timetable = lessons.map(((kind, start, count)) => lesson_of(kind, start * 1s, 2 * count))
-  var school =
-    sample_school(busy.map(each => each.room_mb), timetable.sorted_by(lesson => lesson.start))
-  school.edit_value(value => value.timing.specialize_s = 20s)
-  policy = each(Policy.timetable, Policy.trade)
-  machines = List.filled_by(busy.size, host => busy[host].machine(kept[host]))
-  usual = plan_lessons(school.value, machines, policy)
-  afresh = plan_lessons(school.value, machines, policy, is_anyone_back: true)
-  for id, machine in machines {
-    var host = Host.new(school, policy, id, 0)
-    host.machine = machine
-    var twin = copy host
-    expect host.waste_from(afresh) <= twin.waste_from(usual)
-    for serial, sandbox in machine.rack.sandboxes {
-      if sandbox.owner is not none { expect host.machine.rack.sandboxes.get(serial) == sandbox }
-    }
-
-    if policy == :trade { continue }
-    for top in Kind.all {
-      courses = Set.of(lessons.map(((kind, _, _)) => kind))
-        .keys()
-        .filter(kind => kind == top or kind.parent == top.id())
-      expect wanted_tops(host.machine).count(each => each == top.id())
-        <= courses.sum(kind => most_finished(kind, busy[id].room_mb))
-    }
-  }
-}
-
-test "dividing afresh loses no work, touches no student's sandbox, and stays within the limit" (
-  busy: [Busy; 3],
-  lessons: [(Kind, Seconds, Many); 3],
-) {
-  expect_harmless(busy, lessons)
-}
-
-test "among kept layers, dividing afresh loses no setup and no download that's under way" (
-  busy: [Busy; 3],
-  lessons: [(Kind, Seconds, Many); 3],
-  kept: [Kind?; 3],
-) {
-  expect_harmless(busy, lessons, kept)
-}
-
-// The last host is full of spares, and only one of them holds the download for loops.
-test "dividing afresh doesn't evict the spare that holds a download" {
-  idle = Busy { room_mb: 700, waiting: [(:base, 0); 3], worked: 0, student: none }
-  busy = [
-    idle,
-    Busy {
-      room_mb: 800,
-      waiting: [(:base, 0), (:base, 0), (:python, 1)],
-      worked: 17,
-      student: none,
-    },
-    Busy {
-      room_mb: 1470,
-      waiting: [(:loops, 2), (:charts, 5), (:rust, 0)],
-      worked: 27,
-      student: :rust,
-    },
-  ]
-
-  expect_harmless(busy, [(:rust, 21, 2), (:rust, 0, 1), (:rust, 21, 2)])
-}
-
-// The usual plan evicts the second host's spare for a new sandbox, which takes over its download.
-test "dividing afresh leaves a new sandbox where it inherits a download" {
-  busy = [(750, 10, 1), (750, 17, 1), (600, 0, 0)].map(((room_mb, worked, count)) => {
-    Busy { room_mb, waiting: [(:charts, count), (:base, 0), (:base, 0)], worked, student: none }
-  })
-
-  expect_harmless(busy, [(:loops, 1, 1), (:python, 21, 1)])
-}
-
-// The second host has two partly built spares, and room to finish only one.
-test "dividing afresh doesn't evict one spare to finish another" {
-  busy = [(800, Kind.rust, 0), (750, Kind.base, 19)].map(((room_mb, kind, worked)) => {
-    Busy { room_mb, waiting: [(kind, 2), (:base, 0), (:base, 0)], worked, student: none }
-  })
-
-  expect_harmless(busy, [(:rust, 1, 1)])
-}
-
-// The first host fetches the second's spare for charts, and has too much left to do for loops.
-test "dividing afresh doesn't evict a spare that another host is to fetch" {
-  busy = [
-    Busy { room_mb: 870, waiting: [(:loops, 2), (:base, 0), (:base, 0)], worked: 0, student: none },
-    Busy {
-      room_mb: 670,
-      waiting: [(:python, 1), (:base, 0), (:base, 0)],
-      worked: 27,
-      student: none,
-    },
-  ]
-
-  expect_harmless(busy, [(:loops, 1, 1), (:charts, 0, 1)])
-}
-
-// The usual plan evicts one of the last host's spares, and the other then holds their download.
-test "dividing afresh gives up no spare on a host that's short of room" {
-  busy = [
-    Busy { room_mb: 600, waiting: [(:base, 0); 3], worked: 0, student: none },
-    Busy {
-      room_mb: 1100,
-      waiting: [(:python, 1), (:base, 0), (:base, 0)],
-      worked: 17,
-      student: none,
-    },
-    Busy {
-      room_mb: 1370,
-      waiting: [(:charts, 1), (:loops, 1), (:base, 0)],
-      worked: 17,
-      student: none,
-    },
-  ]
-
-  expect_harmless(busy, [(:base, 13, 3), (:base, 16, 5), (:rust, 1, 2)])
-}
-
-// The first host's spare for charts holds a download, until two others have been specialized.
-test "dividing afresh doesn't count on the space of a spare that can't be given up yet" {
-  busy = [
-    Busy {
-      room_mb: 1000,
-      waiting: [(:base, 5), (:charts, 1), (:base, 0)],
-      worked: 27,
-      student: none,
-    },
-    Busy { room_mb: 720, waiting: [(:loops, 2), (:base, 0), (:base, 0)], worked: 0, student: none },
-  ]
-
-  expect_harmless(busy, [(:loops, 1, 2)])
-}
-
-// The second host's spare is evicted, and only a new sandbox can take over its download in time.
-test "dividing afresh doesn't leave a download to a sandbox that's still to be fetched" {
-  busy = [(1000, 6, 74), (820, 1, 24), (600, 0, 0)].map(((room_mb, count, worked)) => {
-    student: Kind? = if count == 1 { :base } else { none }
-    Busy { room_mb, waiting: [(:charts, count), (:base, 0), (:base, 0)], worked, student }
-  })
-
-  expect_harmless(busy, [(:python, 21, 1), (:loops, 1, 4)])
-}
-
 // Host 1 is to fetch the only sandbox that host 0 has room for.
 test "a sandbox that's to be fetched stays, and an order that needs its room waits until it's gone" {
   var host = Host.new(sample_school([750, 2000]), :trade, 0, 0), out = Outbox {}
@@ -461,11 +247,214 @@ test "a sandbox that arrives goes ahead of a later lesson's at once" {
   expect host.machine.wanted == [1, 0]
 }
 
-type Lag = Int where 1 <= it <= 20
+type Few = Int where 1 <= it <= 3
 
-// What happens on a host between its report and the plan: a student may come, and it goes on
-// working.
-data Meanwhile { student: Kind?, kept: Kind? }
+// An order may be dropped only because things have changed since the report.
+test "with any room, a host carries out the whole of a plan that's up to date" (
+  waiting: [(Kind, Few); 2],
+  student: Kind?,
+  due: [(Kind, Few); 2],
+  later: (Kind, Few),
+) {
+  demand = Demand {
+    urgent: needs(due.map(((kind, count)) => (kind, Int(count)))),
+    early: needs([(later.0, Int(later.1))]),
+  }
+
+  for capacity_mb in 450..1500 by 10 {
+    school = sample_school([capacity_mb])
+    var host = Host.new(school, :timetable, 0, 0), out = Outbox {}
+    kinds = waiting.flat_map(((kind, count)) => List.filled(count, kind))
+    host.machine = machine_with(kinds, capacity_mb)
+    if student is some(kind) {
+      _ = host.machine.admit(ticket_of(0), kind.id(), edit out.journal)
+    }
+
+    reports = reports_of([host.machine])
+    fleet = Fleet { reports, now: 500ms, is_anyone_back: false }
+    orders = plan.make(school.value, :timetable, demand, fleet)
+    host.carry_out(500ms, orders, edit out)
+    expect wanted_tops(host.machine).sorted() == orders.map(order => order.top).sorted()
+  }
+}
+
+// Dividing a class afresh, which is rule 8 of NOTES.md
+
+type Many = Int where 0 <= it <= 8
+type Seconds = Int where 0 <= it <= 90
+type Room = Int where 600 <= it <= 1600
+
+// A host that has been working on these sandboxes for a while, and may then have had a student.
+data Busy { room_mb: Room, waiting: [(Kind, Many); 3], worked: Seconds, student: Kind? }
+
+fn busy_with(
+  room_mb: Room,
+  waiting: [(Kind, Many)] = [],
+  worked: Seconds = 0,
+  student: Kind? = none,
+) -> Busy {
+  var busy = Busy { room_mb, waiting: [(:base, 0); 3], worked, student }
+  for at, some_of in waiting { busy.waiting[at] = some_of }
+  busy
+}
+
+// Given a `kept` kind, the host keeps layers, and began with those of such a sandbox.
+fn Busy.machine(self, kept: Kind?) -> Machine {
+  keep_time = if kept is none { 0s } else { 1h }
+  var machine = Machine.new(sample_catalog(), @room_mb, keep_time), journal = Journal()
+  if kept is some(kind) and machine.stock(kind.id(), 0s, edit journal) is some(serial) {
+    machine.work(1m, edit journal)
+    machine.destroy(serial, :unclaimed, edit journal)
+  }
+
+  for (kind, count) in @waiting {
+    for _ in 0..count { _ = machine.stock(kind.id(), 0s, edit journal) }
+  }
+
+  machine.fit_kept_layers(edit journal)
+  machine.work(@worked * 500ms, edit journal)
+  if @student is some(kind) { _ = machine.admit(ticket_of(0), kind.id(), edit journal) }
+  machine
+}
+
+// Hosts as they reported at 0 s, with the plan that they'd make if one of them had just come back.
+// The usual plan may undo or evict spares for what's missing, so that's what the tests compare
+// with.
+data Replan { policy: Policy, hosts: List<Host>, usual: List<Order>, afresh: List<Order> }
+
+// Each lesson is its course, its start and half of those who are booked.
+fn replan_of(
+  busy: [Busy],
+  lessons: [(Kind, Seconds, Many)],
+  kept: [Kind?],
+  now: Duration = 500ms,
+  linger: Duration = 2m,
+) -> Replan {
+  machines = List.filled_by(busy.size, id => busy[id].machine(kept[id]))
+  timetable = lessons.map(((kind, start, count)) => lesson_of(kind, start * 1s, 2 * count))
+  var school = school_for(machines, timetable.sorted_by(lesson => lesson.start))
+  school.edit_value(value => value.timing = Timing { specialize_s: 20s, linger_s: linger })
+  policy = each(Policy.timetable, Policy.trade)
+  var hosts = List.filled_by(busy.size, id => Host.new(school, policy, id, 0))
+  for id, edit host in hosts { host.machine = machines[id] }
+  Replan {
+    policy,
+    hosts,
+    usual: plan_lessons(school.value, machines, policy, now),
+    afresh: plan_lessons(school.value, machines, policy, now, is_anyone_back: true),
+  }
+}
+
+// Carries out a host's orders, and returns the work that this throws away.
+fn Host.waste_from(edit self, orders: [Order]) -> Duration {
+  var out = Outbox {}, waste = 0s
+  @carry_out(500ms, orders.filter(order => order.host == @id), edit out)
+  for event in out.journal {
+    if event is :wasted(_, time) | :dropped_layer(_, time, _) { waste += time }
+  }
+
+  waste
+}
+
+// The hosts are still as they reported.
+fn expect_harmless(busy: [Busy], lessons: [(Kind, Seconds, Many)], kept: [Kind?; 3] = [none; 3]) {
+  Replan { policy, hosts, usual, afresh } = replan_of(busy, lessons, kept)
+  for id, before in hosts {
+    var host = copy before, twin = copy before
+    expect host.waste_from(afresh) <= twin.waste_from(usual)
+    for serial, sandbox in before.machine.rack.sandboxes {
+      if sandbox.owner is not none { expect host.machine.rack.sandboxes.get(serial) == sandbox }
+    }
+
+    if policy == :trade { continue }
+    for top in Kind.all {
+      courses = Set.of(lessons.map(((kind, _, _)) => kind))
+        .keys()
+        .filter(kind => kind == top or kind.parent == top.id())
+      expect wanted_tops(host.machine).count(each => each == top.id())
+        <= courses.sum(kind => most_finished(kind, busy[id].room_mb))
+    }
+  }
+}
+
+test "dividing afresh loses no work, touches no student's sandbox, and stays within the limit" (
+  busy: [Busy; 3],
+  lessons: [(Kind, Seconds, Many); 3],
+) {
+  expect_harmless(busy, lessons)
+}
+
+test "among kept layers, dividing afresh loses no work, not even a spare's finished download" (
+  busy: [Busy; 3],
+  lessons: [(Kind, Seconds, Many); 3],
+  kept: [Kind?; 3],
+) {
+  expect_harmless(busy, lessons, kept)
+}
+
+// The last host is full of spares, and only one of them holds the download for loops.
+test "dividing afresh doesn't evict the spare that holds a download" {
+  busy = [
+    busy_with(700),
+    busy_with(800, [(:python, 1)], worked: 17),
+    busy_with(1470, [(:loops, 2), (:charts, 5)], worked: 27, student: :rust),
+  ]
+
+  expect_harmless(busy, [(:rust, 21, 2), (:rust, 0, 1), (:rust, 21, 2)])
+}
+
+// The usual plan evicts the second host's spare for a new sandbox, which takes over its download.
+test "dividing afresh leaves a new sandbox where it inherits a download" {
+  busy = [
+    busy_with(750, [(:charts, 1)], worked: 10),
+    busy_with(750, [(:charts, 1)], worked: 17),
+    busy_with(600),
+  ]
+
+  expect_harmless(busy, [(:loops, 1, 1), (:python, 21, 1)])
+}
+
+// The second host has two partly built spares, and room to finish only one.
+test "dividing afresh doesn't evict one spare to finish another" {
+  busy = [busy_with(800, [(:rust, 2)]), busy_with(750, [(:base, 2)], worked: 19)]
+  expect_harmless(busy, [(:rust, 1, 1)])
+}
+
+// The first host fetches the second's spare for charts, and has too much left to do for loops.
+test "dividing afresh doesn't evict a spare that another host is to fetch" {
+  busy = [busy_with(870, [(:loops, 2)]), busy_with(670, [(:python, 1)], worked: 27)]
+  expect_harmless(busy, [(:loops, 1, 1), (:charts, 0, 1)])
+}
+
+// The usual plan evicts one of the last host's spares, and the other then holds their download.
+test "dividing afresh gives up no spare on a host that's short of room" {
+  busy = [
+    busy_with(600),
+    busy_with(1100, [(:python, 1)], worked: 17),
+    busy_with(1370, [(:charts, 1), (:loops, 1)], worked: 17),
+  ]
+
+  expect_harmless(busy, [(:base, 13, 3), (:base, 16, 5), (:rust, 1, 2)])
+}
+
+// The first host's spare for charts holds a download, until two others have been specialized.
+test "dividing afresh doesn't count on the space of a spare that can't be given up yet" {
+  busy = [busy_with(1000, [(:base, 5), (:charts, 1)], worked: 27), busy_with(720, [(:loops, 2)])]
+  expect_harmless(busy, [(:loops, 1, 2)])
+}
+
+// The second host's spare is evicted, and only a new sandbox can take over its download in time.
+test "dividing afresh doesn't leave a download to a sandbox that's still to be fetched" {
+  busy = [
+    busy_with(1000, [(:charts, 6)], worked: 74),
+    busy_with(820, [(:charts, 1)], worked: 24, student: :base),
+    busy_with(600),
+  ]
+
+  expect_harmless(busy, [(:python, 21, 1), (:loops, 1, 4)])
+}
+
+type Lag = Int where 1 <= it <= 20
 
 // Returns the setup in a machine's sandboxes, and by layer the download that they hold or that it's
 // keeping.
@@ -497,26 +486,19 @@ fn Host.after(self, now: Duration, orders: [Order]) -> (Machine, Int) {
   (host.machine, out.journal.count(event => event is :begun(_, _) | :specialized(_, _)))
 }
 
+// Since its report, each host has gone on working, and may have had a newcomer.
 fn expect_no_loss(
   busy: [Busy],
   lessons: [(Kind, Seconds, Many)],
-  meanwhile: [Meanwhile],
+  kept: [Kind?; 3],
+  newcomers: [Kind?; 3] = [none; 3],
   lag: Lag = 1,
 ) {
   now = lag * 500ms
-  timetable = lessons.map(((kind, start, count)) => lesson_of(kind, start * 1s, 2 * count))
-  var school =
-    sample_school(busy.map(each => each.room_mb), timetable.sorted_by(lesson => lesson.start))
-  school.edit_value(value => value.timing = Timing { specialize_s: 20s, linger_s: each(0s, 2m) })
-
-  policy = each(Policy.timetable, Policy.trade)
-  machines = List.filled_by(busy.size, host => busy[host].machine(meanwhile[host].kept))
-  usual = plan_lessons(school.value, machines, policy, now)
-  afresh = plan_lessons(school.value, machines, policy, now, is_anyone_back: true)
-  for id, machine in machines {
-    var before = Host.new(school, policy, id, 0), out = Outbox {}
-    before.machine = machine
-    if meanwhile[id].student is some(kind) {
+  Replan { hosts, usual, afresh, .. } = replan_of(busy, lessons, kept, now, each(0s, 2m))
+  for id, reported in hosts {
+    var before = copy reported, out = Outbox {}
+    if newcomers[id] is some(kind) {
       _ = before.machine.admit(ticket_of(1), kind.id(), edit out.journal)
     }
 
@@ -524,8 +506,7 @@ fn expect_no_loss(
     (as_usual, taken_on) = before.after(now, usual)
     (divided, _) = before.after(now, afresh)
 
-    // The usual plan may undo or evict spares for what's missing, so that's what this compares
-    // with. If a student has crowded one of its orders out, that hasn't yet evicted all that it
+    // If a student has crowded out one of the usual orders, that hasn't yet evicted all that it
     // may.
     ordered = usual.count(order => order.host == id and order.source is :scratch | :specialize(_))
     if taken_on < ordered { continue }
@@ -538,26 +519,20 @@ fn expect_no_loss(
 test "however a host has changed since its report, dividing afresh costs it no work" (
   busy: [Busy; 3],
   lessons: [(Kind, Seconds, Many); 3],
-  meanwhile: [Meanwhile; 3],
+  kept: [Kind?; 3],
+  newcomers: [Kind?; 3],
   lag: Lag,
 ) {
-  expect_no_loss(busy, lessons, meanwhile, lag)
+  expect_no_loss(busy, lessons, kept, newcomers, lag)
 }
-
-fn busy_with(room_mb: Room, waiting: [(Kind, Many)] = [], worked: Seconds = 0) -> Busy {
-  var busy = Busy { room_mb, waiting: [(:base, 0); 3], worked, student: none }
-  for at, some_of in waiting { busy.waiting[at] = some_of }
-  busy
-}
-
-const unchanged = Meanwhile { student: none, kept: none }
 
 // A student evicts one of the second host's two, and the other then holds their download.
 test "a sandbox that couldn't be given up doesn't expire as a spare" {
   expect_no_loss(
     [busy_with(600), busy_with(1020, [(:python, 2)], worked: 1), busy_with(650)],
     [(:python, 2, 1), (:loops, 1, 1), (:base, 0, 2)],
-    [unchanged, Meanwhile { student: :rust, kept: :loops }, unchanged],
+    kept: [none, :loops, none],
+    newcomers: [none, :rust, none],
   )
 }
 
@@ -566,18 +541,19 @@ test "nor does the spare that a new sandbox couldn't evict" {
   expect_no_loss(
     [busy_with(800, [(:charts, 2)]), busy_with(1100, [(:charts, 1)]), busy_with(600)],
     [(:charts, 21, 1), (:charts, 1, 1)],
-    [unchanged, Meanwhile { student: :rust, kept: :loops }, unchanged],
+    kept: [none, :loops, none],
+    newcomers: [none, :rust, none],
   )
 }
 
 test "a download stays with a later lesson's sandbox, though an earlier one's is to be begun" {
   expect_no_loss(
     [
-      Busy { ..busy_with(600, [(:base, 2)]), student: :base },
+      busy_with(600, [(:base, 2)], student: :base),
       busy_with(870, [(:charts, 1), (:python, 1)]),
       busy_with(600),
     ],
     [(:base, 0, 2), (:python, 1, 1), (:loops, 0, 1)],
-    [unchanged, Meanwhile { student: none, kept: :rust }, unchanged],
+    kept: [none, :rust, none],
   )
 }

@@ -1,5 +1,4 @@
-import ./plan { Purpose, Source }
-import ./samples { Kind, machine_with }
+import ./samples { Kind, machine_with, order_of }
 
 // An agenda, with all that it changes.
 data Bench {
@@ -17,10 +16,6 @@ fn Bench.begin(edit self, orders: [Order]) {
 fn Bench.land(edit self) {
   serial = @machine.stock(Kind.python.id(), 3s, edit @journal) else panic("it fits")
   @agenda.on_arrival(0, serial, edit @machine, edit @register, edit @journal)
-}
-
-fn order_of(kind: Kind, source: Source, purpose: Purpose = :other) -> Order {
-  Order { host: 0, top: kind.id(), source, purpose }
 }
 
 test "a sandbox that was on its way is specialized as it arrives" {

@@ -3,8 +3,8 @@ import ./ids { SandboxId }
 import ./rack { Sandbox }
 import ./scenario { Timing }
 import ./samples {
-  Kind, lesson_of, machine_with, most_finished, needs, plan_lessons, reports_of, sample_catalog,
-  sample_school, school_for, ticket_of, wanted_tops,
+  Kind, lesson_of, machine_with, most_finished, needs, order_of, plan_lessons, reports_of,
+  sample_catalog, sample_school, school_for, ticket_of, wanted_tops,
 }
 
 fn claim_of(number: Size, boot: Boot = 0) -> Message {
@@ -110,8 +110,6 @@ test "a host reports to its peers once a heartbeat, and only if they plan" {
   expect host.step(100ms, [claim_of(0)]).letters.map(letter => letter.to) == [:desk]
   expect host.step(1s, []).letters.any(letter => letter.to == :host(1)) == (policy != :cold)
 }
-
-fn order_of(kind: Kind, source: plan.Source) -> Order { Order { host: 0, top: kind.id(), source } }
 
 test "a host builds in the plan's order, and not in the order that it began" {
   var host = Host.new(sample_school([2000]), :timetable, 0, 0), out = Outbox {}

@@ -1,7 +1,7 @@
 // These tests run the real main on a simulated machine.
 import json
 import server/scenarios { CommandResult, run_command, write_file }
-import ./files { Day, Layer, day_on, one_class, one_class_file }
+import ./files { DayFile, LayerJson, day_on, one_class, one_class_file }
 import ./samples { words_by_line }
 
 fn with_tool(scene: fn()) {
@@ -11,20 +11,20 @@ fn with_tool(scene: fn()) {
   })
 }
 
-fn run_on(day: Day, options: Str) -> CommandResult {
+fn run_on(day: DayFile, options: Str) -> CommandResult {
   write_file("day.json", json.encode(day))
   run_command("day.json {options}")
 }
 
 // Returns the lines that a run prints, if it has no trouble.
-fn lines_of(day: Day, options: Str) -> List<Text> {
+fn lines_of(day: DayFile, options: Str) -> List<Text> {
   CommandResult { exit_code, stdout, stderr, .. } = run_on(day, options)
   expect exit_code == 0 and stderr == ""
   words_by_line(stdout)
 }
 
 // Returns the lines of a report that have a figure other than 0, one after another.
-fn report_of(day: Day, policy: Str = "cold") -> Text {
+fn report_of(day: DayFile, policy: Str = "cold") -> Text {
   blanks = ["0", "0.0", "-", policy]
   lines_of(day, "--policy {policy}")
     .filter(line => line.words().last() is some(last) and not blanks.has(last))
@@ -32,7 +32,7 @@ fn report_of(day: Day, policy: Str = "cold") -> Text {
 }
 
 // Returns the lines of a trace, without its heading or the report.
-fn trace_of(day: Day, policy: Str) -> List<Text> {
+fn trace_of(day: DayFile, policy: Str) -> List<Text> {
   lines = lines_of(day, "--policy {policy} --trace")
   expect lines[0] == "Policy {policy}"
   copy lines[1..lines.find("") else panic("a blank line comes before the report")]
@@ -152,7 +152,7 @@ test "the seed decides when students arrive, and every policy gets the same ones
   })
 }
 
-fn arrivals_in(day: Day, options: Str) -> List<Text> {
+fn arrivals_in(day: DayFile, options: Str) -> List<Text> {
   lines_of(day, "{options} --trace").filter(line => line.contains("presses"))
 }
 
@@ -366,7 +366,7 @@ test "a class that will be finished in time stays where it is" with scenarios {
 
 // The seating plan
 
-fn two_classes() -> Day {
+fn two_classes() -> DayFile {
   day_on([6000, 6000, 6000]).class("web", 600, 90, 2700).class("data-science", 900, 20, 2400)
 }
 
@@ -396,7 +396,7 @@ test "--seats lists lessons in the order placed, whatever the other options" wit
       .lesson("data-science", 740, 10)
       .lesson("blank", 650, 3)
 
-    day.layers.insert(0, Layer { name: "blank", mb: 0, download_s: 0, setup_s: 0 })
+    day.layers.insert(0, LayerJson { name: "blank", mb: 0, download_s: 0, setup_s: 0 })
     stdout = """
       loops at 600.0: 20 of 20 seated
         ash 20, from 490.0

@@ -4,7 +4,7 @@ import ./demand { Attendance, Need, Needs }
 import ./journal { Journal }
 import ./machine { Machine }
 import ./messages { Ask, Report }
-import ./plan { Fleet, Order }
+import ./plan { Fleet, Order, Purpose, Source }
 import ./policy { Policy }
 import ./rack { Student, Ticket }
 import ./scenario {
@@ -125,6 +125,11 @@ pub fn plan_lessons(
   demand = Attendance.new().demand(school, policy, now)
   reports = reports_of(machines)
   plan.make(school, policy, demand, Fleet { reports, now, is_anyone_back })
+}
+
+// Returns an order for host 0.
+pub fn order_of(kind: Kind, source: Source, purpose: Purpose = :other) -> Order {
+  Order { host: 0, top: kind.id(), source, purpose }
 }
 
 // Returns the top layer of each waiting sandbox that a host means to finish.

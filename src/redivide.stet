@@ -1,7 +1,7 @@
 // Divides late classes afresh, once a host that was silent is back.
 //
 // A plan keeps each sandbox on the host that has it, even if no work on it has begun. So the hosts
-// that took over its part would keep it for good, however long their queues were.
+// that took over the silent one's work would keep it for good, however long their queues were.
 part of plan
 
 // The sandboxes for one need. `allotment` is a position in the division's, and `need` is one in

@@ -103,11 +103,15 @@ pub fn Allotment.remove(edit self, at: Int, need: Int) {
 
 // Returns, by host, the need that each of its sandboxes counts toward, the most urgent last.
 pub fn Allotment.needs_by_host(self) -> List<List<Int>> {
-  @held.map(row => {
-    var needs = List<Int>()
-    for need, count in reverse row { needs.grow_by(count, need) }
-    needs
-  })
+  var by_host = List.filled(@held.size, List<Int>())
+  for at, edit needs in by_host {
+    if @totals[at] == 0 { continue }
+    for need, count in reverse @held[at] {
+      for _ in 0..count { needs.push(need) }
+    }
+  }
+
+  by_host
 }
 
 // Counts a sandbox that a host already has toward the first need that can use it, if any can.

@@ -30,11 +30,12 @@ fn turns_of(needs: Needs) -> List<(LayerId, Int)> {
 // Gives each job its lesson, and returns the position of each one's need. The allotments have
 // counted just these jobs, and a host's first of each kind are for its most urgent needs.
 fn label(edit jobs: [Job], allotments: Map<LayerId, Allotment>) -> ignorable List<Int> {
-  var left = Map.of_pairs(allotments.map((top, allotment) => (top, allotment.needs_by_host())))
-  var needs = List<Int>()
+  var left = Map<LayerId, List<List<Int>>>(), needs = List<Int>()
   for edit job in jobs {
-    need = left[job.top][job.at].pop() else panic("this job was counted")
-    job.start = allotments[job.top].needs[need].start()
+    allotment = allotments[job.top]
+    edit by_host = left.get_or_insert_by(job.top, () => allotment.needs_by_host())
+    need = by_host[job.at].pop() else panic("this job was counted")
+    job.start = allotment.needs[need].start()
     needs.push(need)
   }
 
@@ -71,11 +72,12 @@ fn Planner.count_soonest_first(
     if is_done and line.counted + 1 == line.jobs.size { line.count(at, edit found[top]) }
   }
 
+  var next = Heap<(Duration, Int)>()
   for (top, need) in turns_of(needs) {
     edit own = lines.get(top) else continue
     edit allotment = found[top]
     if allotment.missing[need] == 0 { continue }
-    var next = Heap<(Duration, Int)>()
+    next.clear()
     for _, line in own { @offer_next(line, ahead, edit next) }
     while allotment.missing[need] > 0 and next.pop(is_sooner) is some((_, position)) {
       Job { at, built, .. } = @jobs[position]
